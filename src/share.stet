@@ -1,0 +1,75 @@
+// The square-root rule.
+//
+// A heap that allocates g bytes a second, and has h bytes of room above its live size, collects
+// g / h times a second. If a collection costs c, its work is g * c / h. For a given amount of room
+// among all heaps, the total work is least when each h is in proportion to the square root of g *
+// c.
+import ./units { Cost, Memory, Traffic }
+
+pub type Weight = Int where 0 <= it <= 1 << 58
+
+// What one heap asks of the machine. The minimum is a live size plus a reserve.
+pub data Demand { minimum: Int, weight: Weight } where 0 <= minimum <= 2 * units.max_bytes
+
+// Only proportions matter, so the bytes allocated stand for the rate, as long as they're counted
+// over the same time for every heap.
+pub fn weight_of(allocated: Traffic, cost: Cost) -> Weight {
+  claim result * result <= allocated * cost < (result + 1) * (result + 1)
+
+  product = i128(allocated) * cost
+  estimate = F64(product).sqrt().to_int(0, 1 << 58) else panic("the product is under 2^116")
+
+  // The estimate has only 53 bits.
+  var root: Weight = estimate
+  while i128(root) * root > product { root -= 1 }
+  while i128(root + 1) * (root + 1) <= product { root += 1 }
+  root
+}
+
+pub fn total_minimum(demands: [Demand]) -> i128 {
+  claim result == demands.sum(demand => demand.minimum)
+
+  var total: i128 = 0
+  for demand in demands { total += demand.minimum }
+  total
+}
+
+// Gives each heap its minimum, and divides the rest by weight, or evenly if nobody has any.
+// Returns none if the minimums don't fit.
+pub fn divide(machine: Memory, demands: [Demand]) -> List<Memory>? {
+  spec spare_bytes = machine - demands.sum(demand => demand.minimum)
+  claim (result is none) == (spare_bytes < 0)
+  claim if result is some(limits) {
+    limits.size == demands.size
+      and limits.sum() <= machine
+      and every i in 0..demands.size { limits[i] >= demands[i].minimum }
+  }
+
+  // Each heap's share is its exact proportion, rounded down to a byte.
+  spec all_weights = demands.sum(demand => demand.weight)
+  claim if result is some(limits) and all_weights > 0 {
+    every i in 0..demands.size {
+      limits[i] == demands[i].minimum + spare_bytes * demands[i].weight / all_weights
+    }
+  }
+
+  needed = total_minimum(demands)
+  if needed > machine { return none }
+  spare = machine - needed
+
+  var total_weight: i128 = 0
+  for demand in demands { total_weight += demand.weight }
+  if total_weight == 0 {
+    return demands.map(demand => Memory(demand.minimum + Int(spare / demands.size)))
+  }
+
+  var limits = List<Memory>()
+  for at, demand in demands {
+    invariant (limits.sum() - demands[..at].sum(each => each.minimum)) * total_weight
+      <= spare * demands[..at].sum(each => each.weight)
+
+    limits.push(demand.minimum + Int(spare * demand.weight / total_weight))
+  }
+
+  limits
+}
