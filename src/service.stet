@@ -1,0 +1,45 @@
+// One service, at the point that the replay has reached.
+import ./collector { Usage }
+import ./units { Memory, Traffic }
+
+// Allocation rates are measured over the current period and the one before it. All services share
+// the same periods, so their counts compare as their rates do.
+pub const period_milliseconds = 30_000
+
+pub data Service {
+  reserve: Memory,
+  usage: Usage = Usage {},
+  allocated_before_last_period: Traffic = 0,
+  allocated_before_this_period: Traffic = 0,
+}
+
+pub fn Service.recently_allocated(self) -> Traffic {
+  @usage.allocated - @allocated_before_last_period
+}
+
+pub fn Service.pass_periods(edit self, count: Int) {
+  require count >= 1
+
+  @allocated_before_last_period = if count == 1 {
+    @allocated_before_this_period
+  } else {
+    @usage.allocated
+  }
+
+  @allocated_before_this_period = @usage.allocated
+}
+
+test "an allocation counts in its own period and the next" {
+  var service = Service { reserve: 0 }
+  service.usage.allocated = 100
+  service.pass_periods(1)
+  service.usage.allocated = 130
+  expect service.recently_allocated() == 130
+
+  service.pass_periods(1)
+  expect service.recently_allocated() == 30
+
+  service.usage.allocated = 200
+  service.pass_periods(2)
+  expect service.recently_allocated() == 0
+}
