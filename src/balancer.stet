@@ -1,0 +1,120 @@
+// Redistributes the machine's memory whenever a heap fills up.
+import ./collector { Collector }
+import ./handover
+import ./ledger { Ledger }
+import ./service { Service }
+import ./share { Demand }
+import ./units { Memory }
+
+pub type Balancer { pub readonly ledger: Ledger, pub readonly collectors: List<Collector> }
+  claim @collectors.size == @ledger.limits.size
+
+// Every limit is 0 until the first `rebalance`.
+pub fn Balancer.new(machine: Memory, heap_count: Size) -> Balancer {
+  Balancer { ledger: Ledger(machine, heap_count), collectors: List.filled(heap_count, Collector()) }
+}
+
+// Collects each heap that's over its limit, and sets new limits for all. If the minimums don't fit,
+// it returns how many bytes are missing. A service's usage includes the allocation that it's
+// waiting to make, so the new limit always has room for that.
+pub fn Balancer.rebalance(edit self, services: [Service]) -> i128? {
+  require services.size == @collectors.size
+  claim @ledger.machine == old @ledger.machine and @collectors.size == services.size
+
+  // No heap is squeezed below its minimum, or loses memory that it occupies.
+  claim if result is none {
+    every i in 0..services.size {
+      @ledger.limits[i] >= @collectors[i].measured.live + services[i].reserve
+        and @ledger.limits[i] >= @collectors[i].occupied(services[i].usage)
+    }
+  }
+
+  // The limits are the square-root rule's, for the latest measurements.
+  claim if result is none {
+    share.divide(@ledger.machine, demands(@collectors, services)) == @ledger.limits
+  }
+
+  // A shortfall is exact for what's really alive, and is never the fault of an old measurement.
+  claim if result is some(missing) {
+    missing > 0
+      and missing == services.sum(each => each.usage.live + each.reserve) - @ledger.machine
+      and @ledger.limits == old @ledger.limits
+  }
+
+  _ = collect_overfull(edit @collectors, services, @ledger.limits)
+
+  // A collection changes what its heap asks for, so the division is then made again. This ends,
+  // because no heap is collected twice.
+  loop {
+    wanted = demands(@collectors, services)
+    if share.divide(@ledger.machine, wanted) is some(targets) {
+      if collect_overfull(edit @collectors, services, targets) { continue }
+      handover.hand_over(edit @ledger, targets)
+      return none
+    }
+
+    if not collect_outdated(edit @collectors, services) {
+      prove wanted.map(each => each.minimum) == services.map(each => each.usage.live + each.reserve)
+      return share.total_minimum(wanted) - @ledger.machine
+    }
+  }
+}
+
+fn demands(collectors: [Collector], services: [Service]) -> List<Demand> {
+  require collectors.size == services.size
+  claim result.size == services.size
+  claim every i in 0..services.size {
+    result[i].minimum == collectors[i].measured.live + services[i].reserve
+      and result[i].weight == share.weight_of(
+        services[i].recently_allocated(),
+        collectors[i].measured.collection_cost(),
+      )
+  }
+
+  List.filled_by(services.size, i => {
+    measured = collectors[i].measured
+    Demand {
+      minimum: measured.live + services[i].reserve,
+      weight: share.weight_of(services[i].recently_allocated(), measured.collection_cost()),
+    }
+  })
+}
+
+// Collects the heaps that occupy more than these limits, and returns whether there were any.
+fn collect_overfull(edit collectors: [Collector], services: [Service], limits: [Memory]) -> Bool {
+  require services.size == collectors.size, limits.size == collectors.size
+  claim if not result {
+    collectors == old collectors
+      and every i in 0..services.size { collectors[i].occupied(services[i].usage) <= limits[i] }
+  }
+
+  var has_collected = false
+  for i, service in services {
+    if collectors[i].occupied(service.usage) > limits[i] {
+      collectors[i].collect(service.usage)
+      has_collected = true
+    }
+  }
+
+  has_collected
+}
+
+// Collects the heaps that have changed since they were measured, and returns whether there were
+// any.
+fn collect_outdated(edit collectors: [Collector], services: [Service]) -> Bool {
+  require services.size == collectors.size
+  claim if not result {
+    collectors == old collectors
+      and every i in 0..services.size { collectors[i].measured == services[i].usage }
+  }
+
+  var has_collected = false
+  for i, service in services {
+    if collectors[i].measured != service.usage {
+      collectors[i].collect(service.usage)
+      has_collected = true
+    }
+  }
+
+  has_collected
+}

@@ -1,0 +1,60 @@
+import ./collector { Usage }
+
+// Two services with a reserve of 10 bytes each, on a machine of 1,000.
+type Pair { balancer: Balancer, services: List<Service> }
+
+fn Pair.new() -> Pair {
+  var pair = Pair { balancer: Balancer(1000, 2), services: List.filled(2, Service { reserve: 10 }) }
+  expect pair.rebalance() is none
+  pair
+}
+
+fn Pair.set(edit self, heap: Size, live: Memory, allocated: Memory) {
+  @services[heap].usage = Usage { live, objects: min(live, 1), allocated }
+}
+
+fn Pair.rebalance(edit self) -> i128? { @balancer.rebalance(@services) }
+fn Pair.collections(self) -> List<Int> { @balancer.collectors.map(each => each.collections) }
+
+test "memory starts out evenly divided" {
+  pair = Pair()
+  expect pair.balancer.ledger.limits == [500, 500] and pair.collections() == [0, 0]
+}
+
+test "a heap that's within its new limit shrinks without a collection" {
+  var pair = Pair()
+  pair.set(0, live: 80, allocated: 900)
+  pair.set(1, live: 0, allocated: 100)
+  expect pair.rebalance() is none
+
+  // Nine times the rate earns three times as much of the 900 spare bytes.
+  expect pair.balancer.ledger.limits == [80 + 10 + 675, 10 + 225]
+  expect pair.collections() == [1, 0]
+}
+
+test "a heap is collected before it gives up memory that it occupies" {
+  var pair = Pair()
+  pair.set(0, live: 700, allocated: 700)
+  pair.set(1, live: 50, allocated: 400)
+  expect pair.rebalance() is none
+  expect pair.collections() == [1, 1] and pair.balancer.collectors[1].measured.live == 50
+}
+
+test "an old measurement doesn't cause a shortfall" {
+  var pair = Pair()
+  pair.set(0, live: 900, allocated: 900)
+  expect pair.rebalance() is none
+
+  pair.set(0, live: 0, allocated: 900)
+  pair.set(1, live: 980, allocated: 980)
+  expect pair.rebalance() is none
+  expect pair.balancer.ledger.limits == [10, 990]
+}
+
+test "a shortfall is exact, and changes no limit" {
+  var pair = Pair()
+  pair.set(0, live: 600, allocated: 600)
+  pair.set(1, live: 381, allocated: 400)
+  expect pair.rebalance() == 1
+  expect pair.balancer.ledger.limits == [500, 500]
+}
