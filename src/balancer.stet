@@ -2,16 +2,25 @@
 import ./collector { Collector }
 import ./handover
 import ./ledger { Ledger }
+import ./recheck { Rechecks }
 import ./service { Service }
 import ./share { Demand }
 import ./units { Memory }
 
-pub type Balancer { pub readonly ledger: Ledger, pub readonly collectors: List<Collector> }
+pub type Balancer {
+  pub readonly ledger: Ledger,
+  pub readonly collectors: List<Collector>,
+  rechecks: Rechecks,
+}
   claim @collectors.size == @ledger.limits.size
 
 // Every limit is 0 until the first `rebalance`.
 pub fn Balancer.new(machine: Memory, heap_count: Size) -> Balancer {
-  Balancer { ledger: Ledger(machine, heap_count), collectors: List.filled(heap_count, Collector()) }
+  Balancer {
+    ledger: Ledger(machine, heap_count),
+    collectors: List.filled(heap_count, Collector()),
+    rechecks: Rechecks(heap_count),
+  }
 }
 
 // Collects each heap that's over its limit, and sets new limits for all. If the minimums don't fit,
@@ -41,6 +50,7 @@ pub fn Balancer.rebalance(edit self, services: [Service]) -> i128? {
       and @ledger.limits == old @ledger.limits
   }
 
+  @rechecks.collect_overdue(edit @collectors, services)
   _ = collect_overfull(edit @collectors, services, @ledger.limits)
 
   // A collection changes what its heap asks for, so the division is then made again. This ends,
@@ -50,6 +60,7 @@ pub fn Balancer.rebalance(edit self, services: [Service]) -> i128? {
     if share.divide(@ledger.machine, wanted) is some(targets) {
       if collect_overfull(edit @collectors, services, targets) { continue }
       handover.hand_over(edit @ledger, targets)
+      @rechecks.note_current(@collectors, services)
       return none
     }
 

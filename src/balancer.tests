@@ -58,3 +58,19 @@ test "a shortfall is exact, and changes no limit" {
   expect pair.rebalance() == 1
   expect pair.balancer.ledger.limits == [500, 500]
 }
+
+test "a heap that has emptied and gone quiet gives its memory back" {
+  var pair = Pair()
+  pair.set(0, live: 900, allocated: 900)
+  expect pair.rebalance() is none
+  pair.set(0, live: 0, allocated: 900)
+
+  // Every collection here costs about the same, so the recheck comes after 32 for each heap.
+  for round in 1..=70 {
+    pair.set(1, live: 0, allocated: round * 1000)
+    expect pair.rebalance() is none
+    expect (pair.balancer.ledger.limits[0] >= 910) == (round <= 65)
+  }
+
+  expect pair.collections() == [2, 70]
+}

@@ -44,6 +44,12 @@ pub fn Collector.collect(edit self, usage: Usage) {
   @work += usage.collection_cost()
 }
 
+pub fn total_work(collectors: [Collector]) -> i128 {
+  var total: i128 = 0
+  for collector in collectors { total += collector.work }
+  total
+}
+
 test "garbage takes up room until it's collected" {
   var collector = Collector()
   usage = Usage { live: 400, objects: 2, allocated: 1000 }
