@@ -1,0 +1,113 @@
+// Reads one service's allocation trace, a block of text at a time.
+//
+//   name checkout        optional, and only before the first event
+//   reserve 32M          the same
+//   0 alloc 4096         at 0 ms, one object of 4,096 bytes is allocated
+//   7 alloc 64000 1000   at 7 ms, 1,000 objects that add up to 64,000 bytes
+//   9 free 4096          at 9 ms, an object becomes garbage
+//
+// Blank lines, and lines that begin with #, are ignored.
+import ./collector { Usage }
+import ./units { Memory, Time, Traffic }
+
+pub const max_line_bytes = 65_536
+
+// An event holds the running totals after its line, so that the replay has nothing left to check.
+pub data Event { time: Time = 0, usage: Usage = Usage {} }
+
+pub table Problem  | message: Str {
+  bad_event        | "expected TIME alloc|free BYTES [OBJECTS], in whole numbers up to 2^48"
+  bad_name         | "expected one word after `name`"
+  bad_reserve      | "expected one size after `reserve`, such as 32M"
+  late_setting     | "`name` and `reserve` may each come once, before the first event"
+  time_goes_back   | "the time is earlier than the last event's"
+  frees_too_much   | "this frees more bytes or objects than are alive"
+  too_much_alive   | "more than 2^48 bytes or objects are alive"
+  too_much_traffic | "the trace allocates more than 2^62 bytes in all"
+  line_too_long    | "the line is longer than 65,536 bytes"
+}
+
+pub data BadLine { number: Int, problem: Problem }
+
+pub type Parser {
+  pub readonly name: Text? = none,
+  pub readonly reserve: Memory? = none,
+  last: Event? = none,
+  line_count: Int = 0,
+}
+
+pub fn Parser.new() -> Parser { Parser {} }
+
+// Appends the events of the block's whole lines, and returns how many bytes those take up. The
+// caller begins the next block with the rest. The trace's last line needs no line break.
+pub fn Parser.parse(edit self, block: [u8], is_last: Bool, edit events: List<Event>) -> Size {
+  var at: Size = 0
+  while at < block.size {
+    (line, after) = block[at..].cut('\n')
+    if after is none and not is_last and line.size <= max_line_bytes { break }
+    @line_count += 1
+    @parse_line(line, edit events) catch problem { fail BadLine { number: @line_count, problem } }
+    at = min(at + line.size + 1, block.size)
+  }
+
+  at
+}
+
+fn Parser.parse_line(edit self, line: [u8], edit events: List<Event>) {
+  if line.size > max_line_bytes { fail Problem.line_too_long }
+  text = if @line_count == 1 { line.strip_prefix("\u{feff}") else line } else { line }
+  words = text.words().list()
+  first = words.first() else return
+  if first.starts_with("#") { return }
+
+  if first == "name" {
+    if @name is not none or @last is not none { fail Problem.late_setting }
+    [_, word] = words[..] else fail Problem.bad_name
+    @name = word.utf8() else fail Problem.bad_name
+  } else if first == "reserve" {
+    if @reserve is not none or @last is not none { fail Problem.late_setting }
+    [_, word] = words[..] else fail Problem.bad_reserve
+    @reserve = units.parse_size(word.utf8_lossy()) else fail Problem.bad_reserve
+  } else {
+    change = parse_change(words) else fail Problem.bad_event
+    event = (@last else Event {}).after(change)
+    @last = event
+    events.push(event)
+  }
+}
+
+// What one event's line says.
+data Change { time: Time, is_free: Bool, bytes: Memory, objects: Memory }
+
+fn parse_change(words: [[u8]]) -> Change? {
+  if not 3 <= words.size <= 4 { return none }
+  is_free = words[1] == "free"
+  if not is_free and words[1] != "alloc" { return none }
+
+  Change {
+    time: try Time.of(try words[0].parse_digits(10)),
+    is_free,
+    bytes: try Memory.of(try words[2].parse_digits(10)),
+    objects: if words.size == 4 { try Memory.of(try words[3].parse_digits(10)) } else { 1 },
+  }
+}
+
+fn Event.after(self, change: Change) -> Event {
+  if change.time < @time { fail Problem.time_goes_back }
+
+  usage = if change.is_free {
+    Usage {
+      live: Memory.of(@usage.live - change.bytes) else fail Problem.frees_too_much,
+      objects: Memory.of(@usage.objects - change.objects) else fail Problem.frees_too_much,
+      allocated: @usage.allocated,
+    }
+  } else {
+    Usage {
+      live: Memory.of(@usage.live + change.bytes) else fail Problem.too_much_alive,
+      objects: Memory.of(@usage.objects + change.objects) else fail Problem.too_much_alive,
+      allocated: Traffic.of(@usage.allocated + change.bytes) else fail Problem.too_much_traffic,
+    }
+  }
+
+  Event { time: change.time, usage }
+}
