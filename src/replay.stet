@@ -1,0 +1,91 @@
+// Plays the services' events, in order of time, under the balancer and the fixed multiples at once.
+import ./balancer { Balancer }
+import ./fixed { FixedPolicy, Multiple }
+import ./service { Service, period_milliseconds }
+import ./trace { Event }
+import ./units { Memory, Time }
+
+// The first moment at which the minimums didn't fit.
+pub data Shortfall {
+  time: Time,
+  missing: i128,
+  allocating_heap: Size?,  // none if the reserves alone don't fit
+  live_sizes: List<Memory>,
+}
+
+// The most that the live sizes and reserves ever add up to, and when they first do.
+pub data PeakNeed { time: Time, bytes: i128 }
+
+pub type Replay {
+  pub readonly services: List<Service>,
+  pub readonly balancer: Balancer,
+  pub readonly policies: List<FixedPolicy>,
+  pub readonly start: Time,
+  pub readonly now: Time,
+  pub readonly event_count: Int = 0,
+  pub readonly peak_live_sizes: List<Memory>,
+  pub readonly peak_need: PeakNeed,
+  pub readonly shortfall: Shortfall? = none,
+  need: i128,
+  period_end: Int,
+}
+
+pub fn Replay.new(
+  machine: Memory,
+  reserves: [Memory],
+  multiples: [Multiple],
+  start: Time,
+) -> Replay {
+  services = reserves.map(reserve => Service { reserve })
+  var need: i128 = 0
+  for reserve in reserves { need += reserve }
+
+  var replay = Replay {
+    services,
+    balancer: Balancer(machine, services.size),
+    policies: multiples.map(multiple => FixedPolicy(multiple, services)),
+    start,
+    now: start,
+    peak_live_sizes: List.filled(services.size, Memory(0)),
+    peak_need: PeakNeed { time: start, bytes: need },
+    need,
+    period_end: start + period_milliseconds,
+  }
+
+  replay.rebalance(none)
+  replay
+}
+
+// After a shortfall the collectors stand still, but the peaks are still followed, to tell the user
+// what would have been enough.
+pub fn Replay.play(edit self, heap: Size, event: Event) {
+  require event.time >= @now
+
+  @now = event.time
+  @event_count += 1
+  if @now >= @period_end { @pass_periods() }
+
+  @need += event.usage.live - @services[heap].usage.live
+  @services[heap].usage = event.usage
+  @peak_live_sizes[heap] = max(@peak_live_sizes[heap], event.usage.live)
+  if @need > @peak_need.bytes { @peak_need = PeakNeed { time: @now, bytes: @need } }
+  if @shortfall is not none { return }
+
+  for edit policy in @policies { policy.make_room(heap, @services[heap]) }
+  if @balancer.collectors[heap].occupied(event.usage) > @balancer.ledger.limits[heap] {
+    @rebalance(heap)
+  }
+}
+
+fn Replay.pass_periods(edit self) {
+  count = (@now - @period_end) / period_milliseconds + 1
+  for edit service in @services { service.pass_periods(count) }
+  @period_end += count * period_milliseconds
+}
+
+fn Replay.rebalance(edit self, allocating_heap: Size?) {
+  if @balancer.rebalance(@services) is some(missing) {
+    live_sizes = @services.map(service => service.usage.live)
+    @shortfall = Shortfall { time: @now, missing, allocating_heap, live_sizes }
+  }
+}

@@ -1,0 +1,132 @@
+import random
+import ./model { ModelHeap }
+import ./trace { Parser }
+
+type HeapCount = Int where 1 <= it <= 4
+
+// One run of the replay beside the model, with the rules checked after every event.
+type Trial {
+  machine: Memory,
+  replay: Replay,
+  parsers: List<Parser>,
+  balanced: List<ModelHeap>,
+  multiplied: List<ModelHeap>,  // under a multiple of 1.5
+  shortfall: (Int, i128)?,
+  highest_total: Int,
+  peak_need: Int,
+}
+
+fn Trial.new(machine: Memory, reserves: [Memory]) -> Trial {
+  var balanced = reserves.map(reserve => ModelHeap { reserve })
+  missing = model.rebalance(edit balanced, machine, 0)
+  Trial {
+    machine,
+    replay: Replay(machine, reserves, [1.5], start: 0),
+    parsers: List.filled(reserves.size, Parser()),
+    balanced,
+    multiplied: reserves.map(reserve => ModelHeap { reserve, limit: reserve }),
+    shortfall: missing.map(bytes => (0, i128(bytes))),
+    highest_total: reserves.sum(),
+    peak_need: reserves.sum(),
+  }
+}
+
+// Allocates this many bytes, or frees the oldest object if it's none.
+fn Trial.step(edit self, time: Int, heap: Size, allocation: Int?) {
+  var line = ""
+  if allocation is some(bytes) {
+    @balanced[heap].allocate(time, bytes)
+    @multiplied[heap].allocate(time, bytes)
+    line = "{time} alloc {bytes}"
+  } else {
+    bytes = @balanced[heap].free() else return
+    _ = @multiplied[heap].free()
+    line = "{time} free {bytes}"
+  }
+
+  var events = List<Event>()
+  _ = @parsers[heap].parse(line, is_last: true, edit events)
+  @replay.play(heap, events[0])
+
+  @peak_need = max(@peak_need, @balanced.sum(each => each.live() + each.reserve))
+  if @shortfall is none {
+    @multiplied[heap].follow_multiple(percent: 150)
+    @highest_total = max(@highest_total, @multiplied.sum(each => each.limit))
+    if @balanced[heap].occupied() > @balanced[heap].limit {
+      @shortfall = model.rebalance(edit @balanced, @machine, time).map(bytes => (time, i128(bytes)))
+    }
+  }
+
+  @expect_agreement()
+  @expect_no_harm()
+}
+
+fn Trial.expect_agreement(self) {
+  expect @replay.shortfall.map(found => (Int(found.time), found.missing)) == @shortfall
+  expect @replay.peak_need.bytes == @peak_need
+  expect @replay.policies[0].highest_total == @highest_total
+  for i, heap in @balanced {
+    expect @replay.balancer.ledger.limits[i] == heap.limit
+    expect @replay.balancer.collectors[i].collections == heap.collections
+    expect @replay.balancer.collectors[i].work == heap.work
+    expect @replay.policies[0].collectors[i].work == @multiplied[i].work
+  }
+}
+
+fn Trial.expect_no_harm(self) {
+  limits = @replay.balancer.ledger.limits
+  expect limits.sum() <= @machine
+  if @replay.shortfall is not none {
+    expect @peak_need > @machine
+    return
+  }
+
+  for i, heap in @balanced {
+    expect limits[i] >= heap.occupied() and limits[i] >= heap.measured_live + heap.reserve
+  }
+}
+
+// Live sizes wander up and down, heaps differ in how busy they are, and time sometimes jumps.
+fn random_trial(seed: u64, heap_count: Size) -> Trial {
+  var rng = random.new(seed), time = 0
+  scale = 1 << rng.below(20)
+  reserves = List.filled_by(heap_count, _ => Memory(rng.below(4) * scale))
+  var trial = Trial(rng.below(40 * heap_count * scale), reserves)
+  for _ in 0..600 {
+    time += if rng.below(50) == 0 { 15_000 * rng.below(6) } else { 500 * rng.below(3) }
+    heap = rng.below(rng.below(rng.below(heap_count) + 1) + 1)
+    is_free = rng.below(100) < 55
+    trial.step(time, heap, if is_free { none } else { 1 + rng.below(3 * scale) })
+  }
+
+  trial
+}
+
+test "the replay agrees with a plain model" (seed: u64, heap_count: HeapCount) {
+  _ = random_trial(seed, heap_count)
+}
+
+test "the random trials reach shortfalls, and long runs without one" {
+  replays = List.filled_by(30, seed => random_trial(u64(seed), 3).replay)
+  expect replays.count(replay => replay.shortfall?.allocating_heap is not none) >= 5
+  expect replays.count(replay => {
+    replay.shortfall is none and replay.balancer.collectors[0].collections >= 10
+  }) >= 5
+}
+
+test "the model agrees about a heap that empties and goes quiet" {
+  var trial = Trial(1000, [10, 10])
+  trial.step(0, 0, 900)
+  trial.step(0, 0, none)
+  for time in 0..200 {
+    trial.step(time, 1, 50)
+    trial.step(time, 1, none)
+  }
+
+  expect trial.replay.balancer.collectors[0].measured.live == 0
+}
+
+test "reserves that don't fit are a shortfall at the start" {
+  expect Replay(99, [50, 50], [], start: 7).shortfall
+    == Shortfall { time: 7, missing: 1, allocating_heap: none, live_sizes: [0, 0] }
+}
