@@ -3,6 +3,8 @@
 ## Open questions about the spec
 - **What happens after a shortfall?** No limits can then keep rules 1 and 2 together, so the replay
   stops at the first one. The rest of the traces is still read, to say how large a machine would do.
+- **Is it a shortfall if no collection happened to measure it?** Yes. It's found from the trace's
+  real live sizes, so the answer doesn't depend on when heaps happen to be collected.
 - **Which fixed multiple is the fair one to compare with?** The report shows the user's (2 by
   default), and the best of a range of multiples that stays inside the same machine.
 - **What is a suggested limit, when limits move all day?** It's one limit for each heap that's safe

@@ -43,12 +43,14 @@ pub fn Balancer.rebalance(edit self, services: [Service]) -> i128? {
     share.divide(@ledger.machine, demands(@collectors, services)) == @ledger.limits
   }
 
-  // A shortfall is exact for what's really alive, and is never the fault of an old measurement.
-  claim if result is some(missing) {
-    missing > 0
-      and missing == services.sum(each => each.usage.live + each.reserve) - @ledger.machine
-      and @ledger.limits == old @ledger.limits
-  }
+  // A shortfall goes by what's really alive, so an old measurement can't cause one or hide one.
+  spec excess = services.sum(each => each.usage.live + each.reserve) - old @ledger.machine
+  claim (result is none) == (excess <= 0)
+  claim if result is some(missing) { missing == excess and self == old self }
+
+  var needed: i128 = 0
+  for service in services { needed += service.usage.live + service.reserve }
+  if needed > @ledger.machine { return needed - @ledger.machine }
 
   @rechecks.collect_overdue(edit @collectors, services)
   _ = collect_overfull(edit @collectors, services, @ledger.limits)
@@ -56,18 +58,15 @@ pub fn Balancer.rebalance(edit self, services: [Service]) -> i128? {
   // A collection changes what its heap asks for, so the division is then made again. This ends,
   // because no heap is collected twice.
   loop {
-    wanted = demands(@collectors, services)
-    if share.divide(@ledger.machine, wanted) is some(targets) {
+    if share.divide(@ledger.machine, demands(@collectors, services)) is some(targets) {
       if collect_overfull(edit @collectors, services, targets) { continue }
       handover.hand_over(edit @ledger, targets)
       @rechecks.note_current(@collectors, services)
       return none
     }
 
-    if not collect_outdated(edit @collectors, services) {
-      prove wanted.map(each => each.minimum) == services.map(each => each.usage.live + each.reserve)
-      return share.total_minimum(wanted) - @ledger.machine
-    }
+    // The real live sizes fit, so some measurement is too high.
+    collect_outdated(edit @collectors, services)
   }
 }
 
@@ -110,22 +109,11 @@ fn collect_overfull(edit collectors: [Collector], services: [Service], limits: [
   has_collected
 }
 
-// Collects the heaps that have changed since they were measured, and returns whether there were
-// any.
-fn collect_outdated(edit collectors: [Collector], services: [Service]) -> Bool {
+// Collects the heaps that have changed since they were measured.
+fn collect_outdated(edit collectors: [Collector], services: [Service]) {
   require services.size == collectors.size
-  claim if not result {
-    collectors == old collectors
-      and every i in 0..services.size { collectors[i].measured == services[i].usage }
-  }
 
-  var has_collected = false
   for i, service in services {
-    if collectors[i].measured != service.usage {
-      collectors[i].collect(service.usage)
-      has_collected = true
-    }
+    if collectors[i].measured != service.usage { collectors[i].collect(service.usage) }
   }
-
-  has_collected
 }

@@ -51,8 +51,8 @@ pub fn ModelHeap.follow_multiple(edit self, percent: Int) {
   @limit = max(@measured_live * percent / 100, @measured_live + @reserve)
 }
 
-// Time starts at 0. Returns the shortfall, if there is one.
-pub fn rebalance(edit heaps: [ModelHeap], machine: Int, now: Int) -> Int? {
+// Time starts at 0, and the real live sizes and the reserves have to fit.
+pub fn rebalance(edit heaps: [ModelHeap], machine: Int, now: Int) {
   count = heaps.size
   work = heaps.sum(heap => heap.work)
   for edit heap in heaps {
@@ -63,7 +63,6 @@ pub fn rebalance(edit heaps: [ModelHeap], machine: Int, now: Int) -> Int? {
   loop {
     spare = machine - heaps.sum(heap => heap.measured_live + heap.reserve)
     if spare < 0 {
-      if not heaps.any(heap => heap.has_changed) { return -spare }
       for edit heap in heaps {
         if heap.has_changed { heap.collect() }
       }
@@ -93,6 +92,6 @@ pub fn rebalance(edit heaps: [ModelHeap], machine: Int, now: Int) -> Int? {
       if not heaps[i].has_changed { heaps[i].work_when_current = work_now }
     }
 
-    return none
+    return
   }
 }

@@ -72,9 +72,8 @@ pub fn Replay.play(edit self, heap: Size, event: Event) {
   if @shortfall is not none { return }
 
   for edit policy in @policies { policy.make_room(heap, @services[heap]) }
-  if @balancer.collectors[heap].occupied(event.usage) > @balancer.ledger.limits[heap] {
-    @rebalance(heap)
-  }
+  is_full = @balancer.collectors[heap].occupied(event.usage) > @balancer.ledger.limits[heap]
+  if is_full or @need > @balancer.ledger.machine { @rebalance(heap) }
 }
 
 fn Replay.pass_periods(edit self) {

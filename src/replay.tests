@@ -18,14 +18,15 @@ type Trial {
 
 fn Trial.new(machine: Memory, reserves: [Memory]) -> Trial {
   var balanced = reserves.map(reserve => ModelHeap { reserve })
-  missing = model.rebalance(edit balanced, machine, 0)
+  missing = i128(reserves.sum() - machine)
+  if missing <= 0 { model.rebalance(edit balanced, machine, 0) }
   Trial {
     machine,
     replay: Replay(machine, reserves, [1.5], start: 0),
     parsers: List.filled(reserves.size, Parser()),
     balanced,
     multiplied: reserves.map(reserve => ModelHeap { reserve, limit: reserve }),
-    shortfall: missing.map(bytes => (0, i128(bytes))),
+    shortfall: if missing > 0 { (0, missing) } else { none },
     highest_total: reserves.sum(),
     peak_need: reserves.sum(),
   }
@@ -52,8 +53,10 @@ fn Trial.step(edit self, time: Int, heap: Size, allocation: Int?) {
   if @shortfall is none {
     @multiplied[heap].follow_multiple(percent: 150)
     @highest_total = max(@highest_total, @multiplied.sum(each => each.limit))
-    if @balanced[heap].occupied() > @balanced[heap].limit {
-      @shortfall = model.rebalance(edit @balanced, @machine, time).map(bytes => (time, i128(bytes)))
+    if @peak_need > @machine {
+      @shortfall = (time, i128(@peak_need - @machine))
+    } else if @balanced[heap].occupied() > @balanced[heap].limit {
+      model.rebalance(edit @balanced, @machine, time)
     }
   }
 
@@ -129,4 +132,11 @@ test "the model agrees about a heap that empties and goes quiet" {
 test "reserves that don't fit are a shortfall at the start" {
   expect Replay(99, [50, 50], [], start: 7).shortfall
     == Shortfall { time: 7, missing: 1, allocating_heap: none, live_sizes: [0, 0] }
+}
+
+test "a shortfall is found even if no heap has filled up" {
+  var trial = Trial(100, [10])
+  trial.step(5, 0, 91)
+  expect trial.replay.shortfall
+    == Shortfall { time: 5, missing: 1, allocating_heap: 0, live_sizes: [91] }
 }
