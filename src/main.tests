@@ -55,6 +55,35 @@ test "a machine as large as the peak is enough" with scenarios {
   })
 }
 
+// The peaks and reserves take 7,200 bytes, and the other 800 go as √4,600 to √5,000.
+test "a machine with room gets limits and measurements" with scenarios {
+  with_tool(() => {
+    result = run_command("-m 8000 logs/api.trace b")
+    expect result.exit_code == 0
+    expect result.stdout.contains("""
+      Suggested limits, safe for the whole trace
+        heap   limit
+        api     2391
+        cache   5608
+        total   7999
+
+      Measurements
+        heap   peak live  reserve  allocation rate  collection speed
+        api      1.9 KiB    100 B          920 B/s         1.8 MiB/s
+        cache    4.9 KiB    200 B         1000 B/s         3.8 MiB/s
+      """)
+  })
+}
+
+test "heaps that peak at different times get a warning with their limits" with scenarios {
+  with_tool(() => {
+    result = run_command("-m 7199 logs/api.trace b")
+    expect result.exit_code == 0
+    expect result.stdout.contains("Suggested limits, for the end of the trace ONLY")
+    expect result.stdout.contains("Limits that never move would need 1 B more memory.")
+  })
+}
+
 test "events at the same time follow the order of the files" with scenarios {
   with_tool(() => {
     write_file("leaving", "0 alloc 80\n5 free 80\n")

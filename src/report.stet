@@ -1,23 +1,69 @@
 // Turns a finished replay into the text that the user reads.
 import unicode
+import ./advice { Profile }
 import ./replay { Replay, Shortfall }
-import ./units { Time, rough_size }
+import ./units { Memory, Time, rough_size }
 
 pub fn report(replay: Replay, names: [Text]) -> Text {
-  var sections: List<Text> = [summary(replay)]
-  if replay.shortfall is some(shortfall) {
-    sections.push(shortfall_section(replay, shortfall, names))
+  profiles = advice.profiles(replay)
+  verdict = if replay.shortfall is some(shortfall) {
+    shortfall_section(replay, shortfall, names)
+  } else {
+    limits_section(replay, profiles, names)
   }
 
-  sections.join("\n")
+  [summary(replay), verdict, measurements_section(replay, profiles, names)].join("\n")
 }
 
 fn summary(replay: Replay) -> Text {
-  """
-    Replayed {replay.event_count.with_commas()} events of {replay.services.size.with_noun("heap", "heaps")} over {units.clock_text(replay.now - replay.start)}, on a machine of {rough_size(replay.balancer.ledger.machine)}.
-    Live sizes plus reserves peak at {size_in_full(replay.peak_need.bytes)}, at {moment(replay, replay.peak_need.time)}.
+  events = replay.event_count.with_noun("event", "events").with_commas()
+  heaps = replay.services.size.with_noun("heap", "heaps")
+  span = units.clock_text(replay.now - replay.start)
+  machine = rough_size(replay.balancer.ledger.machine)
+  peak = replay.peak_need
+  "Replayed {events} of {heaps} over {span}, on a machine of {machine}.\n"
+    + "Live sizes plus reserves peak at {size_in_full(peak.bytes)}, at {moment(replay, peak.time)}.\n"
+}
 
-    """
+fn limits_section(replay: Replay, profiles: [Profile], names: [Text]) -> Text {
+  ledger = replay.balancer.ledger
+  if advice.steady_limits(ledger.machine, profiles) is some(limits) {
+    return "Suggested limits, safe for the whole trace\n" + limits_table(limits, names)
+  }
+
+  var peaks: i128 = 0
+  for profile in profiles { peaks += profile.peak_live + profile.reserve }
+  "Suggested limits, for the end of the trace ONLY\n"
+    + limits_table(ledger.limits, names)
+    + "The heaps peak at different times, so their limits have to keep moving.\n"
+    + "Limits that never move would need {size_in_full(peaks - ledger.machine)} more memory.\n"
+}
+
+// The limits are written exactly, since a rounded one could break a rule when it's copied.
+fn limits_table(limits: [Memory], names: [Text]) -> Text {
+  var rows: List<List<Text>> = [["heap", "limit"]]
+  for i, limit in limits { rows.push([names[i], units.exact_size(limit)]) }
+  rows.push(["total", units.exact_size(limits.sum())])
+  columns(rows)
+}
+
+fn measurements_section(replay: Replay, profiles: [Profile], names: [Text]) -> Text {
+  milliseconds = replay.now - replay.start
+  var rows: List<List<Text>> = [
+    ["heap", "peak live", "reserve", "allocation rate", "collection speed"],
+  ]
+  for i, profile in profiles {
+    rate = if milliseconds == 0 {
+      "-"
+    } else {
+      "{rough_size(i128(profile.allocated) * 1000 / milliseconds)}/s"
+    }
+
+    speed = "{rough_size(profile.bytes_per_second)}/s"
+    rows.push([names[i], rough_size(profile.peak_live), rough_size(profile.reserve), rate, speed])
+  }
+
+  "Measurements\n" + columns(rows)
 }
 
 fn shortfall_section(replay: Replay, shortfall: Shortfall, names: [Text]) -> Text {

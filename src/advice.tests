@@ -1,0 +1,44 @@
+import ./collector { Usage }
+import ./trace { Event }
+
+fn profile(peak_live: Memory, allocated: Memory) -> Profile {
+  Profile { peak_live, reserve: 10, allocated, collection_cost: 1_000_000, bytes_per_second: 0 }
+}
+
+test "steady limits cover the peaks, and share the rest by the square root" {
+  heaps = [profile(peak_live: 90, allocated: 900), profile(peak_live: 490, allocated: 100)]
+  expect steady_limits(1000, heaps) == [400, 600]
+  expect steady_limits(600, heaps) == [100, 500]
+  expect steady_limits(599, heaps) is none
+}
+
+test "rounding never goes below the minimum" {
+  limit = 200 * mebibyte + 5000
+  expect rounded(limit, 200 * mebibyte) == 200 * mebibyte
+  expect rounded(limit, 200 * mebibyte + 1) == 200 * mebibyte + 4096
+  expect rounded(limit, limit - 1) == limit
+}
+
+test "a profile has the real peak and the average collection" {
+  var replay = Replay(10_000, [0, 0], [], start: 0)
+  replay.play(0, Event { usage: Usage { live: 6000, objects: 1, allocated: 6000 } })
+  replay.play(0, Event { usage: Usage { live: 9000, objects: 2, allocated: 9000 } })
+  replay.play(0, Event { usage: Usage { live: 0, objects: 0, allocated: 9000 } })
+  replay.play(0, Event { usage: Usage { live: 2000, objects: 1, allocated: 11_000 } })
+  expect profiles(replay) == [
+    Profile {
+      peak_live: 9000,
+      reserve: 0,
+      allocated: 11_000,
+      collection_cost: (1_001_525 + 1_000_525) / 2,
+      bytes_per_second: 8000 * 1_000_000_000 / (1_001_525 + 1_000_525),
+    },
+    Profile {
+      peak_live: 0,
+      reserve: 0,
+      allocated: 0,
+      collection_cost: 1_000_000,
+      bytes_per_second: 0,
+    },
+  ]
+}
