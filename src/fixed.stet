@@ -7,10 +7,17 @@ import ./units { Memory }
 pub type Multiple = Decimal(2) where 1 <= it <= 100
 
 // The multiples that are tried in the search for the best that fits the machine.
-pub const candidates: List<Multiple> = [
+const candidates: List<Multiple> = [
   1.0, 1.1, 1.2, 1.3, 1.4, 1.5, 1.6, 1.8, 2.0, 2.2, 2.4, 2.6, 2.8, 3.0, 3.3, 3.6, 4.0, 4.5, 5.0,
   6.0, 7.0, 8.0, 10.0, 12.0, 16.0,
 ]
+
+// The candidates and the user's choice, from the smallest up.
+pub fn multiples_to_try(chosen: Multiple) -> List<Multiple> {
+  var multiples = candidates
+  multiples.push_unique(chosen)
+  multiples.sorted()
+}
 
 pub fn limit_for(multiple: Multiple, live: Memory, reserve: Memory) -> Int {
   claim result >= live + reserve

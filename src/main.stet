@@ -3,6 +3,7 @@ import cli
 import io
 import system
 import ./feeds { BadTrace, Feeds }
+import ./fixed { Multiple }
 import ./replay { Replay }
 import ./report
 import ./units { Memory }
@@ -16,11 +17,15 @@ const exit_output_lost = 3
 data Options {
   memory: SizeOption,  // what all the heaps may use together, such as 8G
   reserve: SizeOption = SizeOption { bytes: 16 * units.mebibyte },  // for a trace that sets none
+  multiple: Multiple = 2.0,  // the fixed multiple of live size to compare with
   traces: TraceFiles,  // one file for each service
 }
 
 Options is cli.Cli {
-  memory as "-m --memory SIZE", reserve as "--reserve SIZE", traces as "TRACE"
+  memory as "-m --memory SIZE",
+  reserve as "--reserve SIZE",
+  multiple as "--multiple N",
+  traces as "TRACE"
 }
 
 type TraceFiles = List<cli.File> where it.size > 0
@@ -43,10 +48,11 @@ fn run(options: Options) -> u8 {
   names = traces.names()
   reserves = traces.reserves(fallback: options.reserve.bytes)
 
-  var replay = Replay(options.memory.bytes, reserves, [], traces.start())
+  multiples = fixed.multiples_to_try(options.multiple)
+  var replay = Replay(options.memory.bytes, reserves, multiples, traces.start())
   traces.for_each_event((heap, event) => replay.play(heap, event))
 
-  print(report.report(replay, names))
+  print(report.report(replay, options.multiple, names))
   if replay.shortfall is none { 0 } else { exit_shortfall }
 }
 

@@ -84,6 +84,33 @@ test "heaps that peak at different times get a warning with their limits" with s
   })
 }
 
+// At 2x, api's limit ends at 3,800 bytes and cache's at 10,000.
+test "the work is compared with the user's multiple and the best that fits" with scenarios {
+  with_tool(() => {
+    expect run_command("-m 8000 logs/api.trace b").stdout.ends_with("""
+      Collection work
+        heap         square root  fixed 2x  fixed 1x
+        api              0.001 s   0.002 s   0.005 s
+        cache            0.002 s   0.002 s   0.003 s
+        total            0.003 s   0.004 s   0.008 s
+        collections            3         4         8
+      Against fixed 2x, which goes 5.7 KiB OVER the machine: 25.0% less work.
+      Against fixed 1x, the best that fits, which uses up to 7.0 KiB: 62.5% less work.
+
+      """)
+  })
+}
+
+test "the report admits it when a fixed multiple does less work" with scenarios {
+  with_tool(() => {
+    expect run_command("-m 6300 --multiple 2.05 logs/api.trace b").stdout.ends_with("""
+      Against fixed 2.05x, which goes 7.7 KiB OVER the machine: 25.0% more work.
+      No fixed multiple that was tried fits this machine.
+
+      """)
+  })
+}
+
 test "events at the same time follow the order of the files" with scenarios {
   with_tool(() => {
     write_file("leaving", "0 alloc 80\n5 free 80\n")
@@ -118,7 +145,9 @@ test "bad input gets an error and no report" with scenarios {
 
 test "bad options are refused" with scenarios {
   with_tool(() => {
-    result = run_command(each("b", "-m 1G", "-m lots b", "-m 257T b", "-m 1G --reserve=-1 b"))
+    result = run_command(
+      each("b", "-m 1G", "-m lots b", "-m 257T b", "-m 1G --reserve=-1 b", "-m 1G --multiple 0.9 b")
+    )
     expect result.exit_code == 2 and result.stdout == ""
   })
 }

@@ -1,10 +1,12 @@
 // Turns a finished replay into the text that the user reads.
-import unicode
 import ./advice { Profile }
+import ./comparison
+import ./fixed { Multiple }
+import ./layout { columns }
 import ./replay { Replay, Shortfall }
 import ./units { Memory, Time, rough_size }
 
-pub fn report(replay: Replay, names: [Text]) -> Text {
+pub fn report(replay: Replay, multiple: Multiple, names: [Text]) -> Text {
   profiles = advice.profiles(replay)
   verdict = if replay.shortfall is some(shortfall) {
     shortfall_section(replay, shortfall, names)
@@ -12,7 +14,12 @@ pub fn report(replay: Replay, names: [Text]) -> Text {
     limits_section(replay, profiles, names)
   }
 
-  [summary(replay), verdict, measurements_section(replay, profiles, names)].join("\n")
+  [
+    summary(replay),
+    verdict,
+    measurements_section(replay, profiles, names),
+    comparison.work_section(replay, multiple, names),
+  ].join("\n")
 }
 
 fn summary(replay: Replay) -> Text {
@@ -93,10 +100,4 @@ fn moment(replay: Replay, time: Time) -> Text {
 fn size_in_full(bytes: i128) -> Text {
   if bytes < units.kibibyte { return rough_size(bytes) }
   "{rough_size(bytes)} ({bytes.text().with_commas()} bytes)"
-}
-
-// A table whose first column has names, and whose others have numbers.
-fn columns(rows: [List<Text>]) -> Text {
-  alignments = List.filled_by(rows[0].size, i => if i == 0 { unicode.Align.left } else { :right })
-  unicode.format_table(rows, alignments).lines().map(line => "  {line}\n").join("")
 }

@@ -1,0 +1,71 @@
+// The part of the report that sets the balancer's work beside the fixed multiples'.
+import ./collector { Collector }
+import ./fixed { FixedPolicy, Multiple }
+import ./layout { columns }
+import ./replay { Replay }
+import ./units { Memory, rough_size, work_text }
+
+// The replay has to have included the multiple that the user chose.
+pub fn work_section(replay: Replay, chosen: Multiple, names: [Text]) -> Text {
+  machine = replay.balancer.ledger.machine
+  var shown = replay.policies.filter(policy => policy.multiple == chosen)
+  best = fixed.best_that_fits(replay.policies, machine)
+  if best is some(policy) and policy.multiple != chosen { shown.push(policy) }
+
+  var rows: List<List<Text>> = [["heap", "square root"]]
+  for name in names { rows.push([name]) }
+  rows.append([["total"], ["collections"]])
+  add_column(edit rows, replay.balancer.collectors)
+  for policy in shown {
+    rows[0].push(label(policy))
+    add_column(edit rows, policy.collectors)
+  }
+
+  var text: Text = if replay.shortfall is none {
+    "Collection work\n"
+  } else {
+    "Collection work, up to the shortfall\n"
+  }
+
+  text.add(columns(rows))
+
+  work = collector.total_work(replay.balancer.collectors)
+  for policy in shown {
+    fit = fit_text(policy, machine, is_best: best?.multiple == policy.multiple)
+    text.add("Against {label(policy)}, {fit}: {difference(work, policy.work())}.\n")
+  }
+
+  if best is none {
+    text.add("No fixed multiple that was tried fits this machine.\n")
+  }
+
+  text
+}
+
+fn add_column(edit rows: [List<Text>], collectors: [Collector]) {
+  for i, each in collectors { rows[i + 1].push(work_text(each.work)) }
+  rows[collectors.size + 1].push(work_text(collector.total_work(collectors)))
+  rows[collectors.size + 2].push(collectors.sum(each => each.collections).with_commas())
+}
+
+fn label(policy: FixedPolicy) -> Text { "fixed {policy.multiple.text().without_trailing_zeros()}x" }
+
+fn fit_text(policy: FixedPolicy, machine: Memory, is_best: Bool) -> Text {
+  if policy.highest_total > machine {
+    return "which goes {rough_size(policy.highest_total - machine)} OVER the machine"
+  }
+
+  kind = if is_best { "the best that fits, which" } else { "which" }
+  "{kind} uses up to {rough_size(policy.highest_total)}"
+}
+
+fn difference(work: i128, baseline: i128) -> Text {
+  if work == baseline { return "the same work" }
+  if baseline == 0 { return "{work_text(work)} more work" }
+  percent = F64((work - baseline).abs()) * 100.0 / F64(baseline)
+  direction = if work < baseline { "less" } else { "more" }
+  "{percent.to_fixed(1)}% {direction} work"
+}
+
+expect difference(75, 100) == "25.0% less work" and difference(300, 100) == "200.0% more work"
+expect difference(0, 0) == "the same work" and difference(1_000_000, 0) == "0.001 s more work"
