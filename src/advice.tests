@@ -21,10 +21,10 @@ test "rounding never goes below the minimum" {
 
 test "a profile has the real peak and the average collection" {
   var replay = Replay(10_000, [0, 0], [], start: 0)
-  replay.play(0, Event { usage: Usage { live: 6000, objects: 1, allocated: 6000 } })
-  replay.play(0, Event { usage: Usage { live: 9000, objects: 2, allocated: 9000 } })
-  replay.play(0, Event { usage: Usage { live: 0, objects: 0, allocated: 9000 } })
-  replay.play(0, Event { usage: Usage { live: 2000, objects: 1, allocated: 11_000 } })
+  _ = replay.play(0, Event { usage: Usage { live: 6000, objects: 1, allocated: 6000 } })
+  _ = replay.play(0, Event { usage: Usage { live: 9000, objects: 2, allocated: 9000 } })
+  _ = replay.play(0, Event { usage: Usage { live: 0, objects: 0, allocated: 9000 } })
+  _ = replay.play(0, Event { usage: Usage { live: 2000, objects: 1, allocated: 11_000 } })
   expect profiles(replay) == [
     Profile {
       peak_live: 9000,

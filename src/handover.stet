@@ -9,6 +9,7 @@ pub fn hand_over(edit ledger: Ledger, targets: [Memory]) {
   claim ledger.limits == targets and ledger.machine == old ledger.machine
   claim before Ledger.set_limit(_, heap, limit) { limit == targets[heap] }
 
+  ledger.begin_handover()
   for heap, target in targets {
     if target < ledger.limits[heap] { ledger.set_limit(heap, target) }
   }
@@ -23,4 +24,5 @@ test "a full machine changes hands" {
   hand_over(edit ledger, [10, 30, 60])
   hand_over(edit ledger, [60, 30, 10])
   expect ledger.limits == [60, 30, 10]
+  expect ledger.moves.map(move => (move.heap, move.total)) == [(2, 50), (0, 100)]
 }

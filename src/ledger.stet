@@ -4,8 +4,16 @@
 // than one. That makes the claim on Ledger cover every step of a handover, and not only its end.
 import ./units { Memory }
 
-pub type Ledger { pub readonly machine: Memory, pub readonly limits: List<Memory> }
+// One heap's new limit, and what all the limits then add up to.
+pub data Move { heap: Size, limit: Memory, total: Int }
+
+pub type Ledger {
+  pub readonly machine: Memory,
+  pub readonly limits: List<Memory>,
+  pub readonly moves: List<Move> = [],  // of the latest handover, in order
+}
   claim @limits.sum() <= @machine
+  claim every move in @moves { move.total <= @machine }
 
 pub fn Ledger.new(machine: Memory, heap_count: Size) -> Ledger {
   claim result.machine == machine and result.limits == List.filled(heap_count, Memory(0))
@@ -13,8 +21,11 @@ pub fn Ledger.new(machine: Memory, heap_count: Size) -> Ledger {
   Ledger { machine, limits: List.filled(heap_count, Memory(0)) }
 }
 
+pub fn Ledger.begin_handover(edit self) { @moves.clear() }
+
 pub fn Ledger.set_limit(edit self, heap: Size, limit: Memory) {
   proved require heap < @limits.size and @limits.sum() - @limits[heap] + limit <= @machine
 
   @limits[heap] = limit
+  @moves.push(Move { heap, limit, total: @limits.sum() })
 }

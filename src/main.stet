@@ -1,6 +1,7 @@
 // heap-budget --memory SIZE TRACE...
 import cli
 import io
+import printf
 import system
 import ./feeds { BadTrace, Feeds }
 import ./fixed { Multiple }
@@ -18,6 +19,7 @@ data Options {
   memory: SizeOption,  // what all the heaps may use together, such as 8G
   reserve: SizeOption = SizeOption { bytes: 16 * units.mebibyte },  // for a trace that sets none
   multiple: Multiple = 2.0,  // the fixed multiple of live size to compare with
+  moves: Bool,  // list every change of a limit, ahead of the report
   traces: TraceFiles,  // one file for each service
 }
 
@@ -45,13 +47,21 @@ type OutputLost { message: Text }
 
 fn run(options: Options) -> u8 {
   traces = Feeds.open(options.traces)
-  names = traces.names()
+  names = traces.names().map(name => printf.replace_control_chars(name))
   reserves = traces.reserves(fallback: options.reserve.bytes)
 
   multiples = fixed.multiples_to_try(options.multiple)
   var replay = Replay(options.memory.bytes, reserves, multiples, traces.start())
-  traces.for_each_event((heap, event) => replay.play(heap, event))
+  if options.moves {
+    print(report.moves_heading + report.move_lines(replay, names))
+  }
 
+  traces.for_each_event((heap, event) => {
+    has_moved = replay.play(heap, event)
+    if has_moved and options.moves { print(report.move_lines(replay, names)) }
+  })
+
+  if options.moves { print("\n") }
   print(report.report(replay, options.multiple, names))
   if replay.shortfall is none { 0 } else { exit_shortfall }
 }

@@ -111,6 +111,22 @@ test "the report admits it when a fixed multiple does less work" with scenarios 
   })
 }
 
+test "the list of moves shows memory being given up before it's taken" with scenarios {
+  with_tool(() => {
+    write_file("idle", "0 alloc 0 0\n")
+    write_file("busy", "name \u{1b}busy\n7 alloc 60\n")
+    expect run_command("-m 100 --reserve 10 --moves busy idle").stdout.starts_with("""
+      time limit total heap
+      0 50 50 \u{fffd}busy
+      0 50 100 idle
+      7 10 60 idle
+      7 90 100 \u{fffd}busy
+
+      Replayed 2 events
+      """)
+  })
+}
+
 test "events at the same time follow the order of the files" with scenarios {
   with_tool(() => {
     write_file("leaving", "0 alloc 80\n5 free 80\n")

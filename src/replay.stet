@@ -56,9 +56,11 @@ pub fn Replay.new(
   replay
 }
 
+// Returns whether there was a handover.
+//
 // After a shortfall the collectors stand still, but the peaks are still followed, to tell the user
 // what would have been enough.
-pub fn Replay.play(edit self, heap: Size, event: Event) {
+pub fn Replay.play(edit self, heap: Size, event: Event) -> Bool {
   require event.time >= @now
 
   @now = event.time
@@ -69,11 +71,13 @@ pub fn Replay.play(edit self, heap: Size, event: Event) {
   @services[heap].usage = event.usage
   @peak_live_sizes[heap] = max(@peak_live_sizes[heap], event.usage.live)
   if @need > @peak_need.bytes { @peak_need = PeakNeed { time: @now, bytes: @need } }
-  if @shortfall is not none { return }
+  if @shortfall is not none { return false }
 
   for edit policy in @policies { policy.make_room(heap, @services[heap]) }
   is_full = @balancer.collectors[heap].occupied(event.usage) > @balancer.ledger.limits[heap]
-  if is_full or @need > @balancer.ledger.machine { @rebalance(heap) }
+  if not is_full and @need <= @balancer.ledger.machine { return false }
+  @rebalance(heap)
+  @shortfall is none
 }
 
 fn Replay.pass_periods(edit self) {

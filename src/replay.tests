@@ -47,7 +47,7 @@ fn Trial.step(edit self, time: Int, heap: Size, allocation: Int?) {
 
   var events = List<Event>()
   _ = @parsers[heap].parse(line, is_last: true, edit events)
-  @replay.play(heap, events[0])
+  _ = @replay.play(heap, events[0])
 
   @peak_need = max(@peak_need, @balanced.sum(each => each.live() + each.reserve))
   if @shortfall is none {

@@ -22,6 +22,18 @@ pub fn report(replay: Replay, multiple: Multiple, names: [Text]) -> Text {
   ].join("\n")
 }
 
+pub const moves_heading = "time limit total heap\n"
+
+// A line for each step of the latest handover.
+pub fn move_lines(replay: Replay, names: [Text]) -> Text {
+  var lines = ""
+  for move in replay.balancer.ledger.moves {
+    lines.add("{replay.now} {move.limit} {move.total} {names[move.heap]}\n")
+  }
+
+  lines
+}
+
 fn summary(replay: Replay) -> Text {
   events = replay.event_count.with_noun("event", "events").with_commas()
   heaps = replay.services.size.with_noun("heap", "heaps")
