@@ -1,0 +1,31 @@
+#!/bin/sh
+# Runs the demo's whole day, 10 million events, through the built program. It then follows the list
+# of moves with its own sums, to see that the limits fit the machine after every one.
+set -eu
+trap 'rm -rf day' EXIT
+sh "$(dirname "$0")/../demo/make-day.sh" day
+
+timeout 30 "$PROGRAM" --memory 8G --moves day/*.trace > out
+grep -q '^Replayed 10,368,000 events of 6 heaps over 23:59:59.900' out
+grep -q '^Suggested limits, safe for the whole trace' out
+grep -q '^Against fixed .*, the best that fits, .* less work\.$' out
+
+awk -v machine=8589934592 '
+  NR == 1 { next }
+  NF == 0 { exit }
+  {
+    total += $2 - limits[$4]
+    limits[$4] = $2
+    moves++
+    if (total > machine || total != $3) { print "bad move: " $0; is_bad = 1; exit }
+  }
+  END { exit is_bad || moves < 100000 }' out
+
+# The peak that's reported is exactly the smallest machine that will do.
+peak=$(sed -n 's/^Live sizes plus reserves peak at .*(\(.*\) bytes).*/\1/p' out | tr -d ,)
+timeout 30 "$PROGRAM" --memory "$peak" day/*.trace > out
+
+code=0
+timeout 30 "$PROGRAM" --memory $((peak - 1)) day/*.trace > out || code=$?
+[ "$code" = 1 ]
+grep -q '^SHORTFALL of 1 B at time ' out
