@@ -28,6 +28,10 @@ pub type Replay {
   pub readonly shortfall: Shortfall? = none,
   need: i128,
   period_end: Int,
+
+  // For each heap, the least of the fixed policies' allowances. Most events are under it, and so
+  // don't have to visit the policies.
+  fixed_allowances: List<Int>,
 }
 
 pub fn Replay.new(
@@ -50,6 +54,7 @@ pub fn Replay.new(
     peak_need: PeakNeed { time: start, bytes: need },
     need,
     period_end: start + period_milliseconds,
+    fixed_allowances: List.filled(services.size, 0),
   }
 
   replay.rebalance(none)
@@ -73,11 +78,21 @@ pub fn Replay.play(edit self, heap: Size, event: Event) -> Bool {
   if @need > @peak_need.bytes { @peak_need = PeakNeed { time: @now, bytes: @need } }
   if @shortfall is not none { return false }
 
-  for edit policy in @policies { policy.make_room(heap, @services[heap]) }
+  if event.usage.allocated > @fixed_allowances[heap] { @make_room_in_fixed_policies(heap) }
   is_full = @balancer.collectors[heap].occupied(event.usage) > @balancer.ledger.limits[heap]
   if not is_full and @need <= @balancer.ledger.machine { return false }
   @rebalance(heap)
   @shortfall is none
+}
+
+fn Replay.make_room_in_fixed_policies(edit self, heap: Size) {
+  var least = Int.max_value()
+  for edit policy in @policies {
+    policy.make_room(heap, @services[heap])
+    least = min(least, policy.allowance(heap))
+  }
+
+  @fixed_allowances[heap] = least
 }
 
 fn Replay.pass_periods(edit self) {

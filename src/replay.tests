@@ -22,7 +22,7 @@ fn Trial.new(machine: Memory, reserves: [Memory]) -> Trial {
   if missing <= 0 { model.rebalance(edit balanced, machine, 0) }
   Trial {
     machine,
-    replay: Replay(machine, reserves, [1.5], start: 0),
+    replay: Replay(machine, reserves, [1.5, 1.1, 4.0], start: 0),
     parsers: List.filled(reserves.size, Parser()),
     balanced,
     multiplied: reserves.map(reserve => ModelHeap { reserve, limit: reserve }),
