@@ -8,6 +8,7 @@
 //
 // Blank lines, and lines that begin with #, are ignored.
 import ./collector { Usage }
+import ./digits { read_number }
 import ./units { Memory, Time, Traffic }
 
 pub const max_line_bytes = 65_536
@@ -43,6 +44,7 @@ pub fn Parser.new() -> Parser { Parser {} }
 pub fn Parser.parse(edit self, block: [u8], is_last: Bool, edit events: List<Event>) -> Size {
   var at: Size = 0
   while at < block.size {
+    at = @parse_usual_lines(block, at, edit events)
     (line, after) = block[at..].cut('\n')
     if after is none and not is_last and line.size <= max_line_bytes { break }
     @line_count += 1
@@ -51,6 +53,61 @@ pub fn Parser.parse(edit self, block: [u8], is_last: Bool, edit events: List<Eve
   }
 
   at
+}
+
+// Parses events for as long as they're valid and written with single spaces, and returns where it
+// stopped, which is always before the block's end. `parse_line` takes every other line, and so
+// words all the errors.
+fn Parser.parse_usual_lines(edit self, block: [u8], from: Size, edit events: List<Event>) -> Size {
+  var last = @last else return from
+  var at = from
+  count_before = events.size
+  while at + usual_line_lookahead <= block.size {
+    (change, size) = usual_change(block[at..at + usual_line_lookahead]) else break
+    last = last.after(change) catch _ { break }
+    events.push(last)
+    at += size
+  }
+
+  @last = last
+  @line_count += events.size - count_before
+  at
+}
+
+// This has room for three numbers and what's between them.
+const usual_line_lookahead = 64
+
+// " alloc " and " free ", as little-endian words.
+const alloc_word: u64 = " alloc \0".bytes.load_le64(0)
+const free_word: u64 = " free \0\0".bytes.load_le64(0)
+
+// Returns the change that the text begins with, and the size of its line.
+inline fn usual_change(text: [u8]) -> (Change, Size)? {
+  require text.size == usual_line_lookahead
+
+  (time, time_end) = try read_number(text, 0)
+  word = text.load_le64(time_end)
+  is_free = (word & 0xffff_ffff_ffff) == free_word
+  if not is_free and (word & 0xff_ffff_ffff_ffff) != alloc_word { return none }
+
+  (bytes, bytes_end) = try read_number(text, time_end + 7 - Int(is_free))
+  (objects, end) = if text[bytes_end] == ' ' {
+    try read_number(text, bytes_end + 1)
+  } else {
+    (1, bytes_end)
+  }
+
+  line_break = end + Int(text[end] == '\r')
+  if text[line_break] != '\n' { return none }
+
+  change = Change {
+    time: try Time.of(time),
+    is_free,
+    bytes: try Memory.of(bytes),
+    objects: try Memory.of(objects),
+  }
+
+  (change, line_break + 1)
 }
 
 fn Parser.parse_line(edit self, line: [u8], edit events: List<Event>) {
@@ -92,7 +149,7 @@ fn parse_change(words: [[u8]]) -> Change? {
   }
 }
 
-fn Event.after(self, change: Change) -> Event {
+inline fn Event.after(self, change: Change) -> Event {
   if change.time < @time { fail Problem.time_goes_back }
 
   usage = if change.is_free {

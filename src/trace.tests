@@ -70,3 +70,54 @@ test "an endless line is refused before its end arrives" {
     ..,
   }
 }
+
+// Long enough that the fast path can take the line before it.
+const padding = "# ".repeat(usual_line_lookahead)
+
+fn expect_same_as_line_by_line(text: [u8]) {
+  var plain = Parser(), expected = List<Event>()
+  for line in text.split('\n') {
+    plain.line_count += 1
+    plain.parse_line(line, edit expected) catch problem {
+      expect events_of(text) fails BadLine { .. }
+      _ = events_of(text) catch bad { expect bad == BadLine { number: plain.line_count, problem } }
+      return
+    }
+  }
+
+  expect events_of(text) == expected
+}
+
+test "the fast path agrees with the plain one, whichever byte of a line is changed or dropped" {
+  before = "5 alloc 99999999999 999\n"
+  for line in ["12345678 alloc 4096\n", "7 free 123456789 12\r\n"] {
+    after = "99999999 free 1\n99999999 alloc 1\n" + padding
+    for at in 0..line.size {
+      expect_same_as_line_by_line(concat([before, line[..at], line[at + 1..], after]))
+      for byte in 0..256 {
+        expect_same_as_line_by_line(concat([before, line[..at], [u8(byte)], line[at + 1..], after]))
+      }
+    }
+  }
+}
+
+test "the fast path agrees with the plain one on numbers of every length" {
+  numbers = List.filled_by(18, count => "2".repeat(count)) + ["281474976710656", "281474976710657"]
+  for time in numbers {
+    for bytes in numbers {
+      for objects in numbers {
+        change = "{bytes} {objects}\r\n"
+        expect_same_as_line_by_line(
+          "0 alloc 0 0\n{time} alloc {change}{time} free {change}{padding}"
+        )
+      }
+    }
+  }
+}
+
+test "usual lines do take the fast path" {
+  var parser = Parser(), events = List<Event>()
+  _ = parser.parse("0 alloc 1\n", is_last: false, edit events)
+  lines = "1700000000000 alloc 4096\n1700000000001 free 4096 1\r\n"
+  expect parser.parse_usual_lines(lines + padding, 0, edit events) == lines.size
+}
