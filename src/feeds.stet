@@ -6,30 +6,32 @@ import ./trace { Event, Parser }
 import ./units { Memory, Time }
 
 // This is more than the longest line, so a block always has a whole one.
-const block_bytes = 2 * trace.max_line_bytes
+const block_bytes = 8 * trace.max_line_bytes
+
+// When one feed runs out, all that have fewer events than this are topped up with it, so that
+// there's parsing for several cores.
+const low_event_count = 16_384
 
 pub data BadTrace { message: Text }
 
+// One trace's events that are parsed and not yet played.
 type Feed {
   file_name: Text,
-  reader: io.Reader,
-  is_read: Bool = false,
   parser: Parser = Parser(),
   events: List<Event> = [],
   next: Size = 0,
+  is_parsed: Bool = false,  // to the end of the file
+  bytes_used: Size = 0,     // of the reader's buffer
 }
 
-// Reads on until there's an event to play, or the file ends.
-fn Feed.refill(edit self) {
-  @events.clear()
-  @next = 0
-  while @events.is_empty() and not @is_read {
-    @is_read = @reader.fill(block_bytes) < block_bytes
-    used = @parser.parse(@reader.buffered(), @is_read, edit @events) catch bad {
-      fail BadTrace { message: "{@file_name}:{bad.number}: {bad.problem.message}" }
-    }
+fn Feed.is_low(self) -> Bool { not @is_parsed and @events.size - @next < low_event_count }
 
-    @reader.skip(used)
+fn Feed.parse(edit self, block: [u8]) {
+  @events.remove_range(0, @next)
+  @next = 0
+  @is_parsed = block.size < block_bytes
+  @bytes_used = @parser.parse(block, @is_parsed, edit @events) catch bad {
+    fail BadTrace { message: "{@file_name}:{bad.number}: {bad.problem.message}" }
   }
 }
 
@@ -41,28 +43,46 @@ fn Feed.name(self) -> Text {
   if stem.is_empty() { file } else { stem }
 }
 
-pub type Feeds { feeds: List<Feed> }
+pub type Feeds { feeds: List<Feed>, readers: List<io.Reader> }
 
 // Reads each file as far as its first event, so that its settings are known.
 pub fn Feeds.open(files: [cli.File]) -> Feeds {
-  var feeds = List<Feed>(), names = Set<Text>()
-  for file in files {
-    var feed = Feed { file_name: file.text(), reader: io.reader(file.path()) }
-    feed.refill()
+  var opened = Feeds {
+    feeds: files.map(file => Feed { file_name: file.text() }),
+    readers: files.map(file => io.reader(file.path())),
+  }
+
+  opened.refill()
+  var names = Set<Text>()
+  for feed in opened.feeds {
     if feed.events.is_empty() {
-      fail BadTrace { message: "{file.text()}: the trace has no events" }
+      fail BadTrace { message: "{feed.file_name}: the trace has no events" }
     }
 
     name = feed.name()
     if names.has(name) {
-      fail BadTrace { message: "{file.text()}: another trace is also named {name}" }
+      fail BadTrace { message: "{feed.file_name}: another trace is also named {name}" }
     }
 
     names.add(name)
-    feeds.push(feed)
   }
 
-  Feeds { feeds }
+  opened
+}
+
+// Reads on until every feed has an event to play, or has ended.
+fn Feeds.refill(edit self) {
+  while @feeds.any(feed => feed.next == feed.events.size and not feed.is_parsed) {
+    for i, edit feed in @feeds {
+      if feed.is_low() {
+        @readers[i].skip(feed.bytes_used)
+        _ = @readers[i].fill(block_bytes)
+      }
+    }
+
+    blocks = @readers.map(reader => reader.buffered())
+    @feeds.parallel_each((i, edit feed) => if feed.is_low() { feed.parse(blocks[i]) })
+  }
 }
 
 pub fn Feeds.names(self) -> List<Text> { @feeds.map(feed => feed.name()) }
@@ -78,14 +98,21 @@ pub fn Feeds.start(self) -> Time {
 // Passes each event on with the position of its file. Of events at the same time, the earlier
 // file's go first.
 pub fn Feeds.for_each_event<E>(take self, handle: fn(Size, Event) fails E) {
-  var feeds = take @feeds
   ended = Int.max_value()
-  var next_times: List<Int> = feeds.map(feed => Int(feed.events[0].time))
+  var next_times: List<Int> = @feeds.map(feed => Int(feed.events[0].time))
   while next_times.find_min_by(time => time) is some(heap) and next_times[heap] != ended {
-    edit feed = feeds[heap]
-    handle(heap, feed.events[feed.next])
-    feed.next += 1
-    if feed.next == feed.events.size { feed.refill() }
-    next_times[heap] = feed.events.get(feed.next)?.time else ended
+    // Until its time moves on, this feed stays the first.
+    time = next_times[heap]
+    loop {
+      edit feed = @feeds[heap]
+      handle(heap, feed.events[feed.next])
+      feed.next += 1
+      if feed.next == feed.events.size { @refill() }
+      next_time: Int = @feeds[heap].events.get(@feeds[heap].next)?.time else ended
+      if next_time != time {
+        next_times[heap] = next_time
+        break
+      }
+    }
   }
 }

@@ -136,6 +136,24 @@ test "events at the same time follow the order of the files" with scenarios {
   })
 }
 
+// The two take turns with all the memory, so one event out of order would be a shortfall.
+test "long traces of different densities are merged in order" with scenarios {
+  var dense = "", sparse = ""
+  for turn in 0..20_000 {
+    time = turn * 4
+    dense.add("{time} alloc 50\n{time} alloc 50\n{time + 1} free 50\n{time + 1} free 50\n")
+    sparse.add("{time + 2} alloc 100\n{time + 3} free 100\n")
+  }
+
+  with_tool(() => {
+    write_file("dense", dense)
+    write_file("sparse", sparse)
+    result = run_command("-m 100 --reserve 0 sparse dense")
+    expect result.exit_code == 0
+    expect result.stdout.starts_with("Replayed 120,000 events of 2 heaps over 00:01:19.999,")
+  })
+}
+
 test "the default reserve is 16M" with scenarios {
   with_tool(() => {
     write_file("plain", "0 alloc 1\n")
@@ -148,14 +166,14 @@ test "the default reserve is 16M" with scenarios {
 test "bad input gets an error and no report" with scenarios {
   with_tool(() => {
     write_file("empty", "# nothing\n")
-    write_file("late", "# filler\n".repeat(40_000) + "1 alloc 5\n".repeat(40_000) + "0 free 5\n")
+    write_file("late", "# filler\n".repeat(70_000) + "1 alloc 5\n".repeat(70_000) + "0 free 5\n")
     expect run_command("-m 1G x") == refused("\"x\": no such file or folder")
     expect run_command("-m 1G b empty") == refused("empty: the trace has no events")
     expect run_command("-m 1G b b") == refused("b: another trace is also named cache")
 
     // The damage comes long after a shortfall, and several blocks into the file.
     expect run_command("-m 1K b late")
-      == refused("late:80001: the time is earlier than the last event's")
+      == refused("late:140001: the time is earlier than the last event's")
   })
 }
 
