@@ -17,13 +17,13 @@ pub fn profiles(replay: Replay) -> List<Profile> {
   List.filled_by(replay.services.size, i => {
     service = replay.services[i]
 
-    // A heap that was never collected is measured by a trial collection, which isn't counted as
+    // A heap that was never collected is measured by a trial at its peak, which isn't counted as
     // work.
     var collector: Collector = copy replay.balancer.collectors[i]
-    if collector.collections == 0 { collector.collect(service.usage) }
+    if collector.collections == 0 { collector.collect(replay.peaks[i]) }
 
     Profile {
-      peak_live: replay.peak_live_sizes[i],
+      peak_live: replay.peaks[i].live,
       reserve: service.reserve,
       allocated: service.usage.allocated,
       collection_cost: Int(collector.work / collector.collections),

@@ -42,3 +42,11 @@ test "a profile has the real peak and the average collection" {
     },
   ]
 }
+
+test "a heap that's never collected is measured at its peak, and not once it has emptied" {
+  var replay = Replay(10_000, [0], [], start: 0)
+  _ = replay.play(0, Event { usage: Usage { live: 4000, objects: 2, allocated: 4000 } })
+  _ = replay.play(0, Event { usage: Usage { live: 0, objects: 0, allocated: 4000 } })
+  expect profiles(replay)[0].collection_cost == 1_001_050
+  expect replay.balancer.collectors[0].work == 0
+}

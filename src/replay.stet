@@ -1,5 +1,6 @@
 // Plays the services' events, in order of time, under the balancer and the fixed multiples at once.
 import ./balancer { Balancer }
+import ./collector { Usage }
 import ./fixed { FixedPolicy, Multiple }
 import ./service { Service, period_milliseconds }
 import ./trace { Event }
@@ -23,7 +24,7 @@ pub type Replay {
   pub readonly start: Time,
   pub readonly now: Time,
   pub readonly event_count: Int = 0,
-  pub readonly peak_live_sizes: List<Memory>,
+  pub readonly peaks: List<Usage>,  // of each heap, when the most was alive
   pub readonly peak_need: PeakNeed,
   pub readonly shortfall: Shortfall? = none,
   need: i128,
@@ -50,7 +51,7 @@ pub fn Replay.new(
     policies: multiples.map(multiple => FixedPolicy(multiple, services)),
     start,
     now: start,
-    peak_live_sizes: List.filled(services.size, Memory(0)),
+    peaks: List.filled(services.size, Usage {}),
     peak_need: PeakNeed { time: start, bytes: need },
     need,
     period_end: start + period_milliseconds,
@@ -74,7 +75,7 @@ pub fn Replay.play(edit self, heap: Size, event: Event) -> Bool {
 
   @need += event.usage.live - @services[heap].usage.live
   @services[heap].usage = event.usage
-  @peak_live_sizes[heap] = max(@peak_live_sizes[heap], event.usage.live)
+  if event.usage.live > @peaks[heap].live { @peaks[heap] = event.usage }
   if @need > @peak_need.bytes { @peak_need = PeakNeed { time: @now, bytes: @need } }
   if @shortfall is not none { return false }
 
