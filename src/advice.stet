@@ -52,6 +52,16 @@ pub fn steady_limits(machine: Memory, heaps: [Profile]) -> List<Memory>? {
   List.filled_by(limits.size, i => rounded(limits[i], demands[i].minimum))
 }
 
+// The balancer's last limits, rounded where that leaves each heap its minimum.
+pub fn closing_limits(replay: Replay) -> List<Memory> {
+  balancer = replay.balancer
+  List.filled_by(replay.services.size, i => {
+    service = replay.services[i]
+    live = max(service.usage.live, balancer.collectors[i].measured.live)
+    rounded(balancer.ledger.limits[i], live + service.reserve)
+  })
+}
+
 // Rounds a limit down to a number that's easy to type, if that takes under 1% and leaves the
 // minimum.
 fn rounded(limit: Memory, minimum: Int) -> Memory {

@@ -50,3 +50,11 @@ test "a heap that's never collected is measured at its peak, and not once it has
   expect profiles(replay)[0].collection_cost == 1_001_050
   expect replay.balancer.collectors[0].work == 0
 }
+
+test "closing limits are rounded, but not into a heap's reserve" {
+  live = 300 * mebibyte + 1
+  var replay = Replay(501 * mebibyte + 7, [0, 200 * mebibyte + 1], [], start: 0)
+  _ = replay.play(0, Event { usage: Usage { live, objects: 1, allocated: live } })
+  expect replay.balancer.ledger.limits == [301 * mebibyte + 6, 200 * mebibyte + 1]
+  expect closing_limits(replay) == [301 * mebibyte, 200 * mebibyte + 1]
+}

@@ -45,17 +45,17 @@ fn summary(replay: Replay) -> Text {
 }
 
 fn limits_section(replay: Replay, profiles: [Profile], names: [Text]) -> Text {
-  ledger = replay.balancer.ledger
-  if advice.steady_limits(ledger.machine, profiles) is some(limits) {
+  machine = replay.balancer.ledger.machine
+  if advice.steady_limits(machine, profiles) is some(limits) {
     return "Suggested limits, safe for the whole trace\n" + limits_table(limits, names)
   }
 
   var peaks: i128 = 0
   for profile in profiles { peaks += profile.peak_live + profile.reserve }
   "Suggested limits, for the end of the trace ONLY\n"
-    + limits_table(ledger.limits, names)
+    + limits_table(advice.closing_limits(replay), names)
     + "The heaps peak at different times, so their limits have to keep moving.\n"
-    + "Limits that never move would need {size_in_full(peaks - ledger.machine)} more memory.\n"
+    + "Limits that never move would need {size_in_full(peaks - machine)} more memory.\n"
 }
 
 // The limits are written exactly, since a rounded one could break a rule when it's copied.
