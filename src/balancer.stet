@@ -47,6 +47,7 @@ pub fn Balancer.rebalance(edit self, services: [Service]) -> i128? {
   spec excess = services.sum(each => each.usage.live + each.reserve) - old @ledger.machine
   claim (result is none) == (excess <= 0)
   claim if result is some(missing) { missing == excess and self == old self }
+  claim terminates
 
   var needed: i128 = 0
   for service in services { needed += service.usage.live + service.reserve }
@@ -58,7 +59,10 @@ pub fn Balancer.rebalance(edit self, services: [Service]) -> i128? {
   // A collection changes what its heap asks for, so the division is then made again. This ends,
   // because no heap is collected twice.
   loop {
-    if share.divide(@ledger.machine, demands(@collectors, services)) is some(targets) {
+    decreases outdated_count(@collectors, services)
+
+    wanted = demands(@collectors, services)
+    if share.divide(@ledger.machine, wanted) is some(targets) {
       if collect_overfull(edit @collectors, services, targets) { continue }
       handover.hand_over(edit @ledger, targets)
       @rechecks.note_current(@collectors, services)
@@ -66,6 +70,7 @@ pub fn Balancer.rebalance(edit self, services: [Service]) -> i128? {
     }
 
     // The real live sizes fit, so some measurement is too high.
+    proof some_heap_is_outdated(@collectors, services, wanted)
     collect_outdated(edit @collectors, services)
   }
 }
@@ -98,10 +103,29 @@ fn collect_overfull(edit collectors: [Collector], services: [Service], limits: [
       and every i in 0..services.size { collectors[i].occupied(services[i].usage) <= limits[i] }
   }
 
+  claim if result
+      and every i in 0..services.size { limits[i] >= (old collectors)[i].measured.live } {
+    outdated_count(collectors, services) < outdated_count(old collectors, services)
+  }
+
+  spec are_roomy = every i in 0..services.size { limits[i] >= collectors[i].measured.live }
   var has_collected = false
   for i, service in services {
+    invariant every later in i..services.size { collectors[later] == (old collectors)[later] }
+    invariant if are_roomy {
+      outdated_count(collectors, services) + Int(has_collected)
+        <= outdated_count(old collectors, services)
+    }
+
     if collectors[i].occupied(service.usage) > limits[i] {
+      spec before = collectors
       collectors[i].collect(service.usage)
+      proof count_differs_at(
+        range_list(0, services.size),
+        i,
+        k => is_outdated(before, services, k),
+        k => is_outdated(collectors, services, k),
+      )
       has_collected = true
     }
   }
@@ -112,8 +136,37 @@ fn collect_overfull(edit collectors: [Collector], services: [Service], limits: [
 // Collects the heaps that have changed since they were measured.
 fn collect_outdated(edit collectors: [Collector], services: [Service]) {
   require services.size == collectors.size
+  claim every i in 0..services.size { collectors[i].measured == services[i].usage }
+  claim outdated_count(collectors, services) == 0
 
   for i, service in services {
     if collectors[i].measured != service.usage { collectors[i].collect(service.usage) }
+  }
+}
+
+spec fn is_outdated(collectors: [Collector], services: [Service], i: Int) -> Bool {
+  0 <= i < min(collectors.size, services.size) and collectors[i].measured != services[i].usage
+}
+
+spec fn outdated_count(collectors: [Collector], services: [Service]) -> Int {
+  range_list(0, services.size).count(i => is_outdated(collectors, services, i))
+}
+
+// If the measured minimums don't add up to the real ones, some measurement is old.
+proof fn some_heap_is_outdated(collectors: [Collector], services: [Service], wanted: [Demand]) {
+  require collectors.size == services.size, wanted.size == services.size
+  require every i in 0..services.size {
+    wanted[i].minimum == collectors[i].measured.live + services[i].reserve
+  }
+
+  require wanted.sum(each => each.minimum) > services.sum(each => each.usage.live + each.reserve)
+  claim outdated_count(collectors, services) > 0
+
+  if outdated_count(collectors, services) == 0 {
+    prove every i in 0..services.size {
+      not is_outdated(collectors, services, range_list(0, services.size)[i])
+    }
+
+    prove wanted.map(each => each.minimum) == services.map(each => each.usage.live + each.reserve)
   }
 }
