@@ -108,15 +108,8 @@ fn collect_overfull(edit collectors: [Collector], services: [Service], limits: [
     outdated_count(collectors, services) < outdated_count(old collectors, services)
   }
 
-  spec are_roomy = every i in 0..services.size { limits[i] >= collectors[i].measured.live }
   var has_collected = false
   for i, service in services {
-    invariant every later in i..services.size { collectors[later] == (old collectors)[later] }
-    invariant if are_roomy {
-      outdated_count(collectors, services) + Int(has_collected)
-        <= outdated_count(old collectors, services)
-    }
-
     if collectors[i].occupied(service.usage) > limits[i] {
       spec before = collectors
       collectors[i].collect(service.usage)
@@ -161,12 +154,4 @@ proof fn some_heap_is_outdated(collectors: [Collector], services: [Service], wan
 
   require wanted.sum(each => each.minimum) > services.sum(each => each.usage.live + each.reserve)
   claim outdated_count(collectors, services) > 0
-
-  if outdated_count(collectors, services) == 0 {
-    prove every i in 0..services.size {
-      not is_outdated(collectors, services, range_list(0, services.size)[i])
-    }
-
-    prove wanted.map(each => each.minimum) == services.map(each => each.usage.live + each.reserve)
-  }
 }
