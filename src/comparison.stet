@@ -22,7 +22,7 @@ pub fn work_section(replay: Replay, chosen: Multiple, names: [Text]) -> Text {
   }
 
   var text: Text = if replay.shortfall is none {
-    "Collection work\n"
+    "Collection work, with the limits moving as the trace plays\n"
   } else {
     "Collection work, up to the shortfall\n"
   }

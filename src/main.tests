@@ -88,7 +88,7 @@ test "heaps that peak at different times get a warning with their limits" with s
 test "the work is compared with the user's multiple and the best that fits" with scenarios {
   with_tool(() => {
     expect run_command("-m 8000 logs/api.trace b").stdout.ends_with("""
-      Collection work
+      Collection work, with the limits moving as the trace plays
         heap         square root  fixed 2x  fixed 1x
         api              0.001 s   0.002 s   0.005 s
         cache            0.002 s   0.002 s   0.003 s
