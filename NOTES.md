@@ -19,4 +19,17 @@
 4. When the minimums can't all fit, I'm told when and by how much, and it's never a false alarm.
 5. Spare memory goes out in proportion to the square root of allocation rate times collection cost.
 6. The limits that I'm told are safe for the whole trace fit my machine and cover every heap's peak.
-7. A damaged trace gets an error that names the line, and never a report that looks complete.
+7. A malformed or impossible line in a trace gets an error that names it, and never a report.
+
+## Other rules
+- Events at the same time are played in the order of the files on the command line.
+- A line is played whole, and what it allocates counts as alive in the collection that it causes.
+- If no heap has allocated lately, as at the start, spare memory is divided evenly.
+- A trace with no events, two traces with one name, and a line over 65,536 bytes are refused.
+- A trace's last line needs no line break, so a file that was cut short may read as a shorter trace.
+- After a shortfall, the work and the collection speeds cover the time up to it. Peaks and allocation
+  rates cover the whole trace.
+- A heap that was never collected gets its cost and speed from a trial collection at its peak.
+- A suggested limit is rounded down to a whole M or K if that takes under 1% and leaves its minimum.
+  It's printed exactly.
+- With `--moves`, the moves before a bad line may already be printed when the error comes.
