@@ -125,8 +125,8 @@ Proved, for every input:
 
 Only tested:
 - That rebalancing happens at the right events, and so that a shortfall has the right moment. This,
-  the rates, the costs, the work and the fixed multiples are compared with a plain model that marks
-  and sweeps lists of objects.
+  the count of what a heap occupies, the rates, the costs, the work and the fixed multiples are
+  compared with a plain model that marks and sweeps lists of objects.
 - Reading and merging the traces, finding the peaks, and the report's text. The fast parser is
   compared with a plain one.
 - That no input overflows the arithmetic. Numbers are range-checked as they're read, and sums are
