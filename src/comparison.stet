@@ -1,13 +1,12 @@
 // The part of the report that sets the balancer's work beside the fixed multiples'.
 import ./collector { Collector }
-import ./fixed { FixedPolicy, Multiple }
+import ./fixed { FixedPolicy }
 import ./layout { columns }
 import ./replay { Replay }
 import ./units { Memory, rough_size, work_text }
 
-// The replay has to have included the multiple that the user chose.
-pub fn work_section(replay: Replay, chosen: Multiple, names: [Text]) -> Text {
-  machine = replay.balancer.ledger.machine
+pub fn work_section(replay: Replay, names: [Text]) -> Text {
+  (machine, chosen) = (replay.balancer.ledger.machine, replay.chosen)
   var shown = replay.policies.filter(policy => policy.multiple == chosen)
   best = fixed.best_that_fits(replay.policies, machine)
   if best is some(policy) and policy.multiple != chosen { shown.push(policy) }

@@ -50,8 +50,7 @@ fn run(options: Options) -> u8 {
   names = traces.names().map(name => printf.replace_control_chars(name))
   reserves = traces.reserves(fallback: options.reserve.bytes)
 
-  multiples = fixed.multiples_to_try(options.multiple)
-  var replay = Replay(options.memory.bytes, reserves, multiples, traces.start())
+  var replay = Replay(options.memory.bytes, reserves, options.multiple, traces.start())
   if options.moves {
     print(report.moves_heading + report.move_lines(replay, names))
   }
@@ -62,7 +61,7 @@ fn run(options: Options) -> u8 {
   })
 
   if options.moves { print("\n") }
-  print(report.report(replay, options.multiple, names))
+  print(report.report(replay, names))
   if replay.shortfall is none { 0 } else { exit_shortfall }
 }
 

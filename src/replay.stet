@@ -20,7 +20,8 @@ pub data PeakNeed { time: Time, bytes: i128 }
 pub type Replay {
   pub readonly services: List<Service>,
   pub readonly balancer: Balancer,
-  pub readonly policies: List<FixedPolicy>,
+  pub readonly policies: List<FixedPolicy>,  // the chosen one, and the others that fit so far
+  pub readonly chosen: Multiple,
   pub readonly start: Time,
   pub readonly now: Time,
   pub readonly event_count: Int = 0,
@@ -35,12 +36,7 @@ pub type Replay {
   fixed_allowances: List<Int>,
 }
 
-pub fn Replay.new(
-  machine: Memory,
-  reserves: [Memory],
-  multiples: [Multiple],
-  start: Time,
-) -> Replay {
+pub fn Replay.new(machine: Memory, reserves: [Memory], chosen: Multiple, start: Time) -> Replay {
   services = reserves.map(reserve => Service { reserve })
   var need: i128 = 0
   for reserve in reserves { need += reserve }
@@ -48,7 +44,8 @@ pub fn Replay.new(
   var replay = Replay {
     services,
     balancer: Balancer(machine, services.size),
-    policies: multiples.map(multiple => FixedPolicy(multiple, services)),
+    policies: fixed.multiples_to_try(chosen).map(multiple => FixedPolicy(multiple, services)),
+    chosen,
     start,
     now: start,
     peaks: List.filled(services.size, Usage {}),
@@ -94,6 +91,14 @@ fn Replay.make_room_in_fixed_policies(edit self, heap: Size) {
   }
 
   @fixed_allowances[heap] = least
+  @drop_policies_that_overflowed()
+}
+
+// The report shows the chosen multiple and the best that fits, so any other can stop as soon as it
+// has gone over the machine.
+fn Replay.drop_policies_that_overflowed(edit self) {
+  (chosen, machine) = (@chosen, @balancer.ledger.machine)
+  @policies.retain(policy => policy.multiple == chosen or policy.highest_total <= machine)
 }
 
 fn Replay.pass_periods(edit self) {

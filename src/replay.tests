@@ -22,7 +22,7 @@ fn Trial.new(machine: Memory, reserves: [Memory]) -> Trial {
   if missing <= 0 { model.rebalance(edit balanced, machine, 0) }
   Trial {
     machine,
-    replay: Replay(machine, reserves, [1.5, 1.1, 4.0], start: 0),
+    replay: Replay(machine, reserves, chosen: 1.5, start: 0),
     parsers: List.filled(reserves.size, Parser()),
     balanced,
     multiplied: reserves.map(reserve => ModelHeap { reserve, limit: reserve }),
@@ -67,12 +67,13 @@ fn Trial.step(edit self, time: Int, heap: Size, allocation: Int?) {
 fn Trial.expect_agreement(self) {
   expect @replay.shortfall.map(found => (Int(found.time), found.missing)) == @shortfall
   expect @replay.peak_need.bytes == @peak_need
-  expect @replay.policies[0].highest_total == @highest_total
+  policy = @replay.policies.first_where(each => each.multiple == 1.5) else panic("it was chosen")
+  expect policy.highest_total == @highest_total
   for i, heap in @balanced {
     expect @replay.balancer.ledger.limits[i] == heap.limit
     expect @replay.balancer.collectors[i].collections == heap.collections
     expect @replay.balancer.collectors[i].work == heap.work
-    expect @replay.policies[0].collectors[i].work == @multiplied[i].work
+    expect policy.collectors[i].work == @multiplied[i].work
   }
 }
 
@@ -130,7 +131,7 @@ test "the model agrees about a heap that empties and goes quiet" {
 }
 
 test "reserves that don't fit are a shortfall at the start" {
-  expect Replay(99, [50, 50], [], start: 7).shortfall
+  expect Replay(99, [50, 50], chosen: 2.0, start: 7).shortfall
     == Shortfall { time: 7, missing: 1, allocating_heap: none, live_sizes: [0, 0] }
 }
 
@@ -139,4 +140,10 @@ test "a shortfall is found even if no heap has filled up" {
   trial.step(5, 0, 91)
   expect trial.replay.shortfall
     == Shortfall { time: 5, missing: 1, allocating_heap: 0, live_sizes: [91] }
+}
+
+test "a multiple that goes over the machine is dropped, unless it was chosen" {
+  var trial = Trial(100, [0])
+  trial.step(0, 0, 80)
+  expect trial.replay.policies.map(policy => policy.multiple) == [1.0, 1.1, 1.2, 1.5]
 }

@@ -1,12 +1,11 @@
 // Turns a finished replay into the text that the user reads.
 import ./advice { Profile }
 import ./comparison
-import ./fixed { Multiple }
 import ./layout { columns }
 import ./replay { Replay, Shortfall }
 import ./units { Memory, Time, rough_size }
 
-pub fn report(replay: Replay, multiple: Multiple, names: [Text]) -> Text {
+pub fn report(replay: Replay, names: [Text]) -> Text {
   profiles = advice.profiles(replay)
   verdict = if replay.shortfall is some(shortfall) {
     shortfall_section(replay, shortfall, names)
@@ -18,7 +17,7 @@ pub fn report(replay: Replay, multiple: Multiple, names: [Text]) -> Text {
     summary(replay),
     verdict,
     measurements_section(replay, profiles, names),
-    comparison.work_section(replay, multiple, names),
+    comparison.work_section(replay, names),
   ].join("\n")
 }
 
