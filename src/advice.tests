@@ -1,4 +1,5 @@
 import ./collector { Usage }
+import ./stepping
 import ./trace { Event }
 
 fn profile(peak_live: Memory, allocated: Memory) -> Profile {
@@ -21,10 +22,13 @@ test "rounding never goes below the minimum" {
 
 test "a profile has the real peak and the average collection" {
   var replay = Replay(10_000, [0, 0], chosen: 2.0, start: 0)
-  _ = replay.play(0, Event { usage: Usage { live: 6000, objects: 1, allocated: 6000 } })
-  _ = replay.play(0, Event { usage: Usage { live: 9000, objects: 2, allocated: 9000 } })
-  _ = replay.play(0, Event { usage: Usage { live: 0, objects: 0, allocated: 9000 } })
-  _ = replay.play(0, Event { usage: Usage { live: 2000, objects: 1, allocated: 11_000 } })
+  stepping.play(edit replay, 0, Event { usage: Usage { live: 6000, objects: 1, allocated: 6000 } })
+  stepping.play(edit replay, 0, Event { usage: Usage { live: 9000, objects: 2, allocated: 9000 } })
+  stepping.play(edit replay, 0, Event { usage: Usage { live: 0, objects: 0, allocated: 9000 } })
+  stepping.play(edit replay, 0, Event {
+    usage: Usage { live: 2000, objects: 1, allocated: 11_000 },
+  })
+
   expect profiles(replay) == [
     Profile {
       peak_live: 9000,
@@ -45,8 +49,8 @@ test "a profile has the real peak and the average collection" {
 
 test "a heap that's never collected is measured at its peak, and not once it has emptied" {
   var replay = Replay(10_000, [0], chosen: 2.0, start: 0)
-  _ = replay.play(0, Event { usage: Usage { live: 4000, objects: 2, allocated: 4000 } })
-  _ = replay.play(0, Event { usage: Usage { live: 0, objects: 0, allocated: 4000 } })
+  stepping.play(edit replay, 0, Event { usage: Usage { live: 4000, objects: 2, allocated: 4000 } })
+  stepping.play(edit replay, 0, Event { usage: Usage { live: 0, objects: 0, allocated: 4000 } })
   expect profiles(replay)[0].collection_cost == 1_001_050
   expect replay.balancer.collectors[0].work == 0
 }
@@ -54,7 +58,7 @@ test "a heap that's never collected is measured at its peak, and not once it has
 test "closing limits are rounded, but not into a heap's reserve" {
   live = 300 * mebibyte + 1
   var replay = Replay(501 * mebibyte + 7, [0, 200 * mebibyte + 1], chosen: 2.0, start: 0)
-  _ = replay.play(0, Event { usage: Usage { live, objects: 1, allocated: live } })
+  stepping.play(edit replay, 0, Event { usage: Usage { live, objects: 1, allocated: live } })
   expect replay.balancer.ledger.limits == [301 * mebibyte + 6, 200 * mebibyte + 1]
   expect closing_limits(replay) == [301 * mebibyte, 200 * mebibyte + 1]
 }

@@ -2,8 +2,10 @@
 // how long the traces are.
 import cli
 import io
+import ./run { Run }
 import ./trace { Event, Parser }
 import ./units { Memory, Time }
+import ./window { Turn, Window }
 
 // This is more than the longest line, so a block always has a whole one.
 const block_bytes = 8 * trace.max_line_bytes
@@ -18,21 +20,21 @@ pub data BadTrace { message: Text }
 type Feed {
   file_name: Text,
   parser: Parser = Parser(),
-  events: List<Event> = [],
-  next: Size = 0,
+  run: Run = Run(),
   is_parsed: Bool = false,  // to the end of the file
   bytes_used: Size = 0,     // of the reader's buffer
 }
 
-fn Feed.is_low(self) -> Bool { not @is_parsed and @events.size - @next < low_event_count }
+fn Feed.is_low(self) -> Bool { not @is_parsed and @run.waiting_count() < low_event_count }
 
 fn Feed.parse(edit self, block: [u8]) {
-  @events.remove_range(0, @next)
-  @next = 0
+  var events = List<Event>()
   @is_parsed = block.size < block_bytes
-  @bytes_used = @parser.parse(block, @is_parsed, edit @events) catch bad {
+  @bytes_used = @parser.parse(block, @is_parsed, edit events) catch bad {
     fail BadTrace { message: "{@file_name}:{bad.number}: {bad.problem.message}" }
   }
+
+  @run.extend(events)
 }
 
 // The name that the trace gives, or else its file's, without the folder or the extension.
@@ -55,7 +57,7 @@ pub fn Feeds.open(files: [cli.File]) -> Feeds {
   opened.refill()
   var names = Set<Text>()
   for feed in opened.feeds {
-    if feed.events.is_empty() {
+    if feed.run.waiting_count() == 0 {
       fail BadTrace { message: "{feed.file_name}: the trace has no events" }
     }
 
@@ -72,7 +74,7 @@ pub fn Feeds.open(files: [cli.File]) -> Feeds {
 
 // Reads on until every feed has an event to play, or has ended.
 fn Feeds.refill(edit self) {
-  while @feeds.any(feed => feed.next == feed.events.size and not feed.is_parsed) {
+  while @feeds.any(feed => feed.run.waiting_count() == 0 and not feed.is_parsed) {
     for i, edit feed in @feeds {
       if feed.is_low() {
         @readers[i].skip(feed.bytes_used)
@@ -92,27 +94,26 @@ pub fn Feeds.reserves(self, fallback: Memory) -> List<Memory> {
 }
 
 pub fn Feeds.start(self) -> Time {
-  @feeds.map(feed => feed.events[0].time).min() else panic("there's at least one trace")
+  @feeds.map(feed => feed.run.next_time()).min() else panic("there's at least one trace")
 }
 
-// Passes each event on with the position of its file. Of events at the same time, the earlier
-// file's go first.
-pub fn Feeds.for_each_event<E>(take self, handle: fn(Size, Event) fails E) {
-  ended = Int.max_value()
-  var next_times: List<Int> = @feeds.map(feed => Int(feed.events[0].time))
-  while next_times.find_min_by(time => time) is some(heap) and next_times[heap] != ended {
-    // Until its time moves on, this feed stays the first.
-    time = next_times[heap]
-    loop {
-      edit feed = @feeds[heap]
-      handle(heap, feed.events[feed.next])
-      feed.next += 1
-      if feed.next == feed.events.size { @refill() }
-      next_time: Int = @feeds[heap].events.get(@feeds[heap].next)?.time else ended
-      if next_time != time {
-        next_times[heap] = next_time
-        break
-      }
+// Passes on the events a stretch at a time, as a window for each file.
+pub fn Feeds.for_each_stretch<E>(take self, handle: fn([Window]) fails E) {
+  while @feeds.any(feed => feed.run.waiting_count() > 0) {
+    // An event that's still unread can't come before the last one that was read from its file.
+    var horizon = Turn { time: Int.max_value(), heap: 0 }
+    for heap, feed in @feeds {
+      time = feed.run.last_time()
+      if not feed.is_parsed and time < horizon.time { horizon = Turn { time, heap } }
     }
+
+    windows =
+      List.filled_by(@feeds.size, heap => @feeds[heap].run.window(horizon.latest_time(heap)))
+    handle(windows)
+    for heap, count in windows.map(window => window.last_row()) {
+      @feeds[heap].run.mark_played(count)
+    }
+
+    @refill()
   }
 }

@@ -1,8 +1,11 @@
 // The policy to compare with: after each collection, a heap's limit becomes a fixed multiple of its
 // live size. Each heap decides alone, so the limits may add up to more than the machine has.
 import ./collector { Collector }
+import ./merge { Series }
+import ./peak
 import ./service { Service }
 import ./units { Memory }
+import ./window { Window }
 
 pub type Multiple = Decimal(2) where 1 <= it <= 100
 
@@ -41,17 +44,66 @@ pub fn FixedPolicy.new(multiple: Multiple, services: [Service]) -> FixedPolicy {
   FixedPolicy { multiple, collectors, highest_total: total, limits, total }
 }
 
-// The most that the heap's service can have allocated before `make_room` has anything to do.
+// The most that the heap's service can have allocated before it's collected.
 pub fn FixedPolicy.allowance(self, heap: Size) -> Int { @collectors[heap].allowance(@limits[heap]) }
 
-pub fn FixedPolicy.make_room(edit self, heap: Size, service: Service) {
-  if service.usage.allocated <= @allowance(heap) { return }
-  @collectors[heap].collect(service.usage)
+// One heap's limits under one policy during a window, beginning with the one that it had before.
+type History { times: List<Int> = [], limits: List<Int> = [], row: Size = 0 }
 
-  limit = limit_for(@multiple, service.usage.live, service.reserve)
-  @total += limit - @limits[heap]
-  @limits[heap] = limit
-  @highest_total = max(@highest_total, @total)
+// Collects each heap, under each policy, at every event that takes it over its limit.
+pub fn play(edit policies: [FixedPolicy], windows: [Window], services: [Service]) {
+  var histories = List.filled(windows.size, History {})
+  for edit policy in policies {
+    policy.collect_full_heaps(windows, services, edit histories)
+    policy.follow_total(histories)
+  }
+}
+
+// Each collection depends on the one before it in its heap. So the heaps take turns, which lets the
+// processor work on several at once.
+simd fn FixedPolicy.collect_full_heaps(
+  edit self,
+  windows: [Window],
+  services: [Service],
+  edit histories: [History],
+) {
+  for heap, edit history in histories {
+    history.times.clear()
+    history.times.push(windows[heap].time(0))
+    history.limits.clear()
+    history.limits.push(@limits[heap])
+    history.row = 0
+  }
+
+  var busy_heaps = List.filled_by(windows.size, heap => Size(heap))
+  while not busy_heaps.is_empty() {
+    var busy_count: Size = 0
+    for i in 0..busy_heaps.size {
+      heap = busy_heaps[i]
+      edit history = histories[heap]
+      history.row = windows[heap].first_over(@allowance(heap), from: history.row) else continue
+
+      usage = windows[heap].usage(history.row)
+      @collectors[heap].collect(usage)
+      @limits[heap] = limit_for(@multiple, usage.live, services[heap].reserve)
+      history.times.push(windows[heap].time(history.row))
+      history.limits.push(@limits[heap])
+      busy_heaps[busy_count] = heap
+      busy_count += 1
+    }
+
+    busy_heaps.truncate(busy_count)
+  }
+}
+
+fn FixedPolicy.follow_total(edit self, histories: [History]) {
+  limits = histories.map(history => Series { times: history.times, values: history.limits })
+  if peak.highest_rise(limits, above: @highest_total - @total) is some(found) {
+    @highest_total = @total + found.rise
+  }
+
+  @total = 0
+  for limit in @limits { @total += limit }
 }
 
 pub fn FixedPolicy.work(self) -> i128 { collector.total_work(@collectors) }

@@ -1,7 +1,20 @@
 import ./collector { Usage }
+import ./stepping
+import ./trace { Event }
 
 fn service_at(live: Memory, allocated: Memory) -> Service {
   Service { reserve: 10, usage: Usage { live, objects: 1, allocated } }
+}
+
+// Plays one event, which brings the heap to the service's usage.
+fn FixedPolicy.make_room(edit self, heap: Size, service: Service) {
+  var policies: List<FixedPolicy> = [self]
+  before = @collectors.map(each => each.measured)
+  stepping.with_event(before, heap, Event { usage: service.usage }, windows => {
+    play(edit policies, windows, List.filled(windows.size, service))
+  })
+
+  self = copy policies[0]
 }
 
 expect limit_for(1.5, live: 101, reserve: 10) == 151

@@ -55,9 +55,8 @@ fn run(options: Options) -> u8 {
     print(report.moves_heading + report.move_lines(replay, names))
   }
 
-  traces.for_each_event((heap, event) => {
-    has_moved = replay.play(heap, event)
-    if has_moved and options.moves { print(report.move_lines(replay, names)) }
+  traces.for_each_stretch(windows => {
+    replay.play(windows, moved => if options.moves { print(report.move_lines(moved, names)) })
   })
 
   if options.moves { print("\n") }

@@ -1,6 +1,10 @@
 import random
 import ./model { ModelHeap }
-import ./trace { Parser }
+import ./plain
+import ./run { Run }
+import ./samples
+import ./stepping
+import ./trace { Event, Parser }
 
 type HeapCount = Int where 1 <= it <= 4
 
@@ -47,7 +51,7 @@ fn Trial.step(edit self, time: Int, heap: Size, allocation: Int?) {
 
   var events = List<Event>()
   _ = @parsers[heap].parse(line, is_last: true, edit events)
-  _ = @replay.play(heap, events[0])
+  stepping.play(edit @replay, heap, events[0])
 
   @peak_need = max(@peak_need, @balanced.sum(each => each.live() + each.reserve))
   if @shortfall is none {
@@ -146,4 +150,41 @@ test "a multiple that goes over the machine is dropped, unless it was chosen" {
   var trial = Trial(100, [0])
   trial.step(0, 0, 80)
   expect trial.replay.policies.map(policy => policy.multiple) == [1.0, 1.1, 1.2, 1.5]
+}
+
+// Plays random traces in stretches of random lengths, on a machine that's near their peak.
+fn expect_same_in_stretches(seed: u64, heap_count: Size) -> plain.Outcome {
+  var rng = random.new(seed)
+  scale = 1 << rng.below(30)
+  traces = List.filled_by(heap_count, _ => samples.random_events(edit rng, 1000, scale, most: 500))
+  reserves = List.filled_by(heap_count, _ => Memory(rng.below(3) * scale))
+  needed = Int(plain.play(0, reserves, 1.5, traces).peak_need.bytes)
+  machine = [needed * 3 / 4, max(needed - 1, 0), needed, needed * 5 / 4, needed * 4][rng.below(5)]
+
+  events = plain.merged(traces)
+  var replay = Replay(machine, reserves, chosen: 1.5, start: events[0].1.time)
+  var runs = List.filled(heap_count, Run()), moves = plain.moves_of(replay), played = 0
+  for heap, edit run in runs { run.extend(traces[heap]) }
+  while played < events.size {
+    stretch = events[played..].first_items(1 + rng.below(1 << rng.below(12)))
+    counts = List.filled_by(heap_count, heap => stretch.count(((each, _)) => each == heap))
+    windows = List.filled_by(heap_count, heap => runs[heap].window(1 << 48).up_to(counts[heap]))
+    replay.play(windows, moved => moves.append(plain.moves_of(moved)))
+    for heap, edit run in runs { run.mark_played(counts[heap]) }
+    played += stretch.size
+  }
+
+  expected = plain.play(machine, reserves, 1.5, traces)
+  expect plain.outcome_of(replay, moves) == expected
+  expected
+}
+
+test "stretches of any length give what single events do" (seed: u64, heap_count: HeapCount) {
+  _ = expect_same_in_stretches(seed, heap_count)
+}
+
+test "the random stretches reach shortfalls, and many handovers without one" {
+  outcomes = List.filled_by(60, seed => expect_same_in_stretches(u64(seed), 1 + seed % 7))
+  expect outcomes.count(each => each.shortfall?.allocating_heap is not none) >= 5
+  expect outcomes.count(each => each.shortfall is none and each.moves.size > 100) >= 5
 }

@@ -17,29 +17,23 @@ pub fn Service.recently_allocated(self) -> Traffic {
   @usage.allocated - @allocated_before_last_period
 }
 
-pub fn Service.pass_periods(edit self, count: Int) {
-  require count >= 1
-
-  @allocated_before_last_period = if count == 1 {
-    @allocated_before_this_period
-  } else {
-    @usage.allocated
-  }
-
-  @allocated_before_this_period = @usage.allocated
+// `allocated` is all that the service had allocated when the period began.
+pub fn Service.begin_period(edit self, allocated: Traffic) {
+  @allocated_before_last_period = @allocated_before_this_period
+  @allocated_before_this_period = allocated
 }
 
 test "an allocation counts in its own period and the next" {
   var service = Service { reserve: 0 }
-  service.usage.allocated = 100
-  service.pass_periods(1)
+  service.begin_period(100)
   service.usage.allocated = 130
   expect service.recently_allocated() == 130
 
-  service.pass_periods(1)
+  service.begin_period(130)
   expect service.recently_allocated() == 30
 
   service.usage.allocated = 200
-  service.pass_periods(2)
+  service.begin_period(200)
+  service.begin_period(200)
   expect service.recently_allocated() == 0
 }

@@ -1,0 +1,127 @@
+// The whole program as it would be written with no thought for speed. It reads one line at a time,
+// sorts all the events, and plays each under every policy.
+import ./balancer { Balancer }
+import ./collector { Collector, Usage }
+import ./fixed { Multiple }
+import ./ledger { Move }
+import ./replay { PeakNeed, Replay, Shortfall }
+import ./service { Service }
+import ./trace { Event }
+import ./units { Memory, Time }
+
+pub data Policy { multiple: Multiple, collectors: List<Collector>, highest_total: i128 }
+
+// All that a report is made from.
+pub data Outcome {
+  now: Time,
+  event_count: Int,
+  usages: List<Usage>,
+  peaks: List<Usage>,
+  peak_need: PeakNeed,
+  shortfall: Shortfall?,
+  collectors: List<Collector>,
+  policies: List<Policy>,  // the chosen one, and the others that fit
+  moves: List<(Time, Move)>,
+}
+
+pub fn moves_of(replay: Replay) -> List<(Time, Move)> {
+  replay.balancer.ledger.moves.map(move => (replay.now, move))
+}
+
+pub fn outcome_of(replay: Replay, moves: [(Time, Move)]) -> Outcome {
+  Outcome {
+    now: replay.now,
+    event_count: replay.event_count,
+    usages: replay.services.map(service => service.usage),
+    peaks: replay.peaks,
+    peak_need: replay.peak_need,
+    shortfall: replay.shortfall,
+    collectors: replay.balancer.collectors,
+    policies: replay.policies.map(each => Policy {
+      multiple: each.multiple,
+      collectors: each.collectors,
+      highest_total: each.highest_total,
+    }),
+    moves,
+  }
+}
+
+// Each event with its heap, in the order that they're played.
+pub fn merged(traces: [List<Event>]) -> List<(Size, Event)> {
+  var events = List<(Size, Event)>()
+  for heap, each in traces { events.append(each.map(event => (Size(heap), event))) }
+  events.sorted_by(((_, event)) => event.time)
+}
+
+pub fn play(
+  machine: Memory,
+  reserves: [Memory],
+  chosen: Multiple,
+  traces: [List<Event>],
+) -> Outcome {
+  events = merged(traces)
+  start = events[0].1.time
+  var services = reserves.map(reserve => Service { reserve })
+  var balancer = Balancer(machine, services.size), period_end = start + 30_000
+  var outcome = Outcome {
+    now: start,
+    event_count: events.size,
+    usages: [],
+    peaks: List.filled(services.size, Usage {}),
+    peak_need: PeakNeed { time: start, bytes: reserves.sum() },
+    shortfall: none,
+    collectors: [],
+    policies: fixed.multiples_to_try(chosen).map(multiple => Policy {
+      multiple,
+      collectors: List.filled(services.size, Collector()),
+      highest_total: reserves.sum(),
+    }),
+    moves: [],
+  }
+
+  outcome.rebalance(edit balancer, services, none)
+  for (heap, event) in events {
+    outcome.now = event.time
+    while period_end <= event.time {
+      for edit service in services { service.begin_period(service.usage.allocated) }
+      period_end += 30_000
+    }
+
+    services[heap].usage = event.usage
+    need = services.sum(service => service.usage.live + service.reserve)
+    if event.usage.live > outcome.peaks[heap].live { outcome.peaks[heap] = event.usage }
+    if need > outcome.peak_need.bytes {
+      outcome.peak_need = PeakNeed { time: event.time, bytes: need }
+    }
+
+    if outcome.shortfall is not none { continue }
+
+    for edit policy in outcome.policies { policy.make_room(heap, services) }
+    is_full = balancer.collectors[heap].occupied(event.usage) > balancer.ledger.limits[heap]
+    if is_full or need > machine { outcome.rebalance(edit balancer, services, heap) }
+  }
+
+  outcome.policies.retain(policy => policy.multiple == chosen or policy.highest_total <= machine)
+  Outcome { ..outcome, usages: services.map(each => each.usage), collectors: balancer.collectors }
+}
+
+fn Outcome.rebalance(edit self, edit balancer: Balancer, services: [Service], heap: Size?) {
+  if balancer.rebalance(services) is some(missing) {
+    live_sizes = services.map(service => service.usage.live)
+    @shortfall = Shortfall { time: @now, missing, allocating_heap: heap, live_sizes }
+  } else {
+    for move in balancer.ledger.moves { @moves.push((@now, move)) }
+  }
+}
+
+fn Policy.limit(self, heap: Size, services: [Service]) -> Int {
+  fixed.limit_for(@multiple, @collectors[heap].measured.live, services[heap].reserve)
+}
+
+fn Policy.make_room(edit self, heap: Size, services: [Service]) {
+  if @collectors[heap].occupied(services[heap].usage) <= @limit(heap, services) { return }
+  @collectors[heap].collect(services[heap].usage)
+  var total = 0
+  for each in 0..services.size { total += @limit(each, services) }
+  @highest_total = max(@highest_total, total)
+}

@@ -1,0 +1,51 @@
+// One heap's events over a stretch of the replay.
+import ./ascending { Ascending }
+import ./collector { Usage }
+import ./merge { Series }
+
+// Row 0 is the last event that was played before, or has the time -1 if there was none. The totals
+// in the columns are counted from `origin`.
+pub data Window {
+  times: Ascending,
+  allocated: Ascending,
+  lives: [Int],
+  objects: [Int],
+  origin: Usage,
+  peak: Usage,  // when the most was first alive, over some stretch that includes this one
+}
+
+pub fn Window.last_row(self) -> Size { @times.items.size - 1 }
+
+pub inline fn Window.time(self, row: Size) -> Int { @times.items[row] }
+
+pub inline fn Window.usage(self, row: Size) -> Usage {
+  Usage {
+    live: @origin.live + @lives[row],
+    objects: @origin.objects + @objects[row],
+    allocated: @origin.allocated + @allocated.items[row],
+  }
+}
+
+// Returns the first row after `from` at which more than `allowance` has been allocated.
+pub inline fn Window.first_over(self, allowance: Int, from: Size) -> Size? {
+  row = @allocated.last_at_most(allowance - @origin.allocated, from)
+  if row < @last_row() { row + 1 } else { none }
+}
+
+pub fn Window.live_sizes(self) -> Series { Series { times: @times.items, values: @lives } }
+
+pub fn Window.up_to(self, last_row: Size) -> Window {
+  Window {
+    ..self,
+    times: Ascending(@times.items[..=last_row]),
+    allocated: Ascending(@allocated.items[..=last_row]),
+    lives: @lives[..=last_row],
+    objects: @objects[..=last_row],
+  }
+}
+
+// A place in the order of events. Of events at the same time, the earlier heap's go first.
+pub data Turn { time: Int, heap: Size }
+
+// The latest time of this heap's events that are played by the end of the turn.
+pub inline fn Turn.latest_time(self, heap: Size) -> Int { @time - Int(heap > @heap) }
