@@ -1,0 +1,38 @@
+pub fn read_from(edit lines: Lines, text: [u8], from: Size, to: Size) {
+  lines.read(from, to, (at, edit into) => {
+    part = text[min(at, text.size)..].first_items(into.size)
+    into[..part.size].copy_from(part)
+    part.size
+  })
+}
+
+fn pieces_of(text: Str, piece_bytes: Size) -> List<Text> {
+  var lines = Lines(), pieces = List<Text>()
+  for from in 0..text.size + piece_bytes by piece_bytes {
+    read_from(edit lines, text, from, from + piece_bytes)
+    if not lines.text().is_empty() { pieces.push(lines.text().utf8_lossy()) }
+  }
+
+  pieces
+}
+
+expect pieces_of("ab\ncd\n\ne", 3) == ["ab\n", "cd\n", "\ne"]
+expect pieces_of("ab\ncd\n\ne", 4) == ["ab\ncd\n", "\ne"]
+
+test "every line is in one piece, and whole" (
+  line_sizes: List<u8>,
+  piece_bytes: u8,
+  is_ended: Bool,
+) {
+  text = line_sizes.map(size => "x".repeat(size)).join("\n") + (if is_ended { "\n" } else { "" })
+  pieces = pieces_of(text, 1 + Int(piece_bytes))
+  expect pieces.join("") == text
+  expect pieces[..max(pieces.size - 1, 0)].all(piece => piece.ends_with("\n"))
+}
+
+test "the longest line is read whole, and an endless one only until it's too long" {
+  longest = "x".repeat(max_line_bytes) + "\n"
+  expect pieces_of("\n" + longest + "y\n", 2)[0] == "\n" + longest
+  expect pieces_of("\n" + "x".repeat(2 * max_line_bytes), 2)
+    == ["\n" + "x".repeat(max_line_bytes + 1)]
+}
