@@ -34,7 +34,8 @@ fn Feed.parse(edit self, block: [u8]) {
     fail BadTrace { message: "{@file_name}:{bad.number}: {bad.problem.message}" }
   }
 
-  @run.extend(events)
+  @run.keep_waiting_of(copy @run)
+  for event in events { @run.push(event) }
 }
 
 // The name that the trace gives, or else its file's, without the folder or the extension.

@@ -1,15 +1,9 @@
-pub fn read_from(edit lines: Lines, text: [u8], from: Size, to: Size) {
-  lines.read(from, to, (at, edit into) => {
-    part = text[min(at, text.size)..].first_items(into.size)
-    into[..part.size].copy_from(part)
-    part.size
-  })
-}
+import ./samples
 
 fn pieces_of(text: Str, piece_bytes: Size) -> List<Text> {
   var lines = Lines(), pieces = List<Text>()
   for from in 0..text.size + piece_bytes by piece_bytes {
-    read_from(edit lines, text, from, from + piece_bytes)
+    samples.read_lines(edit lines, text, from, from + piece_bytes)
     if not lines.text().is_empty() { pieces.push(lines.text().utf8_lossy()) }
   }
 

@@ -6,8 +6,21 @@ import ./fixed { Multiple }
 import ./ledger { Move }
 import ./replay { PeakNeed, Replay, Shortfall }
 import ./service { Service }
-import ./trace { Event }
+import ./trace { BadLine, Event, Parser }
 import ./units { Memory, Time }
+
+// Returns the events, and the bad line that ended them.
+pub fn parse(text: [u8]) -> (List<Event>, BadLine?) {
+  var parser = Parser(), events = List<Event>(), number = 0
+  for line in text.split('\n') {
+    number += 1
+    parser.parse_line(line, edit events) catch problem {
+      return (events, BadLine { number, problem })
+    }
+  }
+
+  (events, none)
+}
 
 pub data Policy { multiple: Multiple, collectors: List<Collector>, highest_total: i128 }
 

@@ -164,7 +164,7 @@ fn expect_same_in_stretches(seed: u64, heap_count: Size) -> plain.Outcome {
   events = plain.merged(traces)
   var replay = Replay(machine, reserves, chosen: 1.5, start: events[0].1.time)
   var runs = List.filled(heap_count, Run()), moves = plain.moves_of(replay), played = 0
-  for heap, edit run in runs { run.extend(traces[heap]) }
+  for (heap, event) in events { runs[heap].push(event) }
   while played < events.size {
     stretch = events[played..].first_items(1 + rng.below(1 << rng.below(12)))
     counts = List.filled_by(heap_count, heap => stretch.count(((each, _)) => each == heap))

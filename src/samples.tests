@@ -1,6 +1,7 @@
 // Generates traces.
 import random
 import ./collector { Usage }
+import ./lines { Lines }
 import ./trace { Event }
 
 // Traces differ in how dense and how spiky they are, and in whether they grow. Some begin late, and
@@ -26,4 +27,44 @@ pub fn random_events(edit rng: random.Rng, start: Int, scale: Int, most: Int) ->
   }
 
   events
+}
+
+// Writes the events in one style, and perhaps with an oddity here and there.
+pub fn text_of(edit rng: random.Rng, events: [Event]) -> Text {
+  ending = if rng.below(5) == 0 { "\r\n" } else { "\n" }
+  lines_per_oddity = 1 << (2 * rng.below(8))
+  var text = "", before = Usage {}
+  for event in events {
+    (bytes, objects) = (event.usage.live - before.live, event.usage.objects - before.objects)
+    kind = if bytes < 0 or objects < 0 { "free" } else { "alloc" }
+    oddity = if rng.below(lines_per_oddity) == 0 { rng.below(5) } else { -1 }
+    text.add(match oddity {
+      0 => "# note\n"
+      1 => "\n"
+      2 => "0"
+      else => ""
+    })
+
+    text.add("{event.time} {kind}{if oddity == 3 { "\t" } else { " " }}{bytes.abs()}")
+    if objects.abs() != 1 or oddity == 4 { text.add(" {objects.abs()}") }
+    text.add(ending)
+    before = event.usage
+  }
+
+  text
+}
+
+// A valid trace, whose times may gain a digit as it goes, and whose numbers have any length.
+pub fn random_text(edit rng: random.Rng) -> Text {
+  start = max(10.pow(rng.below(15)) - rng.below(50_000), 0)
+  events = random_events(edit rng, start, scale: 1 << rng.below(34), most: 1000)
+  text_of(edit rng, events)
+}
+
+pub fn read_lines(edit lines: Lines, text: [u8], from: Size, to: Size) {
+  lines.read(from, to, (at, edit into) => {
+    part = text[min(at, text.size)..].first_items(into.size)
+    into[..part.size].copy_from(part)
+    part.size
+  })
 }

@@ -75,14 +75,14 @@ fn Parser.parse_usual_lines(edit self, block: [u8], from: Size, edit events: Lis
 }
 
 // This has room for three numbers and what's between them.
-const usual_line_lookahead = 64
+pub const usual_line_lookahead = 64
 
 // " alloc " and " free ", as little-endian words.
 const alloc_word: u64 = " alloc \0".bytes.load_le64(0)
 const free_word: u64 = " free \0\0".bytes.load_le64(0)
 
 // Returns the change that the text begins with, and the size of its line.
-inline fn usual_change(text: [u8]) -> (Change, Size)? {
+pub inline fn usual_change(text: [u8]) -> (Change, Size)? {
   require text.size == usual_line_lookahead
 
   (time, time_end) = try read_number(text, 0)
@@ -110,7 +110,7 @@ inline fn usual_change(text: [u8]) -> (Change, Size)? {
   (change, line_break + 1)
 }
 
-fn Parser.parse_line(edit self, line: [u8], edit events: List<Event>) {
+pub fn Parser.parse_line(edit self, line: [u8], edit events: List<Event>) {
   if line.size > max_line_bytes { fail Problem.line_too_long }
   text = if @line_count == 1 { line.strip_prefix("\u{feff}") else line } else { line }
   words = text.words().list()
@@ -133,8 +133,18 @@ fn Parser.parse_line(edit self, line: [u8], edit events: List<Event>) {
   }
 }
 
+// Reads a line that comes after the first event. Returns none if it's blank or a comment.
+pub fn parse_later_line(line: [u8]) -> Change? {
+  if line.size > max_line_bytes { fail Problem.line_too_long }
+  words = line.words().list()
+  first = try words.first()
+  if first.starts_with("#") { return none }
+  if first == "name" or first == "reserve" { fail Problem.late_setting }
+  parse_change(words) else fail Problem.bad_event
+}
+
 // What one event's line says.
-data Change { time: Time, is_free: Bool, bytes: Memory, objects: Memory }
+pub data Change { time: Time, is_free: Bool, bytes: Memory, objects: Memory }
 
 fn parse_change(words: [[u8]]) -> Change? {
   if not 3 <= words.size <= 4 { return none }
@@ -149,7 +159,7 @@ fn parse_change(words: [[u8]]) -> Change? {
   }
 }
 
-inline fn Event.after(self, change: Change) -> Event {
+pub inline fn Event.after(self, change: Change) -> Event {
   if change.time < @time { fail Problem.time_goes_back }
 
   usage = if change.is_free {

@@ -7,11 +7,13 @@ pub const mebibyte = 1 << 20
 // 256 TiB is all that a 64-bit process can usually address.
 pub const max_bytes = 1 << 48
 
+pub const max_traffic = 1 << 62
+
 // An amount of memory.
 pub type Memory = Int where 0 <= it <= max_bytes
 
 // All the bytes that a service has allocated over some time, which can be far more than fits in it.
-pub type Traffic = Int where 0 <= it <= 1 << 62
+pub type Traffic = Int where 0 <= it <= max_traffic
 
 // A time in a trace, in milliseconds. The range is enough for Unix time.
 pub type Time = Int where 0 <= it <= 1 << 48

@@ -1,0 +1,88 @@
+import random
+import ./plain
+import ./samples
+import ./trace { Parser }
+
+// Reads the text in pieces, after a first event, and plays only some of what's waiting after each.
+// Returns the events, and the bad line that ended them.
+fn read_in_pieces(text: [u8], first: Event, piece_bytes: Size) -> (List<Event>, BadLine?) {
+  var waiting = Run(), batch = Batch(), lines = Lines(), line_count = 0
+  var events = List<Event>(), bad: BadLine? = none, peak = first.usage
+  waiting.push(first)
+  for from in 0..text.size by piece_bytes {
+    samples.read_lines(edit lines, text, from, from + piece_bytes)
+    batch.parse(lines)
+    found = batch.follow(Event { time: waiting.last_time(), usage: waiting.usage(waiting.last) })
+    bad = found.map(line => BadLine { ..line, number: line_count + line.number })
+    line_count += batch.line_count()
+
+    waiting.join(edit batch.run)
+    if batch.run.waiting_count() > 0 { waiting.keep_waiting_of(batch.run) }
+    if waiting.peak.live > peak.live { peak = waiting.peak }
+    play_some(edit waiting, max(waiting.waiting_count() - from % 5, 0), edit events)
+    if bad is not none { break }
+  }
+
+  play_some(edit waiting, waiting.waiting_count(), edit events)
+  expect peak == events.max_by(event => event.usage.live)?.usage
+  (events, bad)
+}
+
+fn play_some(edit run: Run, count: Size, edit events: List<Event>) {
+  window = run.window(1 << 48)
+  for row in 1..=count {
+    events.push(Event { time: window.time(row), usage: window.usage(row) })
+  }
+
+  run.mark_played(count)
+}
+
+fn expect_same_as_line_by_line(first_line: Str, text: [u8], piece_bytes: Size = 1 << 20) {
+  (expected, bad) = plain.parse(concat([first_line, "\n", text]))
+  expect read_in_pieces(text, expected[0], min(piece_bytes, text.size + 1))
+    == (expected, bad.map(line => BadLine { ..line, number: line.number - 1 }))
+}
+
+test "a piece may end anywhere" {
+  text = "5 alloc 100\n# note\n\n 5\talloc 60 3 \r\n9 free 20 2\n9 free 141\n9 free 0"
+  expect_same_as_line_by_line(each("0 alloc 0", "0 alloc 1"), text, each(1..=text.size))
+}
+
+test "each problem is found, even if it depends on an earlier piece" {
+  line = each(
+    "1 alloc",
+    "name api",
+    "reserve 1M",
+    "4 alloc 5",
+    "5 free 8",
+    "5 free 1 3",
+    "5 alloc 281474976710650",
+    "5 alloc 1 281474976710655",
+    "#".repeat(trace.max_line_bytes + 1),
+  )
+
+  text = "# one\n5 alloc 2\n\n{line}\n# two\n6 alloc 1\nwrong\n"
+  expect plain.parse("5 alloc 5\n" + text).1?.number == 5
+  expect_same_as_line_by_line("5 alloc 5", text, each(8, 17, 1000))
+}
+
+test "totals that could overflow are refused at the right line" {
+  most = "281474976710656"
+  line = each("1 alloc {most}\n1 free {most}\n", "1 alloc {most}\n", "1 free {most} {most}\n")
+  expect_same_as_line_by_line("0 alloc 0", line.repeat(33_000), each(100_000, 2_000_000))
+}
+
+test "stale bytes after the last line don't continue it" {
+  expect_same_as_line_by_line("0 alloc 0", "1 alloc 11111\n1 alloc 2", piece_bytes: 15)
+  expect_same_as_line_by_line("0 alloc 0", "1 alloc 1\n1 alloc 11\n1 alloc 2", piece_bytes: 10)
+}
+
+test "random traces read as they do line by line" (seed: u64, is_damaged: Bool) {
+  var rng = random.new(seed)
+  var text = samples.random_text(edit rng).into_bytes()
+  if is_damaged {
+    text[rng.below(text.size)] = "0 \n\r#x9/:".bytes[rng.below(9)]
+  }
+
+  expect_same_as_line_by_line("0 alloc 0 0", text, 1 + rng.below(1 << (4 + rng.below(13))))
+}
