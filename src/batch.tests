@@ -86,3 +86,33 @@ test "random traces read as they do line by line" (seed: u64, is_damaged: Bool) 
 
   expect_same_as_line_by_line("0 alloc 0 0", text, 1 + rng.below(1 << (4 + rng.below(13))))
 }
+
+test "the fast path agrees with the plain one, whichever byte of a line is changed or dropped" {
+  first_line = "5 alloc 99999999999 999"
+  for line in ["12345678 alloc 4096\n", "7 free 123456789 12\r\n"] {
+    after = "99999999 free 1\n99999999 alloc 1\n"
+    for at in 0..line.size {
+      expect_same_as_line_by_line(first_line, concat([line[..at], line[at + 1..], after]))
+      for byte in 0..256 {
+        expect_same_as_line_by_line(first_line, concat([
+          line[..at],
+          [u8(byte)],
+          line[at + 1..],
+          after,
+        ]))
+      }
+    }
+  }
+}
+
+test "the fast path agrees with the plain one on numbers of every length" {
+  numbers = List.filled_by(18, count => "2".repeat(count)) + ["281474976710656", "281474976710657"]
+  for time in numbers {
+    for bytes in numbers {
+      for objects in numbers {
+        change = "{bytes} {objects}\r\n"
+        expect_same_as_line_by_line("0 alloc 0 0", "{time} alloc {change}{time} free {change}")
+      }
+    }
+  }
+}

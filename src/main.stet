@@ -3,8 +3,11 @@ import cli
 import io
 import printf
 import system
-import ./feeds { BadTrace, Feeds }
+import ./feed { BadTrace }
+import ./feeds { Feeds, Sizes }
 import ./fixed { Multiple }
+import ./input { Input }
+import ./job { Job }
 import ./replay { Replay }
 import ./report
 import ./units { Memory }
@@ -46,8 +49,9 @@ SizeOption is FromText {
 type OutputLost { message: Text }
 
 fn run(options: Options) -> u8 {
-  traces = Feeds.open(options.traces)
-  names = traces.names().map(name => printf.replace_control_chars(name))
+  inputs = options.traces.map(file => Input.open(file.text(), file.path()))
+  var traces = Feeds.open(inputs, Sizes {})
+  names = traces.names.map(name => printf.replace_control_chars(name))
   reserves = traces.reserves(fallback: options.reserve.bytes)
 
   var replay = Replay(options.memory.bytes, reserves, options.multiple, traces.start())
@@ -55,9 +59,13 @@ fn run(options: Options) -> u8 {
     print(report.moves_heading + report.move_lines(replay, names))
   }
 
-  traces.for_each_stretch(windows => {
+  var job = Job(inputs.size)
+  while traces.play(inputs, edit job, windows => {
     replay.play(windows, moved => if options.moves { print(report.move_lines(moved, names)) })
-  })
+  }) {
+    traces.plan(inputs, edit job)
+    job.parse(inputs)
+  }
 
   if options.moves { print("\n") }
   print(report.report(replay, names))

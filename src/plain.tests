@@ -11,12 +11,10 @@ import ./units { Memory, Time }
 
 // Returns the events, and the bad line that ended them.
 pub fn parse(text: [u8]) -> (List<Event>, BadLine?) {
-  var parser = Parser(), events = List<Event>(), number = 0
+  var parser = Parser(), events = List<Event>()
   for line in text.split('\n') {
-    number += 1
-    parser.parse_line(line, edit events) catch problem {
-      return (events, BadLine { number, problem })
-    }
+    found = parser.parse_line(line) catch bad { return (events, bad) }
+    if found is some(event) { events.push(event) }
   }
 
   (events, none)

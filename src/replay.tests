@@ -4,7 +4,7 @@ import ./plain
 import ./run { Run }
 import ./samples
 import ./stepping
-import ./trace { Event, Parser }
+import ./trace { Parser }
 
 type HeapCount = Int where 1 <= it <= 4
 
@@ -49,9 +49,8 @@ fn Trial.step(edit self, time: Int, heap: Size, allocation: Int?) {
     line = "{time} free {bytes}"
   }
 
-  var events = List<Event>()
-  _ = @parsers[heap].parse(line, is_last: true, edit events)
-  stepping.play(edit @replay, heap, events[0])
+  event = @parsers[heap].parse_line(line) else panic("the line is an event")
+  stepping.play(edit @replay, heap, event)
 
   @peak_need = max(@peak_need, @balanced.sum(each => each.live() + each.reserve))
   if @shortfall is none {

@@ -1,4 +1,4 @@
-// Reads one service's allocation trace, a block of text at a time.
+// Reads one service's allocation trace, a line at a time.
 //
 //   name checkout        optional, and only before the first event
 //   reserve 32M          the same
@@ -34,44 +34,41 @@ pub type Parser {
   pub readonly name: Text? = none,
   pub readonly reserve: Memory? = none,
   last: Event? = none,
-  line_count: Int = 0,
+  pub readonly line_count: Int = 0,
 }
 
 pub fn Parser.new() -> Parser { Parser {} }
 
-// Appends the events of the block's whole lines, and returns how many bytes those take up. The
-// caller begins the next block with the rest. The trace's last line needs no line break.
-pub fn Parser.parse(edit self, block: [u8], is_last: Bool, edit events: List<Event>) -> Size {
-  var at: Size = 0
-  while at < block.size {
-    at = @parse_usual_lines(block, at, edit events)
-    (line, after) = block[at..].cut('\n')
-    if after is none and not is_last and line.size <= max_line_bytes { break }
-    @line_count += 1
-    @parse_line(line, edit events) catch problem { fail BadLine { number: @line_count, problem } }
-    at = min(at + line.size + 1, block.size)
-  }
-
-  at
+// Reads the next line, and returns its event if it has one.
+pub fn Parser.parse_line(edit self, line: [u8]) -> Event? {
+  @line_count += 1
+  @read(line) catch problem { fail BadLine { number: @line_count, problem } }
 }
 
-// Parses events for as long as they're valid and written with single spaces, and returns where it
-// stopped, which is always before the block's end. `parse_line` takes every other line, and so
-// words all the errors.
-fn Parser.parse_usual_lines(edit self, block: [u8], from: Size, edit events: List<Event>) -> Size {
-  var last = @last else return from
-  var at = from
-  count_before = events.size
-  while at + usual_line_lookahead <= block.size {
-    (change, size) = usual_change(block[at..at + usual_line_lookahead]) else break
-    last = last.after(change) catch _ { break }
-    events.push(last)
-    at += size
+fn Parser.read(edit self, line: [u8]) -> Event? {
+  if line.size > max_line_bytes { fail Problem.line_too_long }
+  text = if @line_count == 1 { line.strip_prefix("\u{feff}") else line } else { line }
+  words = text.words().list()
+  first = try words.first()
+  if first.starts_with("#") { return none }
+
+  if first == "name" {
+    if @name is not none or @last is not none { fail Problem.late_setting }
+    [_, word] = words[..] else fail Problem.bad_name
+    @name = word.utf8() else fail Problem.bad_name
+    return none
   }
 
-  @last = last
-  @line_count += events.size - count_before
-  at
+  if first == "reserve" {
+    if @reserve is not none or @last is not none { fail Problem.late_setting }
+    [_, word] = words[..] else fail Problem.bad_reserve
+    @reserve = units.parse_size(word.utf8_lossy()) else fail Problem.bad_reserve
+    return none
+  }
+
+  change = parse_change(words) else fail Problem.bad_event
+  @last = (@last else Event {}).after(change)
+  @last
 }
 
 // This has room for three numbers and what's between them.
@@ -81,7 +78,8 @@ pub const usual_line_lookahead = 64
 const alloc_word: u64 = " alloc \0".bytes.load_le64(0)
 const free_word: u64 = " free \0\0".bytes.load_le64(0)
 
-// Returns the change that the text begins with, and the size of its line.
+// Returns the change that the text begins with, and the size of its line, if it's valid and written
+// with single spaces. `parse_later_line` takes every other line, and so words all the errors.
 pub inline fn usual_change(text: [u8]) -> (Change, Size)? {
   require text.size == usual_line_lookahead
 
@@ -108,29 +106,6 @@ pub inline fn usual_change(text: [u8]) -> (Change, Size)? {
   }
 
   (change, line_break + 1)
-}
-
-pub fn Parser.parse_line(edit self, line: [u8], edit events: List<Event>) {
-  if line.size > max_line_bytes { fail Problem.line_too_long }
-  text = if @line_count == 1 { line.strip_prefix("\u{feff}") else line } else { line }
-  words = text.words().list()
-  first = words.first() else return
-  if first.starts_with("#") { return }
-
-  if first == "name" {
-    if @name is not none or @last is not none { fail Problem.late_setting }
-    [_, word] = words[..] else fail Problem.bad_name
-    @name = word.utf8() else fail Problem.bad_name
-  } else if first == "reserve" {
-    if @reserve is not none or @last is not none { fail Problem.late_setting }
-    [_, word] = words[..] else fail Problem.bad_reserve
-    @reserve = units.parse_size(word.utf8_lossy()) else fail Problem.bad_reserve
-  } else {
-    change = parse_change(words) else fail Problem.bad_event
-    event = (@last else Event {}).after(change)
-    @last = event
-    events.push(event)
-  }
 }
 
 // Reads a line that comes after the first event. Returns none if it's blank or a comment.

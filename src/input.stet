@@ -1,0 +1,57 @@
+// Reads pieces of a trace from a regular file, or from a stream such as a pipe.
+import io
+import ./lines { Lines }
+
+// A regular file is read as far as the size that it had when it was opened. A stream has no size.
+pub type Input { pub readonly name: Text, file: io.File, pub readonly size: Size? }
+
+pub fn Input.open(name: Str, path: Path) -> Input {
+  file = io.open(path)
+  stat = file.stat()
+  Input { name, file, size: if stat.kind is :file { Size(stat.size) } else { none } }
+}
+
+// Any core may read any piece of a regular file.
+pub fn Input.read_lines(self, edit lines: Lines, from: Size, to: Size) {
+  size = @size else panic("a stream is read through its Stream")
+  lines.read(from, to, (at, edit into) => {
+    wanted = min(into.size, max(size - at, 0))
+    if @file.read_at(at, edit into[..wanted]) < wanted { fail @file.error(:busy) }
+    wanted
+  })
+}
+
+// The part of a stream that has been read, and may be asked for again.
+pub type Stream { offset: Size = 0, bytes: List<u8> = [], has_ended: Bool = false }
+
+pub fn Stream.new() -> Stream { Stream {} }
+
+pub fn Stream.size(self) -> Size? {
+  if @has_ended { @offset + @bytes.size } else { none }
+}
+
+pub fn Stream.read_lines(edit self, input: Input, edit lines: Lines, from: Size, to: Size) {
+  lines.read(from, to, (at, edit into) => {
+    @fill(input, at + into.size)
+    part = @bytes[min(at - @offset, @bytes.size)..].first_items(into.size)
+    into[..part.size].copy_from(part)
+    part.size
+  })
+}
+
+pub fn Stream.fill(edit self, input: Input, end: Size) {
+  held = @bytes.size
+  if @has_ended or @offset + held >= end { return }
+  @bytes.grow_to(end - @offset, 0)
+  count = input.file.read_at(@offset + held, edit @bytes[held..])
+  @has_ended = held + count < @bytes.size
+  @bytes.truncate(held + count)
+}
+
+// Says that no lines will be asked for that begin before this offset.
+pub fn Stream.forget_before(edit self, offset: Size) {
+  count = min(offset - 1 - @offset, @bytes.size)
+  if count < max(@bytes.size / 2, 1) { return }
+  @bytes.remove_range(0, count)
+  @offset += count
+}
