@@ -7,9 +7,9 @@ import ./feed { BadTrace }
 import ./feeds { Feeds, Sizes }
 import ./fixed { Multiple }
 import ./input { Input }
-import ./job { Job }
 import ./replay { Replay }
 import ./report
+import ./session { Crew, Session }
 import ./units { Memory }
 
 const exit_shortfall = 1
@@ -50,22 +50,20 @@ type OutputLost { message: Text }
 
 fn run(options: Options) -> u8 {
   inputs = options.traces.map(file => Input.open(file.text(), file.path()))
-  var traces = Feeds.open(inputs, Sizes {})
+  sizes = Sizes {}
+  traces = Feeds.open(inputs, sizes)
   names = traces.names.map(name => printf.replace_control_chars(name))
   reserves = traces.reserves(fallback: options.reserve.bytes)
 
-  var replay = Replay(options.memory.bytes, reserves, options.multiple, traces.start())
+  start = Replay(options.memory.bytes, reserves, options.multiple, traces.start())
   if options.moves {
-    print(report.moves_heading + report.move_lines(replay, names))
+    print(report.moves_heading + report.move_lines(start, names))
   }
 
-  var job = Job(inputs.size)
-  while traces.play(inputs, edit job, windows => {
-    replay.play(windows, moved => if options.moves { print(report.move_lines(moved, names)) })
-  }) {
-    traces.plan(inputs, edit job)
-    job.parse(inputs)
-  }
+  crew = Crew.for_inputs(inputs, sizes.job)
+  replay = session.play(inputs, Session { feeds: traces, replay: start }, crew, moved => {
+    if options.moves { print(report.move_lines(moved, names)) }
+  })
 
   if options.moves { print("\n") }
   print(report.report(replay, names))

@@ -1,0 +1,59 @@
+import random
+import system { FakeDisk }
+import ./feed { BadTrace }
+import ./feeds { Sizes }
+import ./ledger { Move }
+import ./plain
+import ./samples
+import ./units { Memory, Time }
+
+with Fs, Disk, FileInfo, FileControl = FakeDisk.new()
+
+locked port Moves = MoveLog
+
+port type MoveLog { moves: List<(Time, Move)> }
+
+pub fn MoveLog.add(edit self, take moves: List<(Time, Move)>) { @moves.append(moves) }
+pub fn MoveLog.all(self) -> List<(Time, Move)> { @moves }
+
+const small = Sizes { job: 300, least_piece: 20, checked_first: 0 }
+
+fn inputs_of(texts: [Text]) -> List<Input> {
+  List.filled_by(texts.size, heap => {
+    Fs.files["./{heap}"] = copy texts[heap].bytes
+    Input.open("{heap}", "./{heap}")
+  })
+}
+
+// The cores run in a different order each time, and go to sleep almost at once.
+fn outcome_on_cores(inputs: [Input], machine: Memory, core_count: Size) -> plain.Outcome {
+  feeds = Feeds.open(inputs, small)
+  start = Replay(machine, feeds.reserves(fallback: 10), chosen: 2.0, feeds.start())
+  with Moves = MoveLog { moves: plain.moves_of(start) } {
+    crew = Crew { core_count, looks_before_sleep: 2 }
+    replay = simulate(only: [], () => {
+      play(
+        inputs,
+        Session { feeds, replay: start },
+        crew,
+        moved => Moves.add(plain.moves_of(moved)),
+      )
+    })
+
+    plain.outcome_of(replay, Moves.all())
+  }
+}
+
+test "any number of cores get the plain program's answer" (seed: u64) {
+  var rng = random.new(seed)
+  traces = List.filled_by(1 + rng.below(4), _ => samples.random_events(edit rng, 0, 100, most: 80))
+  inputs = inputs_of(traces.map(events => samples.text_of(edit rng, events)))
+  machine = 200 << rng.below(5)
+  expect outcome_on_cores(inputs, machine, core_count: 1 + rng.below(4))
+    == plain.play(machine, List.filled(traces.size, Memory(10)), 2.0, traces)
+}
+
+test "a bad line stops every core" {
+  inputs = inputs_of(["1 alloc 1\n".repeat(100) + "wrong\n", "2 alloc 1\n".repeat(500)])
+  expect outcome_on_cores(inputs, 1000, core_count: 3) fails BadTrace { .. }
+}
