@@ -2,7 +2,8 @@
 //
 // The totals are counted from the start of the piece. Whether they're possible, as when something
 // is freed, is checked later from their extremes, once the totals before the piece are known.
-import ./columns { Columns, Row }
+import ./block { Scratch, block_bytes }
+import ./columns { Columns, Extremes, Row }
 import ./lines { Lines }
 import ./run { Run }
 import ./trace { BadLine, Change, Event, Problem }
@@ -10,14 +11,6 @@ import ./units { max_bytes, max_traffic }
 
 // A batch has a spare row in front for this many bytes of its text. See `Run.join`.
 const bytes_per_spare_row = 512
-
-data Extremes {
-  lowest_live: Int = 0,
-  highest_live: Int = 0,
-  lowest_objects: Int = 0,
-  highest_objects: Int = 0,
-  is_in_order: Bool = true,
-}
 
 // One batch is used for piece after piece, to keep its memory.
 pub type Batch {
@@ -32,10 +25,30 @@ pub fn Batch.new() -> Batch { Batch {} }
 // Parses as far as the first line that's certain to be bad.
 pub fn Batch.parse(edit self, lines: Lines) {
   @begin(lines.text().size)
-  var at = lines.start
-  while at < lines.end {
-    at = @parse_usual_lines(lines, at)
-    if at == lines.end or not @is_possible() { break }
+  var scratch = Scratch(), at = lines.start, pause = block_bytes / 2
+  while at < lines.end and @problem is none and is_possible(@run.columns.get(@run.last)) {
+    window = lines.buffer[at - block.lead_bytes..][..block.window_bytes]
+    size = min(lines.end - at, block_bytes)
+    parsed = block.parse(window, size, edit scratch, edit @run.columns, @run.last, edit @extremes)
+    if parsed is some((line_count, bytes)) {
+      @run.last += line_count
+      (at, pause) = (at + bytes, block_bytes / 2)
+    } else {
+      // Blocks are tried less and less often, while they keep failing.
+      at = @parse_singly(lines, at, min(at + pause, lines.end))
+      pause *= 2
+    }
+  }
+}
+
+// Parses the lines that begin in this range, and returns where it stopped.
+fn Batch.parse_singly(edit self, lines: Lines, from: Size, to: Size) -> Size {
+  first = @run.last
+  var at = from
+  while at < to {
+    at = @parse_usual_lines(lines.buffer, at, to, lines.end)
+    row = @run.columns.get(@run.last)
+    if at >= to or not is_possible(row) { break }
 
     line = lines.buffer[at..lines.end].cut('\n').0
     change = trace.parse_later_line(line) catch problem {
@@ -43,72 +56,69 @@ pub fn Batch.parse(edit self, lines: Lines) {
       break
     }
 
-    if change is some(event) { @push(event) } else { @skipped_after.push(@run.last) }
+    if change is some(event) {
+      @push(row_after(row, event))
+    } else {
+      @skipped_after.push(@run.last)
+    }
+
     at += line.size + 1
   }
 
-  @extremes = extremes_of(@run.columns, @run.played, @run.last)
+  @extremes.include(@run.columns, first, @run.last)
+  at
 }
 
 fn Batch.begin(edit self, text_bytes: Size) {
   // Memory that was needed for a far larger piece is given back.
   if @run.columns.capacity() > text_bytes + 64 { @run.columns = Columns {} }
 
-  first = text_bytes / bytes_per_spare_row
+  // The first event is in a row that's a multiple of 8, so that vectors don't straddle cache lines.
+  first = text_bytes / bytes_per_spare_row / 8 * 8 + 7
   @run.columns.reserve(first + 1)
   @run.columns.set(first, Row {})
   (@run.played, @run.last) = (first, first)
+  @extremes = Extremes {}
   @skipped_after.clear()
   @problem = none
 }
 
 // Parses events for as long as they're written with single spaces, and returns where it stopped.
-fn Batch.parse_usual_lines(edit self, lines: Lines, from: Size) -> Size {
-  var at = from
-  while at < lines.end and @is_possible() {
-    (change, size) =
-      trace.usual_change(lines.buffer[at..at + trace.usual_line_lookahead]) else break
-    if size > lines.end - at { break }
-    @push(change)
+simd fn Batch.parse_usual_lines(edit self, buffer: [u8], from: Size, to: Size, end: Size) -> Size {
+  var at = from, row = @run.columns.get(@run.last)
+  while at < to and is_possible(row) {
+    (change, size) = trace.usual_change(buffer[at..at + trace.usual_line_lookahead]) else break
+    if size > end - at { break }
+    row = row_after(row, change)
+    @push(row)
     at += size
   }
 
   at
 }
 
-inline fn Batch.push(edit self, change: Change) {
-  before = @run.columns.get(@run.last)
-  sign = if change.is_free { -1 } else { 1 }
+inline fn Batch.push(edit self, row: Row) {
   @run.last += 1
   @run.columns.reserve(@run.last + 1)
-  @run.columns.set(@run.last, Row {
+  @run.columns.set(@run.last, row)
+}
+
+inline fn row_after(before: Row, change: Change) -> Row {
+  sign = 1 - 2 * Int(change.is_free)
+  Row {
     time: change.time,
     live: before.live + sign * change.bytes,
     objects: before.objects + sign * change.objects,
-    allocated: before.allocated + (if change.is_free { 0 } else { change.bytes }),
-  })
+    allocated: before.allocated + max(sign * change.bytes, 0),
+  }
 }
 
 // Whether the totals could be valid after some earlier trace. Stopping when they can't keeps them
 // from overflowing.
-inline fn Batch.is_possible(self) -> Bool {
-  row = @run.columns.get(@run.last)
-  (row.live.abs() <= max_bytes) & (row.objects.abs() <= max_bytes) & (row.allocated <= max_traffic)
-}
-
-simd fn extremes_of(columns: Columns, first: Size, last: Size) -> Extremes {
-  (times, lives) = (columns.times[first..=last], columns.lives[first..=last])
-  objects = columns.objects[first..=last]
-  var found = Extremes {}, steps_back = 0
-  for at in 1..times.size {
-    found.lowest_live = min(found.lowest_live, lives[at])
-    found.highest_live = max(found.highest_live, lives[at])
-    found.lowest_objects = min(found.lowest_objects, objects[at])
-    found.highest_objects = max(found.highest_objects, objects[at])
-    steps_back |= Int(times[at] < times[at - 1])
-  }
-
-  Extremes { ..found, is_in_order: steps_back == 0 }
+inline fn is_possible(row: Row) -> Bool {
+  -max_bytes <= row.live <= max_bytes
+    and -max_bytes <= row.objects <= max_bytes
+    and row.allocated <= max_traffic
 }
 
 pub fn Batch.line_count(self) -> Size { @run.waiting_count() + @skipped_after.size }
@@ -120,7 +130,8 @@ pub fn Batch.follow(edit self, previous: Event) -> BadLine? {
   if not @is_valid_after(previous) and @first_impossible_row(previous) is some((row, problem)) {
     @run.last = row - 1
     @skipped_after.retain(earlier_row => earlier_row < row)
-    @extremes = extremes_of(@run.columns, @run.played, @run.last)
+    @extremes = Extremes {}
+    @extremes.include(@run.columns, @run.played, @run.last)
     @problem = problem
   }
 

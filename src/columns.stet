@@ -36,3 +36,28 @@ pub inline fn Columns.set(edit self, at: Size, row: Row) {
   @objects[at] = row.objects
   @allocated[at] = row.allocated
 }
+
+// What has to be known of some rows, to check them once their totals' starting point is known too.
+pub data Extremes {
+  lowest_live: Int = 0,
+  highest_live: Int = 0,
+  lowest_objects: Int = 0,
+  highest_objects: Int = 0,
+  is_in_order: Bool = true,
+}
+
+// Takes in the rows after `first`, up to `last`.
+pub simd fn Extremes.include(edit self, columns: Columns, first: Size, last: Size) {
+  (times, lives) = (columns.times[first..=last], columns.lives[first..=last])
+  objects = columns.objects[first..=last]
+  var found = copy self, steps_back = 0
+  for at in 1..times.size {
+    found.lowest_live = min(found.lowest_live, lives[at])
+    found.highest_live = max(found.highest_live, lives[at])
+    found.lowest_objects = min(found.lowest_objects, objects[at])
+    found.highest_objects = max(found.highest_objects, objects[at])
+    steps_back |= Int(times[at] < times[at - 1])
+  }
+
+  self = Extremes { ..found, is_in_order: @is_in_order and steps_back == 0 }
+}

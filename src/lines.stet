@@ -1,13 +1,14 @@
 // Reads the lines that begin in a range of a trace's bytes. Each line begins in just one range, so
 // a trace can be cut anywhere, and its pieces read in any order.
+import ./block
 import ./trace { max_line_bytes }
 
 // Enough to finish a range's last line without another read, unless that's an unusual one.
 const usual_overhang = 128
 
 // A parser may load this many bytes around the text, whatever they hold.
-pub const margin_before = 64
-pub const margin_after = 64
+const margin_before = 64
+const margin_after = block.window_bytes
 
 pub type Lines {
   pub readonly buffer: List<u8> = [],

@@ -15,8 +15,10 @@ pub type Memory = Int where 0 <= it <= max_bytes
 // All the bytes that a service has allocated over some time, which can be far more than fits in it.
 pub type Traffic = Int where 0 <= it <= max_traffic
 
+pub const max_time = 1 << 48
+
 // A time in a trace, in milliseconds. The range is enough for Unix time.
-pub type Time = Int where 0 <= it <= 1 << 48
+pub type Time = Int where 0 <= it <= max_time
 
 // How long one collection takes, in nanoseconds.
 pub type Cost = Int where 0 <= it <= 1 << 53

@@ -1,0 +1,84 @@
+// Vector arithmetic for parsing sixteen lines side by side.
+
+// Eight bytes of text from each of eight lines. A word's last byte is its highest.
+pub type Words = [u64; 8]
+
+// A number from each of sixteen lines.
+pub type Numbers = [i32; 16]
+
+pub const each_byte: u64 = 0x0101_0101_0101_0101
+
+pub inline fn bytes_of(words: Words) -> [u8; 64] {
+  var bytes = [u8(0); 64]
+  for k in 0..8 { bytes.store_le64(8 * k, words[k]) }
+  bytes
+}
+
+// Each byte of the words has to be from 0 to 9. This joins neighbors: digits to pairs, to fours and
+// to all eight.
+pub inline fn decimal_values(low: Words, high: Words) -> Numbers {
+  (low_fours, high_fours) = (fours_of(low), fours_of(high))
+  var fours = [i16(0); 32], values = [i32(0); 16]
+  for k in 0..32 {
+    fours[k] = i16.wrap(if k < 16 { low_fours[k] } else { high_fours[k - 16] })
+  }
+
+  for k in 0..16 {
+    values[k] = i32(fours[2 * k]) * 10_000 + i32(fours[2 * k + 1])
+  }
+
+  values
+}
+
+inline fn fours_of(words: Words) -> Numbers {
+  bytes = bytes_of(words)
+  var pairs = [i16(0); 32], fours = [i32(0); 16]
+  for k in 0..32 {
+    pairs[k] = i16((bytes.load_le16(2 * k) *% (1 + (10 << 8))) >> 8)
+  }
+
+  for k in 0..16 { fours[k] = i32(pairs[2 * k]) * 100 + i32(pairs[2 * k + 1]) }
+  fours
+}
+
+pub inline fn low_halves(low: Words, high: Words) -> Numbers {
+  var halves = [i32(0); 16]
+  for k in 0..16 {
+    halves[k] = i32.wrap(if k < 8 { low[k] } else { high[k - 8] })
+  }
+
+  halves
+}
+
+pub inline fn high_halves(low: Words, high: Words) -> Numbers {
+  var halves = [i32(0); 16]
+  for k in 0..16 {
+    halves[k] = i32.wrap((if k < 8 { low[k] } else { high[k - 8] }) >> 32)
+  }
+
+  halves
+}
+
+// Sixteen numbers of eight digits add up to less than 2^31, so these sums never wrap.
+pub inline fn running_sums(take sums: Numbers) -> Numbers {
+  add_shifted(edit sums, 1)
+  add_shifted(edit sums, 2)
+  add_shifted(edit sums, 4)
+  add_shifted(edit sums, 8)
+  sums
+}
+
+inline fn add_shifted(edit sums: Numbers, distance: Size) {
+  var shifted = [i32(0); 16]
+  for k in 0..16 {
+    shifted[k] = if k >= distance { sums[k - distance] } else { 0 }
+  }
+
+  for k in 0..16 { sums[k] = sums[k] +% shifted[k] }
+}
+
+test "the largest numbers are read, and added up" {
+  nines = decimal_values([each_byte * 9; 8], [0x0807_0605_0403_0201; 8])
+  expect nines[7] == 99_999_999 and nines[8] == 12_345_678
+  expect running_sums([99_999_999; 16])[15] == 1_599_999_984
+}
