@@ -1,4 +1,5 @@
 // Searches a column of times or running totals, which usually rise at a steady pace.
+import hint
 import masks
 
 // This many items around a guess are compared at once.
@@ -8,34 +9,53 @@ const probe_size = 16
 const slope_bits = 32
 
 // The items never go down, and are at most 2^62 apart.
-pub type Ascending { pub readonly items: [Int], items_per_unit: Int } where items.size > 0
+pub type Ascending { pub readonly items: [Int], highest: Int, items_per_unit: Int }
+  where items.size > 0
 
 pub fn Ascending.new(items: [Int]) -> Ascending {
   require items.size > 0
 
-  span = items[items.size - 1] - items[0]
-  Ascending { items, items_per_unit: (items.size << slope_bits) / max(span, 1) }
+  highest = items[items.size - 1]
+  Ascending {
+    items,
+    highest,
+    items_per_unit: (items.size << slope_bits) / max(highest - items[0], 1),
+  }
 }
+
+// About how many items it takes to rise this far, which may be no further than they do rise.
+pub inline fn Ascending.steps_for(self, rise: Int) -> Int { (rise * @items_per_unit) >> slope_bits }
+
+pub inline fn Ascending.exceeds(self, value: Int) -> Bool { @highest > value }
 
 // Returns the position of the last item that's at most `value`. The item at `from` has to be one.
 pub inline fn Ascending.last_at_most(self, value: Int, from: Size) -> Size {
-  last = @items.size - 1
-  if @items[last] <= value { return last }
-
-  if @items.size >= probe_size {
-    guess = from + (((value - @items[from]) * @items_per_unit) >> slope_bits)
-    start = max(0, min(guess - probe_size / 2 + 1, @items.size - probe_size))
-    count = count_at_most(@items[start..start + probe_size], value)
-    if 0 < count < probe_size { return start + count - 1 }
-  }
-
-  bisect(@items, value, from)
+  if not @exceeds(value) { return @items.size - 1 }
+  @last_at_most_near(value, from + @steps_for(value - @items[from]))
 }
 
-inline fn count_at_most(items: [Int], value: Int) -> Int {
-  require items.size == probe_size
+// The first item has to be at most `value`, and the last above it.
+pub inline fn Ascending.last_at_most_near(self, value: Int, guess: Int) -> Size {
+  probe(@items, value, guess) else @search_again(value, guess)
+}
 
-  masks.bitmask_x16(k => items[k] <= value).count_ones()
+simd fn Ascending.search_again(self, value: Int, guess: Int) -> Size {
+  hint.no_inline()
+  if @items.size < probe_size { return @items.count(item => item <= value) - 1 }
+
+  at = guess.clamp(0, @items.size - 1)
+  probe(@items, value, at + @steps_for(value - @items[at])) else {
+    bisect(@items, value, if @items[at] <= value { at } else { 0 })
+  }
+}
+
+// Returns the answer if it's near the guess.
+inline fn probe(items: [Int], value: Int, guess: Int) -> Size? {
+  start = min(max(guess - probe_size / 2 + 1, 0), items.size - probe_size)
+  if start < 0 { return none }
+  nearby = items[start..start + probe_size]
+  count = masks.bitmask_x16(k => nearby[k] <= value).count_ones()
+  if 0 < count < probe_size { start + count - 1 } else { none }
 }
 
 // The answer is often close by, so this takes longer and longer strides until it has passed it.

@@ -44,6 +44,15 @@ pub fn Collector.collect(edit self, usage: Usage) {
   @work += usage.collection_cost()
 }
 
+// Takes on the collections that another collector made after this one's last.
+pub fn Collector.continue_with(edit self, later: Collector) {
+  if later.collections == 0 { return }
+  @measured = later.measured
+  @collections += later.collections
+  @bytes_traced += later.bytes_traced
+  @work += later.work
+}
+
 pub fn total_work(collectors: [Collector]) -> i128 {
   var total: i128 = 0
   for collector in collectors { total += collector.work }

@@ -10,7 +10,7 @@ import ./window { Turn, Window }
 
 // How many bytes are read at once. No answer depends on the first two.
 pub data Sizes {
-  job: Size = 512 * 1024,
+  job: Size = 256 * 1024,
   least_piece: Size = 4096,
 
   // A bad line this near the start of a trace is reported before anything is played.

@@ -47,63 +47,103 @@ pub fn FixedPolicy.new(multiple: Multiple, services: [Service]) -> FixedPolicy {
 // The most that the heap's service can have allocated before it's collected.
 pub fn FixedPolicy.allowance(self, heap: Size) -> Int { @collectors[heap].allowance(@limits[heap]) }
 
-// One heap's limits under one policy during a window, beginning with the one that it had before.
-type History { times: List<Int> = [], limits: List<Int> = [], row: Size = 0 }
+// What one policy does to one heap during a window.
+type Sweep {
+  first_allowance: Int = -1,
+  collector: Collector = Collector(),  // with just this window's collections
+  highest_limit: Int = 0,
 
-// Collects each heap, under each policy, at every event that takes it over its limit.
+  // The limit that the heap began with, and the one after each collection.
+  times: List<Int> = [],
+  limits: List<Int> = [],
+}
+
+// Collects each heap, under each policy, at every event that takes it over its limit. The policies
+// have to go from the smallest multiple up.
 pub fn play(edit policies: [FixedPolicy], windows: [Window], services: [Service]) {
-  var histories = List.filled(windows.size, History {})
+  var sweeps = List.filled(windows.size, Sweep {})
   for edit policy in policies {
-    policy.collect_full_heaps(windows, services, edit histories)
-    policy.follow_total(histories)
+    policy.update_sweeps(windows, services, edit sweeps)
+    policy.apply(sweeps)
   }
 }
 
-// Each collection depends on the one before it in its heap. So the heaps take turns, which lets the
-// processor work on several at once.
-simd fn FixedPolicy.collect_full_heaps(
-  edit self,
+// Replaces the sweeps of the policy before with this one's.
+simd fn FixedPolicy.update_sweeps(
+  self,
   windows: [Window],
   services: [Service],
-  edit histories: [History],
+  edit sweeps: [Sweep],
 ) {
-  for heap, edit history in histories {
-    history.times.clear()
-    history.times.push(windows[heap].time(0))
-    history.limits.clear()
-    history.limits.push(@limits[heap])
-    history.row = 0
-  }
+  for heap, edit sweep in sweeps {
+    (window, reserve) = (windows[heap], services[heap].reserve)
+    (allowance, limit) = (@allowance(heap), @limits[heap])
 
-  var busy_heaps = List.filled_by(windows.size, heap => Size(heap))
-  while not busy_heaps.is_empty() {
-    var busy_count: Size = 0
-    for i in 0..busy_heaps.size {
-      heap = busy_heaps[i]
-      edit history = histories[heap]
-      history.row = windows[heap].first_over(@allowance(heap), from: history.row) else continue
+    // While a heap is small, its reserve sets its limit under all the smaller multiples. Those soon
+    // fall into step, and then have the same sweep.
+    is_in_step = sweep.first_allowance == allowance and sweep.limits[0] == limit
+    peak_live = window.peak.live
+    if is_in_step and limit_for(@multiple, peak_live, reserve) == peak_live + reserve { continue }
 
-      usage = windows[heap].usage(history.row)
-      @collectors[heap].collect(usage)
-      @limits[heap] = limit_for(@multiple, usage.live, services[heap].reserve)
-      history.times.push(windows[heap].time(history.row))
-      history.limits.push(@limits[heap])
-      busy_heaps[busy_count] = heap
-      busy_count += 1
-    }
-
-    busy_heaps.truncate(busy_count)
+    sweep.run(window, @multiple, reserve, allowance, limit)
   }
 }
 
-fn FixedPolicy.follow_total(edit self, histories: [History]) {
-  limits = histories.map(history => Series { times: history.times, values: history.limits })
-  if peak.highest_rise(limits, above: @highest_total - @total) is some(found) {
-    @highest_total = @total + found.rise
+inline fn Sweep.run(
+  edit self,
+  window: Window,
+  multiple: Multiple,
+  reserve: Memory,
+  first_allowance: Int,
+  first_limit: Int,
+) {
+  @first_allowance = first_allowance
+  @times.clear()
+  @limits.clear()
+  @times.push(window.time(0))
+  @limits.push(first_limit)
+
+  var collector = Collector(), highest_limit = first_limit
+  if window.first_over(first_allowance, from: 0) is some(first_row) {
+    // Collections are guessed to be evenly spaced, so that the next search needn't wait for a
+    // limit.
+    live = window.usage(first_row).live
+    stride = window.rows_to_allocate(limit_for(multiple, live, reserve) - live)
+    @times.reserve(window.last_row() / (stride + 1) + 8)
+    @limits.reserve(window.last_row() / (stride + 1) + 8)
+
+    var row = first_row
+    loop {
+      usage = window.usage(row)
+      collector.collect(usage)
+      limit = limit_for(multiple, usage.live, reserve)
+      highest_limit = max(highest_limit, limit)
+      @times.push(window.time(row))
+      @limits.push(limit)
+      row = window.first_over_near(collector.allowance(limit), guess: row + stride) else break
+    }
   }
 
-  @total = 0
-  for limit in @limits { @total += limit }
+  (@collector, @highest_limit) = (collector, highest_limit)
+}
+
+fn FixedPolicy.apply(edit self, sweeps: [Sweep]) {
+  var ceiling: i128 = 0, total: i128 = 0
+  for heap, sweep in sweeps {
+    @collectors[heap].continue_with(sweep.collector)
+    @limits[heap] = sweep.limits[sweep.limits.size - 1]
+    ceiling += sweep.highest_limit
+    total += @limits[heap]
+  }
+
+  if ceiling > @highest_total {
+    limits = sweeps.map(sweep => Series { times: sweep.times, values: sweep.limits })
+    if peak.highest_rise(limits, above: @highest_total - @total) is some(found) {
+      @highest_total = @total + found.rise
+    }
+  }
+
+  @total = total
 }
 
 pub fn FixedPolicy.work(self) -> i128 { collector.total_work(@collectors) }

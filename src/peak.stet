@@ -10,9 +10,6 @@ import ./merge { Series }
 // Rows are tested for candidates this many at a time.
 const block_rows = 32
 
-// Looking at a candidate in one other heap takes about as long as merging this many events.
-const events_per_search = 4
-
 // How far the sum has risen above where it began, and when it first did.
 pub data Peak { time: Int, rise: i128 }
 
@@ -29,8 +26,9 @@ pub simd fn highest_rise(series: [Series], above: i128) -> Peak? {
     event_count += each.times.size - 1
   }
 
+  // A search takes a little less time than merging an event does.
   times = series.map(each => Ascending(each.times))
-  var best: Peak? = none, wanted = above + 1, searches_left = event_count / events_per_search
+  var best: Peak? = none, wanted = above + 1, searches_left = event_count
   for heap, each in series {
     // A sum that's climbing is highest near its end, and finding that first rules out the most.
     var end = each.values.size
@@ -39,6 +37,7 @@ pub simd fn highest_rise(series: [Series], above: i128) -> Peak? {
       if least > ceilings[heap].highest { break }
       row = last_at_least(each.values[1..end], Int(max(least, Int.min_value()))) else break
       end = row + 1
+      if each.values[end] <= each.values[row] { continue }
 
       time = each.times[end]
       var rise = settled_rise + (each.values[end] - ceilings[heap].settled)

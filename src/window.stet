@@ -28,8 +28,19 @@ pub inline fn Window.usage(self, row: Size) -> Usage {
 
 // Returns the first row after `from` at which more than `allowance` has been allocated.
 pub inline fn Window.first_over(self, allowance: Int, from: Size) -> Size? {
-  row = @allocated.last_at_most(allowance - @origin.allocated, from)
-  if row < @last_row() { row + 1 } else { none }
+  value = allowance - @origin.allocated
+  if @allocated.exceeds(value) { @allocated.last_at_most(value, from) + 1 } else { none }
+}
+
+// The same, when the row is probably near this one.
+pub inline fn Window.first_over_near(self, allowance: Int, guess: Int) -> Size? {
+  value = allowance - @origin.allocated
+  if @allocated.exceeds(value) { @allocated.last_at_most_near(value, guess) + 1 } else { none }
+}
+
+// About how many rows it takes to allocate this much, or all of them.
+pub inline fn Window.rows_to_allocate(self, bytes: Int) -> Size {
+  @allocated.steps_for(min(bytes, @allocated.items[@last_row()] - @allocated.items[0]))
 }
 
 pub fn Window.live_sizes(self) -> Series { Series { times: @times.items, values: @lives } }
