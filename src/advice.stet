@@ -14,18 +14,16 @@ pub data Profile {
 }
 
 pub fn profiles(replay: Replay) -> List<Profile> {
-  List.filled_by(replay.services.size, i => {
-    service = replay.services[i]
-
+  List.filled_by(replay.course.reserves.size, i => {
     // A heap that was never collected is measured by a trial at its peak, which isn't counted as
     // work.
-    var collector: Collector = copy replay.balancer.collectors[i]
-    if collector.collections == 0 { collector.collect(replay.peaks[i]) }
+    var collector: Collector = copy replay.balancing.balancer.collectors[i]
+    if collector.collections == 0 { collector.collect(replay.course.peaks[i]) }
 
     Profile {
-      peak_live: replay.peaks[i].live,
-      reserve: service.reserve,
-      allocated: service.usage.allocated,
+      peak_live: replay.course.peaks[i].live,
+      reserve: replay.course.reserves[i],
+      allocated: replay.course.usages[i].allocated,
       collection_cost: Int(collector.work / collector.collections),
       bytes_per_second: collector.bytes_traced.mul_div(1_000_000_000, collector.work, :floor)
         else panic("a collection takes time, and traces a few bytes a nanosecond at most"),
@@ -54,11 +52,10 @@ pub fn steady_limits(machine: Memory, heaps: [Profile]) -> List<Memory>? {
 
 // The balancer's last limits, rounded where that leaves each heap its minimum.
 pub fn closing_limits(replay: Replay) -> List<Memory> {
-  balancer = replay.balancer
-  List.filled_by(replay.services.size, i => {
-    service = replay.services[i]
-    live = max(service.usage.live, balancer.collectors[i].measured.live)
-    rounded(balancer.ledger.limits[i], live + service.reserve)
+  balancer = replay.balancing.balancer
+  List.filled_by(replay.course.reserves.size, i => {
+    live = max(replay.course.usages[i].live, balancer.collectors[i].measured.live)
+    rounded(balancer.ledger.limits[i], live + replay.course.reserves[i])
   })
 }
 

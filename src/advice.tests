@@ -52,13 +52,13 @@ test "a heap that's never collected is measured at its peak, and not once it has
   stepping.play(edit replay, 0, Event { usage: Usage { live: 4000, objects: 2, allocated: 4000 } })
   stepping.play(edit replay, 0, Event { usage: Usage { live: 0, objects: 0, allocated: 4000 } })
   expect profiles(replay)[0].collection_cost == 1_001_050
-  expect replay.balancer.collectors[0].work == 0
+  expect replay.balancing.balancer.collectors[0].work == 0
 }
 
 test "closing limits are rounded, but not into a heap's reserve" {
   live = 300 * mebibyte + 1
   var replay = Replay(501 * mebibyte + 7, [0, 200 * mebibyte + 1], chosen: 2.0, start: 0)
   stepping.play(edit replay, 0, Event { usage: Usage { live, objects: 1, allocated: live } })
-  expect replay.balancer.ledger.limits == [301 * mebibyte + 6, 200 * mebibyte + 1]
+  expect replay.balancing.balancer.ledger.limits == [301 * mebibyte + 6, 200 * mebibyte + 1]
   expect closing_limits(replay) == [301 * mebibyte, 200 * mebibyte + 1]
 }

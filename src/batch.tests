@@ -1,6 +1,8 @@
 import random
+import ./collector { Usage }
 import ./plain
 import ./samples
+import ./stepping
 import ./trace { Parser }
 
 // Reads the text in pieces, after a first event, and plays only some of what's waiting after each.
@@ -16,25 +18,24 @@ fn read_in_pieces(text: [u8], first: Event, piece_bytes: Size) -> (List<Event>, 
     bad = found.map(line => BadLine { ..line, number: line_count + line.number })
     line_count += batch.line_count()
 
+    latest_time = batch.run.last_time() - from % 5
     waiting.join(edit batch.run)
-    if batch.run.waiting_count() > 0 { waiting.keep_waiting_of(batch.run) }
-    if waiting.peak.live > peak.live { peak = waiting.peak }
-    play_some(edit waiting, max(waiting.waiting_count() - from % 5, 0), edit events)
+    waiting.split(
+      edit batch.run,
+      latest_time: max(latest_time, waiting.columns.times[waiting.played]),
+    )
+    record(batch.run, edit events, edit peak)
     if bad is not none { break }
   }
 
-  play_some(edit waiting, waiting.waiting_count(), edit events)
+  record(waiting, edit events, edit peak)
   expect peak == events.max_by(event => event.usage.live)?.usage
   (events, bad)
 }
 
-fn play_some(edit run: Run, count: Size, edit events: List<Event>) {
-  window = run.window(1 << 48)
-  for row in 1..=count {
-    events.push(Event { time: window.time(row), usage: window.usage(row) })
-  }
-
-  run.mark_played(count)
+fn record(run: Run, edit events: List<Event>, edit peak: Usage) {
+  events.append(stepping.events_in(run.window()))
+  if run.peak.live > peak.live { peak = run.peak }
 }
 
 fn expect_same_as_line_by_line(first_line: Str, text: [u8], piece_bytes: Size = 1 << 20) {

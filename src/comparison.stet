@@ -6,21 +6,21 @@ import ./replay { Replay }
 import ./units { Memory, rough_size, work_text }
 
 pub fn work_section(replay: Replay, names: [Text]) -> Text {
-  (machine, chosen) = (replay.balancer.ledger.machine, replay.chosen)
-  var shown = replay.policies.filter(policy => policy.multiple == chosen)
-  best = fixed.best_that_fits(replay.policies, machine)
+  (machine, chosen) = (replay.course.machine, replay.rivals.chosen)
+  var shown = replay.rivals.policies.filter(policy => policy.multiple == chosen)
+  best = fixed.best_that_fits(replay.rivals.policies, machine)
   if best is some(policy) and policy.multiple != chosen { shown.push(policy) }
 
   var rows: List<List<Text>> = [["heap", "square root"]]
   for name in names { rows.push([name]) }
   rows.append([["total"], ["collections"]])
-  add_column(edit rows, replay.balancer.collectors)
+  add_column(edit rows, replay.balancing.balancer.collectors)
   for policy in shown {
     rows[0].push(label(policy))
     add_column(edit rows, policy.collectors)
   }
 
-  var text: Text = if replay.shortfall is none {
+  var text: Text = if replay.balancing.shortfall is none {
     "Collection work, with the limits moving as the trace plays\n"
   } else {
     "Collection work, up to the shortfall\n"
@@ -28,7 +28,7 @@ pub fn work_section(replay: Replay, names: [Text]) -> Text {
 
   text.add(columns(rows))
 
-  work = collector.total_work(replay.balancer.collectors)
+  work = collector.total_work(replay.balancing.balancer.collectors)
   for policy in shown {
     fit = fit_text(policy, machine, is_best: best?.multiple == policy.multiple)
     text.add("Against {label(policy)}, {fit}: {difference(work, policy.work())}.\n")

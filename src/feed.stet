@@ -23,7 +23,7 @@ pub type Progress {
 // Adds the next piece, which ends at this offset. Its events may stay in the batch (`Run.join`).
 pub fn Progress.add(edit self, edit batch: Batch, offset: Size) {
   if @bad_line is not none {
-    batch.run.mark_played(batch.run.waiting_count())
+    batch.run.clear()
     return
   }
 
@@ -85,13 +85,9 @@ pub fn Feed.look_ahead(edit self, input: Input, end: Size) {
     to = min(trial.offset + opening_piece_bytes, end)
     @read_lines(input, edit lines, trial.offset, to)
     batch.parse(lines)
-    trial.run.mark_played(trial.run.waiting_count())
     trial.add(edit batch, to)
     if trial.bad_line is some(bad) { fail bad_trace(input, bad) }
-    if batch.run.waiting_count() > 0 {
-      batch.run.mark_played(batch.run.waiting_count())
-      trial.run.keep_waiting_of(batch.run)
-    }
+    trial.run.split(edit batch.run, latest_time: Int.max_value())
   }
 
   @progress.bytes_per_millisecond = F64(max(trial.offset - @progress.offset, 1))

@@ -3,10 +3,9 @@
 import ./feed { BadTrace, Feed, bad_trace }
 import ./input { Input }
 import ./job { Job }
-import ./run { Run }
 import ./schedule { Outlook }
 import ./units { Memory, Time }
-import ./window { Turn, Window }
+import ./window { Turn }
 
 // How many bytes are read at once. No answer depends on the first two.
 pub data Sizes {
@@ -77,56 +76,35 @@ pub fn Feeds.plan(edit self, inputs: [Input], edit job: Job) {
   }
 }
 
-// Takes the job's events, and passes on all that no unread one could come before, as a window for
-// each trace. Jobs have to come in the order that they were planned. Returns false after the last
-// event, and fails after the last one before a bad line.
-pub fn Feeds.play<E>(
-  edit self,
-  inputs: [Input],
-  edit job: Job,
-  handle: fn([Window]) fails E,
-) -> Bool {
-  for heap, edit feed in @feeds {
-    if job.pieces[heap].take() is some(piece) {
-      feed.progress.add(edit job.batches[heap], piece.to)
-    }
-  }
+// Whether more events follow those of a job.
+pub type Sequel = more | end | bad_line(BadTrace)
 
+// Takes the job's events, and gives it back all that no unread one could come before. Jobs have to
+// come in the order that they were planned.
+pub fn Feeds.line_up(edit self, inputs: [Input], edit job: Job) -> Sequel {
   var horizon = Turn { time: Int.max_value(), heap: 0 }
-  for heap, feed in @feeds {
-    time = @run_of(heap, job).last_time()
+  for heap, edit feed in @feeds {
+    edit batch = job.batches[heap]
+    if job.pieces[heap].take() is some(piece) {
+      feed.progress.add(edit batch, piece.to)
+    } else {
+      batch.run.clear()
+    }
+
+    time = if batch.run.waiting_count() > 0 {
+      batch.run.last_time()
+    } else {
+      feed.progress.run.last_time()
+    }
+
     if not feed.has_ended() and time < horizon.time { horizon = Turn { time, heap } }
   }
 
-  windows =
-    List.filled_by(@feeds.size, heap => @run_of(heap, job).window(horizon.latest_time(heap)))
-  handle(windows)
-
-  for heap, count in windows.map(window => window.last_row()) {
-    edit batch = job.batches[heap].run
-    edit waiting = @feeds[heap].progress.run
-    if batch.waiting_count() == 0 {
-      waiting.mark_played(count)
-    } else {
-      batch.mark_played(count)
-      waiting.keep_waiting_of(batch)
-      batch.mark_played(batch.waiting_count())
-    }
+  for heap, edit feed in @feeds {
+    feed.progress.run.split(edit job.batches[heap].run, horizon.latest_time(heap))
   }
 
-  if horizon.time == Int.max_value() { return false }
-  if @feeds[horizon.heap].progress.bad_line is some(bad) {
-    fail bad_trace(inputs[horizon.heap], bad)
-  }
-
-  true
-}
-
-// Wherever `Run.join` left the heap's waiting events.
-fn Feeds.run_of(self, heap: Size, job: Job) -> read Run {
-  if job.batches[heap].run.waiting_count() > 0 {
-    job.batches[heap].run
-  } else {
-    @feeds[heap].progress.run
-  }
+  if horizon.time == Int.max_value() { return :end }
+  bad = @feeds[horizon.heap].progress.bad_line else return :more
+  :bad_line(bad_trace(inputs[horizon.heap], bad))
 }

@@ -3,6 +3,7 @@ import random
 import system { FakeDisk }
 import ./plain
 import ./samples
+import ./stepping
 import ./trace { Event }
 
 with Fs, Disk, FileInfo, FileControl = FakeDisk.new()
@@ -23,25 +24,17 @@ fn read_all(texts: [Text], sizes: Sizes, job_count: Size) -> Reading {
   var reading = Reading {}
   loop {
     for edit job in jobs {
-      has_more = feeds.play(inputs, edit job, windows => {
-        reading.events.append(plain.merged(windows.map(events_in)))
-      }) catch bad {
-        return Reading { ..reading, error: bad.message }
-      }
+      sequel = feeds.line_up(inputs, edit job)
+      reading.events.append(plain.merged(job.windows().map(stepping.events_in)))
+      if sequel is :bad_line(bad) { reading.error = bad.message }
+      if sequel is not :more { return reading }
 
-      if not has_more { return reading }
       waiting = feeds.feeds.sum(feed => feed.progress.run.waiting_count())
       reading.most_waiting = max(reading.most_waiting, waiting)
       feeds.plan(inputs, edit job)
       job.parse(inputs)
     }
   }
-}
-
-fn events_in(window: Window) -> List<Event> {
-  List.filled_by(window.last_row(), at => {
-    Event { time: window.time(at + 1), usage: window.usage(at + 1) }
-  })
 }
 
 test "events come in order, whatever the size of a job" (seed: u64) {

@@ -1,11 +1,11 @@
 // The policy to compare with: after each collection, a heap's limit becomes a fixed multiple of its
 // live size. Each heap decides alone, so the limits may add up to more than the machine has.
 import ./collector { Collector }
+import ./course { Fit }
 import ./merge { Series }
 import ./peak
-import ./service { Service }
 import ./units { Memory }
-import ./window { Window }
+import ./window { Window, cut_at }
 
 pub type Multiple = Decimal(2) where 1 <= it <= 100
 
@@ -36,11 +36,11 @@ pub type FixedPolicy {
   total: i128,
 }
 
-pub fn FixedPolicy.new(multiple: Multiple, services: [Service]) -> FixedPolicy {
-  limits: List<Int> = services.map(service => limit_for(multiple, 0, service.reserve))
+pub fn FixedPolicy.new(multiple: Multiple, reserves: [Memory]) -> FixedPolicy {
+  limits: List<Int> = reserves.map(reserve => limit_for(multiple, 0, reserve))
   var total: i128 = 0
   for limit in limits { total += limit }
-  collectors = List.filled(services.size, Collector())
+  collectors = List.filled(reserves.size, Collector())
   FixedPolicy { multiple, collectors, highest_total: total, limits, total }
 }
 
@@ -58,12 +58,41 @@ type Sweep {
   limits: List<Int> = [],
 }
 
-// Collects each heap, under each policy, at every event that takes it over its limit. The policies
-// have to go from the smallest multiple up.
-pub fn play(edit policies: [FixedPolicy], windows: [Window], services: [Service]) {
+// The policies that the report may show: the chosen one, and the others that fit so far.
+pub type Rivals {
+  pub readonly policies: List<FixedPolicy>,  // from the smallest multiple up
+  pub readonly chosen: Multiple,
+  machine: Memory,
+  reserves: List<Memory>,
+}
+
+pub fn Rivals.new(machine: Memory, reserves: [Memory], chosen: Multiple) -> Rivals {
+  policies = multiples_to_try(chosen).map(multiple => FixedPolicy(multiple, reserves))
+  var rivals = Rivals { policies, chosen, machine, reserves }
+  rivals.drop_those_over_the_machine()
+  rivals
+}
+
+// Collects each heap, under each policy, at every event that takes it over its limit.
+pub fn Rivals.play(edit self, windows: [Window], fit: Fit) {
+  match fit {
+    :fits => play(edit @policies, windows, @reserves)
+    :falls_short(stop) => play(edit @policies, cut_at(windows, stop.rows), @reserves)
+    :fell_short_before => return
+  }
+
+  @drop_those_over_the_machine()
+}
+
+fn Rivals.drop_those_over_the_machine(edit self) {
+  (chosen, machine) = (@chosen, @machine)
+  @policies.retain(policy => policy.multiple == chosen or policy.highest_total <= machine)
+}
+
+fn play(edit policies: [FixedPolicy], windows: [Window], reserves: [Memory]) {
   var sweeps = List.filled(windows.size, Sweep {})
   for edit policy in policies {
-    policy.update_sweeps(windows, services, edit sweeps)
+    policy.update_sweeps(windows, reserves, edit sweeps)
     policy.apply(sweeps)
   }
 }
@@ -72,11 +101,11 @@ pub fn play(edit policies: [FixedPolicy], windows: [Window], services: [Service]
 simd fn FixedPolicy.update_sweeps(
   self,
   windows: [Window],
-  services: [Service],
+  reserves: [Memory],
   edit sweeps: [Sweep],
 ) {
   for heap, edit sweep in sweeps {
-    (window, reserve) = (windows[heap], services[heap].reserve)
+    (window, reserve) = (windows[heap], reserves[heap])
     (allowance, limit) = (@allowance(heap), @limits[heap])
 
     // While a heap is small, its reserve sets its limit under all the smaller multiples. Those soon

@@ -1,4 +1,5 @@
 import ./collector { Usage }
+import ./service { Service }
 import ./stepping
 import ./trace { Event }
 
@@ -11,7 +12,7 @@ fn FixedPolicy.make_room(edit self, heap: Size, service: Service) {
   var policies: List<FixedPolicy> = [self]
   before = @collectors.map(each => each.measured)
   stepping.with_event(before, heap, Event { usage: service.usage }, windows => {
-    play(edit policies, windows, List.filled(windows.size, service))
+    play(edit policies, windows, List.filled(windows.size, service.reserve))
   })
 
   self = copy policies[0]
@@ -21,7 +22,7 @@ expect limit_for(1.5, live: 101, reserve: 10) == 151
 expect limit_for(1.5, live: 10, reserve: 10) == 20
 
 test "a heap collects only when it goes over its limit" {
-  var policy = FixedPolicy(2.0, [service_at(0, 0), service_at(0, 0)])
+  var policy = FixedPolicy(2.0, [10, 10])
   policy.make_room(0, service_at(live: 100, allocated: 100))
   policy.make_room(0, service_at(live: 50, allocated: 200))
   expect policy.collectors[0].collections == 1
@@ -32,7 +33,7 @@ test "a heap collects only when it goes over its limit" {
 }
 
 test "the best multiple is the one with the least work that stays inside the machine" {
-  var policies = candidates.map(multiple => FixedPolicy(multiple, [service_at(0, 0)]))
+  var policies = candidates.map(multiple => FixedPolicy(multiple, [10]))
   for edit policy in policies {
     for step in 1..100 {
       policy.make_room(0, service_at(live: 100, allocated: step * 100))

@@ -4,6 +4,7 @@ import ./batch { Batch }
 import ./feed { Piece }
 import ./input { Input }
 import ./lines { Lines }
+import ./window { Window }
 
 // Both lists have an item for each heap. A Job is used again and again, to keep its memory.
 pub type Job { pub pieces: List<Piece?>, pub batches: List<Batch>, lines: Lines = Lines() }
@@ -23,3 +24,6 @@ pub fn Job.parse(edit self, inputs: [Input]) {
     }
   }
 }
+
+// The events to play, once the job has been lined up with those before it.
+pub fn Job.windows(self) -> List<Window> { @batches.map(batch => batch.run.window()) }

@@ -9,7 +9,7 @@ import ./fixed { Multiple }
 import ./input { Input }
 import ./replay { Replay }
 import ./report
-import ./session { Crew, Session }
+import ./session { Crew }
 import ./units { Memory }
 
 const exit_shortfall = 1
@@ -57,17 +57,17 @@ fn run(options: Options) -> u8 {
 
   start = Replay(options.memory.bytes, reserves, options.multiple, traces.start())
   if options.moves {
-    print(report.moves_heading + report.move_lines(start, names))
+    print(report.moves_heading + report.move_lines(start.balancing, names))
   }
 
   crew = Crew.for_inputs(inputs, sizes.job)
-  replay = session.play(inputs, Session { feeds: traces, replay: start }, crew, moved => {
+  replay = session.play(inputs, traces, start, crew, moved => {
     if options.moves { print(report.move_lines(moved, names)) }
   })
 
   if options.moves { print("\n") }
   print(report.report(replay, names))
-  if replay.shortfall is none { 0 } else { exit_shortfall }
+  if replay.balancing.shortfall is none { 0 } else { exit_shortfall }
 }
 
 fn print(text: Str) {

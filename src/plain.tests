@@ -1,10 +1,12 @@
 // The whole program as it would be written with no thought for speed. It reads one line at a time,
 // sorts all the events, and plays each under every policy.
 import ./balancer { Balancer }
+import ./balancing { Balancing, Shortfall }
 import ./collector { Collector, Usage }
+import ./course { PeakNeed }
 import ./fixed { Multiple }
 import ./ledger { Move }
-import ./replay { PeakNeed, Replay, Shortfall }
+import ./replay { Replay }
 import ./service { Service }
 import ./trace { BadLine, Event, Parser }
 import ./units { Memory, Time }
@@ -35,20 +37,20 @@ pub data Outcome {
   moves: List<(Time, Move)>,
 }
 
-pub fn moves_of(replay: Replay) -> List<(Time, Move)> {
-  replay.balancer.ledger.moves.map(move => (replay.now, move))
+pub fn moves_of(balancing: Balancing) -> List<(Time, Move)> {
+  balancing.balancer.ledger.moves.map(move => (balancing.now, move))
 }
 
 pub fn outcome_of(replay: Replay, moves: [(Time, Move)]) -> Outcome {
   Outcome {
-    now: replay.now,
-    event_count: replay.event_count,
-    usages: replay.services.map(service => service.usage),
-    peaks: replay.peaks,
-    peak_need: replay.peak_need,
-    shortfall: replay.shortfall,
-    collectors: replay.balancer.collectors,
-    policies: replay.policies.map(each => Policy {
+    now: replay.course.now,
+    event_count: replay.course.event_count,
+    usages: replay.course.usages,
+    peaks: replay.course.peaks,
+    peak_need: replay.course.peak_need,
+    shortfall: replay.balancing.shortfall,
+    collectors: replay.balancing.balancer.collectors,
+    policies: replay.rivals.policies.map(each => Policy {
       multiple: each.multiple,
       collectors: each.collectors,
       highest_total: each.highest_total,

@@ -1,10 +1,12 @@
 import random
+import ./balancing { Shortfall }
 import ./model { ModelHeap }
 import ./plain
 import ./run { Run }
 import ./samples
 import ./stepping
 import ./trace { Parser }
+import ./window { cut_at }
 
 type HeapCount = Int where 1 <= it <= 4
 
@@ -68,22 +70,23 @@ fn Trial.step(edit self, time: Int, heap: Size, allocation: Int?) {
 }
 
 fn Trial.expect_agreement(self) {
-  expect @replay.shortfall.map(found => (Int(found.time), found.missing)) == @shortfall
-  expect @replay.peak_need.bytes == @peak_need
-  policy = @replay.policies.first_where(each => each.multiple == 1.5) else panic("it was chosen")
+  expect @replay.balancing.shortfall.map(found => (Int(found.time), found.missing)) == @shortfall
+  expect @replay.course.peak_need.bytes == @peak_need
+  policy =
+    @replay.rivals.policies.first_where(each => each.multiple == 1.5) else panic("it was chosen")
   expect policy.highest_total == @highest_total
   for i, heap in @balanced {
-    expect @replay.balancer.ledger.limits[i] == heap.limit
-    expect @replay.balancer.collectors[i].collections == heap.collections
-    expect @replay.balancer.collectors[i].work == heap.work
+    expect @replay.balancing.balancer.ledger.limits[i] == heap.limit
+    expect @replay.balancing.balancer.collectors[i].collections == heap.collections
+    expect @replay.balancing.balancer.collectors[i].work == heap.work
     expect policy.collectors[i].work == @multiplied[i].work
   }
 }
 
 fn Trial.expect_no_harm(self) {
-  limits = @replay.balancer.ledger.limits
+  limits = @replay.balancing.balancer.ledger.limits
   expect limits.sum() <= @machine
-  if @replay.shortfall is not none {
+  if @replay.balancing.shortfall is not none {
     expect @peak_need > @machine
     return
   }
@@ -115,9 +118,9 @@ test "the replay agrees with a plain model" (seed: u64, heap_count: HeapCount) {
 
 test "the random trials reach shortfalls, and long runs without one" {
   replays = List.filled_by(30, seed => random_trial(u64(seed), 3).replay)
-  expect replays.count(replay => replay.shortfall?.allocating_heap is not none) >= 5
+  expect replays.count(replay => replay.balancing.shortfall?.allocating_heap is not none) >= 5
   expect replays.count(replay => {
-    replay.shortfall is none and replay.balancer.collectors[0].collections >= 10
+    replay.balancing.shortfall is none and replay.balancing.balancer.collectors[0].collections >= 10
   }) >= 5
 }
 
@@ -130,25 +133,25 @@ test "the model agrees about a heap that empties and goes quiet" {
     trial.step(time, 1, none)
   }
 
-  expect trial.replay.balancer.collectors[0].measured.live == 0
+  expect trial.replay.balancing.balancer.collectors[0].measured.live == 0
 }
 
 test "reserves that don't fit are a shortfall at the start" {
-  expect Replay(99, [50, 50], chosen: 2.0, start: 7).shortfall
+  expect Replay(99, [50, 50], chosen: 2.0, start: 7).balancing.shortfall
     == Shortfall { time: 7, missing: 1, allocating_heap: none, live_sizes: [0, 0] }
 }
 
 test "a shortfall is found even if no heap has filled up" {
   var trial = Trial(100, [10])
   trial.step(5, 0, 91)
-  expect trial.replay.shortfall
+  expect trial.replay.balancing.shortfall
     == Shortfall { time: 5, missing: 1, allocating_heap: 0, live_sizes: [91] }
 }
 
 test "a multiple that goes over the machine is dropped, unless it was chosen" {
   var trial = Trial(100, [0])
   trial.step(0, 0, 80)
-  expect trial.replay.policies.map(policy => policy.multiple) == [1.0, 1.1, 1.2, 1.5]
+  expect trial.replay.rivals.policies.map(policy => policy.multiple) == [1.0, 1.1, 1.2, 1.5]
 }
 
 // Plays random traces in stretches of random lengths, on a machine that's near their peak.
@@ -162,14 +165,14 @@ fn expect_same_in_stretches(seed: u64, heap_count: Size) -> plain.Outcome {
 
   events = plain.merged(traces)
   var replay = Replay(machine, reserves, chosen: 1.5, start: events[0].1.time)
-  var runs = List.filled(heap_count, Run()), moves = plain.moves_of(replay), played = 0
+  var runs = List.filled(heap_count, Run()), moves = plain.moves_of(replay.balancing), played = 0
   for (heap, event) in events { runs[heap].push(event) }
   while played < events.size {
     stretch = events[played..].first_items(1 + rng.below(1 << rng.below(12)))
-    counts = List.filled_by(heap_count, heap => stretch.count(((each, _)) => each == heap))
-    windows = List.filled_by(heap_count, heap => runs[heap].window(1 << 48).up_to(counts[heap]))
-    replay.play(windows, moved => moves.append(plain.moves_of(moved)))
-    for heap, edit run in runs { run.mark_played(counts[heap]) }
+    counts = List.filled_by(heap_count, heap => Size(stretch.count(((each, _)) => each == heap)))
+    windows = cut_at(runs.map(run => run.window()), counts)
+    stepping.play_windows(edit replay, windows, moved => moves.append(plain.moves_of(moved)))
+    for heap, edit run in runs { run.played += counts[heap] }
     played += stretch.size
   }
 

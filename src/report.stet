@@ -1,13 +1,14 @@
 // Turns a finished replay into the text that the user reads.
 import ./advice { Profile }
+import ./balancing { Balancing, Shortfall }
 import ./comparison
 import ./layout { columns }
-import ./replay { Replay, Shortfall }
+import ./replay { Replay }
 import ./units { Memory, Time, rough_size }
 
 pub fn report(replay: Replay, names: [Text]) -> Text {
   profiles = advice.profiles(replay)
-  verdict = if replay.shortfall is some(shortfall) {
+  verdict = if replay.balancing.shortfall is some(shortfall) {
     shortfall_section(replay, shortfall, names)
   } else {
     limits_section(replay, profiles, names)
@@ -24,27 +25,27 @@ pub fn report(replay: Replay, names: [Text]) -> Text {
 pub const moves_heading = "time limit total heap\n"
 
 // A line for each step of the latest handover.
-pub fn move_lines(replay: Replay, names: [Text]) -> Text {
+pub fn move_lines(balancing: Balancing, names: [Text]) -> Text {
   var lines = ""
-  for move in replay.balancer.ledger.moves {
-    lines.add("{replay.now} {move.limit} {move.total} {names[move.heap]}\n")
+  for move in balancing.balancer.ledger.moves {
+    lines.add("{balancing.now} {move.limit} {move.total} {names[move.heap]}\n")
   }
 
   lines
 }
 
 fn summary(replay: Replay) -> Text {
-  events = replay.event_count.with_noun("event", "events").with_commas()
-  heaps = replay.services.size.with_noun("heap", "heaps")
-  span = units.clock_text(replay.now - replay.start)
-  machine = rough_size(replay.balancer.ledger.machine)
-  peak = replay.peak_need
+  events = replay.course.event_count.with_noun("event", "events").with_commas()
+  heaps = replay.course.reserves.size.with_noun("heap", "heaps")
+  span = units.clock_text(replay.course.now - replay.course.start)
+  machine = rough_size(replay.course.machine)
+  peak = replay.course.peak_need
   "Replayed {events} of {heaps} over {span}, on a machine of {machine}.\n"
     + "Live sizes plus reserves peak at {size_in_full(peak.bytes)}, at {moment(replay, peak.time)}.\n"
 }
 
 fn limits_section(replay: Replay, profiles: [Profile], names: [Text]) -> Text {
-  machine = replay.balancer.ledger.machine
+  machine = replay.course.machine
   if advice.steady_limits(machine, profiles) is some(limits) {
     return "Suggested limits, safe for the whole trace\n" + limits_table(limits, names)
   }
@@ -66,7 +67,7 @@ fn limits_table(limits: [Memory], names: [Text]) -> Text {
 }
 
 fn measurements_section(replay: Replay, profiles: [Profile], names: [Text]) -> Text {
-  milliseconds = replay.now - replay.start
+  milliseconds = replay.course.now - replay.course.start
   var rows: List<List<Text>> = [
     ["heap", "peak live", "reserve", "allocation rate", "collection speed"],
   ]
@@ -93,11 +94,11 @@ fn shortfall_section(replay: Replay, shortfall: Shortfall, names: [Text]) -> Tex
 
   var rows: List<List<Text>> = [["heap", "live", "reserve", "minimum"]]
   for i, live in shortfall.live_sizes {
-    reserve = replay.services[i].reserve
+    reserve = replay.course.reserves[i]
     rows.push([names[i], rough_size(live), rough_size(reserve), rough_size(live + reserve)])
   }
 
-  extra = replay.peak_need.bytes - replay.balancer.ledger.machine
+  extra = replay.course.peak_need.bytes - replay.course.machine
   "SHORTFALL of {size_in_full(shortfall.missing)} at {moment(replay, shortfall.time)}\n"
     + "{cause}, so balancing stopped there.\n"
     + columns(rows)
@@ -105,7 +106,7 @@ fn shortfall_section(replay: Replay, shortfall: Shortfall, names: [Text]) -> Tex
 }
 
 fn moment(replay: Replay, time: Time) -> Text {
-  "time {time} ({units.clock_text(time - replay.start)} in)"
+  "time {time} ({units.clock_text(time - replay.course.start)} in)"
 }
 
 fn size_in_full(bytes: i128) -> Text {

@@ -46,24 +46,24 @@ pub fn Run.push(edit self, event: Event) {
   if event.usage.live > @peak.live { @peak = event.usage }
 }
 
-// The waiting events that are no later than this time.
-pub fn Run.window(self, latest_time: Int) -> Window {
-  end = @played + Ascending(@columns.times[@played..=@last]).last_at_most(latest_time, from: 0) + 1
+// How many of the waiting events are no later than this time.
+pub fn Run.count_up_to(self, latest_time: Int) -> Size {
+  Ascending(@columns.times[@played..=@last]).last_at_most(latest_time, from: 0)
+}
+
+// The waiting events.
+pub fn Run.window(self) -> Window {
   Window {
-    times: Ascending(@columns.times[@played..end]),
-    allocated: Ascending(@columns.allocated[@played..end]),
-    lives: @columns.lives[@played..end],
-    objects: @columns.objects[@played..end],
+    times: Ascending(@columns.times[@played..=@last]),
+    allocated: Ascending(@columns.allocated[@played..=@last]),
+    lives: @columns.lives[@played..=@last],
+    objects: @columns.objects[@played..=@last],
     origin: @origin,
     peak: @peak,
   }
 }
 
-pub fn Run.mark_played(edit self, count: Size) {
-  require count <= @waiting_count()
-
-  @played += count
-}
+pub fn Run.clear(edit self) { @played = @last }
 
 // Puts this run's waiting events together with those of the run that comes next, whose origin has
 // to be this one's last usage. They end up in `later` if it has spare rows in front for this run's,
@@ -78,17 +78,30 @@ pub fn Run.join(edit self, edit later: Run) {
     return
   }
 
-  if @played > @waiting_count() { @keep_waiting_of(copy self) }
+  if @played > @waiting_count() { @set_to(copy self, @played, @last) }
   @copy_rows(to: @last + 1, later, from: later.played + 1, count: later.waiting_count())
   @last += later.waiting_count()
   @peak = peak
-  later.played = later.last
+  later.clear()
 }
 
-// Replaces this run's events with those that are waiting in the other.
-pub fn Run.keep_waiting_of(edit self, other: Run) {
-  (@played, @last, @origin) = (0, other.waiting_count(), other.origin)
-  @copy_rows(to: 0, other, from: other.played, count: @last + 1)
+// After a `join`, moves the events that are no later than this time to `due`, and the rest here.
+pub fn Run.split(edit self, edit due: Run, latest_time: Int) {
+  if due.waiting_count() > 0 {
+    last_due = due.played + due.count_up_to(latest_time)
+    @set_to(due, last_due, due.last)
+    due.last = last_due
+  } else {
+    count = @count_up_to(latest_time)
+    due.set_to(self, @played, @played + count)
+    @played += count
+  }
+}
+
+// Replaces this run's events with the other's that are after one row, up to another.
+fn Run.set_to(edit self, other: Run, played: Size, last: Size) {
+  (@played, @last, @origin) = (0, last - played, other.origin)
+  @copy_rows(to: 0, other, from: played, count: @last + 1)
   @find_peak(@columns.lives[..=@last].max() else panic("there's always the row that was played"))
 }
 

@@ -29,15 +29,10 @@ fn inputs_of(texts: [Text]) -> List<Input> {
 fn outcome_on_cores(inputs: [Input], machine: Memory, core_count: Size) -> plain.Outcome {
   feeds = Feeds.open(inputs, small)
   start = Replay(machine, feeds.reserves(fallback: 10), chosen: 2.0, feeds.start())
-  with Moves = MoveLog { moves: plain.moves_of(start) } {
+  with Moves = MoveLog { moves: plain.moves_of(start.balancing) } {
     crew = Crew { core_count, looks_before_sleep: 2 }
     replay = simulate(only: [], () => {
-      play(
-        inputs,
-        Session { feeds, replay: start },
-        crew,
-        moved => Moves.add(plain.moves_of(moved)),
-      )
+      play(inputs, feeds, start, crew, moved => Moves.add(plain.moves_of(moved)))
     })
 
     plain.outcome_of(replay, Moves.all())

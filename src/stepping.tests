@@ -1,5 +1,6 @@
 // Helpers for tests that play one event at a time.
 import ./ascending { Ascending }
+import ./balancing { Balancing }
 import ./collector { Usage }
 import ./replay { Replay }
 import ./trace { Event }
@@ -30,7 +31,24 @@ pub fn with_event(before: [Usage], heap: Size, event: Event, handle: fn([Window]
   }))
 }
 
+// Plays a stretch in each part of the replay.
+pub fn play_windows(edit replay: Replay, windows: [Window], on_handover: fn(Balancing)) {
+  fit = replay.course.play(windows)
+  replay.rivals.play(windows, fit)
+  replay.balancing.play(windows, fit, on_handover)
+}
+
 pub fn play(edit replay: Replay, heap: Size, event: Event) {
-  before = replay.services.map(service => service.usage)
-  with_event(before, heap, event, windows => replay.play(windows, _ => {}))
+  with_event(
+    copy replay.course.usages,
+    heap,
+    event,
+    windows => play_windows(edit replay, windows, _ => {}),
+  )
+}
+
+pub fn events_in(window: Window) -> List<Event> {
+  List.filled_by(window.last_row(), at => {
+    Event { time: window.time(at + 1), usage: window.usage(at + 1) }
+  })
 }

@@ -18,6 +18,8 @@ pub fn Window.last_row(self) -> Size { @times.items.size - 1 }
 
 pub inline fn Window.time(self, row: Size) -> Int { @times.items[row] }
 
+pub fn Window.last_time(self) -> Int { @time(@last_row()) }
+
 pub inline fn Window.usage(self, row: Size) -> Usage {
   Usage {
     live: @origin.live + @lives[row],
@@ -53,6 +55,12 @@ pub fn Window.up_to(self, last_row: Size) -> Window {
     lives: @lives[..=last_row],
     objects: @objects[..=last_row],
   }
+}
+
+pub fn cut_at(windows: [Window], last_rows: [Size]) -> List<Window> {
+  from windows
+
+  List.filled_by(windows.size, heap => windows[heap].up_to(last_rows[heap]))
 }
 
 // A place in the order of events. Of events at the same time, the earlier heap's go first.

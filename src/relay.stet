@@ -1,0 +1,65 @@
+// Lets cores take turns with a value, in a fixed order.
+import net { ProcessCounters }
+import serving
+import tasks
+
+// Holds the value between turns. The first turn is 0.
+pub port type Baton<T: Owned> { value: Box<T>?, turn: Int = 0 }
+
+pub fn Baton.new<T: Owned>(take value: T) -> Baton<T> { Baton { value: Box.of(value) } }
+
+pub fn Baton.finish(edit self) -> T { take (@value.take() else panic("nobody holds it")).value }
+
+internal fn Baton.pick_up(edit self, turn: Int) -> Box<T>? {
+  if turn == @turn { @value.take() } else { none }
+}
+
+internal fn Baton.put_down(edit self, take value: Box<T>) {
+  @value = value
+  @turn += 1
+}
+
+// The signal that a turn has ended. Its count can be watched without taking a lock.
+pub type Bell { counter: Int, first_count: Int, rung: tasks.Notify, looks_before_sleep: Size }
+
+// Counters are this far apart, so that each has its own cache line.
+const counter_spacing = 16
+const bell_count = 3
+const counters = serving.Counters.new(bell_count * counter_spacing)
+
+// A turn usually comes sooner than a sleeping core could be woken, so a core first looks for it a
+// number of times. Bells that are in use together need different numbers.
+pub fn Bell.new(number: Size, looks_before_sleep: Size) -> Bell {
+  require number < bell_count
+
+  counter = counters.id(number * counter_spacing)
+  Bell {
+    counter,
+    first_count: ProcessCounters.count(counter),
+    rung: tasks.Notify.new(),
+    looks_before_sleep,
+  }
+}
+
+// Waits for this turn, and spends it on `work`. Returns none if the wait was canceled, as when
+// another core has failed.
+pub fn in_turn<T: Owned, R: Owned, E>(
+  baton: port Baton<T>,
+  bell: Bell,
+  turn: Int,
+  work: fn(edit T) -> R fails E,
+) -> R? fails E {
+  for _ in 0..bell.looks_before_sleep {
+    if ProcessCounters.count(bell.counter) - bell.first_count >= turn { break }
+  }
+
+  :ok(picked) = take bell.rung.wait_for_item(() => baton.pick_up(turn)) else return none
+  var held = picked
+  result = work(edit held.value)
+  baton.put_down(held)
+
+  _ = ProcessCounters.take(bell.counter, 1, Int.max_value())
+  ProcessCounters.keep(bell.counter, 1)
+  bell.rung.wake_all()
+  result
+}
