@@ -9,45 +9,57 @@ import ./run { Run }
 import ./trace { BadLine, Change, Event, Problem }
 import ./units { max_bytes, max_traffic }
 
-// A batch has a spare row in front for this many bytes of its text. See `Run.join`.
-const bytes_per_spare_row = 512
-
-// One batch is used for piece after piece, to keep its memory.
 pub type Batch {
-  pub run: Run = Run(),
+  pub run: Run = Run {},
   extremes: Extremes = Extremes {},
+  peak_is_from: Size = 0,  // a row that's at or shortly before the first with the most alive
   skipped_after: List<Size> = [],  // for each line that isn't an event, the row before it
-  problem: Problem? = none,        // with the line after all of those
+  problem: Problem? = none,  // with the line after all of those
 }
 
 pub fn Batch.new() -> Batch { Batch {} }
 
-// Parses as far as the first line that's certain to be bad.
-pub fn Batch.parse(edit self, lines: Lines) {
-  @begin(lines.text().size)
-  var scratch = Scratch(), at = lines.start, pause = block_bytes / 2
-  while at < lines.end and @problem is none and is_possible(@run.columns.get(@run.last)) {
+// Parses into the rows from `free_row` on, as far as the first line that's certain to be bad.
+pub fn Batch.parse(
+  edit self,
+  lines: Lines,
+  edit columns: Columns,
+  free_row: Size,
+  edit scratch: Scratch,
+) {
+  @begin(edit columns, free_row)
+  var at = lines.start, pause = block_bytes / 2
+  while at < lines.end and @problem is none and is_possible(columns.get(@run.last)) {
     window = lines.buffer[at - block.lead_bytes..][..block.window_bytes]
     size = min(lines.end - at, block_bytes)
-    parsed = block.parse(window, size, edit scratch, edit @run.columns, @run.last, edit @extremes)
+    (row_before, highest_before) = (@run.last, @extremes.highest_live)
+    parsed = block.parse(window, size, edit scratch, edit columns, @run.last, edit @extremes)
     if parsed is some((line_count, bytes)) {
       @run.last += line_count
       (at, pause) = (at + bytes, block_bytes / 2)
     } else {
       // Blocks are tried less and less often, while they keep failing.
-      at = @parse_singly(lines, at, min(at + pause, lines.end))
+      at = @parse_singly(lines, edit columns, at, min(at + pause, lines.end))
       pause *= 2
     }
+
+    if @extremes.highest_live > highest_before { @peak_is_from = row_before }
   }
 }
 
 // Parses the lines that begin in this range, and returns where it stopped.
-fn Batch.parse_singly(edit self, lines: Lines, from: Size, to: Size) -> Size {
+fn Batch.parse_singly(
+  edit self,
+  lines: Lines,
+  edit columns: Columns,
+  from: Size,
+  to: Size,
+) -> Size {
   first = @run.last
   var at = from
   while at < to {
-    at = @parse_usual_lines(lines.buffer, at, to, lines.end)
-    row = @run.columns.get(@run.last)
+    at = @parse_usual_lines(lines.buffer, edit columns, at, to, lines.end)
+    row = columns.get(@run.last)
     if at >= to or not is_possible(row) { break }
 
     line = lines.buffer[at..lines.end].cut('\n').0
@@ -57,7 +69,7 @@ fn Batch.parse_singly(edit self, lines: Lines, from: Size, to: Size) -> Size {
     }
 
     if change is some(event) {
-      @push(row_after(row, event))
+      @push(edit columns, row_after(row, event))
     } else {
       @skipped_after.push(@run.last)
     }
@@ -65,42 +77,46 @@ fn Batch.parse_singly(edit self, lines: Lines, from: Size, to: Size) -> Size {
     at += line.size + 1
   }
 
-  @extremes.include(@run.columns, first, @run.last)
+  @extremes.include(columns, first, @run.last)
   at
 }
 
-fn Batch.begin(edit self, text_bytes: Size) {
-  // Memory that was needed for a far larger piece is given back.
-  if @run.columns.capacity() > text_bytes + 64 { @run.columns = Columns {} }
-
+fn Batch.begin(edit self, edit columns: Columns, free_row: Size) {
   // The first event is in a row that's a multiple of 8, so that vectors don't straddle cache lines.
-  first = text_bytes / bytes_per_spare_row / 8 * 8 + 7
-  @run.columns.reserve(first + 1)
-  @run.columns.set(first, Row {})
-  (@run.played, @run.last) = (first, first)
+  before = free_row | 7
+  columns.reserve(before + 1)
+  columns.set(before, Row {})
+  (@run.before, @run.last, @peak_is_from) = (before, before, before)
   @extremes = Extremes {}
   @skipped_after.clear()
   @problem = none
 }
 
 // Parses events for as long as they're written with single spaces, and returns where it stopped.
-simd fn Batch.parse_usual_lines(edit self, buffer: [u8], from: Size, to: Size, end: Size) -> Size {
-  var at = from, row = @run.columns.get(@run.last)
+simd fn Batch.parse_usual_lines(
+  edit self,
+  buffer: [u8],
+  edit columns: Columns,
+  from: Size,
+  to: Size,
+  end: Size,
+) -> Size {
+  var at = from, row = columns.get(@run.last)
   while at < to and is_possible(row) {
     (change, size) = trace.usual_change(buffer[at..at + trace.usual_line_lookahead]) else break
     if size > end - at { break }
     row = row_after(row, change)
-    @push(row)
+    @push(edit columns, row)
     at += size
   }
 
   at
 }
 
-inline fn Batch.push(edit self, row: Row) {
+inline fn Batch.push(edit self, edit columns: Columns, row: Row) {
   @run.last += 1
-  @run.columns.reserve(@run.last + 1)
-  @run.columns.set(@run.last, row)
+  columns.reserve(@run.last + 1)
+  columns.set(@run.last, row)
 }
 
 inline fn row_after(before: Row, change: Change) -> Row {
@@ -121,39 +137,40 @@ inline fn is_possible(row: Row) -> Bool {
     and row.allocated <= max_traffic
 }
 
-pub fn Batch.line_count(self) -> Size { @run.waiting_count() + @skipped_after.size }
+pub fn Batch.line_count(self) -> Size { @run.count() + @skipped_after.size }
 
 // Makes the batch continue from this event. If a line is bad, it keeps only the events before that,
 // and returns the line, numbered from the start of the batch.
-pub fn Batch.follow(edit self, previous: Event) -> BadLine? {
+pub fn Batch.follow(edit self, columns: Columns, previous: Event) -> BadLine? {
   @run.origin = previous.usage
-  if not @is_valid_after(previous) and @first_impossible_row(previous) is some((row, problem)) {
+  if not @is_valid_after(columns, previous)
+      and @first_impossible_row(columns, previous) is some((row, problem)) {
     @run.last = row - 1
     @skipped_after.retain(earlier_row => earlier_row < row)
-    @extremes = Extremes {}
-    @extremes.include(@run.columns, @run.played, @run.last)
+    (@extremes, @peak_is_from) = (Extremes {}, @run.before)
+    @extremes.include(columns, @run.before, @run.last)
     @problem = problem
   }
 
-  @run.find_peak(@extremes.highest_live)
+  @run.find_peak(columns, @extremes.highest_live, from: @peak_is_from)
   @problem.map(problem => BadLine { number: @line_count() + 1, problem })
 }
 
-fn Batch.is_valid_after(self, previous: Event) -> Bool {
+fn Batch.is_valid_after(self, columns: Columns, previous: Event) -> Bool {
   usage = previous.usage
   @extremes.is_in_order
-    and (@run.waiting_count() == 0 or @run.next_time() >= previous.time)
+    and (@run.count() == 0 or columns.times[@run.before + 1] >= previous.time)
     and @extremes.lowest_live >= -usage.live
     and @extremes.lowest_objects >= -usage.objects
     and @extremes.highest_live <= max_bytes - usage.live
     and @extremes.highest_objects <= max_bytes - usage.objects
-    and @run.columns.allocated[@run.last] <= max_traffic - usage.allocated
+    and columns.allocated[@run.last] <= max_traffic - usage.allocated
 }
 
-fn Batch.first_impossible_row(self, previous: Event) -> (Size, Problem)? {
+fn Batch.first_impossible_row(self, columns: Columns, previous: Event) -> (Size, Problem)? {
   var event = previous
-  for at in @run.played + 1..=@run.last {
-    (before, row) = (@run.columns.get(at - 1), @run.columns.get(at))
+  for at in @run.before + 1..=@run.last {
+    (before, row) = (columns.get(at - 1), columns.get(at))
     (bytes, objects) = (row.live - before.live, row.objects - before.objects)
     is_free = bytes < 0 or objects < 0
     change = Change { time: row.time, is_free, bytes: bytes.abs(), objects: objects.abs() }

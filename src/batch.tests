@@ -1,41 +1,41 @@
 import random
+import ./backlog { Backlog }
 import ./collector { Usage }
 import ./plain
 import ./samples
 import ./stepping
-import ./trace { Parser }
+import ./window { Window }
 
 // Reads the text in pieces, after a first event, and plays only some of what's waiting after each.
 // Returns the events, and the bad line that ended them.
 fn read_in_pieces(text: [u8], first: Event, piece_bytes: Size) -> (List<Event>, BadLine?) {
-  var waiting = Run(), batch = Batch(), lines = Lines(), line_count = 0
-  var events = List<Event>(), bad: BadLine? = none, peak = first.usage
-  waiting.push(first)
+  var backlog = Backlog(first), batch = Batch(), lines = Lines(), line_count = 0
+  var columns = Columns {}, scratch = Scratch()
+  var events = List<Event>(), bad: BadLine? = none, peak = Usage {}
   for from in 0..text.size by piece_bytes {
     samples.read_lines(edit lines, text, from, from + piece_bytes)
-    batch.parse(lines)
-    found = batch.follow(Event { time: waiting.last_time(), usage: waiting.usage(waiting.last) })
+    batch.parse(lines, edit columns, free_row: backlog.count() + from % 11, edit scratch)
+    previous = backlog.last_event()
+    found = batch.follow(columns, previous)
     bad = found.map(line => BadLine { ..line, number: line_count + line.number })
     line_count += batch.line_count()
 
-    latest_time = batch.run.last_time() - from % 5
-    waiting.join(edit batch.run)
-    waiting.split(
-      edit batch.run,
-      latest_time: max(latest_time, waiting.columns.times[waiting.played]),
-    )
-    record(batch.run, edit events, edit peak)
+    latest_time = max(previous.time, columns.times[batch.run.last] - from % 5)
+    backlog.exchange(edit batch.run, edit columns, free_row: 3, latest_time)
+    record(batch.run.window(columns), edit events, edit peak)
     if bad is not none { break }
   }
 
-  record(waiting, edit events, edit peak)
-  expect peak == events.max_by(event => event.usage.live)?.usage
+  batch.run.clear()
+  backlog.exchange(edit batch.run, edit columns, free_row: 0, latest_time: 1 << 48)
+  record(batch.run.window(columns), edit events, edit peak)
+  expect peak == ([Usage {}] + events.map(event => event.usage)).max_by(usage => usage.live)
   (events, bad)
 }
 
-fn record(run: Run, edit events: List<Event>, edit peak: Usage) {
-  events.append(stepping.events_in(run.window()))
-  if run.peak.live > peak.live { peak = run.peak }
+fn record(window: Window, edit events: List<Event>, edit peak: Usage) {
+  events.append(stepping.events_in(window))
+  if window.peak.live > peak.live { peak = window.peak }
 }
 
 fn expect_same_as_line_by_line(first_line: Str, text: [u8], piece_bytes: Size = 1 << 20) {

@@ -12,11 +12,19 @@ pub data Columns {
   allocated: List<Int> = [],
 }
 
-pub fn Columns.capacity(self) -> Size { @times.size }
+// Rows that are never used take up no memory.
+pub fn Columns.with_capacity(row_count: Size) -> Columns {
+  var columns = Columns {}
+  columns.times.reserve(row_count)
+  columns.lives.reserve(row_count)
+  columns.objects.reserve(row_count)
+  columns.allocated.reserve(row_count)
+  columns
+}
 
-// Makes room for this many rows, and an eighth more, so that it seldom has to grow again.
+// Makes sure that there are at least this many rows.
 pub inline fn Columns.reserve(edit self, row_count: Size) {
-  if row_count > @capacity() { @grow_to(row_count + row_count / 8) }
+  if row_count > @times.size { @grow_to(row_count + row_count / 64) }
 }
 
 fn Columns.grow_to(edit self, row_count: Size) {
@@ -35,6 +43,36 @@ pub inline fn Columns.set(edit self, at: Size, row: Row) {
   @lives[at] = row.live
   @objects[at] = row.objects
   @allocated[at] = row.allocated
+}
+
+// Copies rows from other columns, and adds `shift` to each.
+pub simd fn Columns.copy_rows(
+  edit self,
+  to: Size,
+  source: Columns,
+  from: Size,
+  count: Size,
+  shift: Row,
+) {
+  @reserve(to + count)
+  copy_shifted(edit @times[to..to + count], source.times[from..], shift.time)
+  copy_shifted(edit @lives[to..to + count], source.lives[from..], shift.live)
+  copy_shifted(edit @objects[to..to + count], source.objects[from..], shift.objects)
+  copy_shifted(edit @allocated[to..to + count], source.allocated[from..], shift.allocated)
+}
+
+pub fn Columns.move_rows(edit self, to: Size, from: Size, count: Size) {
+  @reserve(to + count)
+  @times.copy_items(from, to, count)
+  @lives.copy_items(from, to, count)
+  @objects.copy_items(from, to, count)
+  @allocated.copy_items(from, to, count)
+}
+
+inline fn copy_shifted(edit to: [Int], from: [Int], shift: Int) {
+  require from.size >= to.size
+
+  for at in 0..to.size { to[at] = from[at] + shift }
 }
 
 // What has to be known of some rows, to check them once their totals' starting point is known too.

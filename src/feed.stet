@@ -1,129 +1,133 @@
 // How far one trace has been read, and its events that are waiting to be played.
+import ./backlog { Backlog }
 import ./batch { Batch }
-import ./input { Input, Stream }
+import ./block { Scratch }
+import ./columns { Columns }
+import ./input { Input, Source }
 import ./lines { Lines }
-import ./run { Run }
 import ./schedule { Outlook }
-import ./trace { BadLine, Event, Parser }
+import ./trace { BadLine, Parser }
+import ./units { Time }
 
 // The start of a trace is read in pieces of this size.
-const opening_piece_bytes = 32 * 1024
+const opening_piece_bytes = 16 * 1024
 
 pub data BadTrace { message: Text }
 
 // What's known once the pieces up to some offset have been put together.
 pub type Progress {
-  pub run: Run,
+  pub backlog: Backlog,
   pub readonly offset: Size,
-  pub readonly bad_line: BadLine? = none,  // which comes right after the run's last event
+  pub readonly last_time: Time,
+  pub readonly bad_line: BadLine? = none,  // which comes right after the backlog's last event
   line_count: Int,
   bytes_per_millisecond: F64 = 1.0,
 }
 
-// Adds the next piece, which ends at this offset. Its events may stay in the batch (`Run.join`).
-pub fn Progress.add(edit self, edit batch: Batch, offset: Size) {
+// Adds the next piece, which ends at this offset. Its events have to go through the backlog before
+// another is added.
+pub fn Progress.add(edit self, edit batch: Batch, columns: Columns, offset: Size) {
   if @bad_line is not none {
     batch.run.clear()
     return
   }
 
-  previous = Event { time: @run.last_time(), usage: @run.usage(@run.last) }
-  @bad_line = batch.follow(previous).map(bad => BadLine { ..bad, number: @line_count + bad.number })
+  previous = @backlog.last_event()
+  bad_line = batch.follow(columns, previous)
+  @bad_line = bad_line.map(bad => BadLine { ..bad, number: @line_count + bad.number })
   @line_count += batch.line_count()
-  @bytes_per_millisecond =
-    F64(offset - @offset) / F64(max(batch.run.last_time() - previous.time, 1))
+
+  @last_time = max(previous.time, columns.times[batch.run.last])
+  @bytes_per_millisecond = F64(offset - @offset) / F64(max(@last_time - previous.time, 1))
   @offset = offset
-  @run.join(edit batch.run)
 }
 
 // A range of a trace's bytes. A stream's lines come with it, since it can only be read in order.
-pub data Piece { from: Size, to: Size, lines: Lines? }
+pub data Piece { from: Size, to: Size, backlog_count: Size, lines: Lines? }
 
 pub type Feed {
-  pub readonly parser: Parser = Parser(),  // of the lines up to the first event
+  pub readonly settings: Parser,  // as it was after the first event
   pub progress: Progress,
-  planned_to: Size = 0,
-  size: Size?,  // none until a stream has ended
-  stream: Stream?,
-}
-
-pub fn Feed.new(input: Input) -> Feed {
-  var stream = if input.size is none { some(Stream()) } else { none }
-  if edit stream is some(opened) { opened.fill(input, 1) }
-  Feed { progress: Progress { run: Run(), offset: 0, line_count: 0 }, size: input.size, stream }
+  planned_to: Size,
+  source: Source,
 }
 
 pub fn bad_trace(input: Input, bad: BadLine) -> BadTrace {
   BadTrace { message: "{input.name}:{bad.number}: {bad.problem.message}" }
 }
 
-// Reads as far as the first event, if there is one, so that the settings are known.
-pub fn Feed.read_settings(edit self, input: Input) {
-  var lines = Lines()
-  while not @ends_by(@planned_to) {
-    if edit @stream is some(stream) { stream.forget_before(@planned_to) }
-    @read_lines(input, edit lines, @planned_to, @planned_to + 4096)
+// Reads as far as the first event, so that the settings are known. Returns none if there isn't one.
+pub fn Feed.open(input: Input, take source: Source) -> Feed? {
+  var parser = Parser(), lines = Lines(), offset: Size = 0
+  while not source.ends_by(offset) {
+    source.forget_before(offset)
+    source.read_lines(input, edit lines, offset, offset + 4096)
     var rest = lines.text()
     while not rest.is_empty() {
       (line, after) = rest.cut('\n')
       rest = after else rest[rest.size..]
-      @planned_to += line.size + 1
-      found = @parser.parse_line(line) catch bad { fail bad_trace(input, bad) }
-      if found is some(event) {
-        @progress = Progress { run: Run(), offset: @planned_to, line_count: @parser.line_count }
-        @progress.run.push(event)
-        return
+      offset += line.size + 1
+      event = (parser.parse_line(line) catch bad { fail bad_trace(input, bad) }) else continue
+      progress = Progress {
+        backlog: Backlog(event),
+        offset,
+        last_time: event.time,
+        line_count: parser.line_count,
       }
+
+      return Feed { settings: parser, progress, planned_to: offset, source }
+    }
+  }
+
+  none
+}
+
+// Looks for a bad line before this offset, and learns how dense the trace begins. It keeps no
+// events.
+pub fn Feed.look_ahead(edit self, input: Input, end: Size) {
+  var trial = copy @progress, lines = Lines(), batch = Batch()
+  var columns = Columns {}, scratch = Scratch()
+  while trial.offset < end and not @source.ends_by(trial.offset) {
+    is_first_piece = trial.offset == @progress.offset
+    to = min(trial.offset + opening_piece_bytes, end)
+    @source.read_lines(input, edit lines, trial.offset, to)
+    batch.parse(lines, edit columns, free_row: trial.backlog.count(), edit scratch)
+    trial.add(edit batch, columns, to)
+    if trial.bad_line is some(bad) { fail bad_trace(input, bad) }
+    trial.backlog.exchange(edit batch.run, edit columns, free_row: 0, latest_time: Int.max_value())
+    if is_first_piece {
+      @progress.bytes_per_millisecond = trial.bytes_per_millisecond
     }
   }
 }
 
-// Looks for a bad line before this offset, and learns how dense the trace is. It keeps no events.
-pub fn Feed.look_ahead(edit self, input: Input, end: Size) {
-  var trial = copy @progress, lines = Lines(), batch = Batch()
-  while trial.offset < end and not @ends_by(trial.offset) {
-    to = min(trial.offset + opening_piece_bytes, end)
-    @read_lines(input, edit lines, trial.offset, to)
-    batch.parse(lines)
-    trial.add(edit batch, to)
-    if trial.bad_line is some(bad) { fail bad_trace(input, bad) }
-    trial.run.split(edit batch.run, latest_time: Int.max_value())
-  }
-
-  @progress.bytes_per_millisecond = F64(max(trial.offset - @progress.offset, 1))
-    / F64(max(trial.run.last_time() - @progress.run.last_time(), 1))
-}
-
-fn Feed.read_lines(edit self, input: Input, edit lines: Lines, from: Size, to: Size) {
-  if edit @stream is some(stream) {
-    stream.read_lines(input, edit lines, from, to)
-    @size = stream.size()
-  } else {
-    input.read_lines(edit lines, from, to)
-  }
-}
-
-fn Feed.ends_by(self, offset: Size) -> Bool { @size is some(size) and size <= offset }
-
 // Whether all of its events have been parsed.
-pub fn Feed.has_ended(self) -> Bool { @progress.bad_line is none and @ends_by(@progress.offset) }
+pub fn Feed.has_ended(self) -> Bool {
+  @progress.bad_line is none and @source.ends_by(@progress.offset)
+}
 
 // Returns none if there's nothing more to plan. Times are counted from `now`, to keep them precise.
 pub fn Feed.outlook(self, heap: Size, now: Int) -> Outlook? {
-  if @progress.bad_line is not none or @ends_by(@planned_to) { return none }
+  if @progress.bad_line is not none or @source.ends_by(@planned_to) { return none }
   density = @progress.bytes_per_millisecond
-  time = F64(@progress.run.last_time() - now) + F64(@planned_to - @progress.offset) / density
+  time = F64(@progress.last_time - now) + F64(@planned_to - @progress.offset) / density
   Outlook { heap, time, bytes_per_millisecond: density }
 }
 
 pub fn Feed.next_piece(edit self, input: Input, bytes: Size) -> Piece {
-  var piece = Piece { from: @planned_to, to: @planned_to + bytes, lines: none }
-  if @size is some(size) { piece.to = min(piece.to, size) }
+  var piece = Piece {
+    from: @planned_to,
+    to: @planned_to + bytes,
+    backlog_count: @progress.backlog.count(),
+    lines: none,
+  }
+
+  if @source.size() is some(size) { piece.to = min(piece.to, size) }
   @planned_to = piece.to
-  if edit @stream is some(stream) {
-    stream.forget_before(piece.from)
+  if @source is :stream(_) {
     var lines = Lines()
-    @read_lines(input, edit lines, piece.from, piece.to)
+    @source.forget_before(piece.from)
+    @source.read_lines(input, edit lines, piece.from, piece.to)
     piece.lines = lines
   }
 

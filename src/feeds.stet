@@ -1,7 +1,7 @@
 // Streams the traces a job at a time, and lines their events up by time. Memory use doesn't depend
 // on how long the traces are.
 import ./feed { BadTrace, Feed, bad_trace }
-import ./input { Input }
+import ./input { Input, Source }
 import ./job { Job }
 import ./schedule { Outlook }
 import ./units { Memory, Time }
@@ -16,31 +16,42 @@ pub data Sizes {
   checked_first: Size = 512 * 1024,
 }
 
-// A trace isn't read any further while more than a job's worth of its events are waiting.
-const bytes_per_event = 16
+// A trace isn't read any further while its backlog is over a job's worth, or over an even share of
+// this many jobs.
+const jobs_in_backlogs = 8
+const usual_line_bytes = 24
 
-pub type Feeds { feeds: List<Feed>, pub readonly names: List<Text>, sizes: Sizes }
+// How dense the traces are is only a guess at first, so jobs begin small. Each is this part of all
+// that was read before it, until they reach their full size.
+const bytes_read_per_job = 16
+
+pub type Feeds {
+  feeds: List<Feed>,
+  pub readonly names: List<Text>,
+  pub readonly sizes: Sizes,
+  bytes_planned: Size = 0,
+}
 
 pub fn Feeds.open(inputs: [Input], sizes: Sizes) -> Feeds {
-  var feeds = inputs.map(input => Feed(input))
-  for heap, edit feed in feeds {
-    feed.read_settings(inputs[heap])
-    if feed.progress.run.waiting_count() > 0 { feed.look_ahead(inputs[heap], sizes.checked_first) }
+  var opened = List<Feed?>()
+  for source in take inputs.map(input => Source(input)) {
+    input = inputs[opened.size]
+    var found = Feed.open(input, source)
+    if edit found is some(feed) { feed.look_ahead(input, sizes.checked_first) }
+    opened.push(found)
   }
 
-  var names = Set<Text>()
-  for heap, feed in feeds {
-    file_name = inputs[heap].name
-    if feed.progress.run.waiting_count() == 0 {
-      fail BadTrace { message: "{file_name}: the trace has no events" }
-    }
-
-    name = feed.parser.name else stem_of(file_name)
+  var feeds = List<Feed>(), names = Set<Text>()
+  for found in take opened {
+    file_name = inputs[feeds.size].name
+    feed = found else fail BadTrace { message: "{file_name}: the trace has no events" }
+    name = feed.settings.name else stem_of(file_name)
     if names.has(name) {
       fail BadTrace { message: "{file_name}: another trace is also named {name}" }
     }
 
     names.add(name)
+    feeds.push(feed)
   }
 
   Feeds { feeds, names: names.keys(), sizes }
@@ -54,24 +65,29 @@ fn stem_of(file_name: Str) -> Text {
 }
 
 pub fn Feeds.reserves(self, fallback: Memory) -> List<Memory> {
-  @feeds.map(feed => feed.parser.reserve else fallback)
+  @feeds.map(feed => feed.settings.reserve else fallback)
 }
 
-// The time of the first event. Nothing may have been played yet.
+// The time of the first event. No job may have been lined up yet.
 pub fn Feeds.start(self) -> Time {
-  @feeds.map(feed => feed.progress.run.next_time()).min() else panic("there's at least one trace")
+  @feeds.map(feed => feed.progress.last_time).min() else panic("there's at least one trace")
 }
 
 // Gives the job the next piece of each trace that's due.
 pub fn Feeds.plan(edit self, inputs: [Input], edit job: Job) {
-  now = @feeds.map(feed => feed.progress.run.last_time()).min() else return
+  now = @feeds.map(feed => feed.progress.last_time).min() else return
+  backlog_bytes =
+    max(jobs_in_backlogs * @sizes.job / max(@feeds.size, jobs_in_backlogs), 2 * @sizes.least_piece)
+  most_waiting = backlog_bytes / usual_line_bytes
   var outlooks = List<Outlook>()
   for heap, feed in @feeds {
-    if feed.progress.run.waiting_count() > max(@sizes.job / bytes_per_event, 1) { continue }
+    if feed.progress.backlog.count() > most_waiting { continue }
     if feed.outlook(heap, now) is some(outlook) { outlooks.push(outlook) }
   }
 
-  for share in schedule.shares(outlooks, @sizes.job, @sizes.least_piece) {
+  bytes = max(min(@bytes_planned / bytes_read_per_job, @sizes.job), @sizes.least_piece)
+  @bytes_planned += bytes
+  for share in schedule.shares(outlooks, bytes, @sizes.least_piece) {
     job.pieces[share.heap] = @feeds[share.heap].next_piece(inputs[share.heap], share.bytes)
   }
 }
@@ -86,22 +102,25 @@ pub fn Feeds.line_up(edit self, inputs: [Input], edit job: Job) -> Sequel {
   for heap, edit feed in @feeds {
     edit batch = job.batches[heap]
     if job.pieces[heap].take() is some(piece) {
-      feed.progress.add(edit batch, piece.to)
+      feed.progress.add(edit batch, job.columns, piece.to)
     } else {
       batch.run.clear()
     }
 
-    time = if batch.run.waiting_count() > 0 {
-      batch.run.last_time()
-    } else {
-      feed.progress.run.last_time()
-    }
-
+    time = feed.progress.last_time
     if not feed.has_ended() and time < horizon.time { horizon = Turn { time, heap } }
   }
 
+  job.make_room(@feeds.map(feed => feed.progress.backlog.count()))
   for heap, edit feed in @feeds {
-    feed.progress.run.split(edit job.batches[heap].run, horizon.latest_time(heap))
+    edit due = job.batches[heap].run
+    feed.progress.backlog.exchange(
+      edit due,
+      edit job.columns,
+      job.free_row,
+      horizon.latest_time(heap),
+    )
+    job.free_row = max(job.free_row, due.last + 1)
   }
 
   if horizon.time == Int.max_value() { return :end }

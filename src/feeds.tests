@@ -20,7 +20,7 @@ data Reading { events: List<(Size, Event)> = [], error: Text? = none, most_waiti
 // Keeps several jobs planned ahead, as several cores would.
 fn read_all(texts: [Text], sizes: Sizes, job_count: Size) -> Reading {
   inputs = inputs_of(texts)
-  var feeds = Feeds.open(inputs, sizes), jobs = List.filled(job_count, Job(inputs.size))
+  var feeds = Feeds.open(inputs, sizes), jobs = List.filled(job_count, Job(inputs.size, sizes.job))
   var reading = Reading {}
   loop {
     for edit job in jobs {
@@ -29,7 +29,7 @@ fn read_all(texts: [Text], sizes: Sizes, job_count: Size) -> Reading {
       if sequel is :bad_line(bad) { reading.error = bad.message }
       if sequel is not :more { return reading }
 
-      waiting = feeds.feeds.sum(feed => feed.progress.run.waiting_count())
+      waiting = feeds.feeds.sum(feed => feed.progress.backlog.count())
       reading.most_waiting = max(reading.most_waiting, waiting)
       feeds.plan(inputs, edit job)
       job.parse(inputs)
@@ -83,7 +83,7 @@ test "a trace that has to wait for another isn't read far ahead" {
 
 test "a file that shrinks is an error, and one that grows is read as it was" {
   inputs = inputs_of(["1 alloc 1\n2 alloc 1\n"])
-  var feeds = Feeds.open(inputs, Sizes {}), job = Job(1)
+  var feeds = Feeds.open(inputs, Sizes {}), job = Job(1, 100)
   feeds.plan(inputs, edit job)
 
   Fs.files["./0"] = copy "1 alloc 1\n2 alloc 1\n3 alloc 1\n".bytes

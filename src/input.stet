@@ -13,7 +13,7 @@ pub fn Input.open(name: Str, path: Path) -> Input {
 
 // Any core may read any piece of a regular file.
 pub fn Input.read_lines(self, edit lines: Lines, from: Size, to: Size) {
-  size = @size else panic("a stream is read through its Stream")
+  size = @size else panic("a stream is read through its Source")
   lines.read(from, to, (at, edit into) => {
     wanted = min(into.size, max(size - at, 0))
     if @file.read_at(at, edit into[..wanted]) < wanted { fail @file.error(:busy) }
@@ -21,16 +21,44 @@ pub fn Input.read_lines(self, edit lines: Lines, from: Size, to: Size) {
   })
 }
 
+// Reads an Input in order, whichever kind it is.
+pub type Source = file(size: Size) | stream(Stream)
+
 // The part of a stream that has been read, and may be asked for again.
 pub type Stream { offset: Size = 0, bytes: List<u8> = [], has_ended: Bool = false }
 
-pub fn Stream.new() -> Stream { Stream {} }
-
-pub fn Stream.size(self) -> Size? {
-  if @has_ended { @offset + @bytes.size } else { none }
+// Fails at once if the input can't be read at all, as a folder can't.
+pub fn Source.new(input: Input) -> Source {
+  if input.size is some(size) { return :file(size) }
+  var stream = Stream {}
+  stream.fill(input, 1)
+  :stream(stream)
 }
 
-pub fn Stream.read_lines(edit self, input: Input, edit lines: Lines, from: Size, to: Size) {
+// Returns none until a stream has been seen to end.
+pub fn Source.size(self) -> Size? {
+  match self {
+    :file(size) => size
+    :stream(stream) => if stream.has_ended { stream.offset + stream.bytes.size } else { none }
+  }
+}
+
+pub fn Source.ends_by(self, offset: Size) -> Bool { @size() is some(size) and size <= offset }
+
+pub fn Source.read_lines(edit self, input: Input, edit lines: Lines, from: Size, to: Size) {
+  if edit self is :stream(stream) {
+    stream.read_lines(input, edit lines, from, to)
+  } else {
+    input.read_lines(edit lines, from, to)
+  }
+}
+
+// Says that no lines will be asked for that begin before this offset.
+pub fn Source.forget_before(edit self, offset: Size) {
+  if edit self is :stream(stream) { stream.forget_before(offset) }
+}
+
+fn Stream.read_lines(edit self, input: Input, edit lines: Lines, from: Size, to: Size) {
   lines.read(from, to, (at, edit into) => {
     @fill(input, at + into.size)
     part = @bytes[min(at - @offset, @bytes.size)..].first_items(into.size)
@@ -39,7 +67,7 @@ pub fn Stream.read_lines(edit self, input: Input, edit lines: Lines, from: Size,
   })
 }
 
-pub fn Stream.fill(edit self, input: Input, end: Size) {
+fn Stream.fill(edit self, input: Input, end: Size) {
   held = @bytes.size
   if @has_ended or @offset + held >= end { return }
   @bytes.grow_to(end - @offset, 0)
@@ -48,8 +76,7 @@ pub fn Stream.fill(edit self, input: Input, end: Size) {
   @bytes.truncate(held + count)
 }
 
-// Says that no lines will be asked for that begin before this offset.
-pub fn Stream.forget_before(edit self, offset: Size) {
+fn Stream.forget_before(edit self, offset: Size) {
   count = min(offset - 1 - @offset, @bytes.size)
   if count < max(@bytes.size / 2, 1) { return }
   @bytes.remove_range(0, count)

@@ -18,6 +18,13 @@ pub type Lines {
 
 pub fn Lines.new() -> Lines { Lines {} }
 
+// Bytes that are never used take up no memory.
+pub fn Lines.with_capacity(bytes: Size) -> Lines {
+  var lines = Lines {}
+  lines.buffer.reserve(margin_before + bytes + usual_overhang + margin_after)
+  lines
+}
+
 pub fn Lines.text(self) -> [u8] { @buffer[@start..@end] }
 
 // Replaces the text with the lines that begin from `from` up to `to`. One that's too long may be

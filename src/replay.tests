@@ -1,11 +1,13 @@
 import random
 import ./balancing { Shortfall }
 import ./model { ModelHeap }
+import ./collector { Usage }
+import ./columns { Columns, Row }
 import ./plain
 import ./run { Run }
 import ./samples
 import ./stepping
-import ./trace { Parser }
+import ./trace { Event, Parser }
 import ./window { cut_at }
 
 type HeapCount = Int where 1 <= it <= 4
@@ -154,6 +156,20 @@ test "a multiple that goes over the machine is dropped, unless it was chosen" {
   expect trial.replay.rivals.policies.map(policy => policy.multiple) == [1.0, 1.1, 1.2, 1.5]
 }
 
+fn add_run(edit columns: Columns, events: [Event]) -> Run {
+  before = columns.times.size
+  var run = Run { before, last: before + events.size }
+  columns.reserve(run.last + 1)
+  columns.set(before, Row { time: -1 })
+  for at, event in events {
+    Usage { live, objects, allocated } = event.usage
+    columns.set(before + at + 1, Row { time: event.time, live, objects, allocated })
+    if live > run.peak.live { run.peak = event.usage }
+  }
+
+  run
+}
+
 // Plays random traces in stretches of random lengths, on a machine that's near their peak.
 fn expect_same_in_stretches(seed: u64, heap_count: Size) -> plain.Outcome {
   var rng = random.new(seed)
@@ -165,14 +181,14 @@ fn expect_same_in_stretches(seed: u64, heap_count: Size) -> plain.Outcome {
 
   events = plain.merged(traces)
   var replay = Replay(machine, reserves, chosen: 1.5, start: events[0].1.time)
-  var runs = List.filled(heap_count, Run()), moves = plain.moves_of(replay.balancing), played = 0
-  for (heap, event) in events { runs[heap].push(event) }
+  var columns = Columns {}, moves = plain.moves_of(replay.balancing), played = 0
+  var runs = traces.map(each => add_run(edit columns, each))
   while played < events.size {
     stretch = events[played..].first_items(1 + rng.below(1 << rng.below(12)))
     counts = List.filled_by(heap_count, heap => Size(stretch.count(((each, _)) => each == heap)))
-    windows = cut_at(runs.map(run => run.window()), counts)
+    windows = cut_at(runs.map(run => run.window(columns)), counts)
     stepping.play_windows(edit replay, windows, moved => moves.append(plain.moves_of(moved)))
-    for heap, edit run in runs { run.played += counts[heap] }
+    for heap, edit run in runs { run.before += counts[heap] }
     played += stretch.size
   }
 

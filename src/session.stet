@@ -40,11 +40,15 @@ pub fn play<E: Copy>(
   crew: Crew,
   on_handover: concurrent fn(Balancing) fails E,
 ) -> Replay {
+  job_bytes = feeds.sizes.job
   bells = List.filled_by(3, stage => Bell(stage, crew.looks_before_sleep))
   with ReadingStage = Baton.new(Reading { feeds, course: take replay.course }),
       RivalsStage = Baton.new(take replay.rivals),
       BalancingStage = Baton.new(take replay.balancing) {
-    cores.each(crew.core_count, core => work(inputs, bells, core, crew.core_count, on_handover))
+    cores.each(crew.core_count, core => {
+      work(inputs, bells, Job(inputs.size, job_bytes), core, crew.core_count, on_handover)
+    })
+
     Replay {
       course: ReadingStage.finish().course,
       rivals: RivalsStage.finish(),
@@ -57,11 +61,12 @@ pub fn play<E: Copy>(
 fn work<E>(
   inputs: [Input],
   bells: [Bell],
+  take job: Job,
   core: Int,
   core_count: Size,
   on_handover: fn(Balancing) fails E,
 ) {
-  var job = Job(inputs.size), turn = core
+  var turn = core
   loop {
     outcome =
       in_turn(ReadingStage, bells[0], turn, (edit reading) => reading.play(inputs, edit job))
