@@ -2,19 +2,22 @@
 //
 // The totals are counted from the start of the piece. Whether they're possible, as when something
 // is freed, is checked later from their extremes, once the totals before the piece are known.
-import ./block { Scratch, block_bytes }
+import ./block { Scratch }
 import ./columns { Columns, Extremes, Row }
 import ./lines { Lines }
 import ./run { Run }
 import ./trace { BadLine, Change, Event, Problem }
 import ./units { max_bytes, max_traffic }
 
+// After a block is refused, this many bytes are parsed a line at a time. That doubles for as long
+// as blocks keep being refused.
+const least_pause = 2048
+
 pub type Batch {
   pub run: Run = Run {},
-  extremes: Extremes = Extremes {},
-  peak_is_from: Size = 0,  // a row that's at or shortly before the first with the most alive
+  extremes: Extremes = Extremes { peak_is_from: 0 },
   skipped_after: List<Size> = [],  // for each line that isn't an event, the row before it
-  problem: Problem? = none,  // with the line after all of those
+  problem: Problem? = none,        // with the line after all of those
 }
 
 pub fn Batch.new() -> Batch { Batch {} }
@@ -28,22 +31,19 @@ pub fn Batch.parse(
   edit scratch: Scratch,
 ) {
   @begin(edit columns, free_row)
-  var at = lines.start, pause = block_bytes / 2
+  var at = lines.start, pause = least_pause
   while at < lines.end and @problem is none and is_possible(columns.get(@run.last)) {
     window = lines.buffer[at - block.lead_bytes..][..block.window_bytes]
-    size = min(lines.end - at, block_bytes)
-    (row_before, highest_before) = (@run.last, @extremes.highest_live)
-    parsed = block.parse(window, size, edit scratch, edit columns, @run.last, edit @extremes)
-    if parsed is some((line_count, bytes)) {
-      @run.last += line_count
-      (at, pause) = (at + bytes, block_bytes / 2)
-    } else {
-      // Blocks are tried less and less often, while they keep failing.
-      at = @parse_singly(lines, edit columns, at, min(at + pause, lines.end))
-      pause *= 2
-    }
+    size = min(lines.end - at, block.max_text_bytes)
+    (line_count, bytes) =
+      block.parse(window, size, edit scratch, edit columns, @run.last, edit @extremes)
+    @run.last += line_count
+    at += bytes
 
-    if @extremes.highest_live > highest_before { @peak_is_from = row_before }
+    if bytes > pause { pause = least_pause }
+    if size == block.max_text_bytes and bytes > size - least_pause { continue }
+    at = @parse_singly(lines, edit columns, at, min(at + pause, lines.end))
+    pause *= 2
   }
 }
 
@@ -86,8 +86,8 @@ fn Batch.begin(edit self, edit columns: Columns, free_row: Size) {
   before = free_row | 7
   columns.reserve(before + 1)
   columns.set(before, Row {})
-  (@run.before, @run.last, @peak_is_from) = (before, before, before)
-  @extremes = Extremes {}
+  (@run.before, @run.last) = (before, before)
+  @extremes = Extremes { peak_is_from: before }
   @skipped_after.clear()
   @problem = none
 }
@@ -147,12 +147,12 @@ pub fn Batch.follow(edit self, columns: Columns, previous: Event) -> BadLine? {
       and @first_impossible_row(columns, previous) is some((row, problem)) {
     @run.last = row - 1
     @skipped_after.retain(earlier_row => earlier_row < row)
-    (@extremes, @peak_is_from) = (Extremes {}, @run.before)
+    @extremes = Extremes { peak_is_from: @run.before }
     @extremes.include(columns, @run.before, @run.last)
     @problem = problem
   }
 
-  @run.find_peak(columns, @extremes.highest_live, from: @peak_is_from)
+  @run.find_peak(columns, @extremes.highest_live, from: @extremes.peak_is_from)
   @problem.map(problem => BadLine { number: @line_count() + 1, problem })
 }
 

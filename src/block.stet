@@ -1,4 +1,4 @@
-// Parses a few hundred event lines at once, sixteen side by side, if they all have the same shape.
+// Parses blocks of event lines, sixteen side by side, if all in a block have the same shape.
 //
 // They have to be written with single spaces, have times of one length and the same line ending,
 // and have at most 8 digits of bytes and 7 of objects. Any other block is left to the scalar
@@ -11,31 +11,30 @@ import masks
 import ./columns { Columns, Extremes }
 import ./digits
 import ./lanes { Numbers, Words, each_byte }
+import ./starts { Scan, Starts, view_bytes }
 import ./units
 
-pub const block_bytes = 8192
+pub const max_text_bytes = starts.max_text_bytes
 
-// A block is read through a window that begins this far before it, and has a fixed size.
+// Text is read through a window that begins this far before it, and has a fixed size.
 pub const lead_bytes = 32
-pub const window_bytes = lead_bytes + block_bytes + 64
+pub const window_bytes = lead_bytes + view_bytes + 64
 
-// An event's line has at least 9 bytes, so there are at most 8 in every 64.
-const max_lines = block_bytes / 8
+// The first block is small, so that little is lost if it's refused. Each is twice the one before.
+const first_block_lines = 64
+const max_lines = 256
 
 const zeros = each_byte * '0'
 const eight_digits = 100_000_000
 const alloc_word: u64 = " alloc \0".bytes.load_le64(0)
 const free_word: u64 = " free \0\0".bytes.load_le64(0)
 
-// Of a line's start in the block.
-type Offset = u16 where it <= block_bytes + 1
-
 // What's worked out for each line on the way. A change is negative if it's a `free`.
 pub type Scratch {
   times: [i32; max_lines + 16] = [0; max_lines + 16],  // their last 8 digits, from index 16 on
   byte_changes: [i32; max_lines] = [0; max_lines],
   object_changes: [i32; max_lines] = [0; max_lines],
-  starts: [Offset; max_lines + 1] = [0; max_lines + 1],
+  starts: Starts = [0; 8192],
 }
 
 pub fn Scratch.new() -> Scratch { Scratch {} }
@@ -45,8 +44,9 @@ data Shape { time_digits: TimeDigits, time_base: Int, has_returns: Bool }
 
 type TimeDigits = Int where 1 <= it <= 15
 
-// Parses whole lines from the first `size` bytes of the block, in groups of sixteen, into the rows
-// after `last`. Returns how many lines and bytes that was.
+// Parses whole lines from the first `size` bytes of the text, in groups of sixteen, into the rows
+// after `last`. It stops at the first block that it refuses, and returns how many lines and bytes
+// came before that.
 pub simd fn parse(
   window: [u8],
   size: Size,
@@ -54,60 +54,34 @@ pub simd fn parse(
   edit columns: Columns,
   last: Size,
   edit extremes: Extremes,
-) -> (Size, Size)? {
-  require window.size == window_bytes, size <= block_bytes
+) -> (Size, Size) {
+  require window.size == window_bytes, size <= max_text_bytes
 
-  line_count = find_starts(window, size, edit scratch) / 16 * 16
-  if line_count == 0 { return none }
-  shape = try shape_of(window, scratch.starts[..=line_count])
-  if not read_fields(window, shape, line_count, edit scratch) { return none }
+  var scan = Scan(size), line: Size = 0, block_lines = first_block_lines
+  loop {
+    found = scan.reach(window[lead_bytes..][..view_bytes], edit scratch.starts, line + block_lines)
+    count = min(found - line, block_lines) / 16 * 16
+    if count == 0 { break }
+    shape = shape_of(window, scratch.starts[line..=line + count]) else break
+    if not read_fields(window, shape, line, count, edit scan, edit scratch) { break }
 
-  columns.reserve(last + line_count + 1)
-  add_up(scratch, line_count, shape.time_base, edit columns, last, edit extremes)
-  (line_count, scratch.starts[line_count])
-}
-
-// Returns the number of whole lines. It stops early at any that are too short to be events.
-inline fn find_starts(window: [u8], size: Size, edit scratch: Scratch) -> Size {
-  require window.size == window_bytes, size <= block_bytes
-
-  var count: Size = 0
-  for chunk in 0..(size + 63) / 64 {
-    invariant count <= 8 * chunk
-
-    at = 64 * chunk
-    var breaks = masks.bitmask_x64(k => window[lead_bytes + at + k] == '\n')
-    found = breaks.count_ones()
-
-    // A fixed number of starts is stored, to spare a branch. The false ones are overwritten.
-    for k in 1..=3 { breaks = store_start(edit scratch, count + k, at, breaks) }
-    if found > 3 {
-      for k in 4..=8 { breaks = store_start(edit scratch, count + k, at, breaks) }
-      if found > 8 {
-        count += 8
-        break
-      }
-    }
-
-    count += found
+    columns.reserve(last + line + count + 1)
+    add_up(scratch, count, shape.time_base, edit columns, last + line, edit extremes)
+    line += count
+    block_lines = min(2 * block_lines, max_lines)
   }
 
-  while scratch.starts[count] > size { count -= 1 }
-  count
-}
-
-inline fn store_start(edit scratch: Scratch, line: Size, at: Size, breaks: u64) -> u64 {
-  scratch.starts[line] = u16(at + breaks.trailing_zeros() + 1)
-  masks.clear_first_set_bit(breaks)
+  (line, scratch.starts[line])
 }
 
 // Also checks that all lines end alike, and that their times differ only in the last 8 digits.
-inline fn shape_of(window: [u8], starts: [Offset]) -> Shape? {
+inline fn shape_of(window: [u8], starts: [u16]) -> Shape? {
   require window.size == window_bytes, starts.size > 1
 
-  (time, time_end) = try digits.read_number(window, lead_bytes)
+  first_start = lead_bytes + starts[0]
+  (time, time_end) = try digits.read_number(window, first_start)
   shape = Shape {
-    time_digits: try TimeDigits.of(time_end - lead_bytes),
+    time_digits: try TimeDigits.of(time_end - first_start),
     time_base: time - time % eight_digits,
     has_returns: window[lead_bytes + starts[1] - 2] == '\r',
   }
@@ -115,7 +89,7 @@ inline fn shape_of(window: [u8], starts: [Offset]) -> Shape? {
   if shape.time_base + eight_digits > units.max_time { return none }
   var differences: u64 = 0
   if shape.time_digits > 8 {
-    first = window.load_le64(lead_bytes)
+    first = window.load_le64(first_start)
     for start in starts[..starts.size - 1] {
       differences |= window.load_le64(lead_bytes + start) ^ first
     }
@@ -160,19 +134,32 @@ data Fields {
 }
 
 // Fills in the times and the changes, and returns whether the lines all have the shape.
-inline fn read_fields(window: [u8], shape: Shape, line_count: Size, edit scratch: Scratch) -> Bool {
-  require window.size == window_bytes, line_count <= max_lines
+inline fn read_fields(
+  window: [u8],
+  shape: Shape,
+  first_line: Size,
+  line_count: Size,
+  edit scan: Scan,
+  edit scratch: Scratch,
+) -> Bool {
+  require window.size == window_bytes, line_count <= max_lines, first_line + line_count < 8192
 
+  view = window[lead_bytes..][..view_bytes]
   ending_bytes = 1 + Int(shape.has_returns)
-  heads = window[lead_bytes + shape.time_digits - 8..][..block_bytes + 32]
-  tails = window[lead_bytes - ending_bytes - 16..][..block_bytes + 32]
+  heads = window[lead_bytes + shape.time_digits - 8..][..view_bytes + 32]
+  tails = window[lead_bytes - ending_bytes - 16..][..view_bytes + 32]
   time_mask = u64.max_value() <<% (8 * max(8 - shape.time_digits, 0))
 
   var faults = Faults {}, sizes = [i32(0); 16]
   for group in 0..line_count / 16 {
     at = 16 * group
-    low = fields_of(heads, tails, scratch.starts[at..at + 9], time_mask, edit faults)
-    high = fields_of(heads, tails, scratch.starts[at + 8..at + 17], time_mask, edit faults)
+    line = first_line + at
+
+    // Scanning ahead takes scalar instructions, which can run beside the vector ones.
+    scan.advance(view, edit scratch.starts, chunk_count: 4)
+    low = fields_of(heads, tails, scratch.starts[line..line + 15], time_mask, edit faults)
+    high = fields_of(heads, tails, scratch.starts[line + 2..line + 17], time_mask, edit faults)
+    scan.advance(view, edit scratch.starts, chunk_count: 3)
     times = lanes.decimal_values(low.time, high.time)
     first_numbers = lanes.decimal_values(low.first_number, high.first_number)
     last_numbers = lanes.decimal_values(low.last_number, high.last_number)
@@ -184,17 +171,21 @@ inline fn read_fields(window: [u8], shape: Shape, line_count: Size, edit scratch
     var byte_changes = [i32(0); 16], object_changes = [i32(0); 16]
     for k in 0..16 {
       is_free = word_starts[k] == i32.wrap(free_word)
-      expected_start = if is_free { i32.wrap(free_word) } else { i32.wrap(alloc_word) }
-      expected_end = if is_free { i32(free_word >> 32) } else { i32(alloc_word >> 32) }
-      end_mask: i32 = if is_free { 0xffff } else { 0xff_ffff }
-      faults.words[k] |= (word_starts[k] ^ expected_start)
-        | ((word_ends[k] ^ expected_end) & end_mask)
+      unless_alloc = faults.words[k] | (word_starts[k] ^ i32.wrap(alloc_word))
+      with_start = if is_free { faults.words[k] } else { unless_alloc }
+      wrong_end = if is_free {
+        (word_ends[k] ^ i32(free_word >> 32)) & 0xffff
+      } else {
+        (word_ends[k] ^ i32(alloc_word >> 32)) & 0xff_ffff
+      }
+
+      faults.words[k] = with_start | wrong_end
       faults.least_run[k] = min(faults.least_run[k], last_runs[k])
 
       has_objects = first_runs[k] != empty_run
-      size = sizes[k] +% ((first_runs[k] +% last_runs[k]) >> 3)
-      with_word = if is_free { size } else { size +% 1 }
-      sizes[k] = if has_objects { with_word +% 1 } else { with_word }
+      sizes[k] = sizes[k] +% ((first_runs[k] +% last_runs[k]) >> 3)
+      sizes[k] = if is_free { sizes[k] -% 1 } else { sizes[k] }
+      sizes[k] = if has_objects { sizes[k] +% 1 } else { sizes[k] }
 
       bytes = if has_objects { first_numbers[k] } else { last_numbers[k] }
       objects: i32 = if has_objects { last_numbers[k] } else { 1 }
@@ -207,21 +198,22 @@ inline fn read_fields(window: [u8], shape: Shape, line_count: Size, edit scratch
     for k in 0..16 { scratch.object_changes[at + k] = object_changes[k] }
   }
 
-  var size = line_count * (shape.time_digits + " free ".size + ending_bytes)
+  var size = line_count * (shape.time_digits + " alloc ".size + ending_bytes)
   for each in sizes { size += each }
-  faults.are_absent() and size == scratch.starts[line_count]
+  faults.are_absent()
+    and size == scratch.starts[first_line + line_count] - scratch.starts[first_line]
 }
 
 inline fn fields_of(
   heads: [u8],
   tails: [u8],
-  starts: [Offset],
+  starts: [u16],
   time_mask: u64,
   edit faults: Faults,
 ) -> Fields {
-  require heads.size == block_bytes + 32, tails.size == block_bytes + 32, starts.size == 9
+  require heads.size == view_bytes + 32, tails.size == view_bytes + 32, starts.size == 15
 
-  (time_text, word) = load_pairs(heads, starts[..8])
+  (time_text, word) = load_pairs(heads, starts[..14])
   (before_last, last_text) = load_pairs(tails, starts[1..])
   var time = [u64(0); 8]
   for k in 0..8 { time[k] = (time_text[k] ^ zeros) & time_mask }
@@ -252,22 +244,26 @@ inline fn fields_of(
   Fields { time, word, first_number, first_run, last_number, last_run }
 }
 
-// Loads 16 bytes from each of eight places, as their first words and their second words.
-inline fn load_pairs(text: [u8], places: [Offset]) -> (Words, Words) {
-  require text.size == block_bytes + 32, places.size == 8
+// Loads 16 bytes from each of the places 0, 1, 4, 5, 8, 9, 12 and 13, as their first words and
+// their second words.
+inline fn load_pairs(text: [u8], places: [u16]) -> (Words, Words) {
+  require text.size == view_bytes + 32, places.size == 14
 
   var low = [u64(0); 8], high = [u64(0); 8], firsts = [u64(0); 8], seconds = [u64(0); 8]
-  for k in 0..8 { low[k] = text.load_le64(Int(places[k / 2]) + 8 * (k % 2)) }
   for k in 0..8 {
-    high[k] = text.load_le64(Int(places[4 + k / 2]) + 8 * (k % 2))
+    low[k] = text.load_le64(Int(places[k / 2 * 4]) + 8 * (k % 2))
   }
 
   for k in 0..8 {
-    firsts[k] = if k < 4 { low[2 * k] } else { high[2 * k - 8] }
+    high[k] = text.load_le64(Int(places[k / 2 * 4 + 1]) + 8 * (k % 2))
   }
 
   for k in 0..8 {
-    seconds[k] = if k < 4 { low[2 * k + 1] } else { high[2 * k - 7] }
+    firsts[k] = if k % 2 == 0 { low[k] } else { high[k - 1] }
+  }
+
+  for k in 0..8 {
+    seconds[k] = if k % 2 == 0 { low[k + 1] } else { high[k] }
   }
 
   (firsts, seconds)
@@ -307,7 +303,7 @@ inline fn Total.new(start: Int) -> Total {
   Total { now: [start; 8], lowest: [start; 8], highest: [start; 8] }
 }
 
-// The caller keeps the totals under 2^62 + 2^48, and a block adds less than 2^37, so none wraps.
+// The caller keeps the totals under 2^62 + 2^48, and the text adds less than 2^40, so none wraps.
 inline fn Total.add(edit self, changes: Numbers, edit out: [Int]) {
   require out.size == 16
 
@@ -360,6 +356,7 @@ inline fn add_up(
     allocated_total.add(allocations, edit allocated[at..at + 16])
   }
 
+  highest_before = extremes.highest_live
   for k in 0..8 {
     extremes.lowest_live = min(extremes.lowest_live, live_total.lowest[k])
     extremes.highest_live = max(extremes.highest_live, live_total.highest[k])
@@ -367,6 +364,7 @@ inline fn add_up(
     extremes.highest_objects = max(extremes.highest_objects, object_total.highest[k])
   }
 
+  if extremes.highest_live > highest_before { extremes.peak_is_from = last }
   if times[0] < before.time or masks.bitmask_x16(k => time_steps[k] < 0) != 0 {
     extremes.is_in_order = false
   }

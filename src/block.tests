@@ -3,16 +3,12 @@ import ./plain
 // Returns how many lines were parsed, after checking that they're what the plain parser finds.
 fn parsed_count(text: [u8]) -> Size {
   window = concat(["9".repeat(lead_bytes), text, "9\n".repeat(window_bytes / 2)])
-  var scratch = Scratch(), columns = Columns {}, extremes = Extremes {}
+  var scratch = Scratch(), columns = Columns {}, extremes = Extremes { peak_is_from: 0 }
   columns.reserve(1)
-  (count, size) = parse(
-    window[..window_bytes],
-    text.size,
-    edit scratch,
-    edit columns,
-    0,
-    edit extremes,
-  ) else return 0
+  (count, size) =
+    parse(window[..window_bytes], text.size, edit scratch, edit columns, 0, edit extremes)
+
+  if count == 0 { return 0 }
 
   // A line that goes back in time is still parsed, so each is compared by itself.
   start = "0 alloc 1000000000 1000000000\n"
@@ -28,9 +24,11 @@ fn parsed_count(text: [u8]) -> Size {
     expect row.allocated - before.allocated == events[1].usage.allocated - events[0].usage.allocated
   }
 
-  var expected = Extremes {}
+  var expected = Extremes { peak_is_from: 0 }
   expected.include(columns, 0, count)
-  expect extremes == expected
+  expect Extremes { ..extremes, peak_is_from: 0 } == expected
+  expect columns.lives[..=count].find(expected.highest_live) is some(at)
+    and at >= extremes.peak_is_from
   count
 }
 
@@ -72,8 +70,14 @@ test "numbers that are too long are left to the scalar parser, and so are times 
   expect parsed_count("{line}\n".repeat(16)) == 0
 }
 
-test "a block may be full of the shortest lines, or of blank ones" {
-  expect parsed_count("0 free 0\n".repeat(block_bytes / 9)) == block_bytes / 9 / 16 * 16
-  expect parsed_count("\n".repeat(block_bytes)) == 0
-  expect parsed_count("0 free \n".repeat(block_bytes / 8)) == 0
+test "the text may be full of the shortest lines, or of blank ones" {
+  expect parsed_count("0 free 0\n".repeat(max_text_bytes / 9)) == max_text_bytes / 9 / 16 * 16
+  expect parsed_count("\n".repeat(max_text_bytes)) == 0
+  expect parsed_count("0 free \n".repeat(max_text_bytes / 8)) == 0
+}
+
+test "the blocks before one that's refused are kept" {
+  expect parsed_count(
+    "1 alloc 1\n".repeat(500) + "\n".repeat(each(1, 20)) + "1 alloc 1\n".repeat(500)
+  ) == 64 + 128 + 256
 }

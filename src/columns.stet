@@ -82,6 +82,7 @@ pub data Extremes {
   lowest_objects: Int = 0,
   highest_objects: Int = 0,
   is_in_order: Bool = true,
+  peak_is_from: Size,  // a row that's at or shortly before the first with the highest live size
 }
 
 // Takes in the rows after `first`, up to `last`.
@@ -97,5 +98,6 @@ pub simd fn Extremes.include(edit self, columns: Columns, first: Size, last: Siz
     steps_back |= Int(times[at] < times[at - 1])
   }
 
+  if found.highest_live > @highest_live { found.peak_is_from = first }
   self = Extremes { ..found, is_in_order: @is_in_order and steps_back == 0 }
 }

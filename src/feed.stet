@@ -85,7 +85,7 @@ pub fn Feed.open(input: Input, take source: Source) -> Feed? {
 // Looks for a bad line before this offset, and learns how dense the trace begins. It keeps no
 // events.
 pub fn Feed.look_ahead(edit self, input: Input, end: Size) {
-  var trial = copy @progress, lines = Lines(), batch = Batch()
+  var trial = copy @progress, lines = Lines.with_capacity(opening_piece_bytes), batch = Batch()
   var columns = Columns {}, scratch = Scratch()
   while trial.offset < end and not @source.ends_by(trial.offset) {
     is_first_piece = trial.offset == @progress.offset

@@ -1,6 +1,9 @@
 // Vector arithmetic for parsing sixteen lines side by side.
 
 // Eight bytes of text from each of eight lines. A word's last byte is its highest.
+//
+// Sixteen lines are dealt out in pairs, so that `low` has 0, 1, 4, 5 and so on, and `high` has 2,
+// 3, 6 and 7. That's the order in which the processor's cheapest shuffles join two vectors.
 pub type Words = [u64; 8]
 
 // A number from each of sixteen lines.
@@ -20,7 +23,8 @@ pub inline fn decimal_values(low: Words, high: Words) -> Numbers {
   (low_fours, high_fours) = (fours_of(low), fours_of(high))
   var fours = [i16(0); 32], values = [i32(0); 16]
   for k in 0..32 {
-    fours[k] = i16.wrap(if k < 16 { low_fours[k] } else { high_fours[k - 16] })
+    four = if k % 8 < 4 { low_fours[k / 8 * 4 + k % 4] } else { high_fours[k / 8 * 4 + k % 4] }
+    fours[k] = narrowed(four)
   }
 
   for k in 0..16 {
@@ -32,19 +36,28 @@ pub inline fn decimal_values(low: Words, high: Words) -> Numbers {
 
 inline fn fours_of(words: Words) -> Numbers {
   bytes = bytes_of(words)
+  var weights = [i8(0); 64]
+  for k in 0..64 {
+    weights[k] = if k % 2 == 0 { 10 } else { 1 }
+  }
+
   var pairs = [i16(0); 32], fours = [i32(0); 16]
   for k in 0..32 {
-    pairs[k] = i16((bytes.load_le16(2 * k) *% (1 + (10 << 8))) >> 8)
+    tens = i32(bytes[2 * k]) * i32(weights[2 * k])
+    pairs[k] = narrowed(tens + i32(bytes[2 * k + 1]) * i32(weights[2 * k + 1]))
   }
 
   for k in 0..16 { fours[k] = i32(pairs[2 * k]) * 100 + i32(pairs[2 * k + 1]) }
   fours
 }
 
+// The clamp never takes effect on digits, but it's part of the instructions that are wanted.
+inline fn narrowed(number: i32) -> i16 { i16(number.clamp(-32768, 32767)) }
+
 pub inline fn low_halves(low: Words, high: Words) -> Numbers {
   var halves = [i32(0); 16]
   for k in 0..16 {
-    halves[k] = i32.wrap(if k < 8 { low[k] } else { high[k - 8] })
+    halves[k] = i32.wrap(if k % 4 < 2 { low[k / 4 * 2 + k % 2] } else { high[k / 4 * 2 + k % 2] })
   }
 
   halves
@@ -53,7 +66,8 @@ pub inline fn low_halves(low: Words, high: Words) -> Numbers {
 pub inline fn high_halves(low: Words, high: Words) -> Numbers {
   var halves = [i32(0); 16]
   for k in 0..16 {
-    halves[k] = i32.wrap((if k < 8 { low[k] } else { high[k - 8] }) >> 32)
+    halves[k] =
+      i32.wrap((if k % 4 < 2 { low[k / 4 * 2 + k % 2] } else { high[k / 4 * 2 + k % 2] }) >> 32)
   }
 
   halves
@@ -79,6 +93,6 @@ inline fn add_shifted(edit sums: Numbers, distance: Size) {
 
 test "the largest numbers are read, and added up" {
   nines = decimal_values([each_byte * 9; 8], [0x0807_0605_0403_0201; 8])
-  expect nines[7] == 99_999_999 and nines[8] == 12_345_678
+  expect nines[1] == 99_999_999 and nines[2] == 12_345_678
   expect running_sums([99_999_999; 16])[15] == 1_599_999_984
 }
