@@ -1,5 +1,6 @@
 // Reads pieces of a trace from a regular file, or from a stream such as a pipe.
 import io
+import system { Disk }
 import ./lines { Lines }
 
 // A regular file is read as far as the size that it had when it was opened. A stream has no size.
@@ -16,7 +17,13 @@ pub fn Input.read_lines(self, edit lines: Lines, from: Size, to: Size) {
   size = @size else panic("a stream is read through its Source")
   lines.read(from, to, (at, edit into) => {
     wanted = min(into.size, max(size - at, 0))
-    if @file.read_at(at, edit into[..wanted]) < wanted { fail @file.error(:busy) }
+
+    // This core has no other task to run meanwhile, so the read may as well block it.
+    match Disk.read_at(@file.handle, at, edit into[..wanted]) {
+      :ok(count) => if count < wanted { fail @file.error(:busy) }
+      :failed(reason) => fail @file.error(reason)
+    }
+
     wanted
   })
 }

@@ -11,8 +11,9 @@ pub type Ledger {
   pub readonly machine: Memory,
   pub readonly limits: List<Memory>,
   pub readonly moves: List<Move> = [],  // of the latest handover, in order
+  total: Int = 0,
 }
-  claim @limits.sum() <= @machine
+  claim @limits.sum() <= @machine and @total == @limits.sum()
   claim every move in @moves { move.total <= @machine }
 
 pub fn Ledger.new(machine: Memory, heap_count: Size) -> Ledger {
@@ -26,6 +27,7 @@ pub fn Ledger.begin_handover(edit self) { @moves.clear() }
 pub fn Ledger.set_limit(edit self, heap: Size, limit: Memory) {
   proved require heap < @limits.size and @limits.sum() - @limits[heap] + limit <= @machine
 
+  @total += limit - @limits[heap]
   @limits[heap] = limit
-  @moves.push(Move { heap, limit, total: @limits.sum() })
+  @moves.push(Move { heap, limit, total: @total })
 }

@@ -21,7 +21,7 @@ pub fn Rechecks.collect_overdue(self, edit collectors: [Collector], services: [S
   work = collector.total_work(collectors)
   for i, service in services {
     measured = collectors[i].measured
-    patience = i128(measured.collection_cost()) * work_per_recheck * services.size
+    patience = i128(measured.collection_cost() * work_per_recheck) * services.size
     if work - @work_when_current[i] > patience and measured != service.usage {
       collectors[i].collect(service.usage)
     }

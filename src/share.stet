@@ -17,7 +17,8 @@ pub fn weight_of(allocated: Traffic, cost: Cost) -> Weight {
   claim result * result <= allocated * cost < (result + 1) * (result + 1)
 
   product = i128(allocated) * cost
-  estimate = F64(product).sqrt().to_int(0, 1 << 58) else panic("the product is under 2^116")
+  estimate =
+    (F64(allocated) * F64(cost)).sqrt().to_int(0, 1 << 58) else panic("the product is under 2^116")
 
   // The estimate has only 53 bits.
   var root: Weight = estimate
