@@ -9,7 +9,7 @@ import ./window { Turn }
 
 // How many bytes are read at once. No answer depends on the first two.
 pub data Sizes {
-  job: Size = 256 * 1024,
+  job: Size = 384 * 1024,
   least_piece: Size = 4096,
 
   // A bad line this near the start of a trace is reported before anything is played.

@@ -16,6 +16,9 @@ import ./replay { Replay }
 // With more than this, the cores would only wait longer for their turns.
 const most_cores = 8
 
+// The looks take about half a millisecond. Fewer would suit a machine that's busy with other work.
+// But in a virtual machine, one core that sleeps can make the next wait long enough to sleep too,
+// and so on, which made the demo's day three times slower.
 pub data Crew { core_count: Size, looks_before_sleep: Size = 100_000 }
 
 data Reading { feeds: Feeds, course: Course, has_ended: Bool = false }
