@@ -1,5 +1,4 @@
 // Searches a column of times or running totals, which usually rise at a steady pace.
-import hint
 import masks
 
 // This many items around a guess are compared at once.
@@ -40,7 +39,6 @@ pub inline fn Ascending.last_at_most_near(self, value: Int, guess: Int) -> Size 
 }
 
 simd fn Ascending.search_again(self, value: Int, guess: Int) -> Size {
-  hint.no_inline()
   if @items.size < probe_size { return @items.count(item => item <= value) - 1 }
 
   at = guess.clamp(0, @items.size - 1)

@@ -29,3 +29,17 @@ code=0
 timeout 30 "$PROGRAM" --memory $((peak - 1)) day/*.trace > out || code=$?
 [ "$code" = 1 ]
 grep -q '^SHORTFALL of 1 B at time ' out
+
+# The report is the same on one core, and with two of the traces coming through pipes.
+timeout 30 "$PROGRAM" --memory 5.4G day/*.trace > expected
+STET_CORES=1 timeout 30 "$PROGRAM" --memory 5.4G day/*.trace > out
+cmp expected out
+
+for name in api web; do
+  mv "day/$name.trace" "day/$name.text"
+  mkfifo "day/$name.trace"
+  timeout 30 sh -c "cat day/$name.text > day/$name.trace" &
+done
+timeout 30 "$PROGRAM" --memory 5.4G day/*.trace > out
+wait
+cmp expected out
