@@ -9,7 +9,10 @@ pub type Input { pub readonly name: Text, file: io.File, pub readonly size: Size
 pub fn Input.open(name: Str, path: Path) -> Input {
   file = io.open(path)
   stat = file.stat()
-  Input { name, file, size: if stat.kind is :file { Size(stat.size) } else { none } }
+
+  // A file that the system makes up as it's read, as in /proc, says that it's empty.
+  has_size = stat.kind is :file and stat.size > 0
+  Input { name, file, size: if has_size { Size(stat.size) } else { none } }
 }
 
 // Any core may read any piece of a regular file.

@@ -29,6 +29,12 @@ expect_text out 'SHORTFALL of 1 B at time 0'
 cat small.trace | expect_exit 0 "$PROGRAM" --memory 5K /dev/stdin
 expect_text out 'Replayed 2 events of 1 heap'
 
+# A file that says it's empty is still read.
+if [ -r /proc/cpuinfo ]; then
+  expect_exit 2 "$PROGRAM" --memory 5K /proc/cpuinfo
+  expect_text err 'cpuinfo:1: expected TIME'
+fi
+
 expect_exit 2 "$PROGRAM" --memory 5K missing
 expect_text err 'no such file or folder'
 
