@@ -32,4 +32,7 @@
 - A heap that was never collected gets its cost and speed from a trial collection at its peak.
 - A suggested limit is rounded down to a whole M or K if that takes under 1% and leaves its minimum.
   It's printed exactly.
-- With `--moves`, the moves before a bad line may already be printed when the error comes.
+- A bad line that begins in the first 512 KiB of a trace is reported before anything is printed, and
+  the earliest such file on the command line goes first. Otherwise the one that's reported is the first
+  that the replay comes to, and `--moves` has by then printed the moves before it.
+- A file is read as far as the size that it had when it was opened. If it shrinks, that's an error.

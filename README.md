@@ -91,8 +91,18 @@ add up to `BYTES`, so samples of a runtime's counters will do. `free` means that
 garbage. Times are in milliseconds and never go back. They may start anywhere, as Unix time does, but
 all the traces have to share one clock.
 
-Traces are streamed. On four cores, the demo's 10 million events take under a second, and a day of 104
-million (2.6 GB) takes about 5 seconds and under 20 MB of memory.
+## Speed
+Traces are streamed. On four cores with AVX-512, a day of 104 million events (2.6 GB) takes about half
+a second and 7 MB of memory, once the files are in the system's cache. It takes about 0.8 s with only
+AVX2, and 1.4 s on one core.
+
+- **Reading.** Each core reads a piece of every trace, for about the same stretch of time. Lines with
+  single spaces, and up to 8 digits of bytes and 7 of objects, are parsed sixteen at a time. Other lines
+  take several times as long, and a pipe is read by one core at a time.
+- **Replaying.** The few events that fill a heap or make a peak are searched for, and the rest are never
+  visited. The cores take turns at this, in order, so the report is the same on any number of them.
+- **On a busy machine,** set `STET_CORES` to the number of cores that are free. The cores spin while they
+  wait for each other, so one that has to share its processor slows them all.
 
 ## How it decides
 - **Collectors.** Garbage stays in a heap until the heap goes over its limit. A collection then
@@ -127,7 +137,9 @@ Only tested:
 - That rebalancing happens at the right events, and so that a shortfall has the right moment. This,
   the count of what a heap occupies, the rates, the costs, the work and the fixed multiples are
   compared with a plain model that marks and sweeps lists of objects.
-- Reading and merging the traces, finding the peaks, and the report's text. The fast parser is
-  compared with a plain one.
+- Finding the peaks and the events that fill a heap by searching, and playing on several cores. These
+  are compared with a plain replay of every event.
+- Reading and merging the traces, and the report's text. The fast parsers are compared with a plain one,
+  wherever a trace is cut into pieces.
 - That no input overflows the arithmetic. Numbers are range-checked as they're read, and sums are
   checked at run time.
