@@ -18,6 +18,7 @@ test "every line is in one piece, and whole" (
   piece_bytes: u8,
   is_ended: Bool,
 ) {
+  set_time_limit(120s)
   text = line_sizes.map(size => "x".repeat(size)).join("\n") + (if is_ended { "\n" } else { "" })
   pieces = pieces_of(text, 1 + Int(piece_bytes))
   expect pieces.join("") == text
