@@ -4,12 +4,23 @@ import system { FakeDisk }
 import ./plain
 import ./samples
 import ./stepping
-import ./trace { Event }
+import ./trace { BadLine, Event, max_line_bytes }
 
 with Fs, Disk, FileInfo, FileControl = FakeDisk.new()
 
-fn inputs_of(texts: [Text]) -> List<Input> {
+// The fake disk has no pipes, but a file that's empty when it's opened is read in the same way.
+fn pipe_of(name: Str, text: Str) -> Input {
+  Fs.files["./{name}"] = []
+  input = Input.open(name, "./{name}")
+  Fs.files["./{name}"] = copy text.bytes
+  expect input.size is none
+  input
+}
+
+// The heaps in `piped` come through pipes, and the others from files.
+fn inputs_of(texts: [Text], piped: [Int] = []) -> List<Input> {
   List.filled_by(texts.size, heap => {
+    if piped.has(heap) { return pipe_of("{heap}", texts[heap]) }
     Fs.files["./{heap}"] = copy texts[heap].bytes
     Input.open("{heap}", "./{heap}")
   })
@@ -18,8 +29,8 @@ fn inputs_of(texts: [Text]) -> List<Input> {
 data Reading { events: List<(Size, Event)> = [], error: Text? = none, most_waiting: Size = 0 }
 
 // Keeps several jobs planned ahead, as several cores would.
-fn read_all(texts: [Text], sizes: Sizes, job_count: Size) -> Reading {
-  inputs = inputs_of(texts)
+fn read_all(texts: [Text], sizes: Sizes, job_count: Size, piped: [Int] = []) -> Reading {
+  inputs = inputs_of(texts, piped)
   var feeds = Feeds.open(inputs, sizes), jobs = List.filled(job_count, Job(inputs.size, sizes.job))
   var reading = Reading {}
   loop {
@@ -49,8 +60,80 @@ test "events come in order, whatever the size of a job" (seed: u64) {
     checked_first: rng.below(9000),
   }
 
-  reading = read_all(texts, sizes, job_count: 1 + rng.below(4))
+  job_count = 1 + rng.below(4)
+  reading = read_all(texts, sizes, job_count)
   expect reading.error is none and reading.events == plain.merged(traces)
+
+  piped = List.filled_by(3, _ => Int(rng.below(texts.size)))
+  mixed = read_all(texts, sizes, job_count, piped)
+  expect mixed.error is none and mixed.events == reading.events
+}
+
+// Expects the same events as reading line by line gives, or else the same bad line, from a file and
+// from a pipe. Returns that line.
+fn expect_same_as_line_by_line(text: Text, sizes: Sizes) -> BadLine? {
+  (events, bad) = plain.parse(text)
+  error = bad.map(line => "0:{line.number}: {line.problem.message}")
+  for is_piped in [false, true] {
+    piped: List<Int> = if is_piped { [0] } else { [] }
+    reading = read_all([text], sizes, job_count: 2, piped) catch BadTrace(early) {
+      expect early.message == (error else "0: the trace has no events")
+      expect error is not none or events.is_empty()
+      continue
+    }
+
+    expect reading.error == error and reading.events == plain.merged([events])
+  }
+
+  bad
+}
+
+test "a pipe names a bad line wherever it is, even as a last line with no line break" {
+  line = each("6 alloc", "4 alloc 1", "6 free 9999", "reserve 1M")
+  (count, after) = (each(1, 409, 410, 1500), each("", "\n", "\n7 alloc 1\nwrong\n"))
+  sizes = Sizes { job: 1000, least_piece: 100, checked_first: each(0, 4100) }
+  bad = expect_same_as_line_by_line("5 alloc 1\n".repeat(count) + line + after, sizes)
+  expect bad?.number == count + 1
+}
+
+test "a pipe may end anywhere" {
+  text = "name a\n1 alloc 100\r\n# note\n\n2 alloc 25 2\n3 free 120 3\n"
+  sizes = Sizes { job: 64, least_piece: each(1, 7, 64), checked_first: each(0, 100) }
+  for size in 0..=text.size { _ = expect_same_as_line_by_line(text[..size], sizes) }
+}
+
+// A stream's end is only seen by reading past it, so it may fall at any point of a read.
+test "a pipe's last line counts, whichever read it ends in" {
+  sizes = Sizes { job: 64, least_piece: 64, checked_first: 0 }
+  (start, ending) = ("1 alloc 1\n".repeat(each(1, 410)), each("", "\n"))
+  for padding in 0..200 {
+    text = start + "2 free{" ".repeat(1 + padding)}1{ending}"
+    expect expect_same_as_line_by_line(text, sizes) is none
+  }
+}
+
+test "a pipe takes the longest line, and refuses one that's longer" {
+  (count, after) = (each(0, 1, 600), each("", "\n7 free 1\n"))
+  size = each(max_line_bytes, max_line_bytes + 1, 3 * max_line_bytes)
+  text = "5 alloc 1\n".repeat(count) + "6 alloc".pad_end(size - 1) + "1" + after
+  sizes = Sizes { job: 9000, least_piece: 1000, checked_first: each(0, 512 * 1024) }
+  expected = BadLine { number: count + 1, problem: :line_too_long }
+  expect expect_same_as_line_by_line(text, sizes)
+    == if size > max_line_bytes { some(expected) } else { none }
+}
+
+test "a damaged trace reads the same through a pipe" (seed: u64) {
+  var rng = random.new(seed)
+  var text = samples.random_text(edit rng).into_bytes()
+  text[rng.below(text.size)] = "0 \n\r#x9".bytes[rng.below(7)]
+  if rng.below(2) == 0 { text.truncate(rng.below(text.size)) }
+  sizes = Sizes {
+    job: 64 << rng.below(9),
+    least_piece: 1 + rng.below(64),
+    checked_first: rng.below(9000),
+  }
+
+  _ = expect_same_as_line_by_line(text.utf8_lossy(), sizes)
 }
 
 test "the bad line that's reported is the first that the replay comes to" {

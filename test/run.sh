@@ -29,6 +29,30 @@ expect_text out 'SHORTFALL of 1 B at time 0'
 cat small.trace | expect_exit 0 "$PROGRAM" --memory 5K /dev/stdin
 expect_text out 'Replayed 2 events of 1 heap'
 
+# Its last line needs no line break, and its writer may pause in the middle of one.
+{ printf '0 alloc 40'; sleep 0.2; printf '96\n5 free 4096'; } |
+  expect_exit 0 "$PROGRAM" --memory 5K --reserve 1K /dev/stdin
+expect_text out 'Replayed 2 events of 1 heap'
+expect_text out '(5,120 bytes)'
+
+# Expects the trace on standard input to get this error, and no report.
+expect_refusal() {
+  expect_exit 2 timeout 30 "$PROGRAM" --memory 1G /dev/stdin
+  expect_text err "/dev/stdin$1"
+  [ ! -s out ] || { echo "expected no report, but got: $(cat out)"; exit 1; }
+}
+
+# The longer start goes past what's checked before the replay begins, and reaches every core.
+for count in 1 400000; do
+  yes '5 alloc 1' | head -n "$count" > start
+  line=$((count + 1))
+  { cat start; printf '6 alloc'; } | expect_refusal ":$line: expected TIME"
+  { cat start; echo '4 alloc 1'; cat start; } | expect_refusal ":$line: the time is earlier"
+  { cat start; yes | tr -d '\n'; } | expect_refusal ":$line: the line is longer"
+done
+
+true | expect_refusal ': the trace has no events'
+
 # A file that says it's empty is still read.
 if [ -r /proc/cpuinfo ]; then
   expect_exit 2 "$PROGRAM" --memory 5K /proc/cpuinfo
