@@ -24,7 +24,7 @@ pub type Bell { counter: Int, first_count: Int, rung: tasks.Notify, looks_before
 
 // Counters are this far apart, so that each has its own cache line.
 const counter_spacing = 16
-const bell_count = 3
+const bell_count = 4
 const counters = serving.Counters.new(bell_count * counter_spacing)
 
 // A turn usually comes sooner than a sleeping core could be woken, so a core first looks for it a

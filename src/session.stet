@@ -1,11 +1,11 @@
 // Runs the replay on several cores.
 //
-// Each core reads and parses a job by itself, and then plays it in three stages. A stage's state is
+// Each core reads and parses a job by itself, and then plays it in four stages. A stage's state is
 // passed around the cores in a ring, so that it sees the jobs in order. The events never leave the
 // cache of the core that parsed them, and only those small states travel.
 import cores
 import ./balancing { Balancing }
-import ./course { Course, Fit }
+import ./course { Course }
 import ./feeds { Feeds, Sequel }
 import ./fixed { Rivals }
 import ./input { Input }
@@ -21,9 +21,10 @@ const most_cores = 8
 // and so on, which made the demo's day three times slower.
 pub data Crew { core_count: Size, looks_before_sleep: Size = 100_000 }
 
-data Reading { feeds: Feeds, course: Course, has_ended: Bool = false }
+data Reading { feeds: Feeds, has_ended: Bool = false }
 
 locked port ReadingStage = Baton<Reading>
+locked port CourseStage = Baton<Course>
 locked port RivalsStage = Baton<Rivals>
 locked port BalancingStage = Baton<Balancing>
 
@@ -44,8 +45,9 @@ pub fn play<E: Copy>(
   on_handover: concurrent fn(Balancing) fails E,
 ) -> Replay {
   job_bytes = feeds.sizes.job
-  bells = List.filled_by(3, stage => Bell(stage, crew.looks_before_sleep))
-  with ReadingStage = Baton.new(Reading { feeds, course: take replay.course }),
+  bells = List.filled_by(4, stage => Bell(stage, crew.looks_before_sleep))
+  with ReadingStage = Baton.new(Reading { feeds }),
+      CourseStage = Baton.new(take replay.course),
       RivalsStage = Baton.new(take replay.rivals),
       BalancingStage = Baton.new(take replay.balancing) {
     cores.each(crew.core_count, core => {
@@ -53,7 +55,7 @@ pub fn play<E: Copy>(
     })
 
     Replay {
-      course: ReadingStage.finish().course,
+      course: CourseStage.finish(),
       rivals: RivalsStage.finish(),
       balancing: BalancingStage.finish(),
     }
@@ -72,14 +74,16 @@ fn work<E>(
   var turn = core
   loop {
     outcome =
-      in_turn(ReadingStage, bells[0], turn, (edit reading) => reading.play(inputs, edit job))
-    some(some((fit, sequel))) = outcome else return
+      in_turn(ReadingStage, bells[0], turn, (edit reading) => reading.line_up(inputs, edit job))
+    some(some(sequel)) = outcome else return
 
+    // The windows are made between turns, so that no other core waits for that.
     windows = job.windows()
-    _ = in_turn(RivalsStage, bells[1], turn, (edit rivals) => rivals.play(windows, fit)) else return
+    fit = in_turn(CourseStage, bells[1], turn, (edit course) => course.play(windows)) else return
+    _ = in_turn(RivalsStage, bells[2], turn, (edit rivals) => rivals.play(windows, fit)) else return
     _ = in_turn(
       BalancingStage,
-      bells[2],
+      bells[3],
       turn,
       (edit balancing) => balancing.play(windows, fit, on_handover),
     ) else return
@@ -95,10 +99,10 @@ fn work<E>(
 }
 
 // Also plans the core's next job. Returns none if an earlier job was the last.
-fn Reading.play(edit self, inputs: [Input], edit job: Job) -> (Fit, Sequel)? {
+fn Reading.line_up(edit self, inputs: [Input], edit job: Job) -> Sequel? {
   if @has_ended { return none }
   sequel = @feeds.line_up(inputs, edit job)
   @has_ended = sequel is not :more
   if not @has_ended { @feeds.plan(inputs, edit job) }
-  (@course.play(job.windows()), sequel)
+  sequel
 }
