@@ -1,5 +1,6 @@
 // The policy to compare with: after each collection, a heap's limit becomes a fixed multiple of its
 // live size. Each heap decides alone, so the limits may add up to more than the machine has.
+import ./ascending { Ascending }
 import ./collector { Collector }
 import ./course { Fit }
 import ./merge { Series }
@@ -166,7 +167,7 @@ fn FixedPolicy.apply(edit self, sweeps: [Sweep]) {
   }
 
   if ceiling > @highest_total {
-    limits = sweeps.map(sweep => Series { times: sweep.times, values: sweep.limits })
+    limits = sweeps.map(sweep => Series { times: Ascending(sweep.times), values: sweep.limits })
     if peak.highest_rise(limits, above: @highest_total - @total) is some(found) {
       @highest_total = @total + found.rise
     }

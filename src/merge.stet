@@ -1,11 +1,12 @@
 // Visits several heaps' events in order of time. Of events at the same time, the earlier heap's go
 // first.
+import ./ascending { Ascending }
 
 const ended = Int.max_value()
 
 // How one heap's number changes over a stretch of the replay. Row 0 is how it stood beforehand, and
 // each later row is an event.
-pub data Series { times: [Int], values: [Int] } where times.size > 0 and values.size == times.size
+pub data Series { times: Ascending, values: [Int] } where values.size == times.items.size
 
 data Contender { time: Int, heap: Size }
 
@@ -18,7 +19,7 @@ fn Tournament.new(series: [Series]) -> Tournament {
   while width < series.size { width *= 2 }
   var places = List.filled(2 * width, Contender { time: ended, heap: 0 })
   for heap, each in series {
-    places[width + heap] = Contender { time: each.times.get(1) else ended, heap }
+    places[width + heap] = Contender { time: each.times.items.get(1) else ended, heap }
   }
 
   for place in reverse 1..width {
@@ -58,7 +59,8 @@ pub inline fn walk(series: [Series], should_stop: fn(Int, i128) -> Bool) -> Stop
     rows[heap] = row
     rise += series[heap].values[row] - series[heap].values[row - 1]
     if should_stop(next.time, rise) { return Stop { heap, rows } }
-    next = tournament.enter(Contender { time: series[heap].times.get(row + 1) else ended, heap })
+    next =
+      tournament.enter(Contender { time: series[heap].times.items.get(row + 1) else ended, heap })
   }
 
   none
@@ -66,9 +68,9 @@ pub inline fn walk(series: [Series], should_stop: fn(Int, i128) -> Bool) -> Stop
 
 test "ties go to the earlier heap, and a walk stops where it's told" {
   series = [
-    Series { times: [-1, 5, 5, 9], values: [0, 1, 2, 3] },
-    Series { times: [-1], values: [70] },
-    Series { times: [-1, 4, 5, 9], values: [10, 20, 30, 40] },
+    Series { times: Ascending([-1, 5, 5, 9]), values: [0, 1, 2, 3] },
+    Series { times: Ascending([-1]), values: [70] },
+    Series { times: Ascending([-1, 4, 5, 9]), values: [10, 20, 30, 40] },
   ]
 
   var seen = List<(Int, i128)>()

@@ -4,7 +4,6 @@
 // *settled*, with the last of them done. The sum at an event is then at most its own value plus the
 // others' highest settled ones, which rules out nearly every event.
 import masks
-import ./ascending { Ascending }
 import ./merge { Series }
 
 // Rows are tested for candidates this many at a time.
@@ -23,11 +22,10 @@ pub simd fn highest_rise(series: [Series], above: i128) -> Peak? {
   var settled_rise: i128 = 0, event_count = 0
   for heap, each in series {
     settled_rise += ceilings[heap].settled - each.values[0]
-    event_count += each.times.size - 1
+    event_count += each.values.size - 1
   }
 
   // A search takes a little less time than merging an event does.
-  times = series.map(each => Ascending(each.times))
   var best: Peak? = none, wanted = above + 1, searches_left = event_count
   for heap, each in series {
     // A sum that's climbing is highest near its end, and finding that first rules out the most.
@@ -39,12 +37,12 @@ pub simd fn highest_rise(series: [Series], above: i128) -> Peak? {
       end = row + 1
       if each.values[end] <= each.values[row] { continue }
 
-      time = each.times[end]
+      time = each.times.items[end]
       var rise = settled_rise + (each.values[end] - ceilings[heap].settled)
       for other in 0..series.size {
         if other == heap { continue }
         if rise < wanted { break }
-        seen = times[other].last_at_most(if other < heap { time } else { time - 1 }, from: 0)
+        seen = series[other].times.last_at_most(if other < heap { time } else { time - 1 }, from: 0)
         rise -= ceilings[other].settled - series[other].values[seen]
         searches_left -= 1
       }
@@ -76,13 +74,13 @@ inline fn ceilings_of(series: [Series]) -> List<Ceiling> {
   // The very last event may be in the middle of its heap's turn, but nobody comes after to see it.
   var last_heap = 0, last_time = Int.min_value()
   for heap, each in series {
-    time = each.times[each.times.size - 1]
+    time = each.times.items[each.values.size - 1]
     if time >= last_time { (last_heap, last_time) = (heap, time) }
   }
 
   var ceilings = List<Ceiling>()
   for heap, each in series {
-    (times, values) = (each.times, each.values)
+    (times, values) = (each.times.items, each.values)
     last = values[values.size - 1]
     var highest = last, settled = if heap == last_heap { min(values[0], last) } else { last }
     for row in 0..values.size - 1 {

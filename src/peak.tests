@@ -1,4 +1,5 @@
 import random
+import ./ascending { Ascending }
 
 data Change { time: Int, heap: Size, amount: Int }
 
@@ -37,7 +38,11 @@ test "the peak is the one that playing every event finds" (seed: u64) {
     if rise > highest.rise { highest = Peak { time: change.time, rise } }
   }
 
-  series = List.filled_by(heap_count, heap => Series { times: times[heap], values: values[heap] })
+  series = List.filled_by(heap_count, heap => Series {
+    times: Ascending(times[heap]),
+    values: values[heap],
+  })
+
   for above in [0, highest.rise / 2, max(highest.rise - 1, 0), highest.rise] {
     expected = if highest.rise > above { some(highest) } else { none }
     expect highest_rise(series, above) == expected
@@ -46,6 +51,6 @@ test "the peak is the one that playing every event finds" (seed: u64) {
 }
 
 test "a sum may be larger than any Int" {
-  series = List.filled(300, Series { times: [-1, 7], values: [0, 1 << 55] })
+  series = List.filled(300, Series { times: Ascending([-1, 7]), values: [0, 1 << 55] })
   expect highest_rise(series, 0) == Peak { time: 7, rise: i128(300) << 55 }
 }

@@ -31,7 +31,7 @@ pub fn Run.event(self, columns: Columns, at: Size) -> Event {
 
 // How many of the events are no later than this time.
 pub fn Run.count_up_to(self, columns: Columns, latest_time: Int) -> Size {
-  Ascending(columns.times[@before..=@last]).last_at_most(latest_time, from: 0)
+  columns.times[@before + 1..@last + 1].partition_point(time => time <= latest_time)
 }
 
 pub fn Run.window(self, columns: Columns) -> Window {

@@ -45,13 +45,13 @@ pub inline fn Window.rows_to_allocate(self, bytes: Int) -> Size {
   @allocated.steps_for(min(bytes, @allocated.items[@last_row()] - @allocated.items[0]))
 }
 
-pub fn Window.live_sizes(self) -> Series { Series { times: @times.items, values: @lives } }
+pub fn Window.live_sizes(self) -> Series { Series { times: @times, values: @lives } }
 
 pub fn Window.up_to(self, last_row: Size) -> Window {
   Window {
     ..self,
-    times: Ascending(@times.items[..=last_row]),
-    allocated: Ascending(@allocated.items[..=last_row]),
+    times: @times.up_to(last_row),
+    allocated: @allocated.up_to(last_row),
     lives: @lives[..=last_row],
     objects: @objects[..=last_row],
   }
