@@ -59,6 +59,5 @@ pub fn Course.play(edit self, windows: [Window]) -> Fit {
 
   if not had_room { return :fell_short_before }
   if @peak_need.bytes <= @machine { return :fits }
-  room = @machine - need
-  :falls_short(merge.walk(live_sizes, (_, rise) => rise > room) else panic("the peak is above it"))
+  :falls_short(merge.first_above(live_sizes, @machine - need) else panic("the peak is above it"))
 }

@@ -3,7 +3,7 @@
 import ./ascending { Ascending }
 import ./collector { Collector }
 import ./course { Fit }
-import ./merge { Series }
+import ./moment { Series }
 import ./peak
 import ./units { Memory }
 import ./window { Window, cut_at }

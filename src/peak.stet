@@ -4,7 +4,8 @@
 // *settled*, with the last of them done. The sum at an event is then at most its own value plus the
 // others' highest settled ones, which rules out nearly every event.
 import masks
-import ./merge { Series }
+import ./merge { Walk }
+import ./moment { Series }
 
 // Rows are tested for candidates this many at a time.
 const block_rows = 32
@@ -61,11 +62,10 @@ pub simd fn highest_rise(series: [Series], above: i128) -> Peak? {
 }
 
 fn highest_rise_by_merging(series: [Series], above: i128) -> Peak? {
-  var best = Peak { time: 0, rise: above }
-  _ = merge.walk(series, (time, rise) => {
-    if rise > best.rise { best = Peak { time, rise } }
-    false
-  })
+  var best = Peak { time: 0, rise: above }, walk = Walk(series)
+  while walk.next() is some(event) {
+    if walk.rise > best.rise { best = Peak { time: event.time, rise: walk.rise } }
+  }
 
   if best.rise > above { best } else { none }
 }

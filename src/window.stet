@@ -1,7 +1,7 @@
 // One heap's events over a stretch of the replay.
 import ./ascending { Ascending }
 import ./collector { Usage }
-import ./merge { Series }
+import ./moment { Series }
 
 // Row 0 is the last event that was played before, or has the time -1 if there was none. The totals
 // in the columns are counted from `origin`.
