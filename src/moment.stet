@@ -1,6 +1,6 @@
 // The order in which several heaps' events are played, and how things stand after each.
 //
-// These definitions are what the claims about shortfalls and peaks mean. None of them is run.
+// The spec functions here are what the claims about shortfalls and peaks mean.
 import ./ascending { Ascending }
 
 // How one heap's number changes over a stretch of the replay. Row 0 is how it stood beforehand, and
@@ -84,4 +84,55 @@ pub spec fn is_first_above(series: [Series], most: Int, heap: Int, row: Int) -> 
         if comes_before(series, other, at, heap, row) { rise_after(series, other, at) <= most }
       }
     }
+}
+
+// No heap's row 0 comes after another's first event, so the stretch begins at one moment for all.
+pub spec fn begins_together(series: [Series]) -> Bool {
+  every heap in 0..series.size {
+    every other in 0..series.size {
+      if is_event(series, heap, 1) {
+        series[other].times.items[0] <= series[heap].times.items[1] - Int(other > heap)
+      }
+    }
+  }
+}
+
+pub fn check_beginning(series: [Series]) -> Bool {
+  claim result == begins_together(series)
+
+  last = latest_heap(series, is_at_end: false) else return true
+  for heap, each in series {
+    time = each.times.items.get(1) else continue
+    if series[last].times.items[0] > time - Int(last > heap) { return false }
+  }
+
+  true
+}
+
+// The heap whose first row comes last, or whose last row does.
+pub fn latest_heap(series: [Series], is_at_end: Bool) -> Size? {
+  claim (result is none) == series.is_empty()
+  claim if result is some(last) {
+    last < series.size and every heap, each in series {
+      each.edge_time(is_at_end) <= series[last].edge_time(is_at_end) - Int(heap > last)
+    }
+  }
+
+  if series.is_empty() { return none }
+  var last: Size = 0
+  for heap, each in series {
+    if each.edge_time(is_at_end) >= series[last].edge_time(is_at_end) { last = heap }
+  }
+
+  last
+}
+
+pub fn Series.edge_time(self, is_at_end: Bool) -> Int {
+  @times.items[if is_at_end { @values.size - 1 } else { 0 }]
+}
+
+test "a stretch can't begin with an event that should have come before the last one" {
+  played = Series { times: Ascending([5]), values: [0] }
+  coming = Series { times: Ascending([-1, 5]), values: [0, 1] }
+  expect check_beginning([played, coming]) and not check_beginning([coming, played])
 }
