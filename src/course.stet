@@ -41,17 +41,17 @@ pub fn Course.play(edit self, windows: [Window]) -> Fit {
   require windows.size == @reserves.size
 
   var need: i128 = 0, ceiling: i128 = 0
-  for heap, window in windows {
+  for heap, each in windows {
     need += @usages[heap].live + @reserves[heap]
-    ceiling += max(window.peak.live, @usages[heap].live) + @reserves[heap]
-    if window.peak.live > @peaks[heap].live { @peaks[heap] = window.peak }
-    @usages[heap] = window.usage(window.last_row())
-    @now = max(@now, window.last_time())
-    @event_count += window.last_row()
+    ceiling += max(each.peak.live, @usages[heap].live) + @reserves[heap]
+    if each.peak.live > @peaks[heap].live { @peaks[heap] = each.peak }
+    @usages[heap] = each.usage(each.last_row())
+    @now = max(@now, each.last_time())
+    @event_count += each.last_row()
   }
 
   had_room = @peak_need.bytes <= @machine
-  live_sizes = windows.map(window => window.live_sizes())
+  live_sizes = window.live_sizes(windows)
   if ceiling > @peak_need.bytes
       and peak.highest_rise(live_sizes, above: @peak_need.bytes - need) is some(found) {
     @peak_need = PeakNeed { time: found.time, bytes: need + found.rise }

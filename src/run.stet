@@ -1,5 +1,4 @@
 // A run of one heap's events, in some columns that are kept elsewhere and may hold other runs too.
-import ./ascending { Ascending }
 import ./collector { Usage }
 import ./columns { Columns, Row }
 import ./trace { Event }
@@ -37,14 +36,14 @@ pub fn Run.count_up_to(self, columns: Columns, latest_time: Int) -> Size {
 pub fn Run.window(self, columns: Columns) -> Window {
   from columns
 
-  Window {
-    times: Ascending(columns.times[@before..=@last]),
-    allocated: Ascending(columns.allocated[@before..=@last]),
+  Window(
+    times: columns.times[@before..=@last],
+    allocated: columns.allocated[@before..=@last],
     lives: columns.lives[@before..=@last],
     objects: columns.objects[@before..=@last],
     origin: @origin,
     peak: @peak,
-  }
+  )
 }
 
 // Sets the peak to the first row with this live size, which is at `from` or after it.

@@ -1,5 +1,4 @@
 // Helpers for tests that play one event at a time.
-import ./ascending { Ascending }
 import ./balancing { Balancing }
 import ./collector { Usage }
 import ./replay { Replay }
@@ -13,20 +12,11 @@ pub fn with_event(before: [Usage], heap: Size, event: Event, handle: fn([Window]
   lives = [0, usage.live - origin.live]
   objects = [0, usage.objects - origin.objects]
   allocated = [0, usage.allocated - origin.allocated]
-  window = Window {
-    times: Ascending(times),
-    allocated: Ascending(allocated),
-    lives,
-    objects,
-    origin,
-    peak: usage,
-  }
-
   handle(List.filled_by(before.size, each => {
     if each == heap {
-      window
+      Window(times, allocated, lives, objects, origin, peak: usage)
     } else {
-      Window { ..window.up_to(0), origin: before[each], peak: before[each] }
+      Window(times[..1], allocated[..1], lives[..1], objects[..1], before[each], peak: before[each])
     }
   }))
 }

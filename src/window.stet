@@ -1,17 +1,51 @@
 // One heap's events over a stretch of the replay.
+import cpu/simd512
 import ./ascending { Ascending }
 import ./collector { Usage }
 import ./moment { Series }
 
 // Row 0 is the last event that was played before, or has the time -1 if there was none. The totals
 // in the columns are counted from `origin`.
-pub data Window {
-  times: Ascending,
-  allocated: Ascending,
+pub type Window {
+  pub readonly times: Ascending,
+  pub readonly allocated: Ascending,
+  pub readonly lives: [Int],
+  objects: [Int],
+  pub readonly origin: Usage,
+  pub readonly peak: Usage,  // when the most was first alive, over a stretch that includes this one
+}
+  claim @times.items.size == @lives.size and @allocated.items.size == @lives.size
+  claim every row in 1..@lives.size { @origin.live + @lives[row] <= @peak.live }
+
+// This is where events pass from the readers, which are only tested, to the replay, which is
+// proved. So what the proofs rely on is checked here.
+pub fn Window.new(
+  times: [Int],
+  allocated: [Int],
   lives: [Int],
   objects: [Int],
   origin: Usage,
-  peak: Usage,  // when the most was first alive, over some stretch that includes this one
+  peak: Usage,
+) -> Window {
+  require lives.size > 0, times.size == lives.size, allocated.size == lives.size
+  require are_at_most(lives[1..], peak.live - origin.live)
+
+  Window { times: Ascending(times), allocated: Ascending(allocated), lives, objects, origin, peak }
+}
+
+simd fn are_at_most(items: [Int], most: Int) -> Bool {
+  claim result == every item in items { item <= most }
+
+  simd512.enable()
+  var highest = most
+  for item in items { highest = max(highest, item) }
+  highest == most
+}
+
+pub spec fn Window.live_at(self, row: Int) -> Int { @origin.live + (@lives.get(row) else 0) }
+
+pub spec fn Window.allocated_at(self, row: Int) -> Int {
+  @origin.allocated + (@allocated.items.get(row) else 0)
 }
 
 pub fn Window.last_row(self) -> Size { @times.items.size - 1 }
@@ -45,7 +79,15 @@ pub inline fn Window.rows_to_allocate(self, bytes: Int) -> Size {
   @allocated.steps_for(min(bytes, @allocated.items[@last_row()] - @allocated.items[0]))
 }
 
-pub fn Window.live_sizes(self) -> Series { Series { times: @times, values: @lives } }
+pub fn live_sizes(windows: [Window]) -> List<Series> {
+  from windows
+  claim result.size == windows.size
+  claim every heap, each in result {
+    each.times == windows[heap].times and each.values == windows[heap].lives
+  }
+
+  windows.map(window => Series { times: window.times, values: window.lives })
+}
 
 pub fn Window.up_to(self, last_row: Size) -> Window {
   Window {
@@ -68,3 +110,11 @@ pub data Turn { time: Int, heap: Size }
 
 // The latest time of this heap's events that are played by the end of the turn.
 pub inline fn Turn.latest_time(self, heap: Size) -> Int { @time - Int(heap > @heap) }
+
+test "a live size above the peak is noticed wherever it is" {
+  var lives = List.filled(70, 5)
+  expect are_at_most(lives, 5) and are_at_most([], -1)
+
+  lives[each(0..70)] = 6
+  expect not are_at_most(lives, 5)
+}
