@@ -1,6 +1,6 @@
 // Plays the services' events under the balancer.
 import ./balancer { Balancer }
-import ./course { Fit }
+import ./need { Fit }
 import ./service { Service, period_milliseconds }
 import ./units { Memory, Time }
 import ./window { Turn, Window, cut_at }

@@ -2,7 +2,7 @@
 // live size. Each heap decides alone, so the limits may add up to more than the machine has.
 import ./ascending { Ascending }
 import ./collector { Collector }
-import ./course { Fit }
+import ./need { Fit }
 import ./moment { Series }
 import ./peak
 import ./units { Memory }

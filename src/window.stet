@@ -79,12 +79,20 @@ pub inline fn Window.rows_to_allocate(self, bytes: Int) -> Size {
   @allocated.steps_for(min(bytes, @allocated.items[@last_row()] - @allocated.items[0]))
 }
 
+pub spec fn series_of(windows: [Window]) -> [Series] {
+  opaque
+
+  claim result.size == windows.size
+  claim every heap in 0..windows.size {
+    result[heap].times == windows[heap].times and result[heap].values == windows[heap].lives
+  }
+
+  windows.map(window => Series { times: window.times, values: window.lives })
+}
+
 pub fn live_sizes(windows: [Window]) -> List<Series> {
   from windows
-  claim result.size == windows.size
-  claim every heap, each in result {
-    each.times == windows[heap].times and each.values == windows[heap].lives
-  }
+  claim result == series_of(windows)
 
   windows.map(window => Series { times: window.times, values: window.lives })
 }
