@@ -1,6 +1,6 @@
 // Plays the services' events under the balancer.
 import ./balancer { Balancer }
-import ./need { Fit }
+import ./need { Stretch }
 import ./service { Service, period_milliseconds }
 import ./units { Memory, Time }
 import ./window { Turn, Window, cut_at }
@@ -34,15 +34,11 @@ pub fn Balancing.new(machine: Memory, reserves: [Memory], start: Time) -> Balanc
 }
 
 // Calls `on_handover` after each handover.
-pub fn Balancing.play<E>(
-  edit self,
-  windows: [Window],
-  fit: Fit,
-  on_handover: fn(Balancing) fails E,
-) {
-  require windows.size == @services.size
+pub fn Balancing.play<E>(edit self, stretch: Stretch, on_handover: fn(Balancing) fails E) {
+  require stretch.windows.size == @services.size
 
-  match fit {
+  windows = stretch.windows
+  match stretch.fit {
     :fits => @balance(windows, on_handover)
     :fell_short_before => {}
     :falls_short(stop) => {

@@ -2,7 +2,7 @@
 import ./collector { Usage }
 import ./merge
 import ./moment
-import ./need { Fit, minimum_after, minimum_at, need_after, never_needs_more }
+import ./need { Fit, Stretch, minimum_after, minimum_at, need_after, never_needs_more }
 import ./peak
 import ./units { Memory, Time }
 import ./window { Window }
@@ -40,14 +40,15 @@ pub fn Course.new(machine: Memory, reserves: [Memory], start: Time) -> Course {
 }
 
 // The windows have to begin where the last ones ended, and that's checked.
-pub fn Course.play(edit self, windows: [Window]) -> Fit {
+pub fn Course.play(edit self, windows: [Window]) -> Stretch {
+  from windows
   require windows.size == @reserves.size, @is_continued_by(windows)
   claim @machine == old @machine and @reserves == old @reserves
 
-  // Either every moment fits, or the stop is at the first that doesn't.
-  claim result.is_right(windows, @reserves, @machine)
-  claim (result is :fell_short_before) == (old @peak_need.bytes > @machine)
-  claim (result is :fits) == (@peak_need.bytes <= @machine)
+  // By the claim on Stretch, either every moment fits, or the stop is at the first that doesn't.
+  claim result.windows == windows and result.reserves == @reserves and result.machine == @machine
+  claim (result.fit is :fell_short_before) == (old @peak_need.bytes > @machine)
+  claim (result.fit is :fits) == (@peak_need.bytes <= @machine)
   claim is_next_peak(windows, @reserves, old @peak_need, @peak_need)
 
   // A heap's peak covers all of its events, in this stretch and the earlier ones.
@@ -69,9 +70,15 @@ pub fn Course.play(edit self, windows: [Window]) -> Fit {
   }
 
   @peak_need = next_peak(windows, @reserves, @peak_need)
-  if not had_room { return :fell_short_before }
-  if @peak_need.bytes <= @machine { return :fits }
-  :falls_short(first_shortfall(windows, @reserves, @machine) else panic("the peak is above it"))
+  fit: Fit = if not had_room {
+    :fell_short_before
+  } else if @peak_need.bytes <= @machine {
+    :fits
+  } else {
+    :falls_short(first_shortfall(windows, @reserves, @machine) else panic("the peak is above it"))
+  }
+
+  Stretch(windows, @reserves, @machine, fit)
 }
 
 fn Course.is_continued_by(self, windows: [Window]) -> Bool {

@@ -2,7 +2,7 @@
 // live size. Each heap decides alone, so the limits may add up to more than the machine has.
 import ./ascending { Ascending }
 import ./collector { Collector }
-import ./need { Fit }
+import ./need { Stretch }
 import ./moment { Series }
 import ./peak
 import ./units { Memory }
@@ -75,8 +75,9 @@ pub fn Rivals.new(machine: Memory, reserves: [Memory], chosen: Multiple) -> Riva
 }
 
 // Collects each heap, under each policy, at every event that takes it over its limit.
-pub fn Rivals.play(edit self, windows: [Window], fit: Fit) {
-  match fit {
+pub fn Rivals.play(edit self, stretch: Stretch) {
+  windows = stretch.windows
+  match stretch.fit {
     :fits => play(edit @policies, windows, @reserves)
     :falls_short(stop) => play(edit @policies, cut_at(windows, stop.rows), @reserves)
     :fell_short_before => return

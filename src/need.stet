@@ -8,6 +8,27 @@ import ./window { Window }
 // collectors stand still, but the peaks are still followed, to tell the user what would have done.
 pub type Fit = fits | falls_short(Stop) | fell_short_before
 
+// A stretch of the replay, with the verdict on it. The claim goes with it from stage to stage.
+pub type Stretch {
+  pub readonly windows: [Window],
+  pub readonly reserves: List<Memory>,
+  pub readonly machine: Memory,
+  pub readonly fit: Fit,
+}
+  claim @reserves.size == @windows.size and @fit.is_right(@windows, @reserves, @machine)
+
+pub fn Stretch.new(
+  windows: [Window],
+  reserves: [Memory],
+  machine: Memory,
+  take fit: Fit,
+) -> Stretch {
+  from windows
+  proved require reserves.size == windows.size and fit.is_right(windows, reserves, machine)
+
+  Stretch { windows, reserves, machine, fit }
+}
+
 // One heap's real live size at this row, plus its reserve.
 pub spec fn minimum_at(windows: [Window], reserves: [Memory], heap: Int, row: Int) -> Int {
   if 0 <= heap < min(windows.size, reserves.size) {

@@ -43,7 +43,7 @@ pub fn Bell.new(number: Size, looks_before_sleep: Size) -> Bell {
 
 // Waits for this turn, and spends it on `work`. Returns none if the wait was canceled, as when
 // another core has failed.
-pub fn in_turn<T: Owned, R: Owned, E>(
+pub fn in_turn<T: Owned, R, E>(
   baton: port Baton<T>,
   bell: Bell,
   turn: Int,

@@ -7,8 +7,8 @@ import ./course { Course }
 import ./fixed { Multiple, Rivals }
 import ./units { Memory, Time }
 
-// Each part plays every stretch, and the last two need only the `Fit` that the first returns. So
-// the three can be at different stretches at once.
+// Each part plays every stretch, and the last two need only the `Stretch` that the first returns.
+// So the three can be at different stretches at once.
 pub data Replay { course: Course, rivals: Rivals, balancing: Balancing }
 
 pub fn Replay.new(machine: Memory, reserves: [Memory], chosen: Multiple, start: Time) -> Replay {

@@ -79,13 +79,14 @@ fn work<E>(
 
     // The windows are made between turns, so that no other core waits for that.
     windows = job.windows()
-    fit = in_turn(CourseStage, bells[1], turn, (edit course) => course.play(windows)) else return
-    _ = in_turn(RivalsStage, bells[2], turn, (edit rivals) => rivals.play(windows, fit)) else return
+    stretch =
+      in_turn(CourseStage, bells[1], turn, (edit course) => course.play(windows)) else return
+    _ = in_turn(RivalsStage, bells[2], turn, (edit rivals) => rivals.play(stretch)) else return
     _ = in_turn(
       BalancingStage,
       bells[3],
       turn,
-      (edit balancing) => balancing.play(windows, fit, on_handover),
+      (edit balancing) => balancing.play(stretch, on_handover),
     ) else return
 
     match sequel {

@@ -23,9 +23,9 @@ pub fn with_event(before: [Usage], heap: Size, event: Event, handle: fn([Window]
 
 // Plays a stretch in each part of the replay.
 pub fn play_windows(edit replay: Replay, windows: [Window], on_handover: fn(Balancing)) {
-  fit = replay.course.play(windows)
-  replay.rivals.play(windows, fit)
-  replay.balancing.play(windows, fit, on_handover)
+  stretch = replay.course.play(windows)
+  replay.rivals.play(stretch)
+  replay.balancing.play(stretch, on_handover)
 }
 
 pub fn play(edit replay: Replay, heap: Size, event: Event) {
