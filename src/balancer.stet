@@ -16,6 +16,8 @@ pub type Balancer {
 
 // Every limit is 0 until the first `rebalance`.
 pub fn Balancer.new(machine: Memory, heap_count: Size) -> Balancer {
+  claim result.ledger.machine == machine and result.collectors.size == heap_count
+
   Balancer {
     ledger: Ledger(machine, heap_count),
     collectors: List.filled(heap_count, Collector()),

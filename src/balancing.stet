@@ -1,9 +1,11 @@
 // Plays the services' events under the balancer.
 import ./balancer { Balancer }
-import ./need { Stretch }
+import ./merge { Stop }
+import ./moment { comes_before, is_just_after }
+import ./need { Stretch, need_after }
 import ./service { Service, period_milliseconds }
 import ./units { Memory, Time }
-import ./window { Turn, Window, cut_at }
+import ./window { Turn, Window, series_of }
 
 // The first moment at which the minimums didn't fit.
 pub data Shortfall {
@@ -17,59 +19,172 @@ pub type Balancing {
   pub readonly balancer: Balancer,
   pub readonly shortfall: Shortfall? = none,
   pub readonly now: Time,  // of the latest rebalance
-  services: List<Service>,
+  pub readonly services: List<Service>,
   period_end: Int,
+}
+  claim @services.size == @balancer.collectors.size
+
+  // Until there's a shortfall, every limit covers its heap's measured live size plus its reserve,
+  // and all that the heap occupies.
+  claim if @shortfall is none {
+    every heap, each in @services {
+      @balancer.ledger.limits[heap] >= @balancer.collectors[heap].measured.live + each.reserve
+        and has_room(@balancer, heap, each.usage.allocated)
+    }
+  }
+
+// Whether the heap is within its limit, once its service has allocated this much in all.
+spec fn has_room(balancer: Balancer, heap: Int, allocated: Int) -> Bool {
+  0 <= heap < balancer.collectors.size
+    and balancer.collectors[heap].occupied_at(allocated) <= balancer.ledger.limits[heap]
 }
 
 pub fn Balancing.new(machine: Memory, reserves: [Memory], start: Time) -> Balancing {
-  var balancing = Balancing {
-    balancer: Balancer(machine, reserves.size),
-    now: start,
-    services: reserves.map(reserve => Service { reserve }),
-    period_end: start + period_milliseconds,
+  claim result.balancer.ledger.machine == machine and has_reserves(result.services, reserves)
+  claim (result.shortfall is none) == (reserves.sum() <= machine)
+  claim if result.shortfall is some(found) {
+    found.time == start and found.missing == reserves.sum() - machine
   }
 
-  balancing.rebalance(none)
-  balancing
+  services = reserves.map(reserve => Service { reserve })
+  var balancer = Balancer(machine, reserves.size)
+  shortfall = rebalance(edit balancer, services, start, allocating_heap: none)
+  Balancing { balancer, shortfall, now: start, services, period_end: start + period_milliseconds }
 }
 
-// Calls `on_handover` after each handover.
+spec fn has_reserves(services: [Service], reserves: [Memory]) -> Bool {
+  services.size == reserves.size and every heap, each in services { each.reserve == reserves[heap] }
+}
+
+// Whether each service's totals are those of its row.
+spec fn is_at(services: [Service], windows: [Window], rows: [Size]) -> Bool {
+  windows.size == services.size
+    and rows.size == services.size
+    and every heap, each in services { is_at_row(each, windows[heap], rows[heap]) }
+}
+
+spec fn is_at_row(service: Service, window: Window, row: Int) -> Bool {
+  0 <= row < window.lives.size
+    and service.usage.live == window.live_at(row)
+    and service.usage.allocated == window.allocated_at(row)
+}
+
+// Rebalances at each event that fills a heap, and calls `on_handover` after each handover. The
+// stretch has to begin where the last one ended, and that's checked.
 pub fn Balancing.play<E>(edit self, stretch: Stretch, on_handover: fn(Balancing) fails E) {
-  require stretch.windows.size == @services.size
+  require @is_continued_by(stretch)
+  claim @balancer.ledger.machine == old @balancer.ledger.machine
 
-  windows = stretch.windows
-  match stretch.fit {
-    :fits => @balance(windows, on_handover)
-    :fell_short_before => {}
-    :falls_short(stop) => {
-      var rows_before = copy stop.rows
-      rows_before[stop.heap] -= 1
-      @balance(cut_at(windows, rows_before), on_handover)
+  // There's a shortfall only if some moment doesn't fit, and then it's the first that doesn't.
+  claim if old @shortfall is not none { self == old self }
+  claim if succeeds and stretch.fit is :fits { @shortfall is none }
+  claim if succeeds and stretch.fit is :falls_short(stop) {
+    @shortfall is some(found) and found.is_at(stretch, stop)
+  }
 
-      @now = windows[stop.heap].time(stop.rows[stop.heap])
-      for heap, edit service in @services { service.usage = windows[heap].usage(stop.rows[heap]) }
-      @rebalance(stop.heap)
+  // No events are left out at the end.
+  claim if succeeds and stretch.fit is :fits {
+    every heap, each in @services {
+      is_at_row(each, stretch.windows[heap], stretch.windows[heap].lives.size - 1)
     }
   }
-}
 
-// Rebalances at each event that fills a heap. The minimums have to fit throughout.
-fn Balancing.balance<E>(edit self, windows: [Window], on_handover: fn(Balancing) fails E) {
+  if stretch.fit is :fell_short_before { return }
+  windows = stretch.windows
   var rows = List.filled(windows.size, Size(0))
-  while @move_to_full_heap(windows, edit rows) is some(heap) {
-    @rebalance(heap)
+  loop {
+    invariant @shortfall is none and is_at(@services, windows, rows)
+    invariant @balancer.ledger.machine == stretch.machine
+    invariant has_reserves(@services, stretch.reserves)
+
+    full = @find_full_heap(windows, edit rows)
+    if stretch.fit is :falls_short(stop)
+        and (full is none or (full is some(heap) and not stop.comes_after(heap, rows))) {
+      @play_event(stretch, stop.heap, stop.rows)
+      return
+    }
+
+    heap = full else break
+    @play_event(stretch, heap, rows)
     on_handover(self)
   }
 
   @pass_periods(windows, windows.map(window => window.last_time()).max() else 0)
+  @pass_events(windows, rows, stop_before: none)
 }
 
-// Brings every heap to the next event that fills one, and returns which that is.
-simd fn Balancing.move_to_full_heap(edit self, windows: [Window], edit rows: [Size]) -> Size? {
+fn Balancing.is_continued_by(self, stretch: Stretch) -> Bool {
+  windows = stretch.windows
+  if @shortfall is not none { return stretch.fit is :fell_short_before }
+  if stretch.fit is :fell_short_before or windows.size != @services.size { return false }
+  for heap, each in @services {
+    if each.reserve != stretch.reserves[heap] or each.usage != windows[heap].usage(0) {
+      return false
+    }
+  }
+
+  @balancer.ledger.machine == stretch.machine
+}
+
+// Whether the shortfall has the stop's time, heap and live sizes, and its exact amount.
+spec fn Shortfall.is_at(self, stretch: Stretch, stop: Stop) -> Bool {
+  windows = stretch.windows
+  stop.heap < stop.rows.size
+    and is_just_after(series_of(windows), stop.heap, stop.rows[stop.heap], stop.rows)
+    and @time == windows[stop.heap].times.items[stop.rows[stop.heap]]
+    and @allocating_heap == stop.heap
+    and @missing
+      == need_after(windows, stretch.reserves, stop.heap, stop.rows[stop.heap]) - stretch.machine
+    and @live_sizes.size == windows.size
+    and every heap, live in @live_sizes { live == windows[heap].live_at(stop.rows[heap]) }
+}
+
+// Whether every heap is within its limit after each of its events up to these rows, apart from one
+// heap's last.
+spec fn are_within_limits(
+  balancer: Balancer,
+  windows: [Window],
+  rows: [Size],
+  except: Size?,
+) -> Bool {
+  rows.size == windows.size and every heap, window in windows {
+    rows[heap] < window.lives.size and every row in 0..rows[heap] + 1 - Int(heap == except) {
+      has_room(balancer, heap, window.allocated_at(row))
+    }
+  }
+}
+
+// Moves the rows to the next event that fills a heap, and returns which that is. If none does, it
+// moves them to the end.
+simd fn Balancing.find_full_heap(self, windows: [Window], edit rows: [Size]) -> Size? {
   require rows.size == windows.size
+  proved require @shortfall is none and is_at(@services, windows, rows)
+  claim are_within_limits(@balancer, windows, rows, except: result)
+  claim if result is some(heap) {
+    heap < rows.size
+      and is_just_after(series_of(windows), heap, rows[heap], rows)
+      and not has_room(@balancer, heap, windows[heap].allocated_at(rows[heap]))
+  } else {
+    every heap, window in windows { rows[heap] == window.lives.size - 1 }
+  }
 
   var turn = Turn { time: Int.max_value(), heap: 0 }, full_row: Size = 0
   for heap, window in windows {
+    invariant if full_row == 0 {
+      turn.time == Int.max_value()
+    } else {
+      turn.heap < heap
+        and full_row == last_with_room(@balancer, windows, turn.heap) + 1
+        and full_row < windows[turn.heap].lives.size
+        and turn.time == windows[turn.heap].times.items[full_row]
+    }
+
+    invariant every done in 0..heap {
+      windows[done].times.items.get(last_with_room(@balancer, windows, done) + 1) is not some(time)
+        or time > turn.time
+        or (time == turn.time and done >= turn.heap)
+    }
+
     allowance = @balancer.collectors[heap].allowance(@balancer.ledger.limits[heap])
     row = window.first_over(allowance, from: rows[heap]) else continue
     if window.time(row) < turn.time {
@@ -77,24 +192,105 @@ simd fn Balancing.move_to_full_heap(edit self, windows: [Window], edit rows: [Si
     }
   }
 
-  if full_row == 0 { return none }
-  @now = turn.time
-  if turn.time >= @period_end { @pass_periods(windows, turn.time) }
   for heap, window in windows {
-    rows[heap] = if heap == turn.heap {
+    invariant every done in 0..heap {
+      rows[done]
+        == if full_row == 0 {
+          windows[done].lives.size - 1
+        } else {
+          moment.row_after(series_of(windows), turn.heap, full_row, done)
+        }
+    }
+
+    rows[heap] = if full_row == 0 {
+      window.last_row()
+    } else if heap == turn.heap {
       full_row
     } else {
       window.times.last_at_most(turn.latest_time(heap), from: rows[heap])
     }
-
-    @services[heap].usage = window.usage(rows[heap])
   }
 
-  turn.heap
+  if full_row == 0 { none } else { turn.heap }
+}
+
+// The last row at which a heap is within its limit.
+spec fn last_with_room(balancer: Balancer, windows: [Window], heap: Int) -> Int {
+  require 0 <= heap < min(windows.size, balancer.collectors.size)
+
+  window = windows[heap]
+  spare =
+    balancer.ledger.limits[heap] - balancer.collectors[heap].occupied_at(window.origin.allocated)
+  window.allocated.position_of(spare)
+}
+
+// The services' totals only move here and in `play_event`. Here no limit changes, so the caller has
+// to prove that every heap is within its limit after every event that's passed.
+inline fn Balancing.pass_events(edit self, windows: [Window], rows: [Size], stop_before: Size?) {
+  proved require windows.size == @services.size
+  proved require are_within_limits(@balancer, windows, rows, except: stop_before)
+  claim self == Balancing { ..old self, services: @services }
+  claim every heap, each in @services {
+    each.reserve == (old @services)[heap].reserve
+      and is_at_row(each, windows[heap], rows[heap] - Int(heap == stop_before))
+  }
+
+  for heap, window in windows {
+    @services[heap].usage = window.usage(rows[heap] - Int(heap == stop_before))
+  }
+}
+
+// Passes the events up to this heap's, and then plays that one with a rebalance.
+fn Balancing.play_event(edit self, stretch: Stretch, heap: Size, rows: [Size]) {
+  spec machine = stretch.machine
+  spec reserves = stretch.reserves
+  proved require @shortfall is none and @balancer.ledger.machine == machine
+  proved require has_reserves(@services, reserves)
+  proved require heap < rows.size
+    and is_just_after(series_of(stretch.windows), heap, rows[heap], rows)
+  proved require are_within_limits(@balancer, stretch.windows, rows, except: heap)
+  claim @balancer.ledger.machine == machine and has_reserves(@services, reserves)
+  claim is_at(@services, stretch.windows, rows)
+  claim (@shortfall is none) == (need_after(stretch.windows, reserves, heap, rows[heap]) <= machine)
+  claim if @shortfall is some(found) { found.is_at(stretch, Stop { heap, rows }) }
+
+  windows = stretch.windows
+  @now = windows[heap].time(rows[heap])
+  if @now >= @period_end { @pass_periods(windows, @now) }
+  @pass_events(windows, rows, stop_before: heap)
+
+  @services[heap].usage = windows[heap].usage(rows[heap])
+  proof need_is_theirs(@services, windows, reserves, heap, rows)
+  @shortfall = rebalance(edit @balancer, @services, @now, heap)
+}
+
+proof fn need_is_theirs(
+  services: [Service],
+  windows: [Window],
+  reserves: [Memory],
+  heap: Int,
+  rows: [Size],
+) {
+  require has_reserves(services, reserves), is_at(services, windows, rows), 0 <= heap < rows.size
+  require is_just_after(series_of(windows), heap, rows[heap], rows)
+  claim services.sum(each => each.usage.live + each.reserve)
+    == need_after(windows, reserves, heap, rows[heap])
+
+  prove every count in 0..services.size + 1 {
+    services[..count].sum(each => each.usage.live + each.reserve)
+      == range_list(0, count).sum(other => {
+        need.minimum_after(windows, reserves, heap, rows[heap], other)
+      })
+  }
 }
 
 // Begins each period up to the one that has this time. Only the last two leave any trace.
 fn Balancing.pass_periods(edit self, windows: [Window], time: Int) {
+  claim @balancer == old @balancer and @shortfall == old @shortfall and @now == old @now
+  claim every heap, each in @services {
+    each.reserve == (old @services)[heap].reserve and each.usage == (old @services)[heap].usage
+  }
+
   periods_behind = (time - @period_end) / period_milliseconds
   if periods_behind > 1 { @period_end += (periods_behind - 1) * period_milliseconds }
   while @period_end <= time {
@@ -107,9 +303,13 @@ fn Balancing.pass_periods(edit self, windows: [Window], time: Int) {
   }
 }
 
-fn Balancing.rebalance(edit self, allocating_heap: Size?) {
-  if @balancer.rebalance(@services) is some(missing) {
-    live_sizes = @services.map(service => service.usage.live)
-    @shortfall = Shortfall { time: @now, missing, allocating_heap, live_sizes }
-  }
+fn rebalance(
+  edit balancer: Balancer,
+  services: [Service],
+  time: Time,
+  allocating_heap: Size?,
+) -> Shortfall? {
+  missing = try balancer.rebalance(services)
+  live_sizes = services.map(service => service.usage.live)
+  Shortfall { time, missing, allocating_heap, live_sizes }
 }

@@ -28,6 +28,11 @@ pub fn Collector.occupied(self, usage: Usage) -> Int {
   @measured.live + (usage.allocated - @measured.allocated)
 }
 
+// The same, once the service has allocated this much in all.
+pub spec fn Collector.occupied_at(self, allocated: Int) -> Int {
+  @measured.live + (allocated - @measured.allocated)
+}
+
 // The most that `Usage.allocated` can reach before the heap is over this limit.
 pub fn Collector.allowance(self, limit: Int) -> Int {
   claim every usage: Usage { (usage.allocated <= result) == (@occupied(usage) <= limit) }

@@ -100,6 +100,11 @@ pub inline fn Walk.next(edit self) -> Contender? {
 // Where a walk stopped: the heap whose event came last, and each heap's last row.
 pub data Stop { heap: Size, rows: List<Size> }
 
+// Whether the stop's event comes after this heap's, which is at these rows.
+pub fn Stop.comes_after(self, heap: Size, rows: [Size]) -> Bool {
+  rows[heap] <= @rows[heap] - Int(heap == @heap)
+}
+
 // Whether the stop is just after the first event that takes the sum of the values above `most`.
 pub spec fn Stop.is_first_above(self, series: [Series], most: Int) -> Bool {
   @heap < @rows.size

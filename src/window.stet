@@ -64,6 +64,11 @@ pub inline fn Window.usage(self, row: Size) -> Usage {
 
 // Returns the first row after `from` at which more than `allowance` has been allocated.
 pub inline fn Window.first_over(self, allowance: Int, from: Size) -> Size? {
+  claim if @allocated_at(0) <= allowance {
+    (result else @lives.size) == @allocated.position_of(allowance - @origin.allocated) + 1
+      and (result else 0) < @lives.size
+  }
+
   value = allowance - @origin.allocated
   if @allocated.exceeds(value) { @allocated.last_at_most(value, from) + 1 } else { none }
 }
