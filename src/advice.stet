@@ -1,5 +1,7 @@
 // Suggests limits for a user who would set them once and leave them.
+import ./balancing { Balancing }
 import ./collector { Collector }
+import ./course { Course }
 import ./replay { Replay }
 import ./share { Demand, Weight }
 import ./units { Cost, Memory, kibibyte, mebibyte }
@@ -14,6 +16,11 @@ pub data Profile {
 }
 
 pub fn profiles(replay: Replay) -> List<Profile> {
+  claim result.size == replay.course.reserves.size
+  claim every i, heap in result {
+    heap.peak_live == replay.course.peaks[i].live and heap.reserve == replay.course.reserves[i]
+  }
+
   List.filled_by(replay.course.reserves.size, i => {
     // A heap that was never collected is measured by a trial at its peak, which isn't counted as
     // work.
@@ -31,9 +38,56 @@ pub fn profiles(replay: Replay) -> List<Profile> {
   })
 }
 
+// Limits that are safe for the whole trace, or else the last ones, and how much more memory the
+// safe ones would need.
+pub type Suggestion = steady(List<Memory>) | closing(limits: List<Memory>, missing: i128)
+
+pub fn suggest(replay: Replay) -> Suggestion {
+  require replay.balancing.shortfall is none
+  require replay.balancing.balancer.ledger.machine == replay.course.machine
+  spec course = replay.course
+  spec all_peaks = range_list(0, course.reserves.size).sum(i => peak_minimum(course, i))
+  claim if result is :steady(limits) {
+    limits.size == course.reserves.size
+      and limits.sum() <= course.machine
+      and every i, limit in limits { limit >= peak_minimum(course, i) }
+  }
+
+  claim if result is :closing(limits, missing) {
+    missing == all_peaks - course.machine
+      and missing > 0
+      and limits.sum() <= course.machine
+      and covers_minimums(limits, replay.balancing)
+  }
+
+  heaps = profiles(replay)
+  if steady_limits(replay.course.machine, heaps) is some(limits) { return :steady(limits) }
+
+  var peaks: i128 = 0
+  for at, heap in heaps {
+    invariant peaks == heaps[..at].sum(each => each.peak_live + each.reserve)
+    invariant peaks == range_list(0, at).sum(i => peak_minimum(course, i))
+
+    peaks += heap.peak_live + heap.reserve
+  }
+
+  :closing(closing_limits(replay.balancing), peaks - replay.course.machine)
+}
+
+spec fn peak_minimum(course: Course, heap: Int) -> Int {
+  if 0 <= heap < course.reserves.size { course.peaks[heap].live + course.reserves[heap] } else { 0 }
+}
+
+// Each heap has at least its measured live size plus its reserve.
+spec fn covers_minimums(limits: [Memory], balancing: Balancing) -> Bool {
+  limits.size == balancing.services.size and every i, limit in limits {
+    limit >= balancing.balancer.collectors[i].measured.live + balancing.services[i].reserve
+  }
+}
+
 // Applies the square-root rule to the whole trace, with room for every heap's peak at once. Returns
 // none if there isn't that much.
-pub fn steady_limits(machine: Memory, heaps: [Profile]) -> List<Memory>? {
+fn steady_limits(machine: Memory, heaps: [Profile]) -> List<Memory>? {
   claim (result is none) == (heaps.sum(heap => heap.peak_live + heap.reserve) > machine)
   claim if result is some(limits) {
     limits.size == heaps.size
@@ -51,11 +105,19 @@ pub fn steady_limits(machine: Memory, heaps: [Profile]) -> List<Memory>? {
 }
 
 // The balancer's last limits, rounded where that leaves each heap its minimum.
-pub fn closing_limits(replay: Replay) -> List<Memory> {
-  balancer = replay.balancing.balancer
-  List.filled_by(replay.course.reserves.size, i => {
-    live = max(replay.course.usages[i].live, balancer.collectors[i].measured.live)
-    rounded(balancer.ledger.limits[i], live + replay.course.reserves[i])
+fn closing_limits(balancing: Balancing) -> List<Memory> {
+  require balancing.shortfall is none
+  claim result.sum() <= balancing.balancer.ledger.machine and covers_minimums(result, balancing)
+
+  // Nor does rounding eat into the reserve above what's really alive.
+  claim every i, each in balancing.services {
+    result[i] >= min(balancing.balancer.ledger.limits[i], each.usage.live + each.reserve)
+  }
+
+  (balancer, services) = (balancing.balancer, balancing.services)
+  List.filled_by(services.size, i => {
+    live = max(services[i].usage.live, balancer.collectors[i].measured.live)
+    rounded(balancer.ledger.limits[i], live + services[i].reserve)
   })
 }
 

@@ -60,5 +60,5 @@ test "closing limits are rounded, but not into a heap's reserve" {
   var replay = Replay(501 * mebibyte + 7, [0, 200 * mebibyte + 1], chosen: 2.0, start: 0)
   stepping.play(edit replay, 0, Event { usage: Usage { live, objects: 1, allocated: live } })
   expect replay.balancing.balancer.ledger.limits == [301 * mebibyte + 6, 200 * mebibyte + 1]
-  expect closing_limits(replay) == [301 * mebibyte, 200 * mebibyte + 1]
+  expect closing_limits(replay.balancing) == [301 * mebibyte, 200 * mebibyte + 1]
 }

@@ -11,7 +11,7 @@ pub fn report(replay: Replay, names: [Text]) -> Text {
   verdict = if replay.balancing.shortfall is some(shortfall) {
     shortfall_section(replay, shortfall, names)
   } else {
-    limits_section(replay, profiles, names)
+    limits_section(replay, names)
   }
 
   [
@@ -44,18 +44,14 @@ fn summary(replay: Replay) -> Text {
     + "Live sizes plus reserves peak at {size_in_full(peak.bytes)}, at {moment(replay, peak.time)}.\n"
 }
 
-fn limits_section(replay: Replay, profiles: [Profile], names: [Text]) -> Text {
-  machine = replay.course.machine
-  if advice.steady_limits(machine, profiles) is some(limits) {
-    return "Suggested limits, safe for the whole trace\n" + limits_table(limits, names)
+fn limits_section(replay: Replay, names: [Text]) -> Text {
+  match advice.suggest(replay) {
+    :steady(limits) => "Suggested limits, safe for the whole trace\n" + limits_table(limits, names)
+    :closing(limits, missing) => "Suggested limits, for the end of the trace ONLY\n"
+      + limits_table(limits, names)
+      + "The heaps peak at different times, so their limits have to keep moving.\n"
+      + "Limits that never move would need {size_in_full(missing)} more memory.\n"
   }
-
-  var peaks: i128 = 0
-  for profile in profiles { peaks += profile.peak_live + profile.reserve }
-  "Suggested limits, for the end of the trace ONLY\n"
-    + limits_table(advice.closing_limits(replay), names)
-    + "The heaps peak at different times, so their limits have to keep moving.\n"
-    + "Limits that never move would need {size_in_full(peaks - machine)} more memory.\n"
 }
 
 // The limits are written exactly, since a rounded one could break a rule when it's copied.

@@ -54,6 +54,10 @@ pub fn divide(machine: Memory, demands: [Demand]) -> List<Memory>? {
     }
   }
 
+  claim if result is some(limits) and all_weights == 0 {
+    every i in 0..demands.size { limits[i] == demands[i].minimum + spare_bytes / demands.size }
+  }
+
   needed = total_minimum(demands)
   if needed > machine { return none }
   spare = machine - needed
