@@ -3,7 +3,7 @@ import ./collector { Collector }
 import ./handover
 import ./ledger { Ledger }
 import ./recheck { Rechecks }
-import ./service { Service }
+import ./service { Service, are_same_or_collected }
 import ./share { Demand }
 import ./units { Memory }
 
@@ -40,6 +40,9 @@ pub fn Balancer.rebalance(edit self, services: [Service]) -> i128? {
     }
   }
 
+  // A heap only ever comes to occupy less by being collected as it really is.
+  claim are_same_or_collected(old @collectors, @collectors, services)
+
   // The limits are the square-root rule's, for the latest measurements.
   claim if result is none {
     share.divide(@ledger.machine, demands(@collectors, services)) == @ledger.limits
@@ -61,6 +64,7 @@ pub fn Balancer.rebalance(edit self, services: [Service]) -> i128? {
   // A collection changes what its heap asks for, so the division is then made again. This ends,
   // because no heap is collected twice.
   loop {
+    invariant are_same_or_collected(old @collectors, @collectors, services)
     decreases outdated_count(@collectors, services)
 
     wanted = demands(@collectors, services)
@@ -100,6 +104,7 @@ fn demands(collectors: [Collector], services: [Service]) -> List<Demand> {
 // Collects the heaps that occupy more than these limits, and returns whether there were any.
 fn collect_overfull(edit collectors: [Collector], services: [Service], limits: [Memory]) -> Bool {
   require services.size == collectors.size, limits.size == collectors.size
+  claim are_same_or_collected(old collectors, collectors, services)
   claim if not result {
     collectors == old collectors
       and every i in 0..services.size { collectors[i].occupied(services[i].usage) <= limits[i] }
@@ -133,6 +138,7 @@ fn collect_outdated(edit collectors: [Collector], services: [Service]) {
   require services.size == collectors.size
   claim every i in 0..services.size { collectors[i].measured == services[i].usage }
   claim outdated_count(collectors, services) == 0
+  claim are_same_or_collected(old collectors, collectors, services)
 
   for i, service in services {
     if collectors[i].measured != service.usage { collectors[i].collect(service.usage) }

@@ -5,7 +5,7 @@
 // memory is plentiful, so a heap is rechecked once the machine as a whole has done far more
 // collection work than that recheck would cost.
 import ./collector { Collector }
-import ./service { Service }
+import ./service { Service, are_same_or_collected }
 
 // Rechecks add about one part in this many to the total work, at most.
 const work_per_recheck = 32
@@ -18,6 +18,9 @@ pub fn Rechecks.new(heap_count: Size) -> Rechecks {
 }
 
 pub fn Rechecks.collect_overdue(self, edit collectors: [Collector], services: [Service]) {
+  require collectors.size == services.size
+  claim are_same_or_collected(old collectors, collectors, services)
+
   work = collector.total_work(collectors)
   for i, service in services {
     measured = collectors[i].measured

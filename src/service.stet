@@ -1,5 +1,5 @@
 // One service, at the point that the replay has reached.
-import ./collector { Usage }
+import ./collector { Collector, Usage }
 import ./units { Memory, Traffic }
 
 // Allocation rates are measured over the current period and the one before it. All services share
@@ -21,6 +21,18 @@ pub fn Service.recently_allocated(self) -> Traffic {
 pub fn Service.begin_period(edit self, allocated: Traffic) {
   @allocated_before_last_period = @allocated_before_this_period
   @allocated_before_this_period = allocated
+}
+
+// Each collector is as it was, or has since collected its service's heap as that stands now.
+pub spec fn are_same_or_collected(
+  before: [Collector],
+  after: [Collector],
+  services: [Service],
+) -> Bool {
+  before.size == services.size and after.size == services.size and every i in 0..services.size {
+    after[i] == before[i]
+      or (after[i].measured == services[i].usage and after[i].collections > before[i].collections)
+  }
 }
 
 test "an allocation counts in its own period and the next" {

@@ -135,6 +135,23 @@ fn parse_change(words: [[u8]]) -> Change? {
 }
 
 pub inline fn Event.after(self, change: Change) -> Event {
+  // It fails for exactly the changes that are impossible, or too large to count.
+  spec sign = if change.is_free { -1 } else { 1 }
+  spec live = @usage.live + sign * change.bytes
+  spec objects = @usage.objects + sign * change.objects
+  spec allocated = @usage.allocated + max(sign * change.bytes, 0)
+  claim succeeds
+    == (change.time >= @time
+      and 0 <= live <= units.max_bytes
+      and 0 <= objects <= units.max_bytes
+      and allocated <= units.max_traffic)
+  claim if succeeds {
+    result.time == change.time
+      and result.usage.live == live
+      and result.usage.objects == objects
+      and result.usage.allocated == allocated
+  }
+
   if change.time < @time { fail Problem.time_goes_back }
 
   usage = if change.is_free {
