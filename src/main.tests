@@ -1,5 +1,6 @@
 // These tests run the real main on a simulated machine.
 import server/scenarios { CommandResult, run_command, start_command, write_file }
+import ./audit
 
 // api keeps 1,000 bytes alive and churns through more. cache grows from 2,000 bytes to 5,000.
 const api = """
@@ -151,6 +152,25 @@ test "long traces of different densities are merged in order" with scenarios {
     result = run_command("-m 100 --reserve 0 sparse dense")
     expect result.exit_code == 0
     expect result.stdout.starts_with("Replayed 120,000 events of 2 heaps over 00:01:19.999,")
+  })
+}
+
+fn run_audited(seed: u64) -> audit.Verdict {
+  case = audit.random_case(seed)
+  names = List.filled_by(case.reserves.size, heap => "{heap}")
+  for heap, name in names { write_file(name, case.trace(heap)) }
+  result = run_command("-m {case.machine} --moves {names.join(" ")}")
+  case.check(result.exit_code, result.stdout)
+}
+
+test "what's printed keeps the rules, going by the traces alone" (seed: u64) with scenarios {
+  with_tool(() => { _ = run_audited(seed) })
+}
+
+test "the audited runs reach each kind of report" with scenarios {
+  with_tool(() => {
+    verdicts = List.filled_by(60, seed => run_audited(u64(seed)))
+    for kind in audit.Verdict.all { expect verdicts.count(each => each == kind) >= 5 }
   })
 }
 

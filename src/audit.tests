@@ -1,0 +1,139 @@
+// Checks what the command prints against the rules, as a wary user would. It goes by the text of
+// the traces and of the output, and imports nothing of the program's.
+import random
+
+// Adds these bytes to a heap's live size, or takes them off.
+pub data Line { time: Int, heap: Size, bytes: Int }
+
+pub data Case { machine: Int, reserves: List<Int>, lines: List<Line> }
+
+const most_bytes = 1 << 48
+
+// Times and sizes go from tiny to the largest allowed. The machine is at or around one of the sizes
+// at which the verdict changes.
+pub fn random_case(seed: u64) -> Case {
+  var rng = random.new(seed)
+  (heap_count, scale, pace) = (1 + rng.below(4), 1 << rng.below(45), 1 << (4 * rng.below(9)))
+  var lives = List.filled(heap_count, 0), lines = List<Line>()
+  var time = if rng.below(4) == 0 { (1 << 48) - 200 * pace } else { 0 }
+  for at in 0..heap_count + rng.below(150) {
+    heap = if at < heap_count { at } else { rng.below(heap_count) }
+    time += rng.below(pace + 1)
+    bytes = rng.below(3 * scale + 1) - lives[heap]
+    lives[heap] += bytes
+    lines.push(Line { time, heap, bytes })
+  }
+
+  reserves = List.filled_by(heap_count, _ => Int(rng.below(scale + 1)))
+  var case = Case { machine: 0, reserves, lines: as_played(lines) }
+  (need, peaks) = (case.highest_need(), case.peak_minimums().sum())
+  machines = [need / 5, need * 3 / 4, need - 1, need, peaks - 1, peaks, peaks * 3]
+  case.machine = machines[rng.below(machines.size)].clamp(0, most_bytes)
+  case
+}
+
+fn as_played(lines: [Line]) -> List<Line> { lines.sorted_by(line => (line.time, line.heap)) }
+
+pub fn Case.trace(self, heap: Size) -> Text {
+  var text = "reserve {@reserves[heap]}\n"
+  for line in @lines.filter(line => line.heap == heap) {
+    text.add("{line.time} {if line.bytes < 0 { "free" } else { "alloc" }} {line.bytes.abs()} 0\n")
+  }
+
+  text
+}
+
+// Each heap's live size plus its reserve, at the start and after each line.
+fn Case.minimums(self) -> List<(Int, List<Int>)> {
+  var minimums = copy @reserves, moments: List<(Int, List<Int>)> = [(@lines[0].time, minimums)]
+  for line in @lines {
+    minimums[line.heap] += line.bytes
+    moments.push((line.time, minimums))
+  }
+
+  moments
+}
+
+fn Case.highest_need(self) -> Int { @minimums().map(moment => moment.1.sum()).max() else 0 }
+
+fn Case.peak_minimums(self) -> List<Int> {
+  moments = @minimums()
+  List.filled_by(@reserves.size, heap => moments.map(moment => moment.1[heap]).max() else 0)
+}
+
+pub type Verdict = shortfall | closing | steady
+
+// The traces' names have to be their heaps' numbers, and the output has to list the moves.
+pub fn Case.check(self, exit_code: Int, output: Str) -> Verdict {
+  @check_moves(output)
+  if @minimums().first_where(moment => moment.1.sum() > @machine) is some((time, minimums)) {
+    expect exit_code == 1 and not output.contains("Suggested")
+    (amount, moment) = text_after("SHORTFALL of ", output).cut_text(" at time ")
+    expect exact_bytes(amount) == minimums.sum() - @machine and moment?.cut(' ').0 == "{time}"
+    expect exact_bytes(text_after("With ", output)) == @highest_need() - @machine
+    return :shortfall
+  }
+
+  expect exit_code == 0 and not output.contains("SHORTFALL")
+  (limits, peaks) = (@suggested_limits(output), @peak_minimums())
+  expect limits.sum() <= @machine
+  expect output.contains("safe for the whole trace") == (peaks.sum() <= @machine)
+  if peaks.sum() <= @machine {
+    for heap, limit in limits { expect limit >= peaks[heap] }
+    return :steady
+  }
+
+  expect exact_bytes(text_after("Limits that never move would need ", output))
+    == peaks.sum() - @machine
+  for heap, limit in limits {
+    live = @lines.sum(line => if line.heap == heap { line.bytes } else { 0 })
+    expect limit >= live and limit >= @reserves[heap]
+  }
+
+  :closing
+}
+
+// The limits fit the machine after every move. Once all that happens at one time is done, each
+// covers what's alive in its heap.
+fn Case.check_moves(self, output: Str) {
+  var limits = List.filled(@reserves.size, 0)
+  moves = output.cut_text("\n\n").0.lines()[1..].map(line => line.words().map(word => number(word)))
+  var made = 0
+  moments = @minimums()
+  for at, (time, minimums) in moments {
+    if minimums.sum() > @machine { break }
+    while made < moves.size and moves[made][0] <= time {
+      [_, limit, total, heap] = moves[made][..] else panic("a move has four numbers")
+      limits[heap] = limit
+      expect limits.sum() == total and total <= @machine and limit >= @reserves[heap]
+      made += 1
+    }
+
+    if moments.get(at + 1)?.0 == time { continue }
+    for heap, limit in limits { expect limit >= minimums[heap] - @reserves[heap] }
+  }
+
+  expect made == moves.size
+}
+
+fn Case.suggested_limits(self, output: Str) -> List<Int> {
+  table = output.cut_text("Suggested limits").1 else panic("there's no shortfall")
+  table.lines()[2..2 + @reserves.size].map(row => {
+    size = row.words().last() else panic("a row has a name and a size")
+    if size.strip_suffix("M") is some(count) { return number(count) << 20 }
+    if size.strip_suffix("K") is some(count) { return number(count) << 10 }
+    number(size)
+  })
+}
+
+fn text_after(start: Str, output: Str) -> Text {
+  line = output.lines().first_where(each => each.starts_with(start)) else panic("a line is missing")
+  line[start.size..]
+}
+
+// Reads "5 B" or "1.0 KiB (1,024 bytes)".
+fn exact_bytes(text: Str) -> Int {
+  number((text.cut('(').1 else text).cut(' ').0.replace(",", ""))
+}
+
+fn number(text: Str) -> Int { text.to_int() else panic("it should be a number") }
