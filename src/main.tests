@@ -1,6 +1,7 @@
 // These tests run the real main on a simulated machine.
 import server/scenarios { CommandResult, run_command, start_command, write_file }
 import ./audit
+import ./plain
 
 // api keeps 1,000 bytes alive and churns through more. cache grows from 2,000 bytes to 5,000.
 const api = """
@@ -197,6 +198,20 @@ test "bad input gets an error and no report" with scenarios {
   })
 }
 
+// The bad line begins at the last byte of the first 512 KiB, or at the next.
+test "moves are printed ahead of a bad line only if it's past the start, and a report never is"
+    with scenarios {
+  offset = each(512 * 1024 - 1, 512 * 1024)
+  start = "1 alloc 1\n" + ("#".repeat(999) + "\n").repeat(524)
+  with_tool(() => {
+    write_file("late", start + "2 alloc 70".pad_end(offset - start.size - 1) + "\nwrong\n")
+    result = run_command("-m 100 --reserve 0 --moves late")
+    expect result.exit_code == 2 and result.stderr.starts_with("heap-budget: late:527: expected")
+    expect result.stdout
+      == if offset < 512 * 1024 { "" } else { "time limit total heap\n1 100 100 late\n" }
+  })
+}
+
 test "bad options are refused" with scenarios {
   with_tool(() => {
     result = run_command(
@@ -217,6 +232,13 @@ test "a damaged trace gets a report or an error" (position: u16, new_byte: u8?) 
     expect result.exit_code <= 2
     expect (result.exit_code == 2) == result.stdout.is_empty()
     expect (result.exit_code == 2) == result.stderr.starts_with("heap-budget: damaged:")
+
+    (events, bad) = plain.parse(damaged)
+    if bad is some(line) {
+      expect result == refused("damaged:{line.number}: {line.problem.message}")
+    } else {
+      expect (result.exit_code == 2) == events.is_empty()
+    }
   })
 }
 

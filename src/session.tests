@@ -18,10 +18,13 @@ pub fn MoveLog.all(self) -> List<(Time, Move)> { @moves }
 
 const small = Sizes { job: 300, least_piece: 20, checked_first: 0 }
 
-fn inputs_of(texts: [Text]) -> List<Input> {
+// A file that's empty when it's opened is read as a pipe is.
+fn inputs_of(texts: [Text], piped: Int? = none) -> List<Input> {
   List.filled_by(texts.size, heap => {
+    Fs.files["./{heap}"] = if heap == piped { [] } else { copy texts[heap].bytes }
+    input = Input.open("{heap}", "./{heap}")
     Fs.files["./{heap}"] = copy texts[heap].bytes
-    Input.open("{heap}", "./{heap}")
+    input
   })
 }
 
@@ -42,13 +45,17 @@ fn outcome_on_cores(inputs: [Input], machine: Memory, core_count: Size) -> plain
 test "any number of cores get the plain program's answer" (seed: u64) {
   var rng = random.new(seed)
   traces = List.filled_by(1 + rng.below(4), _ => samples.random_events(edit rng, 0, 100, most: 80))
-  inputs = inputs_of(traces.map(events => samples.text_of(edit rng, events)))
+  texts = traces.map(events => samples.text_of(edit rng, events))
+  inputs = inputs_of(texts, piped: each(none, some(0)))
   machine = 200 << rng.below(5)
   expect outcome_on_cores(inputs, machine, core_count: 1 + rng.below(4))
     == plain.play(machine, List.filled(traces.size, Memory(10)), 2.0, traces)
 }
 
 test "a bad line stops every core" {
-  inputs = inputs_of(["1 alloc 1\n".repeat(100) + "wrong\n", "2 alloc 1\n".repeat(500)])
+  inputs = inputs_of(
+    ["1 alloc 1\n".repeat(100) + "wrong\n", "2 alloc 1\n".repeat(500)],
+    piped: each(none, some(0), some(1)),
+  )
   expect outcome_on_cores(inputs, 1000, core_count: 3) fails BadTrace { .. }
 }
