@@ -95,6 +95,20 @@ fn steady_limits(machine: Memory, heaps: [Profile]) -> List<Memory>? {
       and every i in 0..heaps.size { limits[i] >= heaps[i].peak_live + heaps[i].reserve }
   }
 
+  // Each limit is its minimum plus its square-root share, less up to 1% for rounding.
+  spec spare = machine - heaps.sum(heap => heap.peak_live + heap.reserve)
+  spec all_weights = heaps.sum(heap => share.weight_of(heap.allocated, heap.collection_cost))
+  claim if result is some(limits) and all_weights > 0 {
+    every i, heap in heaps {
+      is_rounded_from(
+        limits[i],
+        heap.peak_live
+          + heap.reserve
+          + spare * share.weight_of(heap.allocated, heap.collection_cost) / all_weights,
+      )
+    }
+  }
+
   demands = heaps.map(heap => Demand {
     minimum: heap.peak_live + heap.reserve,
     weight: share.weight_of(heap.allocated, heap.collection_cost),
@@ -102,6 +116,10 @@ fn steady_limits(machine: Memory, heaps: [Profile]) -> List<Memory>? {
 
   limits = try share.divide(machine, demands)
   List.filled_by(limits.size, i => rounded(limits[i], demands[i].minimum))
+}
+
+spec fn is_rounded_from(limit: Int, exact: Int) -> Bool {
+  limit <= exact and limit * 100 >= exact * 99
 }
 
 // The balancer's last limits, rounded where that leaves each heap its minimum.

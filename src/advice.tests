@@ -13,6 +13,11 @@ test "steady limits cover the peaks, and share the rest by the square root" {
   expect steady_limits(599, heaps) is none
 }
 
+test "a heap whose collections cost nine times as much gets three times the spare memory" {
+  cheap = profile(peak_live: 90, allocated: 100)
+  expect steady_limits(600, [cheap, Profile { ..cheap, collection_cost: 9_000_000 }]) == [200, 400]
+}
+
 test "rounding never goes below the minimum" {
   limit = 200 * mebibyte + 5000
   expect rounded(limit, 200 * mebibyte) == 200 * mebibyte
