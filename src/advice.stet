@@ -64,12 +64,7 @@ pub fn suggest(replay: Replay) -> Suggestion {
   if steady_limits(replay.course.machine, heaps) is some(limits) { return :steady(limits) }
 
   var peaks: i128 = 0
-  for at, heap in heaps {
-    invariant peaks == heaps[..at].sum(each => each.peak_live + each.reserve)
-    invariant peaks == range_list(0, at).sum(i => peak_minimum(course, i))
-
-    peaks += heap.peak_live + heap.reserve
-  }
+  for heap in heaps { peaks += heap.peak_live + heap.reserve }
 
   :closing(closing_limits(replay.balancing), peaks - replay.course.machine)
 }

@@ -53,11 +53,7 @@ simd fn is_in_order(items: [Int]) -> Bool {
 
   simd512.enable()
   var has_fallen = false
-  for at in 1..items.size {
-    invariant has_fallen != never_falls(items[..at])
-
-    has_fallen |= items[at] < items[at - 1]
-  }
+  for at in 1..items.size { has_fallen |= items[at] < items[at - 1] }
 
   not has_fallen
 }

@@ -64,7 +64,6 @@ pub fn Balancer.rebalance(edit self, services: [Service]) -> i128? {
   // A collection changes what its heap asks for, so the division is then made again. This ends,
   // because no heap is collected twice.
   loop {
-    invariant are_same_or_collected(old @collectors, @collectors, services)
     decreases outdated_count(@collectors, services)
 
     wanted = demands(@collectors, services)

@@ -193,15 +193,6 @@ simd fn Balancing.find_full_heap(self, windows: [Window], edit rows: [Size]) -> 
   }
 
   for heap, window in windows {
-    invariant every done in 0..heap {
-      rows[done]
-        == if full_row == 0 {
-          windows[done].lives.size - 1
-        } else {
-          moment.row_after(series_of(windows), turn.heap, full_row, done)
-        }
-    }
-
     rows[heap] = if full_row == 0 {
       window.last_row()
     } else if heap == turn.heap {

@@ -59,10 +59,6 @@ pub fn Course.play(edit self, windows: [Window]) -> Stretch {
 
   had_room = @peak_need.bytes <= @machine
   for heap, each in windows {
-    invariant @peaks.size == windows.size and @usages.size == windows.size
-    invariant every at in 0..windows.size { @peaks[at].live >= (old @peaks)[at].live }
-    invariant every at in 0..heap { @peaks[at].live >= windows[at].peak.live }
-
     if each.peak.live > @peaks[heap].live { @peaks[heap] = each.peak }
     @usages[heap] = each.usage(each.last_row())
     @now = max(@now, each.last_time())

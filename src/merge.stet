@@ -122,7 +122,6 @@ pub fn first_above(series: [Series], most: i128) -> Stop? {
 
   var walk = Walk(series)
   loop {
-    invariant walk.series == series
     invariant every heap in 0..series.size {
       every row in 1..walk.rows[heap] + 1 { rise_after(series, heap, row) <= most }
     }

@@ -103,11 +103,7 @@ pub fn total_at_start(windows: [Window], reserves: [Memory]) -> i128 {
   claim result == need_at_start(windows, reserves)
 
   var total: i128 = 0
-  for heap, each in windows {
-    invariant total == range_list(0, heap).sum(at => minimum_at(windows, reserves, at, 0))
-
-    total += each.usage(0).live + reserves[heap]
-  }
+  for heap, each in windows { total += each.usage(0).live + reserves[heap] }
 
   total
 }

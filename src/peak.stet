@@ -59,9 +59,6 @@ pub simd fn highest_rise(series: [Series], above: i128) -> Peak? {
   // A search takes a little less time than merging an event does.
   var best: Peak? = none, wanted = above + 1, searches_left = event_count
   for heap, each in series {
-    invariant is_reached(series, above, best) and wanted == (best?.rise else above + 1)
-    invariant every done in 0..heap { are_rises_ruled_out(series, above, best, done, 1) }
-
     // A sum that's climbing is highest near its end, and finding that first rules out the most.
     var end = each.values.size
     others_rise = settled_rise - ceilings[heap].settled
@@ -73,7 +70,6 @@ pub simd fn highest_rise(series: [Series], above: i128) -> Peak? {
     }
 
     loop {
-      invariant 1 <= end <= each.values.size
       invariant is_reached(series, above, best) and wanted == (best?.rise else above + 1)
       invariant every done in 0..heap { are_rises_ruled_out(series, above, best, done, 1) }
       invariant are_rises_ruled_out(series, above, best, heap, end)
@@ -84,7 +80,6 @@ pub simd fn highest_rise(series: [Series], above: i128) -> Peak? {
       end = row + 1
       if each.values[end] <= each.values[row] { continue }
 
-      proof first_bound(series, ceilings, heap, end)
       most = others_rise + each.values[end]
       rise = narrow(series, ceilings, heap, end, most, wanted, edit searches_left)
       if searches_left < 0 { return highest_rise_by_merging(series, above) }
@@ -142,7 +137,6 @@ fn highest_rise_by_merging(series: [Series], above: i128) -> Peak? {
 
   var best: Peak? = none, highest = above, walk = Walk(series)
   loop {
-    invariant walk.series == series
     invariant is_reached(series, above, best) and highest == (best?.rise else above)
     invariant every heap in 0..series.size {
       every row in 1..walk.rows[heap] + 1 { is_no_better(series, above, best, heap, row) }
@@ -173,7 +167,6 @@ inline fn ceilings_of(series: [Series]) -> List<Ceiling> {
   var ceilings = List<Ceiling>()
   for heap, each in series {
     invariant ceilings.size == heap
-    invariant every done in 0..heap { is_ceiling(series, done, ceilings[done]) }
 
     ceiling = ceiling_of(each.times.items, each.values, is_last: heap == last_heap)
     ceilings.push(ceiling)
@@ -209,8 +202,6 @@ inline fn last_at_least(values: [Int], least: Int) -> Size? {
 
   var end = values.size
   while end >= block_rows {
-    invariant 0 <= end <= values.size and every at in end..values.size { values[at] < least }
-
     block = values[end - block_rows..end]
     found = masks.bitmask_x32(k => block[k] >= least)
     if found != 0 { return end - 1 - found.leading_zeros() }

@@ -41,24 +41,14 @@ pub fn Tournament.new(times: [Int]) -> Tournament {
   claim every heap in 0..result.width() { result.time_of(heap) == (times.get(heap) else ended) }
 
   var width = 1
-  while width < times.size {
-    invariant is_power_of_two(width) and width >= 1
-
-    width *= 2
-  }
+  while width < times.size { width *= 2 }
 
   var places = List.filled(2 * width, Contender { time: ended, heap: 0 })
   for heap in 0..width {
-    invariant every done in 0..heap {
-      places[width + done] == Contender { time: times.get(done) else ended, heap: done }
-    }
-
     places[width + heap] = Contender { time: times.get(heap) else ended, heap }
   }
 
-  spec entered = places
   for place in reverse 1..width {
-    invariant every leaf in width..2 * width { places[leaf] == entered[leaf] }
     invariant every done in place..width { is_decided(places, done) }
 
     (left, right) = (places[2 * place], places[2 * place + 1])
@@ -94,15 +84,10 @@ pub inline fn Tournament.enter(edit self, contender: Contender) {
   }
 
   spec (width, before) = (@places.size / 2, @places)
-  spec leaf = width + contender.heap
   var place = @places.size / 2 + contender.heap, winner = contender
   @places[place] = winner
   while place > 1 {
     invariant 1 <= place < @places.size and @places.size == before.size and @places[place] == winner
-    invariant every at in width..2 * width {
-      @places[at] == if at == leaf { contender } else { before[at] }
-    }
-
     invariant every at in 1..width { at == place / 2 or is_decided(@places, at) }
 
     winner = play(winner, rival: @places[sibling_of(place)], place)
@@ -169,7 +154,6 @@ proof fn comes_from_below(places: [Contender], place: Int) {
   claim first_under(place, width) <= leaf <= last_under(place, width)
 
   if place < width {
-    prove is_decided(places, place)
     comes_from_below(places, 2 * place)
     comes_from_below(places, 2 * place + 1)
     neighbors_meet(2 * place, width)
@@ -183,7 +167,6 @@ proof fn winner_beats(places: [Contender], place: Int) {
 
   if place > 1 {
     parent = place / 2
-    prove is_decided(places, parent)
     winner_beats(places, parent)
     comes_from_below(places, 2 * parent)
     comes_from_below(places, 2 * parent + 1)

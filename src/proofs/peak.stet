@@ -91,14 +91,6 @@ proof fn bound_is_above(series: [Series], ceilings: [Ceiling], heap: Int, row: I
     other => moment.other_rise(series, heap, row, other),
     other => bound_part(series, ceilings, heap, row, known, other),
   )
-
-  if known >= series.size {
-    sum_same(
-      range_list(0, series.size),
-      other => moment.other_rise(series, heap, row, other),
-      other => bound_part(series, ceilings, heap, row, known, other),
-    )
-  }
 }
 
 // None of this heap's events that raise its value, from this row on, is better than what was found.
@@ -168,17 +160,13 @@ proof fn one_step(series: [Series], heap: Int, row: Int) {
 
   heaps = range_list(0, series.size)
   if previous == -1 {
-    prove every other in 0..series.size { row_before(series, heap, row, other) == 0 }
     sum_differs_at(heaps, heap, other => moment.other_rise(series, heap, row, other), _ => 0)
-    sum_bounds(heaps, _ => 0, 0, 0)
   } else {
     at = row_before(series, heap, row, previous)
-    prove moment.comes_before(series, previous, at, heap, row)
+
+    // The moment just before this event is the one just after the previous event.
     prove every other in 0..series.size {
       row_after(series, previous, at, other) == row_before(series, heap, row, other)
-    } by {
-      prove row_after(series, previous, at, other) >= row_before(series, heap, row, other)
-      prove row_after(series, previous, at, other) <= row_before(series, heap, row, other)
     }
 
     sum_differs_at(
@@ -201,7 +189,6 @@ proof fn is_ruled_out(series: [Series], above: Int, found: Peak?, heap: Int, row
   previous = previous_heap(series, heap, row, series.size)
   if previous >= 0 {
     at = row_before(series, heap, row, previous)
-    prove moment.comes_before(series, previous, at, heap, row)
     is_ruled_out(series, above, found, previous, at)
   }
 }
