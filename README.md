@@ -101,6 +101,7 @@ AVX2, and 1.4 s on one core.
   take several times as long, and a pipe is read by one core at a time.
 - **Replaying.** The few events that fill a heap or make a peak are searched for, and the rest are never
   visited. The cores take turns at this, in order, so the report is the same on any number of them.
+- **Checking.** Between its turns, each core checks what the searches rely on, in about 5% of the time.
 - **On a busy machine,** set `STET_CORES` to the number of cores that are free. The cores spin while they
   wait for each other, so one that has to share its processor slows them all.
 
@@ -122,24 +123,48 @@ AVX2, and 1.4 s on one core.
   shows the best that fits, out of 25 multiples from 1 to 16.
 
 ## What's proved, and what's tested
+The proofs begin where the readers hand a stretch of events to the replay, and end at the numbers that
+the report is written from. Apart from one rebalance, they don't say that the replay ends or that it
+can't panic.
+
 Proved, for every input:
-- The balancer's limits never add up to more than the machine has, after any single change of one.
-- Rebalancing ends. It either leaves every heap at least its measured live size plus its reserve, and
-  all the memory that it occupies, or reports a shortfall and changes nothing. A handover takes each
-  heap straight to its new limit.
-- It reports a shortfall exactly when the live sizes and reserves don't fit, with the exact amount.
-- Each share of spare memory is the square-root proportion, with the root and the share rounded down,
-  as long as some heap has allocated lately.
-- The limits that are called safe for the whole trace fit the machine, and cover the peak and the
-  reserve that were found for each heap.
+- **The total.** The balancer's limits never add up to more than the machine has, after any single
+  change of one. A handover takes each heap straight to its new limit.
+- **Each heap.** After every event up to a shortfall, each heap's limit covers its measured live size
+  plus its reserve, and all the memory that it occupies. That includes the events that the searches
+  skip. A rebalance only changes a measurement by collecting the heap as it stands.
+- **Shortfalls.** There's a shortfall exactly when the real live sizes and reserves don't fit, at the
+  start or after some event. It's at the first such event, with the exact amount and the live sizes.
+- **The peak** of the live sizes plus reserves is the highest that they reach, with the first time that
+  they do.
+- **A rebalance** ends. If it reports a shortfall, it changes nothing. Otherwise each share of spare
+  memory is the square-root proportion for the rates and costs that it's given, with the root and the
+  share rounded down. The shares are even if all of those roots are 0.
+- **The limits that are called safe for the whole trace** fit the machine, and cover each heap's live
+  size after every event, plus its reserve. They're within 1% of the square-root rule's, for the peaks,
+  rates and costs that were found.
+- **The limits for the end of the trace** fit the machine, and cover each heap's last measured live size
+  plus its reserve.
+
+Checked on every run, because the proofs rely on it. A failure would be a bug in this program, and
+ends it with exit code 101 and no report:
+- Within a stretch, a heap's times and allocated bytes never go down, and no live size is above the
+  peak that its reader found.
+- Each stretch begins at the totals where the last one ended, and at no earlier time.
+- The stages agree on the machine, the reserves and whether there has been a shortfall.
 
 Only tested:
-- That rebalancing happens at the right events, and so that a shortfall has the right moment. This,
-  the count of what a heap occupies, the rates, the costs, the work and the fixed multiples are
-  compared with a plain model that marks and sweeps lists of objects.
-- Finding the peaks and the events that fill a heap by searching, and playing on several cores. These
-  are compared with a plain replay of every event.
-- Reading and merging the traces, and the report's text. The fast parsers are compared with a plain one,
-  wherever a trace is cut into pieces.
-- That no input overflows the arithmetic. Numbers are range-checked as they're read, and sums are
-  checked at run time.
+- **That the events are the ones in the traces, and that every bad line is refused.** The fast parsers
+  are compared with a plain one, wherever a trace is cut into pieces. So are pipes, with bad lines, long
+  lines and unfinished last lines. Which changes are impossible, such as freeing too much, is proved for
+  the plain parser, but the fast ones' own test of that isn't.
+- **That a heap's peak is no higher than it really was,** and so that safe limits are offered whenever
+  there are any.
+- **The rates, the costs, the work and the fixed multiples,** the formula for what a heap occupies, and
+  that rebalances come in order and only when a heap fills. These are compared with a plain model that
+  marks and sweeps lists of objects, and with a plain replay of every event.
+- **Playing on several cores,** which has to give that plain replay's answer.
+- **The report's text, the list of moves and the exit code.** On generated traces, the printed limits,
+  moves and shortfall are checked against the rules by code that shares nothing with the program.
+- **That no input overflows the arithmetic, or fails one of the checks above.** Numbers are
+  range-checked as they're read, and sums are checked at run time.
