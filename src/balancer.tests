@@ -74,3 +74,14 @@ test "a heap that has emptied and gone quiet gives its memory back" {
 
   expect pair.collections() == [2, 70]
 }
+
+test "a heap that outgrows its limit just as it's due for a recheck is collected once" {
+  var pair = Pair()
+  pair.set(0, live: 1, allocated: 1)
+  pair.services[1].usage = Usage { live: 600, objects: 10_000_000, allocated: 600 }
+  expect pair.rebalance() is none and pair.collections() == [0, 1]
+
+  pair.set(0, live: 300, allocated: 300)
+  expect pair.rebalance() is none
+  expect pair.collections() == [1, 1]
+}
