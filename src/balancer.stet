@@ -40,7 +40,7 @@ pub fn Balancer.rebalance(edit self, services: [Service]) -> i128? {
     }
   }
 
-  // A heap only ever comes to occupy less by being collected as it really is.
+  // A heap only ever comes to occupy less by being collected as it really is, and at most once.
   claim are_same_or_collected(old @collectors, @collectors, services)
 
   // The limits are the square-root rule's, for the latest measurements.

@@ -23,16 +23,23 @@ pub fn Service.begin_period(edit self, allocated: Traffic) {
   @allocated_before_this_period = allocated
 }
 
-// Each collector is as it was, or has since collected its service's heap as that stands now.
+// Each collector is as it was, or has since collected its service's heap as that stands now. It has
+// then done so just once, and the heap had changed, so no work is counted that couldn't help.
 pub spec fn are_same_or_collected(
   before: [Collector],
   after: [Collector],
   services: [Service],
 ) -> Bool {
   before.size == services.size and after.size == services.size and every i in 0..services.size {
-    after[i] == before[i]
-      or (after[i].measured == services[i].usage and after[i].collections > before[i].collections)
+    after[i] == before[i] or is_collected_once(before[i], after[i], services[i].usage)
   }
+}
+
+spec fn is_collected_once(before: Collector, after: Collector, usage: Usage) -> Bool {
+  before.measured != usage
+    and after.measured == usage
+    and after.collections == before.collections + 1
+    and after.work == before.work + usage.collection_cost()
 }
 
 test "an allocation counts in its own period and the next" {
