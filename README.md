@@ -132,7 +132,8 @@ Proved, for every input:
   change of one. A handover takes each heap straight to its new limit.
 - **Each heap.** After every event up to a shortfall, each heap's limit covers its measured live size
   plus its reserve, and all the memory that it occupies. That includes the events that the searches
-  skip. A rebalance only changes a measurement by collecting the heap as it stands.
+  skip. A rebalance only changes a measurement by collecting the heap as it stands. It collects a heap
+  at most once, and only if that has changed since it was measured.
 - **Shortfalls.** There's a shortfall exactly when the real live sizes and reserves don't fit, at the
   start or after some event. It's at the first such event, with the exact amount and the live sizes.
 - **The peak** of the live sizes plus reserves is the highest that they reach, with the first time that

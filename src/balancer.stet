@@ -100,23 +100,25 @@ fn demands(collectors: [Collector], services: [Service]) -> List<Demand> {
   })
 }
 
-// Collects the heaps that occupy more than these limits, and returns whether there were any.
+// Collects the heaps that occupy more than these limits, unless they have just been collected, and
+// returns whether there were any.
 fn collect_overfull(edit collectors: [Collector], services: [Service], limits: [Memory]) -> Bool {
   require services.size == collectors.size, limits.size == collectors.size
   claim are_same_or_collected(old collectors, collectors, services)
   claim if not result {
-    collectors == old collectors
-      and every i in 0..services.size { collectors[i].occupied(services[i].usage) <= limits[i] }
+    collectors == old collectors and every i in 0..services.size {
+      collectors[i].occupied(services[i].usage) <= max(limits[i], collectors[i].measured.live)
+    }
   }
 
-  claim if result
-      and every i in 0..services.size { limits[i] >= (old collectors)[i].measured.live } {
+  claim if result {
     outdated_count(collectors, services) < outdated_count(old collectors, services)
   }
 
   var has_collected = false
   for i, service in services {
-    if collectors[i].occupied(service.usage) > limits[i] {
+    if collectors[i].occupied(service.usage) > limits[i]
+        and collectors[i].measured != service.usage {
       spec before = collectors
       collectors[i].collect(service.usage)
       proof count_differs_at(
