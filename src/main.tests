@@ -249,3 +249,15 @@ test "a reader that goes away ends the tool with 141" with scenarios {
     expect process.wait_for_exit(1m) == 141
   })
 }
+
+// At 1x the limit stays at 95 bytes through the shortfall, but the trace goes on to need 1,105.
+test "after a shortfall, no fixed multiple is said to fit the whole trace" with scenarios {
+  with_tool(() => {
+    write_file("growing", "0 alloc 85\n1 alloc 10\n2 alloc 1000\n")
+    expect run_command("-m 100 --reserve 10 --multiple 1.1 growing").stdout.ends_with("""
+      Against fixed 1.1x, which uses up to 95 B until the shortfall: 100.0% less work.
+      Against fixed 1x, the best that fits until the shortfall, which uses up to 95 B: 100.0% less work.
+
+      """)
+  })
+}
