@@ -71,10 +71,16 @@ pub fn Case.check(self, exit_code: Int, output: Str) -> Verdict {
     (amount, moment) = text_after("SHORTFALL of ", output).cut_text(" at time ")
     expect exact_bytes(amount) == minimums.sum() - @machine and moment?.cut(' ').0 == "{time}"
     expect exact_bytes(text_after("With ", output)) == @highest_need() - @machine
+
+    // Nothing is known to fit past that moment.
+    for line in output.lines().filter(each => each.starts_with("Against ")) {
+      expect line.contains("OVER the machine") or line.contains("until the shortfall")
+    }
+
     return :shortfall
   }
 
-  expect exit_code == 0 and not output.contains("SHORTFALL")
+  expect exit_code == 0 and not output.lower_ascii().contains("shortfall")
   (limits, peaks) = (@suggested_limits(output), @peak_minimums())
   expect limits.sum() <= @machine
   expect output.contains("safe for the whole trace") == (peaks.sum() <= @machine)
