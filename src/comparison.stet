@@ -20,7 +20,8 @@ pub fn work_section(replay: Replay, names: [Text]) -> Text {
     add_column(edit rows, policy.collectors)
   }
 
-  var text: Text = if replay.balancing.shortfall is none {
+  is_whole_trace = replay.balancing.shortfall is none
+  var text: Text = if is_whole_trace {
     "Collection work, with the limits moving as the trace plays\n"
   } else {
     "Collection work, up to the shortfall\n"
@@ -30,7 +31,7 @@ pub fn work_section(replay: Replay, names: [Text]) -> Text {
 
   work = collector.total_work(replay.balancing.balancer.collectors)
   for policy in shown {
-    fit = fit_text(policy, machine, is_best: best?.multiple == policy.multiple)
+    fit = fit_text(policy, machine, is_best: best?.multiple == policy.multiple, is_whole_trace)
     text.add("Against {label(policy)}, {fit}: {difference(work, policy.work())}.\n")
   }
 
@@ -49,13 +50,14 @@ fn add_column(edit rows: [List<Text>], collectors: [Collector]) {
 
 fn label(policy: FixedPolicy) -> Text { "fixed {policy.multiple.text().without_trailing_zeros()}x" }
 
-fn fit_text(policy: FixedPolicy, machine: Memory, is_best: Bool) -> Text {
+fn fit_text(policy: FixedPolicy, machine: Memory, is_best: Bool, is_whole_trace: Bool) -> Text {
   if policy.highest_total > machine {
     return "which goes {rough_size(policy.highest_total - machine)} OVER the machine"
   }
 
-  kind = if is_best { "the best that fits, which" } else { "which" }
-  "{kind} uses up to {rough_size(policy.highest_total)}"
+  usage = "which uses up to {rough_size(policy.highest_total)}"
+  span = if is_whole_trace { "" } else { " until the shortfall" }
+  if is_best { "the best that fits{span}, {usage}" } else { "{usage}{span}" }
 }
 
 fn difference(work: i128, baseline: i128) -> Text {
