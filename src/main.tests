@@ -261,3 +261,11 @@ test "after a shortfall, no fixed multiple is said to fit the whole trace" with 
       """)
   })
 }
+
+test "the event that doesn't fit is no work for the fixed multiples either" with scenarios {
+  with_tool(() => {
+    write_file("large", "0 alloc 200\n")
+    output = run_command("-m 100 --reserve 0 large").stdout
+    expect output.contains("the same work") and not output.contains("less work")
+  })
+}
