@@ -61,6 +61,14 @@ fn Case.peak_minimums(self) -> List<Int> {
   List.filled_by(@reserves.size, heap => moments.map(moment => moment.1[heap]).max() else 0)
 }
 
+// The same case, but nothing is allocated or freed from the first line that doesn't fit.
+pub fn Case.stopping_before_shortfall(self) -> Case {
+  var case = copy self
+  at = @minimums().find_where(moment => moment.1.sum() > @machine) else return case
+  for edit line in case.lines[max(at - 1, 0)..] { line.bytes = 0 }
+  case
+}
+
 pub type Verdict = shortfall | closing | steady
 
 // The traces' names have to be their heaps' numbers, and the output has to list the moves.

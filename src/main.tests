@@ -156,11 +156,15 @@ test "long traces of different densities are merged in order" with scenarios {
   })
 }
 
-fn run_audited(seed: u64) -> audit.Verdict {
-  case = audit.random_case(seed)
+fn run_case(case: audit.Case) -> CommandResult {
   names = List.filled_by(case.reserves.size, heap => "{heap}")
   for heap, name in names { write_file(name, case.trace(heap)) }
-  result = run_command("-m {case.machine} --moves {names.join(" ")}")
+  run_command("-m {case.machine} --moves {names.join(" ")}")
+}
+
+fn run_audited(seed: u64) -> audit.Verdict {
+  case = audit.random_case(seed)
+  result = run_case(case)
   case.check(result.exit_code, result.stdout)
 }
 
@@ -172,6 +176,20 @@ test "the audited runs reach each kind of report" with scenarios {
   with_tool(() => {
     verdicts = List.filled_by(60, seed => run_audited(u64(seed)))
     for kind in audit.Verdict.all { expect verdicts.count(each => each == kind) >= 5 }
+  })
+}
+
+fn work_table(case: audit.Case) -> Text {
+  output = run_case(case).stdout
+  section = output.cut_text("Collection work").1 else panic("every report has it")
+  section.lines().filter(line => line.starts_with(" ")).join("\n")
+}
+
+test "the work up to a shortfall is that of the events that fit, under every policy" (seed: u64)
+    with scenarios {
+  case = audit.random_case(seed)
+  with_tool(() => {
+    expect work_table(case) == work_table(case.stopping_before_shortfall())
   })
 }
 
