@@ -74,12 +74,13 @@ pub fn Rivals.new(machine: Memory, reserves: [Memory], chosen: Multiple) -> Riva
   rivals
 }
 
-// Collects each heap, under each policy, at every event that takes it over its limit.
+// Collects each heap, under each policy, at every event that takes it over its limit. The balancer
+// does no work for the event that doesn't fit, so that one is left out here too.
 pub fn Rivals.play(edit self, stretch: Stretch) {
   windows = stretch.windows
   match stretch.fit {
     :fits => play(edit @policies, windows, @reserves)
-    :falls_short(stop) => play(edit @policies, cut_at(windows, stop.rows), @reserves)
+    :falls_short(stop) => play(edit @policies, cut_at(windows, stop.rows_before()), @reserves)
     :fell_short_before => return
   }
 

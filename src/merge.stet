@@ -100,6 +100,11 @@ pub inline fn Walk.next(edit self) -> Contender? {
 // Where a walk stopped: the heap whose event came last, and each heap's last row.
 pub data Stop { heap: Size, rows: List<Size> }
 
+// Each heap's last row, just before the stop's event.
+pub fn Stop.rows_before(self) -> List<Size> {
+  List.filled_by(@rows.size, heap => Size(@rows[heap] - Int(heap == @heap)))
+}
+
 // Whether the stop's event comes after this heap's, which is at these rows.
 pub fn Stop.comes_after(self, heap: Size, rows: [Size]) -> Bool {
   rows[heap] <= @rows[heap] - Int(heap == @heap)

@@ -109,7 +109,10 @@ pub fn play(
 
     if outcome.shortfall is not none { continue }
 
-    for edit policy in outcome.policies { policy.make_room(heap, services) }
+    if need <= machine {
+      for edit policy in outcome.policies { policy.make_room(heap, services) }
+    }
+
     is_full = balancer.collectors[heap].occupied(event.usage) > balancer.ledger.limits[heap]
     if is_full or need > machine { outcome.rebalance(edit balancer, services, heap) }
   }

@@ -57,12 +57,14 @@ fn Trial.step(edit self, time: Int, heap: Size, allocation: Int?) {
   stepping.play(edit @replay, heap, event)
 
   @peak_need = max(@peak_need, @balanced.sum(each => each.live() + each.reserve))
+  if @shortfall is none and @peak_need > @machine {
+    @shortfall = (time, i128(@peak_need - @machine))
+  }
+
   if @shortfall is none {
     @multiplied[heap].follow_multiple(percent: 150)
     @highest_total = max(@highest_total, @multiplied.sum(each => each.limit))
-    if @peak_need > @machine {
-      @shortfall = (time, i128(@peak_need - @machine))
-    } else if @balanced[heap].occupied() > @balanced[heap].limit {
+    if @balanced[heap].occupied() > @balanced[heap].limit {
       model.rebalance(edit @balanced, @machine, time)
     }
   }
