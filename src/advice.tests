@@ -67,3 +67,10 @@ test "closing limits are rounded, but not into a heap's reserve" {
   expect replay.balancing.balancer.ledger.limits == [301 * mebibyte + 6, 200 * mebibyte + 1]
   expect closing_limits(replay.balancing) == [301 * mebibyte, 200 * mebibyte + 1]
 }
+
+test "closing limits aren't rounded into the garbage that a heap holds" {
+  allocated = 300 * mebibyte + 1
+  var replay = Replay(allocated + 5, [0], chosen: 2.0, start: 0)
+  stepping.play(edit replay, 0, Event { usage: Usage { allocated } })
+  expect closing_limits(replay.balancing) == [allocated + 5]
+}
