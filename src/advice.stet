@@ -73,10 +73,11 @@ spec fn peak_minimum(course: Course, heap: Int) -> Int {
   if 0 <= heap < course.reserves.size { course.peaks[heap].live + course.reserves[heap] } else { 0 }
 }
 
-// Each heap has at least its measured live size plus its reserve.
+// Each heap has at least its measured live size plus its reserve, and all that it occupies.
 spec fn covers_minimums(limits: [Memory], balancing: Balancing) -> Bool {
   limits.size == balancing.services.size and every i, limit in limits {
     limit >= balancing.balancer.collectors[i].measured.live + balancing.services[i].reserve
+      and limit >= balancing.balancer.collectors[i].occupied(balancing.services[i].usage)
   }
 }
 
