@@ -35,7 +35,6 @@
 - A bad line that begins in the first 512 KiB of a trace is reported before anything is printed, and
   the earliest such file on the command line goes first. Otherwise the one that's reported is the first
   that the replay comes to, and `--moves` has by then printed the moves before it.
-- The limits for the end of the trace keep rules 1 and 2. Rounding may leave one below the garbage that
-  its heap held then, since they're advice and not a handover.
+- The limits for the end of the trace keep rules 1 to 3, even when they're rounded.
 - A pipe gets the same report or error as a file with the same name and bytes.
 - A file is read as far as the size that it had when it was opened. If it shrinks, that's an error.

@@ -118,7 +118,7 @@ spec fn is_rounded_from(limit: Int, exact: Int) -> Bool {
   limit <= exact and limit * 100 >= exact * 99
 }
 
-// The balancer's last limits, rounded where that leaves each heap its minimum.
+// The balancer's last limits, rounded where that leaves each heap its minimum and its garbage.
 fn closing_limits(balancing: Balancing) -> List<Memory> {
   require balancing.shortfall is none
   claim result.sum() <= balancing.balancer.ledger.machine and covers_minimums(result, balancing)
@@ -131,7 +131,8 @@ fn closing_limits(balancing: Balancing) -> List<Memory> {
   (balancer, services) = (balancing.balancer, balancing.services)
   List.filled_by(services.size, i => {
     live = max(services[i].usage.live, balancer.collectors[i].measured.live)
-    rounded(balancer.ledger.limits[i], live + services[i].reserve)
+    occupied = balancer.collectors[i].occupied(services[i].usage)
+    rounded(balancer.ledger.limits[i], max(live + services[i].reserve, occupied))
   })
 }
 
