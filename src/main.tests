@@ -86,6 +86,21 @@ test "heaps that peak at different times get a warning with their limits" with s
   })
 }
 
+// Neither fills its first 500 bytes, so neither is ever measured. In the end their minimums are 100
+// and 590, and the other 310 bytes go almost evenly.
+test "a heap that has grown since it was measured is suggested its whole reserve" with scenarios {
+  with_tool(() => {
+    write_file("early", "0 alloc 490\n1 free 490\n")
+    write_file("late", "2 alloc 490\n")
+    expect run_command("-m 1000 --reserve 100 early late").stdout.contains("""
+      Suggested limits, for the end of the trace ONLY
+        heap   limit
+        early    254
+        late     745
+      """)
+  })
+}
+
 // At 2x, api's limit ends at 3,800 bytes and cache's at 10,000.
 test "the work is compared with the user's multiple and the best that fits" with scenarios {
   with_tool(() => {
