@@ -3,6 +3,7 @@ import ./balancing { Balancing }
 import ./collector { Collector }
 import ./course { Course }
 import ./replay { Replay }
+import ./service { Service }
 import ./share { Demand, Weight }
 import ./units { Cost, Memory, kibibyte, mebibyte }
 
@@ -57,6 +58,7 @@ pub fn suggest(replay: Replay) -> Suggestion {
     missing == all_peaks - course.machine
       and missing > 0
       and limits.sum() <= course.machine
+      and leaves_reserves(limits, replay.balancing.services)
       and covers_minimums(limits, replay.balancing)
   }
 
@@ -71,6 +73,20 @@ pub fn suggest(replay: Replay) -> Suggestion {
 
 spec fn peak_minimum(course: Course, heap: Int) -> Int {
   if 0 <= heap < course.reserves.size { course.peaks[heap].live + course.reserves[heap] } else { 0 }
+}
+
+// Each heap has its whole reserve above what's really alive.
+fn leaves_reserves(limits: [Memory], services: [Service]) -> Bool {
+  claim result
+    == (limits.size == services.size
+      and every i, each in services { limits[i] >= each.usage.live + each.reserve })
+
+  if limits.size != services.size { return false }
+  for i, each in services {
+    if limits[i] < each.usage.live + each.reserve { return false }
+  }
+
+  true
 }
 
 // Each heap has at least its measured live size plus its reserve, and all that it occupies.

@@ -101,7 +101,7 @@ pub fn Case.check(self, exit_code: Int, output: Str) -> Verdict {
     == peaks.sum() - @machine
   for heap, limit in limits {
     live = @lines.sum(line => if line.heap == heap { line.bytes } else { 0 })
-    expect limit >= live and limit >= @reserves[heap]
+    expect limit >= live + @reserves[heap]
   }
 
   :closing
