@@ -35,6 +35,8 @@
 - A bad line that begins in the first 512 KiB of a trace is reported before anything is printed, and
   the earliest such file on the command line goes first. Otherwise the one that's reported is the first
   that the replay comes to, and `--moves` has by then printed the moves before it.
-- The limits for the end of the trace keep rules 1 to 3, even when they're rounded.
+- The limits for the end of the trace are the balancer's last ones, and keep rules 1 to 3 even when
+  they're rounded. But if a heap has by then grown into its reserve, they're the ones that would follow
+  a collection of every heap. Those collections aren't counted as work or listed as moves.
 - A pipe gets the same report or error as a file with the same name and bytes.
 - A file is read as far as the size that it had when it was opened. If it shrinks, that's an error.

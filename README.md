@@ -64,12 +64,12 @@ With 316.5 MiB (331,838,784 bytes) more memory, the whole trace would fit.
 ```
 
 With `--memory 6G` every moment fits, but not all the peaks at once. No limits are then safe all day,
-so the report warns of that, and gives the balancer's last ones.
+so the report warns of that, and gives limits for the end of the trace.
 
 | Option | Meaning |
 |-|-|
 | `-m`, `--memory SIZE` | What all the heaps may use together. Leave out what the system needs. |
-| `--reserve SIZE` | The room that a heap always keeps above its live size, unless its trace sets one. 16M by default. |
+| `--reserve SIZE` | The room that a heap always keeps above its measured live size, unless its trace sets one. 16M by default. |
 | `--multiple N` | The fixed multiple to compare with, from 1 to 100. 2 by default. |
 | `--moves` | Ahead of the report, list each change of a limit: the time, the new limit, the new total and the heap. |
 
@@ -144,8 +144,9 @@ Proved, for every input:
 - **The limits that are called safe for the whole trace** fit the machine, and cover each heap's live
   size after every event, plus its reserve. They're within 1% of the square-root rule's, for the peaks,
   rates and costs that were found.
-- **The limits for the end of the trace** fit the machine, and cover each heap's last measured live size
-  plus its reserve.
+- **The limits for the end of the trace** fit the machine, and cover each heap's real live size at the
+  end, plus its reserve. If the balancer's last limits do that, these are within 1% of them, and also
+  cover each heap's last measured live size plus its reserve, and all that it occupies.
 
 Checked on every run, because the proofs rely on it. A failure would be a bug in this program, and
 ends it with exit code 101 and no report:
@@ -153,6 +154,7 @@ ends it with exit code 101 and no report:
   peak that its reader found.
 - Each stretch begins at the totals where the last one ended, and at no earlier time.
 - The stages agree on the machine, the reserves and whether there has been a shortfall.
+- If the limits for the end of the trace are worked out afresh, the last live sizes and reserves fit.
 
 Only tested:
 - **That the events are the ones in the traces, and that every bad line is refused.** The fast parsers

@@ -59,7 +59,7 @@ pub fn suggest(replay: Replay) -> Suggestion {
       and missing > 0
       and limits.sum() <= course.machine
       and leaves_reserves(limits, replay.balancing.services)
-      and covers_minimums(limits, replay.balancing)
+      and keeps_last_limits_if_it_can(limits, replay.balancing)
   }
 
   heaps = profiles(replay)
@@ -87,6 +87,14 @@ fn leaves_reserves(limits: [Memory], services: [Service]) -> Bool {
   }
 
   true
+}
+
+// If the balancer's last limits leave every reserve, these are the same but for safe rounding.
+spec fn keeps_last_limits_if_it_can(limits: [Memory], balancing: Balancing) -> Bool {
+  last = balancing.balancer.ledger.limits
+  not leaves_reserves(last, balancing.services)
+    or (covers_minimums(limits, balancing)
+      and every i, limit in limits { is_rounded_from(limit, last[i]) })
 }
 
 // Each heap has at least its measured live size plus its reserve, and all that it occupies.
@@ -126,30 +134,48 @@ fn steady_limits(machine: Memory, heaps: [Profile]) -> List<Memory>? {
     weight: share.weight_of(heap.allocated, heap.collection_cost),
   })
 
-  limits = try share.divide(machine, demands)
-  List.filled_by(limits.size, i => rounded(limits[i], demands[i].minimum))
+  rounded_shares(machine, demands)
 }
 
 spec fn is_rounded_from(limit: Int, exact: Int) -> Bool {
   limit <= exact and limit * 100 >= exact * 99
 }
 
-// The balancer's last limits, rounded where that leaves each heap its minimum and its garbage.
+// The balancer's last limits, rounded where that leaves each heap its minimum and its garbage. If
+// a heap has grown into its reserve since it was measured, they're worked out afresh.
 fn closing_limits(balancing: Balancing) -> List<Memory> {
   require balancing.shortfall is none
-  claim result.sum() <= balancing.balancer.ledger.machine and covers_minimums(result, balancing)
-
-  // Nor does rounding eat into the reserve above what's really alive.
-  claim every i, each in balancing.services {
-    result[i] >= min(balancing.balancer.ledger.limits[i], each.usage.live + each.reserve)
-  }
+  claim result.sum() <= balancing.balancer.ledger.machine
+  claim leaves_reserves(result, balancing.services)
+  claim keeps_last_limits_if_it_can(result, balancing)
 
   (balancer, services) = (balancing.balancer, balancing.services)
+  if not leaves_reserves(balancer.ledger.limits, services) {
+    return limits_after_collecting(balancer.ledger.machine, services)
+  }
+
   List.filled_by(services.size, i => {
     live = max(services[i].usage.live, balancer.collectors[i].measured.live)
     occupied = balancer.collectors[i].occupied(services[i].usage)
     rounded(balancer.ledger.limits[i], max(live + services[i].reserve, occupied))
   })
+}
+
+// What the square-root rule would give if every heap were collected now.
+fn limits_after_collecting(machine: Memory, services: [Service]) -> List<Memory> {
+  claim result.sum() <= machine and leaves_reserves(result, services)
+
+  demands = services.map(each => Demand {
+    minimum: each.usage.live + each.reserve,
+    weight: share.weight_of(each.recently_allocated(), each.usage.collection_cost()),
+  })
+
+  rounded_shares(machine, demands) else panic("there was no shortfall, so the real live sizes fit")
+}
+
+fn rounded_shares(machine: Memory, demands: [Demand]) -> List<Memory>? {
+  limits = try share.divide(machine, demands)
+  List.filled_by(limits.size, i => rounded(limits[i], demands[i].minimum))
 }
 
 // Rounds a limit down to a number that's easy to type, if that takes under 1% and leaves the
