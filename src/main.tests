@@ -302,3 +302,11 @@ test "the event that doesn't fit is no work for the fixed multiples either" with
     expect output.contains("the same work") and not output.contains("less work")
   })
 }
+
+test "two names that would be printed alike are refused" with scenarios {
+  with_tool(() => {
+    write_file("one", "name a\u{1}\n0 alloc 1\n")
+    write_file("two", "name a\u{2}\n0 alloc 100\n")
+    expect run_command("-m 1G one two") == refused("two: another trace is also named a\u{fffd}")
+  })
+}
