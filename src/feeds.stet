@@ -1,5 +1,6 @@
 // Streams the traces a job at a time, and lines their events up by time. Memory use doesn't depend
 // on how long the traces are.
+import printf
 import ./feed { BadTrace, Feed, bad_trace }
 import ./input { Input, Source }
 import ./job { Job }
@@ -27,7 +28,7 @@ const bytes_read_per_job = 16
 
 pub type Feeds {
   feeds: List<Feed>,
-  pub readonly names: List<Text>,
+  pub readonly names: List<Text>,  // as they're printed, and all different
   pub readonly sizes: Sizes,
   bytes_planned: Size = 0,
 }
@@ -45,7 +46,7 @@ pub fn Feeds.open(inputs: [Input], sizes: Sizes) -> Feeds {
   for found in take opened {
     file_name = inputs[feeds.size].name
     feed = found else fail BadTrace { message: "{file_name}: the trace has no events" }
-    name = feed.settings.name else stem_of(file_name)
+    name = printf.replace_control_chars(feed.settings.name else stem_of(file_name))
     if names.has(name) {
       fail BadTrace { message: "{file_name}: another trace is also named {name}" }
     }

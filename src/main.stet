@@ -1,7 +1,6 @@
 // heap-budget --memory SIZE TRACE...
 import cli
 import io
-import printf
 import system
 import ./feed { BadTrace }
 import ./feeds { Feeds, Sizes }
@@ -52,7 +51,7 @@ fn run(options: Options) -> u8 {
   inputs = options.traces.map(file => Input.open(file.text(), file.path()))
   sizes = Sizes {}
   traces = Feeds.open(inputs, sizes)
-  names = traces.names.map(name => printf.replace_control_chars(name))
+  names = copy traces.names
   reserves = traces.reserves(fallback: options.reserve.bytes)
 
   start = Replay(options.memory.bytes, reserves, options.multiple, traces.start())
