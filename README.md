@@ -129,7 +129,8 @@ can't panic.
 
 Proved, for every input:
 - **The total.** The balancer's limits never add up to more than the machine has, after any single
-  change of one. A handover takes each heap straight to its new limit.
+  change of one. A handover takes each heap straight to its new limit, and each change is recorded with
+  the real total.
 - **Each heap.** After every event up to a shortfall, each heap's limit covers its measured live size
   plus its reserve, and all the memory that it occupies. That includes the events that the searches
   skip. A rebalance only changes a measurement by collecting the heap as it stands. It collects a heap

@@ -19,7 +19,9 @@ pub data Profile {
 pub fn profiles(replay: Replay) -> List<Profile> {
   claim result.size == replay.course.reserves.size
   claim every i, heap in result {
-    heap.peak_live == replay.course.peaks[i].live and heap.reserve == replay.course.reserves[i]
+    heap.peak_live == replay.course.peaks[i].live
+      and heap.reserve == replay.course.reserves[i]
+      and heap.allocated == replay.course.usages[i].allocated
   }
 
   List.filled_by(replay.course.reserves.size, i => {
@@ -53,6 +55,8 @@ pub fn suggest(replay: Replay) -> Suggestion {
       and limits.sum() <= course.machine
       and every i, limit in limits { limit >= peak_minimum(course, i) }
   }
+
+  claim if result is :steady(limits) { steady_limits(course.machine, profiles(replay)) == limits }
 
   claim if result is :closing(limits, missing) {
     missing == all_peaks - course.machine
@@ -126,6 +130,12 @@ fn steady_limits(machine: Memory, heaps: [Profile]) -> List<Memory>? {
           + heap.reserve
           + spare * share.weight_of(heap.allocated, heap.collection_cost) / all_weights,
       )
+    }
+  }
+
+  claim if result is some(limits) and all_weights == 0 {
+    every i, heap in heaps {
+      is_rounded_from(limits[i], heap.peak_live + heap.reserve + spare / heaps.size)
     }
   }
 

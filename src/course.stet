@@ -57,6 +57,10 @@ pub fn Course.play(edit self, windows: [Window]) -> Stretch {
       and every row in 1..each.lives.size { each.live_at(row) <= @peaks[heap].live }
   }
 
+  claim every heap, each in windows {
+    @usages[heap].allocated == each.allocated_at(each.lives.size - 1)
+  }
+
   had_room = @peak_need.bytes <= @machine
   for heap, each in windows {
     if each.peak.live > @peaks[heap].live { @peaks[heap] = each.peak }

@@ -27,6 +27,9 @@ pub fn Ledger.begin_handover(edit self) { @moves.clear() }
 pub fn Ledger.set_limit(edit self, heap: Size, limit: Memory) {
   proved require heap < @limits.size and @limits.sum() - @limits[heap] + limit <= @machine
 
+  // Every change is listed, with the real total.
+  claim @moves == old @moves + [Move { heap, limit, total: @limits.sum() }]
+
   @total += limit - @limits[heap]
   @limits[heap] = limit
   @moves.push(Move { heap, limit, total: @total })
