@@ -161,7 +161,8 @@ Only tested:
 - **That the events are the ones in the traces, and that every bad line is refused.** The fast parsers
   are compared with a plain one, wherever a trace is cut into pieces. So are pipes, with bad lines, long
   lines and unfinished last lines. Which changes are impossible, such as freeing too much, is proved for
-  the plain parser, but the fast ones' own test of that isn't.
+  the plain parser, but the fast ones' own test of that isn't. The arithmetic that reads eight digits
+  at once is proved for a single line, but not for sixteen side by side.
 - **That a heap's peak is no higher than it really was,** and so that safe limits are offered whenever
   there are any.
 - **The rates, the costs, the work and the fixed multiples,** the formula for what a heap occupies, and

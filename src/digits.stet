@@ -26,12 +26,42 @@ pub inline fn read_number(text: [u8], at: Size) -> (Int, Size)? {
 // How many of the word's low bytes in a row are under 10. Adding 118 sets the top bit of any other,
 // and a carry can only come out of a byte that has already ended the run.
 fn digit_count(word: u64) -> Int {
+  claim 0 <= result <= 8 and every k in 0..8 {
+    if k <= result { (byte_of(word, k) < 10) == (k < result) }
+  } by bits
+
   (((word +% each_byte * 118) | word) & (each_byte * 128)).trailing_zeros() / 8
+}
+
+spec fn byte_of(word: u64, at: Int) -> u64 {
+  require 0 <= at < 8
+
+  (word >> (8 * at)) & 0xff
+}
+
+// The number in the word's low bytes, read a digit at a time.
+spec fn plain_value(word: u64, count: Int) -> Int {
+  require count <= 8
+  decreases count
+
+  if count <= 0 {
+    0
+  } else {
+    10 * plain_value(word, count - 1) + Int(byte_of(word, count - 1))
+  }
 }
 
 // Shifts in leading zeros, and then joins neighbors: digits to pairs, to fours and to all eight.
 fn value_of(word: u64, count: Int) -> Int {
   require 1 <= count <= 8
+  claim if every k in 0..8 {
+    if k < count { byte_of(word, k) < 10 }
+  } {
+    result == plain_value(word, count)
+  } by {
+    cases count
+    unfold plain_value(word, count) 9
+  }
 
   digits = word <<% (64 - 8 * count)
   pairs = ((digits *% (1 + (10 << 8))) >> 8) & 0x00ff_00ff_00ff_00ff
