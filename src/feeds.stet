@@ -70,13 +70,16 @@ pub fn Feeds.reserves(self, fallback: Memory) -> List<Memory> {
 }
 
 // The time of the first event. No job may have been lined up yet.
-pub fn Feeds.start(self) -> Time {
+pub fn Feeds.start(self) -> Time { @time_reached() }
+
+// How far the trace that's furthest behind has been read.
+fn Feeds.time_reached(self) -> Time {
   @feeds.map(feed => feed.progress.last_time).min() else panic("there's at least one trace")
 }
 
 // Gives the job the next piece of each trace that's due.
 pub fn Feeds.plan(edit self, inputs: [Input], edit job: Job) {
-  now = @feeds.map(feed => feed.progress.last_time).min() else return
+  now = @time_reached()
   backlog_bytes =
     max(jobs_in_backlogs * @sizes.job / max(@feeds.size, jobs_in_backlogs), 2 * @sizes.least_piece)
   most_waiting = backlog_bytes / usual_line_bytes
