@@ -1,6 +1,9 @@
 # Notes
 
 ## Open questions about the spec
+- **Should a sample's `alloc` and `free` be netted?** They aren't, so all that a line allocates is alive
+  at once. Sampled every 10 s, the demo's day seems to need 11.1 GiB and not 5.3, and 8G gets a shortfall.
+  Netting a heap's lines at one time would stop that, but would hide real spikes.
 - **What happens after a shortfall?** No limits can then keep rules 1 and 2 together, so the replay
   stops at the first one. The rest of the traces is still read, to say how large a machine would do.
 - **Is it a shortfall if no collection happened to measure it?** Yes. It's found from the trace's
@@ -9,8 +12,15 @@
   default), and the best of a range of multiples that stays inside the same machine.
 - **What is a suggested limit, when limits move all day?** It's one limit for each heap that's safe
   for the whole trace. If the heaps' peaks can't all fit at once, there's no such set, and the report
-  says so and gives the balancer's last limits.
+  says so and gives limits for the end of the trace.
 - **What does a trace look like?** The spec gives no format, so README.md defines one.
+- **Should a last line with no line break be refused?** It's accepted, so a file that was cut short, or
+  is still being written, may have `alloc 4096` read as `alloc 40`. Refusing it would catch most cuts, but
+  also some files that were written by hand.
+- **Must object counts agree with the bytes?** Freeing more objects than are alive is refused, but bytes
+  in no objects are accepted. Refusing those would shut out a runtime that doesn't count objects.
+- **May one program write several of the pipes?** Not now: it and the replay can wait for each other
+  forever. Allowing it means holding any amount of one pipe in memory while waiting for another.
 
 ## Rules that must always hold
 1. My limits never add up to more than my machine has, even halfway through a handover.
@@ -25,10 +35,9 @@
 - Events at the same time are played in the order of the files on the command line.
 - A line is played whole, and what it allocates counts as alive in the collection that it causes.
 - If no heap has allocated lately, as at the start, spare memory is divided evenly.
-- A trace with no events, two traces with one name, and a line over 65,536 bytes are refused.
-- A trace's last line needs no line break, so a file that was cut short may read as a shorter trace.
-- After a shortfall, the work and the collection speeds cover the time up to it. Peaks and allocation
-  rates cover the whole trace.
+- A trace with no events, two whose names are printed alike, and a line over 65,536 bytes are refused.
+- After a shortfall, the work and the collection speeds cover the events before the one that didn't fit.
+  So does whether a fixed multiple fits. Peaks and allocation rates cover the whole trace.
 - A heap that was never collected gets its cost and speed from a trial collection at its peak.
 - A suggested limit is rounded down to a whole M or K if that takes under 1% and leaves its minimum.
   It's printed exactly.

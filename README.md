@@ -91,6 +91,11 @@ add up to `BYTES`, so samples of a runtime's counters will do. `free` means that
 garbage. Times are in milliseconds and never go back. They may start anywhere, as Unix time does, but
 all the traces have to share one clock.
 
+- **Sample often.** All that a line allocates is alive until a later line frees it, so coarse samples
+  overstate the peaks, and can show a shortfall that the real services wouldn't have.
+- `OBJECTS` is 1 if it's left out. If you only count bytes, write 0 on every line.
+- Give each pipe its own writer. If one program writes several, the replay can hang, so use files.
+
 ## Speed
 Traces are streamed. On four cores with AVX-512, a day of 104 million events (2.6 GB) takes about half
 a second and 7 MB of memory, once the files are in the system's cache. It takes about 0.8 s with only
