@@ -58,9 +58,6 @@ fn value_of(word: u64, count: Int) -> Int {
     if k < count { byte_of(word, k) < 10 }
   } {
     result == plain_value(word, count)
-  } by {
-    cases count
-    unfold plain_value(word, count) 9
   }
 
   digits = word <<% (64 - 8 * count)

@@ -50,6 +50,7 @@ pub simd fn highest_rise(series: [Series], above: i128) -> Peak? {
   ceilings = ceilings_of(series)
   var settled_rise: i128 = 0, event_count = 0
   for heap, each in series {
+    // This is the sum that `narrow` later takes apart, a heap at a time.
     invariant settled_rise == range_list(0, heap).sum(at => settled_part(series, ceilings, at))
 
     settled_rise += ceilings[heap].settled - each.values[0]
