@@ -310,3 +310,16 @@ test "two names that would be printed alike are refused" with scenarios {
     expect run_command("-m 1G one two") == refused("two: another trace is also named a\u{fffd}")
   })
 }
+
+const cut_short = "the last line has no line break, so the trace may have been cut short"
+
+test "a last line with no line break is refused, whatever it holds" with scenarios {
+  last_line = each("5 alloc 40", "5 alloc 40\r", "# the second ho", " ", "5 all", "5 free 9999")
+  with_tool(() => {
+    write_file("web.trace", "0 alloc 4096\n{last_line}")
+    expect run_command("-m 1G web.trace") == refused("web.trace:2: {cut_short}")
+
+    write_file("web.trace", last_line)
+    expect run_command("-m 1G web.trace") == refused("web.trace:1: {cut_short}")
+  })
+}
