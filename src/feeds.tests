@@ -122,18 +122,37 @@ test "a pipe takes the longest line, and refuses one that's longer" {
     == if size > max_line_bytes { some(expected) } else { none }
 }
 
+fn random_sizes(edit rng: random.Rng) -> Sizes {
+  Sizes { job: 64 << rng.below(9), least_piece: 1 + rng.below(64), checked_first: rng.below(9000) }
+}
+
 test "a damaged trace reads the same through a pipe" (seed: u64) {
   var rng = random.new(seed)
   var text = samples.random_text(edit rng).into_bytes()
   text[rng.below(text.size)] = "0 \n\r#x9".bytes[rng.below(7)]
   if rng.below(2) == 0 { text.truncate(rng.below(text.size)) }
-  sizes = Sizes {
-    job: 64 << rng.below(9),
-    least_piece: 1 + rng.below(64),
-    checked_first: rng.below(9000),
-  }
+  _ = expect_same_as_line_by_line(text.utf8_lossy(), random_sizes(edit rng))
+}
 
-  _ = expect_same_as_line_by_line(text.utf8_lossy(), sizes)
+// The message that ends the reading of one trace, whether that comes early or late.
+fn error_in(text: Text, sizes: Sizes, is_piped: Bool) -> Text? {
+  piped: List<Int> = if is_piped { [0] } else { [] }
+  reading = read_all([text], sizes, job_count: 2, piped) catch BadTrace(bad) { return bad.message }
+  reading.error
+}
+
+test "a trace that stops in the middle of a line gets an error that names it" (seed: u64) {
+  var rng = random.new(seed)
+  text = "name a\n# start\nreserve 1M\n".repeat(rng.below(2)) + samples.random_text(edit rng)
+  (sizes, is_piped) = (random_sizes(edit rng), each(false, true))
+  expect error_in(text, sizes, is_piped) is none
+
+  // Some cuts come ahead of the first event, which is read in its own way.
+  cut = text.first_bytes(1 + rng.below(if rng.below(4) == 0 { 40 } else { text.size }))
+  if cut.ends_with("\n") { return }
+  expect error_in(cut, sizes, is_piped) is some(error)
+    and error.starts_with("0:{cut.count("\n") + 1}: ")
+    and error.contains("cut short")
 }
 
 test "the bad line that's reported is the first that the replay comes to" {
