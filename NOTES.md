@@ -14,9 +14,6 @@
   for the whole trace. If the heaps' peaks can't all fit at once, there's no such set, and the report
   says so and gives limits for the end of the trace.
 - **What does a trace look like?** The spec gives no format, so README.md defines one.
-- **Should a last line with no line break be refused?** It's accepted, so a file that was cut short, or
-  is still being written, may have `alloc 4096` read as `alloc 40`. Refusing it would catch most cuts, but
-  also some files that were written by hand.
 - **Must object counts agree with the bytes?** Freeing more objects than are alive is refused, but bytes
   in no objects are accepted. Refusing those would shut out a runtime that doesn't count objects.
 - **May one program write several of the pipes?** Not now: it and the replay can wait for each other
@@ -29,13 +26,15 @@
 4. When the minimums can't all fit, I'm told when and by how much, and it's never a false alarm.
 5. Spare memory goes out in proportion to the square root of allocation rate times collection cost.
 6. The limits that I'm told are safe for the whole trace fit my machine and cover every heap's peak.
-7. A malformed or impossible line in a trace gets an error that names it, and never a report.
+7. A malformed or impossible line in a trace gets an error that names it, and never a report. That
+   includes a line that the trace stops in the middle of.
 
 ## Other rules
 - Events at the same time are played in the order of the files on the command line.
 - A line is played whole, and what it allocates counts as alive in the collection that it causes.
 - If no heap has allocated lately, as at the start, spare memory is divided evenly.
 - A trace with no events, two whose names are printed alike, and a line over 65,536 bytes are refused.
+- A last line with no line break is said to be cut short whatever it holds, unless it's too long.
 - After a shortfall, the work and the collection speeds cover the events before the one that didn't fit.
   So does whether a fixed multiple fits. Peaks and allocation rates cover the whole trace.
 - A heap that was never collected gets its cost and speed from a trial collection at its peak.

@@ -94,6 +94,9 @@ all the traces have to share one clock.
 - **Sample often.** All that a line allocates is alive until a later line frees it, so coarse samples
   overstate the peaks, and can show a shortfall that the real services wouldn't have.
 - `OBJECTS` is 1 if it's left out. If you only count bytes, write 0 on every line.
+- **End every line with a line break.** A last line that has none is refused, since the trace may have
+  been cut short, as by a full disk. A cut exactly between lines can't be seen: it looks like a shorter
+  trace, and gets limits that are only safe for that part.
 - Give each pipe its own writer. If one program writes several, the replay can hang, so use files.
 
 ## Speed

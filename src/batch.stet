@@ -62,8 +62,8 @@ fn Batch.parse_singly(
     row = columns.get(@run.last)
     if at >= to or not is_possible(row) { break }
 
-    line = lines.buffer[at..lines.end].cut('\n').0
-    change = trace.parse_later_line(line) catch problem {
+    (line, after) = lines.buffer[at..lines.end].cut('\n')
+    change = trace.parse_later_line(line, has_break: after is not none) catch problem {
       @problem = problem
       break
     }

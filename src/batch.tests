@@ -45,7 +45,8 @@ fn expect_same_as_line_by_line(first_line: Str, text: [u8], piece_bytes: Size = 
 }
 
 test "a piece may end anywhere" {
-  text = "5 alloc 100\n# note\n\n 5\talloc 60 3 \r\n9 free 20 2\n9 free 141\n9 free 0"
+  text =
+    "5 alloc 100\n# note\n\n 5\talloc 60 3 \r\n9 free 20 2\n9 free 141\n9 free 0" + each("", "\n")
   expect_same_as_line_by_line(each("0 alloc 0", "0 alloc 1"), text, each(1..=text.size))
 }
 

@@ -15,7 +15,7 @@ fn parsed_count(text: [u8]) -> Size {
   lines = text[..size - 1].split('\n').list()
   expect lines.size == count
   for at, line in lines {
-    (events, bad) = plain.parse(concat([start, line]))
+    (events, bad) = plain.parse(concat([start, line, "\n"]))
     expect bad is none and events.size == 2
     (before, row) = (columns.get(at), columns.get(at + 1))
     expect row.time == events[1].time

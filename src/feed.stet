@@ -67,7 +67,11 @@ pub fn Feed.open(input: Input, take source: Source) -> Feed? {
       (line, after) = rest.cut('\n')
       rest = after else rest[rest.size..]
       offset += line.size + 1
-      event = (parser.parse_line(line) catch bad { fail bad_trace(input, bad) }) else continue
+      found = parser.parse_line(line, has_break: after is not none) catch bad {
+        fail bad_trace(input, bad)
+      }
+
+      event = found else continue
       progress = Progress {
         backlog: Backlog(event),
         offset,

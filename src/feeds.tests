@@ -4,7 +4,7 @@ import system { FakeDisk }
 import ./plain
 import ./samples
 import ./stepping
-import ./trace { BadLine, Event, max_line_bytes }
+import ./trace { BadLine, Event, Problem, max_line_bytes }
 
 with Fs, Disk, FileInfo, FileControl = FakeDisk.new()
 
@@ -108,7 +108,8 @@ test "a pipe's last line counts, whichever read it ends in" {
   (start, ending) = ("1 alloc 1\n".repeat(each(1, 410)), each("", "\n"))
   for padding in 0..200 {
     text = start + "2 free{" ".repeat(1 + padding)}1{ending}"
-    expect expect_same_as_line_by_line(text, sizes) is none
+    expect expect_same_as_line_by_line(text, sizes)?.problem
+      == if ending == "" { some(Problem.cut_short) } else { none }
   }
 }
 
@@ -117,9 +118,10 @@ test "a pipe takes the longest line, and refuses one that's longer" {
   size = each(max_line_bytes, max_line_bytes + 1, 3 * max_line_bytes)
   text = "5 alloc 1\n".repeat(count) + "6 alloc".pad_end(size - 1) + "1" + after
   sizes = Sizes { job: 9000, least_piece: 1000, checked_first: each(0, 512 * 1024) }
-  expected = BadLine { number: count + 1, problem: :line_too_long }
+  problem: Problem = if size > max_line_bytes { :line_too_long } else { :cut_short }
+  expected = BadLine { number: count + 1, problem }
   expect expect_same_as_line_by_line(text, sizes)
-    == if size > max_line_bytes { some(expected) } else { none }
+    == if size > max_line_bytes or after == "" { some(expected) } else { none }
 }
 
 fn random_sizes(edit rng: random.Rng) -> Sizes {

@@ -15,6 +15,7 @@ const api = """
   4000 free 900
   5000 alloc 900
   5000 free 900
+
   """
 
 const cache = """
@@ -23,6 +24,7 @@ const cache = """
   1500 alloc 2000
   3000 alloc 1000
   6000 alloc 2000
+
   """
 
 fn with_tool(scene: fn()) {

@@ -14,8 +14,11 @@ import ./units { Memory, Time }
 // Returns the events, and the bad line that ended them.
 pub fn parse(text: [u8]) -> (List<Event>, BadLine?) {
   var parser = Parser(), events = List<Event>()
-  for line in text.split('\n') {
-    found = parser.parse_line(line) catch bad { return (events, bad) }
+  lines = text.split('\n').list()
+  for at, line in lines {
+    is_last = at == lines.size - 1
+    if is_last and line.is_empty() { break }
+    found = parser.parse_line(line, has_break: not is_last) catch bad { return (events, bad) }
     if found is some(event) { events.push(event) }
   }
 

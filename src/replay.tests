@@ -53,7 +53,7 @@ fn Trial.step(edit self, time: Int, heap: Size, allocation: Int?) {
     line = "{time} free {bytes}"
   }
 
-  event = @parsers[heap].parse_line(line) else panic("the line is an event")
+  event = @parsers[heap].parse_line(line, has_break: true) else panic("the line is an event")
   stepping.play(edit @replay, heap, event)
 
   @peak_need = max(@peak_need, @balanced.sum(each => each.live() + each.reserve))

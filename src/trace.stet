@@ -6,7 +6,7 @@
 //   7 alloc 64000 1000   at 7 ms, 1,000 objects that add up to 64,000 bytes
 //   9 free 4096          at 9 ms, an object becomes garbage
 //
-// Blank lines, and lines that begin with #, are ignored.
+// Blank lines, and lines that begin with #, are ignored. Every line has to end with a line break.
 import ./collector { Usage }
 import ./digits { read_number }
 import ./units { Memory, Time, Traffic }
@@ -26,6 +26,7 @@ pub table Problem  | message: Str {
   too_much_alive   | "more than 2^48 bytes or objects are alive"
   too_much_traffic | "the trace allocates more than 2^62 bytes in all"
   line_too_long    | "the line is longer than 65,536 bytes"
+  cut_short        | "the last line has no line break, so the trace may have been cut short"
 }
 
 pub data BadLine { number: Int, problem: Problem }
@@ -40,13 +41,19 @@ pub type Parser {
 pub fn Parser.new() -> Parser { Parser {} }
 
 // Reads the next line, and returns its event if it has one.
-pub fn Parser.parse_line(edit self, line: [u8]) -> Event? {
+pub fn Parser.parse_line(edit self, line: [u8], has_break: Bool) -> Event? {
   @line_count += 1
-  @read(line) catch problem { fail BadLine { number: @line_count, problem } }
+  @read(line, has_break) catch problem { fail BadLine { number: @line_count, problem } }
 }
 
-fn Parser.read(edit self, line: [u8]) -> Event? {
+// A line that's too long may have been read only in part, so its line break says nothing.
+fn check_whole(line: [u8], has_break: Bool) {
   if line.size > max_line_bytes { fail Problem.line_too_long }
+  if not has_break { fail Problem.cut_short }
+}
+
+fn Parser.read(edit self, line: [u8], has_break: Bool) -> Event? {
+  check_whole(line, has_break)
   text = if @line_count == 1 { line.strip_prefix("\u{feff}") else line } else { line }
   words = text.words().list()
   first = try words.first()
@@ -109,8 +116,8 @@ pub inline fn usual_change(text: [u8]) -> (Change, Size)? {
 }
 
 // Reads a line that comes after the first event. Returns none if it's blank or a comment.
-pub fn parse_later_line(line: [u8]) -> Change? {
-  if line.size > max_line_bytes { fail Problem.line_too_long }
+pub fn parse_later_line(line: [u8], has_break: Bool) -> Change? {
+  check_whole(line, has_break)
   words = line.words().list()
   first = try words.first()
   if first.starts_with("#") { return none }

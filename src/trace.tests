@@ -1,6 +1,6 @@
 fn events_of(text: [u8]) -> List<Event> {
   var parser = Parser()
-  text.split('\n').filter_map(line => parser.parse_line(line))
+  text.split('\n').filter_map(line => parser.parse_line(line, has_break: true))
 }
 
 fn expect_problem(text: Str, number: Int, problem: Problem) {
@@ -13,7 +13,7 @@ const sample =
 
 test "events hold running totals" {
   var parser = Parser()
-  events = sample.split('\n').filter_map(line => parser.parse_line(line))
+  events = sample.split('\n').filter_map(line => parser.parse_line(line, has_break: true))
   expect parser.name == "api" and parser.reserve == 2048
   expect events == [
     Event { time: 5, usage: Usage { live: 100, objects: 1, allocated: 100 } },

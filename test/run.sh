@@ -29,8 +29,8 @@ expect_text out 'SHORTFALL of 1 B at time 0'
 cat small.trace | expect_exit 0 "$PROGRAM" --memory 5K /dev/stdin
 expect_text out 'Replayed 2 events of 1 heap'
 
-# Its last line needs no line break, and its writer may pause in the middle of one.
-{ printf '0 alloc 40'; sleep 0.2; printf '96\n5 free 4096'; } |
+# Its writer may pause in the middle of a line.
+{ printf '0 alloc 40'; sleep 0.2; printf '96\n5 free 4096\n'; } |
   expect_exit 0 "$PROGRAM" --memory 5K --reserve 1K /dev/stdin
 expect_text out 'Replayed 2 events of 1 heap'
 expect_text out '(5,120 bytes)'
@@ -46,7 +46,10 @@ expect_refusal() {
 for count in 1 400000; do
   yes '5 alloc 1' | head -n "$count" > start
   line=$((count + 1))
-  { cat start; printf '6 alloc'; } | expect_refusal ":$line: expected TIME"
+  { cat start; echo '6 alloc'; } | expect_refusal ":$line: expected TIME"
+  for last_line in '6 alloc' '6 alloc 40' '# the second ho'; do
+    { cat start; printf '%s' "$last_line"; } | expect_refusal ":$line: the last line has no line break"
+  done
   { cat start; echo '4 alloc 1'; cat start; } | expect_refusal ":$line: the time is earlier"
   { cat start; yes | tr -d '\n'; } | expect_refusal ":$line: the line is longer"
 done
