@@ -325,3 +325,42 @@ test "a last line with no line break is refused, whatever it holds" with scenari
     expect run_command("-m 1G web.trace") == refused("web.trace:1: {cut_short}")
   })
 }
+
+const objects_hint =
+  "OBJECTS is 1 if it's left out, so write 0 on every line if objects aren't counted"
+
+test "a line that leaves more objects alive than bytes is refused" with scenarios {
+  problem = "this leaves more objects alive than bytes. {objects_hint}"
+  with_tool(() => {
+    write_file("worker.trace", "0 alloc 4096000 1000\n1 free 4096000\n2 alloc 4096000 1000\n")
+    expect run_command("-m 1G worker.trace") == refused("worker.trace:2: {problem}")
+
+    write_file("first", each("0 alloc 0\n", "0 alloc 8 9\n"))
+    expect run_command("-m 1G first") == refused("first:1: {problem}")
+  })
+}
+
+test "freeing too many objects explains OBJECTS, unless the bytes are wrong too" with scenarios {
+  problem = "this frees more bytes or objects than are alive"
+  with_tool(() => {
+    write_file("bytes.trace", "0 alloc 100\n1 free 50\n2 free 50\n")
+    expect run_command("-m 1G bytes.trace") == refused("bytes.trace:3: {problem}. {objects_hint}")
+
+    write_file("both", "0 alloc 100 100\n1 free 101 {each(0, 101)}\n")
+    expect run_command("-m 1G both") == refused("both:2: {problem}")
+  })
+}
+
+test "as many objects as bytes are accepted, and so are bytes in no objects" with scenarios {
+  with_tool(() => {
+    write_file("a.trace", "0 alloc 8 8\n1000 free 3 3\n")
+    write_file("b.trace", "0 alloc 100 0\n500 free 50 0\n1000 free 50 0\n")
+    result = run_command("-m 1000 --reserve 100 a.trace b.trace")
+    expect result.exit_code == 0 and result.stdout.contains("""
+      Suggested limits, safe for the whole trace
+        heap   limit
+        a        260
+        b        739
+      """)
+  })
+}
