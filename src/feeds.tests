@@ -157,6 +157,29 @@ test "a trace that stops in the middle of a line gets an error that names it" (s
     and error.contains("cut short")
 }
 
+// The bytes stay just at or above the objects, except perhaps after one line, which the next makes
+// up for. The lines are all of the kind that's parsed sixteen at a time.
+test "a trace is refused exactly where it first has more objects alive than bytes" (seed: u64) {
+  var rng = random.new(seed), text = "", live = 0, objects = 0
+  (count, scale) = (1 + rng.below(1500), 1 << rng.below(20))
+  bad_number = 1 + rng.below(2 * count)
+  for number in 1..=count {
+    surplus = if number == bad_number { -1 } else { rng.below(3) }
+    step = 3 + rng.below(scale)
+    is_free = objects > step and rng.below(2) == 0
+    objects += if is_free { -step } else { step }
+    bytes = (objects + surplus - live).abs()
+    text.add("1 {if is_free { "free" } else { "alloc" }} {bytes} {step}\n")
+    live = objects + surplus
+  }
+
+  error = error_in(text, random_sizes(edit rng), is_piped: each(false, true))
+  expect (error is not none) == (bad_number <= count)
+  if error is some(message) {
+    expect message.starts_with("0:{bad_number}: this leaves more objects alive than bytes")
+  }
+}
+
 test "the bad line that's reported is the first that the replay comes to" {
   texts: List<Text> = [
     "1 alloc 1\n".repeat(20) + "9 alloc 1\nwrong\n",

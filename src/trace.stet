@@ -149,8 +149,7 @@ pub inline fn Event.after(self, change: Change) -> Event {
   spec allocated = @usage.allocated + max(sign * change.bytes, 0)
   claim succeeds
     == (change.time >= @time
-      and 0 <= live <= units.max_bytes
-      and 0 <= objects <= units.max_bytes
+      and 0 <= objects <= live <= units.max_bytes
       and allocated <= units.max_traffic)
   claim if succeeds {
     result.time == change.time
