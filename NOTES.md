@@ -14,8 +14,6 @@
   for the whole trace. If the heaps' peaks can't all fit at once, there's no such set, and the report
   says so and gives limits for the end of the trace.
 - **What does a trace look like?** The spec gives no format, so README.md defines one.
-- **Must object counts agree with the bytes?** Freeing more objects than are alive is refused, but bytes
-  in no objects are accepted. Refusing those would shut out a runtime that doesn't count objects.
 - **May one program write several of the pipes?** Not now: it and the replay can wait for each other
   forever. Allowing it means holding any amount of one pipe in memory while waiting for another.
 
@@ -27,7 +25,7 @@
 5. Spare memory goes out in proportion to the square root of allocation rate times collection cost.
 6. The limits that I'm told are safe for the whole trace fit my machine and cover every heap's peak.
 7. A malformed or impossible line in a trace gets an error that names it, and never a report. That
-   includes a line that the trace stops in the middle of.
+   includes a line that the trace stops in the middle of, and one that leaves more objects alive than bytes.
 
 ## Other rules
 - Events at the same time are played in the order of the files on the command line.
@@ -35,6 +33,9 @@
 - If no heap has allocated lately, as at the start, spare memory is divided evenly.
 - A trace with no events, two whose names are printed alike, and a line over 65,536 bytes are refused.
 - A last line with no line break is said to be cut short whatever it holds, unless it's too long.
+- As many objects as bytes may be alive, and so may bytes in no objects. A line that leaves too many
+  objects gets that error only if it has no other. It explains OBJECTS, and so does the error for
+  freeing too many objects but not too many bytes.
 - After a shortfall, the work and the collection speeds cover the events before the one that didn't fit.
   So does whether a fixed multiple fits. Peaks and allocation rates cover the whole trace.
 - A heap that was never collected gets its cost and speed from a trial collection at its peak.

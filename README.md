@@ -93,7 +93,8 @@ all the traces have to share one clock.
 
 - **Sample often.** All that a line allocates is alive until a later line frees it, so coarse samples
   overstate the peaks, and can show a shortfall that the real services wouldn't have.
-- `OBJECTS` is 1 if it's left out. If you only count bytes, write 0 on every line.
+- `OBJECTS` is 1 if it's left out. If you only count bytes, write 0 on every line. A line that leaves
+  more objects alive than bytes is refused.
 - **End every line with a line break.** A last line that has none is refused, since the trace may have
   been cut short, as by a full disk. A cut exactly between lines can't be seen: it looks like a shorter
   trace, and gets limits that are only safe for that part.

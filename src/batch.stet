@@ -160,10 +160,9 @@ fn Batch.is_valid_after(self, columns: Columns, previous: Event) -> Bool {
   usage = previous.usage
   @extremes.is_in_order
     and (@run.count() == 0 or columns.times[@run.before + 1] >= previous.time)
-    and @extremes.lowest_live >= -usage.live
     and @extremes.lowest_objects >= -usage.objects
+    and @extremes.lowest_surplus >= usage.objects - usage.live
     and @extremes.highest_live <= max_bytes - usage.live
-    and @extremes.highest_objects <= max_bytes - usage.objects
     and columns.allocated[@run.last] <= max_traffic - usage.allocated
 }
 

@@ -45,9 +45,9 @@ fn expect_same_as_line_by_line(first_line: Str, text: [u8], piece_bytes: Size = 
 }
 
 test "a piece may end anywhere" {
-  text =
-    "5 alloc 100\n# note\n\n 5\talloc 60 3 \r\n9 free 20 2\n9 free 141\n9 free 0" + each("", "\n")
-  expect_same_as_line_by_line(each("0 alloc 0", "0 alloc 1"), text, each(1..=text.size))
+  text = "5 alloc 100\n# note\n\n 5\talloc 60 3 \r\n9 free 20 2\n9 free 141 3\n9 free 0 0"
+    + each("", "\n")
+  expect_same_as_line_by_line(each("0 alloc 0 0", "0 alloc 1"), text, each(1..=text.size))
 }
 
 test "each problem is found, even if it depends on an earlier piece" {
@@ -58,6 +58,7 @@ test "each problem is found, even if it depends on an earlier piece" {
     "4 alloc 5",
     "5 free 8",
     "5 free 1 3",
+    "5 free 6 0",
     "5 alloc 281474976710650",
     "5 alloc 1 281474976710655",
     "#".repeat(trace.max_line_bytes + 1),
@@ -71,12 +72,12 @@ test "each problem is found, even if it depends on an earlier piece" {
 test "totals that could overflow are refused at the right line" {
   most = "281474976710656"
   line = each("1 alloc {most}\n1 free {most}\n", "1 alloc {most}\n", "1 free {most} {most}\n")
-  expect_same_as_line_by_line("0 alloc 0", line.repeat(33_000), each(100_000, 2_000_000))
+  expect_same_as_line_by_line("0 alloc 0 0", line.repeat(33_000), each(100_000, 2_000_000))
 }
 
 test "stale bytes after the last line don't continue it" {
-  expect_same_as_line_by_line("0 alloc 0", "1 alloc 11111\n1 alloc 2", piece_bytes: 15)
-  expect_same_as_line_by_line("0 alloc 0", "1 alloc 1\n1 alloc 11\n1 alloc 2", piece_bytes: 10)
+  expect_same_as_line_by_line("0 alloc 0 0", "1 alloc 11111\n1 alloc 2", piece_bytes: 15)
+  expect_same_as_line_by_line("0 alloc 0 0", "1 alloc 1\n1 alloc 11\n1 alloc 2", piece_bytes: 10)
 }
 
 test "random traces read as they do line by line" (seed: u64, is_damaged: Bool) {
@@ -109,11 +110,14 @@ test "the fast path agrees with the plain one, whichever byte of a line is chang
 
 test "the fast path agrees with the plain one on numbers of every length" {
   numbers = List.filled_by(18, count => "2".repeat(count)) + ["281474976710656", "281474976710657"]
+
+  // The second leaves room for more objects than a line has bytes.
+  first_line = each("0 alloc 0 0", "0 alloc 222222222222222 0")
   for time in numbers {
     for bytes in numbers {
       for objects in numbers {
         change = "{bytes} {objects}\r\n"
-        expect_same_as_line_by_line("0 alloc 0 0", "{time} alloc {change}{time} free {change}")
+        expect_same_as_line_by_line(first_line, "{time} alloc {change}{time} free {change}")
       }
     }
   }

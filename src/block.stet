@@ -336,6 +336,7 @@ inline fn add_up(
 
   var live_total = Total(before.live), object_total = Total(before.objects)
   var allocated_total = Total(before.allocated), time_steps = [i32(0); 16]
+  var lowest_surplus = [extremes.lowest_surplus; 8]
   for group in 0..line_count / 16 {
     at = 16 * group
     var byte_changes = [i32(0); 16], object_changes = [i32(0); 16], allocations = [i32(0); 16]
@@ -354,14 +355,18 @@ inline fn add_up(
     live_total.add(byte_changes, edit lives[at..at + 16])
     object_total.add(object_changes, edit objects[at..at + 16])
     allocated_total.add(allocations, edit allocated[at..at + 16])
+    for k in 0..8 {
+      low = lives[at + k] -% objects[at + k]
+      high = lives[at + 8 + k] -% objects[at + 8 + k]
+      lowest_surplus[k] = min(lowest_surplus[k], min(low, high))
+    }
   }
 
   highest_before = extremes.highest_live
   for k in 0..8 {
-    extremes.lowest_live = min(extremes.lowest_live, live_total.lowest[k])
-    extremes.highest_live = max(extremes.highest_live, live_total.highest[k])
     extremes.lowest_objects = min(extremes.lowest_objects, object_total.lowest[k])
-    extremes.highest_objects = max(extremes.highest_objects, object_total.highest[k])
+    extremes.lowest_surplus = min(extremes.lowest_surplus, lowest_surplus[k])
+    extremes.highest_live = max(extremes.highest_live, live_total.highest[k])
   }
 
   if extremes.highest_live > highest_before { extremes.peak_is_from = last }

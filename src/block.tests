@@ -11,7 +11,7 @@ fn parsed_count(text: [u8]) -> Size {
   if count == 0 { return 0 }
 
   // A line that goes back in time is still parsed, so each is compared by itself.
-  start = "0 alloc 1000000000 1000000000\n"
+  start = "0 alloc 2000000000 1000000000\n"
   lines = text[..size - 1].split('\n').list()
   expect lines.size == count
   for at, line in lines {

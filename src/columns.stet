@@ -76,11 +76,11 @@ inline fn copy_shifted(edit to: [Int], from: [Int], shift: Int) {
 }
 
 // What has to be known of some rows, to check them once their totals' starting point is known too.
+// The totals have to keep 0 <= objects <= live <= max_bytes, so there's one for each comparison.
 pub data Extremes {
-  lowest_live: Int = 0,
-  highest_live: Int = 0,
   lowest_objects: Int = 0,
-  highest_objects: Int = 0,
+  lowest_surplus: Int = 0,  // of live bytes over live objects
+  highest_live: Int = 0,
   is_in_order: Bool = true,
   peak_is_from: Size,  // a row that's at or shortly before the first with the highest live size
 }
@@ -91,10 +91,9 @@ pub simd fn Extremes.include(edit self, columns: Columns, first: Size, last: Siz
   objects = columns.objects[first..=last]
   var found = copy self, steps_back = 0
   for at in 1..times.size {
-    found.lowest_live = min(found.lowest_live, lives[at])
-    found.highest_live = max(found.highest_live, lives[at])
     found.lowest_objects = min(found.lowest_objects, objects[at])
-    found.highest_objects = max(found.highest_objects, objects[at])
+    found.lowest_surplus = min(found.lowest_surplus, lives[at] - objects[at])
+    found.highest_live = max(found.highest_live, lives[at])
     steps_back |= Int(times[at] < times[at - 1])
   }
 

@@ -14,7 +14,7 @@ pub fn random_events(edit rng: random.Rng, start: Int, scale: Int, most: Int) ->
     (bytes, objects) = (rng.below(2 * scale), rng.below(4))
     usage = Usage {
       live: usage.live + bytes,
-      objects: usage.objects + objects,
+      objects: min(usage.objects + objects, usage.live + bytes),
       allocated: usage.allocated + bytes,
     }
 
@@ -22,7 +22,7 @@ pub fn random_events(edit rng: random.Rng, start: Int, scale: Int, most: Int) ->
     if not is_spiky { time += rng.below(pace) }
     freed = if is_spiky { bytes - rng.below(growth + 1) } else { rng.below(2 * scale) }
     usage.live -= freed.clamp(0, usage.live)
-    usage.objects -= min(rng.below(4), usage.objects)
+    usage.objects = (usage.objects - rng.below(4)).clamp(0, usage.live)
     events.push(Event { time, usage })
   }
 

@@ -16,6 +16,9 @@ pub const max_line_bytes = 65_536
 // An event holds the running totals after its line, so that the replay has nothing left to check.
 pub data Event { time: Time = 0, usage: Usage = Usage {} }
 
+const objects_hint =
+  "OBJECTS is 1 if it's left out, so write 0 on every line if objects aren't counted"
+
 pub table Problem  | message: Str {
   bad_event        | "expected TIME alloc|free BYTES [OBJECTS], in whole numbers up to 2^48"
   bad_name         | "expected one word after `name`"
@@ -23,6 +26,8 @@ pub table Problem  | message: Str {
   late_setting     | "`name` and `reserve` may each come once, before the first event"
   time_goes_back   | "the time is earlier than the last event's"
   frees_too_much   | "this frees more bytes or objects than are alive"
+  frees_too_many   | "this frees more bytes or objects than are alive. {objects_hint}"
+  empty_objects    | "this leaves more objects alive than bytes. {objects_hint}"
   too_much_alive   | "more than 2^48 bytes or objects are alive"
   too_much_traffic | "the trace allocates more than 2^62 bytes in all"
   line_too_long    | "the line is longer than 65,536 bytes"
@@ -163,7 +168,7 @@ pub inline fn Event.after(self, change: Change) -> Event {
   usage = if change.is_free {
     Usage {
       live: Memory.of(@usage.live - change.bytes) else fail Problem.frees_too_much,
-      objects: Memory.of(@usage.objects - change.objects) else fail Problem.frees_too_much,
+      objects: Memory.of(@usage.objects - change.objects) else fail Problem.frees_too_many,
       allocated: @usage.allocated,
     }
   } else {
@@ -174,5 +179,6 @@ pub inline fn Event.after(self, change: Change) -> Event {
     }
   }
 
+  if usage.objects > usage.live { fail Problem.empty_objects }
   Event { time: change.time, usage }
 }

@@ -45,7 +45,8 @@ test "each other problem names its line" {
   expect_problem("1 alloc 5\nreserve 1M", 2, :late_setting)
   expect_problem("2 alloc 5\n1 alloc 5", 2, :time_goes_back)
   expect_problem("1 alloc 5\n1 free 6", 2, :frees_too_much)
-  expect_problem("1 alloc 5\n1 free 5 2", 2, :frees_too_much)
+  expect_problem("1 alloc 5\n1 free 5 2", 2, :frees_too_many)
+  expect_problem("1 alloc 5 5\n1 free 2", 2, :empty_objects)
   expect_problem("1 alloc 281474976710656\n1 alloc 1", 2, :too_much_alive)
   expect_problem("#".repeat(max_line_bytes + 1), 1, :line_too_long)
 
@@ -56,4 +57,13 @@ test "each other problem names its line" {
 test "usual lines do take the fast path" {
   line = each("1700000000000 alloc 4096\n", "1700000000001 free 4096 1\r\n")
   expect usual_change(line.pad_end(usual_line_lookahead))?.1 == line.size
+}
+
+test "a line that leaves too many objects keeps any other error that it has" {
+  expect_problem("2 alloc 5\n1 alloc 0 9", 2, :time_goes_back)
+  expect_problem("1 alloc 5 5\n1 free 6 0", 2, :frees_too_much)
+  expect_problem("1 alloc 5\n1 alloc 0 281474976710656", 2, :too_much_alive)
+
+  churn = "1 alloc 281474976710656\n1 free 281474976710656\n".repeat(1 << 14)
+  expect_problem(churn + "1 alloc 1 2", (1 << 15) + 1, :too_much_traffic)
 }
