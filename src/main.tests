@@ -364,3 +364,35 @@ test "as many objects as bytes are accepted, and so are bytes in no objects" wit
       """)
   })
 }
+
+test "a shortfall at a line that allocates more than its reserve gets a hint" with scenarios {
+  with_tool(() => {
+    write_file("api.trace", "reserve 700M\n0 alloc 104857600 1000\n")
+    write_file(
+      "web.trace",
+      """
+        0 alloc 104857600 1000
+        10000 alloc 209715200 2000
+        10000 free 209715200 2000
+
+        """,
+    )
+    result = run_command("-m 1G --reserve 64M api.trace web.trace")
+    expect result.exit_code == 1 and result.stdout.contains("""
+      With 140.0 MiB (146,800,640 bytes) more memory, the whole trace would fit.
+      The line that didn't fit allocates 200.0 MiB at once. If it's a sample, the real need may be lower.
+
+      Measurements
+      """)
+  })
+}
+
+test "there's no hint if the line allocates just its reserve, or the reserves alone don't fit"
+    with scenarios {
+  with_tool(() => {
+    write_file("web.trace", "0 alloc 850 10\n10 alloc 100 10\n20 alloc 5000 10\n")
+    result = run_command("-m {each(1000, 99)} --reserve 100 web.trace")
+    expect result.exit_code == 1
+    expect result.stdout.contains("more memory, the whole trace would fit.\n\nMeasurements")
+  })
+}
