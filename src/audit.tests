@@ -79,6 +79,7 @@ pub fn Case.check(self, exit_code: Int, output: Str) -> Verdict {
     (amount, moment) = text_after("SHORTFALL of ", output).cut_text(" at time ")
     expect exact_bytes(amount) == minimums.sum() - @machine and moment?.cut(' ').0 == "{time}"
     expect exact_bytes(text_after("With ", output)) == @highest_need() - @machine
+    @check_hint(output)
 
     // Nothing is known to fit past that moment.
     for line in output.lines().filter(each => each.starts_with("Against ")) {
@@ -105,6 +106,21 @@ pub fn Case.check(self, exit_code: Int, output: Str) -> Verdict {
   }
 
   :closing
+}
+
+// A shortfall gets the hint exactly if the line that didn't fit is larger than its heap's reserve.
+fn Case.check_hint(self, output: Str) {
+  at = @minimums().find_where(moment => moment.1.sum() > @machine) else panic("there's a shortfall")
+  has_hint = at > 0 and @lines[at - 1].bytes > @reserves[@lines[at - 1].heap]
+  expect output.count("sample") == Int(has_hint)
+  if not has_hint { return }
+
+  hint = output.cut_text("would fit.\nThe line that didn't fit allocates ").1
+  [amount, unit, ..] =
+    (hint else panic("it's out of place")).words().list()[..] else panic("a size has two words")
+  power = ["B", "KiB", "MiB", "GiB", "TiB"].find(unit) else panic("it should be a unit")
+  exact = F64(@lines[at - 1].bytes) / F64(1024.pow(power))
+  expect amount.to_float() is some(printed) and (printed - exact).abs() < 0.0501
 }
 
 // The limits fit the machine after every move. Once all that happens at one time is done, each
