@@ -1,9 +1,6 @@
 # Notes
 
 ## Open questions about the spec
-- **Should a sample's `alloc` and `free` be netted?** They aren't, so all that a line allocates is alive
-  at once. Sampled every 10 s, the demo's day seems to need 11.1 GiB and not 5.3, and 8G gets a shortfall.
-  Netting a heap's lines at one time would stop that, but would hide real spikes.
 - **What happens after a shortfall?** No limits can then keep rules 1 and 2 together, so the replay
   stops at the first one. The rest of the traces is still read, to say how large a machine would do.
 - **Is it a shortfall if no collection happened to measure it?** Yes. It's found from the trace's
@@ -29,7 +26,10 @@
 
 ## Other rules
 - Events at the same time are played in the order of the files on the command line.
-- A line is played whole, and what it allocates counts as alive in the collection that it causes.
+- A line is played whole, and what it allocates counts as alive in the collection that it causes. Lines
+  at one time are never netted.
+- A shortfall's hint about samples goes by the first line that didn't fit, and not by the peak's. It
+  never appears when the reserves alone don't fit.
 - If no heap has allocated lately, as at the start, spare memory is divided evenly.
 - A trace with no events, two whose names are printed alike, and a line over 65,536 bytes are refused.
 - A last line with no line break is said to be cut short whatever it holds, unless it's too long.

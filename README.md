@@ -63,6 +63,15 @@ When reports next needed room, the minimums didn't fit, so balancing stopped the
 With 316.5 MiB (331,838,784 bytes) more memory, the whole trace would fit.
 ```
 
+If the line that didn't fit allocates more than its heap's reserve, the report adds:
+
+```text
+The line that didn't fit allocates 3.5 GiB at once. If it's a sample, the real need may be lower.
+```
+
+That's only a hint. The line may be a real spike, and a shortfall without the hint may still come from
+coarse samples.
+
 With `--memory 6G` every moment fits, but not all the peaks at once. No limits are then safe all day,
 so the report warns of that, and gives limits for the end of the trace.
 
@@ -92,7 +101,8 @@ garbage. Times are in milliseconds and never go back. They may start anywhere, a
 all the traces have to share one clock.
 
 - **Sample often.** All that a line allocates is alive until a later line frees it, so coarse samples
-  overstate the peaks, and can show a shortfall that the real services wouldn't have.
+  overstate the peaks, and can show a shortfall that the real services wouldn't have. They also
+  distort the work comparison, since a line collects its heap at most once, however much it allocates.
 - `OBJECTS` is 1 if it's left out. If you only count bytes, write 0 on every line. A line that leaves
   more objects alive than bytes is refused.
 - **End every line with a line break.** A last line that has none is refused, since the trace may have
@@ -145,7 +155,8 @@ Proved, for every input:
   skip. A rebalance only changes a measurement by collecting the heap as it stands. It collects a heap
   at most once, and only if that has changed since it was measured.
 - **Shortfalls.** There's a shortfall exactly when the real live sizes and reserves don't fit, at the
-  start or after some event. It's at the first such event, with the exact amount and the live sizes.
+  start or after some event. It's at the first such event, with the exact amount, the live sizes and
+  what that event allocates.
 - **The peak** of the live sizes plus reserves is the highest that they reach, with the first time that
   they do.
 - **A rebalance** ends. If it reports a shortfall, it changes nothing. Otherwise each share of spare
@@ -179,6 +190,6 @@ Only tested:
   marks and sweeps lists of objects, and with a plain replay of every event.
 - **Playing on several cores,** which has to give that plain replay's answer.
 - **The report's text, the list of moves and the exit code.** On generated traces, the printed limits,
-  moves and shortfall are checked against the rules by code that shares nothing with the program.
+  moves, shortfall and hint are checked against the rules by code that shares nothing with the program.
 - **That no input overflows the arithmetic, or fails one of the checks above.** Numbers are
   range-checked as they're read, and sums are checked at run time.

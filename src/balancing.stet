@@ -11,9 +11,12 @@ import ./window { Turn, Window, series_of }
 pub data Shortfall {
   time: Time,
   missing: i128,
-  allocating_heap: Size?,  // none if the reserves alone don't fit
+  allocation: Allocation?,  // the one that didn't fit, or none if the reserves alone don't
   live_sizes: List<Memory>,
 }
+
+// What one line of a heap's trace allocates.
+pub data Allocation { heap: Size, bytes: Int }
 
 pub type Balancing {
   pub readonly balancer: Balancer,
@@ -48,7 +51,7 @@ pub fn Balancing.new(machine: Memory, reserves: [Memory], start: Time) -> Balanc
 
   services = reserves.map(reserve => Service { reserve })
   var balancer = Balancer(machine, reserves.size)
-  shortfall = rebalance(edit balancer, services, start, allocating_heap: none)
+  shortfall = rebalance(edit balancer, services, start, allocation: none)
   Balancing { balancer, shortfall, now: start, services, period_end: start + period_milliseconds }
 }
 
@@ -126,13 +129,17 @@ fn Balancing.is_continued_by(self, stretch: Stretch) -> Bool {
   @balancer.ledger.machine == stretch.machine
 }
 
-// Whether the shortfall has the stop's time, heap and live sizes, and its exact amount.
+// Whether the shortfall has the stop's time, allocation and live sizes, and its exact amount.
 spec fn Shortfall.is_at(self, stretch: Stretch, stop: Stop) -> Bool {
   windows = stretch.windows
   stop.heap < stop.rows.size
     and is_just_after(series_of(windows), stop.heap, stop.rows[stop.heap], stop.rows)
     and @time == windows[stop.heap].times.items[stop.rows[stop.heap]]
-    and @allocating_heap == stop.heap
+    and @allocation == Allocation {
+      heap: stop.heap,
+      bytes: windows[stop.heap].allocated_at(stop.rows[stop.heap])
+        - windows[stop.heap].allocated_at(stop.rows[stop.heap] - 1),
+    }
     and @missing
       == need_after(windows, stretch.reserves, stop.heap, stop.rows[stop.heap]) - stretch.machine
     and @live_sizes.size == windows.size
@@ -250,9 +257,11 @@ fn Balancing.play_event(edit self, stretch: Stretch, heap: Size, rows: [Size]) {
   if @now >= @period_end { @pass_periods(windows, @now) }
   @pass_events(windows, rows, stop_before: heap)
 
-  @services[heap].usage = windows[heap].usage(rows[heap])
+  usage = windows[heap].usage(rows[heap])
+  allocation = Allocation { heap, bytes: usage.allocated - @services[heap].usage.allocated }
+  @services[heap].usage = usage
   proof need_is_theirs(@services, windows, reserves, heap, rows)
-  @shortfall = rebalance(edit @balancer, @services, @now, heap)
+  @shortfall = rebalance(edit @balancer, @services, @now, allocation)
 }
 
 proof fn need_is_theirs(
@@ -298,9 +307,9 @@ fn rebalance(
   edit balancer: Balancer,
   services: [Service],
   time: Time,
-  allocating_heap: Size?,
+  allocation: Allocation?,
 ) -> Shortfall? {
   missing = try balancer.rebalance(services)
   live_sizes = services.map(service => service.usage.live)
-  Shortfall { time, missing, allocating_heap, live_sizes }
+  Shortfall { time, missing, allocation, live_sizes }
 }

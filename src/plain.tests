@@ -1,7 +1,7 @@
 // The whole program as it would be written with no thought for speed. It reads one line at a time,
 // sorts all the events, and plays each under every policy.
 import ./balancer { Balancer }
-import ./balancing { Balancing, Shortfall }
+import ./balancing { Allocation, Balancing, Shortfall }
 import ./collector { Collector, Usage }
 import ./course { PeakNeed }
 import ./fixed { Multiple }
@@ -103,6 +103,7 @@ pub fn play(
       period_end += 30_000
     }
 
+    allocation = Allocation { heap, bytes: event.usage.allocated - services[heap].usage.allocated }
     services[heap].usage = event.usage
     need = services.sum(service => service.usage.live + service.reserve)
     if event.usage.live > outcome.peaks[heap].live { outcome.peaks[heap] = event.usage }
@@ -117,17 +118,22 @@ pub fn play(
     }
 
     is_full = balancer.collectors[heap].occupied(event.usage) > balancer.ledger.limits[heap]
-    if is_full or need > machine { outcome.rebalance(edit balancer, services, heap) }
+    if is_full or need > machine { outcome.rebalance(edit balancer, services, allocation) }
   }
 
   outcome.policies.retain(policy => policy.multiple == chosen or policy.highest_total <= machine)
   Outcome { ..outcome, usages: services.map(each => each.usage), collectors: balancer.collectors }
 }
 
-fn Outcome.rebalance(edit self, edit balancer: Balancer, services: [Service], heap: Size?) {
+fn Outcome.rebalance(
+  edit self,
+  edit balancer: Balancer,
+  services: [Service],
+  allocation: Allocation?,
+) {
   if balancer.rebalance(services) is some(missing) {
     live_sizes = services.map(service => service.usage.live)
-    @shortfall = Shortfall { time: @now, missing, allocating_heap: heap, live_sizes }
+    @shortfall = Shortfall { time: @now, missing, allocation, live_sizes }
   } else {
     for move in balancer.ledger.moves { @moves.push((@now, move)) }
   }

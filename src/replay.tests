@@ -1,5 +1,5 @@
 import random
-import ./balancing { Shortfall }
+import ./balancing { Allocation, Shortfall }
 import ./model { ModelHeap }
 import ./collector { Usage }
 import ./columns { Columns, Row }
@@ -122,7 +122,7 @@ test "the replay agrees with a plain model" (seed: u64, heap_count: HeapCount) {
 
 test "the random trials reach shortfalls, and long runs without one" {
   replays = List.filled_by(30, seed => random_trial(u64(seed), 3).replay)
-  expect replays.count(replay => replay.balancing.shortfall?.allocating_heap is not none) >= 5
+  expect replays.count(replay => replay.balancing.shortfall?.allocation is not none) >= 5
   expect replays.count(replay => {
     replay.balancing.shortfall is none and replay.balancing.balancer.collectors[0].collections >= 10
   }) >= 5
@@ -142,14 +142,18 @@ test "the model agrees about a heap that empties and goes quiet" {
 
 test "reserves that don't fit are a shortfall at the start" {
   expect Replay(99, [50, 50], chosen: 2.0, start: 7).balancing.shortfall
-    == Shortfall { time: 7, missing: 1, allocating_heap: none, live_sizes: [0, 0] }
+    == Shortfall { time: 7, missing: 1, allocation: none, live_sizes: [0, 0] }
 }
 
 test "a shortfall is found even if no heap has filled up" {
   var trial = Trial(100, [10])
   trial.step(5, 0, 91)
-  expect trial.replay.balancing.shortfall
-    == Shortfall { time: 5, missing: 1, allocating_heap: 0, live_sizes: [91] }
+  expect trial.replay.balancing.shortfall == Shortfall {
+    time: 5,
+    missing: 1,
+    allocation: Allocation { heap: 0, bytes: 91 },
+    live_sizes: [91],
+  }
 }
 
 test "a multiple that goes over the machine is dropped, unless it was chosen" {
@@ -205,6 +209,6 @@ test "stretches of any length give what single events do" (seed: u64, heap_count
 
 test "the random stretches reach shortfalls, and many handovers without one" {
   outcomes = List.filled_by(60, seed => expect_same_in_stretches(u64(seed), 1 + seed % 7))
-  expect outcomes.count(each => each.shortfall?.allocating_heap is not none) >= 5
+  expect outcomes.count(each => each.shortfall?.allocation is not none) >= 5
   expect outcomes.count(each => each.shortfall is none and each.moves.size > 100) >= 5
 }

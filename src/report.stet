@@ -82,8 +82,8 @@ fn measurements_section(replay: Replay, profiles: [Profile], names: [Text]) -> T
 }
 
 fn shortfall_section(replay: Replay, shortfall: Shortfall, names: [Text]) -> Text {
-  cause = if shortfall.allocating_heap is some(heap) {
-    "When {names[heap]} next needed room, the minimums didn't fit"
+  cause = if shortfall.allocation is some(allocation) {
+    "When {names[allocation.heap]} next needed room, the minimums didn't fit"
   } else {
     "The reserves alone don't fit"
   }
@@ -99,6 +99,15 @@ fn shortfall_section(replay: Replay, shortfall: Shortfall, names: [Text]) -> Tex
     + "{cause}, so balancing stopped there.\n"
     + columns(rows)
     + "With {size_in_full(extra)} more memory, the whole trace would fit.\n"
+    + sample_hint(shortfall, replay.course.reserves)
+}
+
+// All that a line allocates counts as alive at once, though a sample's objects may never have been.
+fn sample_hint(shortfall: Shortfall, reserves: [Memory]) -> Text {
+  allocation = shortfall.allocation else return ""
+  if allocation.bytes <= reserves[allocation.heap] { return "" }
+  "The line that didn't fit allocates {rough_size(allocation.bytes)} at once. "
+    + "If it's a sample, the real need may be lower.\n"
 }
 
 fn moment(replay: Replay, time: Time) -> Text {
