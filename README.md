@@ -167,7 +167,9 @@ Proved, for every input:
   rates and costs that were found.
 - **The limits for the end of the trace** fit the machine, and cover each heap's real live size at the
   end, plus its reserve. If the balancer's last limits do that, these are within 1% of them, and also
-  cover each heap's last measured live size plus its reserve, and all that it occupies.
+  cover each heap's last measured live size plus its reserve, and all that it occupies. Otherwise they're
+  within 1% of the square-root rule's, for the real live sizes, what collecting those would cost, and
+  the recent allocation that was counted. That it's counted over the right half minutes is only tested.
 
 Checked on every run, because the proofs rely on it. A failure would be a bug in this program, and
 ends it with exit code 101 and no report:

@@ -64,6 +64,7 @@ pub fn suggest(replay: Replay) -> Suggestion {
       and limits.sum() <= course.machine
       and leaves_reserves(limits, replay.balancing.services)
       and keeps_last_limits_if_it_can(limits, replay.balancing)
+      and starts_afresh_if_it_must(limits, replay.balancing)
   }
 
   heaps = profiles(replay)
@@ -99,6 +100,28 @@ spec fn keeps_last_limits_if_it_can(limits: [Memory], balancing: Balancing) -> B
   not leaves_reserves(last, balancing.services)
     or (covers_minimums(limits, balancing)
       and every i, limit in limits { is_rounded_from(limit, last[i]) })
+}
+
+spec fn starts_afresh_if_it_must(limits: [Memory], balancing: Balancing) -> Bool {
+  ledger = balancing.balancer.ledger
+  leaves_reserves(ledger.limits, balancing.services)
+    or are_fresh_shares(limits, ledger.machine, balancing.services)
+}
+
+// The limits are within 1% of the square-root rule's, for the real live sizes, what was allocated
+// in this period and the last, and what a collection would cost now.
+spec fn are_fresh_shares(limits: [Memory], machine: Memory, services: [Service]) -> Bool {
+  demands = services.map(each => Demand {
+    minimum: each.usage.live + each.reserve,
+    weight: share.weight_of(
+      max(each.usage.allocated - each.allocated_before_last_period, 0),
+      each.usage.collection_cost(),
+    ),
+  })
+
+  share.divide(machine, demands) is some(exact)
+    and limits.size == exact.size
+    and every i, limit in limits { is_rounded_from(limit, exact[i]) }
 }
 
 // Each heap has at least its measured live size plus its reserve, and all that it occupies.
@@ -158,6 +181,7 @@ fn closing_limits(balancing: Balancing) -> List<Memory> {
   claim result.sum() <= balancing.balancer.ledger.machine
   claim leaves_reserves(result, balancing.services)
   claim keeps_last_limits_if_it_can(result, balancing)
+  claim starts_afresh_if_it_must(result, balancing)
 
   (balancer, services) = (balancing.balancer, balancing.services)
   if not leaves_reserves(balancer.ledger.limits, services) {
@@ -174,6 +198,7 @@ fn closing_limits(balancing: Balancing) -> List<Memory> {
 // What the square-root rule would give if every heap were collected now.
 fn limits_after_collecting(machine: Memory, services: [Service]) -> List<Memory> {
   claim result.sum() <= machine and leaves_reserves(result, services)
+  claim are_fresh_shares(result, machine, services)
 
   demands = services.map(each => Demand {
     minimum: each.usage.live + each.reserve,

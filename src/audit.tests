@@ -24,7 +24,9 @@ pub fn random_case(seed: u64) -> Case {
     lines.push(Line { time, heap, bytes })
   }
 
-  reserves = List.filled_by(heap_count, _ => Int(rng.below(scale + 1)))
+  // A heap can only grow into its reserve without filling up if that's large.
+  most_reserve = scale << (4 * rng.below(2))
+  reserves = List.filled_by(heap_count, _ => Int(rng.below(most_reserve + 1)))
   var case = Case { machine: 0, reserves, lines: as_played(lines) }
   (need, peaks) = (case.highest_need(), case.peak_minimums().sum())
   machines = [need / 5, need * 3 / 4, need - 1, need, peaks - 1, peaks, peaks * 3]
@@ -69,11 +71,11 @@ pub fn Case.stopping_before_shortfall(self) -> Case {
   case
 }
 
-pub type Verdict = shortfall | closing | steady
+pub type Verdict = shortfall | closing | closing_afresh | steady
 
 // The traces' names have to be their heaps' numbers, and the output has to list the moves.
 pub fn Case.check(self, exit_code: Int, output: Str) -> Verdict {
-  @check_moves(output)
+  last_limits = @check_moves(output)
   if @minimums().first_where(moment => moment.1.sum() > @machine) is some((time, minimums)) {
     expect exit_code == 1 and not output.contains("Suggested")
     (amount, moment) = text_after("SHORTFALL of ", output).cut_text(" at time ")
@@ -100,12 +102,44 @@ pub fn Case.check(self, exit_code: Int, output: Str) -> Verdict {
 
   expect exact_bytes(text_after("Limits that never move would need ", output))
     == peaks.sum() - @machine
+  lives = List.filled_by(limits.size, heap => {
+    @lines.sum(line => if line.heap == heap { line.bytes } else { 0 })
+  })
+
+  var are_afresh = false
   for heap, limit in limits {
-    live = @lines.sum(line => if line.heap == heap { line.bytes } else { 0 })
-    expect limit >= live + @reserves[heap]
+    expect limit >= lives[heap] + @reserves[heap]
+    if last_limits[heap] < lives[heap] + @reserves[heap] { are_afresh = true }
   }
 
-  :closing
+  exact_limits = if are_afresh {
+    @square_root_limits(lives)
+  } else {
+    last_limits.map(each => F64(each))
+  }
+
+  for heap, exact in exact_limits {
+    expect 0.989 * exact - 1.0 <= F64(limits[heap]) <= 1.001 * exact
+  }
+
+  if are_afresh { :closing_afresh } else { :closing }
+}
+
+// The rule as README.md gives it, for heaps that are all collected at the end. It rounds nothing,
+// and the program rounds each root, which is at least 1,000, and each share.
+fn Case.square_root_limits(self, lives: [Int]) -> List<F64> {
+  (start, end) = (@lines[0].time, @lines[@lines.size - 1].time)
+  lately = start + ((end - start) / 30_000 - 1) * 30_000
+  roots = List.filled_by(lives.size, heap => {
+    recent = @lines.filter(line => line.heap == heap and line.time >= lately)
+    (F64(recent.sum(line => max(line.bytes, 0))) * F64(1_000_000 + lives[heap] / 4)).sqrt()
+  })
+
+  spare = F64(@machine - lives.sum() - @reserves.sum())
+  List.filled_by(lives.size, heap => {
+    part = if roots.sum() > 0.0 { roots[heap] / roots.sum() } else { 1.0 / F64(lives.size) }
+    F64(lives[heap] + @reserves[heap]) + spare * part
+  })
 }
 
 // A shortfall gets the hint exactly if the line that didn't fit is larger than its heap's reserve.
@@ -124,8 +158,8 @@ fn Case.check_hint(self, output: Str) {
 }
 
 // The limits fit the machine after every move. Once all that happens at one time is done, each
-// covers what's alive in its heap.
-fn Case.check_moves(self, output: Str) {
+// covers what's alive in its heap. Returns the last limits.
+fn Case.check_moves(self, output: Str) -> List<Int> {
   var limits = List.filled(@reserves.size, 0)
   moves = output.cut_text("\n\n").0.lines()[1..].map(line => line.words().map(word => number(word)))
   var made = 0
@@ -144,6 +178,7 @@ fn Case.check_moves(self, output: Str) {
   }
 
   expect made == moves.size
+  limits
 }
 
 fn Case.suggested_limits(self, output: Str) -> List<Int> {

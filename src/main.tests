@@ -103,6 +103,21 @@ test "a heap that has grown since it was measured is suggested its whole reserve
   })
 }
 
+// The minimums are 110 and 590. The other 300 bytes go as √10 to √490, since early's first 490
+// bytes were allocated over a minute before the end.
+test "limits that are worked out afresh go by what was allocated lately" with scenarios {
+  with_tool(() => {
+    write_file("early.trace", "0 alloc 490\n1 free 490\n90000 alloc 10\n")
+    write_file("late.trace", "90000 alloc 490\n")
+    expect run_command("-m 1000 --reserve 100 early.trace late.trace").stdout.contains("""
+      Suggested limits, for the end of the trace ONLY
+        heap   limit
+        early    147
+        late     852
+      """)
+  })
+}
+
 // At 2x, api's limit ends at 3,800 bytes and cache's at 10,000.
 test "the work is compared with the user's multiple and the best that fits" with scenarios {
   with_tool(() => {
@@ -191,7 +206,7 @@ test "what's printed keeps the rules, going by the traces alone" (seed: u64) wit
 
 test "the audited runs reach each kind of report" with scenarios {
   with_tool(() => {
-    verdicts = List.filled_by(60, seed => run_audited(u64(seed)))
+    verdicts = List.filled_by(150, seed => run_audited(u64(seed)))
     for kind in audit.Verdict.all { expect verdicts.count(each => each == kind) >= 5 }
   })
 }
