@@ -1,18 +1,7 @@
 # Notes
 
 ## Open questions about the spec
-- **What happens after a shortfall?** No limits can then keep rules 1 and 2 together, so the replay
-  stops at the first one. The rest of the traces is still read, to say how large a machine would do.
-- **Is it a shortfall if no collection happened to measure it?** Yes. It's found from the trace's
-  real live sizes, so the answer doesn't depend on when heaps happen to be collected.
-- **Which fixed multiple is the fair one to compare with?** The report shows the user's (2 by
-  default), and the best of a range of multiples that stays inside the same machine.
-- **What is a suggested limit, when limits move all day?** It's one limit for each heap that's safe
-  for the whole trace. If the heaps' peaks can't all fit at once, there's no such set, and the report
-  says so and gives limits for the end of the trace.
-- **What does a trace look like?** The spec gives no format, so README.md defines one.
-- **May one program write several of the pipes?** Not now: it and the replay can wait for each other
-  forever. Allowing it means holding any amount of one pipe in memory while waiting for another.
+None.
 
 ## Rules that must always hold
 1. My limits never add up to more than my machine has, even halfway through a handover.
@@ -22,9 +11,18 @@
 5. Spare memory goes out in proportion to the square root of allocation rate times collection cost.
 6. The limits that I'm told are safe for the whole trace fit my machine and cover every heap's peak.
 7. A malformed or impossible line in a trace gets an error that names it, and never a report. That
-   includes a line that the trace stops in the middle of, and one that leaves more objects alive than bytes.
+   includes a line that the trace stops in the middle of, and one that leaves more objects alive than
+   bytes.
 
 ## Other rules
+- A trace has the format that README.md defines.
+- The replay stops at the first shortfall, since no limits can then keep rules 1 and 2 together. The
+  rest of the traces is still read, to say how large a machine would do.
+- A shortfall is found from the real live sizes, whether or not a collection happened to measure it.
+- The work is compared with the user's fixed multiple, 2 by default, and with the best of a range of
+  multiples that stays inside the same machine.
+- The suggestion is one limit for each heap that's safe for the whole trace. If the heaps' peaks can't
+  all fit at once, the report says so, and gives limits for the end of the trace.
 - Events at the same time are played in the order of the files on the command line.
 - A line is played whole, and what it allocates counts as alive in the collection that it causes. Lines
   at one time are never netted.
@@ -48,4 +46,6 @@
   they're rounded. But if a heap has by then grown into its reserve, they're the ones that would follow
   a collection of every heap. Those collections aren't counted as work or listed as moves.
 - A pipe gets the same report or error as a file with the same name and bytes.
+- One program writing several of the pipes is unsupported. It and the replay can wait for each other
+  forever, and README.md warns of that.
 - A file is read as far as the size that it had when it was opened. If it shrinks, that's an error.
