@@ -1,0 +1,51 @@
+#!/bin/sh
+# Times the built program beside other work, on a day of 104 million events. It takes a few minutes
+# and 2.6 GB of disk, and needs the machine to itself, so the gate doesn't run it.
+#
+#   PROGRAM=out/heap-budget slow/busy.sh
+set -eu
+unset STET_CORES
+folder=$(mktemp -d)
+spinners=
+trap 'kill $spinners 2> /dev/null || true; rm -rf "$folder"' EXIT
+sh "$(dirname "$0")/../demo/make-day.sh" "$folder" 10
+STET_CORES=1 "$PROGRAM" --memory 8G "$folder"/*.trace > "$folder/expected"
+
+# Prints how many milliseconds a run takes, with these words ahead of the command.
+time_run() {
+  start=$(date +%s%N)
+  timeout 60 "$@" "$PROGRAM" --memory 8G "$folder"/*.trace > "$folder/out"
+  echo $((($(date +%s%N) - start) / 1000000))
+  cmp "$folder/expected" "$folder/out" >&2
+}
+
+median() { sort -n "$1" | sed -n 5p; }
+
+# With this many cores busy, expects a run to take at most this percentage of one core's time.
+compare() {
+  busy=$1 percent=$2
+  for _ in $(seq "$busy"); do
+    timeout 300 sh -c 'while :; do :; done' &
+    spinners="$spinners $!"
+  done
+
+  rm -f "$folder/one" "$folder/all"
+  for _ in $(seq 9); do
+    time_run env STET_CORES=1 >> "$folder/one"
+    time_run env >> "$folder/all"
+  done
+
+  [ -z "$spinners" ] || kill $spinners
+  wait
+  spinners=
+
+  one=$(median "$folder/one") all=$(median "$folder/all")
+  echo "$busy busy: $all ms, and $one ms on one core"
+  [ $((all * 100)) -le $((one * percent)) ] || { echo "  TOO SLOW"; exit_code=1; }
+}
+
+# Timings vary by about a tenth.
+exit_code=0
+compare 1 110
+compare 2 110
+exit $exit_code
