@@ -44,8 +44,10 @@ compare() {
   [ $((all * 100)) -le $((one * percent)) ] || { echo "  TOO SLOW"; exit_code=1; }
 }
 
-# Timings vary by about a tenth.
+# Four idle cores have taken up to 37% of one's time, and no amount of other work may make them a
+# loss. Timings vary by about a tenth.
 exit_code=0
-compare 1 110
-compare 2 110
+cores=$(nproc)
+[ "$cores" -lt 4 ] || compare 0 41
+for count in $(seq "$cores") $((2 * cores)); do compare "$count" 110; done
 exit $exit_code
