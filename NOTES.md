@@ -13,6 +13,7 @@ None.
 7. A malformed or impossible line in a trace gets an error that names it, and never a report. That
    includes a line that the trace stops in the middle of, and one that leaves more objects alive than
    bytes.
+8. My report is the same on any number of cores, busy or idle.
 
 ## Other rules
 - A trace has the format that README.md defines.
@@ -49,3 +50,5 @@ None.
 - One program writing several of the pipes is unsupported. It and the replay can wait for each other
   forever, and README.md warns of that.
 - A file is read as far as the size that it had when it was opened. If it shrinks, that's an error.
+- With no setting, a run on a busy machine is no slower than with `STET_CORES=1`, within timing noise.
+  That's taken to be a tenth, on average, for the day of 104 million events.

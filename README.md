@@ -121,8 +121,9 @@ AVX2, and 1.4 s on one core.
 - **Replaying.** The few events that fill a heap or make a peak are searched for, and the rest are never
   visited. The cores take turns at this, in order, so the report is the same on any number of them.
 - **Checking.** Between its turns, each core checks what the searches rely on, in about 5% of the time.
-- **On a busy machine,** set `STET_CORES` to the number of cores that are free. The cores spin while they
-  wait for each other, so one that has to share its processor slows them all.
+- **On a busy machine,** a core that has to share its processor would slow them all. So cores drop out
+  while turns are being delayed, down to one, and come back once there's room. At worst, a run takes
+  about as long as on one core, plus some 30 ms to find that out. `STET_CORES` sets the most that are used.
 
 ## How it decides
 - **Collectors.** Garbage stays in a heap until the heap goes over its limit. A collection then
@@ -190,7 +191,8 @@ Only tested:
 - **The rates, the costs, the work and the fixed multiples,** the formula for what a heap occupies, and
   that rebalances come in order and only when a heap fills. These are compared with a plain model that
   marks and sweeps lists of objects, and with a plain replay of every event.
-- **Playing on several cores,** which has to give that plain replay's answer.
+- **Playing on several cores,** which has to give that plain replay's answer, however the cores drop out
+  and come back. The speed on a busy machine is timed by `slow/busy.sh`, which is run by hand.
 - **The report's text, the list of moves and the exit code.** On generated traces, the printed limits,
   moves, shortfall and hint are checked against the rules by code that shares nothing with the program.
 - **That no input overflows the arithmetic, or fails one of the checks above.** Numbers are

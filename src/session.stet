@@ -2,8 +2,10 @@
 //
 // Each core reads and parses a job by itself, and then plays it in four stages. A stage's state is
 // passed around the cores in a ring, so that it sees the jobs in order. The events never leave the
-// cache of the core that parsed them, and only those small states travel.
+// cache of the core that parsed them, and only those small states travel. On a busy machine, the
+// roster takes cores out of the ring.
 import cores
+import tasks
 import ./balancing { Balancing }
 import ./course { Course }
 import ./feeds { Feeds, Sequel }
@@ -12,18 +14,17 @@ import ./input { Input }
 import ./job { Job }
 import ./relay { Baton, Bell, in_turn }
 import ./replay { Replay }
+import ./roster { Roster }
 
 // With more than this, the cores would only wait longer for their turns.
 const most_cores = 8
 
-// The looks take about half a millisecond. Fewer would suit a machine that's busy with other work.
-// But in a virtual machine, one core that sleeps can make the next wait long enough to sleep too,
-// and so on, which made the demo's day three times slower.
+// The looks take about half a millisecond. In a virtual machine, one core that sleeps can make the
+// next wait long enough to sleep too, and so on, so fewer made the demo's day three times slower.
 pub data Crew { core_count: Size, looks_before_sleep: Size = 100_000 }
 
-data Reading { feeds: Feeds, has_ended: Bool = false }
-
-locked port ReadingStage = Baton<Reading>
+locked port Turns = Roster
+locked port ReadingStage = Baton<Feeds>
 locked port CourseStage = Baton<Course>
 locked port RivalsStage = Baton<Rivals>
 locked port BalancingStage = Baton<Balancing>
@@ -46,12 +47,14 @@ pub fn play<E: Copy>(
 ) -> Replay {
   job_bytes = feeds.sizes.job
   bells = List.filled_by(4, stage => Bell(stage, crew.looks_before_sleep))
-  with ReadingStage = Baton.new(Reading { feeds }),
+  ending = tasks.Notify.new()
+  with Turns = Roster(Clock.monotonic()),
+      ReadingStage = Baton.new(feeds),
       CourseStage = Baton.new(take replay.course),
       RivalsStage = Baton.new(take replay.rivals),
       BalancingStage = Baton.new(take replay.balancing) {
-    cores.each(crew.core_count, core => {
-      work(inputs, bells, Job(inputs.size, job_bytes), core, crew.core_count, on_handover)
+    cores.each(crew.core_count, _ => {
+      work(inputs, bells, ending, Job(inputs.size, job_bytes), on_handover)
     })
 
     Replay {
@@ -62,30 +65,41 @@ pub fn play<E: Copy>(
   }
 }
 
-// A core's first job is empty. It stops early if another core has failed, or has had the last job.
+// A core's first job is empty, and so is its first after a rest. It stops early if another core has
+// failed, or has had the last job.
 fn work<E>(
   inputs: [Input],
   bells: [Bell],
+  ending: tasks.Notify,
   take job: Job,
-  core: Int,
-  core_count: Size,
   on_handover: fn(Balancing) fails E,
 ) {
-  var turn = core
+  var turn = Turns.join(), delay = 0ms
   loop {
-    outcome =
-      in_turn(ReadingStage, bells[0], turn, (edit reading) => reading.line_up(inputs, edit job))
-    some(some(sequel)) = outcome else return
+    last_delay = replace(edit delay, 0ms)
+    outcome = in_turn(ReadingStage, bells[0], turn, edit delay, (edit feeds) => {
+      line_up(edit feeds, inputs, edit job, turn, last_delay)
+    })
+
+    some(some((sequel, next_turn))) = outcome else return
+    if sequel is not :more { ending.wake_all() }
 
     // The windows are made between turns, so that no other core waits for that.
     windows = job.windows()
-    stretch =
-      in_turn(CourseStage, bells[1], turn, (edit course) => course.play(windows)) else return
-    _ = in_turn(RivalsStage, bells[2], turn, (edit rivals) => rivals.play(stretch)) else return
+    stretch = in_turn(
+      CourseStage,
+      bells[1],
+      turn,
+      edit delay,
+      (edit course) => course.play(windows),
+    ) else return
+    _ = in_turn(RivalsStage, bells[2], turn, edit delay, (edit rivals) => rivals.play(stretch))
+      else return
     _ = in_turn(
       BalancingStage,
       bells[3],
       turn,
+      edit delay,
       (edit balancing) => balancing.play(stretch, on_handover),
     ) else return
 
@@ -95,15 +109,40 @@ fn work<E>(
       :bad_line(bad) => fail bad
     }
 
-    turn += core_count
+    if next_turn is none { delay = 0ms }
+    turn = next_turn else (rest(ending) else return)
   }
 }
 
-// Also plans the core's next job. Returns none if an earlier job was the last.
-fn Reading.line_up(edit self, inputs: [Input], edit job: Job) -> Sequel? {
-  if @has_ended { return none }
-  sequel = @feeds.line_up(inputs, edit job)
-  @has_ended = sequel is not :more
-  if not @has_ended { @feeds.plan(inputs, edit job) }
-  sequel
+// Also plans the core's next job, if it gets another turn. Doing both in this stage keeps the jobs
+// in the order of their turns. Returns none if an earlier job was the last.
+fn line_up(
+  edit feeds: Feeds,
+  inputs: [Input],
+  edit job: Job,
+  turn: Int,
+  delay: Duration,
+) -> (Sequel, Int?)? {
+  if Turns.has_ended() { return none }
+  sequel = feeds.line_up(inputs, edit job)
+  if sequel is not :more {
+    Turns.end()
+    return (sequel, none)
+  }
+
+  next_turn = Turns.renew(turn, delay, Clock.monotonic())
+  if next_turn is not none { feeds.plan(inputs, edit job) }
+  (sequel, next_turn)
+}
+
+// Sleeps until the core gets a turn again. Returns none if the replay ends first.
+fn rest(ending: tasks.Notify) -> Int? {
+  loop {
+    match Turns.rejoin(Clock.monotonic()) {
+      :turn(turn) => return turn
+      :wait(time) => if ending.wait_until(time, () => Turns.has_ended()) or tasks.is_canceled() {
+        return none
+      }
+    }
+  }
 }

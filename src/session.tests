@@ -28,7 +28,8 @@ fn inputs_of(texts: [Text], piped: Int? = none) -> List<Input> {
   })
 }
 
-// The cores run in a different order each time, and go to sleep almost at once.
+// The cores run in a different order each time, and go to sleep almost at once. The simulation also
+// wakes them late, as a busy machine does, so they leave the ring and come back.
 fn outcome_on_cores(inputs: [Input], machine: Memory, core_count: Size) -> plain.Outcome {
   feeds = Feeds.open(inputs, small)
   start = Replay(machine, feeds.reserves(fallback: 10), chosen: 2.0, feeds.start())
@@ -58,4 +59,17 @@ test "a bad line stops every core" {
     piped: each(none, some(0), some(1)),
   )
   expect outcome_on_cores(inputs, 1000, core_count: 3) fails BadTrace { .. }
+}
+
+type Lost {}
+
+test "a handover that can't be listed stops every core" {
+  inputs = inputs_of([List.filled_by(200, time => "{time} alloc 400\n{time} free 400\n").join("")])
+  feeds = Feeds.open(inputs, small)
+  start = Replay(1000, feeds.reserves(fallback: 10), chosen: 2.0, feeds.start())
+  expect simulate(only: [], () => {
+    play(inputs, feeds, start, Crew { core_count: 3, looks_before_sleep: 2 }, moved => {
+      if moved.now > 100 { fail Lost {} }
+    })
+  }) fails Lost {}
 }

@@ -2,7 +2,8 @@
 # Runs the demo's whole day, 10 million events, through the built program. It then follows the list
 # of moves with its own sums, to see that the limits fit the machine after every one.
 set -eu
-trap 'rm -rf day' EXIT
+spinners=
+trap 'kill $spinners 2> /dev/null || true; rm -rf day' EXIT
 sh "$(dirname "$0")/../demo/make-day.sh" day
 
 timeout 30 "$PROGRAM" --memory 8G --moves day/*.trace > out
@@ -20,6 +21,20 @@ awk -v machine=8589934592 '
     if (total > machine || total != $3) { print "bad move: " $0; is_bad = 1; exit }
   }
   END { exit is_bad || moves < 100000 }' out
+
+# The moves and the report are the same beside other work, which makes cores leave and come back.
+mv out expected
+for _ in 1 2 3; do
+  timeout 60 sh -c 'while :; do :; done' &
+  spinners="$spinners $!"
+  for count in 1 2 4 8; do
+    STET_CORES=$count timeout 30 "$PROGRAM" --memory 8G --moves day/*.trace > out
+    cmp expected out
+  done
+done
+kill $spinners 2> /dev/null || true
+wait
+spinners=
 
 # The peak that's reported is exactly the smallest machine that will do.
 peak=$(sed -n 's/^Live sizes plus reserves peak at .*(\(.*\) bytes).*/\1/p' out | tr -d ,)
