@@ -122,8 +122,9 @@ AVX2, and 1.4 s on one core.
   visited. The cores take turns at this, in order, so the report is the same on any number of them.
 - **Checking.** Between its turns, each core checks what the searches rely on, in about 5% of the time.
 - **On a busy machine,** a core that has to share its processor would slow them all. So cores drop out
-  while turns are being delayed, down to one, and come back once there's room. At worst, a run takes
-  about as long as on one core, plus some 30 ms to find that out. `STET_CORES` sets the most that are used.
+  while turns are being delayed, down to one, and come back once there's room. At worst, a run takes as
+  long as on one core, plus what trying the others costs: about 30 ms with one core free, and 0.1 s with
+  every core overloaded. `STET_CORES` sets the most that are used.
 
 ## How it decides
 - **Collectors.** Garbage stays in a heap until the heap goes over its limit. A collection then

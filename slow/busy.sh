@@ -19,7 +19,9 @@ time_run() {
   cmp "$folder/expected" "$folder/out" >&2
 }
 
-median() { sort -n "$1" | sed -n 5p; }
+# With every core busy, single runs differ by a factor of two, so it takes many to compare them.
+runs=25
+mean() { awk '{ total += $1 } END { print int(total / NR) }' "$1"; }
 
 # With this many cores busy, expects a run to take at most this percentage of one core's time.
 compare() {
@@ -30,7 +32,7 @@ compare() {
   done
 
   rm -f "$folder/one" "$folder/all"
-  for _ in $(seq 9); do
+  for _ in $(seq $runs); do
     time_run env STET_CORES=1 >> "$folder/one"
     time_run env >> "$folder/all"
   done
@@ -39,13 +41,14 @@ compare() {
   wait
   spinners=
 
-  one=$(median "$folder/one") all=$(median "$folder/all")
+  one=$(mean "$folder/one") all=$(mean "$folder/all")
   echo "$busy busy: $all ms, and $one ms on one core"
   [ $((all * 100)) -le $((one * percent)) ] || { echo "  TOO SLOW"; exit_code=1; }
 }
 
 # Four idle cores have taken up to 37% of one's time, and no amount of other work may make them a
-# loss. Timings vary by about a tenth.
+# loss. Timings vary by about a tenth. The last load has little margin, since trying the other cores
+# costs most there, and a virtual machine whose host is busy can fail the first.
 exit_code=0
 cores=$(nproc)
 [ "$cores" -lt 4 ] || compare 0 41
