@@ -14,9 +14,14 @@ None.
    includes a line that the trace stops in the middle of, and one that leaves more objects alive than
    bytes.
 8. My report is the same on any number of cores, busy or idle.
+9. Sampling invents no memory and loses none. At each sample a heap has exactly that live size and those
+   objects, between two its live size stays between theirs, and the steps allocate exactly what the two
+   samples say was allocated.
+
+Rules 1 to 8 hold for sampled traces too, whose steps give the real live sizes.
 
 ## Other rules
-- A trace has the format that README.md defines.
+- A trace has the format that README.md defines, and its samples play in the steps that it gives.
 - The replay stops at the first shortfall, since no limits can then keep rules 1 and 2 together. The
   rest of the traces is still read, to say how large a machine would do.
 - A shortfall is found from the real live sizes, whether or not a collection happened to measure it.
@@ -28,13 +33,21 @@ None.
 - A line is played whole, and what it allocates counts as alive in the collection that it causes. Lines
   at one time are never netted.
 - A shortfall's hint about samples goes by the first line that didn't fit, and not by the peak's. It
-  never appears when the reserves alone don't fit.
+  never appears when the reserves alone don't fit, or at a step or a first sample.
+- A heap has nothing alive before its first sample. That sample's bytes take room, but count in no
+  allocation rate. A sampled heap's measured rate is over the whole replay, as any other's is.
+- The report counts each sample as one event, and no steps. If a trace has two samples or more, it names
+  the heap with the longest gap, or the first on the command line in a tie.
+- A sample is refused if it's malformed, is no later than the one before, takes the trace past 2^62
+  bytes allocated, or has more objects than live bytes. The first of those is the error that it gets.
+- A line with `sample` as its first or second word gets the sample's form if it's malformed, and so does
+  any malformed event after a first sample. Only a well-formed event is refused for mixing the two kinds.
 - If no heap has allocated lately, as at the start, spare memory is divided evenly.
 - A trace with no events, two whose names are printed alike, and a line over 65,536 bytes are refused.
 - A last line with no line break is said to be cut short whatever it holds, unless it's too long.
 - As many objects as bytes may be alive, and so may bytes in no objects. A line that leaves too many
-  objects gets that error only if it has no other. It explains OBJECTS, and so does the error for
-  freeing too many objects but not too many bytes.
+  objects gets that error only if it has no other. Unless the line is a sample, it explains that OBJECTS
+  is 1 if it's left out, and so does the error for freeing too many objects but not too many bytes.
 - After a shortfall, the work and the collection speeds cover the events before the one that didn't fit.
   So does whether a fixed multiple fits. Peaks and allocation rates cover the whole trace.
 - A heap that was never collected gets its cost and speed from a trial collection at its peak.
@@ -42,7 +55,8 @@ None.
   It's printed exactly.
 - A bad line that begins in the first 512 KiB of a trace is reported before anything is printed, and
   the earliest such file on the command line goes first. Otherwise the one that's reported is the first
-  that the replay comes to, and `--moves` has by then printed the moves before it.
+  that the replay comes to, and `--moves` has by then printed the moves before it. In a sampled trace,
+  the replay comes to it right after the last good sample.
 - The limits for the end of the trace are the balancer's last ones, and keep rules 1 to 3 even when
   they're rounded. But if a heap has by then grown into its reserve, they're the ones that would follow
   a collection of every heap. Those collections aren't counted as work or listed as moves.
@@ -52,3 +66,5 @@ None.
 - A file is read as far as the size that it had when it was opened. If it shrinks, that's an error.
 - With no setting, a run on a busy machine is no slower than with `STET_CORES=1`, within timing noise.
   That's taken to be a tenth, on average, for the day of 104 million events.
+- A day of six services, sampled every 10 s, takes two seconds at most. Memory doesn't grow with the
+  length of a trace or of its gaps.
