@@ -11,9 +11,9 @@ import ./units { Cost, Memory, kibibyte, mebibyte }
 pub data Profile {
   peak_live: Memory,
   reserve: Memory,
-  allocated: units.Traffic,
-  collection_cost: Cost,   // the average
-  bytes_per_second: i128,  // the speed of its collections
+  allocated: units.Traffic,  // apart from a first sample
+  collection_cost: Cost,     // the average
+  bytes_per_second: i128,    // the speed of its collections
 }
 
 pub fn profiles(replay: Replay) -> List<Profile> {
@@ -21,7 +21,8 @@ pub fn profiles(replay: Replay) -> List<Profile> {
   claim every i, heap in result {
     heap.peak_live == replay.course.peaks[i].live
       and heap.reserve == replay.course.reserves[i]
-      and heap.allocated == replay.course.usages[i].allocated
+      and heap.allocated
+        == max(replay.course.usages[i].allocated - replay.balancing.services[i].first_sample, 0)
   }
 
   List.filled_by(replay.course.reserves.size, i => {
@@ -33,7 +34,7 @@ pub fn profiles(replay: Replay) -> List<Profile> {
     Profile {
       peak_live: replay.course.peaks[i].live,
       reserve: replay.course.reserves[i],
-      allocated: replay.course.usages[i].allocated,
+      allocated: replay.balancing.services[i].counted(replay.course.usages[i].allocated),
       collection_cost: Int(collector.work / collector.collections),
       bytes_per_second: collector.bytes_traced.mul_div(1_000_000_000, collector.work, :floor)
         else panic("a collection takes time, and traces a few bytes a nanosecond at most"),
@@ -109,12 +110,12 @@ spec fn starts_afresh_if_it_must(limits: [Memory], balancing: Balancing) -> Bool
 }
 
 // The limits are within 1% of the square-root rule's, for the real live sizes, what was allocated
-// in this period and the last, and what a collection would cost now.
+// in this period and the last apart from a first sample, and what a collection would cost now.
 spec fn are_fresh_shares(limits: [Memory], machine: Memory, services: [Service]) -> Bool {
   demands = services.map(each => Demand {
     minimum: each.usage.live + each.reserve,
     weight: share.weight_of(
-      max(each.usage.allocated - each.allocated_before_last_period, 0),
+      max(each.usage.allocated - max(each.allocated_before_last_period, each.first_sample), 0),
       each.usage.collection_cost(),
     ),
   })

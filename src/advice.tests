@@ -26,7 +26,7 @@ test "rounding never goes below the minimum" {
 }
 
 test "a profile has the real peak and the average collection" {
-  var replay = Replay(10_000, [0, 0], chosen: 2.0, start: 0)
+  var replay = Replay(10_000, [0, 0], first_samples: [0, 0], chosen: 2.0, start: 0)
   stepping.play(edit replay, 0, Event { usage: Usage { live: 6000, objects: 1, allocated: 6000 } })
   stepping.play(edit replay, 0, Event { usage: Usage { live: 9000, objects: 2, allocated: 9000 } })
   stepping.play(edit replay, 0, Event { usage: Usage { live: 0, objects: 0, allocated: 9000 } })
@@ -53,7 +53,7 @@ test "a profile has the real peak and the average collection" {
 }
 
 test "a heap that's never collected is measured at its peak, and not once it has emptied" {
-  var replay = Replay(10_000, [0], chosen: 2.0, start: 0)
+  var replay = Replay(10_000, [0], first_samples: [0], chosen: 2.0, start: 0)
   stepping.play(edit replay, 0, Event { usage: Usage { live: 4000, objects: 2, allocated: 4000 } })
   stepping.play(edit replay, 0, Event { usage: Usage { live: 0, objects: 0, allocated: 4000 } })
   expect profiles(replay)[0].collection_cost == 1_001_050
@@ -62,7 +62,13 @@ test "a heap that's never collected is measured at its peak, and not once it has
 
 test "closing limits are rounded, but not into a heap's reserve" {
   live = 300 * mebibyte + 1
-  var replay = Replay(501 * mebibyte + 7, [0, 200 * mebibyte + 1], chosen: 2.0, start: 0)
+  var replay = Replay(
+    501 * mebibyte + 7,
+    [0, 200 * mebibyte + 1],
+    first_samples: [0, 0],
+    chosen: 2.0,
+    start: 0,
+  )
   stepping.play(edit replay, 0, Event { usage: Usage { live, objects: 1, allocated: live } })
   expect replay.balancing.balancer.ledger.limits == [301 * mebibyte + 6, 200 * mebibyte + 1]
   expect closing_limits(replay.balancing) == [301 * mebibyte, 200 * mebibyte + 1]
@@ -70,7 +76,21 @@ test "closing limits are rounded, but not into a heap's reserve" {
 
 test "closing limits aren't rounded into the garbage that a heap holds" {
   allocated = 300 * mebibyte + 1
-  var replay = Replay(allocated + 5, [0], chosen: 2.0, start: 0)
+  var replay = Replay(allocated + 5, [0], first_samples: [0], chosen: 2.0, start: 0)
   stepping.play(edit replay, 0, Event { usage: Usage { allocated } })
   expect closing_limits(replay.balancing) == [allocated + 5]
+}
+
+// The first heap has the larger total, but the second has allocated four times as much since.
+test "a first sample takes room, but earns no spare memory" {
+  var replay = Replay(1000, [0, 0], first_samples: [690, 0], chosen: 2.0, start: 0)
+  stepping.play(edit replay, 0, Event { usage: Usage { live: 690, allocated: 690 } })
+  expect replay.balancing.balancer.ledger.limits == [845, 155]
+
+  stepping.play(edit replay, 0, Event { usage: Usage { live: 690, allocated: 790 } })
+  stepping.play(edit replay, 1, Event { usage: Usage { live: 10, allocated: 400 } })
+  expect replay.balancing.balancer.ledger.limits == [790, 210]
+  expect profiles(replay).map(heap => Int(heap.allocated)) == [100, 400]
+  expect suggest(replay) == :steady([790, 210])
+  expect limits_after_collecting(1000, replay.balancing.services) == [790, 210]
 }

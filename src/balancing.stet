@@ -42,14 +42,23 @@ spec fn has_room(balancer: Balancer, heap: Int, allocated: Int) -> Bool {
     and balancer.collectors[heap].occupied_at(allocated) <= balancer.ledger.limits[heap]
 }
 
-pub fn Balancing.new(machine: Memory, reserves: [Memory], start: Time) -> Balancing {
+pub fn Balancing.new(
+  machine: Memory,
+  reserves: [Memory],
+  first_samples: [Memory],
+  start: Time,
+) -> Balancing {
+  require first_samples.size == reserves.size
   claim result.balancer.ledger.machine == machine and has_reserves(result.services, reserves)
   claim (result.shortfall is none) == (reserves.sum() <= machine)
   claim if result.shortfall is some(found) {
     found.time == start and found.missing == reserves.sum() - machine
   }
 
-  services = reserves.map(reserve => Service { reserve })
+  services = List.filled_by(reserves.size, heap => {
+    Service { reserve: reserves[heap], first_sample: first_samples[heap] }
+  })
+
   var balancer = Balancer(machine, reserves.size)
   shortfall = rebalance(edit balancer, services, start, allocation: none)
   Balancing { balancer, shortfall, now: start, services, period_end: start + period_milliseconds }

@@ -11,10 +11,17 @@ import ./units { Memory, Time }
 // So the three can be at different stretches at once.
 pub data Replay { course: Course, rivals: Rivals, balancing: Balancing }
 
-pub fn Replay.new(machine: Memory, reserves: [Memory], chosen: Multiple, start: Time) -> Replay {
+// `first_samples` has the live bytes of each trace's first sample, or 0 if it has no samples.
+pub fn Replay.new(
+  machine: Memory,
+  reserves: [Memory],
+  first_samples: [Memory],
+  chosen: Multiple,
+  start: Time,
+) -> Replay {
   Replay {
     course: Course(machine, reserves, start),
     rivals: Rivals(machine, reserves, chosen),
-    balancing: Balancing(machine, reserves, start),
+    balancing: Balancing(machine, reserves, first_samples, start),
   }
 }

@@ -30,7 +30,7 @@ fn Trial.new(machine: Memory, reserves: [Memory]) -> Trial {
   if missing <= 0 { model.rebalance(edit balanced, machine, 0) }
   Trial {
     machine,
-    replay: Replay(machine, reserves, chosen: 1.5, start: 0),
+    replay: Replay(machine, reserves, reserves.map(_ => Memory(0)), chosen: 1.5, start: 0),
     parsers: List.filled(reserves.size, Parser()),
     balanced,
     multiplied: reserves.map(reserve => ModelHeap { reserve, limit: reserve }),
@@ -141,7 +141,7 @@ test "the model agrees about a heap that empties and goes quiet" {
 }
 
 test "reserves that don't fit are a shortfall at the start" {
-  expect Replay(99, [50, 50], chosen: 2.0, start: 7).balancing.shortfall
+  expect Replay(99, [50, 50], first_samples: [0, 0], chosen: 2.0, start: 7).balancing.shortfall
     == Shortfall { time: 7, missing: 1, allocation: none, live_sizes: [0, 0] }
 }
 
@@ -186,7 +186,8 @@ fn expect_same_in_stretches(seed: u64, heap_count: Size) -> plain.Outcome {
   machine = [needed * 3 / 4, max(needed - 1, 0), needed, needed * 5 / 4, needed * 4][rng.below(5)]
 
   events = plain.merged(traces)
-  var replay = Replay(machine, reserves, chosen: 1.5, start: events[0].1.time)
+  var replay =
+    Replay(machine, reserves, reserves.map(_ => Memory(0)), chosen: 1.5, start: events[0].1.time)
   var columns = Columns {}, moves = plain.moves_of(replay.balancing), played = 0
   var runs = traces.map(each => add_run(edit columns, each))
   while played < events.size {

@@ -8,14 +8,19 @@ pub const period_milliseconds = 30_000
 
 pub data Service {
   reserve: Memory,
+  first_sample: Memory = 0,  // its live bytes, or 0 if the trace has no samples
   usage: Usage = Usage {},
   allocated_before_last_period: Traffic = 0,
   allocated_before_this_period: Traffic = 0,
 }
 
 pub fn Service.recently_allocated(self) -> Traffic {
-  @usage.allocated - @allocated_before_last_period
+  @counted(@usage.allocated) - @counted(@allocated_before_last_period)
 }
+
+// How much of this running total counts in a rate. A first sample's bytes are in the total once
+// it's played, since they take room, but they were allocated before the trace began.
+pub fn Service.counted(self, allocated: Traffic) -> Traffic { max(allocated - @first_sample, 0) }
 
 // `allocated` is all that the service had allocated when the period began.
 pub fn Service.begin_period(edit self, allocated: Traffic) {
@@ -55,4 +60,20 @@ test "an allocation counts in its own period and the next" {
   service.begin_period(200)
   service.begin_period(200)
   expect service.recently_allocated() == 0
+}
+
+test "a first sample counts in no period, whichever it comes in" {
+  var service = Service { reserve: 0, first_sample: 100 }
+  for _ in 0..each(0..3) { service.begin_period(0) }
+  expect service.recently_allocated() == 0
+
+  service.usage.allocated = 130
+  expect service.recently_allocated() == 30
+
+  service.begin_period(130)
+  service.usage.allocated = 135
+  expect service.recently_allocated() == 35
+
+  service.begin_period(135)
+  expect service.recently_allocated() == 5
 }

@@ -32,7 +32,13 @@ fn inputs_of(texts: [Text], piped: Int? = none) -> List<Input> {
 // wakes them late, as a busy machine does, so they leave the ring and come back.
 fn outcome_on_cores(inputs: [Input], machine: Memory, core_count: Size) -> plain.Outcome {
   feeds = Feeds.open(inputs, small)
-  start = Replay(machine, feeds.reserves(fallback: 10), chosen: 2.0, feeds.start())
+  start = Replay(
+    machine,
+    feeds.reserves(fallback: 10),
+    inputs.map(_ => Memory(0)),
+    chosen: 2.0,
+    feeds.start(),
+  )
   with Moves = MoveLog { moves: plain.moves_of(start.balancing) } {
     crew = Crew { core_count, looks_before_sleep: 2 }
     replay = simulate(only: [], () => {
@@ -66,7 +72,7 @@ type Lost {}
 test "a handover that can't be listed stops every core" {
   inputs = inputs_of([List.filled_by(200, time => "{time} alloc 400\n{time} free 400\n").join("")])
   feeds = Feeds.open(inputs, small)
-  start = Replay(1000, feeds.reserves(fallback: 10), chosen: 2.0, feeds.start())
+  start = Replay(1000, feeds.reserves(fallback: 10), first_samples: [0], chosen: 2.0, feeds.start())
   expect simulate(only: [], () => {
     play(inputs, feeds, start, Crew { core_count: 3, looks_before_sleep: 2 }, moved => {
       if moved.now > 100 { fail Lost {} }
