@@ -53,6 +53,8 @@ test "a piece may end anywhere" {
 test "each problem is found, even if it depends on an earlier piece" {
   line = each(
     "1 alloc",
+    "6 sample 7",
+    "6 sample 7 7",
     "name api",
     "reserve 1M",
     "4 alloc 5",

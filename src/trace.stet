@@ -6,6 +6,10 @@
 //   7 alloc 64000 1000   at 7 ms, 1,000 objects that add up to 64,000 bytes
 //   9 free 4096          at 9 ms, an object becomes garbage
 //
+// In place of `alloc` and `free` lines, a trace may have samples:
+//
+//   0 sample 4096 90000 2   at 0 ms, 4,096 bytes are alive in 2 objects, and the counter is at 90,000
+//
 // Blank lines, and lines that begin with #, are ignored. Every line has to end with a line break.
 import ./collector { Usage }
 import ./digits { read_number }
@@ -19,15 +23,21 @@ pub data Event { time: Time = 0, usage: Usage = Usage {} }
 const objects_hint =
   "OBJECTS is 1 if it's left out, so write 0 on every line if objects aren't counted"
 
+const sample_form = "TIME sample LIVE ALLOCATED [OBJECTS]"
+
 pub table Problem  | message: Str {
   bad_event        | "expected TIME alloc|free BYTES [OBJECTS], in whole numbers up to 2^48"
+  bad_sample       | "expected {sample_form}, in whole numbers up to 2^48, or 2^62 for ALLOCATED"
+  mixed_kinds      | "a trace has either `sample` lines or `alloc` and `free` lines, and not both"
   bad_name         | "expected one word after `name`"
   bad_reserve      | "expected one size after `reserve`, such as 32M"
   late_setting     | "`name` and `reserve` may each come once, before the first event"
   time_goes_back   | "the time is earlier than the last event's"
+  early_sample     | "the time is no later than the last sample's"
   frees_too_much   | "this frees more bytes or objects than are alive"
   frees_too_many   | "this frees more bytes or objects than are alive. {objects_hint}"
   empty_objects    | "this leaves more objects alive than bytes. {objects_hint}"
+  empty_in_sample  | "this has more OBJECTS than LIVE bytes. The form is {sample_form}"
   too_much_alive   | "more than 2^48 bytes or objects are alive"
   too_much_traffic | "the trace allocates more than 2^62 bytes in all"
   line_too_long    | "the line is longer than 65,536 bytes"
@@ -40,10 +50,13 @@ pub type Parser {
   pub readonly name: Text? = none,
   pub readonly reserve: Memory? = none,
   last: Event? = none,
+  last_sample: Sample? = none,
   pub readonly line_count: Int = 0,
 }
 
 pub fn Parser.new() -> Parser { Parser {} }
+
+pub fn Parser.is_sampled(self) -> Bool { @last_sample is not none }
 
 // Reads the next line, and returns its event if it has one.
 pub fn Parser.parse_line(edit self, line: [u8], has_break: Bool) -> Event? {
@@ -78,9 +91,28 @@ fn Parser.read(edit self, line: [u8], has_break: Bool) -> Event? {
     return none
   }
 
-  change = parse_change(words) else fail Problem.bad_event
-  @last = (@last else Event {}).after(change)
+  if @is_sampled() or (@last is none and is_meant_as_sample(words)) {
+    sample = expect_sample(words)
+    @last = (@last else Event {}).after_sample(sample, previous: @last_sample)
+    @last_sample = sample
+  } else {
+    @last = (@last else Event {}).after(expect_change(words))
+  }
+
   @last
+}
+
+fn is_meant_as_sample(words: [[u8]]) -> Bool { words.first_items(2).any(word => word == "sample") }
+
+fn expect_change(words: [[u8]]) -> Change {
+  if parse_change(words) is some(change) { return change }
+  if parse_sample(words) is not none { fail Problem.mixed_kinds }
+  fail if is_meant_as_sample(words) { Problem.bad_sample } else { Problem.bad_event }
+}
+
+fn expect_sample(words: [[u8]]) -> Sample {
+  if parse_sample(words) is some(sample) { return sample }
+  fail if parse_change(words) is none { Problem.bad_sample } else { Problem.mixed_kinds }
 }
 
 // This has room for three numbers and what's between them.
@@ -120,14 +152,14 @@ pub inline fn usual_change(text: [u8]) -> (Change, Size)? {
   (change, line_break + 1)
 }
 
-// Reads a line that comes after the first event. Returns none if it's blank or a comment.
+// Reads a line that comes after a first `alloc` or `free`. Returns none if it's blank or a comment.
 pub fn parse_later_line(line: [u8], has_break: Bool) -> Change? {
   check_whole(line, has_break)
   words = line.words().list()
   first = try words.first()
   if first.starts_with("#") { return none }
   if first == "name" or first == "reserve" { fail Problem.late_setting }
-  parse_change(words) else fail Problem.bad_event
+  expect_change(words)
 }
 
 // What one event's line says.
@@ -181,4 +213,62 @@ pub inline fn Event.after(self, change: Change) -> Event {
 
   if usage.objects > usage.live { fail Problem.empty_objects }
   Event { time: change.time, usage }
+}
+
+// What one sample's line says.
+data Sample { time: Time, live: Memory, counter: Traffic, objects: Memory }
+
+fn parse_sample(words: [[u8]]) -> Sample? {
+  if not 4 <= words.size <= 5 or words[1] != "sample" { return none }
+
+  Sample {
+    time: try Time.of(try words[0].parse_digits(10)),
+    live: try Memory.of(try words[2].parse_digits(10)),
+    counter: try Traffic.of(try words[3].parse_digits(10)),
+    objects: if words.size == 5 { try Memory.of(try words[4].parse_digits(10)) } else { 0 },
+  }
+}
+
+// The totals at a sample, if these are the ones at the previous sample, or all 0 before the first.
+fn Event.after_sample(self, sample: Sample, previous: Sample?) -> Event {
+  // It fails for exactly the samples that are impossible, or too large to count.
+  spec allocated = @usage.allocated + allocation(previous, sample)
+  claim succeeds
+    == (sample.time > (previous?.time else -1)
+      and sample.objects <= sample.live
+      and allocated <= units.max_traffic)
+  claim if succeeds {
+    result.time == sample.time
+      and result.usage.live == sample.live
+      and result.usage.objects == sample.objects
+      and result.usage.allocated == allocated
+  }
+
+  var bytes: Traffic = sample.live
+  if previous is some(earlier) {
+    if sample.time <= earlier.time { fail Problem.early_sample }
+
+    // A counter falls when its service restarts, and a runtime may report its live size late.
+    restarted = sample.counter < earlier.counter
+    counted = if restarted { sample.counter } else { sample.counter - earlier.counter }
+    bytes = max(counted, sample.live - earlier.live)
+  }
+
+  if bytes > units.max_traffic - @usage.allocated { fail Problem.too_much_traffic }
+  if sample.objects > sample.live { fail Problem.empty_in_sample }
+  Event {
+    time: sample.time,
+    usage: Usage {
+      live: sample.live,
+      objects: sample.objects,
+      allocated: @usage.allocated + bytes,
+    },
+  }
+}
+
+// The bytes that a sample adds to its heap, alive or not.
+spec fn allocation(previous: Sample?, sample: Sample) -> Int {
+  earlier = previous else return sample.live
+  rise = sample.counter - earlier.counter
+  max(if rise >= 0 { rise } else { sample.counter }, sample.live - earlier.live)
 }

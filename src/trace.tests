@@ -67,3 +67,62 @@ test "a line that leaves too many objects keeps any other error that it has" {
   churn = "1 alloc 281474976710656\n1 free 281474976710656\n".repeat(1 << 14)
   expect_problem(churn + "1 alloc 1 2", (1 << 15) + 1, :too_much_traffic)
 }
+
+test "a sample holds running totals too, which begin with its first live size" {
+  text = "\u{feff}5 sample 100 7000 3\n# note\n 9\tsample 60  7500 \r\n"
+  expect events_of(text) == [
+    Event { time: 5, usage: Usage { live: 100, objects: 3, allocated: 100 } },
+    Event { time: 9, usage: Usage { live: 60, objects: 0, allocated: 600 } },
+  ]
+}
+
+fn allocated_by(later: Str) -> Int {
+  events_of("0 sample 500 9000\n1 sample {later}")[1].usage.allocated - 500
+}
+
+test "a sample allocates its counter's rise, or its value after a restart, or else its growth" {
+  expect allocated_by("500 9600") == 600 and allocated_by("400 9000") == 0
+  expect allocated_by("100 8999") == 8999 and allocated_by("100 0") == 0
+  expect allocated_by("900 9100") == 400 and allocated_by("900 100") == 400
+}
+
+test "a malformed sample is refused, wherever it is" {
+  line = each(
+    "1 sample",
+    "1 sample 5",
+    "sample 5 5",
+    "1 sample 5 5 1 1",
+    "1 sample 5K 5",
+    "1 sample 5 -5",
+    "1 sample 5 1e3",
+    "281474976710657 sample 5 5",
+    "1 sample 281474976710657 5",
+    "1 sample 5 4611686018427387905",
+    "1 sample 5 99999999999999999999",
+    "1 sample 5 5 281474976710657",
+  )
+  expect_problem("{each("# first", "0 sample 5 5", "0 alloc 5")}\n{line}\n", 2, :bad_sample)
+}
+
+test "each other problem with a sample names its line" {
+  expect_problem("1 sample 5 5\n2 smaple 5 5", 2, :bad_sample)
+  expect_problem("1 sample 5 5\n2 {each("alloc", "free")} 5", 2, :mixed_kinds)
+  expect_problem("1 alloc 5\n2 sample 5 5", 2, :mixed_kinds)
+  expect_problem("1 sample 5 5\nreserve 1M", 2, :late_setting)
+  expect_problem("1 sample 5 5\n1 sample 5 5", 2, :early_sample)
+  expect_problem("1 sample 5 5\n0 sample 5 5 6", 2, :early_sample)
+  expect_problem("1 sample 5 5 6", 1, :empty_in_sample)
+  expect_problem("1 sample 5 5 5\n2 sample 0 5 1", 2, :empty_in_sample)
+}
+
+test "samples may allocate 2^62 bytes, counting the first live size" {
+  most = units.max_traffic
+  expect events_of("0 sample 5 5\n1 sample 5 {most}")[1].usage.allocated == most
+  expect events_of("0 sample 5 {most}\n1 sample 5 {most}")[1].usage.allocated == 5
+  expect_problem("0 sample 5 4\n1 sample 5 {most} {each(0, 6)}", 2, :too_much_traffic)
+  expect_problem(
+    "0 sample 0 0\n1 sample 0 {most}\n2 sample 0 0\n3 sample 0 {most}",
+    4,
+    :too_much_traffic,
+  )
+}
