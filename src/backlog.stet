@@ -29,6 +29,26 @@ pub fn Backlog.count(self) -> Size { @run.count() }
 // The latest event that has come through here, whether or not it's still waiting.
 pub fn Backlog.last_event(self) -> Event { @run.event(@columns, @run.last) }
 
+// Forgets the events that have been played, but for the last, so that their rows are used again.
+pub fn Backlog.compact(edit self) {
+  count = @count()
+  @columns.move_rows(to: 0, from: @run.before, count: count + 1)
+  (@run.before, @run.last) = (0, count)
+}
+
+// Adds events that are made here, and don't come in a run.
+pub inline fn Backlog.extend(edit self, count: Size, event_at: fn(Size) -> Event) {
+  first = @run.last + 1
+  @columns.reserve(first + count)
+  for at in 0..count {
+    event = event_at(at)
+    @columns.set(first + at, Row { ..difference(event.usage, @run.origin), time: event.time })
+    if event.usage.live > @run.peak.live { @run.peak = event.usage }
+  }
+
+  @run.last += count
+}
+
 // Takes in a run, and gives back in its place all the events that are no later than this time.
 //
 // The run's origin has to be the last event's usage, and it needs a spare row in front for each

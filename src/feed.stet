@@ -5,6 +5,7 @@ import ./block { Scratch }
 import ./columns { Columns }
 import ./input { Input, Source }
 import ./lines { Lines }
+import ./sampler { Sampler }
 import ./schedule { Outlook }
 import ./trace { BadLine, Parser }
 import ./units { Time }
@@ -50,6 +51,7 @@ pub type Feed {
   pub progress: Progress,
   planned_to: Size,
   source: Source,
+  pub readonly sampler: Sampler?,  // which takes the place of pieces, if the trace has samples
 }
 
 pub fn bad_trace(input: Input, bad: BadLine) -> BadTrace {
@@ -79,7 +81,8 @@ pub fn Feed.open(input: Input, take source: Source) -> Feed? {
         line_count: parser.line_count,
       }
 
-      return Feed { settings: parser, progress, planned_to: offset, source }
+      sampler = if parser.is_sampled() { some(Sampler(parser, event, offset)) } else { none }
+      return Feed { settings: parser, progress, planned_to: offset, source, sampler }
     }
   }
 
@@ -89,6 +92,14 @@ pub fn Feed.open(input: Input, take source: Source) -> Feed? {
 // Looks for a bad line before this offset, and learns how dense the trace begins. It keeps no
 // events.
 pub fn Feed.look_ahead(edit self, input: Input, end: Size) {
+  if @sampler is some(sampler) {
+    sampler.look_ahead(input, edit @source, end, opening_piece_bytes) catch BadLine(bad) {
+      fail bad_trace(input, bad)
+    }
+
+    return
+  }
+
   var trial = copy @progress, lines = Lines.with_capacity(opening_piece_bytes), batch = Batch()
   var columns = Columns {}, scratch = Scratch()
   while trial.offset < end and not @source.ends_by(trial.offset) {
@@ -105,13 +116,28 @@ pub fn Feed.look_ahead(edit self, input: Input, end: Size) {
   }
 }
 
+// Gives a sampled trace this many more steps, if it has fewer than that waiting.
+pub fn Feed.top_up(edit self, input: Input, step_count: Size, piece_bytes: Size) {
+  edit sampler = @sampler else return
+  edit backlog = @progress.backlog
+  if backlog.count() >= step_count { return }
+  backlog.compact()
+  sampler.add_steps(input, edit @source, edit backlog, step_count, piece_bytes) catch BadLine(bad) {
+    @progress.bad_line = bad
+  }
+
+  @progress.last_time = backlog.last_event().time
+}
+
 // Whether all of its events have been parsed.
 pub fn Feed.has_ended(self) -> Bool {
+  if @sampler is some(sampler) { return sampler.has_ended }
   @progress.bad_line is none and @source.ends_by(@progress.offset)
 }
 
 // Returns none if there's nothing more to plan. Times are counted from `now`, to keep them precise.
 pub fn Feed.outlook(self, heap: Size, now: Int) -> Outlook? {
+  if @sampler is not none { return none }
   if @progress.bad_line is not none or @source.ends_by(@planned_to) { return none }
   density = @progress.bytes_per_millisecond
   time = F64(@progress.last_time - now) + F64(@planned_to - @progress.offset) / density

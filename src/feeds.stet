@@ -69,6 +69,11 @@ pub fn Feeds.reserves(self, fallback: Memory) -> List<Memory> {
   @feeds.map(feed => feed.settings.reserve else fallback)
 }
 
+// The live bytes of each trace's first sample, or 0 if it has no samples.
+pub fn Feeds.first_samples(self) -> List<Memory> {
+  @feeds.map(feed => feed.sampler?.first_live else 0)
+}
+
 // The time of the first event. No job may have been lined up yet.
 pub fn Feeds.start(self) -> Time { @time_reached() }
 
@@ -100,10 +105,13 @@ pub fn Feeds.plan(edit self, inputs: [Input], edit job: Job) {
 pub type Sequel = more | end | bad_line(BadTrace)
 
 // Takes the job's events, and gives it back all that no unread one could come before. Jobs have to
-// come in the order that they were planned.
+// come in the order that they were planned. A sampled trace's steps are made here, about as many at
+// a time as its share of a job would have lines.
 pub fn Feeds.line_up(edit self, inputs: [Input], edit job: Job) -> Sequel {
+  step_count = max(@sizes.job / @feeds.size, @sizes.least_piece).ceil_div(usual_line_bytes)
   var horizon = Turn { time: Int.max_value(), heap: 0 }
   for heap, edit feed in @feeds {
+    feed.top_up(inputs[heap], step_count, @sizes.least_piece)
     edit batch = job.batches[heap]
     if job.pieces[heap].take() is some(piece) {
       feed.progress.add(edit batch, job.columns, piece.to)

@@ -1,6 +1,7 @@
 import io
 import random
 import system { FakeDisk }
+import ./counters { Sample }
 import ./plain
 import ./samples
 import ./stepping
@@ -219,4 +220,60 @@ test "a file that shrinks is an error, and one that grows is read as it was" {
 
   Fs.files["./0"] = copy "1 alloc 1\n".bytes
   expect job.parse(inputs) fails io.Error { reason: :busy, .. }
+}
+
+test "steps come in order among other events, whatever the size of a job" (seed: u64) {
+  var rng = random.new(seed)
+  traces = List.filled_by(1 + rng.below(5), _ => samples.random_trace(edit rng, 1000, most: 300))
+  texts = traces.map(each => "# start\n".repeat(rng.below(3) * 400) + each.text)
+  piped = List.filled_by(rng.below(3), _ => Int(rng.below(texts.size)))
+  reading = read_all(texts, random_sizes(edit rng), job_count: 1 + rng.below(4), piped)
+  expect reading.error is none and reading.events == plain.merged(traces.map(each => each.events))
+}
+
+test "damaged samples read as they do line by line, from a file or a pipe" (seed: u64) {
+  var rng = random.new(seed)
+  found = counters.random_samples(edit rng, 0, 1 << rng.below(40), longest_gap: 30, most: 300)
+  var text = counters.text_of(found).into_bytes()
+  text[rng.below(text.size)] = "0 \n\r#x9".bytes[rng.below(7)]
+  if rng.below(2) == 0 { text.truncate(rng.below(text.size)) }
+  _ = expect_same_as_line_by_line(text.utf8_lossy(), random_sizes(edit rng))
+}
+
+test "a sampled trace may end anywhere" {
+  text = "name a\n1 sample 100 7\r\n# note\n\n25 sample 25 200 2\n90 sample 120 3\n"
+  sizes = Sizes { job: 64, least_piece: each(1, 7, 64), checked_first: each(0, 100) }
+  for size in 0..=text.size { _ = expect_same_as_line_by_line(text[..size], sizes) }
+}
+
+test "a sample's line may be as long as any other" {
+  size = each(max_line_bytes, max_line_bytes + 1)
+  text = "5 sample 1 1\n" + "6 sample 1".pad_end(size - 1) + "1\n7 sample 1 1\n"
+  sizes = Sizes { job: 9000, least_piece: 1000, checked_first: each(0, 512 * 1024) }
+  expect (expect_same_as_line_by_line(text, sizes) is none) == (size == max_line_bytes)
+}
+
+// Up to 500 ms, the first has 51 events, and so has the second. The third's at 500 comes after.
+test "a bad sample is come to right after the last good one" {
+  texts: List<Text> = [
+    "0 sample 1 1\n900 sample 1 1\nwrong\n",
+    "0 sample 1 1\n500 sample 1 1\n600 alloc 1\n",
+    "1 alloc 1\n500 alloc 1\n",
+  ]
+
+  reading =
+    read_all(texts, Sizes { job: each(1, 300, 9000), least_piece: 1, checked_first: 0 }, each(1, 3))
+  expect reading.error == "1:3: {Problem.mixed_kinds.message}" and reading.events.size == 103
+}
+
+test "few steps wait at once, however long a gap is and however dense the other traces are" {
+  long = samples.sampled_trace(List.filled_by(3, at => {
+    Sample { time: 200_000 * at, live: 5, counter: 99 * at, objects: 0 }
+  }))
+
+  line = each("sample 1 1", "alloc 1")
+  dense = List.filled_by(3000, time => "{time} {line}\n").join("")
+  sizes = Sizes { job: 1000, least_piece: 100, checked_first: 0 }
+  reading = read_all([long.text, dense], sizes, job_count: 4)
+  expect reading.events.size == 23_001 and reading.most_waiting < 500
 }

@@ -54,13 +54,8 @@ fn run(options: Options) -> u8 {
   names = copy traces.names
   reserves = traces.reserves(fallback: options.reserve.bytes)
 
-  start = Replay(
-    options.memory.bytes,
-    reserves,
-    reserves.map(_ => Memory(0)),
-    options.multiple,
-    traces.start(),
-  )
+  start =
+    Replay(options.memory.bytes, reserves, traces.first_samples(), options.multiple, traces.start())
   if options.moves {
     print(report.moves_heading + report.move_lines(start.balancing, names))
   }

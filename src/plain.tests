@@ -5,13 +5,14 @@ import ./balancing { Allocation, Balancing, Shortfall }
 import ./collector { Collector, Usage }
 import ./course { PeakNeed }
 import ./fixed { Multiple }
+import ./gap { Gap }
 import ./ledger { Move }
 import ./replay { Replay }
 import ./service { Service }
 import ./trace { BadLine, Event, Parser }
 import ./units { Memory, Time }
 
-// Returns the events, and the bad line that ended them.
+// Returns the events, which for samples are their steps, and the bad line that ended them.
 pub fn parse(text: [u8]) -> (List<Event>, BadLine?) {
   var parser = Parser(), events = List<Event>()
   lines = text.split('\n').list()
@@ -19,7 +20,13 @@ pub fn parse(text: [u8]) -> (List<Event>, BadLine?) {
     is_last = at == lines.size - 1
     if is_last and line.is_empty() { break }
     found = parser.parse_line(line, has_break: not is_last) catch bad { return (events, bad) }
-    if found is some(event) { events.push(event) }
+    event = found else continue
+    if parser.is_sampled() and events.last() is some(earlier) {
+      gap = Gap { earlier, later: event }
+      for number in 1..=gap.step_count() { events.push(gap.step(number)) }
+    } else {
+      events.push(event)
+    }
   }
 
   (events, none)
@@ -74,10 +81,12 @@ pub fn play(
   reserves: [Memory],
   chosen: Multiple,
   traces: [List<Event>],
+  first_samples: [Memory] = [],
 ) -> Outcome {
   events = merged(traces)
   start = events[0].1.time
   var services = reserves.map(reserve => Service { reserve })
+  for heap, bytes in first_samples { services[heap].first_sample = bytes }
   var balancer = Balancer(machine, services.size), period_end = start + 30_000
   var outcome = Outcome {
     now: start,

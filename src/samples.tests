@@ -1,8 +1,10 @@
 // Generates traces.
 import random
 import ./collector { Usage }
+import ./counters
 import ./lines { Lines }
 import ./trace { Event }
+import ./units { Memory }
 
 // Traces differ in how dense and how spiky they are, and in whether they grow. Some begin late, and
 // some have long gaps, or long runs of events at one time.
@@ -59,6 +61,33 @@ pub fn random_text(edit rng: random.Rng) -> Text {
   start = max(10.pow(rng.below(15)) - rng.below(50_000), 0)
   events = random_events(edit rng, start, scale: 1 << rng.below(34), most: 1000)
   text_of(edit rng, events)
+}
+
+// A trace's text, and the events that it should be played as.
+pub data Trace { text: Text, events: List<Event>, first_sample: Memory = 0 }
+
+pub fn sampled_trace(samples: [counters.Sample]) -> Trace {
+  var events = List<Event>(), allocated = 0
+  for step in counters.steps_of(samples) {
+    allocated += step.bytes
+    usage = Usage { live: step.live, objects: step.objects, allocated }
+    events.push(Event { time: step.time, usage })
+  }
+
+  Trace { text: counters.text_of(samples), events, first_sample: samples[0].live }
+}
+
+// Two in three are sampled. Each has up to about this many events.
+pub fn random_trace(edit rng: random.Rng, scale: Int, most: Int) -> Trace {
+  if rng.below(3) == 0 {
+    events = random_events(edit rng, 0, scale, most)
+    return Trace { text: text_of(edit rng, events), events }
+  }
+
+  (start, steps_per_gap) = (rng.below(1 << rng.below(17)), 1 << rng.below(6))
+  sampled_trace(
+    counters.random_samples(edit rng, start, scale, 10 * steps_per_gap, most / steps_per_gap)
+  )
 }
 
 pub fn read_lines(edit lines: Lines, text: [u8], from: Size, to: Size) {

@@ -32,13 +32,8 @@ fn inputs_of(texts: [Text], piped: Int? = none) -> List<Input> {
 // wakes them late, as a busy machine does, so they leave the ring and come back.
 fn outcome_on_cores(inputs: [Input], machine: Memory, core_count: Size) -> plain.Outcome {
   feeds = Feeds.open(inputs, small)
-  start = Replay(
-    machine,
-    feeds.reserves(fallback: 10),
-    inputs.map(_ => Memory(0)),
-    chosen: 2.0,
-    feeds.start(),
-  )
+  start =
+    Replay(machine, feeds.reserves(fallback: 10), feeds.first_samples(), chosen: 2.0, feeds.start())
   with Moves = MoveLog { moves: plain.moves_of(start.balancing) } {
     crew = Crew { core_count, looks_before_sleep: 2 }
     replay = simulate(only: [], () => {
@@ -59,6 +54,16 @@ test "any number of cores get the plain program's answer" (seed: u64) {
     == plain.play(machine, List.filled(traces.size, Memory(10)), 2.0, traces)
 }
 
+test "any number of cores get the plain program's answer for sampled traces too" (seed: u64) {
+  var rng = random.new(seed)
+  traces = List.filled_by(1 + rng.below(4), _ => samples.random_trace(edit rng, 100, most: 80))
+  inputs = inputs_of(traces.map(each => each.text), piped: each(none, some(0)))
+  (machine, reserves) = (200 << rng.below(5), List.filled(traces.size, Memory(10)))
+  (events, first_samples) = (traces.map(each => each.events), traces.map(each => each.first_sample))
+  expect outcome_on_cores(inputs, machine, core_count: 1 + rng.below(4))
+    == plain.play(machine, reserves, 2.0, events, first_samples)
+}
+
 test "a bad line stops every core" {
   inputs = inputs_of(
     ["1 alloc 1\n".repeat(100) + "wrong\n", "2 alloc 1\n".repeat(500)],
@@ -72,7 +77,8 @@ type Lost {}
 test "a handover that can't be listed stops every core" {
   inputs = inputs_of([List.filled_by(200, time => "{time} alloc 400\n{time} free 400\n").join("")])
   feeds = Feeds.open(inputs, small)
-  start = Replay(1000, feeds.reserves(fallback: 10), first_samples: [0], chosen: 2.0, feeds.start())
+  start =
+    Replay(1000, feeds.reserves(fallback: 10), feeds.first_samples(), chosen: 2.0, feeds.start())
   expect simulate(only: [], () => {
     play(inputs, feeds, start, Crew { core_count: 3, looks_before_sleep: 2 }, moved => {
       if moved.now > 100 { fail Lost {} }

@@ -1,0 +1,93 @@
+// Reads a sampled trace, and turns its samples into steps as they're needed.
+//
+// One short line can stand for 10,000 steps, so these traces are paced by their steps and not by
+// their bytes. Their lines are few, and are read in order.
+import ./backlog { Backlog }
+import ./gap { Gap }
+import ./input { Input, Source }
+import ./lines { Lines }
+import ./trace { BadLine, Event, Parser }
+import ./units { Memory }
+
+pub type Sampler {
+  pub readonly first_live: Memory,
+  pub readonly has_ended: Bool = false,
+  parser: Parser,
+  offset: Size,               // the lines that begin before this have been parsed
+  bad_line: BadLine? = none,  // which comes right after the last of `coming`
+  reached: Event,             // the last sample that the steps have got to
+  coming: Deque<Event> = Deque(),
+  steps_taken: Int = 0,  // toward the first of those
+}
+
+// The parser has just read the first sample, whose line ends at this offset.
+pub fn Sampler.new(take parser: Parser, first: Event, offset: Size) -> Sampler {
+  Sampler { first_live: first.usage.live, parser, offset, reached: first }
+}
+
+// Fails if a bad line begins before this offset.
+pub fn Sampler.look_ahead(self, input: Input, edit source: Source, end: Size, piece_bytes: Size) {
+  var trial = copy self
+  while trial.offset < end and not source.ends_by(trial.offset) {
+    trial.read_to(min(trial.offset + piece_bytes, end), input, edit source)
+    if trial.bad_line is some(bad) { fail bad }
+    trial.coming.clear()
+  }
+}
+
+// Adds this many steps to the backlog, unless the trace ends first. It fails with a bad line only
+// once all the steps before that have been added.
+pub fn Sampler.add_steps(
+  edit self,
+  input: Input,
+  edit source: Source,
+  edit backlog: Backlog,
+  count: Size,
+  piece_bytes: Size,
+) {
+  var left = count
+  while left > 0 and not @has_ended {
+    if @coming.first() is some(later) {
+      left -= @step_through(Gap { earlier: @reached, later }, edit backlog, most: left)
+    } else if @bad_line is some(bad) {
+      fail bad
+    } else if source.ends_by(@offset) {
+      @has_ended = true
+    } else {
+      source.forget_before(@offset)
+      @read_to(@offset + piece_bytes, input, edit source)
+    }
+  }
+}
+
+// Returns how many steps it took.
+fn Sampler.step_through(edit self, gap: Gap, edit backlog: Backlog, most: Size) -> Size {
+  taken = @steps_taken
+  count = min(gap.step_count() - taken, most)
+  backlog.extend(count, at => gap.step(taken + at + 1))
+  @steps_taken += count
+  if @steps_taken == gap.step_count() {
+    (@reached, @steps_taken) = (gap.later, 0)
+    _ = @coming.pop_front()
+  }
+
+  count
+}
+
+// Parses the lines that begin before this offset, as far as the first that's bad.
+fn Sampler.read_to(edit self, offset: Size, input: Input, edit source: Source) {
+  var lines = Lines()
+  source.read_lines(input, edit lines, @offset, offset)
+  @offset = offset
+  var rest = lines.text()
+  while not rest.is_empty() {
+    (line, after) = rest.cut('\n')
+    rest = after else rest[rest.size..]
+    found = @parser.parse_line(line, has_break: after is not none) catch bad {
+      @bad_line = bad
+      return
+    }
+
+    if found is some(sample) { @coming.push_back(sample) }
+  }
+}
