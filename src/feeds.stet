@@ -4,6 +4,7 @@ import printf
 import ./feed { BadTrace, Feed, bad_trace }
 import ./input { Input, Source }
 import ./job { Job }
+import ./sampler { Sampling }
 import ./schedule { Outlook }
 import ./units { Memory, Time }
 import ./window { Turn }
@@ -71,8 +72,11 @@ pub fn Feeds.reserves(self, fallback: Memory) -> List<Memory> {
 
 // The live bytes of each trace's first sample, or 0 if it has no samples.
 pub fn Feeds.first_samples(self) -> List<Memory> {
-  @feeds.map(feed => feed.sampler?.first_live else 0)
+  @feeds.map(feed => feed.sampler?.sampling.first_live else 0)
 }
+
+// Each trace's, as far as it has been read, or none if it has no samples.
+pub fn Feeds.samplings(self) -> List<Sampling?> { @feeds.map(feed => feed.sampler?.sampling) }
 
 // The time of the first event. No job may have been lined up yet.
 pub fn Feeds.start(self) -> Time { @time_reached() }

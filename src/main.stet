@@ -61,12 +61,12 @@ fn run(options: Options) -> u8 {
   }
 
   crew = Crew.for_inputs(inputs, sizes.job)
-  replay = session.play(inputs, traces, start, crew, moved => {
+  (replay, samplings) = session.play(inputs, traces, start, crew, moved => {
     if options.moves { print(report.move_lines(moved, names)) }
   })
 
   if options.moves { print("\n") }
-  print(report.report(replay, names))
+  print(report.report(replay, names, samplings))
   if replay.balancing.shortfall is none { 0 } else { exit_shortfall }
 }
 

@@ -411,3 +411,235 @@ test "there's no hint if the line allocates just its reserve, or the reserves al
     expect result.stdout.contains("more memory, the whole trace would fit.\n\nMeasurements")
   })
 }
+
+test "two services' counters get a whole report" with scenarios {
+  web = """
+    reserve 64M
+    1798761600000 sample 209715200 329853488332800 3000000
+    1798761660000 sample 272629760 329866373234688 4000000
+    1798761720000 sample 230686720 329876036911104 3500000
+
+    """
+
+  steady = """
+    reserve 128M
+    1798761607000 sample 1073741824 53687091200
+    1798761667000 sample 1094713344 53812920320
+
+    """
+
+  with_tool(() => {
+    write_file("web.trace", web)
+    write_file("cache.trace", steady)
+    result = run_command("-m 2G web.trace cache.trace")
+    expect result.exit_code == 0 and result.stdout == """
+      Replayed 5 events of 2 heaps over 00:02:00.000, on a machine of 2.0 GiB.
+      Live sizes plus reserves peak at 1.5 GiB (1,566,223,019 bytes), at time 1798761660000 (00:01:00.000 in).
+      Peaks between samples can't be seen. The longest gap is 00:01:00.000, in web.
+
+      Suggested limits, safe for the whole trace
+        heap   limit
+        web     826M
+        cache  1221M
+        total  2047M
+
+      Measurements
+        heap   peak live    reserve  allocation rate  collection speed
+        web    260.0 MiB   64.0 MiB      179.2 MiB/s         1.5 GiB/s
+        cache    1.0 GiB  128.0 MiB        1.0 MiB/s         3.7 GiB/s
+
+      Collection work, with the limits moving as the trace plays
+        heap         square root  fixed 2x  fixed 1.5x
+        web              5.370 s  13.960 s    27.926 s
+        cache            0.269 s   0.269 s     0.269 s
+        total            5.640 s  14.230 s    28.195 s
+        collections           36        93         185
+      Against fixed 2x, which goes 519.1 MiB OVER the machine: 60.4% less work.
+      Against fixed 1.5x, the best that fits, which uses up to 1.9 GiB: 80.0% less work.
+
+      """
+  })
+}
+
+test "steps and ordinary lines share a run" with scenarios {
+  with_tool(() => {
+    write_file("a.trace", "0 sample 100 5000 10\n25 sample 200 6000 20\n")
+    write_file("b.trace", "0 alloc 200\n16 alloc 50\n")
+    result = run_command("-m 1000 --reserve 100 --moves a.trace b.trace")
+    expect result.exit_code == 0 and result.stdout == """
+      time limit total heap
+      0 500 500 a
+      0 500 1000 b
+      16 324 824 b
+      16 675 999 a
+
+      Replayed 4 events of 2 heaps over 00:00:00.025, on a machine of 1000 B.
+      Live sizes plus reserves peak at 650 B, at time 25 (00:00:00.025 in).
+      Peaks between samples can't be seen. The longest gap is 00:00:00.025, in a.
+
+      Suggested limits, safe for the whole trace
+        heap   limit
+        a        533
+        b        466
+        total    999
+
+      Measurements
+        heap  peak live  reserve  allocation rate  collection speed
+        a         200 B    100 B       39.1 KiB/s       162.0 KiB/s
+        b         250 B    100 B        9.8 KiB/s       244.1 KiB/s
+
+      Collection work, with the limits moving as the trace plays
+        heap         square root  fixed 2x  fixed 1x
+        a                0.001 s   0.003 s   0.003 s
+        b                0.000 s   0.001 s   0.001 s
+        total            0.001 s   0.004 s   0.004 s
+        collections            1         4         4
+      Against fixed 2x, which uses up to 800 B: 75.0% less work.
+      Against fixed 1x, the best that fits, which uses up to 600 B: 75.0% less work.
+
+      """
+  })
+}
+
+test "a restart and a late live size both count as allocation" with scenarios {
+  with_tool(() => {
+    write_file("restart.trace", "0 sample 500 9000\n1000 sample 500 9600\n2000 sample 100 300\n")
+    write_file("lag.trace", "0 sample 200 700\n1000 sample 900 800\n2000 sample 900 800\n")
+    result = run_command("-m 10000 --reserve 100 restart.trace lag.trace")
+    expect result.exit_code == 0 and result.stdout == """
+      Replayed 6 events of 2 heaps over 00:00:02.000, on a machine of 9.8 KiB.
+      Live sizes plus reserves peak at 1.6 KiB (1,600 bytes), at time 1000 (00:00:01.000 in).
+      Peaks between samples can't be seen. The longest gap is 00:00:01.000, in restart.
+
+      Suggested limits, safe for the whole trace
+        heap     limit
+        restart   5063
+        lag       4936
+        total     9999
+
+      Measurements
+        heap     peak live  reserve  allocation rate  collection speed
+        restart      500 B    100 B          450 B/s       488.2 KiB/s
+        lag          900 B    100 B          350 B/s       878.7 KiB/s
+
+      Collection work, with the limits moving as the trace plays
+        heap         square root  fixed 2x  fixed 4.5x
+        restart          0.000 s   0.002 s     0.001 s
+        lag              0.000 s   0.003 s     0.001 s
+        total            0.000 s   0.005 s     0.002 s
+        collections            0         5           2
+      Against fixed 2x, which uses up to 2.6 KiB: 100.0% less work.
+      Against fixed 4.5x, the best that fits, which uses up to 3.1 KiB: 100.0% less work.
+
+      """
+  })
+}
+
+test "a shortfall may come at a step" with scenarios {
+  with_tool(() => {
+    write_file("leak.trace", "0 sample 104857600 0\n3600000 sample 1153433600 2147483648\n")
+    write_file("idle.trace", "0 alloc 209715200 0\n")
+    result = run_command("-m 1G --reserve 0 leak.trace idle.trace")
+    expect result.exit_code == 1 and result.stdout == """
+      Replayed 3 events of 2 heaps over 01:00:00.000, on a machine of 1.0 GiB.
+      Live sizes plus reserves peak at 1.3 GiB (1,363,148,800 bytes), at time 3600000 (01:00:00.000 in).
+      Peaks between samples can't be seen. The longest gap is 01:00:00.000, in leak.
+
+      SHORTFALL of 102.4 KiB (104,858 bytes) at time 2606760 (00:43:26.760 in)
+      When leak next needed room, the minimums didn't fit, so balancing stopped there.
+        heap       live  reserve    minimum
+        leak  824.1 MiB      0 B  824.1 MiB
+        idle  200.0 MiB      0 B  200.0 MiB
+      With 276.0 MiB (289,406,976 bytes) more memory, the whole trace would fit.
+
+      Measurements
+        heap  peak live  reserve  allocation rate  collection speed
+        leak    1.1 GiB      0 B      582.5 KiB/s         3.7 GiB/s
+        idle  200.0 MiB      0 B       56.9 KiB/s         3.7 GiB/s
+
+      Collection work, up to the shortfall
+        heap         square root  fixed 2x   fixed 1x
+        leak             2.758 s   0.536 s  884.202 s
+        idle             0.053 s   0.053 s    0.053 s
+        total            2.811 s   0.590 s  884.256 s
+        collections           15         7      7,242
+      Against fixed 2x, which goes 838.2 MiB OVER the machine: 376.7% more work.
+      Against fixed 1x, the best that fits until the shortfall, which uses up to 1.0 GiB: 99.7% less work.
+
+      """
+  })
+}
+
+test "a shortfall may come at a first sample" with scenarios {
+  with_tool(() => {
+    write_file("one.trace", "5 sample 950 123456 7\n")
+    result = run_command("-m 1000 --reserve 100 one.trace")
+    expect result.exit_code == 1 and result.stdout == """
+      Replayed 1 event of 1 heap over 00:00:00.000, on a machine of 1000 B.
+      Live sizes plus reserves peak at 1.0 KiB (1,050 bytes), at time 5 (00:00:00.000 in).
+
+      SHORTFALL of 50 B at time 5 (00:00:00.000 in)
+      When one next needed room, the minimums didn't fit, so balancing stopped there.
+        heap   live  reserve  minimum
+        one   950 B    100 B  1.0 KiB
+      With 50 B more memory, the whole trace would fit.
+
+      Measurements
+        heap  peak live  reserve  allocation rate  collection speed
+        one       950 B    100 B                -       927.4 KiB/s
+
+      Collection work, up to the shortfall
+        heap         square root  fixed 2x  fixed 1x
+        one              0.000 s   0.000 s   0.000 s
+        total            0.000 s   0.000 s   0.000 s
+        collections            0         0         0
+      Against fixed 2x, which uses up to 100 B until the shortfall: the same work.
+      Against fixed 1x, the best that fits until the shortfall, which uses up to 100 B: the same work.
+
+      """
+  })
+}
+
+test "a bad sample gets an error and no report" with scenarios {
+  form = "TIME sample LIVE ALLOCATED [OBJECTS]"
+  mixed = "a trace has either `sample` lines or `alloc` and `free` lines, and not both"
+  (text, error) = each(
+    ("# counters\n0 sample 100 100\n10 alloc 5\n", "3: {mixed}"),
+    ("0 alloc 5\n10 sample 100 100\n", "2: {mixed}"),
+    (
+      "0 sample 100 100\n60000 sample 100 900\n60000 sample 100 900\n",
+      "3: the time is no later than the last sample's",
+    ),
+    (
+      "0 sample 4096 8192 64\n10000 sample 4096 64 9000\n",
+      "2: this has more OBJECTS than LIVE bytes. The form is {form}",
+    ),
+    ("0 sample 4096\n", "1: expected {form}, in whole numbers up to 2^48, or 2^62 for ALLOCATED"),
+    ("0 sample 1 0\n1 sample 1 {1 << 62}\n", "2: the trace allocates more than 2^62 bytes in all"),
+    ("0 sample 1 0\n1 sample 1 5", "2: {cut_short}"),
+  )
+
+  with_tool(() => {
+    write_file("bad", text)
+    expect run_command("-m 1G --moves bad") == refused("bad:{error}")
+  })
+}
+
+test "the longest gap is the first file's in a tie, and counts even after a shortfall"
+    with scenarios {
+  with_tool(() => {
+    write_file("early", "0 sample 50 0\n700 sample 50 0\n710 sample 50 0\n")
+    write_file("late", "0 sample 50 0\n10 sample 50 0\n710 sample 50 0\n")
+    (first, second) = each(("early", "late"), ("late", "early"))
+    expect run_command("-m {each("1G", "1")} b {first} {second}").stdout.lines()[2]
+      == "Peaks between samples can't be seen. The longest gap is 00:00:00.700, in {first}."
+  })
+}
+
+test "an ordinary line still gets its hint beside a sampled trace" with scenarios {
+  with_tool(() => {
+    write_file("sampled", "0 sample 500 0\n100 sample 500 0\n")
+    write_file("large", "50 alloc 600\n")
+    expect run_command("-m 1000 --reserve 10 sampled large").stdout.contains("If it's a sample")
+  })
+}

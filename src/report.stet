@@ -4,18 +4,20 @@ import ./balancing { Balancing, Shortfall }
 import ./comparison
 import ./layout { columns }
 import ./replay { Replay }
+import ./sampler { Sampling }
 import ./units { Memory, Time, rough_size }
 
-pub fn report(replay: Replay, names: [Text]) -> Text {
+pub fn report(replay: Replay, names: [Text], samplings: [Sampling?]) -> Text {
   profiles = advice.profiles(replay)
   verdict = if replay.balancing.shortfall is some(shortfall) {
     shortfall_section(replay, shortfall, names)
+      + sample_hint(shortfall, replay.course.reserves, samplings)
   } else {
     limits_section(replay, names)
   }
 
   [
-    summary(replay),
+    summary(replay, samplings) + gap_warning(samplings, names),
     verdict,
     measurements_section(replay, profiles, names),
     comparison.work_section(replay, names),
@@ -34,14 +36,23 @@ pub fn move_lines(balancing: Balancing, names: [Text]) -> Text {
   lines
 }
 
-fn summary(replay: Replay) -> Text {
-  events = replay.course.event_count.with_noun("event", "events").with_commas()
+fn summary(replay: Replay, samplings: [Sampling?]) -> Text {
+  line_count = replay.course.event_count - samplings.sum(each => each?.steps_between else 0)
+  events = line_count.with_noun("event", "events").with_commas()
   heaps = replay.course.reserves.size.with_noun("heap", "heaps")
   span = units.clock_text(replay.course.now - replay.course.start)
   machine = rough_size(replay.course.machine)
   peak = replay.course.peak_need
   "Replayed {events} of {heaps} over {span}, on a machine of {machine}.\n"
     + "Live sizes plus reserves peak at {size_in_full(peak.bytes)}, at {moment(replay, peak.time)}.\n"
+}
+
+fn gap_warning(samplings: [Sampling?], names: [Text]) -> Text {
+  gaps = samplings.map(each => each?.longest_gap else 0)
+  heap = gaps.find_max_by(gap => gap) else panic("there's at least one trace")
+  if gaps[heap] == 0 { return "" }
+  "Peaks between samples can't be seen. "
+    + "The longest gap is {units.clock_text(gaps[heap])}, in {names[heap]}.\n"
 }
 
 fn limits_section(replay: Replay, names: [Text]) -> Text {
@@ -99,12 +110,13 @@ fn shortfall_section(replay: Replay, shortfall: Shortfall, names: [Text]) -> Tex
     + "{cause}, so balancing stopped there.\n"
     + columns(rows)
     + "With {size_in_full(extra)} more memory, the whole trace would fit.\n"
-    + sample_hint(shortfall, replay.course.reserves)
 }
 
-// All that a line allocates counts as alive at once, though a sample's objects may never have been.
-fn sample_hint(shortfall: Shortfall, reserves: [Memory]) -> Text {
+// All that an `alloc` line allocates counts as alive at once. If it was worked out from a counter,
+// its objects may never have been. A `sample` line gives the live size itself.
+fn sample_hint(shortfall: Shortfall, reserves: [Memory], samplings: [Sampling?]) -> Text {
   allocation = shortfall.allocation else return ""
+  if samplings[allocation.heap] is not none { return "" }
   if allocation.bytes <= reserves[allocation.heap] { return "" }
   "The line that didn't fit allocates {rough_size(allocation.bytes)} at once. "
     + "If it's a sample, the real need may be lower.\n"

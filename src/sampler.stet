@@ -9,8 +9,15 @@ import ./lines { Lines }
 import ./trace { BadLine, Event, Parser }
 import ./units { Memory }
 
+// What the report has to know of a trace's samples.
+pub data Sampling {
+  first_live: Memory,
+  steps_between: Int = 0,  // those that aren't at a sample
+  longest_gap: Int = 0,    // in milliseconds, or 0 if there's only one sample
+}
+
 pub type Sampler {
-  pub readonly first_live: Memory,
+  pub readonly sampling: Sampling,
   pub readonly has_ended: Bool = false,
   parser: Parser,
   offset: Size,               // the lines that begin before this have been parsed
@@ -22,7 +29,7 @@ pub type Sampler {
 
 // The parser has just read the first sample, whose line ends at this offset.
 pub fn Sampler.new(take parser: Parser, first: Event, offset: Size) -> Sampler {
-  Sampler { first_live: first.usage.live, parser, offset, reached: first }
+  Sampler { sampling: Sampling { first_live: first.usage.live }, parser, offset, reached: first }
 }
 
 // Fails if a bad line begins before this offset.
@@ -69,6 +76,8 @@ fn Sampler.step_through(edit self, gap: Gap, edit backlog: Backlog, most: Size) 
   if @steps_taken == gap.step_count() {
     (@reached, @steps_taken) = (gap.later, 0)
     _ = @coming.pop_front()
+    @sampling.steps_between += gap.step_count() - 1
+    @sampling.longest_gap = max(@sampling.longest_gap, gap.milliseconds())
   }
 
   count

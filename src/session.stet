@@ -15,6 +15,7 @@ import ./job { Job }
 import ./relay { Baton, Bell, in_turn }
 import ./replay { Replay }
 import ./roster { Roster }
+import ./sampler { Sampling }
 
 // With more than this, the cores would only wait longer for their turns.
 const most_cores = 8
@@ -44,7 +45,7 @@ pub fn play<E: Copy>(
   take replay: Replay,
   crew: Crew,
   on_handover: concurrent fn(Balancing) fails E,
-) -> Replay {
+) -> (Replay, List<Sampling?>) {
   job_bytes = feeds.sizes.job
   bells = List.filled_by(4, stage => Bell(stage, crew.looks_before_sleep))
   ending = tasks.Notify.new()
@@ -57,11 +58,13 @@ pub fn play<E: Copy>(
       work(inputs, bells, ending, Job(inputs.size, job_bytes), on_handover)
     })
 
-    Replay {
+    finished = Replay {
       course: CourseStage.finish(),
       rivals: RivalsStage.finish(),
       balancing: BalancingStage.finish(),
     }
+
+    (finished, ReadingStage.finish().samplings())
   }
 }
 

@@ -36,7 +36,7 @@ fn outcome_on_cores(inputs: [Input], machine: Memory, core_count: Size) -> plain
     Replay(machine, feeds.reserves(fallback: 10), feeds.first_samples(), chosen: 2.0, feeds.start())
   with Moves = MoveLog { moves: plain.moves_of(start.balancing) } {
     crew = Crew { core_count, looks_before_sleep: 2 }
-    replay = simulate(only: [], () => {
+    (replay, _) = simulate(only: [], () => {
       play(inputs, feeds, start, crew, moved => Moves.add(plain.moves_of(moved)))
     })
 
