@@ -1,20 +1,27 @@
 #!/bin/sh
 # Writes a made-up day of traces for six services, the same every time.
 #
-#   make-day.sh FOLDER [STEP]
+#   make-day.sh [--samples] FOLDER [STEP]
 #
 # Each service gets an alloc line and a free line every STEP milliseconds, 100 by default. That makes
-# 10 million events and 280 MB.
+# 10 million events and 280 MB. With --samples it gets a sample line in their place, once a minute by
+# default.
 set -e
-folder=${1:?usage: make-day.sh FOLDER [STEP]}
-step=${2:-100}
+is_sampled=0 step=100
+if [ "${1-}" = --samples ]; then
+  is_sampled=1 step=60000
+  shift
+fi
+folder=${1:?usage: make-day.sh [--samples] FOLDER [STEP]}
+step=${2:-$step}
 mkdir -p "$folder"
 
 # Live sizes are in MiB and rates in MiB a second. Each goes from its quiet to its busy figure, and
 # back, over the hours around the service's peak.
 service() {
   awk -v step="$step" -v reserve="$2" -v object_size="$3" -v peak_hour="$4" -v busy_hours="$5" \
-    -v quiet_live="$6" -v busy_live="$7" -v quiet_rate="$8" -v busy_rate="$9" '
+    -v quiet_live="$6" -v busy_live="$7" -v quiet_rate="$8" -v busy_rate="$9" \
+    -v is_sampled="$is_sampled" '
     BEGIN {
       print "reserve", reserve
       objects_per_mib = 1048576 / object_size
@@ -31,6 +38,11 @@ service() {
         dead = int(live - (quiet_live + load * (busy_live - quiet_live)) * objects_per_mib)
         if (dead < 1) dead = 0
         live -= dead
+        if (is_sampled) {
+          counter += born * object_size
+          printf "%d sample %.0f %.0f %.0f\n", time, live * object_size, counter, live
+          continue
+        }
         printf "%d alloc %.0f %.0f\n%d free %.0f %.0f\n",
           time, born * object_size, born, time, dead * object_size, dead
       }
