@@ -1,33 +1,63 @@
 // The time between two samples, which is played as even steps.
 import ./collector { Usage }
+import ./slope { Slope, StepCount, max_steps }
 import ./trace { Event }
 
 const milliseconds_per_step = 10
-const max_steps = 10_000
-
-pub type StepCount = Int where 1 <= it <= max_steps
 
 // Each end has the running totals at its sample.
-pub data Gap { earlier: Event, later: Event }
-  where earlier.time < later.time
-    and later.usage.objects <= later.usage.live
-    and later.usage.allocated - earlier.usage.allocated
-      >= max(later.usage.live - earlier.usage.live, 0)
+pub type Gap {
+  pub readonly earlier: Event,
+  pub readonly later: Event,
+  pub readonly step_count: StepCount,
+  time: Slope,
+  allocated: Slope,
+  freed: Slope,
+  objects: Slope,
+}
+  claim can_follow(@earlier, @later)
+  claim @step_count == min((@later.time - @earlier.time + 9) / 10, 10_000)
+  claim @time.count == @step_count and @time.amount == @later.time - @earlier.time
+  claim @allocated.count == @step_count
+    and @allocated.amount == @later.usage.allocated - @earlier.usage.allocated
+  claim @freed.count == @step_count
+    and @freed.amount == @earlier.usage.live + @allocated.amount - @later.usage.live
+  claim @objects.count == @step_count
+    and @objects.amount == @later.usage.objects - @earlier.usage.objects
+
+fn can_follow(earlier: Event, later: Event) -> Bool {
+  (from, to) = (earlier.usage, later.usage)
+  earlier.time < later.time
+    and to.objects <= to.live
+    and to.allocated - from.allocated >= max(to.live - from.live, 0)
+}
+
+pub fn Gap.new(earlier: Event, later: Event) -> Gap {
+  require can_follow(earlier, later)
+  claim result.earlier == earlier and result.later == later
+
+  (from, to) = (earlier.usage, later.usage)
+  (milliseconds, traffic) = (later.time - earlier.time, to.allocated - from.allocated)
+  step_count = min(milliseconds.ceil_div(milliseconds_per_step), max_steps)
+  Gap {
+    earlier,
+    later,
+    step_count,
+    time: Slope(milliseconds, step_count),
+    allocated: Slope(traffic, step_count),
+    freed: Slope(traffic - (to.live - from.live), step_count),
+    objects: Slope(to.objects - from.objects, step_count),
+  }
+}
 
 pub fn Gap.milliseconds(self) -> Int { @later.time - @earlier.time }
 
-pub fn Gap.step_count(self) -> StepCount {
-  claim result == min((@later.time - @earlier.time + 9) / 10, 10_000)
-
-  min(@milliseconds().ceil_div(milliseconds_per_step), max_steps)
-}
-
 // The totals after this step. The first is number 1.
 pub inline fn Gap.step(self, number: StepCount) -> Event {
-  require number <= @step_count()
+  require number <= @step_count
   spec first = @earlier.usage
   spec last = @later.usage
-  spec steps = @step_count()
+  spec steps = @step_count
   spec all_allocated = last.allocated - first.allocated
   spec all_freed = first.live + all_allocated - last.live
   claim result.time == @earlier.time + (@later.time - @earlier.time) * number / steps
@@ -43,23 +73,16 @@ pub inline fn Gap.step(self, number: StepCount) -> Event {
 
   proof parts_are_no_further_apart(all_allocated, all_freed, number, steps)
   proof parts_are_no_further_apart(all_freed, all_allocated, number, steps)
-  (from, to, count) = (@earlier.usage, @later.usage, @step_count())
-  traffic = to.allocated - from.allocated
-  allocated = part_of(traffic, number, count)
-  live = from.live + allocated - part_of(traffic - (to.live - from.live), number, count)
-  objects = (from.objects * (count - number) + to.objects * number) / count
+  proof slope.wholes_come_out(first.objects, (last.objects - first.objects) * number, steps)
+  prove first.objects * (steps - number) + last.objects * number >= 0
+  from = @earlier.usage
+  allocated = @allocated.up_to(number)
+  live = from.live + allocated - @freed.up_to(number)
+  objects = from.objects + @objects.up_to(number)
   Event {
-    time: @earlier.time + part_of(@milliseconds(), number, count),
+    time: @earlier.time + @time.up_to(number),
     usage: Usage { live, objects: min(objects, live), allocated: from.allocated + allocated },
   }
-}
-
-// The amount is divided first, since its product with the number may not fit in an Int.
-inline fn part_of(amount: Int, number: StepCount, count: StepCount) -> Int {
-  require amount >= 0, number <= count
-  claim result == amount * number / count
-
-  amount / count * number + amount % count * number / count
 }
 
 proof fn parts_are_no_further_apart(one: Int, other: Int, number: Int, count: Int) {

@@ -22,8 +22,8 @@ pub fn parse(text: [u8]) -> (List<Event>, BadLine?) {
     found = parser.parse_line(line, has_break: not is_last) catch bad { return (events, bad) }
     event = found else continue
     if parser.is_sampled() and events.last() is some(earlier) {
-      gap = Gap { earlier, later: event }
-      for number in 1..=gap.step_count() { events.push(gap.step(number)) }
+      gap = Gap(earlier, event)
+      for number in 1..=gap.step_count { events.push(gap.step(number)) }
     } else {
       events.push(event)
     }

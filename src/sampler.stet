@@ -55,7 +55,7 @@ pub fn Sampler.add_steps(
   var left = count
   while left > 0 and not @has_ended {
     if @coming.first() is some(later) {
-      left -= @step_through(Gap { earlier: @reached, later }, edit backlog, most: left)
+      left -= @step_through(Gap(@reached, later), edit backlog, most: left)
     } else if @bad_line is some(bad) {
       fail bad
     } else if source.ends_by(@offset) {
@@ -70,13 +70,13 @@ pub fn Sampler.add_steps(
 // Returns how many steps it took.
 fn Sampler.step_through(edit self, gap: Gap, edit backlog: Backlog, most: Size) -> Size {
   taken = @steps_taken
-  count = min(gap.step_count() - taken, most)
+  count = min(gap.step_count - taken, most)
   backlog.extend(count, at => gap.step(taken + at + 1))
   @steps_taken += count
-  if @steps_taken == gap.step_count() {
+  if @steps_taken == gap.step_count {
     (@reached, @steps_taken) = (gap.later, 0)
     _ = @coming.pop_front()
-    @sampling.steps_between += gap.step_count() - 1
+    @sampling.steps_between += gap.step_count - 1
     @sampling.longest_gap = max(@sampling.longest_gap, gap.milliseconds())
   }
 
