@@ -1,16 +1,22 @@
 // Checks what the command prints against the rules, as a wary user would. It goes by the text of
 // the traces and of the output, and imports nothing of the program's.
 import random
+import ./counters { Sample }
 
-// Adds these bytes to a heap's live size, or takes them off.
-pub data Line { time: Int, heap: Size, bytes: Int }
+// Adds these bytes to a heap's live size, or takes them off. `traffic` is what counts in its rate.
+pub data Line { time: Int, heap: Size, bytes: Int, traffic: Int }
 
-pub data Case { machine: Int, reserves: List<Int>, lines: List<Line> }
+// A heap that has samples has a Line for the first of them, and one for each step.
+pub data Case {
+  machine: Int,
+  reserves: List<Int>,
+  lines: List<Line>,
+  samples: Map<Int, List<Sample>>,
+}
 
 const most_bytes = 1 << 48
 
-// Times and sizes go from tiny to the largest allowed. The machine is at or around one of the sizes
-// at which the verdict changes.
+// Times and sizes go from tiny to the largest allowed.
 pub fn random_case(seed: u64) -> Case {
   var rng = random.new(seed)
   (heap_count, scale, pace) = (1 + rng.below(4), 1 << rng.below(45), 1 << (4 * rng.below(9)))
@@ -21,13 +27,45 @@ pub fn random_case(seed: u64) -> Case {
     time += rng.below(pace + 1)
     bytes = rng.below(3 * scale + 1) - lives[heap]
     lives[heap] += bytes
-    lines.push(Line { time, heap, bytes })
+    lines.push(Line { time, heap, bytes, traffic: max(bytes, 0) })
   }
 
+  case_around(edit rng, heap_count, scale, lines, samples: Map())
+}
+
+// The first heap has samples, and so do most others. They may begin in any of a few periods.
+pub fn random_sampled_case(seed: u64) -> Case {
+  var rng = random.new(seed), lines = List<Line>(), samples = Map<Int, List<Sample>>()
+  (heap_count, scale, spread) = (1 + rng.below(4), 1 << rng.below(45), 1 << rng.below(18))
+  for heap in 0..heap_count {
+    found = counters.random_samples(edit rng, rng.below(spread), scale, longest_gap: 150, most: 8)
+      .map(sample => Sample { ..sample, objects: 0 })
+    is_sampled = heap == 0 or rng.below(3) > 0
+    if is_sampled { samples[heap] = found }
+
+    var live = 0
+    for at, step in counters.steps_of(found) {
+      bytes = step.live - replace(edit live, step.live)
+      traffic = if not is_sampled { max(bytes, 0) } else if at == 0 { 0 } else { step.bytes }
+      lines.push(Line { time: step.time, heap, bytes, traffic })
+    }
+  }
+
+  case_around(edit rng, heap_count, scale, lines, samples)
+}
+
+// The machine is at or around one of the sizes at which the verdict changes.
+fn case_around(
+  edit rng: random.Rng,
+  heap_count: Size,
+  scale: Int,
+  lines: [Line],
+  take samples: Map<Int, List<Sample>>,
+) -> Case {
   // A heap can only grow into its reserve without filling up if that's large.
   most_reserve = scale << (4 * rng.below(2))
   reserves = List.filled_by(heap_count, _ => Int(rng.below(most_reserve + 1)))
-  var case = Case { machine: 0, reserves, lines: as_played(lines) }
+  var case = Case { machine: 0, reserves, lines: as_played(lines), samples }
   (need, peaks) = (case.highest_need(), case.peak_minimums().sum())
   machines = [need / 5, need * 3 / 4, need - 1, need, peaks - 1, peaks, peaks * 3]
   case.machine = machines[rng.below(machines.size)].clamp(0, most_bytes)
@@ -38,6 +76,7 @@ fn as_played(lines: [Line]) -> List<Line> { lines.sorted_by(line => (line.time, 
 
 pub fn Case.trace(self, heap: Size) -> Text {
   var text = "reserve {@reserves[heap]}\n"
+  if @samples.get(heap) is some(samples) { return text + counters.text_of(samples) }
   for line in @lines.filter(line => line.heap == heap) {
     text.add("{line.time} {if line.bytes < 0 { "free" } else { "alloc" }} {line.bytes.abs()} 0\n")
   }
@@ -67,7 +106,7 @@ fn Case.peak_minimums(self) -> List<Int> {
 pub fn Case.stopping_before_shortfall(self) -> Case {
   var case = copy self
   at = @minimums().find_where(moment => moment.1.sum() > @machine) else return case
-  for edit line in case.lines[max(at - 1, 0)..] { line.bytes = 0 }
+  for edit line in case.lines[max(at - 1, 0)..] { (line.bytes, line.traffic) = (0, 0) }
   case
 }
 
@@ -76,6 +115,7 @@ pub type Verdict = shortfall | closing | closing_afresh | steady
 // The traces' names have to be their heaps' numbers, and the output has to list the moves.
 pub fn Case.check(self, exit_code: Int, output: Str) -> Verdict {
   last_limits = @check_moves(output)
+  @check_summary(output)
   if @minimums().first_where(moment => moment.1.sum() > @machine) is some((time, minimums)) {
     expect exit_code == 1 and not output.contains("Suggested")
     (amount, moment) = text_after("SHORTFALL of ", output).cut_text(" at time ")
@@ -132,7 +172,7 @@ fn Case.square_root_limits(self, lives: [Int]) -> List<F64> {
   lately = start + ((end - start) / 30_000 - 1) * 30_000
   roots = List.filled_by(lives.size, heap => {
     recent = @lines.filter(line => line.heap == heap and line.time >= lately)
-    (F64(recent.sum(line => max(line.bytes, 0))) * F64(1_000_000 + lives[heap] / 4)).sqrt()
+    (F64(recent.sum(line => line.traffic)) * F64(1_000_000 + lives[heap] / 4)).sqrt()
   })
 
   spare = F64(@machine - lives.sum() - @reserves.sum())
@@ -142,11 +182,35 @@ fn Case.square_root_limits(self, lives: [Int]) -> List<F64> {
   })
 }
 
-// A shortfall gets the hint exactly if the line that didn't fit is larger than its heap's reserve.
+// Samples count as events, and steps don't. The first of the longest gaps is named.
+fn Case.check_summary(self, output: Str) {
+  var count = @lines.count(line => not @samples.has(line.heap)), longest = 0, warning: Text? = none
+  for heap, samples in @samples {
+    count += samples.size
+    for at in 1..samples.size {
+      gap = samples[at].time - samples[at - 1].time
+      if gap <= longest { continue }
+      (longest, warning) = (gap, "The longest gap is 00:00:00.{gap.zero_pad(3)}, in {heap}.")
+    }
+  }
+
+  expect number(text_after("Replayed ", output).cut(' ').0.replace(",", "")) == count
+  expect exact_bytes(text_after("Live sizes plus reserves peak at ", output).cut_text(", at ").0)
+    == @highest_need()
+  expect output.contains(unseen_peaks) == (warning is not none)
+  if warning is some(text) { expect text_after(unseen_peaks, output) == text }
+}
+
+const unseen_peaks = "Peaks between samples can't be seen. "
+
+// A shortfall gets the hint exactly if the line that didn't fit is larger than its heap's reserve,
+// and isn't from a sampled trace.
 fn Case.check_hint(self, output: Str) {
   at = @minimums().find_where(moment => moment.1.sum() > @machine) else panic("there's a shortfall")
-  has_hint = at > 0 and @lines[at - 1].bytes > @reserves[@lines[at - 1].heap]
-  expect output.count("sample") == Int(has_hint)
+  has_hint = at > 0
+    and @lines[at - 1].bytes > @reserves[@lines[at - 1].heap]
+    and not @samples.has(@lines[at - 1].heap)
+  expect output.replace(unseen_peaks, "").count("sample") == Int(has_hint)
   if not has_hint { return }
 
   hint = output.cut_text("would fit.\nThe line that didn't fit allocates ").1

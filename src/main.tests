@@ -194,19 +194,29 @@ fn run_case(case: audit.Case) -> CommandResult {
   run_command("-m {case.machine} --moves {names.join(" ")}")
 }
 
-fn run_audited(seed: u64) -> audit.Verdict {
-  case = audit.random_case(seed)
+fn run_audited(case: audit.Case) -> audit.Verdict {
   result = run_case(case)
   case.check(result.exit_code, result.stdout)
 }
 
 test "what's printed keeps the rules, going by the traces alone" (seed: u64) with scenarios {
-  with_tool(() => { _ = run_audited(seed) })
+  with_tool(() => { _ = run_audited(audit.random_case(seed)) })
 }
 
 test "the audited runs reach each kind of report" with scenarios {
   with_tool(() => {
-    verdicts = List.filled_by(150, seed => run_audited(u64(seed)))
+    verdicts = List.filled_by(150, seed => run_audited(audit.random_case(u64(seed))))
+    for kind in audit.Verdict.all { expect verdicts.count(each => each == kind) >= 5 }
+  })
+}
+
+test "what's printed for sampled traces keeps the same rules" (seed: u64) with scenarios {
+  with_tool(() => { _ = run_audited(audit.random_sampled_case(seed)) })
+}
+
+test "the audited runs of sampled traces reach each kind of report" with scenarios {
+  with_tool(() => {
+    verdicts = List.filled_by(300, seed => run_audited(audit.random_sampled_case(u64(seed))))
     for kind in audit.Verdict.all { expect verdicts.count(each => each == kind) >= 5 }
   })
 }

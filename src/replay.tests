@@ -25,12 +25,20 @@ type Trial {
 }
 
 fn Trial.new(machine: Memory, reserves: [Memory]) -> Trial {
-  var balanced = reserves.map(reserve => ModelHeap { reserve })
+  Trial.with_first_samples(machine, reserves, reserves.map(_ => Memory(0)))
+}
+
+// A heap's first allocation stands for its first sample, and has to be of that size unless it's 0.
+fn Trial.with_first_samples(machine: Memory, reserves: [Memory], first_samples: [Memory]) -> Trial {
+  var balanced = List.filled_by(reserves.size, heap => {
+    ModelHeap { reserve: reserves[heap], first_sample: first_samples[heap] }
+  })
+
   missing = i128(reserves.sum() - machine)
   if missing <= 0 { model.rebalance(edit balanced, machine, 0) }
   Trial {
     machine,
-    replay: Replay(machine, reserves, reserves.map(_ => Memory(0)), chosen: 1.5, start: 0),
+    replay: Replay(machine, reserves, first_samples, chosen: 1.5, start: 0),
     parsers: List.filled(reserves.size, Parser()),
     balanced,
     multiplied: reserves.map(reserve => ModelHeap { reserve, limit: reserve }),
@@ -101,14 +109,19 @@ fn Trial.expect_no_harm(self) {
 }
 
 // Live sizes wander up and down, heaps differ in how busy they are, and time sometimes jumps.
-fn random_trial(seed: u64, heap_count: Size) -> Trial {
+fn random_trial(seed: u64, heap_count: Size, has_first_samples: Bool = false) -> Trial {
   var rng = random.new(seed), time = 0
   scale = 1 << rng.below(20)
   reserves = List.filled_by(heap_count, _ => Memory(rng.below(4) * scale))
-  var trial = Trial(rng.below(40 * heap_count * scale), reserves)
+  firsts = reserves.map(_ => Memory(if has_first_samples { rng.below(9 * scale) } else { 0 }))
+  var trial = Trial.with_first_samples(rng.below(40 * heap_count * scale), reserves, firsts)
   for _ in 0..600 {
     time += if rng.below(50) == 0 { 15_000 * rng.below(6) } else { 500 * rng.below(3) }
     heap = rng.below(rng.below(rng.below(heap_count) + 1) + 1)
+    if firsts[heap] > 0 and trial.balanced[heap].history.is_empty() {
+      trial.step(time, heap, firsts[heap])
+    }
+
     is_free = rng.below(100) < 55
     trial.step(time, heap, if is_free { none } else { 1 + rng.below(3 * scale) })
   }
@@ -118,6 +131,13 @@ fn random_trial(seed: u64, heap_count: Size) -> Trial {
 
 test "the replay agrees with a plain model" (seed: u64, heap_count: HeapCount) {
   _ = random_trial(seed, heap_count)
+}
+
+test "the model agrees that a first sample takes room and counts in no rate" (
+  seed: u64,
+  heap_count: HeapCount,
+) {
+  _ = random_trial(seed, heap_count, has_first_samples: true)
 }
 
 test "the random trials reach shortfalls, and long runs without one" {
