@@ -653,3 +653,16 @@ test "an ordinary line still gets its hint beside a sampled trace" with scenario
     expect run_command("-m 1000 --reserve 10 sampled large").stdout.contains("If it's a sample")
   })
 }
+
+// The bad line begins at the last byte of the first 512 KiB, or at the next.
+test "moves are printed ahead of a bad sample only if it's past the start" with scenarios {
+  offset = each(512 * 1024 - 1, 512 * 1024)
+  start = "1 sample 1 1\n" + ("#".repeat(999) + "\n").repeat(524)
+  with_tool(() => {
+    write_file("late", start + "2 sample 1 70".pad_end(offset - start.size - 1) + "\nwrong\n")
+    result = run_command("-m 100 --reserve 0 --moves late")
+    expect result.exit_code == 2 and result.stderr.starts_with("heap-budget: late:527: expected")
+    expect result.stdout
+      == if offset < 512 * 1024 { "" } else { "time limit total heap\n1 100 100 late\n" }
+  })
+}
