@@ -1,7 +1,9 @@
 # Notes
 
 ## Open questions about the spec
-None.
+- Do the two seconds for a sampled day cover heaps that are collected almost all the time? They're taken to
+  mean services like the demo's. Six that each allocate 1 GiB a second with 65 MiB alive take about 3 s, most
+  of it in playing the collections of 25 fixed multiples.
 
 ## Rules that must always hold
 1. My limits never add up to more than my machine has, even halfway through a handover.

@@ -11,6 +11,8 @@ and how the collection work compares with giving every heap a fixed multiple of 
     demo/make-day.sh tmp/day                      # a made-up day for six services, 280 MB
     out/heap-budget --memory 8G tmp/day/*.trace
 
+If what you have is counters from your monitoring, see [Samples](#samples).
+
 ```text
 Replayed 10,368,000 events of 6 heaps over 23:59:59.900, on a machine of 8.0 GiB.
 Live sizes plus reserves peak at 5.3 GiB (5,700,547,904 bytes), at time 55775400 (15:29:35.400 in).
@@ -63,14 +65,14 @@ When reports next needed room, the minimums didn't fit, so balancing stopped the
 With 316.5 MiB (331,838,784 bytes) more memory, the whole trace would fit.
 ```
 
-If the line that didn't fit allocates more than its heap's reserve, the report adds:
+If an `alloc` line didn't fit, and it allocates more than its heap's reserve, the report adds:
 
 ```text
 The line that didn't fit allocates 3.5 GiB at once. If it's a sample, the real need may be lower.
 ```
 
 That's only a hint. The line may be a real spike, and a shortfall without the hint may still come from
-coarse samples.
+counters that were written as `alloc` and `free` lines. Write those as [samples](#samples).
 
 With `--memory 6G` every moment fits, but not all the peaks at once. No limits are then safe all day,
 so the report warns of that, and gives limits for the end of the trace.
@@ -96,13 +98,13 @@ Each service has one file, or a pipe:
     9 free 4096
 
 An event is `TIME alloc|free BYTES [OBJECTS]`. A line may stand for a batch of objects, whose sizes
-add up to `BYTES`, so samples of a runtime's counters will do. `free` means that the objects became
-garbage. Times are in milliseconds and never go back. They may start anywhere, as Unix time does, but
-all the traces have to share one clock.
+add up to `BYTES`. `free` means that the objects became garbage. Times are in milliseconds and never go
+back. They may start anywhere, as Unix time does, but all the traces have to share one clock.
 
-- **Sample often.** All that a line allocates is alive until a later line frees it, so coarse samples
-  overstate the peaks, and can show a shortfall that the real services wouldn't have. They also
-  distort the work comparison, since a line collects its heap at most once, however much it allocates.
+- **If you have counters, write [samples](#samples),** and not these lines. All that a line allocates is
+  alive until a later line frees it, so coarse lines overstate the peaks, and can show a shortfall that
+  the real services wouldn't have. They also distort the work comparison, since a line collects its heap
+  at most once, however much it allocates.
 - `OBJECTS` is 1 if it's left out. If you only count bytes, write 0 on every line. A line that leaves
   more objects alive than bytes is refused.
 - **End every line with a line break.** A last line that has none is refused, since the trace may have
@@ -110,14 +112,70 @@ all the traces have to share one clock.
   trace, and gets limits that are only safe for that part.
 - Give each pipe its own writer. If one program writes several, the replay can hang, so use files.
 
+## Samples
+If your monitoring records each service's live size and allocation counter, write those readings as they
+are, as `TIME sample LIVE ALLOCATED [OBJECTS]`:
+
+    reserve 64M
+    1798761600000 sample 209715200 329853488332800 3000000
+    1798761660000 sample 272629760 329866373234688 4000000
+
+`LIVE` and `OBJECTS` are what's alive then, and `OBJECTS` is 0 if it's left out. It can't be more than
+`LIVE`. `ALLOCATED` is the running counter of bytes. It may reach 2^62, and so may all that the trace
+allocates, counting the first `LIVE`. The other numbers go up to 2^48. Each sample has to be later than
+the one before. A trace has either samples or `alloc` and `free` lines, but both kinds of trace can share
+a run. Settings, comments, line breaks and pipes are the same for both.
+
+    demo/make-day.sh --samples tmp/sampled        # the same six services, once a minute, 400 KB
+    out/heap-budget --memory 8G tmp/sampled/*.trace
+
+```text
+Replayed 8,640 events of 6 heaps over 23:59:00.000, on a machine of 8.0 GiB.
+Live sizes plus reserves peak at 5.3 GiB (5,639,674,888 bytes), at time 55860010 (15:31:00.010 in).
+Peaks between samples can't be seen. The longest gap is 00:01:00.000, in api.
+
+Suggested limits, safe for the whole trace
+  heap     limit
+  api      1299M
+  cache    2649M
+  reports  1018M
+  search   1973M
+  web       960M
+  worker    289M
+  total    8188M
+```
+
+The measurements and the work follow, as above.
+
+**Spikes between samples are left to the reserve.** The replay can't see them, so the peaks and the limits
+that it calls safe leave them out. Give each service a reserve that covers how far it may rise above its
+samples.
+
+1. The first sample gives the heap its live size and objects. Those bytes take room, but count in no
+   allocation rate. The counter's first value is only a starting point.
+2. Between two samples, the heap allocates A bytes, which is the counter's rise. If the counter fell, the
+   service restarted, and A is the new value. If `LIVE` grew by more than that, A is the growth, since
+   runtimes report live size late. The heap frees F bytes, which is whatever brings it to the new `LIVE`.
+3. The gap plays as N steps: its milliseconds divided by 10, rounded up, and at most 10,000. Step k comes
+   gap × k / N after the earlier sample. By then A × k / N bytes have been allocated, and F × k / N freed.
+   The objects are (earlier × (N − k) + later × k) / N, but no more than the live bytes. Each of these is
+   rounded down.
+4. A step is one event, which allocates and frees at once, and its live size counts as the real one. The
+   report counts the samples, and not the steps. After its last sample, a heap stays as it is.
+
 ## Speed
 Traces are streamed. On four cores with AVX-512, a day of 104 million events (2.6 GB) takes about half
 a second and 7 MB of memory, once the files are in the system's cache. It takes about 0.8 s with only
 AVX2, and 1.4 s on one core.
 
+The demo's day, sampled every 10 s, is 52 million steps. It takes 0.5 to 1 s and 6 MB, and a run that mixes
+both kinds of trace takes up to about 40 MB, however long they are. The time goes by the steps and the
+collections. So a day takes about 3 s if all six heaps fill ten times a second or more, even at 2x.
+
 - **Reading.** Each core reads a piece of every trace, for about the same stretch of time. Lines with
   single spaces, and up to 8 digits of bytes and 7 of objects, are parsed sixteen at a time. Other lines
-  take several times as long, and a pipe is read by one core at a time.
+  take several times as long, and a pipe is read by one core at a time. So are samples, whose steps are
+  made a few thousand at a time.
 - **Replaying.** The few events that fill a heap or make a peak are searched for, and the rest are never
   visited. The cores take turns at this, in order, so the report is the same on any number of them.
 - **Checking.** Between its turns, each core checks what the searches rely on, in about 5% of the time.
@@ -138,17 +196,21 @@ AVX2, and 1.4 s on one core.
   measured again after the machine has worked 32 × the number of heaps × its last cost. All of these
   collections count as the balancer's work.
 - **Suggested limits** apply the same rule once, to the whole trace: each heap's real peak plus its
-  reserve, and the rest by √(all its allocation × its average cost).
+  reserve, and the rest by √(all its allocation × its average cost). A first sample isn't allocation.
 - **Fixed multiples** set a limit to N × the live size after each collection, or to the minimum if
   that's more. They aren't held to the machine's size, and the report says if they go over it. It also
   shows the best that fits, out of 25 multiples from 1 to 16.
 
 ## What's proved, and what's tested
 The proofs begin where the readers hand a stretch of events to the replay, and end at the numbers that
-the report is written from. Apart from one rebalance, they don't say that the replay ends or that it
-can't panic.
+the report is written from. The arithmetic of samples is proved as well. Apart from one rebalance, the
+proofs don't say that the replay ends or that it can't panic. To them, a step is an event like any other.
 
 Proved, for every input:
+- **Samples.** Given its numbers and the previous sample's, a sample has exactly its live size and objects,
+  and adds exactly A to what's allocated. It's refused just when it's no later, has more objects than
+  bytes or goes past 2^62. A gap has N steps, and each has the numbers that are given above. So its live
+  size is between the two samples', and the last step is exactly the later sample, with all of A allocated.
 - **The total.** The balancer's limits never add up to more than the machine has, after any single
   change of one. A handover takes each heap straight to its new limit, and each change is recorded with
   the real total.
@@ -178,6 +240,7 @@ ends it with exit code 101 and no report:
 - Within a stretch, a heap's times and allocated bytes never go down, and no live size is above the
   peak that its reader found.
 - Each stretch begins at the totals where the last one ended, and at no earlier time.
+- Between two samples, time goes forward, and at least the growth in live size is allocated.
 - The stages agree on the machine, the reserves and whether there has been a shortfall.
 - If the limits for the end of the trace are worked out afresh, the last live sizes and reserves fit.
 
@@ -187,6 +250,10 @@ Only tested:
   lines and unfinished last lines. Which changes are impossible, such as freeing too much, is proved for
   the plain parser, but the fast ones' own test of that isn't. The arithmetic that reads eight digits
   at once is proved for a single line, but not for sixteen side by side.
+- **That a sample's numbers are read rightly, and that each of its steps is played once, in order.** They're
+  compared with a plain version of the rules above, from files and pipes and beside ordinary traces. That
+  a first sample's bytes are the ones left out of the rates is compared with the plain model below.
+  `slow/samples.sh` times a sampled day, and is run by hand.
 - **That a heap's peak is no higher than it really was,** and so that safe limits are offered whenever
   there are any.
 - **The rates, the costs, the work and the fixed multiples,** the formula for what a heap occupies, and
@@ -195,6 +262,7 @@ Only tested:
 - **Playing on several cores,** which has to give that plain replay's answer, however the cores drop out
   and come back. The speed on a busy machine is timed by `slow/busy.sh`, which is run by hand.
 - **The report's text, the list of moves and the exit code.** On generated traces, the printed limits,
-  moves, shortfall and hint are checked against the rules by code that shares nothing with the program.
+  moves, shortfall, hint, count of events and longest gap are checked against the rules by code that
+  shares nothing with the program.
 - **That no input overflows the arithmetic, or fails one of the checks above.** Numbers are
   range-checked as they're read, and sums are checked at run time.
