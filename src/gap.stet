@@ -88,6 +88,4 @@ pub inline fn Gap.step(self, number: StepCount) -> Event {
 proof fn parts_are_no_further_apart(one: Int, other: Int, number: Int, count: Int) {
   require one >= 0, other >= 0, 1 <= number <= count
   claim one * number / count - other * number / count <= max(one - other, 0)
-
-  prove one * number <= other * number + max(one - other, 0) * count
 }

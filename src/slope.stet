@@ -37,7 +37,6 @@ pub inline fn Slope.up_to(self, number: StepCount) -> Int {
   claim result == (@amount * number).floor_div(@count)
 
   proof fraction_is_exact(@amount.floor_mod(@count), @fraction, number, @count)
-  prove @amount * number == @whole * number * @count + @amount.floor_mod(@count) * number
   proof wholes_come_out(@whole * number, @amount.floor_mod(@count) * number, @count)
   @whole * number + @fraction * number / fraction_parts
 }
@@ -49,14 +48,7 @@ proof fn fraction_is_exact(rest: Int, fraction: Int, number: Int, count: Int) {
   claim fraction * number / fraction_parts == rest * number / count
 
   spec error = fraction * count - rest * fraction_parts
-  spec exact = rest * number / count
-  prove 0 < error <= count
   prove 0 < error * number < fraction_parts
-  prove fraction * number * count == rest * number * fraction_parts + error * number
-  prove exact * count <= rest * number < (exact + 1) * count
-  prove exact * fraction_parts * count <= fraction * number * count
-  prove fraction * number * count < (exact + 1) * fraction_parts * count
-  prove exact * fraction_parts <= fraction * number < (exact + 1) * fraction_parts
 }
 
 pub proof fn wholes_come_out(wholes: Int, rest: Int, count: Int) {
