@@ -170,7 +170,7 @@ AVX2, and 1.4 s on one core.
 
 The demo's day, sampled every 10 s, is 52 million steps. It takes 0.5 to 1 s and 6 MB, and a run that mixes
 both kinds of trace takes up to about 40 MB, however long they are. The time goes by the steps and the
-collections. So a day takes about 3 s if all six heaps fill ten times a second or more, even at 2x.
+collections, so six services that each allocate 1 GiB a second with only 65 MiB alive take about 3 s.
 
 - **Reading.** Each core reads a piece of every trace, for about the same stretch of time. Lines with
   single spaces, and up to 8 digits of bytes and 7 of objects, are parsed sixteen at a time. Other lines
