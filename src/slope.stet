@@ -4,8 +4,8 @@ pub const max_steps = 10_000
 
 pub type StepCount = Int where 1 <= it <= max_steps
 
-// The fraction is rounded up to this many parts. That's over max_steps², so the error never adds up
-// to enough to change a result.
+// The fraction is rounded up to this many parts. That's over max_steps squared, so the error never
+// adds up to enough to change a result.
 const fraction_parts = 1 << 32
 
 type Fraction = Int where 0 <= it <= fraction_parts

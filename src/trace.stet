@@ -8,7 +8,7 @@
 //
 // In place of `alloc` and `free` lines, a trace may have samples:
 //
-//   0 sample 4096 90000 2   at 0 ms, 4,096 bytes are alive in 2 objects, and the counter is at 90,000
+//   0 sample 4096 90000 2   at 0 ms, 2 objects of 4,096 bytes in all, and a counter of 90,000
 //
 // Blank lines, and lines that begin with #, are ignored. Every line has to end with a line break.
 import ./collector { Usage }
