@@ -168,7 +168,7 @@ Traces are streamed. On four cores with AVX-512, a day of 104 million events (2.
 a second and 7 MB of memory, once the files are in the system's cache. It takes about 0.8 s with only
 AVX2, and 1.4 s on one core.
 
-The demo's day, sampled every 10 s, is 52 million steps. It takes 0.5 to 1 s and 6 MB, and a run that mixes
+The demo's day, sampled every 10 s, is 52 million steps. It takes under a second and 6 MB, and a run that mixes
 both kinds of trace takes up to about 40 MB, however long they are. The time goes by the steps and the
 collections, so six services that each allocate 1 GiB a second with only 65 MiB alive take about 3 s.
 
