@@ -1,16 +1,19 @@
 # Notes
 
 ## Open questions about the spec
-- Do the two seconds for a sampled day cover heaps that are collected almost all the time? They're taken to
-  mean services like the demo's. Six that each allocate 1 GiB a second with 65 MiB alive take about 3 s, most
-  of it in playing the collections of 25 fixed multiples.
+- What should happen when a pin can't be kept? The ticket for `--pin` doesn't say. A pinned heap's live size
+  plus its reserve may outgrow its pin, or the pins may leave the others too little. Carrying on would break
+  rule 1, 2 or 6, and moving the pin would replay a size that the vendor doesn't support. So both are taken to
+  be shortfalls, with exit code 1, even on a machine that would do without the pins.
 
 ## Rules that must always hold
 1. My limits never add up to more than my machine has, even halfway through a handover.
 2. No heap is squeezed below its measured live size plus its reserve.
 3. Memory is never taken from a heap that's still occupying it.
-4. When the minimums can't all fit, I'm told when and by how much, and it's never a false alarm.
-5. Spare memory goes out in proportion to the square root of allocation rate times collection cost.
+4. When the minimums can't all fit, I'm told when and by how much, and it's never a false alarm. A pinned
+   heap's minimum has to fit its pin, and the others' have to fit what the pins leave.
+5. Spare memory goes out in proportion to the square root of allocation rate times collection cost. A pinned
+   heap takes no share of it, and its limit is its pin from the first handover on.
 6. The limits that I'm told are safe for the whole trace fit my machine and cover every heap's peak.
 7. A malformed or impossible line in a trace gets an error that names it, and never a report. That
    includes a line that the trace stops in the middle of, and one that leaves more objects alive than
@@ -27,6 +30,15 @@ Rules 1 to 8 hold for sampled traces too, whose steps give the real live sizes.
 - The replay stops at the first shortfall, since no limits can then keep rules 1 and 2 together. The
   rest of the traces is still read, to say how large a machine would do.
 - A shortfall is found from the real live sizes, whether or not a collection happened to measure it.
+- A shortfall's amount is what the pins and the other heaps' minimums go over the machine by, plus what any
+  pinned heap's minimum goes over its pin by. Both can only happen together at the start.
+- After a shortfall, the report names each pin that's too small for the whole trace, with the least that
+  would do. The memory that it asks for counts the pins, at those sizes.
+- The fixed multiples ignore pins, but stop at a shortfall that a pin causes, so that all the work that's
+  compared is for the same events.
+- A pinned heap is also collected when all heaps are measured again, and when it's overdue.
+- A `--pin` is matched with the names once the traces are open, so a bad line near the start of one is
+  reported first. Of several bad names, the first on the command line is reported.
 - The work is compared with the user's fixed multiple, 2 by default, and with the best of a range of
   multiples that stays inside the same machine.
 - The suggestion is one limit for each heap that's safe for the whole trace. If the heaps' peaks can't
@@ -44,7 +56,7 @@ Rules 1 to 8 hold for sampled traces too, whose steps give the real live sizes.
   bytes allocated, or has more objects than live bytes. The first of those is the error that it gets.
 - A line with `sample` as its first or second word gets the sample's form if it's malformed, and so does
   any malformed event after a first sample. Only a well-formed event is refused for mixing the two kinds.
-- If no heap has allocated lately, as at the start, spare memory is divided evenly.
+- If no heap has allocated lately, as at the start, spare memory is divided evenly. Pinned heaps don't count.
 - A trace with no events, two whose names are printed alike, and a line over 65,536 bytes are refused.
 - A last line with no line break is said to be cut short whatever it holds, unless it's too long.
 - As many objects as bytes may be alive, and so may bytes in no objects. A line that leaves too many
@@ -68,5 +80,6 @@ Rules 1 to 8 hold for sampled traces too, whose steps give the real live sizes.
 - A file is read as far as the size that it had when it was opened. If it shrinks, that's an error.
 - With no setting, a run on a busy machine is no slower than with `STET_CORES=1`, within timing noise.
   That's taken to be a tenth, on average, for the day of 104 million events.
-- A day of six services, sampled every 10 s, takes two seconds at most. Memory doesn't grow with the
-  length of a trace or of its gaps.
+- A day of six services, sampled every 10 s, takes two seconds at most, for services like the demo's. Heaps
+  that are collected almost all the time may take 3 s. Memory doesn't grow with the length of a trace or of
+  its gaps.
