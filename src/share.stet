@@ -9,7 +9,17 @@ import ./units { Cost, Memory, Traffic }
 pub type Weight = Int where 0 <= it <= 1 << 58
 
 // What one heap asks of the machine. The minimum is a live size plus a reserve.
-pub data Demand { minimum: Int, weight: Weight } where 0 <= minimum <= 2 * units.max_bytes
+pub data Demand { minimum: Int, weight: Weight, is_pinned: Bool = false }
+  where 0 <= minimum <= 2 * units.max_bytes, not is_pinned or weight == 0
+
+// A pinned heap asks for its pin in place of its minimum, and for nothing more.
+pub fn Demand.new(minimum: Int, weight: Weight, pin: Memory?) -> Demand {
+  claim result.minimum == (pin else minimum) and result.is_pinned == (pin is not none)
+  claim result.weight == if pin is none { weight } else { 0 }
+
+  size = pin else return Demand { minimum, weight }
+  Demand { minimum: size, weight: 0, is_pinned: true }
+}
 
 // Only proportions matter, so the bytes allocated stand for the rate, as long as they're counted
 // over the same time for every heap.
@@ -36,7 +46,7 @@ pub fn total_minimum(demands: [Demand]) -> i128 {
 }
 
 // Gives each heap its minimum, and divides the rest by weight, or evenly if nobody has any.
-// Returns none if the minimums don't fit.
+// Pinned heaps get none of the rest. Returns none if the minimums don't fit.
 pub fn divide(machine: Memory, demands: [Demand]) -> List<Memory>? {
   spec spare_bytes = machine - demands.sum(demand => demand.minimum)
   claim (result is none) == (spare_bytes < 0)
@@ -55,7 +65,14 @@ pub fn divide(machine: Memory, demands: [Demand]) -> List<Memory>? {
   }
 
   claim if result is some(limits) and all_weights == 0 {
-    every i in 0..demands.size { limits[i] == demands[i].minimum + spare_bytes / demands.size }
+    every i, demand in demands {
+      demand.is_pinned
+        or limits[i] == demand.minimum + spare_bytes / demands.count(each => not each.is_pinned)
+    }
+  }
+
+  claim if result is some(limits) {
+    every i, demand in demands { not demand.is_pinned or limits[i] == demand.minimum }
   }
 
   needed = total_minimum(demands)
@@ -65,7 +82,9 @@ pub fn divide(machine: Memory, demands: [Demand]) -> List<Memory>? {
   var total_weight: i128 = 0
   for demand in demands { total_weight += demand.weight }
   if total_weight == 0 {
-    return demands.map(demand => Memory(demand.minimum + Int(spare / demands.size)))
+    sharers = demands.count(demand => not demand.is_pinned)
+    even_share = if sharers == 0 { 0 } else { Int(spare / sharers) }
+    return demands.map(each => Memory(each.minimum + if each.is_pinned { 0 } else { even_share }))
   }
 
   var limits = List<Memory>()

@@ -19,6 +19,18 @@ test "an idle heap gets its minimum, unless all are idle" {
   expect divide(100, demands_of([(10, 0), (20, 0)])) == [45, 55]
 }
 
+test "a pinned heap gets its pin, and the others divide the rest as they would without it" {
+  pinned = Demand(minimum: 10, weight: 1000, pin: 300)
+  expect divide(730, demands_of([(10, 1), (20, 3)]) + [pinned]) == [110, 320, 300]
+  expect divide(730, demands_of([(10, 0), (20, 0)]) + [pinned]) == [210, 220, 300]
+  expect divide(329, demands_of([(10, 1), (20, 3)]) + [pinned]) is none
+}
+
+test "if every heap is pinned, the rest goes unused" {
+  demands = [Demand(minimum: 10, weight: 5, pin: 300), Demand(minimum: 0, weight: 0, pin: 0)]
+  expect divide(1000, demands) == [300, 0]
+}
+
 test "the largest numbers don't overflow" {
   weight = weight_of(1 << 62, 1 << 52)
   expect weight == 1 << 57 and weight_of((1 << 62) - 1, 1 << 52) == weight - 1
