@@ -2,6 +2,7 @@
 import ./collector { Collector }
 import ./handover
 import ./ledger { Ledger }
+import ./pins { overflow_of }
 import ./recheck { Rechecks }
 import ./service { Service, are_same_or_collected }
 import ./share { Demand }
@@ -26,10 +27,11 @@ pub fn Balancer.new(machine: Memory, heap_count: Size) -> Balancer {
 }
 
 // Collects each heap that's over its limit, and sets new limits for all. If the minimums don't fit,
-// it returns how many bytes are missing. A service's usage includes the allocation that it's
-// waiting to make, so the new limit always has room for that.
+// in their pins or in what the pins leave, it returns how many bytes are missing. A service's usage
+// includes the allocation that it's waiting to make, so the new limit always has room for that.
 pub fn Balancer.rebalance(edit self, services: [Service]) -> i128? {
   require services.size == @collectors.size
+  proved require are_measured_within_pins(@collectors, services)
   claim @ledger.machine == old @ledger.machine and @collectors.size == services.size
 
   // No heap is squeezed below its minimum, or loses memory that it occupies.
@@ -38,6 +40,10 @@ pub fn Balancer.rebalance(edit self, services: [Service]) -> i128? {
       @ledger.limits[i] >= @collectors[i].measured.live + services[i].reserve
         and @ledger.limits[i] >= @collectors[i].occupied(services[i].usage)
     }
+  }
+
+  claim if result is none {
+    every i, each in services { each.pin is none or each.pin == @ledger.limits[i] }
   }
 
   // A heap only ever comes to occupy less by being collected as it really is, and at most once.
@@ -49,14 +55,20 @@ pub fn Balancer.rebalance(edit self, services: [Service]) -> i128? {
   }
 
   // A shortfall goes by what's really alive, so an old measurement can't cause one or hide one.
-  spec excess = services.sum(each => each.usage.live + each.reserve) - old @ledger.machine
+  spec excess = max(total_need(services) - old @ledger.machine, 0) + total_overflow(services)
   claim (result is none) == (excess <= 0)
   claim if result is some(missing) { missing == excess and self == old self }
   claim terminates
 
-  var needed: i128 = 0
-  for service in services { needed += service.usage.live + service.reserve }
-  if needed > @ledger.machine { return needed - @ledger.machine }
+  var needed: i128 = 0, over_pins: i128 = 0
+  for service in services {
+    minimum = service.usage.live + service.reserve
+    needed += service.pin else minimum
+    over_pins += pins.overflow(service.pin, minimum)
+  }
+
+  lacking = max(needed - @ledger.machine, 0) + over_pins
+  if lacking > 0 { return lacking }
 
   @rechecks.collect_overdue(edit @collectors, services)
   _ = collect_overfull(edit @collectors, services, @ledger.limits)
@@ -80,23 +92,38 @@ pub fn Balancer.rebalance(edit self, services: [Service]) -> i128? {
   }
 }
 
+// The pins, and the other heaps' real live sizes and reserves.
+pub spec fn total_need(services: [Service]) -> Int {
+  services.sum(each => each.pin else (each.usage.live + each.reserve))
+}
+
+pub spec fn total_overflow(services: [Service]) -> Int {
+  services.sum(each => overflow_of(each.pin, each.usage.live + each.reserve))
+}
+
+// No old measurement is over a pin. There would have been a shortfall when it was made.
+spec fn are_measured_within_pins(collectors: [Collector], services: [Service]) -> Bool {
+  collectors.size == services.size and every i, each in services {
+    collectors[i].measured == each.usage
+      or overflow_of(each.pin, collectors[i].measured.live + each.reserve) == 0
+  }
+}
+
 fn demands(collectors: [Collector], services: [Service]) -> List<Demand> {
   require collectors.size == services.size
   claim result.size == services.size
   claim every i in 0..services.size {
-    result[i].minimum == collectors[i].measured.live + services[i].reserve
-      and result[i].weight == share.weight_of(
-        services[i].recently_allocated(),
-        collectors[i].measured.collection_cost(),
-      )
+    result[i] == Demand(
+      collectors[i].measured.live + services[i].reserve,
+      share.weight_of(services[i].recently_allocated(), collectors[i].measured.collection_cost()),
+      services[i].pin,
+    )
   }
 
   List.filled_by(services.size, i => {
     measured = collectors[i].measured
-    Demand {
-      minimum: measured.live + services[i].reserve,
-      weight: share.weight_of(services[i].recently_allocated(), measured.collection_cost()),
-    }
+    weight = share.weight_of(services[i].recently_allocated(), measured.collection_cost())
+    Demand(measured.live + services[i].reserve, weight, services[i].pin)
   })
 }
 
@@ -158,9 +185,9 @@ spec fn outdated_count(collectors: [Collector], services: [Service]) -> Int {
 proof fn some_heap_is_outdated(collectors: [Collector], services: [Service], wanted: [Demand]) {
   require collectors.size == services.size, wanted.size == services.size
   require every i in 0..services.size {
-    wanted[i].minimum == collectors[i].measured.live + services[i].reserve
+    wanted[i].minimum == (services[i].pin else (collectors[i].measured.live + services[i].reserve))
   }
 
-  require wanted.sum(each => each.minimum) > services.sum(each => each.usage.live + each.reserve)
+  require wanted.sum(each => each.minimum) > total_need(services)
   claim outdated_count(collectors, services) > 0
 }

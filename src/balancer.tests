@@ -3,8 +3,9 @@ import ./collector { Usage }
 // Two services with a reserve of 10 bytes each, on a machine of 1,000.
 type Pair { balancer: Balancer, services: List<Service> }
 
-fn Pair.new() -> Pair {
+fn Pair.new(first_pin: Memory? = none) -> Pair {
   var pair = Pair { balancer: Balancer(1000, 2), services: List.filled(2, Service { reserve: 10 }) }
+  pair.services[0].pin = first_pin
   expect pair.rebalance() is none
   pair
 }
@@ -84,4 +85,28 @@ test "a heap that outgrows its limit just as it's due for a recheck is collected
   pair.set(0, live: 300, allocated: 300)
   expect pair.rebalance() is none
   expect pair.collections() == [1, 1]
+}
+
+test "a pinned heap is collected when it fills, and keeps its pin however busy it is" {
+  var pair = Pair(first_pin: 300)
+  expect pair.balancer.ledger.limits == [300, 700]
+
+  pair.set(0, live: 290, allocated: 90_000)
+  expect pair.rebalance() is none
+  expect pair.balancer.ledger.limits == [300, 700] and pair.collections() == [1, 0]
+}
+
+test "a heap that outgrows its pin is a shortfall, though the machine has room" {
+  var pair = Pair(first_pin: 300)
+  pair.set(0, live: 291, allocated: 291)
+  expect pair.rebalance() == 1
+}
+
+test "the room that a pinned heap doesn't use is no help to another" {
+  var pair = Pair(first_pin: 300)
+  pair.set(1, live: 690, allocated: 690)
+  expect pair.rebalance() is none
+
+  pair.set(1, live: 691, allocated: 691)
+  expect pair.rebalance() == 1
 }

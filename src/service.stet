@@ -8,6 +8,7 @@ pub const period_milliseconds = 30_000
 
 pub data Service {
   reserve: Memory,
+  pin: Memory? = none,
   first_sample: Memory = 0,  // its live bytes, or 0 if the trace has no samples
   usage: Usage = Usage {},
   allocated_before_last_period: Traffic = 0,
