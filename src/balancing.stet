@@ -2,7 +2,8 @@
 import ./balancer { Balancer }
 import ./merge { Stop }
 import ./moment { comes_before, is_just_after }
-import ./need { Stretch, need_after }
+import ./need { Stretch, missing_after, overflow_at }
+import ./pins { Pins, overflow_of }
 import ./service { Service, period_milliseconds }
 import ./units { Memory, Time }
 import ./window { Turn, Window, series_of }
@@ -11,7 +12,7 @@ import ./window { Turn, Window, series_of }
 pub data Shortfall {
   time: Time,
   missing: i128,
-  allocation: Allocation?,  // the one that didn't fit, or none if the reserves alone don't
+  allocation: Allocation?,  // the one that didn't fit, or none if the reserves and pins alone don't
   live_sizes: List<Memory>,
 }
 
@@ -36,6 +37,14 @@ pub type Balancing {
     }
   }
 
+  // And a pinned heap's limit is its pin, which covers its real live size plus its reserve.
+  claim if @shortfall is none {
+    every heap, each in @services {
+      (each.pin is none or each.pin == @balancer.ledger.limits[heap])
+        and overflow_of(each.pin, each.usage.live + each.reserve) == 0
+    }
+  }
+
 // Whether the heap is within its limit, once its service has allocated this much in all.
 spec fn has_room(balancer: Balancer, heap: Int, allocated: Int) -> Bool {
   0 <= heap < balancer.collectors.size
@@ -47,16 +56,17 @@ pub fn Balancing.new(
   reserves: [Memory],
   first_samples: [Memory],
   start: Time,
+  pins: Pins = Pins(),
 ) -> Balancing {
   require first_samples.size == reserves.size
-  claim result.balancer.ledger.machine == machine and has_reserves(result.services, reserves)
-  claim (result.shortfall is none) == (reserves.sum() <= machine)
+  claim result.balancer.ledger.machine == machine and has_settings(result.services, reserves, pins)
+  claim (result.shortfall is none) == (need.missing_at_first(reserves, pins, machine) == 0)
   claim if result.shortfall is some(found) {
-    found.time == start and found.missing == reserves.sum() - machine
+    found.time == start and found.missing == need.missing_at_first(reserves, pins, machine)
   }
 
   services = List.filled_by(reserves.size, heap => {
-    Service { reserve: reserves[heap], first_sample: first_samples[heap] }
+    Service { reserve: reserves[heap], pin: pins.of(heap), first_sample: first_samples[heap] }
   })
 
   var balancer = Balancer(machine, reserves.size)
@@ -64,8 +74,10 @@ pub fn Balancing.new(
   Balancing { balancer, shortfall, now: start, services, period_end: start + period_milliseconds }
 }
 
-spec fn has_reserves(services: [Service], reserves: [Memory]) -> Bool {
-  services.size == reserves.size and every heap, each in services { each.reserve == reserves[heap] }
+spec fn has_settings(services: [Service], reserves: [Memory], pins: Pins) -> Bool {
+  services.size == reserves.size and every heap, each in services {
+    each.reserve == reserves[heap] and each.pin == pins.of(heap)
+  }
 }
 
 // Whether each service's totals are those of its row.
@@ -107,7 +119,7 @@ pub fn Balancing.play<E>(edit self, stretch: Stretch, on_handover: fn(Balancing)
   loop {
     invariant @shortfall is none and is_at(@services, windows, rows)
     invariant @balancer.ledger.machine == stretch.machine
-    invariant has_reserves(@services, stretch.reserves)
+    invariant has_settings(@services, stretch.reserves, stretch.pins)
 
     full = @find_full_heap(windows, edit rows)
     if stretch.fit is :falls_short(stop)
@@ -130,9 +142,8 @@ fn Balancing.is_continued_by(self, stretch: Stretch) -> Bool {
   if @shortfall is not none { return stretch.fit is :fell_short_before }
   if stretch.fit is :fell_short_before or windows.size != @services.size { return false }
   for heap, each in @services {
-    if each.reserve != stretch.reserves[heap] or each.usage != windows[heap].usage(0) {
-      return false
-    }
+    if each.reserve != stretch.reserves[heap] or each.pin != stretch.pins.of(heap) { return false }
+    if each.usage != windows[heap].usage(0) { return false }
   }
 
   @balancer.ledger.machine == stretch.machine
@@ -149,8 +160,14 @@ spec fn Shortfall.is_at(self, stretch: Stretch, stop: Stop) -> Bool {
       bytes: windows[stop.heap].allocated_at(stop.rows[stop.heap])
         - windows[stop.heap].allocated_at(stop.rows[stop.heap] - 1),
     }
-    and @missing
-      == need_after(windows, stretch.reserves, stop.heap, stop.rows[stop.heap]) - stretch.machine
+    and @missing == missing_after(
+      windows,
+      stretch.reserves,
+      stretch.pins,
+      stretch.machine,
+      stop.heap,
+      stop.rows[stop.heap],
+    )
     and @live_sizes.size == windows.size
     and every heap, live in @live_sizes { live == windows[heap].live_at(stop.rows[heap]) }
 }
@@ -167,6 +184,20 @@ spec fn are_within_limits(
     rows[heap] < window.lives.size and every row in 0..rows[heap] + 1 - Int(heap == except) {
       has_room(balancer, heap, window.allocated_at(row))
     }
+  }
+}
+
+// Whether every pinned heap's live size and reserve fit its pin at these rows, or for one heap at
+// the row before.
+spec fn are_within_pins(
+  services: [Service],
+  windows: [Window],
+  rows: [Size],
+  except: Size?,
+) -> Bool {
+  windows.size == services.size and rows.size == services.size and every heap, each in services {
+    overflow_of(each.pin, windows[heap].live_at(rows[heap] - Int(heap == except)) + each.reserve)
+      == 0
   }
 }
 
@@ -236,9 +267,11 @@ spec fn last_with_room(balancer: Balancer, windows: [Window], heap: Int) -> Int 
 inline fn Balancing.pass_events(edit self, windows: [Window], rows: [Size], stop_before: Size?) {
   proved require windows.size == @services.size
   proved require are_within_limits(@balancer, windows, rows, except: stop_before)
+  proved require are_within_pins(@services, windows, rows, except: stop_before)
   claim self == Balancing { ..old self, services: @services }
   claim every heap, each in @services {
     each.reserve == (old @services)[heap].reserve
+      and each.pin == (old @services)[heap].pin
       and is_at_row(each, windows[heap], rows[heap] - Int(heap == stop_before))
   }
 
@@ -252,13 +285,15 @@ fn Balancing.play_event(edit self, stretch: Stretch, heap: Size, rows: [Size]) {
   spec machine = stretch.machine
   spec reserves = stretch.reserves
   proved require @shortfall is none and @balancer.ledger.machine == machine
-  proved require has_reserves(@services, reserves)
+  proved require has_settings(@services, reserves, stretch.pins)
   proved require heap < rows.size
     and is_just_after(series_of(stretch.windows), heap, rows[heap], rows)
   proved require are_within_limits(@balancer, stretch.windows, rows, except: heap)
-  claim @balancer.ledger.machine == machine and has_reserves(@services, reserves)
+  proved require are_within_pins(@services, stretch.windows, rows, except: heap)
+  claim @balancer.ledger.machine == machine and has_settings(@services, reserves, stretch.pins)
   claim is_at(@services, stretch.windows, rows)
-  claim (@shortfall is none) == (need_after(stretch.windows, reserves, heap, rows[heap]) <= machine)
+  claim (@shortfall is none)
+    == (missing_after(stretch.windows, reserves, stretch.pins, machine, heap, rows[heap]) == 0)
   claim if @shortfall is some(found) { found.is_at(stretch, Stop { heap, rows }) }
 
   windows = stretch.windows
@@ -269,7 +304,7 @@ fn Balancing.play_event(edit self, stretch: Stretch, heap: Size, rows: [Size]) {
   usage = windows[heap].usage(rows[heap])
   allocation = Allocation { heap, bytes: usage.allocated - @services[heap].usage.allocated }
   @services[heap].usage = usage
-  proof need_is_theirs(@services, windows, reserves, heap, rows)
+  proof need_is_theirs(@services, windows, reserves, stretch.pins, heap, rows)
   @shortfall = rebalance(edit @balancer, @services, @now, allocation)
 }
 
@@ -277,19 +312,22 @@ proof fn need_is_theirs(
   services: [Service],
   windows: [Window],
   reserves: [Memory],
+  pins: Pins,
   heap: Int,
   rows: [Size],
 ) {
-  require has_reserves(services, reserves), is_at(services, windows, rows), 0 <= heap < rows.size
+  require has_settings(services, reserves, pins),
+    is_at(services, windows, rows),
+    0 <= heap < rows.size
   require is_just_after(series_of(windows), heap, rows[heap], rows)
-  claim services.sum(each => each.usage.live + each.reserve)
-    == need_after(windows, reserves, heap, rows[heap])
+  require are_within_pins(services, windows, rows, except: Size(heap))
+  claim balancer.total_need(services) == need.need_after(windows, reserves, pins, heap, rows[heap])
+  claim balancer.total_overflow(services) == overflow_at(windows, reserves, pins, heap, rows[heap])
 
   prove every count in 0..services.size + 1 {
-    services[..count].sum(each => each.usage.live + each.reserve)
-      == range_list(0, count).sum(other => {
-        need.minimum_after(windows, reserves, heap, rows[heap], other)
-      })
+    balancer.total_need(services[..count]) == range_list(0, count).sum(other => {
+      need.minimum_after(windows, reserves, pins, heap, rows[heap], other)
+    })
   }
 }
 
@@ -297,7 +335,9 @@ proof fn need_is_theirs(
 fn Balancing.pass_periods(edit self, windows: [Window], time: Int) {
   claim @balancer == old @balancer and @shortfall == old @shortfall and @now == old @now
   claim every heap, each in @services {
-    each.reserve == (old @services)[heap].reserve and each.usage == (old @services)[heap].usage
+    each.reserve == (old @services)[heap].reserve
+      and each.pin == (old @services)[heap].pin
+      and each.usage == (old @services)[heap].usage
   }
 
   periods_behind = (time - @period_end) / period_milliseconds

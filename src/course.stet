@@ -1,9 +1,10 @@
-// Follows what the traces do, which is the same under any limits.
+// Follows what the traces do, which is the same under any limits, and whether they fit.
 import ./collector { Usage }
-import ./merge
+import ./merge { Stop, Walk }
 import ./moment
-import ./need { Fit, Stretch, minimum_after, minimum_at, need_after, never_needs_more }
+import ./need { Fit, Stretch, minimum_after, need_after, never_needs_more }
 import ./peak
+import ./pins { Pins, overflow }
 import ./units { Memory, Time }
 import ./window { Window }
 
@@ -13,29 +14,44 @@ pub data PeakNeed { time: Time, bytes: i128 }
 pub type Course {
   pub readonly machine: Memory,
   pub readonly reserves: List<Memory>,
+  pub readonly pins: Pins,
   pub readonly start: Time,
   pub readonly now: Time,
   pub readonly event_count: Int = 0,
   pub readonly usages: List<Usage>,
   pub readonly peaks: List<Usage>,  // of each heap, when the most was alive
   pub readonly peak_need: PeakNeed,
+  pub readonly peak_with_pins: PeakNeed,  // the same, but a pinned heap counts as its pin
+  has_room: Bool,                         // whether every moment so far has fitted
 }
   claim @usages.size == @reserves.size and @peaks.size == @reserves.size
+  claim if @pins.is_empty() { @peak_with_pins == @peak_need }
+  claim if @has_room { @peak_with_pins.bytes <= @machine }
 
-pub fn Course.new(machine: Memory, reserves: [Memory], start: Time) -> Course {
-  claim result.machine == machine and result.reserves == reserves
+pub fn Course.new(machine: Memory, reserves: [Memory], start: Time, pins: Pins = Pins()) -> Course {
+  claim result.machine == machine and result.reserves == reserves and result.pins == pins
   claim result.peak_need.bytes == reserves.sum() and result.peak_need.time == start
+  claim result.peak_with_pins.bytes == need.pins_and_reserves(reserves, pins)
+  claim result.has_room == (need.missing_at_first(reserves, pins, machine) == 0)
 
-  var needed: i128 = 0
-  for reserve in reserves { needed += reserve }
+  var needed: i128 = 0, with_pins: i128 = 0, over_pins: i128 = 0
+  for heap, reserve in reserves {
+    needed += reserve
+    with_pins += pins.of(heap) else reserve
+    over_pins += overflow(pins.of(heap), reserve)
+  }
+
   Course {
     machine,
     reserves,
+    pins,
     start,
     now: start,
     usages: List.filled(reserves.size, Usage {}),
     peaks: List.filled(reserves.size, Usage {}),
     peak_need: PeakNeed { time: start, bytes: needed },
+    peak_with_pins: PeakNeed { time: start, bytes: with_pins },
+    has_room: with_pins <= machine and over_pins == 0,
   }
 }
 
@@ -43,13 +59,16 @@ pub fn Course.new(machine: Memory, reserves: [Memory], start: Time) -> Course {
 pub fn Course.play(edit self, windows: [Window]) -> Stretch {
   from windows
   require windows.size == @reserves.size, @is_continued_by(windows)
-  claim @machine == old @machine and @reserves == old @reserves
+  claim @machine == old @machine and @reserves == old @reserves and @pins == old @pins
 
   // By the claim on Stretch, either every moment fits, or the stop is at the first that doesn't.
   claim result.windows == windows and result.reserves == @reserves and result.machine == @machine
-  claim (result.fit is :fell_short_before) == (old @peak_need.bytes > @machine)
-  claim (result.fit is :fits) == (@peak_need.bytes <= @machine)
-  claim is_next_peak(windows, @reserves, old @peak_need, @peak_need)
+  claim result.pins == @pins
+  claim (result.fit is :fell_short_before) == not old @has_room
+  claim (result.fit is :fits) == @has_room
+  claim if @pins.is_empty() and old @has_room { @has_room == (@peak_need.bytes <= @machine) }
+  claim is_next_peak(windows, @reserves, Pins(), old @peak_need, @peak_need)
+  claim is_next_peak(windows, @reserves, @pins, old @peak_with_pins, @peak_with_pins)
 
   // A heap's peak covers all of its events, in this stretch and the earlier ones.
   claim every heap, each in windows {
@@ -61,7 +80,6 @@ pub fn Course.play(edit self, windows: [Window]) -> Stretch {
     @usages[heap].allocated == each.allocated_at(each.lives.size - 1)
   }
 
-  had_room = @peak_need.bytes <= @machine
   for heap, each in windows {
     if each.peak.live > @peaks[heap].live { @peaks[heap] = each.peak }
     @usages[heap] = each.usage(each.last_row())
@@ -69,16 +87,24 @@ pub fn Course.play(edit self, windows: [Window]) -> Stretch {
     @event_count += each.last_row()
   }
 
-  @peak_need = next_peak(windows, @reserves, @peak_need)
-  fit: Fit = if not had_room {
-    :fell_short_before
-  } else if @peak_need.bytes <= @machine {
-    :fits
+  @peak_need = next_peak(windows, @reserves, Pins(), @peak_need)
+  @peak_with_pins = if @pins.is_empty() {
+    @peak_need
   } else {
-    :falls_short(first_shortfall(windows, @reserves, @machine) else panic("the peak is above it"))
+    next_peak(windows, @reserves, @pins, @peak_with_pins)
   }
 
-  Stretch(windows, @reserves, @machine, fit)
+  fit: Fit = if not @has_room {
+    :fell_short_before
+  } else if first_shortfall(windows, @reserves, @pins, @machine, @peak_with_pins.bytes)
+      is some(stop) {
+    :falls_short(stop)
+  } else {
+    :fits
+  }
+
+  @has_room = fit is :fits
+  Stretch(windows, @reserves, @pins, @machine, fit)
 }
 
 fn Course.is_continued_by(self, windows: [Window]) -> Bool {
@@ -95,82 +121,153 @@ fn Course.is_continued_by(self, windows: [Window]) -> Bool {
 spec fn is_next_peak(
   windows: [Window],
   reserves: [Memory],
+  pins: Pins,
   last: PeakNeed,
   next: PeakNeed,
 ) -> Bool {
-  never_needs_more(windows, reserves, next.bytes)
-    and (next == last or (next.bytes > last.bytes and is_first_reached(windows, reserves, next)))
+  never_needs_more(windows, reserves, pins, next.bytes)
+    and (next == last
+      or (next.bytes > last.bytes and is_first_reached(windows, reserves, pins, next)))
 }
 
-spec fn is_first_reached(windows: [Window], reserves: [Memory], found: PeakNeed) -> Bool {
+spec fn is_first_reached(
+  windows: [Window],
+  reserves: [Memory],
+  pins: Pins,
+  found: PeakNeed,
+) -> Bool {
   (any heap in 0..windows.size {
     any row in 1..windows[heap].lives.size {
-      need_after(windows, reserves, heap, row) == found.bytes
+      need_after(windows, reserves, pins, heap, row) == found.bytes
         and windows[heap].times.items[row] == found.time
     }
   })
     and every heap in 0..windows.size {
       every row in 1..windows[heap].lives.size {
-        need_after(windows, reserves, heap, row) < found.bytes
+        need_after(windows, reserves, pins, heap, row) < found.bytes
           or windows[heap].times.items[row] >= found.time
       }
     }
 }
 
-fn next_peak(windows: [Window], reserves: [Memory], last: PeakNeed) -> PeakNeed {
+fn next_peak(windows: [Window], reserves: [Memory], pins: Pins, last: PeakNeed) -> PeakNeed {
   require windows.size == reserves.size
-  claim is_next_peak(windows, reserves, last, result)
+  claim is_next_peak(windows, reserves, pins, last, result)
 
   var ceiling: i128 = 0
   for heap, each in windows {
-    invariant ceiling == range_list(0, heap).sum(at => highest_minimum(windows, reserves, at))
+    invariant ceiling == range_list(0, heap).sum(at => highest_minimum(windows, reserves, pins, at))
 
-    ceiling += max(each.peak.live, each.usage(0).live) + reserves[heap]
+    ceiling += pins.of(heap) else (max(each.peak.live, each.usage(0).live) + reserves[heap])
   }
 
-  prove never_needs_more(windows, reserves, ceiling) by { is_below_ceiling(windows, reserves) }
+  prove never_needs_more(windows, reserves, pins, ceiling) by {
+    is_below_ceiling(windows, reserves, pins)
+  }
+
   if ceiling <= last.bytes { return last }
 
-  at_start = need.total_at_start(windows, reserves)
-  proof need.all_follow_live_sizes(windows, reserves)
-  found =
-    peak.highest_rise(window.live_sizes(windows), above: last.bytes - at_start) else return last
+  at_start = need.total_at_start(windows, reserves, pins)
+  zeros = window.zeros_for_pinned(windows, pins)
+  sizes = window.unpinned_sizes(windows, pins, zeros)
+  proof need.all_follow_live_sizes(windows, reserves, pins, sizes)
+  found = peak.highest_rise(sizes, above: last.bytes - at_start) else return last
   PeakNeed { time: found.time, bytes: at_start + found.rise }
 }
 
-fn first_shortfall(windows: [Window], reserves: [Memory], machine: Memory) -> merge.Stop? {
+// `highest_need` is the peak with the pins, up to the end of these windows.
+fn first_shortfall(
+  windows: [Window],
+  reserves: [Memory],
+  pins: Pins,
+  machine: Memory,
+  highest_need: i128,
+) -> Stop? {
   require windows.size == reserves.size
+  proved require never_needs_more(windows, reserves, pins, highest_need)
   claim if result is some(stop) {
-    need.is_first_shortfall(windows, reserves, machine, stop)
+    need.is_first_shortfall(windows, reserves, pins, machine, stop)
   } else {
-    never_needs_more(windows, reserves, machine)
+    need.always_fits(windows, reserves, pins, machine)
   }
 
-  proof need.all_follow_live_sizes(windows, reserves)
-  merge.first_above(window.live_sizes(windows), machine - need.total_at_start(windows, reserves))
+  outgrown = first_over_pin(windows, reserves, pins)
+  if highest_need <= machine { return outgrown }
+
+  zeros = window.zeros_for_pinned(windows, pins)
+  sizes = window.unpinned_sizes(windows, pins, zeros)
+  proof need.all_follow_live_sizes(windows, reserves, pins, sizes)
+  crowded = merge.first_above(sizes, machine - need.total_at_start(windows, reserves, pins))
+    else panic("the peak is above it")
+  if outgrown is some(stop) and crowded.comes_after(stop.heap, stop.rows) { stop } else { crowded }
 }
 
-spec fn highest_minimum(windows: [Window], reserves: [Memory], heap: Int) -> Int {
+// Stops at the first event that takes a heap's live size plus its reserve over its pin.
+fn first_over_pin(windows: [Window], reserves: [Memory], pins: Pins) -> Stop? {
+  require windows.size == reserves.size
+  claim if result is some(stop) {
+    stop.heap < stop.rows.size
+      and moment.is_just_after(
+        window.series_of(windows),
+        stop.heap,
+        stop.rows[stop.heap],
+        stop.rows,
+      )
+      and need.overflow_at(windows, reserves, pins, stop.heap, stop.rows[stop.heap]) > 0
+  }
+
+  claim every heap in 0..windows.size {
+    every row in 1..windows[heap].lives.size {
+      need.overflow_at(windows, reserves, pins, heap, row) == 0
+        or (result is some(stop) and row > stop.rows[heap] - Int(heap == stop.heap))
+    }
+  }
+
+  var has_peak_over = false
+  for heap, each in windows {
+    if overflow(pins.of(heap), each.peak.live + reserves[heap]) > 0 { has_peak_over = true }
+  }
+
+  if not has_peak_over { return none }
+
+  sizes = window.live_sizes(windows)
+  var walk = Walk(sizes)
+  loop {
+    invariant every heap in 0..windows.size {
+      every row in 1..walk.rows[heap] + 1 {
+        need.overflow_at(windows, reserves, pins, heap, row) == 0
+      }
+    }
+
+    heap = (try walk.next()).heap
+    minimum = windows[heap].usage(walk.rows[heap]).live + reserves[heap]
+    if overflow(pins.of(heap), minimum) > 0 { return Stop { heap, rows: walk.rows } }
+  }
+}
+
+spec fn highest_minimum(windows: [Window], reserves: [Memory], pins: Pins, heap: Int) -> Int {
   if 0 <= heap < min(windows.size, reserves.size) {
-    max(windows[heap].peak.live + reserves[heap], minimum_at(windows, reserves, heap, 0))
+    pins.of(heap) else (max(windows[heap].peak.live, windows[heap].live_at(0)) + reserves[heap])
   } else {
     0
   }
 }
 
-proof fn is_below_ceiling(windows: [Window], reserves: [Memory]) {
+proof fn is_below_ceiling(windows: [Window], reserves: [Memory], pins: Pins) {
   require windows.size == reserves.size
 
-  spec ceiling = range_list(0, windows.size).sum(at => highest_minimum(windows, reserves, at))
-  claim never_needs_more(windows, reserves, ceiling)
+  spec ceiling = range_list(0, windows.size).sum(at => highest_minimum(windows, reserves, pins, at))
+  claim never_needs_more(windows, reserves, pins, ceiling)
 
   prove every heap in 0..windows.size {
-    every row in 1..windows[heap].lives.size { need_after(windows, reserves, heap, row) <= ceiling }
+    every row in 1..windows[heap].lives.size {
+      need_after(windows, reserves, pins, heap, row) <= ceiling
+    }
   } by {
     sum_le(
       range_list(0, windows.size),
-      other => minimum_after(windows, reserves, heap, row, other),
-      at => highest_minimum(windows, reserves, at),
+      other => minimum_after(windows, reserves, pins, heap, row, other),
+      at => highest_minimum(windows, reserves, pins, at),
     )
   }
 }

@@ -7,6 +7,7 @@ import ./course { PeakNeed }
 import ./fixed { Multiple }
 import ./gap { Gap }
 import ./ledger { Move }
+import ./pins { Pins }
 import ./replay { Replay }
 import ./service { Service }
 import ./trace { BadLine, Event, Parser }
@@ -41,6 +42,7 @@ pub data Outcome {
   usages: List<Usage>,
   peaks: List<Usage>,
   peak_need: PeakNeed,
+  peak_with_pins: PeakNeed,
   shortfall: Shortfall?,
   collectors: List<Collector>,
   policies: List<Policy>,  // the chosen one, and the others that fit
@@ -58,6 +60,7 @@ pub fn outcome_of(replay: Replay, moves: [(Time, Move)]) -> Outcome {
     usages: replay.course.usages,
     peaks: replay.course.peaks,
     peak_need: replay.course.peak_need,
+    peak_with_pins: replay.course.peak_with_pins,
     shortfall: replay.balancing.shortfall,
     collectors: replay.balancing.balancer.collectors,
     policies: replay.rivals.policies.map(each => Policy {
@@ -82,11 +85,13 @@ pub fn play(
   chosen: Multiple,
   traces: [List<Event>],
   first_samples: [Memory] = [],
+  pins: Pins = Pins(),
 ) -> Outcome {
   events = merged(traces)
   start = events[0].1.time
   var services = reserves.map(reserve => Service { reserve })
   for heap, bytes in first_samples { services[heap].first_sample = bytes }
+  for heap, edit service in services { service.pin = pins.of(heap) }
   var balancer = Balancer(machine, services.size), period_end = start + 30_000
   var outcome = Outcome {
     now: start,
@@ -94,6 +99,7 @@ pub fn play(
     usages: [],
     peaks: List.filled(services.size, Usage {}),
     peak_need: PeakNeed { time: start, bytes: reserves.sum() },
+    peak_with_pins: PeakNeed { time: start, bytes: need_with_pins(services) },
     shortfall: none,
     collectors: [],
     policies: fixed.multiples_to_try(chosen).map(multiple => Policy {
@@ -120,18 +126,29 @@ pub fn play(
       outcome.peak_need = PeakNeed { time: event.time, bytes: need }
     }
 
+    with_pins = need_with_pins(services)
+    if with_pins > outcome.peak_with_pins.bytes {
+      outcome.peak_with_pins = PeakNeed { time: event.time, bytes: with_pins }
+    }
+
     if outcome.shortfall is not none { continue }
 
-    if need <= machine {
+    fits = with_pins <= machine
+      and services.all(each => each.usage.live + each.reserve <= (each.pin else machine))
+    if fits {
       for edit policy in outcome.policies { policy.make_room(heap, services) }
     }
 
     is_full = balancer.collectors[heap].occupied(event.usage) > balancer.ledger.limits[heap]
-    if is_full or need > machine { outcome.rebalance(edit balancer, services, allocation) }
+    if is_full or not fits { outcome.rebalance(edit balancer, services, allocation) }
   }
 
   outcome.policies.retain(policy => policy.multiple == chosen or policy.highest_total <= machine)
   Outcome { ..outcome, usages: services.map(each => each.usage), collectors: balancer.collectors }
+}
+
+fn need_with_pins(services: [Service]) -> Int {
+  services.sum(each => each.pin else (each.usage.live + each.reserve))
 }
 
 fn Outcome.rebalance(

@@ -5,6 +5,7 @@
 import ./balancing { Balancing }
 import ./course { Course }
 import ./fixed { Multiple, Rivals }
+import ./pins { Pins }
 import ./units { Memory, Time }
 
 // Each part plays every stretch, and the last two need only the `Stretch` that the first returns.
@@ -18,10 +19,11 @@ pub fn Replay.new(
   first_samples: [Memory],
   chosen: Multiple,
   start: Time,
+  pins: Pins = Pins(),
 ) -> Replay {
   Replay {
-    course: Course(machine, reserves, start),
+    course: Course(machine, reserves, start, pins),
     rivals: Rivals(machine, reserves, chosen),
-    balancing: Balancing(machine, reserves, first_samples, start),
+    balancing: Balancing(machine, reserves, first_samples, start, pins),
   }
 }

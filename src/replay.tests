@@ -197,17 +197,31 @@ fn add_run(edit columns: Columns, events: [Event]) -> Run {
 }
 
 // Plays random traces in stretches of random lengths, on a machine that's near their peak.
-fn expect_same_in_stretches(seed: u64, heap_count: Size) -> plain.Outcome {
+// Pins are near their heaps' peaks.
+fn expect_same_in_stretches(seed: u64, heap_count: Size, has_pins: Bool = false) -> plain.Outcome {
   var rng = random.new(seed)
   scale = 1 << rng.below(30)
   traces = List.filled_by(heap_count, _ => samples.random_events(edit rng, 1000, scale, most: 500))
   reserves = List.filled_by(heap_count, _ => Memory(rng.below(3) * scale))
-  needed = Int(plain.play(0, reserves, 1.5, traces).peak_need.bytes)
+  var pins = Pins()
+  for heap, trace in traces {
+    if not has_pins or rng.below(2) == 0 { continue }
+    most = (trace.map(event => Int(event.usage.live)).max() else 0) + reserves[heap]
+    pins.set(heap, [most * 3 / 4, max(most - 1, 0), most, most, most * 2][rng.below(5)])
+  }
+
+  needed = Int(plain.play(0, reserves, 1.5, traces, pins: pins).peak_with_pins.bytes)
   machine = [needed * 3 / 4, max(needed - 1, 0), needed, needed * 5 / 4, needed * 4][rng.below(5)]
 
   events = plain.merged(traces)
-  var replay =
-    Replay(machine, reserves, reserves.map(_ => Memory(0)), chosen: 1.5, start: events[0].1.time)
+  var replay = Replay(
+    machine,
+    reserves,
+    reserves.map(_ => Memory(0)),
+    chosen: 1.5,
+    start: events[0].1.time,
+    pins: pins,
+  )
   var columns = Columns {}, moves = plain.moves_of(replay.balancing), played = 0
   var runs = traces.map(each => add_run(edit columns, each))
   while played < events.size {
@@ -219,7 +233,7 @@ fn expect_same_in_stretches(seed: u64, heap_count: Size) -> plain.Outcome {
     played += stretch.size
   }
 
-  expected = plain.play(machine, reserves, 1.5, traces)
+  expected = plain.play(machine, reserves, 1.5, traces, pins: pins)
   expect plain.outcome_of(replay, moves) == expected
   expected
 }
@@ -232,4 +246,40 @@ test "the random stretches reach shortfalls, and many handovers without one" {
   outcomes = List.filled_by(60, seed => expect_same_in_stretches(u64(seed), 1 + seed % 7))
   expect outcomes.count(each => each.shortfall?.allocation is not none) >= 5
   expect outcomes.count(each => each.shortfall is none and each.moves.size > 100) >= 5
+}
+
+test "stretches give what single events do when heaps are pinned" (
+  seed: u64,
+  heap_count: HeapCount,
+) {
+  _ = expect_same_in_stretches(seed, heap_count, has_pins: true)
+}
+
+fn first_pinned(size: Memory) -> Pins {
+  var pins = Pins()
+  pins.set(0, size)
+  pins
+}
+
+test "a pin that's under its reserve, or over the machine, is a shortfall at the start" {
+  (pin, missing) = each((49, 1), (51, 1), (1000, 950))
+  replay = Replay(100, [50, 50], first_samples: [0, 0], chosen: 2.0, start: 7, first_pinned(pin))
+  expect replay.balancing.shortfall
+    == Shortfall { time: 7, missing, allocation: none, live_sizes: [0, 0] }
+}
+
+// In one stretch, the first heap outgrows its pin and the second outgrows the rest of the machine.
+test "the shortfall is whichever kind comes first" {
+  (time, heap, missing) = each((4, 0, 1), (5, 0, 1), (6, 1, 2))
+  var columns = Columns {}
+  var replay = Replay(100, [0, 0], first_samples: [0, 0], chosen: 2.0, start: 0, first_pinned(30))
+  runs = [
+    add_run(edit columns, [Event { time, usage: Usage { live: 31, allocated: 31 } }]),
+    add_run(edit columns, [Event { time: 5, usage: Usage { live: 72, allocated: 72 } }]),
+  ]
+
+  stepping.play_windows(edit replay, runs.map(run => run.window(columns)), _ => {})
+  expect replay.balancing.shortfall is some(found)
+    and found.allocation?.heap == heap
+    and found.missing == missing
 }
