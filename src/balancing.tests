@@ -23,3 +23,10 @@ test "a stretch is refused if it's from another replay, or one before it was ski
   expect not takes(balancing, machine: 100, reserve: 10, live: 5)
   expect not takes(balancing, machine: 100, reserve: 10, live: 95)
 }
+
+test "a stretch is refused if it's from a replay with other pins" {
+  var pins = Pins()
+  pins.set(0, 50)
+  balancing = Balancing(100, [10], first_samples: [0], start: 0, pins)
+  expect not takes(balancing, machine: 100, reserve: 10, live: 0)
+}

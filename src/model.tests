@@ -6,6 +6,7 @@ pub data Object { bytes: Int, is_alive: Bool }
 
 pub data ModelHeap {
   reserve: Int,
+  pin: Int? = none,
   first_sample: Int = 0,  // how much of its first allocation counts in no rate
   objects: List<Object> = [],
   history: List<(Int, Int)> = [],  // the time and size of each allocation
@@ -52,6 +53,18 @@ pub fn ModelHeap.follow_multiple(edit self, percent: Int) {
   @limit = max(@measured_live * percent / 100, @measured_live + @reserve)
 }
 
+// How many bytes of the real live sizes and the reserves have no room, in a pin or beside the pins.
+pub fn missing(heaps: [ModelHeap], machine: Int) -> Int {
+  var left = machine, over_pins = 0
+  for heap in heaps {
+    minimum = heap.live() + heap.reserve
+    left -= heap.pin else minimum
+    if heap.pin is some(pin) and minimum > pin { over_pins += minimum - pin }
+  }
+
+  over_pins + max(-left, 0)
+}
+
 // Time starts at 0, and the real live sizes and the reserves have to fit.
 pub fn rebalance(edit heaps: [ModelHeap], machine: Int, now: Int) {
   count = heaps.size
@@ -62,7 +75,9 @@ pub fn rebalance(edit heaps: [ModelHeap], machine: Int, now: Int) {
   }
 
   loop {
-    spare = machine - heaps.sum(heap => heap.measured_live + heap.reserve)
+    others = heaps.filter(heap => heap.pin is none)
+    rest = machine - heaps.sum(heap => heap.pin else 0)
+    spare = rest - others.sum(heap => heap.measured_live + heap.reserve)
     if spare < 0 {
       for edit heap in heaps {
         if heap.has_changed { heap.collect() }
@@ -72,16 +87,20 @@ pub fn rebalance(edit heaps: [ModelHeap], machine: Int, now: Int) {
     }
 
     since = (now / 30_000 - 1) * 30_000
-    var weights = heaps.map(heap => {
+    var weights = others.map(heap => {
       (
         heap.history.sum(((time, bytes)) => if time >= since { bytes } else { 0 }) * heap.cost
       ).isqrt()
     })
 
     if weights.sum() == 0 { weights.fill(1) }
-    targets = List.filled_by(count, i => {
-      heaps[i].measured_live + heaps[i].reserve + spare * weights[i] / weights.sum()
+    var targets = List.filled_by(others.size, i => {
+      others[i].measured_live + others[i].reserve + spare * weights[i] / weights.sum()
     })
+
+    for i, heap in heaps {
+      if heap.pin is some(pin) { targets.insert(i, pin) }
+    }
 
     overfull = List.filled_by(count, i => i).filter(i => heaps[i].occupied() > targets[i])
     for i in overfull { heaps[i].collect() }

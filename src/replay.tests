@@ -29,16 +29,25 @@ fn Trial.new(machine: Memory, reserves: [Memory]) -> Trial {
 }
 
 // A heap's first allocation stands for its first sample, and has to be of that size unless it's 0.
-fn Trial.with_first_samples(machine: Memory, reserves: [Memory], first_samples: [Memory]) -> Trial {
+fn Trial.with_first_samples(
+  machine: Memory,
+  reserves: [Memory],
+  first_samples: [Memory],
+  pins: Pins = Pins(),
+) -> Trial {
   var balanced = List.filled_by(reserves.size, heap => {
-    ModelHeap { reserve: reserves[heap], first_sample: first_samples[heap] }
+    ModelHeap {
+      reserve: reserves[heap],
+      pin: pins.of(heap).map(pin => Int(pin)),
+      first_sample: first_samples[heap],
+    }
   })
 
-  missing = i128(reserves.sum() - machine)
+  missing = i128(model.missing(balanced, machine))
   if missing <= 0 { model.rebalance(edit balanced, machine, 0) }
   Trial {
     machine,
-    replay: Replay(machine, reserves, first_samples, chosen: 1.5, start: 0),
+    replay: Replay(machine, reserves, first_samples, chosen: 1.5, start: 0, pins),
     parsers: List.filled(reserves.size, Parser()),
     balanced,
     multiplied: reserves.map(reserve => ModelHeap { reserve, limit: reserve }),
@@ -65,9 +74,8 @@ fn Trial.step(edit self, time: Int, heap: Size, allocation: Int?) {
   stepping.play(edit @replay, heap, event)
 
   @peak_need = max(@peak_need, @balanced.sum(each => each.live() + each.reserve))
-  if @shortfall is none and @peak_need > @machine {
-    @shortfall = (time, i128(@peak_need - @machine))
-  }
+  missing = model.missing(@balanced, @machine)
+  if @shortfall is none and missing > 0 { @shortfall = (time, i128(missing)) }
 
   if @shortfall is none {
     @multiplied[heap].follow_multiple(percent: 150)
@@ -99,22 +107,33 @@ fn Trial.expect_no_harm(self) {
   limits = @replay.balancing.balancer.ledger.limits
   expect limits.sum() <= @machine
   if @replay.balancing.shortfall is not none {
-    expect @peak_need > @machine
+    expect @peak_need > @machine or @balanced.any(heap => heap.pin is not none)
     return
   }
 
   for i, heap in @balanced {
     expect limits[i] >= heap.occupied() and limits[i] >= heap.measured_live + heap.reserve
+    if heap.pin is some(pin) { expect limits[i] == pin }
   }
 }
 
 // Live sizes wander up and down, heaps differ in how busy they are, and time sometimes jumps.
-fn random_trial(seed: u64, heap_count: Size, has_first_samples: Bool = false) -> Trial {
+fn random_trial(
+  seed: u64,
+  heap_count: Size,
+  has_first_samples: Bool = false,
+  has_pins: Bool = false,
+) -> Trial {
   var rng = random.new(seed), time = 0
   scale = 1 << rng.below(20)
   reserves = List.filled_by(heap_count, _ => Memory(rng.below(4) * scale))
   firsts = reserves.map(_ => Memory(if has_first_samples { rng.below(9 * scale) } else { 0 }))
-  var trial = Trial.with_first_samples(rng.below(40 * heap_count * scale), reserves, firsts)
+  var pins = Pins()
+  for heap in 0..heap_count {
+    if has_pins and rng.below(2) == 0 { pins.set(heap, rng.below(50 * scale)) }
+  }
+
+  var trial = Trial.with_first_samples(rng.below(40 * heap_count * scale), reserves, firsts, pins)
   for _ in 0..600 {
     time += if rng.below(50) == 0 { 15_000 * rng.below(6) } else { 500 * rng.below(3) }
     heap = rng.below(rng.below(rng.below(heap_count) + 1) + 1)
@@ -145,6 +164,26 @@ test "the random trials reach shortfalls, and long runs without one" {
   expect replays.count(replay => replay.balancing.shortfall?.allocation is not none) >= 5
   expect replays.count(replay => {
     replay.balancing.shortfall is none and replay.balancing.balancer.collectors[0].collections >= 10
+  }) >= 5
+}
+
+test "the model agrees about pinned heaps" (seed: u64, heap_count: HeapCount) {
+  _ = random_trial(seed, heap_count, has_first_samples: each(false, true), has_pins: true)
+}
+
+test "the trials with pins reach both kinds of shortfall, and long runs of a pinned heap" {
+  replays = List
+    .filled_by(150, seed => random_trial(u64(seed), 3, has_pins: true).replay)
+    .filter(replay => not replay.course.pins.is_empty())
+  are_pinned = replays.filter_map(replay => {
+    replay.course.pins.of((try replay.balancing.shortfall?.allocation).heap) is not none
+  })
+
+  expect are_pinned.count(each => each) >= 5 and are_pinned.count(each => not each) >= 5
+  expect replays.count(replay => {
+    replay.balancing.shortfall is none
+      and replay.course.pins.of(0) is not none
+      and replay.balancing.balancer.collectors[0].collections >= 10
   }) >= 5
 }
 
