@@ -2,6 +2,7 @@
 import ./balancing { Balancing }
 import ./collector { Collector }
 import ./course { Course }
+import ./pins { overflow, overflow_of }
 import ./replay { Replay }
 import ./service { Service }
 import ./share { Demand, Weight }
@@ -11,16 +12,21 @@ import ./units { Cost, Memory, kibibyte, mebibyte }
 pub data Profile {
   peak_live: Memory,
   reserve: Memory,
+  pin: Memory? = none,
   allocated: units.Traffic,  // apart from a first sample
   collection_cost: Cost,     // the average
   bytes_per_second: i128,    // the speed of its collections
 }
+
+// How much larger the heap's pin would have to be, to cover its peak and its reserve.
+pub fn Profile.overflow(self) -> Int { overflow(@pin, @peak_live + @reserve) }
 
 pub fn profiles(replay: Replay) -> List<Profile> {
   claim result.size == replay.course.reserves.size
   claim every i, heap in result {
     heap.peak_live == replay.course.peaks[i].live
       and heap.reserve == replay.course.reserves[i]
+      and heap.pin == replay.course.pins.of(i)
       and heap.allocated
         == max(replay.course.usages[i].allocated - replay.balancing.services[i].first_sample, 0)
   }
@@ -34,6 +40,7 @@ pub fn profiles(replay: Replay) -> List<Profile> {
     Profile {
       peak_live: replay.course.peaks[i].live,
       reserve: replay.course.reserves[i],
+      pin: replay.course.pins.of(i),
       allocated: replay.balancing.services[i].counted(replay.course.usages[i].allocated),
       collection_cost: Int(collector.work / collector.collections),
       bytes_per_second: collector.bytes_traced.mul_div(1_000_000_000, collector.work, :floor)
@@ -50,11 +57,13 @@ pub fn suggest(replay: Replay) -> Suggestion {
   require replay.balancing.shortfall is none
   require replay.balancing.balancer.ledger.machine == replay.course.machine
   spec course = replay.course
-  spec all_peaks = range_list(0, course.reserves.size).sum(i => peak_minimum(course, i))
+  spec all_peaks =
+    range_list(0, course.reserves.size).sum(i => course.pins.of(i) else peak_minimum(course, i))
   claim if result is :steady(limits) {
     limits.size == course.reserves.size
       and limits.sum() <= course.machine
-      and every i, limit in limits { limit >= peak_minimum(course, i) }
+      and (every i, limit in limits { limit >= peak_minimum(course, i) })
+      and every i, limit in limits { course.pins.of(i) is none or course.pins.of(i) == limit }
   }
 
   claim if result is :steady(limits) { steady_limits(course.machine, profiles(replay)) == limits }
@@ -64,6 +73,7 @@ pub fn suggest(replay: Replay) -> Suggestion {
       and missing > 0
       and limits.sum() <= course.machine
       and leaves_reserves(limits, replay.balancing.services)
+      and keeps_pins(limits, replay.balancing.services)
       and keeps_last_limits_if_it_can(limits, replay.balancing)
       and starts_afresh_if_it_must(limits, replay.balancing)
   }
@@ -72,7 +82,7 @@ pub fn suggest(replay: Replay) -> Suggestion {
   if steady_limits(replay.course.machine, heaps) is some(limits) { return :steady(limits) }
 
   var peaks: i128 = 0
-  for heap in heaps { peaks += heap.peak_live + heap.reserve }
+  for heap in heaps { peaks += heap.pin else (heap.peak_live + heap.reserve) }
 
   :closing(closing_limits(replay.balancing), peaks - replay.course.machine)
 }
@@ -95,6 +105,11 @@ fn leaves_reserves(limits: [Memory], services: [Service]) -> Bool {
   true
 }
 
+spec fn keeps_pins(limits: [Memory], services: [Service]) -> Bool {
+  limits.size == services.size
+    and every i, each in services { each.pin is none or each.pin == limits[i] }
+}
+
 // If the balancer's last limits leave every reserve, these are the same but for safe rounding.
 spec fn keeps_last_limits_if_it_can(limits: [Memory], balancing: Balancing) -> Bool {
   last = balancing.balancer.ledger.limits
@@ -113,11 +128,16 @@ spec fn starts_afresh_if_it_must(limits: [Memory], balancing: Balancing) -> Bool
 // in this period and the last apart from a first sample, and what a collection would cost now.
 spec fn are_fresh_shares(limits: [Memory], machine: Memory, services: [Service]) -> Bool {
   demands = services.map(each => Demand {
-    minimum: each.usage.live + each.reserve,
-    weight: share.weight_of(
-      max(each.usage.allocated - max(each.allocated_before_last_period, each.first_sample), 0),
-      each.usage.collection_cost(),
-    ),
+    minimum: each.pin else (each.usage.live + each.reserve),
+    weight: if each.pin is not none {
+      0
+    } else {
+      share.weight_of(
+        max(each.usage.allocated - max(each.allocated_before_last_period, each.first_sample), 0),
+        each.usage.collection_cost(),
+      )
+    },
+    is_pinned: each.pin is not none,
   })
 
   share.divide(machine, demands) is some(exact)
@@ -133,39 +153,48 @@ spec fn covers_minimums(limits: [Memory], balancing: Balancing) -> Bool {
   }
 }
 
-// Applies the square-root rule to the whole trace, with room for every heap's peak at once. Returns
-// none if there isn't that much.
+// Applies the square-root rule to the whole trace, with room for every pin and every other heap's
+// peak at once. Returns none if there isn't that much. A peak over a pin would have been a
+// shortfall, and that's checked.
 fn steady_limits(machine: Memory, heaps: [Profile]) -> List<Memory>? {
-  claim (result is none) == (heaps.sum(heap => heap.peak_live + heap.reserve) > machine)
+  require heaps.all(heap => heap.overflow() == 0)
+  spec spare = machine - heaps.sum(heap => heap.pin else (heap.peak_live + heap.reserve))
+  claim (result is none) == (spare < 0)
   claim if result is some(limits) {
     limits.size == heaps.size
       and limits.sum() <= machine
-      and every i in 0..heaps.size { limits[i] >= heaps[i].peak_live + heaps[i].reserve }
+      and (every i in 0..heaps.size { limits[i] >= heaps[i].peak_live + heaps[i].reserve })
+      and every i, heap in heaps { heap.pin is none or heap.pin == limits[i] }
   }
 
-  // Each limit is its minimum plus its square-root share, less up to 1% for rounding.
-  spec spare = machine - heaps.sum(heap => heap.peak_live + heap.reserve)
-  spec all_weights = heaps.sum(heap => share.weight_of(heap.allocated, heap.collection_cost))
+  // Each other limit is its minimum plus its square-root share, less up to 1% for rounding.
+  spec all_weights = heaps.sum(heap => {
+    if heap.pin is none { share.weight_of(heap.allocated, heap.collection_cost) } else { 0 }
+  })
+
   claim if result is some(limits) and all_weights > 0 {
     every i, heap in heaps {
-      is_rounded_from(
-        limits[i],
-        heap.peak_live
-          + heap.reserve
-          + spare * share.weight_of(heap.allocated, heap.collection_cost) / all_weights,
-      )
+      heap.pin is not none
+        or is_rounded_from(
+          limits[i],
+          heap.peak_live
+            + heap.reserve
+            + spare * share.weight_of(heap.allocated, heap.collection_cost) / all_weights,
+        )
     }
   }
 
+  spec sharers = heaps.count(heap => heap.pin is none)
   claim if result is some(limits) and all_weights == 0 {
     every i, heap in heaps {
-      is_rounded_from(limits[i], heap.peak_live + heap.reserve + spare / heaps.size)
+      heap.pin is not none
+        or is_rounded_from(limits[i], heap.peak_live + heap.reserve + spare / sharers)
     }
   }
 
-  demands = heaps.map(heap => Demand {
-    minimum: heap.peak_live + heap.reserve,
-    weight: share.weight_of(heap.allocated, heap.collection_cost),
+  demands = heaps.map(heap => {
+    weight = share.weight_of(heap.allocated, heap.collection_cost)
+    Demand(heap.peak_live + heap.reserve, weight, heap.pin)
   })
 
   rounded_shares(machine, demands)
@@ -175,12 +204,12 @@ spec fn is_rounded_from(limit: Int, exact: Int) -> Bool {
   limit <= exact and limit * 100 >= exact * 99
 }
 
-// The balancer's last limits, rounded where that leaves each heap its minimum and its garbage. If
-// a heap has grown into its reserve since it was measured, they're worked out afresh.
+// The balancer's last limits, rounded where that leaves each heap its minimum, its garbage and its
+// pin. If a heap has grown into its reserve since it was measured, they're worked out afresh.
 fn closing_limits(balancing: Balancing) -> List<Memory> {
   require balancing.shortfall is none
   claim result.sum() <= balancing.balancer.ledger.machine
-  claim leaves_reserves(result, balancing.services)
+  claim leaves_reserves(result, balancing.services) and keeps_pins(result, balancing.services)
   claim keeps_last_limits_if_it_can(result, balancing)
   claim starts_afresh_if_it_must(result, balancing)
 
@@ -192,18 +221,27 @@ fn closing_limits(balancing: Balancing) -> List<Memory> {
   List.filled_by(services.size, i => {
     live = max(services[i].usage.live, balancer.collectors[i].measured.live)
     occupied = balancer.collectors[i].occupied(services[i].usage)
-    rounded(balancer.ledger.limits[i], max(live + services[i].reserve, occupied))
+    rounded(
+      balancer.ledger.limits[i],
+      services[i].pin else max(live + services[i].reserve, occupied),
+    )
   })
 }
 
 // What the square-root rule would give if every heap were collected now.
 fn limits_after_collecting(machine: Memory, services: [Service]) -> List<Memory> {
-  claim result.sum() <= machine and leaves_reserves(result, services)
+  proved require every each in services {
+    overflow_of(each.pin, each.usage.live + each.reserve) == 0
+  }
+
+  claim result.sum() <= machine
+    and leaves_reserves(result, services)
+    and keeps_pins(result, services)
   claim are_fresh_shares(result, machine, services)
 
-  demands = services.map(each => Demand {
-    minimum: each.usage.live + each.reserve,
-    weight: share.weight_of(each.recently_allocated(), each.usage.collection_cost()),
+  demands = services.map(each => {
+    weight = share.weight_of(each.recently_allocated(), each.usage.collection_cost())
+    Demand(each.usage.live + each.reserve, weight, each.pin)
   })
 
   rounded_shares(machine, demands) else panic("there was no shortfall, so the real live sizes fit")

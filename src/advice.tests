@@ -1,4 +1,5 @@
 import ./collector { Usage }
+import ./pins { Pins }
 import ./stepping
 import ./trace { Event }
 
@@ -93,4 +94,27 @@ test "a first sample takes room, but earns no spare memory" {
   expect profiles(replay).map(heap => Int(heap.allocated)) == [100, 400]
   expect suggest(replay) == :steady([790, 210])
   expect limits_after_collecting(1000, replay.balancing.services) == [790, 210]
+}
+
+test "steady limits count a pinned heap as its pin, and divide the rest among the others" {
+  heaps = [
+    profile(peak_live: 90, allocated: 900),
+    Profile { ..profile(peak_live: 20, allocated: 9000), pin: 300 },
+    profile(peak_live: 490, allocated: 100),
+  ]
+
+  expect steady_limits(1300, heaps) == [400, 300, 600]
+  expect steady_limits(900, heaps) == [100, 300, 500]
+  expect steady_limits(899, heaps) is none
+}
+
+test "no kind of suggested limit rounds a pin" {
+  pin = 300 * mebibyte + 1
+  var pins = Pins()
+  pins.set(0, pin)
+  replay = Replay(500 * mebibyte, [0, 0], first_samples: [0, 0], chosen: 2.0, start: 0, pins)
+  limits: List<Memory> = [pin, 199 * mebibyte]
+  expect suggest(replay) == :steady(limits)
+  expect closing_limits(replay.balancing) == limits
+  expect limits_after_collecting(500 * mebibyte, replay.balancing.services) == limits
 }
