@@ -3,6 +3,7 @@ import ./advice { Profile }
 import ./balancing { Balancing, Shortfall }
 import ./comparison
 import ./layout { columns }
+import ./pins { Pins }
 import ./replay { Replay }
 import ./sampler { Sampling }
 import ./units { Memory, Time, rough_size }
@@ -10,7 +11,7 @@ import ./units { Memory, Time, rough_size }
 pub fn report(replay: Replay, names: [Text], samplings: [Sampling?]) -> Text {
   profiles = advice.profiles(replay)
   verdict = if replay.balancing.shortfall is some(shortfall) {
-    shortfall_section(replay, shortfall, names)
+    shortfall_section(replay, shortfall, profiles, names)
       + sample_hint(shortfall, replay.course.reserves, samplings)
   } else {
     limits_section(replay, names)
@@ -92,24 +93,60 @@ fn measurements_section(replay: Replay, profiles: [Profile], names: [Text]) -> T
   "Measurements\n" + columns(rows)
 }
 
-fn shortfall_section(replay: Replay, shortfall: Shortfall, names: [Text]) -> Text {
-  cause = if shortfall.allocation is some(allocation) {
-    "When {names[allocation.heap]} next needed room, the minimums didn't fit"
-  } else {
-    "The reserves alone don't fit"
-  }
-
+fn shortfall_section(
+  replay: Replay,
+  shortfall: Shortfall,
+  profiles: [Profile],
+  names: [Text],
+) -> Text {
+  pins = replay.course.pins
   var rows: List<List<Text>> = [["heap", "live", "reserve", "minimum"]]
+  if not pins.is_empty() { rows[0].push("pin") }
   for i, live in shortfall.live_sizes {
     reserve = replay.course.reserves[i]
     rows.push([names[i], rough_size(live), rough_size(reserve), rough_size(live + reserve)])
+    if not pins.is_empty() {
+      rows[i + 1].push(pins.of(i).map(pin => rough_size(pin)) else "-")
+    }
   }
 
-  extra = replay.course.peak_need.bytes - replay.course.machine
   "SHORTFALL of {size_in_full(shortfall.missing)} at {moment(replay, shortfall.time)}\n"
-    + "{cause}, so balancing stopped there.\n"
+    + "{cause(shortfall, pins, names)}, so balancing stopped there.\n"
     + columns(rows)
-    + "With {size_in_full(extra)} more memory, the whole trace would fit.\n"
+    + "With {remedy(replay, profiles, names)}, the whole trace would fit.\n"
+}
+
+fn cause(shortfall: Shortfall, pins: Pins, names: [Text]) -> Text {
+  allocation = shortfall.allocation else {
+    return if pins.is_empty() {
+      "The reserves alone don't fit"
+    } else {
+      "The reserves and pins alone don't fit"
+    }
+  }
+
+  problem = if pins.is_empty() {
+    "the minimums didn't fit"
+  } else if pins.of(allocation.heap) is none {
+    "the minimums didn't fit beside the pins"
+  } else {
+    "its minimum didn't fit its pin"
+  }
+
+  "When {names[allocation.heap]} next needed room, {problem}"
+}
+
+// No amount of memory helps a heap that outgrows its pin, and a larger pin takes more memory.
+fn remedy(replay: Replay, profiles: [Profile], names: [Text]) -> Text {
+  var changes = List<Text>(), extra = replay.course.peak_with_pins.bytes - replay.course.machine
+  for i, heap in profiles {
+    if heap.overflow() == 0 { continue }
+    changes.push("{names[i]} pinned at {size_in_full(heap.peak_live + heap.reserve)}")
+    extra += heap.overflow()
+  }
+
+  if extra > 0 { changes.push("{size_in_full(extra)} more memory") }
+  changes.join(" and ")
 }
 
 // All that an `alloc` line allocates counts as alive at once. If it was worked out from a counter,
