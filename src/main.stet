@@ -6,6 +6,7 @@ import ./feed { BadTrace }
 import ./feeds { Feeds, Sizes }
 import ./fixed { Multiple }
 import ./input { Input }
+import ./pins { Pins }
 import ./replay { Replay }
 import ./report
 import ./session { Crew }
@@ -16,10 +17,11 @@ const exit_bad_input = 2
 const exit_output_lost = 3
 
 // Replays allocation traces, dividing one machine's memory among their heaps by a square-root rule.
-// Exits with 1 if the heaps' minimums don't fit at some moment.
+// Exits with 1 if the heaps' minimums don't fit at some moment, in the machine or in their pins.
 data Options {
   memory: SizeOption,  // what all the heaps may use together, such as 8G
   reserve: SizeOption = SizeOption { bytes: 16 * units.mebibyte },  // for a trace that sets none
+  pins: List<PinOption>,  // keep the limit of the heap that the report calls NAME at SIZE
   multiple: Multiple = 2.0,  // the fixed multiple of live size to compare with
   moves: Bool,  // list every change of a limit, ahead of the report
   traces: TraceFiles,  // one file for each service
@@ -28,6 +30,7 @@ data Options {
 Options is cli.Cli {
   memory as "-m --memory SIZE",
   reserve as "--reserve SIZE",
+  pins as "--pin NAME=SIZE",
   multiple as "--multiple N",
   traces as "TRACE"
 }
@@ -45,7 +48,35 @@ SizeOption is FromText {
   fn read(text: Str) -> SizeOption? { SizeOption { bytes: try units.parse_size(text) } }
 }
 
+data PinOption { name: Text, size: Memory }
+
+PinOption is Shown {
+  fn text(self) -> Text { "{@name}={units.exact_size(@size)}" }
+}
+
+PinOption is FromText {
+  misfit = "must be a heap's name, then = and a size up to 256T, such as web=512M"
+
+  fn read(text: Str) -> PinOption? {
+    (name, size) = text.cut_last('=')
+    if name.is_empty() { return none }
+    PinOption { name, size: try units.parse_size(try size) }
+  }
+}
+
+type BadPin { message: Text }
 type OutputLost { message: Text }
+
+fn pins_by_heap(given: [PinOption], names: [Text]) -> Pins {
+  var pins = Pins()
+  for pin in given {
+    heap = names.find(pin.name) else fail BadPin { message: "--pin: no heap is named {pin.name}" }
+    if pins.of(heap) is not none { fail BadPin { message: "--pin: {pin.name} is pinned twice" } }
+    pins.set(heap, pin.size)
+  }
+
+  pins
+}
 
 fn run(options: Options) -> u8 {
   inputs = options.traces.map(file => Input.open(file.text(), file.path()))
@@ -53,9 +84,16 @@ fn run(options: Options) -> u8 {
   traces = Feeds.open(inputs, sizes)
   names = copy traces.names
   reserves = traces.reserves(fallback: options.reserve.bytes)
+  pins = pins_by_heap(options.pins, names)
 
-  start =
-    Replay(options.memory.bytes, reserves, traces.first_samples(), options.multiple, traces.start())
+  start = Replay(
+    options.memory.bytes,
+    reserves,
+    traces.first_samples(),
+    options.multiple,
+    traces.start(),
+    pins,
+  )
   if options.moves {
     print(report.moves_heading + report.move_lines(start.balancing, names))
   }
@@ -83,6 +121,7 @@ fn main() -> u8 {
   run(options) catch e {
     match e {
       BadTrace(bad) => report_error(exit_bad_input, bad.message)
+      BadPin(bad) => report_error(exit_bad_input, bad.message)
       io.Error(error) => report_error(exit_bad_input, "{error}")
       OutputLost(lost) => report_error(exit_output_lost, "the output is incomplete: {lost.message}")
     }
