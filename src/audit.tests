@@ -12,6 +12,7 @@ pub data Case {
   reserves: List<Int>,
   lines: List<Line>,
   samples: Map<Int, List<Sample>>,
+  pins: Map<Int, Int> = Map(),
 }
 
 const most_bytes = 1 << 48
@@ -54,7 +55,24 @@ pub fn random_sampled_case(seed: u64) -> Case {
   case_around(edit rng, heap_count, scale, lines, samples)
 }
 
-// The machine is at or around one of the sizes at which the verdict changes.
+pub fn random_pinned_case(seed: u64) -> Case {
+  with_pins(if seed % 2 == 0 { random_case(seed) } else { random_sampled_case(seed) }, seed)
+}
+
+// One heap is pinned, and so are some others, at or around the least that would do for them.
+pub fn with_pins(unpinned: Case, seed: u64) -> Case {
+  var rng = random.new(~seed), case = copy unpinned
+  chosen = rng.below(case.reserves.size)
+  for heap, peak in case.peak_minimums() {
+    if heap != chosen and rng.below(4) > 0 { continue }
+    sizes = [peak / 3, peak - 1, peak, peak, peak + 1, peak * 5 / 4, peak * 2, peak * 3]
+    case.pins[heap] = sizes[rng.below(sizes.size)].clamp(0, most_bytes)
+  }
+
+  case.choose_machine(edit rng)
+  case
+}
+
 fn case_around(
   edit rng: random.Rng,
   heap_count: Size,
@@ -66,10 +84,15 @@ fn case_around(
   most_reserve = scale << (4 * rng.below(2))
   reserves = List.filled_by(heap_count, _ => Int(rng.below(most_reserve + 1)))
   var case = Case { machine: 0, reserves, lines: as_played(lines), samples }
-  (need, peaks) = (case.highest_need(), case.peak_minimums().sum())
-  machines = [need / 5, need * 3 / 4, need - 1, need, peaks - 1, peaks, peaks * 3]
-  case.machine = machines[rng.below(machines.size)].clamp(0, most_bytes)
+  case.choose_machine(edit rng)
   case
+}
+
+// The machine is at or around one of the sizes at which the verdict changes.
+fn Case.choose_machine(edit self, edit rng: random.Rng) {
+  (need, peaks) = (@highest_with_pins(), @total_with_pins(@peak_minimums()))
+  machines = [need / 5, need * 3 / 4, need - 1, need, peaks - 1, peaks, peaks * 3]
+  @machine = machines[rng.below(machines.size)].clamp(0, most_bytes)
 }
 
 fn as_played(lines: [Line]) -> List<Line> { lines.sorted_by(line => (line.time, line.heap)) }
@@ -97,15 +120,31 @@ fn Case.minimums(self) -> List<(Int, List<Int>)> {
 
 fn Case.highest_need(self) -> Int { @minimums().map(moment => moment.1.sum()).max() else 0 }
 
+fn Case.total_with_pins(self, minimums: [Int]) -> Int {
+  List.filled_by(minimums.size, heap => @pins.get(heap) else minimums[heap]).sum()
+}
+
+fn Case.highest_with_pins(self) -> Int {
+  @minimums().map(moment => @total_with_pins(moment.1)).max() else 0
+}
+
+// How many bytes have no room, in the machine or in a pin.
+fn Case.missing(self, minimums: [Int]) -> Int {
+  var bytes = max(@total_with_pins(minimums) - @machine, 0)
+  for heap, pin in @pins { bytes += max(minimums[heap] - pin, 0) }
+  bytes
+}
+
 fn Case.peak_minimums(self) -> List<Int> {
   moments = @minimums()
   List.filled_by(@reserves.size, heap => moments.map(moment => moment.1[heap]).max() else 0)
 }
 
-// The same case, but nothing is allocated or freed from the first line that doesn't fit.
+// The same case, but nothing is allocated or freed from the first line that doesn't fit. Samples
+// can't be cut like that.
 pub fn Case.stopping_before_shortfall(self) -> Case {
   var case = copy self
-  at = @minimums().find_where(moment => moment.1.sum() > @machine) else return case
+  at = @minimums().find_where(moment => @missing(moment.1) > 0) else return case
   for edit line in case.lines[max(at - 1, 0)..] { (line.bytes, line.traffic) = (0, 0) }
   case
 }
@@ -116,11 +155,11 @@ pub type Verdict = shortfall | closing | closing_afresh | steady
 pub fn Case.check(self, exit_code: Int, output: Str) -> Verdict {
   last_limits = @check_moves(output)
   @check_summary(output)
-  if @minimums().first_where(moment => moment.1.sum() > @machine) is some((time, minimums)) {
+  if @minimums().first_where(moment => @missing(moment.1) > 0) is some((time, minimums)) {
     expect exit_code == 1 and not output.contains("Suggested")
     (amount, moment) = text_after("SHORTFALL of ", output).cut_text(" at time ")
-    expect exact_bytes(amount) == minimums.sum() - @machine and moment?.cut(' ').0 == "{time}"
-    expect exact_bytes(text_after("With ", output)) == @highest_need() - @machine
+    expect exact_bytes(amount) == @missing(minimums) and moment?.cut(' ').0 == "{time}"
+    @check_remedy(output)
     @check_hint(output)
 
     // Nothing is known to fit past that moment.
@@ -134,14 +173,15 @@ pub fn Case.check(self, exit_code: Int, output: Str) -> Verdict {
   expect exit_code == 0 and not output.lower_ascii().contains("shortfall")
   (limits, peaks) = (@suggested_limits(output), @peak_minimums())
   expect limits.sum() <= @machine
-  expect output.contains("safe for the whole trace") == (peaks.sum() <= @machine)
-  if peaks.sum() <= @machine {
+  for heap, pin in @pins { expect limits[heap] == pin }
+  expect output.contains("safe for the whole trace") == (@total_with_pins(peaks) <= @machine)
+  if @total_with_pins(peaks) <= @machine {
     for heap, limit in limits { expect limit >= peaks[heap] }
     return :steady
   }
 
   expect exact_bytes(text_after("Limits that never move would need ", output))
-    == peaks.sum() - @machine
+    == @total_with_pins(peaks) - @machine
   lives = List.filled_by(limits.size, heap => {
     @lines.sum(line => if line.heap == heap { line.bytes } else { 0 })
   })
@@ -172,14 +212,41 @@ fn Case.square_root_limits(self, lives: [Int]) -> List<F64> {
   lately = start + ((end - start) / 30_000 - 1) * 30_000
   roots = List.filled_by(lives.size, heap => {
     recent = @lines.filter(line => line.heap == heap and line.time >= lately)
+    if @pins.has(heap) { return 0.0 }
     (F64(recent.sum(line => line.traffic)) * F64(1_000_000 + lives[heap] / 4)).sqrt()
   })
 
-  spare = F64(@machine - lives.sum() - @reserves.sum())
+  minimums = List.filled_by(lives.size, heap => lives[heap] + @reserves[heap])
+  (spare, sharers) = (F64(@machine - @total_with_pins(minimums)), F64(lives.size - @pins.size))
   List.filled_by(lives.size, heap => {
-    part = if roots.sum() > 0.0 { roots[heap] / roots.sum() } else { 1.0 / F64(lives.size) }
-    F64(lives[heap] + @reserves[heap]) + spare * part
+    if @pins.get(heap) is some(pin) { return F64(pin) }
+    part = if roots.sum() > 0.0 { roots[heap] / roots.sum() } else { 1.0 / sharers }
+    F64(minimums[heap]) + spare * part
   })
+}
+
+// The report asks for the least pins and memory with which the whole trace fits.
+fn Case.check_remedy(self, output: Str) {
+  var mended = copy self, wanted = List<(Text, Int)>()
+  for heap, peak in @peak_minimums() {
+    if peak <= (@pins.get(heap) else peak) { continue }
+    mended.pins[heap] = peak
+    wanted.push(("{heap}", peak))
+  }
+
+  extra = mended.highest_with_pins() - @machine
+  if extra > 0 { wanted.push(("memory", extra)) }
+
+  changes = text_after("With ", output).split_text(" and ").map(change => {
+    (name, size) = change.cut_text(" pinned at ")
+    if size is some(text) {
+      (Text(name), exact_bytes(text))
+    } else {
+      ("memory", exact_bytes(change))
+    }
+  })
+
+  expect changes == wanted
 }
 
 // Samples count as events, and steps don't. The first of the longest gaps is named.
@@ -206,7 +273,7 @@ const unseen_peaks = "Peaks between samples can't be seen. "
 // A shortfall gets the hint exactly if the line that didn't fit is larger than its heap's reserve,
 // and isn't from a sampled trace.
 fn Case.check_hint(self, output: Str) {
-  at = @minimums().find_where(moment => moment.1.sum() > @machine) else panic("there's a shortfall")
+  at = @minimums().find_where(moment => @missing(moment.1) > 0) else panic("there's a shortfall")
   has_hint = at > 0
     and @lines[at - 1].bytes > @reserves[@lines[at - 1].heap]
     and not @samples.has(@lines[at - 1].heap)
@@ -229,14 +296,16 @@ fn Case.check_moves(self, output: Str) -> List<Int> {
   var made = 0
   moments = @minimums()
   for at, (time, minimums) in moments {
-    if minimums.sum() > @machine { break }
+    if @missing(minimums) > 0 { break }
     while made < moves.size and moves[made][0] <= time {
       [_, limit, total, heap] = moves[made][..] else panic("a move has four numbers")
+      if @pins.get(heap) is some(pin) { expect limit == pin and limits[heap] == 0 }
       limits[heap] = limit
       expect limits.sum() == total and total <= @machine and limit >= @reserves[heap]
       made += 1
     }
 
+    for heap, pin in @pins { expect limits[heap] == pin }
     if moments.get(at + 1)?.0 == time { continue }
     for heap, limit in limits { expect limit >= minimums[heap] - @reserves[heap] }
   }

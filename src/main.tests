@@ -191,7 +191,8 @@ test "long traces of different densities are merged in order" with scenarios {
 fn run_case(case: audit.Case) -> CommandResult {
   names = List.filled_by(case.reserves.size, heap => "{heap}")
   for heap, name in names { write_file(name, case.trace(heap)) }
-  run_command("-m {case.machine} --moves {names.join(" ")}")
+  pins = case.pins.map((heap, size) => "--pin {heap}={size} ").join("")
+  run_command("-m {case.machine} --moves {pins}{names.join(" ")}")
 }
 
 fn run_audited(case: audit.Case) -> audit.Verdict {
@@ -221,6 +222,40 @@ test "the audited runs of sampled traces reach each kind of report" with scenari
   })
 }
 
+test "what's printed with pins keeps the same rules" (seed: u64) with scenarios {
+  with_tool(() => { _ = run_audited(audit.random_pinned_case(seed)) })
+}
+
+test "the audited runs with pins reach each kind of report" with scenarios {
+  with_tool(() => {
+    verdicts = List.filled_by(600, seed => run_audited(audit.random_pinned_case(u64(seed))))
+    for kind in audit.Verdict.all { expect verdicts.count(each => each == kind) >= 5 }
+  })
+}
+
+// The work table's columns after the balancer's, and what's said of each multiple's memory.
+fn fixed_multiples(output: Str) -> List<Text> {
+  section = output.cut_text("Collection work").1 else panic("every report has it")
+  section.lines()[1..].map(line => {
+    if not line.starts_with(" ") { return Text(line.cut(':').0) }
+    line.trim()
+      .split_text("  ")
+      .filter(cell => not cell.is_blank())[2..]
+      .map(cell => cell.trim())
+      .join("|")
+  })
+}
+
+test "pins that can be kept change nothing about the fixed multiples" (seed: u64) with scenarios {
+  case = audit.random_pinned_case(seed)
+  with_tool(() => {
+    (pinned, free) = (run_case(case), run_case(audit.Case { ..case, pins: Map() }))
+    if pinned.exit_code == 0 {
+      expect fixed_multiples(pinned.stdout) == fixed_multiples(free.stdout)
+    }
+  })
+}
+
 fn work_table(case: audit.Case) -> Text {
   output = run_case(case).stdout
   section = output.cut_text("Collection work").1 else panic("every report has it")
@@ -229,7 +264,8 @@ fn work_table(case: audit.Case) -> Text {
 
 test "the work up to a shortfall is that of the events that fit, under every policy" (seed: u64)
     with scenarios {
-  case = audit.random_case(seed)
+  unpinned = audit.random_case(seed)
+  case = if each(false, true) { audit.with_pins(unpinned, seed) } else { unpinned }
   with_tool(() => {
     expect work_table(case) == work_table(case.stopping_before_shortfall())
   })
