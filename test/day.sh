@@ -45,6 +45,30 @@ timeout 30 "$PROGRAM" --memory $((peak - 1)) day/*.trace > out || code=$?
 [ "$code" = 1 ]
 grep -q '^SHORTFALL of 1 B at time ' out
 
+# A pinned heap's limit moves once, and the report is the same on one core.
+timeout 30 "$PROGRAM" --memory 8G --moves --pin api=1000.5M day/*.trace > expected
+STET_CORES=1 timeout 30 "$PROGRAM" --memory 8G --moves --pin api=1000.5M day/*.trace > out
+cmp expected out
+[ "$(grep -c '^[0-9 ]* api$' out)" = 1 ]
+grep -q '^  api  *1024512K$' out
+
+# The pin and the memory that a shortfall asks for are exactly the least that will do.
+run_pinned() {
+  code=0
+  timeout 30 "$PROGRAM" --memory "$1" --pin "reports=$2" day/*.trace > out || code=$?
+  [ "$code" = "$3" ]
+}
+
+run_pinned 5G 100M 1
+pin=$(sed -n 's/^With reports pinned at [^(]*(\([0-9,]*\) bytes).*/\1/p' out | tr -d ,)
+extra=$(sed -n 's/^With .*(\(.*\) bytes) more memory.*/\1/p' out | tr -d ,)
+memory=$((5 * 1024 * 1024 * 1024 + extra))
+run_pinned "$memory" "$pin" 0
+run_pinned "$memory" $((pin - 1)) 1
+grep -q '^SHORTFALL of 1 B at time ' out
+run_pinned $((memory - 1)) "$pin" 1
+grep -q '^SHORTFALL of 1 B at time ' out
+
 # The report is the same on one core, and with two of the traces coming through pipes.
 timeout 30 "$PROGRAM" --memory 5.4G day/*.trace > expected
 STET_CORES=1 timeout 30 "$PROGRAM" --memory 5.4G day/*.trace > out

@@ -44,3 +44,5 @@ most=$((1 << 48))
 printf '0 sample %s 0 %s\n%s sample 0 %s\n' $most $most $most $(((1 << 62) - most)) > largest
 timeout 30 "$PROGRAM" --memory 256T --reserve 0 --multiple 100 largest > out
 grep -q '^Replayed 2 events of 1 heap' out
+timeout 30 "$PROGRAM" --memory 256T --reserve 0 --pin largest=256T largest > out
+grep -q '^  largest  268435456M$' out
