@@ -197,6 +197,9 @@ fn steady_limits(machine: Memory, heaps: [Profile]) -> List<Memory>? {
     Demand(heap.peak_live + heap.reserve, weight, heap.pin)
   })
 
+  prove machine - demands.sum(demand => demand.minimum) == spare
+  prove demands.sum(demand => demand.weight) == all_weights
+  prove demands.count(demand => not demand.is_pinned) == sharers
   rounded_shares(machine, demands)
 }
 

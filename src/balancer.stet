@@ -69,6 +69,7 @@ pub fn Balancer.rebalance(edit self, services: [Service]) -> i128? {
 
   lacking = max(needed - @ledger.machine, 0) + over_pins
   if lacking > 0 { return lacking }
+  prove every each in services { overflow_of(each.pin, each.usage.live + each.reserve) == 0 }
 
   @rechecks.collect_overdue(edit @collectors, services)
   _ = collect_overfull(edit @collectors, services, @ledger.limits)
@@ -76,6 +77,7 @@ pub fn Balancer.rebalance(edit self, services: [Service]) -> i128? {
   // A collection changes what its heap asks for, so the division is then made again. This ends,
   // because no heap is collected twice.
   loop {
+    invariant are_measured_within_pins(@collectors, services)
     decreases outdated_count(@collectors, services)
 
     wanted = demands(@collectors, services)
@@ -102,7 +104,7 @@ pub spec fn total_overflow(services: [Service]) -> Int {
 }
 
 // No old measurement is over a pin. There would have been a shortfall when it was made.
-spec fn are_measured_within_pins(collectors: [Collector], services: [Service]) -> Bool {
+pub spec fn are_measured_within_pins(collectors: [Collector], services: [Service]) -> Bool {
   collectors.size == services.size and every i, each in services {
     collectors[i].measured == each.usage
       or overflow_of(each.pin, collectors[i].measured.live + each.reserve) == 0

@@ -1,5 +1,5 @@
 // Plays the services' events under the balancer.
-import ./balancer { Balancer }
+import ./balancer { Balancer, are_measured_within_pins }
 import ./merge { Stop }
 import ./moment { comes_before, is_just_after }
 import ./need { Stretch, missing_after, overflow_at }
@@ -358,6 +358,8 @@ fn rebalance(
   time: Time,
   allocation: Allocation?,
 ) -> Shortfall? {
+  proved require are_measured_within_pins(balancer.collectors, services)
+
   missing = try balancer.rebalance(services)
   live_sizes = services.map(service => service.usage.live)
   Shortfall { time, missing, allocation, live_sizes }

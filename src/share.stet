@@ -79,15 +79,21 @@ pub fn divide(machine: Memory, demands: [Demand]) -> List<Memory>? {
   if needed > machine { return none }
   spare = machine - needed
 
-  var total_weight: i128 = 0
+  var total_weight: i128 = 0, limits = List<Memory>()
   for demand in demands { total_weight += demand.weight }
   if total_weight == 0 {
     sharers = demands.count(demand => not demand.is_pinned)
     even_share = if sharers == 0 { 0 } else { Int(spare / sharers) }
-    return demands.map(each => Memory(each.minimum + if each.is_pinned { 0 } else { even_share }))
+    for at, demand in demands {
+      invariant limits.sum() - demands[..at].sum(each => each.minimum)
+        == even_share * demands[..at].count(each => not each.is_pinned)
+
+      limits.push(demand.minimum + if demand.is_pinned { 0 } else { even_share })
+    }
+
+    return limits
   }
 
-  var limits = List<Memory>()
   for at, demand in demands {
     invariant (limits.sum() - demands[..at].sum(each => each.minimum)) * total_weight
       <= spare * demands[..at].sum(each => each.weight)
