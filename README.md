@@ -81,11 +81,46 @@ so the report warns of that, and gives limits for the end of the trace.
 |-|-|
 | `-m`, `--memory SIZE` | What all the heaps may use together. Leave out what the system needs. |
 | `--reserve SIZE` | The room that a heap always keeps above its measured live size, unless its trace sets one. 16M by default. |
+| `--pin NAME=SIZE` | Keep this heap's limit at SIZE. It may be given for several heaps. See [Pins](#pins). |
 | `--multiple N` | The fixed multiple to compare with, from 1 to 100. 2 by default. |
 | `--moves` | Ahead of the report, list each change of a limit: the time, the new limit, the new total and the heap. |
 
 Sizes are in powers of 1,024, up to 256T. The exit code is 0 if everything fits, 1 for a shortfall, 2
 for a bad option or trace, and 3 if output was lost.
+
+## Pins
+If a service has to run at one heap size, pin it. To see what the limits that you run today cost, pin them all.
+
+    out/heap-budget --memory 8G --pin search=1700M tmp/day/*.trace
+
+NAME is the heap's name in the report, and ends at the last `=`. SIZE is written as for `--memory`. A name
+that no heap has, or that's pinned twice, is a bad option.
+
+- A pinned heap gets SIZE in the first handover, and keeps it. It's collected as any other is, starts a
+  rebalance when it fills, and its work counts in the "square root" column.
+- The others divide the rest of the machine, by the usual rule. If every heap is pinned, the rest goes unused.
+- Both kinds of suggested limits show SIZE unrounded, and "Limits that never move would need…" counts it.
+- The fixed multiples and the "Live sizes plus reserves peak" line ignore pins.
+
+**A pin that can't be kept is a shortfall,** even on a machine that would do without it. SIZE has to cover
+the heap's live size plus its reserve at every moment, and the pins have to leave the others their minimums.
+The replay stops there, for the fixed multiples too, and the report says what would fit. With
+`--pin search=1500M`:
+
+```text
+SHORTFALL of 3.2 MiB (3,337,728 bytes) at time 43200 (00:00:43.200 in)
+When search next needed room, its minimum didn't fit its pin, so balancing stopped there.
+  heap          live    reserve    minimum      pin
+  api      400.9 MiB   64.0 MiB  464.9 MiB        -
+  cache     74.5 MiB  128.0 MiB  202.5 MiB        -
+  reports    2.2 MiB   32.0 MiB   34.2 MiB        -
+  search     1.3 GiB  128.0 MiB    1.5 GiB  1.5 GiB
+  web      131.9 MiB   64.0 MiB  195.9 MiB        -
+  worker    40.0 MiB   32.0 MiB   72.0 MiB        -
+With search pinned at 1.6 GiB (1,713,368,576 bytes), the whole trace would fit.
+```
+
+If the service really runs with less room than its reserve, give its trace a smaller `reserve`.
 
 ## Traces
 Each service has one file, or a pipe:
@@ -190,7 +225,8 @@ collections, so six services that each allocate 1 GiB a second with only 65 MiB 
   bytes. That's a model, so trust the comparison more than the seconds.
 - **Limits.** Each time a heap fills, every heap gets its minimum, which is its measured live size
   plus its reserve. The rest goes by √(bytes allocated lately × the cost of its last collection).
-  "Lately" is the current half minute and the one before, counted from the first event.
+  "Lately" is the current half minute and the one before, counted from the first event. A pinned
+  heap gets its pin, and none of the rest.
 - **Handovers.** A heap is collected before it gives up memory that it occupies, and all are measured
   again if their old minimums don't fit. Heaps shrink before any grows. A heap that never fills is
   measured again after the machine has worked 32 × the number of heaps × its last cost. All of these
@@ -219,10 +255,13 @@ Proved, for every input:
   skip. A rebalance only changes a measurement by collecting the heap as it stands. It collects a heap
   at most once, and only if that has changed since it was measured.
 - **Shortfalls.** There's a shortfall exactly when the real live sizes and reserves don't fit, at the
-  start or after some event. It's at the first such event, with the exact amount, the live sizes and
-  what that event allocates.
+  start or after some event. A pinned heap's have to fit its pin, and the others' what the pins leave.
+  It's at the first such event, with the exact amount, the live sizes and what that event allocates.
 - **The peak** of the live sizes plus reserves is the highest that they reach, with the first time that
-  they do.
+  they do. So is the peak that counts each pinned heap as its pin.
+- **Pins.** After the first handover and every later one, a pinned heap's limit is exactly its pin, and so
+  is its suggested limit of either kind. In the square-root rule below, it has its pin in place of a minimum,
+  and takes no share. The others divide what's left, evenly if all of their roots are 0.
 - **A rebalance** ends. If it reports a shortfall, it changes nothing. Otherwise each share of spare
   memory is the square-root proportion for the rates and costs that it's given, with the root and the
   share rounded down. The shares are even if all of those roots are 0.
@@ -241,7 +280,8 @@ ends it with exit code 101 and no report:
   peak that its reader found.
 - Each stretch begins at the totals where the last one ended, and at no earlier time.
 - Between two samples, time goes forward, and at least the growth in live size is allocated.
-- The stages agree on the machine, the reserves and whether there has been a shortfall.
+- The stages agree on the machine, the reserves, the pins and whether there has been a shortfall.
+- If there has been no shortfall, each pin covers its heap's peak plus its reserve.
 - If the limits for the end of the trace are worked out afresh, the last live sizes and reserves fit.
 
 Only tested:
@@ -259,6 +299,8 @@ Only tested:
 - **The rates, the costs, the work and the fixed multiples,** the formula for what a heap occupies, and
   that rebalances come in order and only when a heap fills. These are compared with a plain model that
   marks and sweeps lists of objects, and with a plain replay of every event.
+- **That each `--pin` goes to the heap that it names,** and that bad ones are refused. So are the pins and
+  the memory that a shortfall asks for, which are checked to be the least that would do.
 - **Playing on several cores,** which has to give that plain replay's answer, however the cores drop out
   and come back. The speed on a busy machine is timed by `slow/busy.sh`, which is run by hand.
 - **The report's text, the list of moves and the exit code.** On generated traces, the printed limits,
