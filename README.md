@@ -238,49 +238,45 @@ collections, so six services that each allocate 1 GiB a second with only 65 MiB 
   shows the best that fits, out of 25 multiples from 1 to 16.
 
 ## What's proved, and what's tested
-The proofs begin where the readers hand a stretch of events to the replay, and end at the numbers that
-the report is written from. The arithmetic of samples is proved as well. Apart from one rebalance, the
-proofs don't say that the replay ends or that it can't panic. To them, a step is an event like any other.
+The proofs cover the replay and the arithmetic of samples. They start from the events and settings as they
+were read, and end at the numbers behind the report. Reading and printing are only tested. A live size here
+is the trace's, so nothing is proved about a spike between samples. It's proved that each rebalance ends, but
+not that the whole replay does, or that any part of it can't crash.
 
 Proved, for every input:
-- **Samples.** Given its numbers and the previous sample's, a sample has exactly its live size and objects,
-  and adds exactly A to what's allocated. It's refused just when it's no later, has more objects than
-  bytes or goes past 2^62. A gap has N steps, and each has the numbers that are given above. So its live
-  size is between the two samples', and the last step is exactly the later sample, with all of A allocated.
-- **The total.** The balancer's limits never add up to more than the machine has, after any single
-  change of one. A handover takes each heap straight to its new limit, and each change is recorded with
-  the real total.
-- **Each heap.** After every event up to a shortfall, each heap's limit covers its measured live size
-  plus its reserve, and all the memory that it occupies. That includes the events that the searches
-  skip. A rebalance only changes a measurement by collecting the heap as it stands. It collects a heap
-  at most once, and only if that has changed since it was measured.
-- **Shortfalls.** There's a shortfall exactly when the real live sizes and reserves don't fit, at the
-  start or after some event. A pinned heap's have to fit its pin, and the others' what the pins leave.
-  It's at the first such event, with the exact amount, the live sizes and what that event allocates.
-- **The peak** of the live sizes plus reserves is the highest that they reach, with the first time that
-  they do. So is the peak that counts each pinned heap as its pin.
-- **Pins.** After the first handover and every later one, a pinned heap's limit is exactly its pin, and so
-  is its suggested limit of either kind. In the square-root rule below, it has its pin in place of a minimum,
-  and takes no share. The others divide what's left, evenly if all of their roots are 0.
-- **A rebalance** ends. If it reports a shortfall, it changes nothing. Otherwise each share of spare
-  memory is the square-root proportion for the rates and costs that it's given, with the root and the
-  share rounded down. The shares are even if all of those roots are 0.
-- **The limits that are called safe for the whole trace** fit the machine, and cover each heap's live
-  size after every event, plus its reserve. They're within 1% of the square-root rule's, for the peaks,
+- **The total.** The balancer's limits never add up to more than the machine has, even halfway through a
+  handover. Each limit goes straight to its new size, and each change is recorded with the real total.
+- **Each heap.** After every event before a shortfall, each heap's limit covers its measured live size plus
+  its reserve, and all the memory that it occupies.
+- **Shortfalls.** There's a shortfall exactly when the real live sizes plus reserves don't fit, at the start
+  or after some event. A pinned heap has to fit its pin, and the others have to fit what the pins leave. It's
+  found at the first such moment, with the exact amount, the live sizes and what that event allocates.
+- **The peak** of the live sizes plus reserves is the highest that they reach, at the first time that they do.
+- **The square-root rule.** Each handover divides the spare memory by that rule, rounding down, or evenly if
+  no unpinned heap has allocated lately. That the rates and costs are measured rightly is only tested.
+- **Pins.** A pinned heap's limit is exactly its pin, after every handover and in both kinds of suggested
+  limits. It takes no share of the spare memory, and the others divide what's left by the same rule.
+- **Collections.** A rebalance only changes a heap's measurement by collecting it. It does that at most once,
+  and only if the heap has changed since it was measured. If it finds a shortfall, it changes nothing.
+- **The limits that are called safe for the whole trace** fit the machine, and cover each heap's live size
+  plus its reserve after every event. Each is at most 1% below what the square-root rule gives for the peaks,
   rates and costs that were found.
-- **The limits for the end of the trace** fit the machine, and cover each heap's real live size at the
-  end, plus its reserve. If the balancer's last limits do that, these are within 1% of them, and also
-  cover each heap's last measured live size plus its reserve, and all that it occupies. Otherwise they're
-  within 1% of the square-root rule's, for the real live sizes, what collecting those would cost, and
-  the recent allocation that was counted. That it's counted over the right half minutes is only tested.
+- **The limits for the end of the trace** fit the machine, and cover each heap's final live size plus its
+  reserve. If the balancer's last limits do that, these are at most 1% below them, and still cover all that
+  "Each heap" lists. Otherwise they're at most 1% below what the square-root rule would give after collecting
+  every heap.
+- **Samples.** The steps between two samples have exactly the numbers that [Samples](#samples) gives. So the
+  live size stays between the two, and the last step is exactly the later sample, with all of A allocated.
+  A sample's numbers are refused just when it's no later than the one before, has more objects than bytes,
+  or takes the trace past 2^62 bytes allocated.
 
 Checked on every run, because the proofs rely on it. A failure would be a bug in this program, and
 ends it with exit code 101 and no report:
-- Within a stretch, a heap's times and allocated bytes never go down, and no live size is above the
-  peak that its reader found.
-- Each stretch begins at the totals where the last one ended, and at no earlier time.
+- A heap's time and allocated bytes never go down, and its live size is never above the peak that was found
+  in reading.
+- Each batch of events begins at the totals where the last one ended, and at no earlier time.
 - Between two samples, time goes forward, and at least the growth in live size is allocated.
-- The stages agree on the machine, the reserves, the pins and whether there has been a shortfall.
+- The parts of the replay agree on the machine, the reserves, the pins and whether there has been a shortfall.
 - If there has been no shortfall, each pin covers its heap's peak plus its reserve.
 - If the limits for the end of the trace are worked out afresh, the last live sizes and reserves fit.
 
@@ -299,8 +295,9 @@ Only tested:
 - **The rates, the costs, the work and the fixed multiples,** the formula for what a heap occupies, and
   that rebalances come in order and only when a heap fills. These are compared with a plain model that
   marks and sweeps lists of objects, and with a plain replay of every event.
-- **That each `--pin` goes to the heap that it names,** and that bad ones are refused. So are the pins and
-  the memory that a shortfall asks for, which are checked to be the least that would do.
+- **That sizes are read rightly,** that each reserve and each `--pin` goes to the right heap, and that bad
+  ones are refused.
+- **That the pins and the extra memory that a shortfall asks for** would do, and are the least that would.
 - **Playing on several cores,** which has to give that plain replay's answer, however the cores drop out
   and come back. The speed on a busy machine is timed by `slow/busy.sh`, which is run by hand.
 - **The report's text, the list of moves and the exit code.** On generated traces, the printed limits,
