@@ -1,10 +1,7 @@
 # Notes
 
 ## Open questions about the spec
-- What should happen when a pin can't be kept? The ticket for `--pin` doesn't say. A pinned heap's live size
-  plus its reserve may outgrow its pin, or the pins may leave the others too little. Carrying on would break
-  rule 1, 2 or 6, and moving the pin would replay a size that the vendor doesn't support. So both are taken to
-  be shortfalls, with exit code 1, even on a machine that would do without the pins.
+None.
 
 ## Rules that must always hold
 1. My limits never add up to more than my machine has, even halfway through a handover.
@@ -30,6 +27,7 @@ Rules 1 to 8 hold for sampled traces too, whose steps give the real live sizes.
 - The replay stops at the first shortfall, since no limits can then keep rules 1 and 2 together. The
   rest of the traces is still read, to say how large a machine would do.
 - A shortfall is found from the real live sizes, whether or not a collection happened to measure it.
+- A pin that can't be kept is a shortfall, with exit code 1, even on a machine that would do without the pins.
 - A shortfall's amount is what the pins and the other heaps' minimums go over the machine by, plus what any
   pinned heap's minimum goes over its pin by. Both can only happen together at the start.
 - After a shortfall, the report names each pin that's too small for the whole trace, with the least that
