@@ -954,3 +954,52 @@ test "a pin that's too small is a shortfall, and a larger one may need more memo
     expect run_command("-m 7200 --pin api=2000 --pin cache=5200 logs/api.trace b").exit_code == 0
   })
 }
+
+test "with one heap unpinned, the work is for limits that never move" with scenarios {
+  with_tool(() => {
+    write_file("my web.trace", "0 sample 104857600 0\n10000 sample 146800640 2097152000\n")
+    write_file(
+      "vendor .trace",
+      "name vendor\n0 sample 62914560 0\n10000 sample 62914560 419430400\n",
+    )
+    result = run_command("-m 1G --pin vendor=256M 'my web.trace' 'vendor .trace'")
+    expect result.exit_code == 0 and result.stdout == """
+      Replayed 4 events of 2 heaps over 00:00:10.000, on a machine of 1.0 GiB.
+      Live sizes plus reserves peak at 232.0 MiB (243,269,632 bytes), at time 10000 (00:00:10.000 in).
+      Peaks between samples can't be seen. The longest gap is 00:00:10.000, in my web.
+
+      Suggested limits, safe for the whole trace
+        heap    limit
+        my web   768M
+        vendor   256M
+        total   1024M
+
+      Measurements
+        heap    peak live   reserve  allocation rate  collection speed
+        my web  140.0 MiB  16.0 MiB      200.0 MiB/s         3.6 GiB/s
+        vendor   60.0 MiB  16.0 MiB       40.0 MiB/s         3.5 GiB/s
+
+      Collection work, with limits that never move
+        heap         square root  fixed 2x  fixed 4.5x
+        my web           0.102 s   0.543 s     0.156 s
+        vendor           0.033 s   0.117 s     0.033 s
+        total            0.136 s   0.660 s     0.189 s
+        collections            5        24           7
+      Against fixed 2x, which uses up to 395.5 MiB: 79.4% less work.
+      Against fixed 4.5x, the best that fits, which uses up to 860.4 MiB: 28.2% less work.
+
+      """
+  })
+}
+
+const moving_note =
+  "That work is for moving limits. To cost the suggested ones, run again with each as a --pin."
+
+test "the saving isn't left to read as that of the suggested limits" with scenarios {
+  with_tool(() => {
+    write_churning_traces()
+    output = run_command("-m 700M web.trace api.trace svc.trace").stdout
+    expect output.contains("safe for the whole trace")
+    expect output.ends_with(" less work.\n{moving_note}\n")
+  })
+}
