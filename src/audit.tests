@@ -155,6 +155,7 @@ pub type Verdict = shortfall | closing | closing_afresh | steady
 pub fn Case.check(self, exit_code: Int, output: Str) -> Verdict {
   last_limits = @check_moves(output)
   @check_summary(output)
+  @check_work_labels(output)
   if @minimums().first_where(moment => @missing(moment.1) > 0) is some((time, minimums)) {
     expect exit_code == 1 and not output.contains("Suggested")
     (amount, moment) = text_after("SHORTFALL of ", output).cut_text(" at time ")
@@ -270,6 +271,32 @@ fn Case.check_summary(self, output: Str) {
 
 const unseen_peaks = "Peaks between samples can't be seen. "
 
+// Limits are said to move only if there are two to move memory between, and otherwise none does.
+// The work of moving ones is never the last word on limits that are called safe.
+fn Case.check_work_labels(self, output: Str) {
+  can_move = @reserves.size - @pins.size >= 2
+  expect text_after("Collection work, ", output)
+    == if output.contains("SHORTFALL") {
+      "up to the shortfall"
+    } else if can_move {
+      "with the limits moving as the trace plays"
+    } else {
+      "with limits that never move"
+    }
+
+  movers = output.cut_text("\n\n").0.lines()[1..].map(line => line.words().last())
+  if not can_move {
+    expect movers.all(heap => movers.count(each => each == heap) == 1)
+  }
+
+  has_note = can_move and output.contains("safe for the whole trace")
+  expect output.count(moving_note) == Int(has_note)
+  if has_note { expect output.ends_with(".\n{moving_note}\n") }
+}
+
+pub const moving_note =
+  "That work is for moving limits. To cost the suggested ones, run again with each as a --pin."
+
 // A shortfall gets the hint exactly if the line that didn't fit is larger than its heap's reserve,
 // and isn't from a sampled trace.
 fn Case.check_hint(self, output: Str) {
@@ -314,7 +341,7 @@ fn Case.check_moves(self, output: Str) -> List<Int> {
   limits
 }
 
-fn Case.suggested_limits(self, output: Str) -> List<Int> {
+pub fn Case.suggested_limits(self, output: Str) -> List<Int> {
   table = output.cut_text("Suggested limits").1 else panic("there's no shortfall")
   table.lines()[2..2 + @reserves.size].map(row => {
     size = row.words().last() else panic("a row has a name and a size")

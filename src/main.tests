@@ -992,14 +992,22 @@ test "with one heap unpinned, the work is for limits that never move" with scena
   })
 }
 
-const moving_note =
-  "That work is for moving limits. To cost the suggested ones, run again with each as a --pin."
-
 test "the saving isn't left to read as that of the suggested limits" with scenarios {
   with_tool(() => {
     write_churning_traces()
     output = run_command("-m 700M web.trace api.trace svc.trace").stdout
     expect output.contains("safe for the whole trace")
-    expect output.ends_with(" less work.\n{moving_note}\n")
+    expect output.ends_with(" less work.\n{audit.moving_note}\n")
+  })
+}
+
+test "limits that are called safe can always be costed as pins" (seed: u64) with scenarios {
+  var case = audit.random_pinned_case(seed)
+  if each(false, true) { case.pins = Map() }
+  with_tool(() => {
+    output = run_case(case).stdout
+    if not output.contains("safe for the whole trace") { return }
+    for heap, limit in case.suggested_limits(output) { case.pins[heap] = limit }
+    expect run_audited(case) is :steady
   })
 }
