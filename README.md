@@ -48,7 +48,11 @@ Collection work, with the limits moving as the trace plays
   collections       47,519      145,998      231,164
 Against fixed 2x, which goes 1.8 GiB OVER the machine: 58.1% less work.
 Against fixed 1.6x, the best that fits, which uses up to 7.9 GiB: 74.1% less work.
+That work is for moving limits. To cost the suggested ones, run again with each as a --pin.
 ```
+
+Limits that stay put usually save less than moving ones. The last line is there when the suggested limits are safe
+for the whole trace, and at least two heaps aren't [pinned](#pins).
 
 With `--memory 5G` the minimums don't fit, and the report says this in place of the limits:
 
@@ -99,6 +103,7 @@ that no heap has, or that's pinned twice, is a bad option.
 - A pinned heap gets SIZE in the first handover, and keeps it. It's collected as any other is, starts a
   rebalance when it fills, and its work counts in the "square root" column.
 - The others divide the rest of the machine, by the usual rule. If every heap is pinned, the rest goes unused.
+- With fewer than two heaps unpinned, no limit ever moves. Unless there's a shortfall, the work's heading says so.
 - Both kinds of suggested limits show SIZE unrounded, and "Limits that never move would need…" counts it.
 - The fixed multiples and the "Live sizes plus reserves peak" line ignore pins.
 

@@ -21,10 +21,12 @@ pub fn work_section(replay: Replay, names: [Text]) -> Text {
   }
 
   is_whole_trace = replay.balancing.shortfall is none
-  var text: Text = if is_whole_trace {
+  var text: Text = if not is_whole_trace {
+    "Collection work, up to the shortfall\n"
+  } else if replay.can_move_limits() {
     "Collection work, with the limits moving as the trace plays\n"
   } else {
-    "Collection work, up to the shortfall\n"
+    "Collection work, with limits that never move\n"
   }
 
   text.add(columns(rows))

@@ -130,6 +130,7 @@ test "the work is compared with the user's multiple and the best that fits" with
         collections            3         4         8
       Against fixed 2x, which goes 5.7 KiB OVER the machine: 25.0% less work.
       Against fixed 1x, the best that fits, which uses up to 7.0 KiB: 62.5% less work.
+      That work is for moving limits. To cost the suggested ones, run again with each as a --pin.
 
       """)
   })
@@ -236,7 +237,7 @@ test "the audited runs with pins reach each kind of report" with scenarios {
 // The work table's columns after the balancer's, and what's said of each multiple's memory.
 fn fixed_multiples(output: Str) -> List<Text> {
   section = output.cut_text("Collection work").1 else panic("every report has it")
-  section.lines()[1..].map(line => {
+  section.lines()[1..].filter(line => line != audit.moving_note).map(line => {
     if not line.starts_with(" ") { return Text(line.cut(':').0) }
     line.trim()
       .split_text("  ")
@@ -502,6 +503,7 @@ test "two services' counters get a whole report" with scenarios {
         collections           36        93         185
       Against fixed 2x, which goes 519.1 MiB OVER the machine: 60.4% less work.
       Against fixed 1.5x, the best that fits, which uses up to 1.9 GiB: 80.0% less work.
+      That work is for moving limits. To cost the suggested ones, run again with each as a --pin.
 
       """
   })
@@ -542,6 +544,7 @@ test "steps and ordinary lines share a run" with scenarios {
         collections            1         4         4
       Against fixed 2x, which uses up to 800 B: 75.0% less work.
       Against fixed 1x, the best that fits, which uses up to 600 B: 75.0% less work.
+      That work is for moving limits. To cost the suggested ones, run again with each as a --pin.
 
       """
   })
@@ -576,6 +579,7 @@ test "a restart and a late live size both count as allocation" with scenarios {
         collections            0         5           2
       Against fixed 2x, which uses up to 2.6 KiB: 100.0% less work.
       Against fixed 4.5x, the best that fits, which uses up to 3.1 KiB: 100.0% less work.
+      That work is for moving limits. To cost the suggested ones, run again with each as a --pin.
 
       """
   })
@@ -773,6 +777,7 @@ test "a pinned heap's limit is set once, and its work is counted" with scenarios
         collections            9        10          12
       Against fixed 2x, which goes 40.0 MiB OVER the machine: 8.1% more work.
       Against fixed 1.6x, the best that fits, which uses up to 592.0 MiB: 14.2% less work.
+      That work is for moving limits. To cost the suggested ones, run again with each as a --pin.
 
       """
   })
@@ -815,6 +820,7 @@ test "idle heaps share evenly what a pin leaves, and the pin isn't rounded" with
         collections            0         3         3
       Against fixed 2x, which uses up to 360.0 MiB: 100.0% less work.
       Against fixed 1x, the best that fits, which uses up to 228.0 MiB: 100.0% less work.
+      That work is for moving limits. To cost the suggested ones, run again with each as a --pin.
 
       """
   })
@@ -847,7 +853,7 @@ test "every heap may be pinned" with scenarios {
         web    140.0 MiB  16.0 MiB      200.0 MiB/s         3.6 GiB/s
         cache  300.0 MiB  32.0 MiB       20.0 MiB/s         3.7 GiB/s
 
-      Collection work, with the limits moving as the trace plays
+      Collection work, with limits that never move
         heap         square root  fixed 2x  fixed 2.2x
         web              0.951 s   1.091 s     0.900 s
         cache            0.319 s   0.159 s     0.159 s

@@ -1,5 +1,5 @@
 // Turns a finished replay into the text that the user reads.
-import ./advice { Profile }
+import ./advice { Profile, Suggestion }
 import ./balancing { Balancing, Shortfall }
 import ./comparison
 import ./layout { columns }
@@ -10,20 +10,26 @@ import ./units { Memory, Time, rough_size }
 
 pub fn report(replay: Replay, names: [Text], samplings: [Sampling?]) -> Text {
   profiles = advice.profiles(replay)
+  var last_line = ""
   verdict = if replay.balancing.shortfall is some(shortfall) {
     shortfall_section(replay, shortfall, profiles, names)
       + sample_hint(shortfall, replay.course.reserves, samplings)
   } else {
-    limits_section(replay, names)
+    suggestion = advice.suggest(replay)
+    if suggestion is :steady(_) and replay.can_move_limits() { last_line = moving_note }
+    limits_section(suggestion, names)
   }
 
   [
     summary(replay, samplings) + gap_warning(samplings, names),
     verdict,
     measurements_section(replay, profiles, names),
-    comparison.work_section(replay, names),
+    comparison.work_section(replay, names) + last_line,
   ].join("\n")
 }
+
+const moving_note =
+  "That work is for moving limits. To cost the suggested ones, run again with each as a --pin.\n"
 
 pub const moves_heading = "time limit total heap\n"
 
@@ -56,8 +62,8 @@ fn gap_warning(samplings: [Sampling?], names: [Text]) -> Text {
     + "The longest gap is {units.clock_text(gaps[heap])}, in {names[heap]}.\n"
 }
 
-fn limits_section(replay: Replay, names: [Text]) -> Text {
-  match advice.suggest(replay) {
+fn limits_section(suggestion: Suggestion, names: [Text]) -> Text {
+  match suggestion {
     :steady(limits) => "Suggested limits, safe for the whole trace\n" + limits_table(limits, names)
     :closing(limits, missing) => "Suggested limits, for the end of the trace ONLY\n"
       + limits_table(limits, names)
