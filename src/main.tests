@@ -1017,3 +1017,60 @@ test "limits that are called safe can always be costed as pins" (seed: u64) with
     expect run_audited(case) is :steady
   })
 }
+
+test "a trace that's over five minutes late or early is named, and one at just five isn't"
+    with scenarios {
+  with_tool(() => {
+    write_file("cut.trace", "300001 alloc 52428800 1000\n599999 alloc 1048576 10\n# nothing more\n")
+    write_file("whole.trace", "0 alloc 104857600 1000\n900000 free 1048576 10\n")
+    write_file("edge.trace", "300000 sample 31457280 0\n600000 sample 31457280 104857600\n")
+    result = run_command("-m 1G cut.trace whole.trace edge.trace")
+    expect result.exit_code == 0 and result.stdout == """
+      Replayed 6 events of 3 heaps over 00:15:00.000, on a machine of 1.0 GiB.
+      Live sizes plus reserves peak at 229.0 MiB (240,123,904 bytes), at time 599999 (00:09:59.999 in).
+      Peaks between samples can't be seen. The longest gap is 00:05:00.000, in edge.
+      The trace of cut starts 00:05:00.001 late. Until then, its heap counts as empty.
+      The trace of cut ends 00:05:00.001 early. After that, its heap counts as unchanged.
+
+      Suggested limits, safe for the whole trace
+        heap   limit
+        cut     264M
+        whole   496M
+        edge    263M
+        total  1023M
+
+      Measurements
+        heap   peak live   reserve  allocation rate  collection speed
+        cut     51.0 MiB  16.0 MiB       58.0 KiB/s         3.5 GiB/s
+        whole  100.0 MiB  16.0 MiB      113.8 KiB/s         3.6 GiB/s
+        edge    30.0 MiB  16.0 MiB      113.8 KiB/s         3.3 GiB/s
+
+      Collection work, with the limits moving as the trace plays
+        heap         square root  fixed 2x  fixed 4.5x
+        cut              0.000 s   0.014 s     0.014 s
+        whole            0.000 s   0.027 s     0.027 s
+        edge             0.000 s   0.035 s     0.009 s
+        total            0.000 s   0.077 s     0.050 s
+        collections            0         6           3
+      Against fixed 2x, which uses up to 360.0 MiB: 100.0% less work.
+      Against fixed 4.5x, the best that fits, which uses up to 810.0 MiB: 100.0% less work.
+      That work is for moving limits. To cost the suggested ones, run again with each as a --pin.
+
+      """
+  })
+}
+
+test "traces on different clocks are named, since they may hide a shortfall" with scenarios {
+  with_tool(() => {
+    write_file("zero", "0 alloc 700000000\n1000 free 700000000\n")
+    write_file("unix", "1798761600000 alloc 700000000\n1798761601000 free 700000000\n")
+    result = run_command("-m 1G unix zero")
+    expect result.exit_code == 0 and result.stdout.contains("""
+      in).
+      The trace of unix starts 499656:00:00.000 late. Until then, its heap counts as empty.
+      The trace of zero ends 499656:00:00.000 early. After that, its heap counts as unchanged.
+
+      Suggested limits
+      """)
+  })
+}
