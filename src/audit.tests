@@ -16,6 +16,7 @@ pub data Case {
 }
 
 const most_bytes = 1 << 48
+const five_minutes = 300_000
 
 // Times and sizes go from tiny to the largest allowed.
 pub fn random_case(seed: u64) -> Case {
@@ -95,6 +96,27 @@ fn Case.choose_machine(edit self, edit rng: random.Rng) {
   @machine = machines[rng.below(machines.size)].clamp(0, most_bytes)
 }
 
+// The same case, but each trace starts up to ten minutes after the first, and often at about five.
+pub fn with_new_starts(original: Case, seed: u64) -> Case {
+  var rng = random.new(seed +% 1), case = copy original
+  for heap in 0..case.reserves.size {
+    start = [0, 0, five_minutes, five_minutes + 1, rng.below(2 * five_minutes)][rng.below(5)]
+    shift = start - original.times_of(heap)[0]
+    for edit line in case.lines {
+      if line.heap == heap { line.time += shift }
+    }
+
+    edit samples = case.samples.get(heap) else continue
+    for edit sample in samples { sample.time += shift }
+  }
+
+  Case { ..case, lines: as_played(case.lines) }
+}
+
+fn Case.times_of(self, heap: Size) -> List<Int> {
+  @lines.filter(line => line.heap == heap).map(line => line.time)
+}
+
 fn as_played(lines: [Line]) -> List<Line> { lines.sorted_by(line => (line.time, line.heap)) }
 
 pub fn Case.trace(self, heap: Size) -> Text {
@@ -155,6 +177,7 @@ pub type Verdict = shortfall | closing | closing_afresh | steady
 pub fn Case.check(self, exit_code: Int, output: Str) -> Verdict {
   last_limits = @check_moves(output)
   @check_summary(output)
+  @check_caveats(output)
   @check_work_labels(output)
   if @minimums().first_where(moment => @missing(moment.1) > 0) is some((time, minimums)) {
     expect exit_code == 1 and not output.contains("Suggested")
@@ -270,6 +293,36 @@ fn Case.check_summary(self, output: Str) {
 }
 
 const unseen_peaks = "Peaks between samples can't be seen. "
+
+// After the lines that `check_summary` knows, the first paragraph has just what's doubtful about
+// each trace, whatever the verdict is.
+fn Case.check_caveats(self, output: Str) {
+  (start, end) = (@lines[0].time, @lines[@lines.size - 1].time)
+  var wanted = List<Text>()
+  for heap in 0..@reserves.size {
+    times = @times_of(heap)
+    (late, early) = (times[0] - start, end - times[times.size - 1])
+    if late > five_minutes {
+      wanted.push(
+        "The trace of {heap} starts {clock(late)} late. Until then, its heap counts as empty."
+      )
+    }
+
+    if early > five_minutes {
+      wanted.push(
+        "The trace of {heap} ends {clock(early)} early. After that, its heap counts as unchanged."
+      )
+    }
+  }
+
+  paragraph = output.split_text("\n\n")[1].lines().map(line => Text(line))
+  expect paragraph[2 + output.count(unseen_peaks)..] == wanted
+}
+
+fn clock(milliseconds: Int) -> Text {
+  parts = [milliseconds / 3_600_000, milliseconds / 60_000 % 60, milliseconds / 1000 % 60]
+  "{parts.map(part => part.zero_pad(2)).join(":")}.{(milliseconds % 1000).zero_pad(3)}"
+}
 
 // Limits are said to move only if there are two to move memory between, and otherwise none does.
 // The work of moving ones is never the last word on limits that are called safe.

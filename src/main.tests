@@ -234,6 +234,11 @@ test "the audited runs with pins reach each kind of report" with scenarios {
   })
 }
 
+test "what's printed keeps the same rules whenever the traces start" (seed: u64) with scenarios {
+  case = each(audit.random_case(seed), audit.random_sampled_case(seed))
+  with_tool(() => { _ = run_audited(audit.with_new_starts(case, seed)) })
+}
+
 // The work table's columns after the balancer's, and what's said of each multiple's memory.
 fn fixed_multiples(output: Str) -> List<Text> {
   section = output.cut_text("Collection work").1 else panic("every report has it")
