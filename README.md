@@ -148,9 +148,20 @@ back. They may start anywhere, as Unix time does, but all the traces have to sha
 - `OBJECTS` is 1 if it's left out. If you only count bytes, write 0 on every line. A line that leaves
   more objects alive than bytes is refused.
 - **End every line with a line break.** A last line that has none is refused, since the trace may have
-  been cut short, as by a full disk. A cut exactly between lines can't be seen: it looks like a shorter
-  trace, and gets limits that are only safe for that part.
+  been cut short, as by a full disk. A cut exactly between lines looks like a shorter trace, and gets
+  limits that are only safe for that part.
 - Give each pipe its own writer. If one program writes several, the replay can hang, so use files.
+
+**A trace that covers only part of the run is named.** It may have been cut, or be on another clock, or its service
+may have stopped. If its first event is more than five minutes after the run's first, or its last is more than five
+minutes before the run's last, the report's first paragraph says so:
+
+```text
+The trace of web starts 01:00:00.000 late. Until then, its heap counts as empty.
+The trace of web ends 00:05:00.001 early. After that, its heap counts as unchanged.
+```
+
+That changes no number or exit code. Traces that were all cut at about the same time get no warning.
 
 ## Samples
 If your monitoring records each service's live size and allocation counter, write those readings as they
@@ -306,7 +317,7 @@ Only tested:
 - **Playing on several cores,** which has to give that plain replay's answer, however the cores drop out
   and come back. The speed on a busy machine is timed by `slow/busy.sh`, which is run by hand.
 - **The report's text, the list of moves and the exit code.** On generated traces, the printed limits,
-  moves, shortfall, hint, count of events and longest gap are checked against the rules by code that
-  shares nothing with the program.
+  moves, shortfall, hint, count of events, longest gap, warnings about traces and labels on the work are
+  checked against the rules by code that shares nothing with the program.
 - **That no input overflows the arithmetic, or fails one of the checks above.** Numbers are
   range-checked as they're read, and sums are checked at run time.

@@ -11,6 +11,9 @@ import ./window { Window }
 // The most that the live sizes and reserves ever add up to, and when they first do.
 pub data PeakNeed { time: Time, bytes: i128 }
 
+// The times of a heap's first event, and of its latest.
+pub data Span { first: Time, last: Time }
+
 pub type Course {
   pub readonly machine: Memory,
   pub readonly reserves: List<Memory>,
@@ -18,6 +21,7 @@ pub type Course {
   pub readonly start: Time,
   pub readonly now: Time,
   pub readonly event_count: Int = 0,
+  pub readonly spans: List<Span?>,  // none until the heap has had an event
   pub readonly usages: List<Usage>,
   pub readonly peaks: List<Usage>,  // of each heap, when the most was alive
   pub readonly peak_need: PeakNeed,
@@ -47,6 +51,7 @@ pub fn Course.new(machine: Memory, reserves: [Memory], start: Time, pins: Pins =
     pins,
     start,
     now: start,
+    spans: List.filled_by(reserves.size, _ => none),
     usages: List.filled(reserves.size, Usage {}),
     peaks: List.filled(reserves.size, Usage {}),
     peak_need: PeakNeed { time: start, bytes: needed },
@@ -85,6 +90,9 @@ pub fn Course.play(edit self, windows: [Window]) -> Stretch {
     @usages[heap] = each.usage(each.last_row())
     @now = max(@now, each.last_time())
     @event_count += each.last_row()
+    if each.last_row() > 0 {
+      @spans[heap] = Span { first: @spans[heap]?.first else each.time(1), last: each.last_time() }
+    }
   }
 
   @peak_need = next_peak(windows, @reserves, Pins(), @peak_need)

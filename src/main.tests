@@ -599,6 +599,7 @@ test "a shortfall may come at a step" with scenarios {
       Replayed 3 events of 2 heaps over 01:00:00.000, on a machine of 1.0 GiB.
       Live sizes plus reserves peak at 1.3 GiB (1,363,148,800 bytes), at time 3600000 (01:00:00.000 in).
       Peaks between samples can't be seen. The longest gap is 01:00:00.000, in leak.
+      The trace of idle ends 01:00:00.000 early. After that, its heap counts as unchanged.
 
       SHORTFALL of 102.4 KiB (104,858 bytes) at time 2606760 (00:43:26.760 in)
       When leak next needed room, the minimums didn't fit, so balancing stopped there.

@@ -3,7 +3,7 @@
 import ./balancer { Balancer }
 import ./balancing { Allocation, Balancing, Shortfall }
 import ./collector { Collector, Usage }
-import ./course { PeakNeed }
+import ./course { PeakNeed, Span }
 import ./fixed { Multiple }
 import ./gap { Gap }
 import ./ledger { Move }
@@ -39,6 +39,7 @@ pub data Policy { multiple: Multiple, collectors: List<Collector>, highest_total
 pub data Outcome {
   now: Time,
   event_count: Int,
+  spans: List<Span?>,
   usages: List<Usage>,
   peaks: List<Usage>,
   peak_need: PeakNeed,
@@ -57,6 +58,7 @@ pub fn outcome_of(replay: Replay, moves: [(Time, Move)]) -> Outcome {
   Outcome {
     now: replay.course.now,
     event_count: replay.course.event_count,
+    spans: replay.course.spans,
     usages: replay.course.usages,
     peaks: replay.course.peaks,
     peak_need: replay.course.peak_need,
@@ -96,6 +98,7 @@ pub fn play(
   var outcome = Outcome {
     now: start,
     event_count: events.size,
+    spans: traces.map(each => some(Span { first: each[0].time, last: each[each.size - 1].time })),
     usages: [],
     peaks: List.filled(services.size, Usage {}),
     peak_need: PeakNeed { time: start, bytes: reserves.sum() },

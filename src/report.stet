@@ -21,7 +21,7 @@ pub fn report(replay: Replay, names: [Text], samplings: [Sampling?]) -> Text {
   }
 
   [
-    summary(replay, samplings) + gap_warning(samplings, names),
+    summary(replay, samplings) + gap_warning(samplings, names) + trace_warnings(replay, names),
     verdict,
     measurements_section(replay, profiles, names),
     comparison.work_section(replay, names) + last_line,
@@ -60,6 +60,29 @@ fn gap_warning(samplings: [Sampling?], names: [Text]) -> Text {
   if gaps[heap] == 0 { return "" }
   "Peaks between samples can't be seen. "
     + "The longest gap is {units.clock_text(gaps[heap])}, in {names[heap]}.\n"
+}
+
+// A trace may start this many milliseconds late, or end this many early, without a warning.
+const tolerated_offset = 5 * 60 * 1000
+
+// What the replay had to assume about each trace.
+fn trace_warnings(replay: Replay, names: [Text]) -> Text {
+  var text = ""
+  for heap, name in names {
+    span = replay.course.spans[heap] else panic("a trace with no events is refused")
+    (late, early) = (span.first - replay.course.start, replay.course.now - span.last)
+    if late > tolerated_offset {
+      text.add("The trace of {name} starts {units.clock_text(late)} late. ")
+      text.add("Until then, its heap counts as empty.\n")
+    }
+
+    if early > tolerated_offset {
+      text.add("The trace of {name} ends {units.clock_text(early)} early. ")
+      text.add("After that, its heap counts as unchanged.\n")
+    }
+  }
+
+  text
 }
 
 fn limits_section(suggestion: Suggestion, names: [Text]) -> Text {
