@@ -313,6 +313,13 @@ fn Case.check_caveats(self, output: Str) {
         "The trace of {heap} ends {clock(early)} early. After that, its heap counts as unchanged."
       )
     }
+
+    falls = counters.fall_times(@samples.get(heap) else continue)
+    first = falls.first() else continue
+    wanted.push(
+      "The counter of {heap} fell {falls.size} time{if falls.size == 1 { "" } else { "s" }}, "
+        + "first at time {first} ({clock(first - start)} in). Each fall counts as a restart."
+    )
   }
 
   paragraph = output.split_text("\n\n")[1].lines().map(line => Text(line))

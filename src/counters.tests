@@ -36,6 +36,16 @@ pub fn text_of(samples: [Sample]) -> Text {
     .join("")
 }
 
+// The time of each sample whose counter is lower than the one before.
+pub fn fall_times(samples: [Sample]) -> List<Int> {
+  var times = List<Int>()
+  for at in 1..samples.size {
+    if samples[at].counter < samples[at - 1].counter { times.push(samples[at].time) }
+  }
+
+  times
+}
+
 // The first sample, and then every step.
 pub fn steps_of(samples: [Sample]) -> List<Step> {
   first = samples[0]

@@ -1163,3 +1163,13 @@ test "the warnings come heap by heap, and cover what follows a shortfall" with s
       """
   })
 }
+
+// The falls are on both sides of the 512 KiB that are read twice.
+test "each fall of a long trace's counter is counted once, with commas" with scenarios {
+  with_tool(() => {
+    write_file("web", List.filled_by(40_000, at => "{7 + at} sample 5 {at % 10}\n").join(""))
+    expect run_command("-m {each("1G", "1")} web").stdout.lines()[3]
+      == "The counter of web fell 3,999 times, first at time 17 (00:00:00.010 in). "
+        + "Each fall counts as a restart."
+  })
+}
