@@ -51,7 +51,8 @@ Rules 1 to 8 hold for sampled traces too, whose steps give the real live sizes.
 - The report counts each sample as one event, and no steps. If a trace has two samples or more, it names
   the heap with the longest gap, or the first on the command line in a tie.
 - The warnings about traces end the report's first paragraph, heap by heap in command-line order: a late
-  start, and then an early end. They cover the whole traces, even after a shortfall.
+  start, an early end, and then a counter's falls. They cover the whole traces, even after a shortfall, and
+  change no number or exit code.
 - A sample is refused if it's malformed, is no later than the one before, takes the trace past 2^62
   bytes allocated, or has more objects than live bytes. The first of those is the error that it gets.
 - A line with `sample` as its first or second word gets the sample's form if it's malformed, and so does

@@ -202,6 +202,16 @@ The measurements and the work follow, as above.
 that it calls safe leave them out. Give each service a reserve that covers how far it may rise above its
 samples.
 
+**A counter that dips looks like a restart,** so a fall of one byte replays all of its value as allocated. The
+report's first paragraph names each counter that fell, with the first sample that was lower than the one before:
+
+```text
+The counter of web fell 2 times, first at time 60000 (00:01:00.000 in). Each fall counts as a restart.
+```
+
+A restart is missed if the new counter has already reached the old one by the next sample. Only the difference
+then counts, and there's no warning.
+
 1. The first sample gives the heap its live size and objects. Those bytes take room, but count in no
    allocation rate. The counter's first value is only a starting point.
 2. Between two samples, the heap allocates A bytes, which is the counter's rise. If the counter fell, the

@@ -5,7 +5,7 @@ import ./counters { Sample }
 import ./plain
 import ./samples
 import ./stepping
-import ./trace { BadLine, Event, Problem, max_line_bytes }
+import ./trace { BadLine, Event, Falls, Problem, max_line_bytes }
 
 with Fs, Disk, FileInfo, FileControl = FakeDisk.new()
 
@@ -27,7 +27,12 @@ fn inputs_of(texts: [Text], piped: [Int] = []) -> List<Input> {
   })
 }
 
-data Reading { events: List<(Size, Event)> = [], error: Text? = none, most_waiting: Size = 0 }
+data Reading {
+  events: List<(Size, Event)> = [],
+  error: Text? = none,
+  most_waiting: Size = 0,
+  samplings: List<Sampling?> = [],
+}
 
 // Keeps several jobs planned ahead, as several cores would.
 fn read_all(texts: [Text], sizes: Sizes, job_count: Size, piped: [Int] = []) -> Reading {
@@ -39,7 +44,7 @@ fn read_all(texts: [Text], sizes: Sizes, job_count: Size, piped: [Int] = []) -> 
       sequel = feeds.line_up(inputs, edit job)
       reading.events.append(plain.merged(job.windows().map(stepping.events_in)))
       if sequel is :bad_line(bad) { reading.error = bad.message }
-      if sequel is not :more { return reading }
+      if sequel is not :more { return Reading { ..reading, samplings: feeds.samplings() } }
 
       waiting = feeds.feeds.sum(feed => feed.progress.backlog.count())
       reading.most_waiting = max(reading.most_waiting, waiting)
@@ -229,6 +234,16 @@ test "steps come in order among other events, whatever the size of a job" (seed:
   piped = List.filled_by(rng.below(3), _ => Int(rng.below(texts.size)))
   reading = read_all(texts, random_sizes(edit rng), job_count: 1 + rng.below(4), piped)
   expect reading.error is none and reading.events == plain.merged(traces.map(each => each.events))
+}
+
+test "each fall of a counter is counted once, whatever the size of a job" (seed: u64) {
+  var rng = random.new(seed)
+  found = counters.random_samples(edit rng, 0, 1 << rng.below(40), longest_gap: 30, most: 300)
+  piped = List.filled(each(0, 1), 0)
+  reading = read_all([counters.text_of(found)], random_sizes(edit rng), job_count: 2, piped)
+  times = counters.fall_times(found)
+  expect reading.samplings[0]?.falls
+    == times.first().map(first_time => Falls { count: times.size, first_time })
 }
 
 test "damaged samples read as they do line by line, from a file or a pipe" (seed: u64) {

@@ -564,6 +564,7 @@ test "a restart and a late live size both count as allocation" with scenarios {
       Replayed 6 events of 2 heaps over 00:00:02.000, on a machine of 9.8 KiB.
       Live sizes plus reserves peak at 1.6 KiB (1,600 bytes), at time 1000 (00:00:01.000 in).
       Peaks between samples can't be seen. The longest gap is 00:00:01.000, in restart.
+      The counter of restart fell 1 time, first at time 2000 (00:00:02.000 in). Each fall counts as a restart.
 
       Suggested limits, safe for the whole trace
         heap     limit

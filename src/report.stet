@@ -21,7 +21,9 @@ pub fn report(replay: Replay, names: [Text], samplings: [Sampling?]) -> Text {
   }
 
   [
-    summary(replay, samplings) + gap_warning(samplings, names) + trace_warnings(replay, names),
+    summary(replay, samplings)
+      + gap_warning(samplings, names)
+      + trace_warnings(replay, samplings, names),
     verdict,
     measurements_section(replay, profiles, names),
     comparison.work_section(replay, names) + last_line,
@@ -66,7 +68,7 @@ fn gap_warning(samplings: [Sampling?], names: [Text]) -> Text {
 const tolerated_offset = 5 * 60 * 1000
 
 // What the replay had to assume about each trace.
-fn trace_warnings(replay: Replay, names: [Text]) -> Text {
+fn trace_warnings(replay: Replay, samplings: [Sampling?], names: [Text]) -> Text {
   var text = ""
   for heap, name in names {
     span = replay.course.spans[heap] else panic("a trace with no events is refused")
@@ -79,6 +81,12 @@ fn trace_warnings(replay: Replay, names: [Text]) -> Text {
     if early > tolerated_offset {
       text.add("The trace of {name} ends {units.clock_text(early)} early. ")
       text.add("After that, its heap counts as unchanged.\n")
+    }
+
+    if samplings[heap]?.falls is some(falls) {
+      times = falls.count.with_noun("time", "times").with_commas()
+      text.add("The counter of {name} fell {times}, first at {moment(replay, falls.first_time)}. ")
+      text.add("Each fall counts as a restart.\n")
     }
   }
 

@@ -6,7 +6,7 @@ import ./backlog { Backlog }
 import ./gap { Gap }
 import ./input { Input, Source }
 import ./lines { Lines }
-import ./trace { BadLine, Event, Parser }
+import ./trace { BadLine, Event, Falls, Parser }
 import ./units { Memory }
 
 // What the report has to know of a trace's samples.
@@ -14,6 +14,7 @@ pub data Sampling {
   first_live: Memory,
   steps_between: Int = 0,  // those that aren't at a sample
   longest_gap: Int = 0,    // in milliseconds, or 0 if there's only one sample
+  falls: Falls? = none,
 }
 
 pub type Sampler {
@@ -99,4 +100,6 @@ fn Sampler.read_to(edit self, offset: Size, input: Input, edit source: Source) {
 
     if found is some(sample) { @coming.push_back(sample) }
   }
+
+  @sampling.falls = @parser.falls
 }

@@ -46,11 +46,15 @@ pub table Problem  | message: Str {
 
 pub data BadLine { number: Int, problem: Problem }
 
+// The samples whose counter was lower than the one before.
+pub data Falls { count: Int, first_time: Time }
+
 pub type Parser {
   pub readonly name: Text? = none,
   pub readonly reserve: Memory? = none,
   last: Event? = none,
   last_sample: Sample? = none,
+  pub readonly falls: Falls? = none,
   pub readonly line_count: Int = 0,
 }
 
@@ -94,6 +98,11 @@ fn Parser.read(edit self, line: [u8], has_break: Bool) -> Event? {
   if @is_sampled() or (@last is none and is_meant_as_sample(words)) {
     sample = expect_sample(words)
     @last = (@last else Event {}).after_sample(sample, previous: @last_sample)
+    if @last_sample is some(earlier) and sample.has_fallen_from(earlier) {
+      falls = @falls else Falls { count: 0, first_time: sample.time }
+      @falls = Falls { ..falls, count: falls.count + 1 }
+    }
+
     @last_sample = sample
   } else {
     @last = (@last else Event {}).after(expect_change(words))
@@ -218,6 +227,8 @@ pub inline fn Event.after(self, change: Change) -> Event {
 // What one sample's line says.
 data Sample { time: Time, live: Memory, counter: Traffic, objects: Memory }
 
+fn Sample.has_fallen_from(self, earlier: Sample) -> Bool { @counter < earlier.counter }
+
 fn parse_sample(words: [[u8]]) -> Sample? {
   if not 4 <= words.size <= 5 or words[1] != "sample" { return none }
 
@@ -249,7 +260,7 @@ fn Event.after_sample(self, sample: Sample, previous: Sample?) -> Event {
     if sample.time <= earlier.time { fail Problem.early_sample }
 
     // A counter falls when its service restarts, and a runtime may report its live size late.
-    restarted = sample.counter < earlier.counter
+    restarted = sample.has_fallen_from(earlier)
     counted = if restarted { sample.counter } else { sample.counter - earlier.counter }
     bytes = max(counted, sample.live - earlier.live)
   }
