@@ -1174,3 +1174,106 @@ test "each fall of a long trace's counter is counted once, with commas" with sce
         + "Each fall counts as a restart."
   })
 }
+
+// For 250 s it allocates 100 MB a second, in objects of 100 bytes. From 20 s on it frees as much.
+fn job_trace(start: Int, interval: Int) -> Text {
+  var text = ""
+  for time in 0..250_000 by interval {
+    batch = "{100_000 * interval} {1000 * interval}"
+    text.add("{start + time} alloc {batch}\n")
+    if time >= 20_000 { text.add("{start + time} free {batch}\n") }
+  }
+
+  text
+}
+
+fn write_jobs_an_hour_apart(interval: Int) {
+  write_file("a.trace", job_trace(start: 0, interval))
+  write_file("b.trace", job_trace(start: 3_600_000, interval))
+}
+
+test "the same job, run an hour later, is suggested the same limit" with scenarios {
+  with_tool(() => {
+    write_jobs_an_hour_apart(interval: 100)
+    expect run_command("-m 32G a.trace b.trace").stdout.contains("""
+      Suggested limits, safe for the whole trace
+        heap    limit
+        a      16384M
+        b      16384M
+      """)
+  })
+}
+
+test "two jobs get the same limit, though the replay collected them differently" with scenarios {
+  with_tool(() => {
+    write_jobs_an_hour_apart(interval: 10_000)
+    result = run_command("-m 32G a.trace b.trace")
+    expect result.exit_code == 0 and result.stdout == """
+      Replayed 96 events of 2 heaps over 01:04:00.000, on a machine of 32.0 GiB.
+      Live sizes plus reserves peak at 4.7 GiB (5,033,554,432 bytes), at time 3620000 (01:00:20.000 in).
+      The trace of a ends 01:00:00.000 early. After that, its heap counts as unchanged.
+      The trace of b starts 01:00:00.000 late. Until then, its heap counts as empty.
+
+      Suggested limits, safe for the whole trace
+        heap    limit
+        a      16384M
+        b      16384M
+        total  32768M
+
+      Measurements
+        heap  peak live   reserve  allocation rate  collection speed
+        a       2.8 GiB  16.0 MiB        6.2 MiB/s         1.9 GiB/s
+        b       2.8 GiB  16.0 MiB        6.2 MiB/s         1.9 GiB/s
+
+      Collection work, with the limits moving as the trace plays
+        heap         square root  fixed 2x  fixed 4.5x
+        a                2.502 s   9.507 s     3.503 s
+        b                0.501 s   9.507 s     3.503 s
+        total            3.003 s  19.014 s     7.006 s
+        collections            3        14           6
+      Against fixed 2x, which uses up to 11.2 GiB: 84.2% less work.
+      Against fixed 4.5x, the best that fits, which uses up to 25.1 GiB: 57.1% less work.
+      That work is for moving limits. To cost the suggested ones, run again with each as a --pin.
+
+      """
+  })
+}
+
+test "of two equal peaks, the first one's objects give the cost" with scenarios {
+  with_tool(() => {
+    write_file(
+      "few.trace",
+      "0 alloc 100000000 0\n10 free 100000000 0\n20 alloc 100000000 3120000\n",
+    )
+    write_file(
+      "many.trace",
+      "0 alloc 100000000 3120000\n10 free 100000000 3120000\n20 alloc 100000000 0\n",
+    )
+    result = run_command("-m 1G --reserve 0 few.trace many.trace")
+    expect result.exit_code == 0 and result.stdout == """
+      Replayed 6 events of 2 heaps over 00:00:00.020, on a machine of 1.0 GiB.
+      Live sizes plus reserves peak at 190.7 MiB (200,000,000 bytes), at time 0 (00:00:00.000 in).
+
+      Suggested limits, safe for the whole trace
+        heap   limit
+        few     373M
+        many    650M
+        total  1023M
+
+      Measurements
+        heap  peak live  reserve  allocation rate  collection speed
+        few    95.4 MiB      0 B        9.3 GiB/s         3.6 GiB/s
+        many   95.4 MiB      0 B        9.3 GiB/s       917.0 MiB/s
+
+      Collection work, with the limits moving as the trace plays
+        heap         square root  fixed 2x
+        few              0.000 s   0.026 s
+        many             0.000 s   0.104 s
+        total            0.000 s   0.130 s
+        collections            0         2
+      Against fixed 2x, the best that fits, which uses up to 381.5 MiB: 100.0% less work.
+      That work is for moving limits. To cost the suggested ones, run again with each as a --pin.
+
+      """
+  })
+}
