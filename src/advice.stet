@@ -31,6 +31,11 @@ pub fn profiles(replay: Replay) -> List<Profile> {
         == max(replay.course.usages[i].allocated - replay.balancing.services[i].first_sample, 0)
   }
 
+  // The cost comes from the trace alone, and not from the collections that the replay made.
+  claim every i, heap in result {
+    heap.collection_cost == replay.course.peaks[i].collection_cost()
+  }
+
   List.filled_by(replay.course.reserves.size, i => {
     // A heap that was never collected is measured by a trial at its peak, which isn't counted as
     // work.

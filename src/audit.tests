@@ -201,6 +201,8 @@ pub fn Case.check(self, exit_code: Int, output: Str) -> Verdict {
   expect output.contains("safe for the whole trace") == (@total_with_pins(peaks) <= @machine)
   if @total_with_pins(peaks) <= @machine {
     for heap, limit in limits { expect limit >= peaks[heap] }
+    peak_lives = List.filled_by(peaks.size, heap => peaks[heap] - @reserves[heap])
+    expect_rounded_from(limits, @square_root_limits(peak_lives, since: 0))
     return :steady
   }
 
@@ -216,26 +218,28 @@ pub fn Case.check(self, exit_code: Int, output: Str) -> Verdict {
     if last_limits[heap] < lives[heap] + @reserves[heap] { are_afresh = true }
   }
 
+  (start, end) = (@lines[0].time, @lines[@lines.size - 1].time)
   exact_limits = if are_afresh {
-    @square_root_limits(lives)
+    @square_root_limits(lives, since: start + ((end - start) / 30_000 - 1) * 30_000)
   } else {
     last_limits.map(each => F64(each))
   }
 
-  for heap, exact in exact_limits {
-    expect 0.989 * exact - 1.0 <= F64(limits[heap]) <= 1.001 * exact
-  }
-
+  expect_rounded_from(limits, exact_limits)
   if are_afresh { :closing_afresh } else { :closing }
 }
 
-// The rule as README.md gives it, for heaps that are all collected at the end. It rounds nothing,
-// and the program rounds each root, which is at least 1,000, and each share.
-fn Case.square_root_limits(self, lives: [Int]) -> List<F64> {
-  (start, end) = (@lines[0].time, @lines[@lines.size - 1].time)
-  lately = start + ((end - start) / 30_000 - 1) * 30_000
+fn expect_rounded_from(limits: [Int], exact_limits: [F64]) {
+  for heap, exact in exact_limits {
+    expect 0.989 * exact - 1.0 <= F64(limits[heap]) <= 1.001 * exact
+  }
+}
+
+// The rule as README.md gives it, for heaps that are collected at these live sizes. It rounds
+// nothing, and the program rounds each root, which is at least 1,000, and each share.
+fn Case.square_root_limits(self, lives: [Int], since: Int) -> List<F64> {
   roots = List.filled_by(lives.size, heap => {
-    recent = @lines.filter(line => line.heap == heap and line.time >= lately)
+    recent = @lines.filter(line => line.heap == heap and line.time >= since)
     if @pins.has(heap) { return 0.0 }
     (F64(recent.sum(line => line.traffic)) * F64(1_000_000 + lives[heap] / 4)).sqrt()
   })

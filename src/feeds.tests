@@ -1,7 +1,9 @@
 import io
 import random
 import system { FakeDisk }
+import ./collector { Usage }
 import ./counters { Sample }
+import ./course { Course }
 import ./plain
 import ./samples
 import ./stepping
@@ -32,19 +34,23 @@ data Reading {
   error: Text? = none,
   most_waiting: Size = 0,
   samplings: List<Sampling?> = [],
+  peaks: List<Usage> = [],
 }
 
 // Keeps several jobs planned ahead, as several cores would.
 fn read_all(texts: [Text], sizes: Sizes, job_count: Size, piped: [Int] = []) -> Reading {
   inputs = inputs_of(texts, piped)
   var feeds = Feeds.open(inputs, sizes), jobs = List.filled(job_count, Job(inputs.size, sizes.job))
-  var reading = Reading {}
+  var reading = Reading {}, course = Course(0, feeds.reserves(fallback: 0), feeds.start())
   loop {
     for edit job in jobs {
       sequel = feeds.line_up(inputs, edit job)
       reading.events.append(plain.merged(job.windows().map(stepping.events_in)))
+      _ = course.play(job.windows())
       if sequel is :bad_line(bad) { reading.error = bad.message }
-      if sequel is not :more { return Reading { ..reading, samplings: feeds.samplings() } }
+      if sequel is not :more {
+        return Reading { ..reading, samplings: feeds.samplings(), peaks: course.peaks }
+      }
 
       waiting = feeds.feeds.sum(feed => feed.progress.backlog.count())
       reading.most_waiting = max(reading.most_waiting, waiting)
@@ -73,6 +79,42 @@ test "events come in order, whatever the size of a job" (seed: u64) {
   piped = List.filled_by(3, _ => Int(rng.below(texts.size)))
   mixed = read_all(texts, sizes, job_count, piped)
   expect mixed.error is none and mixed.events == reading.events
+}
+
+// Its live size comes back to its highest many times, with different objects.
+fn trace_with_equal_peaks(edit rng: random.Rng) -> samples.Trace {
+  if rng.below(3) == 0 {
+    return samples.sampled_trace(counters.random_samples(edit rng, 0, 2, longest_gap: 90, most: 60))
+  }
+
+  var events = List<Event>(), usage = Usage {}, time = 0, ceiling = 2
+  for _ in 0..=rng.below(1500) {
+    time += rng.below(3)
+    if rng.below(300) == 0 { ceiling += 1 }
+    live = 100_000 * (1 + rng.below(ceiling))
+    usage = Usage {
+      live,
+      objects: max(usage.objects + (live - usage.live).sign() * rng.below(10), 0),
+      allocated: usage.allocated + max(live - usage.live, 0),
+    }
+
+    events.push(Event { time, usage })
+  }
+
+  samples.Trace { text: samples.text_of(edit rng, events), events }
+}
+
+test "a heap's peak is the first of its highest, whatever the size of a job" (seed: u64) {
+  var rng = random.new(seed)
+  traces = List.filled_by(1 + rng.below(3), _ => trace_with_equal_peaks(edit rng))
+  piped = List.filled_by(rng.below(2), _ => Int(rng.below(traces.size)))
+  reading = read_all(traces.map(each => each.text), random_sizes(edit rng), 1 + rng.below(4), piped)
+  for heap, trace in traces {
+    highest = trace.events.map(event => event.usage.live).max()
+    first = trace.events.first_where(event => event.usage.live == highest)
+    expect reading.peaks[heap].live == highest
+      and reading.peaks[heap].objects == first?.usage.objects
+  }
 }
 
 // Expects the same events as reading line by line gives, or else the same bad line, from a file and

@@ -239,6 +239,19 @@ test "what's printed keeps the same rules whenever the traces start" (seed: u64)
   with_tool(() => { _ = run_audited(audit.with_new_starts(case, seed)) })
 }
 
+fn safe_limits(case: audit.Case) -> List<Int>? {
+  output = run_case(case).stdout
+  if output.contains("safe for the whole trace") { case.suggested_limits(output) } else { none }
+}
+
+test "limits that are safe for the whole trace don't depend on when a trace starts" (seed: u64)
+    with scenarios {
+  case = each(audit.random_case(seed), audit.random_pinned_case(seed))
+  with_tool(() => {
+    expect safe_limits(audit.with_new_starts(case, seed)) == safe_limits(case)
+  })
+}
+
 // The work table's columns after the balancer's, and what's said of each multiple's memory.
 fn fixed_multiples(output: Str) -> List<Text> {
   section = output.cut_text("Collection work").1 else panic("every report has it")
