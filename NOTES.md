@@ -12,6 +12,7 @@ None.
 5. Spare memory goes out in proportion to the square root of allocation rate times collection cost. A pinned
    heap takes no share of it, and its limit is its pin from the first handover on.
 6. The limits that I'm told are safe for the whole trace fit my machine and cover every heap's peak.
+   They don't depend on when a trace starts, or on when the replay happened to collect.
 7. A malformed or impossible line in a trace gets an error that names it, and never a report. That
    includes a line that the trace stops in the middle of, and one that leaves more objects alive than
    bytes.
@@ -65,7 +66,7 @@ Rules 1 to 8 hold for sampled traces too, whose steps give the real live sizes.
   is 1 if it's left out, and so does the error for freeing too many objects but not too many bytes.
 - After a shortfall, the work and the collection speeds cover the events before the one that didn't fit.
   So does whether a fixed multiple fits. Peaks and allocation rates cover the whole trace.
-- A heap that was never collected gets its cost and speed from a trial collection at its peak.
+- A heap that was never collected gets its collection speed from a trial collection at its peak.
 - A suggested limit is rounded down to a whole M or K if that takes under 1% and leaves its minimum.
   It's printed exactly.
 - A bad line that begins in the first 512 KiB of a trace is reported before anything is printed, and

@@ -19,12 +19,12 @@ Live sizes plus reserves peak at 5.3 GiB (5,700,547,904 bytes), at time 55775400
 
 Suggested limits, safe for the whole trace
   heap     limit
-  api      1279M
-  cache    2639M
-  reports  1023M
-  search   1949M
-  web      1000M
-  worker    300M
+  api      1250M
+  cache    2626M
+  reports  1099M
+  search   1910M
+  web       993M
+  worker    312M
   total    8190M
 
 Measurements
@@ -187,13 +187,13 @@ Peaks between samples can't be seen. The longest gap is 00:01:00.000, in api.
 
 Suggested limits, safe for the whole trace
   heap     limit
-  api      1299M
-  cache    2649M
-  reports  1018M
-  search   1973M
-  web       960M
-  worker    289M
-  total    8188M
+  api      1272M
+  cache    2637M
+  reports  1102M
+  search   1935M
+  web       943M
+  worker    300M
+  total    8189M
 ```
 
 The measurements and the work follow, as above.
@@ -258,7 +258,9 @@ collections, so six services that each allocate 1 GiB a second with only 65 MiB 
   measured again after the machine has worked 32 × the number of heaps × its last cost. All of these
   collections count as the balancer's work.
 - **Suggested limits** apply the same rule once, to the whole trace: each heap's real peak plus its
-  reserve, and the rest by √(all its allocation × its average cost). A first sample isn't allocation.
+  reserve, and the rest by √(all its allocation × the cost of one collection at its peak). The peak is the
+  first moment when its live size is highest, with the objects alive then. A first sample isn't allocation.
+  So these limits don't depend on when a trace starts, or on when the replay happened to collect.
 - **Fixed multiples** set a limit to N × the live size after each collection, or to the minimum if
   that's more. They aren't held to the machine's size, and the report says if they go over it. It also
   shows the best that fits, out of 25 multiples from 1 to 16.

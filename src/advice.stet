@@ -14,7 +14,7 @@ pub data Profile {
   reserve: Memory,
   pin: Memory? = none,
   allocated: units.Traffic,  // apart from a first sample
-  collection_cost: Cost,     // the average
+  collection_cost: Cost,     // of one at its peak
   bytes_per_second: i128,    // the speed of its collections
 }
 
@@ -37,8 +37,8 @@ pub fn profiles(replay: Replay) -> List<Profile> {
   }
 
   List.filled_by(replay.course.reserves.size, i => {
-    // A heap that was never collected is measured by a trial at its peak, which isn't counted as
-    // work.
+    // A heap that was never collected gets its speed from a trial at its peak, which isn't counted
+    // as work.
     var collector: Collector = copy replay.balancing.balancer.collectors[i]
     if collector.collections == 0 { collector.collect(replay.course.peaks[i]) }
 
@@ -47,7 +47,7 @@ pub fn profiles(replay: Replay) -> List<Profile> {
       reserve: replay.course.reserves[i],
       pin: replay.course.pins.of(i),
       allocated: replay.balancing.services[i].counted(replay.course.usages[i].allocated),
-      collection_cost: Int(collector.work / collector.collections),
+      collection_cost: replay.course.peaks[i].collection_cost(),
       bytes_per_second: collector.bytes_traced.mul_div(1_000_000_000, collector.work, :floor)
         else panic("a collection takes time, and traces a few bytes a nanosecond at most"),
     }

@@ -26,7 +26,7 @@ test "rounding never goes below the minimum" {
   expect rounded(limit, limit - 1) == limit
 }
 
-test "a profile has the real peak and the average collection" {
+test "a profile has the real peak and its cost, and the speed of the real collections" {
   var replay = Replay(10_000, [0, 0], first_samples: [0, 0], chosen: 2.0, start: 0)
   stepping.play(edit replay, 0, Event { usage: Usage { live: 6000, objects: 1, allocated: 6000 } })
   stepping.play(edit replay, 0, Event { usage: Usage { live: 9000, objects: 2, allocated: 9000 } })
@@ -40,7 +40,7 @@ test "a profile has the real peak and the average collection" {
       peak_live: 9000,
       reserve: 0,
       allocated: 11_000,
-      collection_cost: (1_001_525 + 1_000_525) / 2,
+      collection_cost: 1_000_000 + 2 * 25 + 9000 / 4,
       bytes_per_second: 8000 * 1_000_000_000 / (1_001_525 + 1_000_525),
     },
     Profile {
@@ -58,6 +58,7 @@ test "a heap that's never collected is measured at its peak, and not once it has
   stepping.play(edit replay, 0, Event { usage: Usage { live: 4000, objects: 2, allocated: 4000 } })
   stepping.play(edit replay, 0, Event { usage: Usage { live: 0, objects: 0, allocated: 4000 } })
   expect profiles(replay)[0].collection_cost == 1_001_050
+  expect profiles(replay)[0].bytes_per_second == 4000 * 1_000_000_000 / 1_001_050
   expect replay.balancing.balancer.collectors[0].work == 0
 }
 

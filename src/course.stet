@@ -23,7 +23,7 @@ pub type Course {
   pub readonly event_count: Int = 0,
   pub readonly spans: List<Span?>,  // none until the heap has had an event
   pub readonly usages: List<Usage>,
-  pub readonly peaks: List<Usage>,  // of each heap, when the most was alive
+  pub readonly peaks: List<Usage>,  // of each heap, when the most was first alive
   pub readonly peak_need: PeakNeed,
   pub readonly peak_with_pins: PeakNeed,  // the same, but a pinned heap counts as its pin
   has_room: Bool,                         // whether every moment so far has fitted

@@ -504,8 +504,8 @@ test "two services' counters get a whole report" with scenarios {
 
       Suggested limits, safe for the whole trace
         heap   limit
-        web     826M
-        cache  1221M
+        web     828M
+        cache  1219M
         total  2047M
 
       Measurements
@@ -777,8 +777,8 @@ test "a pinned heap's limit is set once, and its work is counted" with scenarios
 
       Suggested limits, safe for the whole trace
         heap     limit
-        web       260M
-        api       239M
+        web       257M
+        api       242M
         billing   200M
         total     699M
 
