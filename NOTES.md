@@ -59,7 +59,11 @@ Rules 1 to 8 hold for sampled traces too, whose steps give the real live sizes.
 - A line with `sample` as its first or second word gets the sample's form if it's malformed, and so does
   any malformed event after a first sample. Only a well-formed event is refused for mixing the two kinds.
 - If no heap has allocated lately, as at the start, spare memory is divided evenly. Pinned heaps don't count.
-- A trace with no events, two whose names are printed alike, and a line over 65,536 bytes are refused.
+- A trace with no events, two whose names are printed as the same characters, and a line over 65,536 bytes
+  are refused.
+- An invisible character in a name is reported after any bad line in the first 512 KiB of a trace, and before
+  a bad `--pin`. Of the files with such a name, a repeated name or no events, the first is reported.
+- A `name` line takes one word, so only a name that comes from a file's can have inner spaces.
 - A last line with no line break is said to be cut short whatever it holds, unless it's too long.
 - As many objects as bytes may be alive, and so may bytes in no objects. A line that leaves too many
   objects gets that error only if it has no other. Unless the line is a sample, it explains that OBJECTS

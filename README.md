@@ -150,6 +150,10 @@ back. They may start anywhere, as Unix time does, but all the traces have to sha
 - **End every line with a line break.** A last line that has none is refused, since the trace may have
   been cut short, as by a full disk. A cut exactly between lines looks like a shorter trace, and gets
   limits that are only safe for that part.
+- **A heap's name has to be visible.** It's refused if it begins or ends with a space, or holds any other white
+  space or a default-ignorable Unicode character, such as U+200B. A file's name may have inner spaces, and a file
+  with a `name` line may be called anything. Control characters, line and paragraph separators and direction
+  marks aren't refused, but printed as U+FFFD. Lookalike letters, such as a Latin and a Cyrillic a, aren't caught.
 - Give each pipe its own writer. If one program writes several, the replay can hang, so use files.
 
 **A trace that covers only part of the run is named.** It may have been cut, or be on another clock, or its service
@@ -323,6 +327,7 @@ Only tested:
 - **The rates, the costs, the work and the fixed multiples,** the formula for what a heap occupies, and
   that rebalances come in order and only when a heap fills. These are compared with a plain model that
   marks and sweeps lists of objects, and with a plain replay of every event.
+- **That a name with something invisible in it is refused,** and that no two heaps get the same name.
 - **That sizes are read rightly,** that each reserve and each `--pin` goes to the right heap, and that bad
   ones are refused.
 - **That the pins and the extra memory that a shortfall asks for** would do, and are the least that would.

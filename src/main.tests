@@ -1292,23 +1292,20 @@ test "of two equal peaks, the first one's objects give the cost" with scenarios 
   })
 }
 
-fn expect_invisible(result: CommandResult, file: Str) {
-  expect result.exit_code == 2 and result.stdout == ""
-  expect result.stderr.starts_with("heap-budget: {file}: ") and result.stderr.contains("invisible")
-}
-
 test "a name that ends in a space is refused" with scenarios {
   with_tool(() => {
     write_file("web.trace", "0 alloc 1000000\n")
     write_file("web .trace", "0 alloc 90000000\n")
-    expect_invisible(run_command("-m 1G web.trace 'web .trace'"), "web .trace")
+    expect run_command("-m 1G web.trace 'web .trace'")
+      == refused("web .trace: the heap's name has an invisible space at its start or end")
   })
 }
 
 test "a name that ends in a zero-width space is refused" with scenarios {
   with_tool(() => {
     write_file("pasted.trace", "name web\u{200b}\n0 alloc 1000000\n")
-    expect_invisible(run_command("-m 1G pasted.trace"), "pasted.trace")
+    expect run_command("-m 1G pasted.trace")
+      == refused("pasted.trace: the heap's name has an invisible character, U+200B")
   })
 }
 
