@@ -10,6 +10,8 @@ timeout 30 "$PROGRAM" --memory 8G --moves day/*.trace > out
 grep -q '^Replayed 10,368,000 events of 6 heaps over 23:59:59.900' out
 grep -q '^Suggested limits, safe for the whole trace' out
 grep -q '^Against fixed .*, the best that fits, .* less work\.$' out
+tail -n 1 out | grep -q '^That work is for moving limits\.'
+if grep '^The trace of' out; then exit 1; fi
 
 awk -v machine=8589934592 '
   NR == 1 { next }
@@ -68,6 +70,11 @@ run_pinned "$memory" $((pin - 1)) 1
 grep -q '^SHORTFALL of 1 B at time ' out
 run_pinned $((memory - 1)) "$pin" 1
 grep -q '^SHORTFALL of 1 B at time ' out
+
+# A trace that's cut between lines is named.
+head -n 400001 day/web.trace > day/cut
+timeout 30 "$PROGRAM" --memory 8G day/api.trace day/cut > out
+grep -q '^The trace of cut ends 18:26:40.000 early\.' out
 
 # The report is the same on one core, and with two of the traces coming through pipes.
 timeout 30 "$PROGRAM" --memory 5.4G day/*.trace > expected
