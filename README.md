@@ -291,8 +291,9 @@ Proved, for every input:
 - **Collections.** A rebalance only changes a heap's measurement by collecting it. It does that at most once,
   and only if the heap has changed since it was measured. If it finds a shortfall, it changes nothing.
 - **The limits that are called safe for the whole trace** fit the machine, and cover each heap's live size
-  plus its reserve after every event. Each is at most 1% below what the square-root rule gives for the peaks,
-  rates and costs that were found.
+  plus its reserve after every event. Each is at most 1% below what the square-root rule gives for the peaks
+  and rates that were found, with the cost of one collection at each peak. Finding the peak's objects is only
+  tested.
 - **The limits for the end of the trace** fit the machine, and cover each heap's final live size plus its
   reserve. If the balancer's last limits do that, these are at most 1% below them, and still cover all that
   "Each heap" lists. Otherwise they're at most 1% below what the square-root rule would give after collecting
@@ -323,7 +324,8 @@ Only tested:
   a first sample's bytes are the ones left out of the rates is compared with the plain model below.
   `slow/samples.sh` times a sampled day, and is run by hand.
 - **That a heap's peak is no higher than it really was,** and so that safe limits are offered whenever
-  there are any.
+  there are any. Also that its objects are those of the first moment at that size, and that the safe limits
+  stay exactly the same when the traces' starts are moved.
 - **The rates, the costs, the work and the fixed multiples,** the formula for what a heap occupies, and
   that rebalances come in order and only when a heap fills. These are compared with a plain model that
   marks and sweeps lists of objects, and with a plain replay of every event.
