@@ -1,8 +1,5 @@
 # Notes
 
-## Open questions about the spec
-None.
-
 ## Rules that must always hold
 1. My limits never add up to more than my machine has, even halfway through a handover.
 2. No heap is squeezed below its measured live size plus its reserve.
@@ -24,68 +21,46 @@ None.
 Rules 1 to 8 hold for sampled traces too, whose steps give the real live sizes.
 
 ## Other rules
-- A trace has the format that README.md defines, and its samples play in the steps that it gives.
-- The replay stops at the first shortfall, since no limits can then keep rules 1 and 2 together. The
-  rest of the traces is still read, to say how large a machine would do.
-- A shortfall is found from the real live sizes, whether or not a collection happened to measure it.
-- A pin that can't be kept is a shortfall, with exit code 1, even on a machine that would do without the pins.
+These are the ones that neither SPEC.md nor README.md gives.
+
+### Reading and replaying
+- A file is read as far as the size that it had when it was opened. If it shrinks, that's an error. A pipe
+  gets the same report or error as a file with the same name and bytes.
+- Events at the same time are played in the order of the files on the command line, and are never netted.
+  A line is played whole, and what it allocates counts as alive in the collection that it causes.
+
+### The report
 - A shortfall's amount is what the pins and the other heaps' minimums go over the machine by, plus what any
-  pinned heap's minimum goes over its pin by. Both can only happen together at the start.
-- After a shortfall, the report names each pin that's too small for the whole trace, with the least that
-  would do. The memory that it asks for counts the pins, at those sizes.
-- The fixed multiples ignore pins, but stop at a shortfall that a pin causes, so that all the work that's
-  compared is for the same events.
-- A pinned heap is also collected when all heaps are measured again, and when it's overdue.
-- A `--pin` is matched with the names once the traces are open, so a bad line near the start of one is
-  reported first. Of several bad names, the first on the command line is reported.
-- The work is compared with the user's fixed multiple, 2 by default, and with the best of a range of
-  multiples that stays inside the same machine.
-- The suggestion is one limit for each heap that's safe for the whole trace. If the heaps' peaks can't
-  all fit at once, the report says so, and gives limits for the end of the trace.
-- Events at the same time are played in the order of the files on the command line.
-- A line is played whole, and what it allocates counts as alive in the collection that it causes. Lines
-  at one time are never netted.
-- A shortfall's hint about samples goes by the first line that didn't fit, and not by the peak's. It
-  never appears when the reserves alone don't fit, or at a step or a first sample.
-- A heap has nothing alive before its first sample. That sample's bytes take room, but count in no
-  allocation rate. A sampled heap's measured rate is over the whole replay, as any other's is.
-- The report counts each sample as one event, and no steps. If a trace has two samples or more, it names
-  the heap with the longest gap, or the first on the command line in a tie.
-- The warnings about traces end the report's first paragraph, heap by heap in command-line order: a late
-  start, an early end, and then a counter's falls. They cover the whole traces, even after a shortfall, and
-  change no number or exit code.
-- A sample is refused if it's malformed, is no later than the one before, takes the trace past 2^62
-  bytes allocated, or has more objects than live bytes. The first of those is the error that it gets.
-- A line with `sample` as its first or second word gets the sample's form if it's malformed, and so does
-  any malformed event after a first sample. Only a well-formed event is refused for mixing the two kinds.
-- If no heap has allocated lately, as at the start, spare memory is divided evenly. Pinned heaps don't count.
-- A trace with no events, two whose names are printed as the same characters, and a line over 65,536 bytes
-  are refused.
-- An invisible character in a name is reported after any bad line in the first 512 KiB of a trace, and before
-  a bad `--pin`. Of the files with such a name, a repeated name or no events, the first is reported.
-- A `name` line takes one word, so only a name that comes from a file's can have inner spaces.
-- A last line with no line break is said to be cut short whatever it holds, unless it's too long.
-- As many objects as bytes may be alive, and so may bytes in no objects. A line that leaves too many
-  objects gets that error only if it has no other. Unless the line is a sample, it explains that OBJECTS
-  is 1 if it's left out, and so does the error for freeing too many objects but not too many bytes.
-- After a shortfall, the work and the collection speeds cover the events before the one that didn't fit.
-  So does whether a fixed multiple fits. Peaks and allocation rates cover the whole trace.
-- A heap that was never collected gets its collection speed from a trial collection at its peak.
-- A suggested limit is rounded down to a whole M or K if that takes under 1% and leaves its minimum.
-  It's printed exactly.
-- A bad line that begins in the first 512 KiB of a trace is reported before anything is printed, and
-  the earliest such file on the command line goes first. Otherwise the one that's reported is the first
-  that the replay comes to, and `--moves` has by then printed the moves before it. In a sampled trace,
-  the replay comes to it right after the last good sample.
-- The limits for the end of the trace are the balancer's last ones, and keep rules 1 to 3 even when
-  they're rounded. But if a heap has by then grown into its reserve, they're the ones that would follow
-  a collection of every heap. Those collections aren't counted as work or listed as moves.
-- A pipe gets the same report or error as a file with the same name and bytes.
-- One program writing several of the pipes is unsupported. It and the replay can wait for each other
-  forever, and README.md warns of that.
-- A file is read as far as the size that it had when it was opened. If it shrinks, that's an error.
+  pinned heap's minimum goes over its pin by. The report names each pin that's too small for the whole trace,
+  with the least that would do, and the memory that it asks for counts the pins at those sizes.
+- After a shortfall, the work, the collection speeds and whether a fixed multiple fits cover the events before
+  the one that didn't fit. The peaks, the allocation rates and the warnings cover the whole traces.
+- Every heap's allocation rate is over the whole replay. A heap that was never collected gets its collection
+  speed from a trial collection at its peak.
+- The longest gap is given if any trace has two samples, and a tie goes to the first on the command line. The
+  other warnings follow it, heap by heap in that order: a late start, an early end, and then a counter's falls.
+- A suggested limit is rounded down to a whole M or K if that takes under 1% and keeps rules 2 and 3. It's
+  printed exactly. Working it out adds nothing to the work or to the list of moves.
+
+### Errors
+- A trace with no events, two whose names are printed as the same characters, a `name` line that hasn't just
+  one word, and a line over 65,536 bytes are refused.
+- Of several errors in a run, the first in this list is reported. The first three come before anything is
+  printed, and within each of them the first on the command line goes first.
+  1. A bad line that begins in the first 512 KiB of a trace.
+  2. A trace with no events, an invisible character in its name or a repeated name.
+  3. A `--pin` for a name that no heap has, or that's already pinned.
+  4. The first bad line that the replay comes to, which in a sampled trace is right after the last good
+     sample. `--moves` has by then printed the moves before it.
+- Of several faults in a line, the first of these is reported: it's too long, it has no line break, it's
+  malformed, it mixes the two kinds of trace, its time is out of order, it frees too much or takes a total
+  past its limit, or it leaves more objects alive than bytes.
+- A malformed event is shown the sample's form if `sample` is its first or second word, or if it follows a
+  sample. An `alloc` or `free` line that leaves too many objects, or frees too many objects but not too many
+  bytes, is told that OBJECTS is 1 if it's left out.
+
+### Speed
 - With no setting, a run on a busy machine is no slower than with `STET_CORES=1`, within timing noise.
   That's taken to be a tenth, on average, for the day of 104 million events.
-- A day of six services, sampled every 10 s, takes two seconds at most, for services like the demo's. Heaps
-  that are collected almost all the time may take 3 s. Memory doesn't grow with the length of a trace or of
-  its gaps.
+- A day of six services like the demo's, sampled every 10 s, takes two seconds at most. Memory doesn't grow
+  with the length of a trace or of its gaps.
