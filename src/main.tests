@@ -1,11 +1,9 @@
 // These tests run the real main on a simulated machine.
-import random
 import server/scenarios { CommandResult, run_command, start_command, write_file }
 import ./audit
-import ./plain
 
 // api keeps 1,000 bytes alive and churns through more. cache grows from 2,000 bytes to 5,000.
-const api = """
+pub const api = """
   reserve 100
   1000 alloc 1000 10
   2000 alloc 900
@@ -28,11 +26,11 @@ const cache = """
 
   """
 
-fn with_tool(scene: fn()) {
+pub fn with_tool(scene: fn()) {
   scenarios.run(main, autostart: false, files: [("logs/api.trace", api), ("b", cache)], scene)
 }
 
-fn refused(message: Str) -> CommandResult {
+pub fn refused(message: Str) -> CommandResult {
   CommandResult { exit_code: 2, stderr: "heap-budget: {message}\n" }
 }
 
@@ -300,61 +298,12 @@ test "the default reserve is 16M" with scenarios {
   })
 }
 
-test "bad input gets an error and no report" with scenarios {
-  with_tool(() => {
-    write_file("empty", "# nothing\n")
-    write_file("late", "# filler\n".repeat(70_000) + "1 alloc 5\n".repeat(70_000) + "0 free 5\n")
-    expect run_command("-m 1G x") == refused("\"x\": no such file or folder")
-    expect run_command("-m 1G b empty") == refused("empty: the trace has no events")
-    expect run_command("-m 1G b b") == refused("b: another trace is also named cache")
-
-    // The damage comes long after a shortfall, and several blocks into the file.
-    expect run_command("-m 1K b late")
-      == refused("late:140001: the time is earlier than the last event's")
-  })
-}
-
-// The bad line begins at the last byte of the first 512 KiB, or at the next.
-test "moves are printed ahead of a bad line only if it's past the start, and a report never is"
-    with scenarios {
-  offset = each(512 * 1024 - 1, 512 * 1024)
-  start = "1 alloc 1\n" + ("#".repeat(999) + "\n").repeat(524)
-  with_tool(() => {
-    write_file("late", start + "2 alloc 70".pad_end(offset - start.size - 1) + "\nwrong\n")
-    result = run_command("-m 100 --reserve 0 --moves late")
-    expect result.exit_code == 2 and result.stderr.starts_with("heap-budget: late:527: expected")
-    expect result.stdout
-      == if offset < 512 * 1024 { "" } else { "time limit total heap\n1 100 100 late\n" }
-  })
-}
-
 test "bad options are refused" with scenarios {
   with_tool(() => {
     result = run_command(
       each("b", "-m 1G", "-m lots b", "-m 257T b", "-m 1G --reserve=-1 b", "-m 1G --multiple 0.9 b")
     )
     expect result.exit_code == 2 and result.stdout == ""
-  })
-}
-
-// Changes one byte of a valid trace, or cuts it there.
-test "a damaged trace gets a report or an error" (position: u16, new_byte: u8?) with scenarios {
-  var damaged = copy api.bytes
-  index = Int(position) % damaged.size
-  if new_byte is some(byte) { damaged[index] = byte } else { damaged.truncate(index) }
-  with_tool(() => {
-    write_file("damaged", damaged)
-    result = run_command("-m 7000 damaged b")
-    expect result.exit_code <= 2
-    expect (result.exit_code == 2) == result.stdout.is_empty()
-    expect (result.exit_code == 2) == result.stderr.starts_with("heap-budget: damaged:")
-
-    (events, bad) = plain.parse(damaged)
-    if bad is some(line) {
-      expect result == refused("damaged:{line.number}: {line.problem.message}")
-    } else {
-      expect (result.exit_code == 2) == events.is_empty()
-    }
   })
 }
 
@@ -383,66 +332,6 @@ test "the event that doesn't fit is no work for the fixed multiples either" with
     write_file("large", "0 alloc 200\n")
     output = run_command("-m 100 --reserve 0 large").stdout
     expect output.contains("the same work") and not output.contains("less work")
-  })
-}
-
-test "two names that would be printed alike are refused" with scenarios {
-  with_tool(() => {
-    write_file("one", "name a\u{1}\n0 alloc 1\n")
-    write_file("two", "name a\u{2}\n0 alloc 100\n")
-    expect run_command("-m 1G one two") == refused("two: another trace is also named a\u{fffd}")
-  })
-}
-
-const cut_short = "the last line has no line break, so the trace may have been cut short"
-
-test "a last line with no line break is refused, whatever it holds" with scenarios {
-  last_line = each("5 alloc 40", "5 alloc 40\r", "# the second ho", " ", "5 all", "5 free 9999")
-  with_tool(() => {
-    write_file("web.trace", "0 alloc 4096\n{last_line}")
-    expect run_command("-m 1G web.trace") == refused("web.trace:2: {cut_short}")
-
-    write_file("web.trace", last_line)
-    expect run_command("-m 1G web.trace") == refused("web.trace:1: {cut_short}")
-  })
-}
-
-const objects_hint =
-  "OBJECTS is 1 if it's left out, so write 0 on every line if objects aren't counted"
-
-test "a line that leaves more objects alive than bytes is refused" with scenarios {
-  problem = "this leaves more objects alive than bytes. {objects_hint}"
-  with_tool(() => {
-    write_file("worker.trace", "0 alloc 4096000 1000\n1 free 4096000\n2 alloc 4096000 1000\n")
-    expect run_command("-m 1G worker.trace") == refused("worker.trace:2: {problem}")
-
-    write_file("first", each("0 alloc 0\n", "0 alloc 8 9\n"))
-    expect run_command("-m 1G first") == refused("first:1: {problem}")
-  })
-}
-
-test "freeing too many objects explains OBJECTS, unless the bytes are wrong too" with scenarios {
-  problem = "this frees more bytes or objects than are alive"
-  with_tool(() => {
-    write_file("bytes.trace", "0 alloc 100\n1 free 50\n2 free 50\n")
-    expect run_command("-m 1G bytes.trace") == refused("bytes.trace:3: {problem}. {objects_hint}")
-
-    write_file("both", "0 alloc 100 100\n1 free 101 {each(0, 101)}\n")
-    expect run_command("-m 1G both") == refused("both:2: {problem}")
-  })
-}
-
-test "as many objects as bytes are accepted, and so are bytes in no objects" with scenarios {
-  with_tool(() => {
-    write_file("a.trace", "0 alloc 8 8\n1000 free 3 3\n")
-    write_file("b.trace", "0 alloc 100 0\n500 free 50 0\n1000 free 50 0\n")
-    result = run_command("-m 1000 --reserve 100 a.trace b.trace")
-    expect result.exit_code == 0 and result.stdout.contains("""
-      Suggested limits, safe for the whole trace
-        heap   limit
-        a        260
-        b        739
-      """)
   })
 }
 
@@ -671,31 +560,6 @@ test "a shortfall may come at a first sample" with scenarios {
   })
 }
 
-test "a bad sample gets an error and no report" with scenarios {
-  form = "TIME sample LIVE ALLOCATED [OBJECTS]"
-  mixed = "a trace has either `sample` lines or `alloc` and `free` lines, and not both"
-  (text, error) = each(
-    ("# counters\n0 sample 100 100\n10 alloc 5\n", "3: {mixed}"),
-    ("0 alloc 5\n10 sample 100 100\n", "2: {mixed}"),
-    (
-      "0 sample 100 100\n60000 sample 100 900\n60000 sample 100 900\n",
-      "3: the time is no later than the last sample's",
-    ),
-    (
-      "0 sample 4096 8192 64\n10000 sample 4096 64 9000\n",
-      "2: this has more OBJECTS than LIVE bytes. The form is {form}",
-    ),
-    ("0 sample 4096\n", "1: expected {form}, in whole numbers up to 2^48, or 2^62 for ALLOCATED"),
-    ("0 sample 1 0\n1 sample 1 {1 << 62}\n", "2: the trace allocates more than 2^62 bytes in all"),
-    ("0 sample 1 0\n1 sample 1 5", "2: {cut_short}"),
-  )
-
-  with_tool(() => {
-    write_file("bad", text)
-    expect run_command("-m 1G --moves bad") == refused("bad:{error}")
-  })
-}
-
 test "the longest gap is the first file's in a tie, and counts even after a shortfall"
     with scenarios {
   with_tool(() => {
@@ -712,19 +576,6 @@ test "an ordinary line still gets its hint beside a sampled trace" with scenario
     write_file("sampled", "0 sample 500 0\n100 sample 500 0\n")
     write_file("large", "50 alloc 600\n")
     expect run_command("-m 1000 --reserve 10 sampled large").stdout.contains("If it's a sample")
-  })
-}
-
-// The bad line begins at the last byte of the first 512 KiB, or at the next.
-test "moves are printed ahead of a bad sample only if it's past the start" with scenarios {
-  offset = each(512 * 1024 - 1, 512 * 1024)
-  start = "1 sample 1 1\n" + ("#".repeat(999) + "\n").repeat(524)
-  with_tool(() => {
-    write_file("late", start + "2 sample 1 70".pad_end(offset - start.size - 1) + "\nwrong\n")
-    result = run_command("-m 100 --reserve 0 --moves late")
-    expect result.exit_code == 2 and result.stderr.starts_with("heap-budget: late:527: expected")
-    expect result.stdout
-      == if offset < 512 * 1024 { "" } else { "time limit total heap\n1 100 100 late\n" }
   })
 }
 
@@ -1289,56 +1140,5 @@ test "of two equal peaks, the first one's objects give the cost" with scenarios 
       That work is for moving limits. To cost the suggested ones, run again with each as a --pin.
 
       """
-  })
-}
-
-test "a name that ends in a space is refused" with scenarios {
-  with_tool(() => {
-    write_file("web.trace", "0 alloc 1000000\n")
-    write_file("web .trace", "0 alloc 90000000\n")
-    expect run_command("-m 1G web.trace 'web .trace'")
-      == refused("web .trace: the heap's name has an invisible space at its start or end")
-  })
-}
-
-test "a name that ends in a zero-width space is refused" with scenarios {
-  with_tool(() => {
-    write_file("pasted.trace", "name web\u{200b}\n0 alloc 1000000\n")
-    expect run_command("-m 1G pasted.trace")
-      == refused("pasted.trace: the heap's name has an invisible character, U+200B")
-  })
-}
-
-// White space and default-ignorable characters are invisible, unless they're printed as U+FFFD.
-const visible_chars = "ab.é漢\u{fffd}"
-const replaced_chars = "\u{1}\u{b}\u{85}\u{61c}\u{200e}\u{2028}\u{202e}\u{2066}"
-
-const invisible_chars = "\u{a0}\u{ad}\u{34f}\u{115f}\u{1680}\u{180e}\u{2003}\u{200b}\u{200d}"
-  + "\u{202f}\u{2060}\u{3000}\u{3164}\u{fe0f}\u{feff}\u{ffa0}\u{1d173}\u{e0041}\u{e0fff}"
-
-test "a heap is refused unless all of its name can be seen, and is pinned by what's seen" (
-  seed: u64,
-) with scenarios {
-  is_from_file = each(true, false)
-  var rng = random.new(seed), name = "", printed = "", has_invisible = false
-  for _ in 0..=rng.below(5) {
-    space = if is_from_file { " " } else { "a" }
-    kind = [visible_chars, visible_chars, space, replaced_chars, invisible_chars][rng.below(5)]
-    char = kind.char_list()[rng.below(kind.char_count())]
-    name.push_char(char)
-    printed.push_char(if kind == replaced_chars { '\u{fffd}' } else { char })
-    if kind == invisible_chars { has_invisible = true }
-  }
-
-  // Only the name counts, and not the rest of the path.
-  file = if is_from_file { "\u{a0}/{name}.\u{200b}" } else { "\u{200b} .trace" }
-  with_tool(() => {
-    write_file(file, if is_from_file { "0 alloc 1\n" } else { "name {name}\n0 alloc 1\n" })
-    result = run_command("-m 1G --moves --pin '{printed}=20M' '{file}'")
-    if has_invisible or name.trim() != name {
-      expect result.exit_code == 2 and result.stdout == "" and result.stderr.contains("invisible")
-    } else {
-      expect result.exit_code == 0 and result.stdout.contains("\n  {printed}  ")
-    }
   })
 }
