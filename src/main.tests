@@ -311,133 +311,6 @@ test "the event that doesn't fit is no work for the fixed multiples either" with
   })
 }
 
-test "two services' counters get a whole report" with scenarios {
-  web = """
-    reserve 64M
-    1798761600000 sample 209715200 329853488332800 3000000
-    1798761660000 sample 272629760 329866373234688 4000000
-    1798761720000 sample 230686720 329876036911104 3500000
-
-    """
-
-  steady = """
-    reserve 128M
-    1798761607000 sample 1073741824 53687091200
-    1798761667000 sample 1094713344 53812920320
-
-    """
-
-  with_tool(() => {
-    write_file("web.trace", web)
-    write_file("cache.trace", steady)
-    result = run_command("-m 2G web.trace cache.trace")
-    expect result.exit_code == 0 and result.stdout == """
-      Replayed 5 events of 2 heaps over 00:02:00.000, on a machine of 2.0 GiB.
-      Live sizes plus reserves peak at 1.5 GiB (1,566,223,019 bytes), at time 1798761660000 (00:01:00.000 in).
-      Peaks between samples can't be seen. The longest gap is 00:01:00.000, in web.
-
-      Suggested limits, safe for the whole trace
-        heap   limit
-        web     828M
-        cache  1219M
-        total  2047M
-
-      Measurements
-        heap   peak live    reserve  allocation rate  collection speed
-        web    260.0 MiB   64.0 MiB      179.2 MiB/s         1.5 GiB/s
-        cache    1.0 GiB  128.0 MiB        1.0 MiB/s         3.7 GiB/s
-
-      Collection work, with the limits moving as the trace plays
-        heap         square root  fixed 2x  fixed 1.5x
-        web              5.370 s  13.960 s    27.926 s
-        cache            0.269 s   0.269 s     0.269 s
-        total            5.640 s  14.230 s    28.195 s
-        collections           36        93         185
-      Against fixed 2x, which goes 519.1 MiB OVER the machine: 60.4% less work.
-      Against fixed 1.5x, the best that fits, which uses up to 1.9 GiB: 80.0% less work.
-      That work is for moving limits. To cost the suggested ones, run again with each as a --pin.
-
-      """
-  })
-}
-
-test "steps and ordinary lines share a run" with scenarios {
-  with_tool(() => {
-    write_file("a.trace", "0 sample 100 5000 10\n25 sample 200 6000 20\n")
-    write_file("b.trace", "0 alloc 200\n16 alloc 50\n")
-    result = run_command("-m 1000 --reserve 100 --moves a.trace b.trace")
-    expect result.exit_code == 0 and result.stdout == """
-      time limit total heap
-      0 500 500 a
-      0 500 1000 b
-      16 324 824 b
-      16 675 999 a
-
-      Replayed 4 events of 2 heaps over 00:00:00.025, on a machine of 1000 B.
-      Live sizes plus reserves peak at 650 B, at time 25 (00:00:00.025 in).
-      Peaks between samples can't be seen. The longest gap is 00:00:00.025, in a.
-
-      Suggested limits, safe for the whole trace
-        heap   limit
-        a        533
-        b        466
-        total    999
-
-      Measurements
-        heap  peak live  reserve  allocation rate  collection speed
-        a         200 B    100 B       39.1 KiB/s       162.0 KiB/s
-        b         250 B    100 B        9.8 KiB/s       244.1 KiB/s
-
-      Collection work, with the limits moving as the trace plays
-        heap         square root  fixed 2x  fixed 1x
-        a                0.001 s   0.003 s   0.003 s
-        b                0.000 s   0.001 s   0.001 s
-        total            0.001 s   0.004 s   0.004 s
-        collections            1         4         4
-      Against fixed 2x, which uses up to 800 B: 75.0% less work.
-      Against fixed 1x, the best that fits, which uses up to 600 B: 75.0% less work.
-      That work is for moving limits. To cost the suggested ones, run again with each as a --pin.
-
-      """
-  })
-}
-
-test "a restart and a late live size both count as allocation" with scenarios {
-  with_tool(() => {
-    write_file("restart.trace", "0 sample 500 9000\n1000 sample 500 9600\n2000 sample 100 300\n")
-    write_file("lag.trace", "0 sample 200 700\n1000 sample 900 800\n2000 sample 900 800\n")
-    result = run_command("-m 10000 --reserve 100 restart.trace lag.trace")
-    expect result.exit_code == 0 and result.stdout == """
-      Replayed 6 events of 2 heaps over 00:00:02.000, on a machine of 9.8 KiB.
-      Live sizes plus reserves peak at 1.6 KiB (1,600 bytes), at time 1000 (00:00:01.000 in).
-      Peaks between samples can't be seen. The longest gap is 00:00:01.000, in restart.
-      The counter of restart fell 1 time, first at time 2000 (00:00:02.000 in). Each fall counts as a restart.
-
-      Suggested limits, safe for the whole trace
-        heap     limit
-        restart   5063
-        lag       4936
-        total     9999
-
-      Measurements
-        heap     peak live  reserve  allocation rate  collection speed
-        restart      500 B    100 B          450 B/s       488.2 KiB/s
-        lag          900 B    100 B          350 B/s       878.7 KiB/s
-
-      Collection work, with the limits moving as the trace plays
-        heap         square root  fixed 2x  fixed 4.5x
-        restart          0.000 s   0.002 s     0.001 s
-        lag              0.000 s   0.003 s     0.001 s
-        total            0.000 s   0.005 s     0.002 s
-        collections            0         5           2
-      Against fixed 2x, which uses up to 2.6 KiB: 100.0% less work.
-      Against fixed 4.5x, the best that fits, which uses up to 3.1 KiB: 100.0% less work.
-      That work is for moving limits. To cost the suggested ones, run again with each as a --pin.
-
-      """
-  })
-}
-
 // Keeps some MiB alive, and ten times allocates some more and frees it 50 ms later.
 fn churning_trace(kept: Int, objects: Int, start: Int, churned: Int) -> Text {
   var text = "0 alloc {kept << 20} {objects}\n"
@@ -448,232 +321,13 @@ fn churning_trace(kept: Int, objects: Int, start: Int, churned: Int) -> Text {
   text
 }
 
-fn write_churning_traces() {
+pub fn write_churning_traces() {
   write_file("web.trace", churning_trace(kept: 40, objects: 1000, start: 100, churned: 60))
   write_file("api.trace", churning_trace(kept: 100, objects: 5000, start: 120, churned: 20))
   write_file(
     "svc.trace",
     "name billing\n" + churning_trace(kept: 120, objects: 2000, start: 140, churned: 30),
   )
-}
-
-test "a pinned heap's limit is set once, and its work is counted" with scenarios {
-  with_tool(() => {
-    write_churning_traces()
-    result = run_command("-m 700M --moves --pin billing=200M web.trace api.trace svc.trace")
-    expect result.exit_code == 0 and result.stdout == """
-      time limit total heap
-      0 262144000 262144000 web
-      0 262144000 524288000 api
-      0 209715200 734003200 billing
-      340 242650676 714509876 api
-      340 281637323 734003199 web
-      400 281551443 733917319 web
-      400 242736556 734003199 api
-      540 280551631 733003387 web
-      540 243736368 734003199 api
-      700 236645221 726912052 api
-      700 287642778 734003199 web
-      740 284675717 731036138 web
-      740 239612282 734003199 api
-      940 236963334 731354251 api
-      940 287324665 734003199 web
-      1000 233631822 730671687 api
-      1000 290656177 734003199 web
-      1020 270335933 713682955 web
-      1020 253952066 734003199 api
-
-      Replayed 63 events of 3 heaps over 00:00:01.090, on a machine of 700.0 MiB.
-      Live sizes plus reserves peak at 418.0 MiB (438,304,768 bytes), at time 140 (00:00:00.140 in).
-
-      Suggested limits, safe for the whole trace
-        heap     limit
-        web       257M
-        api       242M
-        billing   200M
-        total     699M
-
-      Measurements
-        heap     peak live   reserve  allocation rate  collection speed
-        web      100.0 MiB  16.0 MiB      587.2 MiB/s         3.6 GiB/s
-        api      120.0 MiB  16.0 MiB      275.2 MiB/s         3.6 GiB/s
-        billing  150.0 MiB  16.0 MiB      385.3 MiB/s         3.6 GiB/s
-
-      Collection work, with the limits moving as the trace plays
-        heap         square root  fixed 2x  fixed 1.6x
-        web              0.082 s   0.148 s     0.148 s
-        api              0.060 s   0.060 s     0.093 s
-        billing          0.161 s   0.073 s     0.113 s
-        total            0.303 s   0.281 s     0.353 s
-        collections            9        10          12
-      Against fixed 2x, which goes 40.0 MiB OVER the machine: 8.1% more work.
-      Against fixed 1.6x, the best that fits, which uses up to 592.0 MiB: 14.2% less work.
-      That work is for moving limits. To cost the suggested ones, run again with each as a --pin.
-
-      """
-  })
-}
-
-test "idle heaps share evenly what a pin leaves, and the pin isn't rounded" with scenarios {
-  with_tool(() => {
-    write_file("a.trace", "0 sample 104857600 0\n")
-    write_file("b.trace", "0 sample 31457280 0\n")
-    write_file("c.trace", "0 sample 52428800 0\n")
-    result = run_command("-m 1G --moves --pin b=200.5M a.trace b.trace c.trace")
-    expect result.exit_code == 0 and result.stdout == """
-      time limit total heap
-      0 431751168 431751168 a
-      0 210239488 641990656 b
-      0 431751168 1073741824 c
-
-      Replayed 3 events of 3 heaps over 00:00:00.000, on a machine of 1.0 GiB.
-      Live sizes plus reserves peak at 228.0 MiB (239,075,328 bytes), at time 0 (00:00:00.000 in).
-
-      Suggested limits, safe for the whole trace
-        heap      limit
-        a          436M
-        b       205312K
-        c          386M
-        total  1047040K
-
-      Measurements
-        heap  peak live   reserve  allocation rate  collection speed
-        a     100.0 MiB  16.0 MiB                -         3.6 GiB/s
-        b      30.0 MiB  16.0 MiB                -         3.3 GiB/s
-        c      50.0 MiB  16.0 MiB                -         3.5 GiB/s
-
-      Collection work, with the limits moving as the trace plays
-        heap         square root  fixed 2x  fixed 1x
-        a                0.000 s   0.027 s   0.027 s
-        b                0.000 s   0.009 s   0.009 s
-        c                0.000 s   0.014 s   0.014 s
-        total            0.000 s   0.050 s   0.050 s
-        collections            0         3         3
-      Against fixed 2x, which uses up to 360.0 MiB: 100.0% less work.
-      Against fixed 1x, the best that fits, which uses up to 228.0 MiB: 100.0% less work.
-      That work is for moving limits. To cost the suggested ones, run again with each as a --pin.
-
-      """
-  })
-}
-
-test "every heap may be pinned" with scenarios {
-  with_tool(() => {
-    write_file(
-      "web.trace",
-      "0 sample 104857600 0\n10000 sample 146800640 2097152000\n20000 sample 104857600 4194304000\n",
-    )
-    write_file(
-      "cache.trace",
-      "reserve 32M\n0 sample 314572800 0\n20000 sample 314572800 419430400\n",
-    )
-    result = run_command("-m 1G --pin web=256M --pin cache=400M web.trace cache.trace")
-    expect result.exit_code == 0 and result.stdout == """
-      Replayed 5 events of 2 heaps over 00:00:20.000, on a machine of 1.0 GiB.
-      Live sizes plus reserves peak at 488.0 MiB (511,705,088 bytes), at time 10000 (00:00:10.000 in).
-      Peaks between samples can't be seen. The longest gap is 00:00:20.000, in cache.
-
-      Suggested limits, safe for the whole trace
-        heap   limit
-        web     256M
-        cache   400M
-        total   656M
-
-      Measurements
-        heap   peak live   reserve  allocation rate  collection speed
-        web    140.0 MiB  16.0 MiB      200.0 MiB/s         3.6 GiB/s
-        cache  300.0 MiB  32.0 MiB       20.0 MiB/s         3.7 GiB/s
-
-      Collection work, with limits that never move
-        heap         square root  fixed 2x  fixed 2.2x
-        web              0.951 s   1.091 s     0.900 s
-        cache            0.319 s   0.159 s     0.159 s
-        total            1.269 s   1.250 s     1.059 s
-        collections           33        36          30
-      Against fixed 2x, which uses up to 879.0 MiB: 1.6% more work.
-      Against fixed 2.2x, the best that fits, which uses up to 967.4 MiB: 19.9% more work.
-
-      """
-  })
-}
-
-test "a pin counts in the limits for the end, and in what steady ones would need" with scenarios {
-  with_tool(() => {
-    write_file(
-      "day.trace",
-      "0 sample 314572800 0\n1000 sample 52428800 209715200\n2000 sample 52428800 419430400\n",
-    )
-    write_file(
-      "night.trace",
-      "0 sample 52428800 0\n1000 sample 52428800 104857600\n2000 sample 314572800 524288000\n",
-    )
-    write_file("vendor.trace", "0 sample 62914560 0\n2000 sample 62914560 104857600\n")
-    result = run_command("-m 700M --pin vendor=128M day.trace night.trace vendor.trace")
-    expect result.exit_code == 0 and result.stdout == """
-      Replayed 8 events of 3 heaps over 00:00:02.000, on a machine of 700.0 MiB.
-      Live sizes plus reserves peak at 458.0 MiB (480,247,808 bytes), at time 0 (00:00:00.000 in).
-      Peaks between samples can't be seen. The longest gap is 00:00:02.000, in vendor.
-
-      Suggested limits, for the end of the trace ONLY
-        heap    limit
-        day      130M
-        night    441M
-        vendor   128M
-        total    699M
-      The heaps peak at different times, so their limits have to keep moving.
-      Limits that never move would need 60.0 MiB (62,914,560 bytes) more memory.
-
-      Measurements
-        heap    peak live   reserve  allocation rate  collection speed
-        day     300.0 MiB  16.0 MiB      200.0 MiB/s         3.6 GiB/s
-        night   300.0 MiB  16.0 MiB      250.0 MiB/s         3.6 GiB/s
-        vendor   60.0 MiB  16.0 MiB       50.0 MiB/s         3.5 GiB/s
-
-      Collection work, with the limits moving as the trace plays
-        heap         square root  fixed 2x  fixed 1.6x
-        day              0.142 s   0.108 s     0.184 s
-        night            0.115 s   0.167 s     0.242 s
-        vendor           0.017 s   0.033 s     0.050 s
-        total            0.274 s   0.309 s     0.477 s
-        collections            8        11          20
-      Against fixed 2x, which goes 305.0 MiB OVER the machine: 11.2% less work.
-      Against fixed 1.6x, the best that fits, which uses up to 656.0 MiB: 42.5% less work.
-
-      """
-  })
-}
-
-test "a pin for no heap, or a second for one, is refused before anything is printed"
-    with scenarios {
-  (pins, error) = each(
-    ("--pin svc=200M", "no heap is named svc"),
-    ("--pin web=256M --pin web=256M", "web is pinned twice"),
-    ("--pin web=0 --pin api=1G --pin web=1G", "web is pinned twice"),
-  )
-
-  with_tool(() => {
-    write_churning_traces()
-    expect run_command("-m 1G {each("", "--moves ")}{pins} web.trace api.trace svc.trace")
-      == refused("--pin: {error}")
-  })
-}
-
-test "a pin needs a name, an = and a size" with scenarios {
-  value =
-    each("web=lots", "cache", "1G", "=1G", "=", "cache=", "cache=257T", "cache=-1", "cache=1G=")
-  with_tool(() => {
-    result = run_command("-m 1G --moves --pin {value} b")
-    expect result.exit_code == 2 and result.stdout == "" and result.stderr.contains("--pin must be")
-  })
-}
-
-test "a pin's name is the one in the report, and ends at the last =" with scenarios {
-  (written, printed) = each(("env=prod,a", "env=prod,a"), ("a\u{1}", "a\u{fffd}"), ("=", "="))
-  with_tool(() => {
-    write_file("odd", "name {written}\n0 alloc 1\n")
-    expect run_command("-m 1G --reserve 0 --moves --pin {printed}=1.5K odd").stdout
-      .starts_with("time limit total heap\n0 1536 1536 {printed}\n\n")
-  })
 }
 
 test "with one heap unpinned, the work is for limits that never move" with scenarios {
