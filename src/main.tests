@@ -1,4 +1,5 @@
-// These tests run the real main on a simulated machine.
+// Runs the real main on a simulated machine. The tests here are about its options and its output
+// stream. Those on every other subject are in command/, and share these helpers.
 import server/scenarios { CommandResult, run_command, start_command, write_file }
 import ./audit
 
@@ -34,47 +35,23 @@ pub fn refused(message: Str) -> CommandResult {
   CommandResult { exit_code: 2, stderr: "heap-budget: {message}\n" }
 }
 
-test "the list of moves shows memory being given up before it's taken" with scenarios {
-  with_tool(() => {
-    write_file("idle", "0 alloc 0 0\n")
-    write_file("busy", "name \u{1b}busy\n7 alloc 60\n")
-    expect run_command("-m 100 --reserve 10 --moves busy idle").stdout.starts_with("""
-      time limit total heap
-      0 50 50 \u{fffd}busy
-      0 50 100 idle
-      7 10 60 idle
-      7 90 100 \u{fffd}busy
-
-      Replayed 2 events
-      """)
-  })
-}
-
-test "events at the same time follow the order of the files" with scenarios {
-  with_tool(() => {
-    write_file("leaving", "0 alloc 80\n5 free 80\n")
-    write_file("coming", "5 alloc 80\n")
-    expect run_command("-m 100 --reserve 0 leaving coming").exit_code == 0
-    expect run_command("-m 100 --reserve 0 coming leaving").exit_code == 1
-  })
-}
-
-// The two take turns with all the memory, so one event out of order would be a shortfall.
-test "long traces of different densities are merged in order" with scenarios {
-  var dense = "", sparse = ""
-  for turn in 0..20_000 {
-    time = turn * 4
-    dense.add("{time} alloc 50\n{time} alloc 50\n{time + 1} free 50\n{time + 1} free 50\n")
-    sparse.add("{time + 2} alloc 100\n{time + 3} free 100\n")
+// Keeps some MiB alive, and ten times allocates some more and frees it 50 ms later.
+fn churning_trace(kept: Int, objects: Int, start: Int, churned: Int) -> Text {
+  var text = "0 alloc {kept << 20} {objects}\n"
+  for time in start..start + 1000 by 100 {
+    text.add("{time} alloc {churned << 20} 100\n{time + 50} free {churned << 20} 100\n")
   }
 
-  with_tool(() => {
-    write_file("dense", dense)
-    write_file("sparse", sparse)
-    result = run_command("-m 100 --reserve 0 sparse dense")
-    expect result.exit_code == 0
-    expect result.stdout.starts_with("Replayed 120,000 events of 2 heaps over 00:01:19.999,")
-  })
+  text
+}
+
+pub fn write_churning_traces() {
+  write_file("web.trace", churning_trace(kept: 40, objects: 1000, start: 100, churned: 60))
+  write_file("api.trace", churning_trace(kept: 100, objects: 5000, start: 120, churned: 20))
+  write_file(
+    "svc.trace",
+    "name billing\n" + churning_trace(kept: 120, objects: 2000, start: 140, churned: 30),
+  )
 }
 
 pub fn run_case(case: audit.Case) -> CommandResult {
@@ -87,44 +64,6 @@ pub fn run_case(case: audit.Case) -> CommandResult {
 pub fn run_audited(case: audit.Case) -> audit.Verdict {
   result = run_case(case)
   case.check(result.exit_code, result.stdout)
-}
-
-test "what's printed keeps the rules, going by the traces alone" (seed: u64) with scenarios {
-  with_tool(() => { _ = run_audited(audit.random_case(seed)) })
-}
-
-test "the audited runs reach each kind of report" with scenarios {
-  with_tool(() => {
-    verdicts = List.filled_by(150, seed => run_audited(audit.random_case(u64(seed))))
-    for kind in audit.Verdict.all { expect verdicts.count(each => each == kind) >= 5 }
-  })
-}
-
-test "what's printed for sampled traces keeps the same rules" (seed: u64) with scenarios {
-  with_tool(() => { _ = run_audited(audit.random_sampled_case(seed)) })
-}
-
-test "the audited runs of sampled traces reach each kind of report" with scenarios {
-  with_tool(() => {
-    verdicts = List.filled_by(300, seed => run_audited(audit.random_sampled_case(u64(seed))))
-    for kind in audit.Verdict.all { expect verdicts.count(each => each == kind) >= 5 }
-  })
-}
-
-test "what's printed with pins keeps the same rules" (seed: u64) with scenarios {
-  with_tool(() => { _ = run_audited(audit.random_pinned_case(seed)) })
-}
-
-test "the audited runs with pins reach each kind of report" with scenarios {
-  with_tool(() => {
-    verdicts = List.filled_by(600, seed => run_audited(audit.random_pinned_case(u64(seed))))
-    for kind in audit.Verdict.all { expect verdicts.count(each => each == kind) >= 5 }
-  })
-}
-
-test "what's printed keeps the same rules whenever the traces start" (seed: u64) with scenarios {
-  case = each(audit.random_case(seed), audit.random_sampled_case(seed))
-  with_tool(() => { _ = run_audited(audit.with_new_starts(case, seed)) })
 }
 
 test "the default reserve is 16M" with scenarios {
@@ -151,23 +90,4 @@ test "a reader that goes away ends the tool with 141" with scenarios {
     process.close_output()
     expect process.wait_for_exit(1m) == 141
   })
-}
-
-// Keeps some MiB alive, and ten times allocates some more and frees it 50 ms later.
-fn churning_trace(kept: Int, objects: Int, start: Int, churned: Int) -> Text {
-  var text = "0 alloc {kept << 20} {objects}\n"
-  for time in start..start + 1000 by 100 {
-    text.add("{time} alloc {churned << 20} 100\n{time + 50} free {churned << 20} 100\n")
-  }
-
-  text
-}
-
-pub fn write_churning_traces() {
-  write_file("web.trace", churning_trace(kept: 40, objects: 1000, start: 100, churned: 60))
-  write_file("api.trace", churning_trace(kept: 100, objects: 5000, start: 120, churned: 20))
-  write_file(
-    "svc.trace",
-    "name billing\n" + churning_trace(kept: 120, objects: 2000, start: 140, churned: 30),
-  )
 }

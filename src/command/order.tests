@@ -1,0 +1,46 @@
+// The order in which events are played and limits are moved.
+import server/scenarios { run_command, write_file }
+import ../main { with_tool }
+
+test "events at the same time follow the order of the files" with scenarios {
+  with_tool(() => {
+    write_file("leaving", "0 alloc 80\n5 free 80\n")
+    write_file("coming", "5 alloc 80\n")
+    expect run_command("-m 100 --reserve 0 leaving coming").exit_code == 0
+    expect run_command("-m 100 --reserve 0 coming leaving").exit_code == 1
+  })
+}
+
+// The two take turns with all the memory, so one event out of order would be a shortfall.
+test "long traces of different densities are merged in order" with scenarios {
+  var dense = "", sparse = ""
+  for turn in 0..20_000 {
+    time = turn * 4
+    dense.add("{time} alloc 50\n{time} alloc 50\n{time + 1} free 50\n{time + 1} free 50\n")
+    sparse.add("{time + 2} alloc 100\n{time + 3} free 100\n")
+  }
+
+  with_tool(() => {
+    write_file("dense", dense)
+    write_file("sparse", sparse)
+    result = run_command("-m 100 --reserve 0 sparse dense")
+    expect result.exit_code == 0
+    expect result.stdout.starts_with("Replayed 120,000 events of 2 heaps over 00:01:19.999,")
+  })
+}
+
+test "the list of moves shows memory being given up before it's taken" with scenarios {
+  with_tool(() => {
+    write_file("idle", "0 alloc 0 0\n")
+    write_file("busy", "name \u{1b}busy\n7 alloc 60\n")
+    expect run_command("-m 100 --reserve 10 --moves busy idle").stdout.starts_with("""
+      time limit total heap
+      0 50 50 \u{fffd}busy
+      0 50 100 idle
+      7 10 60 idle
+      7 90 100 \u{fffd}busy
+
+      Replayed 2 events
+      """)
+  })
+}
