@@ -3,36 +3,32 @@ import server/scenarios
 import ../audit
 import ../main { run_audited, with_tool }
 
+// It takes this many runs of a kind to reach each kind of report a few times.
+table Kind | run_count: Size {
+  ordinary | 150
+  sampled  | 300
+  pinned   | 600
+}
+
+fn Kind.case(self, seed: u64) -> audit.Case {
+  match self {
+    :ordinary => audit.random_case(seed)
+    :sampled => audit.random_sampled_case(seed)
+    :pinned => audit.random_pinned_case(seed)
+  }
+}
+
 test "what's printed keeps the rules, going by the traces alone" (seed: u64) with scenarios {
-  with_tool(() => { _ = run_audited(audit.random_case(seed)) })
+  with_tool(() => {
+    for kind in Kind.all { _ = run_audited(kind.case(seed)) }
+  })
 }
 
 test "the audited runs reach each kind of report" with scenarios {
+  kind = each(Kind.all)
   with_tool(() => {
-    verdicts = List.filled_by(150, seed => run_audited(audit.random_case(u64(seed))))
-    for kind in audit.Verdict.all { expect verdicts.count(each => each == kind) >= 5 }
-  })
-}
-
-test "what's printed for sampled traces keeps the same rules" (seed: u64) with scenarios {
-  with_tool(() => { _ = run_audited(audit.random_sampled_case(seed)) })
-}
-
-test "the audited runs of sampled traces reach each kind of report" with scenarios {
-  with_tool(() => {
-    verdicts = List.filled_by(300, seed => run_audited(audit.random_sampled_case(u64(seed))))
-    for kind in audit.Verdict.all { expect verdicts.count(each => each == kind) >= 5 }
-  })
-}
-
-test "what's printed with pins keeps the same rules" (seed: u64) with scenarios {
-  with_tool(() => { _ = run_audited(audit.random_pinned_case(seed)) })
-}
-
-test "the audited runs with pins reach each kind of report" with scenarios {
-  with_tool(() => {
-    verdicts = List.filled_by(600, seed => run_audited(audit.random_pinned_case(u64(seed))))
-    for kind in audit.Verdict.all { expect verdicts.count(each => each == kind) >= 5 }
+    verdicts = List.filled_by(kind.run_count, seed => run_audited(kind.case(u64(seed))))
+    for verdict in audit.Verdict.all { expect verdicts.count(each => each == verdict) >= 5 }
   })
 }
 

@@ -119,22 +119,10 @@ test "a bad sample gets an error and no report" with scenarios {
 test "moves are printed ahead of a bad line only if it's past the start, and a report never is"
     with scenarios {
   offset = each(512 * 1024 - 1, 512 * 1024)
-  start = "1 alloc 1\n" + ("#".repeat(999) + "\n").repeat(524)
+  (first, last) = each(("1 alloc 1", "2 alloc 70"), ("1 sample 1 1", "2 sample 1 70"))
+  start = "{first}\n" + ("#".repeat(999) + "\n").repeat(524)
   with_tool(() => {
-    write_file("late", start + "2 alloc 70".pad_end(offset - start.size - 1) + "\nwrong\n")
-    result = run_command("-m 100 --reserve 0 --moves late")
-    expect result.exit_code == 2 and result.stderr.starts_with("heap-budget: late:527: expected")
-    expect result.stdout
-      == if offset < 512 * 1024 { "" } else { "time limit total heap\n1 100 100 late\n" }
-  })
-}
-
-// The bad line begins at the last byte of the first 512 KiB, or at the next.
-test "moves are printed ahead of a bad sample only if it's past the start" with scenarios {
-  offset = each(512 * 1024 - 1, 512 * 1024)
-  start = "1 sample 1 1\n" + ("#".repeat(999) + "\n").repeat(524)
-  with_tool(() => {
-    write_file("late", start + "2 sample 1 70".pad_end(offset - start.size - 1) + "\nwrong\n")
+    write_file("late", start + last.pad_end(offset - start.size - 1) + "\nwrong\n")
     result = run_command("-m 100 --reserve 0 --moves late")
     expect result.exit_code == 2 and result.stderr.starts_with("heap-budget: late:527: expected")
     expect result.stdout

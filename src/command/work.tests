@@ -77,10 +77,15 @@ test "with one heap unpinned, the work is for limits that never move" with scena
   })
 }
 
+// The work section, after its heading.
+fn work_lines(output: Str) -> List<Text> {
+  section = output.cut_text("Collection work").1 else panic("every report has it")
+  section.lines()[1..].map(line => Text(line))
+}
+
 // The work table's columns after the balancer's, and what's said of each multiple's memory.
 fn fixed_multiples(output: Str) -> List<Text> {
-  section = output.cut_text("Collection work").1 else panic("every report has it")
-  section.lines()[1..].filter(line => line != audit.moving_note).map(line => {
+  work_lines(output).filter(line => line != audit.moving_note).map(line => {
     if not line.starts_with(" ") { return Text(line.cut(':').0) }
     line.trim()
       .split_text("  ")
@@ -121,9 +126,7 @@ test "the event that doesn't fit is no work for the fixed multiples either" with
 }
 
 fn work_table(case: audit.Case) -> Text {
-  output = run_case(case).stdout
-  section = output.cut_text("Collection work").1 else panic("every report has it")
-  section.lines().filter(line => line.starts_with(" ")).join("\n")
+  work_lines(run_case(case).stdout).filter(line => line.starts_with(" ")).join("\n")
 }
 
 test "the work up to a shortfall is that of the events that fit, under every policy" (seed: u64)
