@@ -115,6 +115,17 @@ test "a bad sample gets an error and no report" with scenarios {
   })
 }
 
+test "a setting after the first sample is refused" with scenarios {
+  with_tool(() => {
+    write_file(
+      "late.trace",
+      "0 sample 4096 0\n# changed at noon\nreserve 32M\n60000 sample 4096 100\n",
+    )
+    expect run_command("-m 1G late.trace")
+      == refused("late.trace:3: `name` and `reserve` may each come once, before the first event")
+  })
+}
+
 // The bad line begins at the last byte of the first 512 KiB, or at the next.
 test "moves are printed ahead of a bad line only if it's past the start, and a report never is"
     with scenarios {

@@ -3,6 +3,15 @@ import random
 import server/scenarios { run_command, write_file }
 import ../main { refused, with_tool }
 
+test "two files with the same name in different folders are refused" with scenarios {
+  with_tool(() => {
+    write_file("monday/web.trace", "0 alloc 4096\n")
+    write_file("tuesday/web.trace", "0 alloc 8192\n")
+    expect run_command("-m 1G monday/web.trace tuesday/web.trace")
+      == refused("tuesday/web.trace: another trace is also named web")
+  })
+}
+
 test "two names that would be printed alike are refused" with scenarios {
   with_tool(() => {
     write_file("one", "name a\u{1}\n0 alloc 1\n")

@@ -11,6 +11,41 @@ test "events at the same time follow the order of the files" with scenarios {
   })
 }
 
+test "a later file's free at the same time doesn't prevent a shortfall" with scenarios {
+  with_tool(() => {
+    write_file("coming.trace", "5 alloc 83886080\n")
+    write_file("leaving.trace", "0 alloc 83886080\n5 free 83886080\n")
+    result = run_command("-m 100M --reserve 0 coming.trace leaving.trace")
+    expect result.exit_code == 1 and result.stdout == """
+      Replayed 3 events of 2 heaps over 00:00:00.005, on a machine of 100.0 MiB.
+      Live sizes plus reserves peak at 160.0 MiB (167,772,160 bytes), at time 5 (00:00:00.005 in).
+
+      SHORTFALL of 60.0 MiB (62,914,560 bytes) at time 5 (00:00:00.005 in)
+      When coming next needed room, the minimums didn't fit, so balancing stopped there.
+        heap         live  reserve   minimum
+        coming   80.0 MiB      0 B  80.0 MiB
+        leaving  80.0 MiB      0 B  80.0 MiB
+      With 60.0 MiB (62,914,560 bytes) more memory, the whole trace would fit.
+      The line that didn't fit allocates 80.0 MiB at once. If it's a sample, the real need may be lower.
+
+      Measurements
+        heap     peak live  reserve  allocation rate  collection speed
+        coming    80.0 MiB      0 B       15.6 GiB/s         3.6 GiB/s
+        leaving   80.0 MiB      0 B       15.6 GiB/s         3.6 GiB/s
+
+      Collection work, up to the shortfall
+        heap         square root  fixed 2x  fixed 1x
+        coming           0.000 s   0.000 s   0.000 s
+        leaving          0.022 s   0.022 s   0.022 s
+        total            0.022 s   0.022 s   0.022 s
+        collections            1         1         1
+      Against fixed 2x, which goes 60.0 MiB OVER the machine: the same work.
+      Against fixed 1x, the best that fits until the shortfall, which uses up to 80.0 MiB: the same work.
+
+      """
+  })
+}
+
 // The two take turns with all the memory, so one event out of order would be a shortfall.
 test "long traces of different densities are merged in order" with scenarios {
   var dense = "", sparse = ""

@@ -108,6 +108,127 @@ test "a pin that's too small is a shortfall, and a larger one may need more memo
   })
 }
 
+// web goes from 100 MiB to 160, back to 100 and then to 250. cache grows from 300 MiB to 330.
+fn write_growing_traces() {
+  write_file(
+    "web.trace",
+    """
+      0 alloc 104857600 1000
+      1000 alloc 62914560 600
+      2000 free 62914560 600
+      3000 alloc 157286400 1500
+
+      """,
+  )
+  write_file("cache.trace", "0 sample 314572800 0\n3000 sample 346030080 94371840\n")
+}
+
+test "the pin that's asked for covers a peak after the shortfall" with scenarios {
+  with_tool(() => {
+    write_growing_traces()
+    result = run_command("-m 550M --pin web=170M web.trace cache.trace")
+    expect result.exit_code == 1 and result.stdout == """
+      Replayed 6 events of 2 heaps over 00:00:03.000, on a machine of 550.0 MiB.
+      Live sizes plus reserves peak at 612.0 MiB (641,728,512 bytes), at time 3000 (00:00:03.000 in).
+      Peaks between samples can't be seen. The longest gap is 00:00:03.000, in cache.
+
+      SHORTFALL of 6.0 MiB (6,291,456 bytes) at time 1000 (00:00:01.000 in)
+      When web next needed room, its minimum didn't fit its pin, so balancing stopped there.
+        heap        live   reserve    minimum        pin
+        web    160.0 MiB  16.0 MiB  176.0 MiB  170.0 MiB
+        cache  309.9 MiB  16.0 MiB  325.9 MiB          -
+      With web pinned at 266.0 MiB (278,921,216 bytes) and 62.0 MiB (65,011,712 bytes) more memory, the whole trace would fit.
+      The line that didn't fit allocates 60.0 MiB at once. If it's a sample, the real need may be lower.
+
+      Measurements
+        heap   peak live   reserve  allocation rate  collection speed
+        web    250.0 MiB  16.0 MiB      103.3 MiB/s         3.7 GiB/s
+        cache  330.0 MiB  16.0 MiB       30.0 MiB/s         3.7 GiB/s
+
+      Collection work, up to the shortfall
+        heap         square root  fixed 2x  fixed 1.1x
+        web              0.000 s   0.027 s     0.027 s
+        cache            0.000 s   0.080 s     0.080 s
+        total            0.000 s   0.107 s     0.107 s
+        collections            0         2           2
+      Against fixed 2x, which goes 250.0 MiB OVER the machine: 100.0% less work.
+      Against fixed 1.1x, the best that fits until the shortfall, which uses up to 446.0 MiB: 100.0% less work.
+
+      """
+  })
+}
+
+test "a pin that leaves another heap too little is a shortfall" with scenarios {
+  with_tool(() => {
+    write_growing_traces()
+    result = run_command("-m 700M --pin cache=500M web.trace cache.trace")
+    expect result.exit_code == 1 and result.stdout == """
+      Replayed 6 events of 2 heaps over 00:00:03.000, on a machine of 700.0 MiB.
+      Live sizes plus reserves peak at 612.0 MiB (641,728,512 bytes), at time 3000 (00:00:03.000 in).
+      Peaks between samples can't be seen. The longest gap is 00:00:03.000, in cache.
+
+      SHORTFALL of 66.0 MiB (69,206,016 bytes) at time 3000 (00:00:03.000 in)
+      When web next needed room, the minimums didn't fit beside the pins, so balancing stopped there.
+        heap        live   reserve    minimum        pin
+        web    250.0 MiB  16.0 MiB  266.0 MiB          -
+        cache  329.9 MiB  16.0 MiB  345.9 MiB  500.0 MiB
+      With 66.0 MiB (69,206,016 bytes) more memory, the whole trace would fit.
+      The line that didn't fit allocates 150.0 MiB at once. If it's a sample, the real need may be lower.
+
+      Measurements
+        heap   peak live   reserve  allocation rate  collection speed
+        web    250.0 MiB  16.0 MiB      103.3 MiB/s         3.7 GiB/s
+        cache  330.0 MiB  16.0 MiB       30.0 MiB/s         3.7 GiB/s
+
+      Collection work, up to the shortfall
+        heap         square root  fixed 2x  fixed 1.6x
+        web              0.000 s   0.027 s     0.027 s
+        cache            0.000 s   0.080 s     0.080 s
+        total            0.000 s   0.107 s     0.107 s
+        collections            0         2           2
+      Against fixed 2x, which goes 100.0 MiB OVER the machine: 100.0% less work.
+      Against fixed 1.6x, the best that fits until the shortfall, which uses up to 640.0 MiB: 100.0% less work.
+
+      """
+  })
+}
+
+test "at the start, what's over a pin and what's over the machine add up" with scenarios {
+  with_tool(() => {
+    write_growing_traces()
+    result = run_command("-m 100M --moves --reserve 64M --pin web=40M web.trace cache.trace")
+    expect result.exit_code == 1 and result.stdout == """
+      time limit total heap
+
+      Replayed 6 events of 2 heaps over 00:00:03.000, on a machine of 100.0 MiB.
+      Live sizes plus reserves peak at 708.0 MiB (742,391,808 bytes), at time 3000 (00:00:03.000 in).
+      Peaks between samples can't be seen. The longest gap is 00:00:03.000, in cache.
+
+      SHORTFALL of 28.0 MiB (29,360,128 bytes) at time 0 (00:00:00.000 in)
+      The reserves and pins alone don't fit, so balancing stopped there.
+        heap   live   reserve   minimum       pin
+        web     0 B  64.0 MiB  64.0 MiB  40.0 MiB
+        cache   0 B  64.0 MiB  64.0 MiB         -
+      With web pinned at 314.0 MiB (329,252,864 bytes) and 608.0 MiB (637,534,208 bytes) more memory, the whole trace would fit.
+
+      Measurements
+        heap   peak live   reserve  allocation rate  collection speed
+        web    250.0 MiB  64.0 MiB      103.3 MiB/s         3.7 GiB/s
+        cache  330.0 MiB  64.0 MiB       30.0 MiB/s         3.7 GiB/s
+
+      Collection work, up to the shortfall
+        heap         square root  fixed 2x
+        web              0.000 s   0.000 s
+        cache            0.000 s   0.000 s
+        total            0.000 s   0.000 s
+        collections            0         0
+      Against fixed 2x, which goes 28.0 MiB OVER the machine: the same work.
+      No fixed multiple that was tried fits this machine.
+
+      """
+  })
+}
+
 test "a shortfall at a line that allocates more than its reserve gets a hint" with scenarios {
   with_tool(() => {
     write_file("api.trace", "reserve 700M\n0 alloc 104857600 1000\n")

@@ -31,6 +31,81 @@ test "the report admits it when a fixed multiple does less work" with scenarios 
   })
 }
 
+test "any multiple is compared, on a trace with tabs, padding and CR LF" with scenarios {
+  with_tool(() => {
+    var text = "# exported\r\nreserve 8M\r\n\r\n0\talloc\t83886080\t800\r\n"
+    for time in 200..3000 by 200 {
+      text.add("  {time} alloc 31457280  300 \r\n{time + 100} free 31457280 300\r\n")
+    }
+
+    write_file("logs/api.v2.trace", text)
+    write_file("cache.trace", "0 sample 314572800 0\n3000 sample 346030080 94371840\n")
+    result = run_command("-m 1G --multiple 1.25 logs/api.v2.trace cache.trace")
+    expect result.exit_code == 0 and result.stdout == """
+      Replayed 31 events of 2 heaps over 00:00:03.000, on a machine of 1.0 GiB.
+      Live sizes plus reserves peak at 462.9 MiB (485,385,831 bytes), at time 2890 (00:00:02.890 in).
+      Peaks between samples can't be seen. The longest gap is 00:00:03.000, in cache.
+
+      Suggested limits, safe for the whole trace
+        heap    limit
+        api.v2   442M
+        cache    581M
+        total   1023M
+
+      Measurements
+        heap    peak live   reserve  allocation rate  collection speed
+        api.v2  110.0 MiB   8.0 MiB      166.7 MiB/s         3.6 GiB/s
+        cache   330.0 MiB  16.0 MiB       30.0 MiB/s         3.7 GiB/s
+
+      Collection work, with the limits moving as the trace plays
+        heap         square root  fixed 1.25x  fixed 2.4x
+        api.v2           0.000 s      0.440 s     0.082 s
+        cache            0.000 s      0.166 s     0.080 s
+        total            0.000 s      0.606 s     0.161 s
+        collections            0           17           4
+      Against fixed 1.25x, which uses up to 543.9 MiB: 100.0% less work.
+      Against fixed 2.4x, the best that fits, which uses up to 984.0 MiB: 100.0% less work.
+      That work is for moving limits. To cost the suggested ones, run again with each as a --pin.
+
+      """
+  })
+}
+
+test "measuring a quiet heap again counts as work" with scenarios {
+  with_tool(() => {
+    write_file("quiet.trace", "0 alloc 900\n1 free 900\n")
+    busy = List.filled_by(200, at => "{60_000 + at} alloc 50\n{60_000 + at} free 50\n")
+    write_file("busy.trace", busy.join(""))
+    result = run_command("-m 1000 --reserve 10 quiet.trace busy.trace")
+    expect result.exit_code == 0 and result.stdout == """
+      Replayed 402 events of 2 heaps over 00:01:00.199, on a machine of 1000 B.
+      Live sizes plus reserves peak at 920 B, at time 0 (00:00:00.000 in).
+
+      Suggested limits, safe for the whole trace
+        heap   limit
+        quiet    916
+        busy      83
+        total    999
+
+      Measurements
+        heap   peak live  reserve  allocation rate  collection speed
+        quiet      900 B     10 B           14 B/s       439.4 KiB/s
+        busy        50 B     10 B          166 B/s        48.8 KiB/s
+
+      Collection work, with the limits moving as the trace plays
+        heap         square root  fixed 2x  fixed 1x
+        quiet            0.002 s   0.001 s   0.001 s
+        busy             0.073 s   0.100 s   0.200 s
+        total            0.075 s   0.101 s   0.201 s
+        collections           75       101       201
+      Against fixed 2x, which goes 900 B OVER the machine: 25.7% less work.
+      Against fixed 1x, the best that fits, which uses up to 970 B: 62.7% less work.
+      That work is for moving limits. To cost the suggested ones, run again with each as a --pin.
+
+      """
+  })
+}
+
 test "the saving isn't left to read as that of the suggested limits" with scenarios {
   with_tool(() => {
     write_churning_traces()
