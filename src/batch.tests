@@ -2,7 +2,7 @@ import random
 import ./backlog { Backlog }
 import ./collector { Usage }
 import ./plain
-import ./samples
+import ./random_traces
 import ./stepping
 import ./window { Window }
 
@@ -13,7 +13,7 @@ fn read_in_pieces(text: [u8], first: Event, piece_bytes: Size) -> (List<Event>, 
   var columns = Columns {}, scratch = Scratch()
   var events = List<Event>(), bad: BadLine? = none, peak = Usage {}
   for from in 0..text.size by piece_bytes {
-    samples.read_lines(edit lines, text, from, from + piece_bytes)
+    random_traces.read_lines(edit lines, text, from, from + piece_bytes)
     batch.parse(lines, edit columns, free_row: backlog.count() + from % 11, edit scratch)
     previous = backlog.last_event()
     found = batch.follow(columns, previous)
@@ -84,7 +84,7 @@ test "stale bytes after the last line don't continue it" {
 
 test "random traces read as they do line by line" (seed: u64, is_damaged: Bool) {
   var rng = random.new(seed)
-  var text = samples.random_text(edit rng).into_bytes()
+  var text = random_traces.random_text(edit rng).into_bytes()
   if is_damaged {
     text[rng.below(text.size)] = "0 \n\r#x9/:".bytes[rng.below(9)]
   }

@@ -5,7 +5,7 @@ import ./collector { Usage }
 import ./counters { Sample }
 import ./course { Course }
 import ./plain
-import ./samples
+import ./random_traces
 import ./stepping
 import ./trace { BadLine, Event, Falls, Problem, max_line_bytes }
 
@@ -63,9 +63,10 @@ fn read_all(texts: [Text], sizes: Sizes, job_count: Size, piped: [Int] = []) -> 
 test "events come in order, whatever the size of a job" (seed: u64) {
   var rng = random.new(seed)
   traces =
-    List.filled_by(1 + rng.below(5), _ => samples.random_events(edit rng, 0, 1000, most: 300))
-  texts =
-    traces.map(events => "# start\n".repeat(rng.below(3) * 400) + samples.text_of(edit rng, events))
+    List.filled_by(1 + rng.below(5), _ => random_traces.random_events(edit rng, 0, 1000, most: 300))
+  texts = traces.map(
+    events => "# start\n".repeat(rng.below(3) * 400) + random_traces.text_of(edit rng, events)
+  )
   sizes = Sizes {
     job: 16 << rng.below(11),
     least_piece: 1 + rng.below(16),
@@ -82,9 +83,11 @@ test "events come in order, whatever the size of a job" (seed: u64) {
 }
 
 // Its live size comes back to its highest many times, with different objects.
-fn trace_with_equal_peaks(edit rng: random.Rng) -> samples.Trace {
+fn trace_with_equal_peaks(edit rng: random.Rng) -> random_traces.Trace {
   if rng.below(3) == 0 {
-    return samples.sampled_trace(counters.random_samples(edit rng, 0, 2, longest_gap: 90, most: 60))
+    return random_traces.sampled_trace(
+      counters.random_samples(edit rng, 0, 2, longest_gap: 90, most: 60)
+    )
   }
 
   var events = List<Event>(), usage = Usage {}, time = 0, ceiling = 2
@@ -101,7 +104,7 @@ fn trace_with_equal_peaks(edit rng: random.Rng) -> samples.Trace {
     events.push(Event { time, usage })
   }
 
-  samples.Trace { text: samples.text_of(edit rng, events), events }
+  random_traces.Trace { text: random_traces.text_of(edit rng, events), events }
 }
 
 test "a heap's peak is the first of its highest, whatever the size of a job" (seed: u64) {
@@ -178,7 +181,7 @@ fn random_sizes(edit rng: random.Rng) -> Sizes {
 
 test "a damaged trace reads the same through a pipe" (seed: u64) {
   var rng = random.new(seed)
-  var text = samples.random_text(edit rng).into_bytes()
+  var text = random_traces.random_text(edit rng).into_bytes()
   text[rng.below(text.size)] = "0 \n\r#x9".bytes[rng.below(7)]
   if rng.below(2) == 0 { text.truncate(rng.below(text.size)) }
   _ = expect_same_as_line_by_line(text.utf8_lossy(), random_sizes(edit rng))
@@ -193,7 +196,7 @@ fn error_in(text: Text, sizes: Sizes, is_piped: Bool) -> Text? {
 
 test "a trace that stops in the middle of a line gets an error that names it" (seed: u64) {
   var rng = random.new(seed)
-  text = "name a\n# start\nreserve 1M\n".repeat(rng.below(2)) + samples.random_text(edit rng)
+  text = "name a\n# start\nreserve 1M\n".repeat(rng.below(2)) + random_traces.random_text(edit rng)
   (sizes, is_piped) = (random_sizes(edit rng), each(false, true))
   expect error_in(text, sizes, is_piped) is none
 
@@ -271,7 +274,8 @@ test "a file that shrinks is an error, and one that grows is read as it was" {
 
 test "steps come in order among other events, whatever the size of a job" (seed: u64) {
   var rng = random.new(seed)
-  traces = List.filled_by(1 + rng.below(5), _ => samples.random_trace(edit rng, 1000, most: 300))
+  traces =
+    List.filled_by(1 + rng.below(5), _ => random_traces.random_trace(edit rng, 1000, most: 300))
   texts = traces.map(each => "# start\n".repeat(rng.below(3) * 400) + each.text)
   piped = List.filled_by(rng.below(3), _ => Int(rng.below(texts.size)))
   reading = read_all(texts, random_sizes(edit rng), job_count: 1 + rng.below(4), piped)
@@ -324,7 +328,7 @@ test "a bad sample is come to right after the last good one" {
 }
 
 test "few steps wait at once, however long a gap is and however dense the other traces are" {
-  long = samples.sampled_trace(List.filled_by(3, at => {
+  long = random_traces.sampled_trace(List.filled_by(3, at => {
     Sample { time: 200_000 * at, live: 5, counter: 99 * at, objects: 0 }
   }))
 

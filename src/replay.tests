@@ -5,7 +5,7 @@ import ./collector { Usage }
 import ./columns { Columns, Row }
 import ./plain
 import ./run { Run }
-import ./samples
+import ./random_traces
 import ./stepping
 import ./trace { Event, Parser }
 import ./window { cut_at }
@@ -240,7 +240,8 @@ fn add_run(edit columns: Columns, events: [Event]) -> Run {
 fn expect_same_in_stretches(seed: u64, heap_count: Size, has_pins: Bool = false) -> plain.Outcome {
   var rng = random.new(seed)
   scale = 1 << rng.below(30)
-  traces = List.filled_by(heap_count, _ => samples.random_events(edit rng, 1000, scale, most: 500))
+  traces =
+    List.filled_by(heap_count, _ => random_traces.random_events(edit rng, 1000, scale, most: 500))
   reserves = List.filled_by(heap_count, _ => Memory(rng.below(3) * scale))
   var pins = Pins()
   for heap, trace in traces {

@@ -4,7 +4,7 @@ import ./feed { BadTrace }
 import ./feeds { Sizes }
 import ./ledger { Move }
 import ./plain
-import ./samples
+import ./random_traces
 import ./units { Memory, Time }
 
 with Fs, Disk, FileInfo, FileControl = FakeDisk.new()
@@ -46,8 +46,9 @@ fn outcome_on_cores(inputs: [Input], machine: Memory, core_count: Size) -> plain
 
 test "any number of cores get the plain program's answer" (seed: u64) {
   var rng = random.new(seed)
-  traces = List.filled_by(1 + rng.below(4), _ => samples.random_events(edit rng, 0, 100, most: 80))
-  texts = traces.map(events => samples.text_of(edit rng, events))
+  traces =
+    List.filled_by(1 + rng.below(4), _ => random_traces.random_events(edit rng, 0, 100, most: 80))
+  texts = traces.map(events => random_traces.text_of(edit rng, events))
   inputs = inputs_of(texts, piped: each(none, some(0)))
   machine = 200 << rng.below(5)
   expect outcome_on_cores(inputs, machine, core_count: 1 + rng.below(4))
@@ -56,7 +57,8 @@ test "any number of cores get the plain program's answer" (seed: u64) {
 
 test "any number of cores get the plain program's answer for sampled traces too" (seed: u64) {
   var rng = random.new(seed)
-  traces = List.filled_by(1 + rng.below(4), _ => samples.random_trace(edit rng, 100, most: 80))
+  traces =
+    List.filled_by(1 + rng.below(4), _ => random_traces.random_trace(edit rng, 100, most: 80))
   inputs = inputs_of(traces.map(each => each.text), piped: each(none, some(0)))
   (machine, reserves) = (200 << rng.below(5), List.filled(traces.size, Memory(10)))
   (events, first_samples) = (traces.map(each => each.events), traces.map(each => each.first_sample))

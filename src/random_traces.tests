@@ -1,4 +1,4 @@
-// Generates traces.
+// Generates traces of both kinds, with the events that they should be played as.
 import random
 import ./collector { Usage }
 import ./counters
