@@ -1,6 +1,7 @@
 import random
 import ./backlog { Backlog }
 import ./collector { Usage }
+import ./fake_input
 import ./plain
 import ./random_traces
 import ./stepping
@@ -13,7 +14,7 @@ fn read_in_pieces(text: [u8], first: Event, piece_bytes: Size) -> (List<Event>, 
   var columns = Columns {}, scratch = Scratch()
   var events = List<Event>(), bad: BadLine? = none, peak = Usage {}
   for from in 0..text.size by piece_bytes {
-    random_traces.read_lines(edit lines, text, from, from + piece_bytes)
+    fake_input.read_lines(edit lines, text, from, from + piece_bytes)
     batch.parse(lines, edit columns, free_row: backlog.count() + from % 11, edit scratch)
     previous = backlog.last_event()
     found = batch.follow(columns, previous)

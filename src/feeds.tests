@@ -4,30 +4,13 @@ import system { FakeDisk }
 import ./collector { Usage }
 import ./counters { Sample }
 import ./course { Course }
+import ./fake_input { inputs_of }
 import ./plain
 import ./random_traces
 import ./stepping
 import ./trace { BadLine, Event, Falls, Problem, max_line_bytes }
 
 with Fs, Disk, FileInfo, FileControl = FakeDisk.new()
-
-// The fake disk has no pipes, but a file that's empty when it's opened is read in the same way.
-fn pipe_of(name: Str, text: Str) -> Input {
-  Fs.files["./{name}"] = []
-  input = Input.open(name, "./{name}")
-  Fs.files["./{name}"] = copy text.bytes
-  expect input.size is none
-  input
-}
-
-// The heaps in `piped` come through pipes, and the others from files.
-fn inputs_of(texts: [Text], piped: [Int] = []) -> List<Input> {
-  List.filled_by(texts.size, heap => {
-    if piped.has(heap) { return pipe_of("{heap}", texts[heap]) }
-    Fs.files["./{heap}"] = copy texts[heap].bytes
-    Input.open("{heap}", "./{heap}")
-  })
-}
 
 data Reading {
   events: List<(Size, Event)> = [],

@@ -1,9 +1,9 @@
-import ./random_traces
+import ./fake_input
 
 fn pieces_of(text: Str, piece_bytes: Size) -> List<Text> {
   var lines = Lines(), pieces = List<Text>()
   for from in 0..text.size + piece_bytes by piece_bytes {
-    random_traces.read_lines(edit lines, text, from, from + piece_bytes)
+    fake_input.read_lines(edit lines, text, from, from + piece_bytes)
     if not lines.text().is_empty() { pieces.push(lines.text().utf8_lossy()) }
   }
 

@@ -2,7 +2,6 @@
 import random
 import ./collector { Usage }
 import ./counters
-import ./lines { Lines }
 import ./trace { Event }
 import ./units { Memory }
 
@@ -88,12 +87,4 @@ pub fn random_trace(edit rng: random.Rng, scale: Int, most: Int) -> Trace {
   sampled_trace(
     counters.random_samples(edit rng, start, scale, 10 * steps_per_gap, most / steps_per_gap)
   )
-}
-
-pub fn read_lines(edit lines: Lines, text: [u8], from: Size, to: Size) {
-  lines.read(from, to, (at, edit into) => {
-    part = text[min(at, text.size)..].first_items(into.size)
-    into[..part.size].copy_from(part)
-    part.size
-  })
 }

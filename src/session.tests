@@ -1,5 +1,6 @@
 import random
 import system { FakeDisk }
+import ./fake_input { inputs_of }
 import ./feed { BadTrace }
 import ./feeds { Sizes }
 import ./ledger { Move }
@@ -17,16 +18,6 @@ pub fn MoveLog.add(edit self, take moves: List<(Time, Move)>) { @moves.append(mo
 pub fn MoveLog.all(self) -> List<(Time, Move)> { @moves }
 
 const small = Sizes { job: 300, least_piece: 20, checked_first: 0 }
-
-// A file that's empty when it's opened is read as a pipe is.
-fn inputs_of(texts: [Text], piped: Int? = none) -> List<Input> {
-  List.filled_by(texts.size, heap => {
-    Fs.files["./{heap}"] = if heap == piped { [] } else { copy texts[heap].bytes }
-    input = Input.open("{heap}", "./{heap}")
-    Fs.files["./{heap}"] = copy texts[heap].bytes
-    input
-  })
-}
 
 // The cores run in a different order each time, and go to sleep almost at once. The simulation also
 // wakes them late, as a busy machine does, so they leave the ring and come back.
@@ -49,7 +40,7 @@ test "any number of cores get the plain program's answer" (seed: u64) {
   traces =
     List.filled_by(1 + rng.below(4), _ => random_traces.random_events(edit rng, 0, 100, most: 80))
   texts = traces.map(events => random_traces.text_of(edit rng, events))
-  inputs = inputs_of(texts, piped: each(none, some(0)))
+  inputs = inputs_of(texts, piped: each<List<Int>>([], [0]))
   machine = 200 << rng.below(5)
   expect outcome_on_cores(inputs, machine, core_count: 1 + rng.below(4))
     == plain.play(machine, List.filled(traces.size, Memory(10)), 2.0, traces)
@@ -59,7 +50,7 @@ test "any number of cores get the plain program's answer for sampled traces too"
   var rng = random.new(seed)
   traces =
     List.filled_by(1 + rng.below(4), _ => random_traces.random_trace(edit rng, 100, most: 80))
-  inputs = inputs_of(traces.map(each => each.text), piped: each(none, some(0)))
+  inputs = inputs_of(traces.map(each => each.text), piped: each<List<Int>>([], [0]))
   (machine, reserves) = (200 << rng.below(5), List.filled(traces.size, Memory(10)))
   (events, first_samples) = (traces.map(each => each.events), traces.map(each => each.first_sample))
   expect outcome_on_cores(inputs, machine, core_count: 1 + rng.below(4))
@@ -69,7 +60,7 @@ test "any number of cores get the plain program's answer for sampled traces too"
 test "a bad line stops every core" {
   inputs = inputs_of(
     ["1 alloc 1\n".repeat(100) + "wrong\n", "2 alloc 1\n".repeat(500)],
-    piped: each(none, some(0), some(1)),
+    piped: each<List<Int>>([], [0], [1]),
   )
   expect outcome_on_cores(inputs, 1000, core_count: 3) fails BadTrace { .. }
 }
