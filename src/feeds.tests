@@ -43,6 +43,12 @@ fn read_all(texts: [Text], sizes: Sizes, job_count: Size, piped: [Int] = []) -> 
   }
 }
 
+fn random_sizes(edit rng: random.Rng) -> Sizes {
+  Sizes { job: 64 << rng.below(9), least_piece: 1 + rng.below(64), checked_first: rng.below(9000) }
+}
+
+// The size of a job changes nothing that's read.
+
 test "events come in order, whatever the size of a job" (seed: u64) {
   var rng = random.new(seed)
   traces =
@@ -63,6 +69,16 @@ test "events come in order, whatever the size of a job" (seed: u64) {
   piped = List.filled_by(3, _ => Int(rng.below(texts.size)))
   mixed = read_all(texts, sizes, job_count, piped)
   expect mixed.error is none and mixed.events == reading.events
+}
+
+test "steps come in order among other events, whatever the size of a job" (seed: u64) {
+  var rng = random.new(seed)
+  traces =
+    List.filled_by(1 + rng.below(5), _ => random_traces.random_trace(edit rng, 1000, most: 300))
+  texts = traces.map(each => "# start\n".repeat(rng.below(3) * 400) + each.text)
+  piped = List.filled_by(rng.below(3), _ => Int(rng.below(texts.size)))
+  reading = read_all(texts, random_sizes(edit rng), job_count: 1 + rng.below(4), piped)
+  expect reading.error is none and reading.events == plain.merged(traces.map(each => each.events))
 }
 
 // Its live size comes back to its highest many times, with different objects.
@@ -103,6 +119,38 @@ test "a heap's peak is the first of its highest, whatever the size of a job" (se
   }
 }
 
+test "each fall of a counter is counted once, whatever the size of a job" (seed: u64) {
+  var rng = random.new(seed)
+  found = counters.random_samples(edit rng, 0, 1 << rng.below(40), longest_gap: 30, most: 300)
+  piped = List.filled(each(0, 1), 0)
+  reading = read_all([counters.text_of(found)], random_sizes(edit rng), job_count: 2, piped)
+  times = counters.fall_times(found)
+  expect reading.samplings[0]?.falls
+    == times.first().map(first_time => Falls { count: times.size, first_time })
+}
+
+// Little is held in memory at once.
+
+test "a trace that has to wait for another isn't read far ahead" {
+  text = "7 alloc 1\n".repeat(20_000)
+  reading = read_all([text, text], Sizes { job: 1000, least_piece: 100, checked_first: 0 }, 4)
+  expect reading.events.size == 40_000 and reading.most_waiting < 500
+}
+
+test "few steps wait at once, however long a gap is and however dense the other traces are" {
+  long = random_traces.sampled_trace(List.filled_by(3, at => {
+    Sample { time: 200_000 * at, live: 5, counter: 99 * at, objects: 0 }
+  }))
+
+  line = each("sample 1 1", "alloc 1")
+  dense = List.filled_by(3000, time => "{time} {line}\n").join("")
+  sizes = Sizes { job: 1000, least_piece: 100, checked_first: 0 }
+  reading = read_all([long.text, dense], sizes, job_count: 4)
+  expect reading.events.size == 23_001 and reading.most_waiting < 500
+}
+
+// A file or a pipe gives what reading it line by line does.
+
 // Expects the same events as reading line by line gives, or else the same bad line, from a file and
 // from a pipe. Returns that line.
 fn expect_same_as_line_by_line(text: Text, sizes: Sizes) -> BadLine? {
@@ -122,16 +170,14 @@ fn expect_same_as_line_by_line(text: Text, sizes: Sizes) -> BadLine? {
   bad
 }
 
-test "a pipe names a bad line wherever it is, even as a last line with no line break" {
-  line = each("6 alloc", "4 alloc 1", "6 free 9999", "reserve 1M")
-  (count, after) = (each(1, 409, 410, 1500), each("", "\n", "\n7 alloc 1\nwrong\n"))
-  sizes = Sizes { job: 1000, least_piece: 100, checked_first: each(0, 4100) }
-  bad = expect_same_as_line_by_line("5 alloc 1\n".repeat(count) + line + after, sizes)
-  expect bad?.number == count + 1
-}
-
 test "a pipe may end anywhere" {
   text = "name a\n1 alloc 100\r\n# note\n\n2 alloc 25 2\n3 free 120 3\n"
+  sizes = Sizes { job: 64, least_piece: each(1, 7, 64), checked_first: each(0, 100) }
+  for size in 0..=text.size { _ = expect_same_as_line_by_line(text[..size], sizes) }
+}
+
+test "a sampled trace may end anywhere" {
+  text = "name a\n1 sample 100 7\r\n# note\n\n25 sample 25 200 2\n90 sample 120 3\n"
   sizes = Sizes { job: 64, least_piece: each(1, 7, 64), checked_first: each(0, 100) }
   for size in 0..=text.size { _ = expect_same_as_line_by_line(text[..size], sizes) }
 }
@@ -158,17 +204,44 @@ test "a pipe takes the longest line, and refuses one that's longer" {
     == if size > max_line_bytes or after == "" { some(expected) } else { none }
 }
 
-fn random_sizes(edit rng: random.Rng) -> Sizes {
-  Sizes { job: 64 << rng.below(9), least_piece: 1 + rng.below(64), checked_first: rng.below(9000) }
+test "a sample's line may be as long as any other" {
+  size = each(max_line_bytes, max_line_bytes + 1)
+  text = "5 sample 1 1\n" + "6 sample 1".pad_end(size - 1) + "1\n7 sample 1 1\n"
+  sizes = Sizes { job: 9000, least_piece: 1000, checked_first: each(0, 512 * 1024) }
+  expect (expect_same_as_line_by_line(text, sizes) is none) == (size == max_line_bytes)
+}
+
+test "a pipe names a bad line wherever it is, even as a last line with no line break" {
+  line = each("6 alloc", "4 alloc 1", "6 free 9999", "reserve 1M")
+  (count, after) = (each(1, 409, 410, 1500), each("", "\n", "\n7 alloc 1\nwrong\n"))
+  sizes = Sizes { job: 1000, least_piece: 100, checked_first: each(0, 4100) }
+  bad = expect_same_as_line_by_line("5 alloc 1\n".repeat(count) + line + after, sizes)
+  expect bad?.number == count + 1
+}
+
+// Changes one byte, and may cut the text short too.
+fn damaged(edit rng: random.Rng, whole: Str) -> Text {
+  var text = copy whole.bytes
+  text[rng.below(text.size)] = "0 \n\r#x9".bytes[rng.below(7)]
+  if rng.below(2) == 0 { text.truncate(rng.below(text.size)) }
+  text.utf8_lossy()
 }
 
 test "a damaged trace reads the same through a pipe" (seed: u64) {
   var rng = random.new(seed)
-  var text = random_traces.random_text(edit rng).into_bytes()
-  text[rng.below(text.size)] = "0 \n\r#x9".bytes[rng.below(7)]
-  if rng.below(2) == 0 { text.truncate(rng.below(text.size)) }
-  _ = expect_same_as_line_by_line(text.utf8_lossy(), random_sizes(edit rng))
+  whole = random_traces.random_text(edit rng)
+  text = damaged(edit rng, whole)
+  _ = expect_same_as_line_by_line(text, random_sizes(edit rng))
 }
+
+test "damaged samples read as they do line by line, from a file or a pipe" (seed: u64) {
+  var rng = random.new(seed)
+  found = counters.random_samples(edit rng, 0, 1 << rng.below(40), longest_gap: 30, most: 300)
+  text = damaged(edit rng, counters.text_of(found))
+  _ = expect_same_as_line_by_line(text, random_sizes(edit rng))
+}
+
+// Bad input gets the right error.
 
 // The message that ends the reading of one trace, whether that comes early or late.
 fn error_in(text: Text, sizes: Sizes, is_piped: Bool) -> Text? {
@@ -227,76 +300,6 @@ test "the bad line that's reported is the first that the replay comes to" {
   expect reading.events.size == 23
 }
 
-test "near the start, it's the first file's, even ahead of an empty file or a repeated name" {
-  inputs = inputs_of(["", "name a\n9 alloc 1\nwrong\n", "name a\n1 free 1\n"])
-  expect Feeds.open(inputs, Sizes {}) fails BadTrace { .. }
-  _ = Feeds.open(inputs, Sizes {}) catch BadTrace(bad) {
-    expect bad.message.starts_with("1:3: expected")
-    return
-  }
-}
-
-test "a trace that has to wait for another isn't read far ahead" {
-  text = "7 alloc 1\n".repeat(20_000)
-  reading = read_all([text, text], Sizes { job: 1000, least_piece: 100, checked_first: 0 }, 4)
-  expect reading.events.size == 40_000 and reading.most_waiting < 500
-}
-
-test "a file that shrinks is an error, and one that grows is read as it was" {
-  inputs = inputs_of(["1 alloc 1\n2 alloc 1\n"])
-  var feeds = Feeds.open(inputs, Sizes {}), job = Job(1, 100)
-  feeds.plan(inputs, edit job)
-
-  Fs.files["./0"] = copy "1 alloc 1\n2 alloc 1\n3 alloc 1\n".bytes
-  job.parse(inputs)
-  expect job.batches[0].line_count() == 1
-
-  Fs.files["./0"] = copy "1 alloc 1\n".bytes
-  expect job.parse(inputs) fails io.Error { reason: :busy, .. }
-}
-
-test "steps come in order among other events, whatever the size of a job" (seed: u64) {
-  var rng = random.new(seed)
-  traces =
-    List.filled_by(1 + rng.below(5), _ => random_traces.random_trace(edit rng, 1000, most: 300))
-  texts = traces.map(each => "# start\n".repeat(rng.below(3) * 400) + each.text)
-  piped = List.filled_by(rng.below(3), _ => Int(rng.below(texts.size)))
-  reading = read_all(texts, random_sizes(edit rng), job_count: 1 + rng.below(4), piped)
-  expect reading.error is none and reading.events == plain.merged(traces.map(each => each.events))
-}
-
-test "each fall of a counter is counted once, whatever the size of a job" (seed: u64) {
-  var rng = random.new(seed)
-  found = counters.random_samples(edit rng, 0, 1 << rng.below(40), longest_gap: 30, most: 300)
-  piped = List.filled(each(0, 1), 0)
-  reading = read_all([counters.text_of(found)], random_sizes(edit rng), job_count: 2, piped)
-  times = counters.fall_times(found)
-  expect reading.samplings[0]?.falls
-    == times.first().map(first_time => Falls { count: times.size, first_time })
-}
-
-test "damaged samples read as they do line by line, from a file or a pipe" (seed: u64) {
-  var rng = random.new(seed)
-  found = counters.random_samples(edit rng, 0, 1 << rng.below(40), longest_gap: 30, most: 300)
-  var text = counters.text_of(found).into_bytes()
-  text[rng.below(text.size)] = "0 \n\r#x9".bytes[rng.below(7)]
-  if rng.below(2) == 0 { text.truncate(rng.below(text.size)) }
-  _ = expect_same_as_line_by_line(text.utf8_lossy(), random_sizes(edit rng))
-}
-
-test "a sampled trace may end anywhere" {
-  text = "name a\n1 sample 100 7\r\n# note\n\n25 sample 25 200 2\n90 sample 120 3\n"
-  sizes = Sizes { job: 64, least_piece: each(1, 7, 64), checked_first: each(0, 100) }
-  for size in 0..=text.size { _ = expect_same_as_line_by_line(text[..size], sizes) }
-}
-
-test "a sample's line may be as long as any other" {
-  size = each(max_line_bytes, max_line_bytes + 1)
-  text = "5 sample 1 1\n" + "6 sample 1".pad_end(size - 1) + "1\n7 sample 1 1\n"
-  sizes = Sizes { job: 9000, least_piece: 1000, checked_first: each(0, 512 * 1024) }
-  expect (expect_same_as_line_by_line(text, sizes) is none) == (size == max_line_bytes)
-}
-
 // Up to 500 ms, the first has 51 events, and so has the second. The third's at 500 comes after.
 test "a bad sample is come to right after the last good one" {
   texts: List<Text> = [
@@ -310,14 +313,24 @@ test "a bad sample is come to right after the last good one" {
   expect reading.error == "1:3: {Problem.mixed_kinds.message}" and reading.events.size == 103
 }
 
-test "few steps wait at once, however long a gap is and however dense the other traces are" {
-  long = random_traces.sampled_trace(List.filled_by(3, at => {
-    Sample { time: 200_000 * at, live: 5, counter: 99 * at, objects: 0 }
-  }))
+test "near the start, it's the first file's, even ahead of an empty file or a repeated name" {
+  inputs = inputs_of(["", "name a\n9 alloc 1\nwrong\n", "name a\n1 free 1\n"])
+  expect Feeds.open(inputs, Sizes {}) fails BadTrace { .. }
+  _ = Feeds.open(inputs, Sizes {}) catch BadTrace(bad) {
+    expect bad.message.starts_with("1:3: expected")
+    return
+  }
+}
 
-  line = each("sample 1 1", "alloc 1")
-  dense = List.filled_by(3000, time => "{time} {line}\n").join("")
-  sizes = Sizes { job: 1000, least_piece: 100, checked_first: 0 }
-  reading = read_all([long.text, dense], sizes, job_count: 4)
-  expect reading.events.size == 23_001 and reading.most_waiting < 500
+test "a file that shrinks is an error, and one that grows is read as it was" {
+  inputs = inputs_of(["1 alloc 1\n2 alloc 1\n"])
+  var feeds = Feeds.open(inputs, Sizes {}), job = Job(1, 100)
+  feeds.plan(inputs, edit job)
+
+  Fs.files["./0"] = copy "1 alloc 1\n2 alloc 1\n3 alloc 1\n".bytes
+  job.parse(inputs)
+  expect job.batches[0].line_count() == 1
+
+  Fs.files["./0"] = copy "1 alloc 1\n".bytes
+  expect job.parse(inputs) fails io.Error { reason: :busy, .. }
 }

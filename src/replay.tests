@@ -199,22 +199,6 @@ test "the model agrees about a heap that empties and goes quiet" {
   expect trial.replay.balancing.balancer.collectors[0].measured.live == 0
 }
 
-test "reserves that don't fit are a shortfall at the start" {
-  expect Replay(99, [50, 50], first_samples: [0, 0], chosen: 2.0, start: 7).balancing.shortfall
-    == Shortfall { time: 7, missing: 1, allocation: none, live_sizes: [0, 0] }
-}
-
-test "a shortfall is found even if no heap has filled up" {
-  var trial = Trial(100, [10])
-  trial.step(5, 0, 91)
-  expect trial.replay.balancing.shortfall == Shortfall {
-    time: 5,
-    missing: 1,
-    allocation: Allocation { heap: 0, bytes: 91 },
-    live_sizes: [91],
-  }
-}
-
 test "a multiple that goes over the machine is dropped, unless it was chosen" {
   var trial = Trial(100, [0])
   trial.step(0, 0, 80)
@@ -293,6 +277,22 @@ test "stretches give what single events do when heaps are pinned" (
   heap_count: HeapCount,
 ) {
   _ = expect_same_in_stretches(seed, heap_count, has_pins: true)
+}
+
+test "a shortfall is found even if no heap has filled up" {
+  var trial = Trial(100, [10])
+  trial.step(5, 0, 91)
+  expect trial.replay.balancing.shortfall == Shortfall {
+    time: 5,
+    missing: 1,
+    allocation: Allocation { heap: 0, bytes: 91 },
+    live_sizes: [91],
+  }
+}
+
+test "reserves that don't fit are a shortfall at the start" {
+  expect Replay(99, [50, 50], first_samples: [0, 0], chosen: 2.0, start: 7).balancing.shortfall
+    == Shortfall { time: 7, missing: 1, allocation: none, live_sizes: [0, 0] }
 }
 
 fn first_pinned(size: Memory) -> Pins {
