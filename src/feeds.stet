@@ -1,8 +1,7 @@
 // Streams the traces a job at a time, and lines their events up by time. Memory use doesn't depend
 // on how long the traces are.
-import printf
-import unicode
 import ./feed { BadTrace, Feed, bad_trace }
+import ./heap_names { HeapNames }
 import ./input { Input, Source }
 import ./job { Job }
 import ./sampler { Sampling }
@@ -44,41 +43,15 @@ pub fn Feeds.open(inputs: [Input], sizes: Sizes) -> Feeds {
     opened.push(found)
   }
 
-  var feeds = List<Feed>(), names = Set<Text>()
+  var feeds = List<Feed>(), names = HeapNames()
   for found in take opened {
     file_name = inputs[feeds.size].name
     feed = found else fail BadTrace { message: "{file_name}: the trace has no events" }
-    name = printf.replace_control_chars(feed.settings.name else stem_of(file_name))
-    if invisible_part(name) is some(part) {
-      fail BadTrace { message: "{file_name}: the heap's name has an invisible {part}" }
-    }
-
-    if names.has(name) {
-      fail BadTrace { message: "{file_name}: another trace is also named {name}" }
-    }
-
-    names.add(name)
+    names.add(file_name, feed.settings.name)
     feeds.push(feed)
   }
 
-  Feeds { feeds, names: names.keys(), sizes }
-}
-
-// A file's name, without the folder or the extension.
-fn stem_of(file_name: Str) -> Text {
-  file = file_name.cut_last('/').1 else file_name
-  stem = file.cut_last('.').0
-  if stem.is_empty() { file } else { stem }
-}
-
-// Describes what a reader of the report couldn't see in this name, or would take for a space.
-fn invisible_part(name: Str) -> Text? {
-  if name.starts_with(" ") or name.ends_with(" ") { return "space at its start or end" }
-  found = try name.chars.first_where(char => {
-    (char.is_space() and char != ' ') or unicode.is_default_ignorable(char)
-  })
-
-  "character, U+{Int(found).hex(4).upper_ascii()}"
+  Feeds { feeds, names: names.list(), sizes }
 }
 
 pub fn Feeds.reserves(self, fallback: Memory) -> List<Memory> {
