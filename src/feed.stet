@@ -64,26 +64,19 @@ pub fn Feed.open(input: Input, take source: Source) -> Feed? {
   while not source.ends_by(offset) {
     source.forget_before(offset)
     source.read_lines(input, edit lines, offset, offset + 4096)
-    var rest = lines.text()
-    while not rest.is_empty() {
-      (line, after) = rest.cut('\n')
-      rest = after else rest[rest.size..]
-      offset += line.size + 1
-      found = parser.parse_line(line, has_break: after is not none) catch bad {
-        fail bad_trace(input, bad)
-      }
-
-      event = found else continue
-      progress = Progress {
-        backlog: Backlog(event),
-        offset,
-        last_time: event.time,
-        line_count: parser.line_count,
-      }
-
-      sampler = if parser.is_sampled() { some(Sampler(parser, event, offset)) } else { none }
-      return Feed { settings: parser, progress, planned_to: offset, source, sampler }
+    var at: Size = 0
+    found = parser.next_event(lines.text(), edit at) catch bad { fail bad_trace(input, bad) }
+    offset += at
+    event = found else continue
+    progress = Progress {
+      backlog: Backlog(event),
+      offset,
+      last_time: event.time,
+      line_count: parser.line_count,
     }
+
+    sampler = if parser.is_sampled() { some(Sampler(parser, event, offset)) } else { none }
+    return Feed { settings: parser, progress, planned_to: offset, source, sampler }
   }
 
   none

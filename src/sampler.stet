@@ -86,19 +86,17 @@ fn Sampler.step_through(edit self, gap: Gap, edit backlog: Backlog, most: Size) 
 
 // Parses the lines that begin before this offset, as far as the first that's bad.
 fn Sampler.read_to(edit self, offset: Size, input: Input, edit source: Source) {
-  var lines = Lines()
+  var lines = Lines(), at: Size = 0
   source.read_lines(input, edit lines, @offset, offset)
   @offset = offset
-  var rest = lines.text()
-  while not rest.is_empty() {
-    (line, after) = rest.cut('\n')
-    rest = after else rest[rest.size..]
-    found = @parser.parse_line(line, has_break: after is not none) catch bad {
+  loop {
+    found = @parser.next_event(lines.text(), edit at) catch bad {
       @bad_line = bad
       return
     }
 
-    if found is some(sample) { @coming.push_back(sample) }
+    sample = found else break
+    @coming.push_back(sample)
   }
 
   @sampling.falls = @parser.falls

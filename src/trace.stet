@@ -62,6 +62,17 @@ pub fn Parser.new() -> Parser { Parser {} }
 
 pub fn Parser.is_sampled(self) -> Bool { @last_sample is not none }
 
+// Reads the text's lines from `at` on, as far as the next event, and moves `at` past them.
+pub fn Parser.next_event(edit self, text: [u8], edit at: Size) -> Event? {
+  while at < text.size {
+    (line, after) = text[at..].cut('\n')
+    at += line.size + 1
+    if @parse_line(line, has_break: after is not none) is some(event) { return event }
+  }
+
+  none
+}
+
 // Reads the next line, and returns its event if it has one.
 pub fn Parser.parse_line(edit self, line: [u8], has_break: Bool) -> Event? {
   @line_count += 1
