@@ -7,8 +7,9 @@ import ./course { Course }
 import ./fake_input { inputs_of }
 import ./plain
 import ./random_traces
+import ./sampler { Falls }
 import ./stepping
-import ./trace { BadLine, Event, Falls, Problem, max_line_bytes }
+import ./trace { BadLine, Event, Problem, max_line_bytes }
 
 with Fs, Disk, FileInfo, FileControl = FakeDisk.new()
 

@@ -6,8 +6,11 @@ import ./backlog { Backlog }
 import ./gap { Gap }
 import ./input { Input, Source }
 import ./lines { Lines }
-import ./trace { BadLine, Event, Falls, Parser }
-import ./units { Memory }
+import ./trace { BadLine, Event, Parser }
+import ./units { Memory, Time }
+
+// The samples whose counter was lower than the one before.
+pub data Falls { count: Int, first_time: Time }
 
 // What the report has to know of a trace's samples.
 pub data Sampling {
@@ -15,6 +18,11 @@ pub data Sampling {
   steps_between: Int = 0,  // those that aren't at a sample
   longest_gap: Int = 0,    // in milliseconds, or 0 if there's only one sample
   falls: Falls? = none,
+}
+
+fn Sampling.add_fall(edit self, time: Time) {
+  falls = @falls else Falls { count: 0, first_time: time }
+  @falls = Falls { ..falls, count: falls.count + 1 }
 }
 
 pub type Sampler {
@@ -95,9 +103,8 @@ fn Sampler.read_to(edit self, offset: Size, input: Input, edit source: Source) {
       return
     }
 
-    sample = found else break
+    sample = found else return
     @coming.push_back(sample)
+    if @parser.is_at_fall { @sampling.add_fall(sample.time) }
   }
-
-  @sampling.falls = @parser.falls
 }

@@ -46,15 +46,12 @@ pub table Problem  | message: Str {
 
 pub data BadLine { number: Int, problem: Problem }
 
-// The samples whose counter was lower than the one before.
-pub data Falls { count: Int, first_time: Time }
-
 pub type Parser {
   pub readonly name: Text? = none,
   pub readonly reserve: Memory? = none,
   last: Event? = none,
   last_sample: Sample? = none,
-  pub readonly falls: Falls? = none,
+  pub readonly is_at_fall: Bool = false,  // whether that has a lower counter than the one before
   pub readonly line_count: Int = 0,
 }
 
@@ -109,11 +106,7 @@ fn Parser.read(edit self, line: [u8], has_break: Bool) -> Event? {
   if @is_sampled() or (@last is none and is_meant_as_sample(words)) {
     sample = expect_sample(words)
     @last = (@last else Event {}).after_sample(sample, previous: @last_sample)
-    if @last_sample is some(earlier) and sample.has_fallen_from(earlier) {
-      falls = @falls else Falls { count: 0, first_time: sample.time }
-      @falls = Falls { ..falls, count: falls.count + 1 }
-    }
-
+    @is_at_fall = @last_sample is some(earlier) and sample.has_fallen_from(earlier)
     @last_sample = sample
   } else {
     @last = (@last else Event {}).after(expect_change(words))
