@@ -36,14 +36,14 @@ pub fn Backlog.compact(edit self) {
   (@run.before, @run.last) = (0, count)
 }
 
-// Adds events that are made here, and don't come in a run.
+// Adds events that are made here, for a backlog that never takes in a run. Their peak is found when
+// `exchange` copies them out.
 pub inline fn Backlog.extend(edit self, count: Size, event_at: fn(Size) -> Event) {
   first = @run.last + 1
   @columns.reserve(first + count)
   for at in 0..count {
     event = event_at(at)
     @columns.set(first + at, Row { ..difference(event.usage, @run.origin), time: event.time })
-    if event.usage.live > @run.peak.live { @run.peak = event.usage }
   }
 
   @run.last += count
