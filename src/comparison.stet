@@ -1,11 +1,36 @@
 // The part of the report that sets the balancer's work beside the fixed multiples'.
+import ./advice
 import ./collector { Collector }
 import ./fixed { FixedPolicy }
 import ./layout { columns }
 import ./replay { Replay }
 import ./units { Memory, rough_size, work_text }
 
+const moving_note =
+  "That work is for moving limits. To cost the suggested ones, run again with each as a --pin.\n"
+
 pub fn work_section(replay: Replay, names: [Text]) -> Text {
+  body = work_and_savings(replay, names)
+  if replay.balancing.shortfall is not none {
+    return "Collection work, up to the shortfall\n{body}"
+  }
+
+  if not can_move_limits(replay) {
+    return "Collection work, with limits that never move\n{body}"
+  }
+
+  // The saving would otherwise read as that of the limits that are safe for the whole trace.
+  note = if advice.suggest(replay) is :steady(_) { moving_note } else { "" }
+  "Collection work, with the limits moving as the trace plays\n{body}{note}"
+}
+
+// A heap that's the only one unpinned has all that the pins leave, from start to end.
+fn can_move_limits(replay: Replay) -> Bool {
+  replay.balancing.services.count(each => each.pin is none) >= 2
+}
+
+// The table, and a line on each fixed multiple in it.
+fn work_and_savings(replay: Replay, names: [Text]) -> Text {
   (machine, chosen) = (replay.course.machine, replay.rivals.chosen)
   var shown = replay.rivals.policies.filter(policy => policy.multiple == chosen)
   best = fixed.best_that_fits(replay.rivals.policies, machine)
@@ -21,16 +46,7 @@ pub fn work_section(replay: Replay, names: [Text]) -> Text {
   }
 
   is_whole_trace = replay.balancing.shortfall is none
-  var text: Text = if not is_whole_trace {
-    "Collection work, up to the shortfall\n"
-  } else if replay.can_move_limits() {
-    "Collection work, with the limits moving as the trace plays\n"
-  } else {
-    "Collection work, with limits that never move\n"
-  }
-
-  text.add(columns(rows))
-
+  var text = columns(rows)
   work = collector.total_work(replay.balancing.balancer.collectors)
   for policy in shown {
     fit = fit_text(policy, machine, is_best: best?.multiple == policy.multiple, is_whole_trace)

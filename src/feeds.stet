@@ -1,11 +1,12 @@
 // Streams the traces a job at a time, and lines their events up by time. Memory use doesn't depend
 // on how long the traces are.
-import ./feed { BadTrace, Feed, bad_trace }
+import ./feed { BadTrace, Feed, Opening, bad_trace }
 import ./heap_names { HeapNames }
 import ./input { Input, Source }
 import ./job { Job }
-import ./sampler { Sampling }
+import ./sampler { Sampler, Sampling }
 import ./schedule { Outlook }
+import ./splitter { Splitter }
 import ./units { Memory, Time }
 import ./window { Turn }
 
@@ -27,44 +28,54 @@ const usual_line_bytes = 24
 // that was read before it, until they reach their full size.
 const bytes_read_per_job = 16
 
+// Each heap has a feed, and either a splitter or a sampler to fill it.
 pub type Feeds {
   feeds: List<Feed>,
+  splitters: Map<Size, Splitter>,
+  samplers: Map<Size, Sampler>,
   pub readonly names: List<Text>,  // as they're printed, and all different
   pub readonly sizes: Sizes,
   bytes_planned: Size = 0,
 }
 
 pub fn Feeds.open(inputs: [Input], sizes: Sizes) -> Feeds {
-  var opened = List<Feed?>()
-  for source in take inputs.map(input => Source(input)) {
-    input = inputs[opened.size]
-    var found = Feed.open(input, source)
-    if edit found is some(feed) { feed.look_ahead(input, sizes.checked_first) }
-    opened.push(found)
+  var sources = inputs.map(input => Source(input)), openings = List<Opening?>()
+  var splitters = Map<Size, Splitter>(), samplers = Map<Size, Sampler>()
+  for heap, edit source in sources {
+    openings.push(Opening.read(inputs[heap], edit source))
+    opening = openings[heap] else continue
+    if opening.parser.is_sampled() {
+      samplers[heap] = Sampler.open(opening, inputs[heap], edit source, sizes.checked_first)
+    } else {
+      splitters[heap] = Splitter.open(opening, inputs[heap], edit source, sizes.checked_first)
+    }
   }
 
+  // A bad line near the start of any trace is reported ahead of these errors.
   var feeds = List<Feed>(), names = HeapNames()
-  for found in take opened {
-    file_name = inputs[feeds.size].name
-    feed = found else fail BadTrace { message: "{file_name}: the trace has no events" }
-    names.add(file_name, feed.settings.name)
-    feeds.push(feed)
+  for heap, source in take sources {
+    file_name = inputs[heap].name
+    opening = openings[heap] else fail BadTrace { message: "{file_name}: the trace has no events" }
+    names.add(file_name, opening.parser.name)
+    feeds.push(Feed(opening, source))
   }
 
-  Feeds { feeds, names: names.list(), sizes }
+  Feeds { feeds, splitters, samplers, names: names.list(), sizes }
 }
 
 pub fn Feeds.reserves(self, fallback: Memory) -> List<Memory> {
-  @feeds.map(feed => feed.settings.reserve else fallback)
+  @feeds.map(feed => feed.reserve else fallback)
 }
 
 // The live bytes of each trace's first sample, or 0 if it has no samples.
 pub fn Feeds.first_samples(self) -> List<Memory> {
-  @feeds.map(feed => feed.sampler?.sampling.first_live else 0)
+  @samplings().map(sampling => sampling?.first_live else 0)
 }
 
 // Each trace's, as far as it has been read, or none if it has no samples.
-pub fn Feeds.samplings(self) -> List<Sampling?> { @feeds.map(feed => feed.sampler?.sampling) }
+pub fn Feeds.samplings(self) -> List<Sampling?> {
+  List.filled_by(@feeds.size, heap => @samplers.get(heap)?.sampling)
+}
 
 // The time of the first event. No job may have been lined up yet.
 pub fn Feeds.start(self) -> Time { @time_reached() }
@@ -81,15 +92,17 @@ pub fn Feeds.plan(edit self, inputs: [Input], edit job: Job) {
     max(jobs_in_backlogs * @sizes.job / max(@feeds.size, jobs_in_backlogs), 2 * @sizes.least_piece)
   most_waiting = backlog_bytes / usual_line_bytes
   var outlooks = List<Outlook>()
-  for heap, feed in @feeds {
+  for heap, splitter in @splitters {
+    feed = @feeds[heap]
     if feed.progress.backlog.count() > most_waiting { continue }
-    if feed.outlook(heap, now) is some(outlook) { outlooks.push(outlook) }
+    if splitter.outlook(feed, heap, now) is some(outlook) { outlooks.push(outlook) }
   }
 
   bytes = max(min(@bytes_planned / bytes_read_per_job, @sizes.job), @sizes.least_piece)
   @bytes_planned += bytes
   for share in schedule.shares(outlooks, bytes, @sizes.least_piece) {
-    job.pieces[share.heap] = @feeds[share.heap].next_piece(inputs[share.heap], share.bytes)
+    heap = share.heap
+    job.pieces[heap] = @splitters[heap].next_piece(inputs[heap], edit @feeds[heap], share.bytes)
   }
 }
 
@@ -101,18 +114,20 @@ pub type Sequel = more | end | bad_line(BadTrace)
 // a time as its share of a job would have lines.
 pub fn Feeds.line_up(edit self, inputs: [Input], edit job: Job) -> Sequel {
   step_count = max(@sizes.job / @feeds.size, @sizes.least_piece).ceil_div(usual_line_bytes)
-  var horizon = Turn { time: Int.max_value(), heap: 0 }
-  for heap, edit feed in @feeds {
-    feed.top_up(inputs[heap], step_count, @sizes.least_piece)
-    edit batch = job.batches[heap]
-    if job.pieces[heap].take() is some(piece) {
-      feed.progress.add(edit batch, job.columns, piece.to)
-    } else {
-      batch.run.clear()
-    }
+  for heap, edit sampler in @samplers {
+    sampler.top_up(inputs[heap], edit @feeds[heap], step_count, @sizes.least_piece)
+    job.batches[heap].run.clear()
+  }
 
+  for heap, edit splitter in @splitters {
+    parsed = job.pieces[heap].take()
+    splitter.advance(edit @feeds[heap], parsed, edit job.batches[heap], job.columns)
+  }
+
+  var horizon = Turn { time: Int.max_value(), heap: 0 }
+  for heap, feed in @feeds {
     time = feed.progress.last_time
-    if not feed.has_ended() and time < horizon.time { horizon = Turn { time, heap } }
+    if not feed.progress.has_ended and time < horizon.time { horizon = Turn { time, heap } }
   }
 
   job.make_room(@feeds.map(feed => feed.progress.backlog.count()))

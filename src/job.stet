@@ -3,9 +3,9 @@
 import ./batch { Batch }
 import ./block { Scratch }
 import ./columns { Columns }
-import ./feed { Piece }
 import ./input { Input }
 import ./lines { Lines }
+import ./splitter { Piece }
 import ./window { Window }
 
 // A batch has spare rows in front, for its heap's backlog. It gets enough for the backlog as it was

@@ -27,8 +27,3 @@ pub fn Replay.new(
     balancing: Balancing(machine, reserves, first_samples, start, pins),
   }
 }
-
-// A heap that's the only one unpinned has all that the pins leave, from start to end.
-pub fn Replay.can_move_limits(self) -> Bool {
-  @balancing.services.count(each => each.pin is none) >= 2
-}

@@ -10,14 +10,11 @@ import ./units { Memory, Time, rough_size }
 
 pub fn report(replay: Replay, names: [Text], samplings: [Sampling?]) -> Text {
   profiles = advice.profiles(replay)
-  var last_line = ""
   verdict = if replay.balancing.shortfall is some(shortfall) {
     shortfall_section(replay, shortfall, profiles, names)
-      + sample_hint(shortfall, replay.course.reserves, samplings)
+      + large_alloc_hint(shortfall, replay.course.reserves, samplings)
   } else {
-    suggestion = advice.suggest(replay)
-    if suggestion is :steady(_) and replay.can_move_limits() { last_line = moving_note }
-    limits_section(suggestion, names)
+    limits_section(advice.suggest(replay), names)
   }
 
   [
@@ -26,12 +23,9 @@ pub fn report(replay: Replay, names: [Text], samplings: [Sampling?]) -> Text {
       + trace_warnings(replay, samplings, names),
     verdict,
     measurements_section(replay, profiles, names),
-    comparison.work_section(replay, names) + last_line,
+    comparison.work_section(replay, names),
   ].join("\n")
 }
-
-const moving_note =
-  "That work is for moving limits. To cost the suggested ones, run again with each as a --pin.\n"
 
 pub const moves_heading = "time limit total heap\n"
 
@@ -188,7 +182,7 @@ fn remedy(replay: Replay, profiles: [Profile], names: [Text]) -> Text {
 
 // All that an `alloc` line allocates counts as alive at once. If it was worked out from a counter,
 // its objects may never have been. A `sample` line gives the live size itself.
-fn sample_hint(shortfall: Shortfall, reserves: [Memory], samplings: [Sampling?]) -> Text {
+fn large_alloc_hint(shortfall: Shortfall, reserves: [Memory], samplings: [Sampling?]) -> Text {
   allocation = shortfall.allocation else return ""
   if samplings[allocation.heap] is not none { return "" }
   if allocation.bytes <= reserves[allocation.heap] { return "" }

@@ -3,6 +3,7 @@
 // One short line can stand for 10,000 steps, so these traces are paced by their steps and not by
 // their bytes. Their lines are few, and are read in order.
 import ./backlog { Backlog }
+import ./feed { Feed, Opening, bad_trace, opening_piece_bytes }
 import ./gap { Gap }
 import ./input { Input, Source }
 import ./lines { Lines }
@@ -27,7 +28,6 @@ fn Sampling.add_fall(edit self, time: Time) {
 
 pub type Sampler {
   pub readonly sampling: Sampling,
-  pub readonly has_ended: Bool = false,
   parser: Parser,
   offset: Size,               // the lines that begin before this have been parsed
   bad_line: BadLine? = none,  // which comes right after the last of `coming`
@@ -36,44 +36,52 @@ pub type Sampler {
   steps_taken: Int = 0,  // toward the first of those
 }
 
-// The parser has just read the first sample, whose line ends at this offset.
-pub fn Sampler.new(take parser: Parser, first: Event, offset: Size) -> Sampler {
-  Sampler { sampling: Sampling { first_live: first.usage.live }, parser, offset, reached: first }
-}
-
-// Fails if a bad line begins before this offset.
-pub fn Sampler.look_ahead(self, input: Input, edit source: Source, end: Size, piece_bytes: Size) {
-  var trial = copy self
-  while trial.offset < end and not source.ends_by(trial.offset) {
-    trial.read_to(min(trial.offset + piece_bytes, end), input, edit source)
-    if trial.bad_line is some(bad) { fail bad }
-    trial.coming.clear()
-  }
-}
-
-// Adds this many steps to the backlog, unless the trace ends first. It fails with a bad line only
-// once all the steps before that have been added.
-pub fn Sampler.add_steps(
-  edit self,
+// Fails if a bad line begins before `checked_to`. That look ahead keeps no samples.
+pub fn Sampler.open(
+  opening: Opening,
   input: Input,
   edit source: Source,
-  edit backlog: Backlog,
-  count: Size,
-  piece_bytes: Size,
-) {
+  checked_to: Size,
+) -> Sampler {
+  sampler = Sampler {
+    sampling: Sampling { first_live: opening.first.usage.live },
+    parser: opening.parser,
+    offset: opening.offset,
+    reached: opening.first,
+  }
+
+  var trial = copy sampler
+  while trial.offset < checked_to and not source.ends_by(trial.offset) {
+    trial.read_to(min(trial.offset + opening_piece_bytes, checked_to), input, edit source)
+    if trial.bad_line is some(bad) { fail bad_trace(input, bad) }
+    trial.coming.clear()
+  }
+
+  sampler
+}
+
+// Gives the feed this many more steps, if it has fewer than that waiting. The feed learns of a bad
+// line, or of the end, only once it has all the steps before that.
+pub fn Sampler.top_up(edit self, input: Input, edit feed: Feed, count: Size, piece_bytes: Size) {
+  edit progress = feed.progress
+  if progress.backlog.count() >= count { return }
+  progress.backlog.compact()
+
   var left = count
-  while left > 0 and not @has_ended {
+  while left > 0 and not progress.has_ended and progress.bad_line is none {
     if @coming.first() is some(later) {
-      left -= @step_through(Gap(@reached, later), edit backlog, most: left)
-    } else if @bad_line is some(bad) {
-      fail bad
-    } else if source.ends_by(@offset) {
-      @has_ended = true
+      left -= @step_through(Gap(@reached, later), edit progress.backlog, most: left)
+    } else if @bad_line is not none {
+      progress.bad_line = @bad_line
+    } else if feed.source.ends_by(@offset) {
+      progress.has_ended = true
     } else {
-      source.forget_before(@offset)
-      @read_to(@offset + piece_bytes, input, edit source)
+      feed.source.forget_before(@offset)
+      @read_to(@offset + piece_bytes, input, edit feed.source)
     }
   }
+
+  progress.last_time = progress.backlog.last_event().time
 }
 
 // Returns how many steps it took.
