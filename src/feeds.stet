@@ -69,12 +69,17 @@ pub fn Feeds.reserves(self, fallback: Memory) -> List<Memory> {
 
 // The live bytes of each trace's first sample, or 0 if it has no samples.
 pub fn Feeds.first_samples(self) -> List<Memory> {
-  @samplings().map(sampling => sampling?.first_live else 0)
+  @facts().map(trace => trace.sampling?.first_live else 0)
 }
 
-// Each trace's, as far as it has been read, or none if it has no samples.
-pub fn Feeds.samplings(self) -> List<Sampling?> {
-  List.filled_by(@feeds.size, heap => @samplers.get(heap)?.sampling)
+// What the report has to know of a trace, apart from its events.
+pub data TraceFacts { name: Text, sampling: Sampling? }
+
+// Each trace's, as far as it has been read.
+pub fn Feeds.facts(self) -> List<TraceFacts> {
+  List.filled_by(@names.size, heap => {
+    TraceFacts { name: @names[heap], sampling: @samplers.get(heap)?.sampling }
+  })
 }
 
 // The time of the first event. No job may have been lined up yet.

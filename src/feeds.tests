@@ -17,7 +17,7 @@ data Reading {
   events: List<(Size, Event)> = [],
   error: Text? = none,
   most_waiting: Size = 0,
-  samplings: List<Sampling?> = [],
+  facts: List<TraceFacts> = [],
   peaks: List<Usage> = [],
 }
 
@@ -33,7 +33,7 @@ fn read_all(texts: [Text], sizes: Sizes, job_count: Size, piped: [Int] = []) -> 
       _ = course.play(job.windows())
       if sequel is :bad_line(bad) { reading.error = bad.message }
       if sequel is not :more {
-        return Reading { ..reading, samplings: feeds.samplings(), peaks: course.peaks }
+        return Reading { ..reading, facts: feeds.facts(), peaks: course.peaks }
       }
 
       waiting = feeds.feeds.sum(feed => feed.progress.backlog.count())
@@ -126,7 +126,7 @@ test "each fall of a counter is counted once, whatever the size of a job" (seed:
   piped = List.filled(each(0, 1), 0)
   reading = read_all([counters.text_of(found)], random_sizes(edit rng), job_count: 2, piped)
   times = counters.fall_times(found)
-  expect reading.samplings[0]?.falls
+  expect reading.facts[0].sampling?.falls
     == times.first().map(first_time => Falls { count: times.size, first_time })
 }
 

@@ -81,17 +81,17 @@ fn pins_by_heap(given: [PinOption], names: [Text]) -> Pins {
 fn run(options: Options) -> u8 {
   inputs = options.traces.map(file => Input.open(file.text(), file.path()))
   sizes = Sizes {}
-  traces = Feeds.open(inputs, sizes)
-  names = copy traces.names
-  reserves = traces.reserves(fallback: options.reserve.bytes)
+  feeds = Feeds.open(inputs, sizes)
+  names = copy feeds.names
+  reserves = feeds.reserves(fallback: options.reserve.bytes)
   pins = pins_by_heap(options.pins, names)
 
   start = Replay(
     options.memory.bytes,
     reserves,
-    traces.first_samples(),
+    feeds.first_samples(),
     options.multiple,
-    traces.start(),
+    feeds.start(),
     pins,
   )
   if options.moves {
@@ -99,12 +99,12 @@ fn run(options: Options) -> u8 {
   }
 
   crew = Crew.for_inputs(inputs, sizes.job)
-  (replay, samplings) = session.play(inputs, traces, start, crew, moved => {
+  (replay, traces) = session.play(inputs, feeds, start, crew, moved => {
     if options.moves { print(report.move_lines(moved, names)) }
   })
 
   if options.moves { print("\n") }
-  print(report.report(replay, names, samplings))
+  print(report.report(replay, traces))
   if replay.balancing.shortfall is none { 0 } else { exit_shortfall }
 }
 

@@ -2,25 +2,25 @@
 import ./advice { Profile, Suggestion }
 import ./balancing { Balancing, Shortfall }
 import ./comparison
-import ./layout { columns }
+import ./feeds { TraceFacts }
+import ./layout { columns, moment, size_in_full }
 import ./pins { Pins }
 import ./replay { Replay }
-import ./sampler { Sampling }
-import ./units { Memory, Time, rough_size }
+import ./summary
+import ./units { Memory, rough_size }
 
-pub fn report(replay: Replay, names: [Text], samplings: [Sampling?]) -> Text {
+pub fn report(replay: Replay, traces: [TraceFacts]) -> Text {
+  names = traces.map(trace => trace.name)
   profiles = advice.profiles(replay)
   verdict = if replay.balancing.shortfall is some(shortfall) {
     shortfall_section(replay, shortfall, profiles, names)
-      + large_alloc_hint(shortfall, replay.course.reserves, samplings)
+      + large_alloc_hint(shortfall, replay.course.reserves, traces)
   } else {
     limits_section(advice.suggest(replay), names)
   }
 
   [
-    summary(replay, samplings)
-      + gap_warning(samplings, names)
-      + trace_warnings(replay, samplings, names),
+    summary.summary_section(replay.course, traces),
     verdict,
     measurements_section(replay, profiles, names),
     comparison.work_section(replay, names),
@@ -37,54 +37,6 @@ pub fn move_lines(balancing: Balancing, names: [Text]) -> Text {
   }
 
   lines
-}
-
-fn summary(replay: Replay, samplings: [Sampling?]) -> Text {
-  line_count = replay.course.event_count - samplings.sum(each => each?.steps_between else 0)
-  events = line_count.with_noun("event", "events").with_commas()
-  heaps = replay.course.reserves.size.with_noun("heap", "heaps")
-  span = units.clock_text(replay.course.now - replay.course.start)
-  machine = rough_size(replay.course.machine)
-  peak = replay.course.peak_need
-  "Replayed {events} of {heaps} over {span}, on a machine of {machine}.\n"
-    + "Live sizes plus reserves peak at {size_in_full(peak.bytes)}, at {moment(replay, peak.time)}.\n"
-}
-
-fn gap_warning(samplings: [Sampling?], names: [Text]) -> Text {
-  gaps = samplings.map(each => each?.longest_gap else 0)
-  heap = gaps.find_max_by(gap => gap) else panic("there's at least one trace")
-  if gaps[heap] == 0 { return "" }
-  "Peaks between samples can't be seen. "
-    + "The longest gap is {units.clock_text(gaps[heap])}, in {names[heap]}.\n"
-}
-
-// A trace may start this many milliseconds late, or end this many early, without a warning.
-const tolerated_offset = 5 * 60 * 1000
-
-// What the replay had to assume about each trace.
-fn trace_warnings(replay: Replay, samplings: [Sampling?], names: [Text]) -> Text {
-  var text = ""
-  for heap, name in names {
-    span = replay.course.spans[heap] else panic("a trace with no events is refused")
-    (late, early) = (span.first - replay.course.start, replay.course.now - span.last)
-    if late > tolerated_offset {
-      text.add("The trace of {name} starts {units.clock_text(late)} late. ")
-      text.add("Until then, its heap counts as empty.\n")
-    }
-
-    if early > tolerated_offset {
-      text.add("The trace of {name} ends {units.clock_text(early)} early. ")
-      text.add("After that, its heap counts as unchanged.\n")
-    }
-
-    if samplings[heap]?.falls is some(falls) {
-      times = falls.count.with_noun("time", "times").with_commas()
-      text.add("The counter of {name} fell {times}, first at {moment(replay, falls.first_time)}. ")
-      text.add("Each fall counts as a restart.\n")
-    }
-  }
-
-  text
 }
 
 fn limits_section(suggestion: Suggestion, names: [Text]) -> Text {
@@ -141,7 +93,8 @@ fn shortfall_section(
     }
   }
 
-  "SHORTFALL of {size_in_full(shortfall.missing)} at {moment(replay, shortfall.time)}\n"
+  time = moment(shortfall.time, replay.course.start)
+  "SHORTFALL of {size_in_full(shortfall.missing)} at {time}\n"
     + "{cause(shortfall, pins, names)}, so balancing stopped there.\n"
     + columns(rows)
     + "With {remedy(replay, profiles, names)}, the whole trace would fit.\n"
@@ -182,19 +135,10 @@ fn remedy(replay: Replay, profiles: [Profile], names: [Text]) -> Text {
 
 // All that an `alloc` line allocates counts as alive at once. If it was worked out from a counter,
 // its objects may never have been. A `sample` line gives the live size itself.
-fn large_alloc_hint(shortfall: Shortfall, reserves: [Memory], samplings: [Sampling?]) -> Text {
+fn large_alloc_hint(shortfall: Shortfall, reserves: [Memory], traces: [TraceFacts]) -> Text {
   allocation = shortfall.allocation else return ""
-  if samplings[allocation.heap] is not none { return "" }
+  if traces[allocation.heap].sampling is not none { return "" }
   if allocation.bytes <= reserves[allocation.heap] { return "" }
   "The line that didn't fit allocates {rough_size(allocation.bytes)} at once. "
     + "If it's a sample, the real need may be lower.\n"
-}
-
-fn moment(replay: Replay, time: Time) -> Text {
-  "time {time} ({units.clock_text(time - replay.course.start)} in)"
-}
-
-fn size_in_full(bytes: i128) -> Text {
-  if bytes < units.kibibyte { return rough_size(bytes) }
-  "{rough_size(bytes)} ({bytes.text().with_commas()} bytes)"
 }

@@ -8,14 +8,13 @@ import cores
 import tasks
 import ./balancing { Balancing }
 import ./course { Course }
-import ./feeds { Feeds, Sequel }
+import ./feeds { Feeds, Sequel, TraceFacts }
 import ./fixed { Rivals }
 import ./input { Input }
 import ./job { Job }
 import ./relay { Baton, Bell, in_turn }
 import ./replay { Replay }
 import ./roster { Roster }
-import ./sampler { Sampling }
 
 // With more than this, the cores would only wait longer for their turns.
 const most_cores = 8
@@ -45,7 +44,7 @@ pub fn play<E: Copy>(
   take replay: Replay,
   crew: Crew,
   on_handover: concurrent fn(Balancing) fails E,
-) -> (Replay, List<Sampling?>) {
+) -> (Replay, List<TraceFacts>) {
   job_bytes = feeds.sizes.job
   bells = List.filled_by(4, stage => Bell(stage, crew.looks_before_sleep))
   ending = tasks.Notify.new()
@@ -64,7 +63,7 @@ pub fn play<E: Copy>(
       balancing: BalancingStage.finish(),
     }
 
-    (finished, ReadingStage.finish().samplings())
+    (finished, ReadingStage.finish().facts())
   }
 }
 
