@@ -5,7 +5,7 @@ import ./course { Course }
 import ./pins { overflow, overflow_of }
 import ./replay { Replay }
 import ./service { Service }
-import ./share { Demand, Weight }
+import ./share { Demand }
 import ./units { Cost, Memory, kibibyte, mebibyte }
 
 // What the replay found out about one heap.

@@ -1,7 +1,7 @@
 // Plays the services' events under the balancer.
 import ./balancer { Balancer, are_measured_within_pins }
 import ./merge { Stop }
-import ./moment { comes_before, is_just_after }
+import ./moment { is_just_after }
 import ./need { Stretch, missing_after, overflow_at }
 import ./pins { Pins, overflow_of }
 import ./service { Service, period_milliseconds }

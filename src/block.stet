@@ -9,9 +9,10 @@
 // digits. So if their sizes add up to the block's, there's nothing else in any line.
 import masks
 import ./columns { Columns, Extremes }
-import ./digits
-import ./lanes { Numbers, Words, each_byte }
+import ./digits { each_byte }
+import ./lanes { Numbers, Words }
 import ./starts { Scan, Starts, view_bytes }
+import ./trace { alloc_word, free_word }
 import ./units
 
 pub const max_text_bytes = starts.max_text_bytes
@@ -26,8 +27,6 @@ const max_lines = 256
 
 const zeros = each_byte * '0'
 const eight_digits = 100_000_000
-const alloc_word: u64 = " alloc \0".bytes.load_le64(0)
-const free_word: u64 = " free \0\0".bytes.load_le64(0)
 
 // What's worked out for each line on the way. A change is negative if it's a `free`.
 pub type Scratch {

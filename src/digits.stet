@@ -3,7 +3,7 @@
 // How many bytes `read_number` may look at.
 pub const lookahead = 16
 
-const each_byte: u64 = 0x0101_0101_0101_0101
+pub const each_byte: u64 = 0x0101_0101_0101_0101
 const powers_of_ten = [1, 10, 100, 1000, 10_000, 100_000, 1_000_000, 10_000_000]
 
 // Returns the number that begins at `at`, and where it ends, if it has from 1 to 15 digits.

@@ -1,4 +1,5 @@
 // Vector arithmetic for parsing sixteen lines side by side.
+import ./digits { each_byte }
 
 // Eight bytes of text from each of eight lines. A word's last byte is its highest.
 //
@@ -8,8 +9,6 @@ pub type Words = [u64; 8]
 
 // A number from each of sixteen lines.
 pub type Numbers = [i32; 16]
-
-pub const each_byte: u64 = 0x0101_0101_0101_0101
 
 pub inline fn bytes_of(words: Words) -> [u8; 64] {
   var bytes = [u8(0); 64]

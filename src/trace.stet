@@ -132,8 +132,8 @@ fn expect_sample(words: [[u8]]) -> Sample {
 pub const usual_line_lookahead = 64
 
 // " alloc " and " free ", as little-endian words.
-const alloc_word: u64 = " alloc \0".bytes.load_le64(0)
-const free_word: u64 = " free \0\0".bytes.load_le64(0)
+pub const alloc_word: u64 = " alloc \0".bytes.load_le64(0)
+pub const free_word: u64 = " free \0\0".bytes.load_le64(0)
 
 // Returns the change that the text begins with, and the size of its line, if it's valid and written
 // with single spaces. `parse_later_line` takes every other line, and so words all the errors.
