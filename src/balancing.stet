@@ -6,7 +6,7 @@ import ./need { Stretch, missing_after, overflow_at }
 import ./pins { Pins, overflow_of }
 import ./service { Service, period_milliseconds }
 import ./units { Memory, Time }
-import ./window { Turn, Window, series_of }
+import ./window { Place, Window, series_of }
 
 // The first moment at which the minimums didn't fit.
 pub data Shortfall {
@@ -215,41 +215,41 @@ simd fn Balancing.find_full_heap(self, windows: [Window], edit rows: [Size]) -> 
     every heap, window in windows { rows[heap] == window.lives.size - 1 }
   }
 
-  var turn = Turn { time: Int.max_value(), heap: 0 }, full_row: Size = 0
+  var earliest = Place { time: Int.max_value(), heap: 0 }, full_row: Size = 0
   for heap, window in windows {
     invariant if full_row == 0 {
-      turn.time == Int.max_value()
+      earliest.time == Int.max_value()
     } else {
-      turn.heap < heap
-        and full_row == last_with_room(@balancer, windows, turn.heap) + 1
-        and full_row < windows[turn.heap].lives.size
-        and turn.time == windows[turn.heap].times.items[full_row]
+      earliest.heap < heap
+        and full_row == last_with_room(@balancer, windows, earliest.heap) + 1
+        and full_row < windows[earliest.heap].lives.size
+        and earliest.time == windows[earliest.heap].times.items[full_row]
     }
 
     invariant every done in 0..heap {
       windows[done].times.items.get(last_with_room(@balancer, windows, done) + 1) is not some(time)
-        or time > turn.time
-        or (time == turn.time and done >= turn.heap)
+        or time > earliest.time
+        or (time == earliest.time and done >= earliest.heap)
     }
 
     allowance = @balancer.collectors[heap].allowance(@balancer.ledger.limits[heap])
     row = window.first_over(allowance, from: rows[heap]) else continue
-    if window.time(row) < turn.time {
-      (turn, full_row) = (Turn { time: window.time(row), heap }, row)
+    if window.time(row) < earliest.time {
+      (earliest, full_row) = (Place { time: window.time(row), heap }, row)
     }
   }
 
   for heap, window in windows {
     rows[heap] = if full_row == 0 {
       window.last_row()
-    } else if heap == turn.heap {
+    } else if heap == earliest.heap {
       full_row
     } else {
-      window.times.last_at_most(turn.latest_time(heap), from: rows[heap])
+      window.times.last_at_most(earliest.latest_time(heap), from: rows[heap])
     }
   }
 
-  if full_row == 0 { none } else { turn.heap }
+  if full_row == 0 { none } else { earliest.heap }
 }
 
 // The last row at which a heap is within its limit.

@@ -8,7 +8,7 @@ import ./sampler { Sampler, Sampling }
 import ./schedule { Outlook }
 import ./splitter { Splitter }
 import ./units { Memory, Time }
-import ./window { Turn }
+import ./window { Place }
 
 // How many bytes are read at once. No answer depends on the first two.
 pub data Sizes {
@@ -129,10 +129,10 @@ pub fn Feeds.line_up(edit self, inputs: [Input], edit job: Job) -> Sequel {
     splitter.advance(edit @feeds[heap], parsed, edit job.batches[heap], job.columns)
   }
 
-  var horizon = Turn { time: Int.max_value(), heap: 0 }
+  var horizon = Place { time: Int.max_value(), heap: 0 }
   for heap, feed in @feeds {
     time = feed.progress.last_time
-    if not feed.progress.has_ended and time < horizon.time { horizon = Turn { time, heap } }
+    if not feed.progress.has_ended and time < horizon.time { horizon = Place { time, heap } }
   }
 
   job.make_room(@feeds.map(feed => feed.progress.backlog.count()))

@@ -153,10 +153,10 @@ pub fn cut_at(windows: [Window], last_rows: [Size]) -> List<Window> {
 }
 
 // A place in the order of events. Of events at the same time, the earlier heap's go first.
-pub data Turn { time: Int, heap: Size }
+pub data Place { time: Int, heap: Size }
 
-// The latest time of this heap's events that are played by the end of the turn.
-pub inline fn Turn.latest_time(self, heap: Size) -> Int { @time - Int(heap > @heap) }
+// The latest time of this heap's events that come no later than this place.
+pub inline fn Place.latest_time(self, heap: Size) -> Int { @time - Int(heap > @heap) }
 
 test "a live size above the peak is noticed wherever it is" {
   var lives = List.filled(70, 5)
