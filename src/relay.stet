@@ -26,15 +26,11 @@ internal fn Baton.put_down(edit self, take value: Box<T>, now: MonotonicTime) {
 pub type Bell { counter: Int, first_count: Int, rung: tasks.Notify, looks_before_sleep: Size }
 
 // Counters are this far apart, so that each has its own cache line.
-const counter_spacing = 16
-const bell_count = 4
-const counters = serving.Counters.new(bell_count * counter_spacing)
+pub const counter_spacing = 16
 
 // A turn usually comes sooner than a sleeping core could be woken, so a core first looks for it a
 // number of times. Bells that are in use together need different numbers.
-pub fn Bell.new(number: Size, looks_before_sleep: Size) -> Bell {
-  require number < bell_count
-
+pub fn Bell.new(counters: serving.Counters, number: Size, looks_before_sleep: Size) -> Bell {
   counter = counters.id(number * counter_spacing)
   Bell {
     counter,

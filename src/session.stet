@@ -5,6 +5,7 @@
 // cache of the core that parsed them, and only those small states travel. On a busy machine, the
 // roster takes cores out of the ring.
 import cores
+import serving
 import tasks
 import ./balancing { Balancing }
 import ./course { Course }
@@ -29,6 +30,18 @@ locked port CourseStage = Baton<Course>
 locked port RivalsStage = Baton<Rivals>
 locked port BalancingStage = Baton<Balancing>
 
+type Stage = reading | course | rivals | balancing
+
+const bell_counters = serving.Counters.new(Stage.all.size * relay.counter_spacing)
+
+type Bells { by_stage: List<Bell> }
+
+fn Bells.new(looks_before_sleep: Size) -> Bells {
+  Bells { by_stage: Stage.all.map(stage => Bell(bell_counters, Int(stage), looks_before_sleep)) }
+}
+
+fn Bells.of(self, stage: Stage) -> read Bell { @by_stage[Int(stage)] }
+
 // A core is only worth starting if it will get a few jobs. A stream may be of any length.
 pub fn Crew.for_inputs(inputs: [Input], job_bytes: Size) -> Crew {
   bytes_per_core = 2 * job_bytes
@@ -46,7 +59,7 @@ pub fn play<E: Copy>(
   on_handover: concurrent fn(Balancing) fails E,
 ) -> (Replay, List<TraceFacts>) {
   job_bytes = feeds.sizes.job
-  bells = List.filled_by(4, stage => Bell(stage, crew.looks_before_sleep))
+  bells = Bells(crew.looks_before_sleep)
   ending = tasks.Notify.new()
   with Turns = Roster(Clock.monotonic()),
       ReadingStage = Baton.new(feeds),
@@ -71,7 +84,7 @@ pub fn play<E: Copy>(
 // failed, or has had the last job.
 fn work<E>(
   inputs: [Input],
-  bells: [Bell],
+  bells: Bells,
   ending: tasks.Notify,
   take job: Job,
   on_handover: fn(Balancing) fails E,
@@ -79,7 +92,7 @@ fn work<E>(
   var turn = Turns.join(), delay = 0ms
   loop {
     last_delay = replace(edit delay, 0ms)
-    outcome = in_turn(ReadingStage, bells[0], turn, edit delay, (edit feeds) => {
+    outcome = in_turn(ReadingStage, bells.of(:reading), turn, edit delay, (edit feeds) => {
       line_up(edit feeds, inputs, edit job, turn, last_delay)
     })
 
@@ -90,16 +103,21 @@ fn work<E>(
     windows = job.windows()
     stretch = in_turn(
       CourseStage,
-      bells[1],
+      bells.of(:course),
       turn,
       edit delay,
       (edit course) => course.play(windows),
     ) else return
-    _ = in_turn(RivalsStage, bells[2], turn, edit delay, (edit rivals) => rivals.play(stretch))
-      else return
+    _ = in_turn(
+      RivalsStage,
+      bells.of(:rivals),
+      turn,
+      edit delay,
+      (edit rivals) => rivals.play(stretch),
+    ) else return
     _ = in_turn(
       BalancingStage,
-      bells[3],
+      bells.of(:balancing),
       turn,
       edit delay,
       (edit balancing) => balancing.play(stretch, on_handover),
