@@ -28,7 +28,7 @@ pub fn profiles(replay: Replay) -> List<Profile> {
       and heap.reserve == replay.course.reserves[i]
       and heap.pin == replay.course.pins.of(i)
       and heap.allocated
-        == max(replay.course.usages[i].allocated - replay.balancing.services[i].first_sample, 0)
+        == max(replay.course.usages[i].allocated - replay.balancing.services[i].initial_live, 0)
   }
 
   // The cost comes from the trace alone, and not from the collections that the replay made.
@@ -138,7 +138,7 @@ spec fn are_fresh_shares(limits: [Memory], machine: Memory, services: [Service])
       0
     } else {
       share.weight_of(
-        max(each.usage.allocated - max(each.allocated_before_last_period, each.first_sample), 0),
+        max(each.usage.allocated - max(each.allocated_before_last_period, each.initial_live), 0),
         each.usage.collection_cost(),
       )
     },

@@ -27,7 +27,7 @@ test "rounding never goes below the minimum" {
 }
 
 test "a profile has the real peak and its cost, and the speed of the real collections" {
-  var replay = Replay(10_000, [0, 0], first_samples: [0, 0], chosen: 2.0, start: 0)
+  var replay = Replay(10_000, [0, 0], initial_lives: [0, 0], chosen: 2.0, start: 0)
   stepping.play(edit replay, 0, Event { usage: Usage { live: 6000, objects: 1, allocated: 6000 } })
   stepping.play(edit replay, 0, Event { usage: Usage { live: 9000, objects: 2, allocated: 9000 } })
   stepping.play(edit replay, 0, Event { usage: Usage { live: 0, objects: 0, allocated: 9000 } })
@@ -54,7 +54,7 @@ test "a profile has the real peak and its cost, and the speed of the real collec
 }
 
 test "a heap that's never collected is measured at its peak, and not once it has emptied" {
-  var replay = Replay(10_000, [0], first_samples: [0], chosen: 2.0, start: 0)
+  var replay = Replay(10_000, [0], initial_lives: [0], chosen: 2.0, start: 0)
   stepping.play(edit replay, 0, Event { usage: Usage { live: 4000, objects: 2, allocated: 4000 } })
   stepping.play(edit replay, 0, Event { usage: Usage { live: 0, objects: 0, allocated: 4000 } })
   expect profiles(replay)[0].collection_cost == 1_001_050
@@ -67,7 +67,7 @@ test "closing limits are rounded, but not into a heap's reserve" {
   var replay = Replay(
     501 * mebibyte + 7,
     [0, 200 * mebibyte + 1],
-    first_samples: [0, 0],
+    initial_lives: [0, 0],
     chosen: 2.0,
     start: 0,
   )
@@ -78,14 +78,14 @@ test "closing limits are rounded, but not into a heap's reserve" {
 
 test "closing limits aren't rounded into the garbage that a heap holds" {
   allocated = 300 * mebibyte + 1
-  var replay = Replay(allocated + 5, [0], first_samples: [0], chosen: 2.0, start: 0)
+  var replay = Replay(allocated + 5, [0], initial_lives: [0], chosen: 2.0, start: 0)
   stepping.play(edit replay, 0, Event { usage: Usage { allocated } })
   expect closing_limits(replay.balancing) == [allocated + 5]
 }
 
 // The first heap has the larger total, but the second has allocated four times as much since.
 test "a first sample takes room, but earns no spare memory" {
-  var replay = Replay(1000, [0, 0], first_samples: [690, 0], chosen: 2.0, start: 0)
+  var replay = Replay(1000, [0, 0], initial_lives: [690, 0], chosen: 2.0, start: 0)
   stepping.play(edit replay, 0, Event { usage: Usage { live: 690, allocated: 690 } })
   expect replay.balancing.balancer.ledger.limits == [845, 155]
 
@@ -113,7 +113,7 @@ test "no kind of suggested limit rounds a pin" {
   pin = 300 * mebibyte + 1
   var pins = Pins()
   pins.set(0, pin)
-  replay = Replay(500 * mebibyte, [0, 0], first_samples: [0, 0], chosen: 2.0, start: 0, pins)
+  replay = Replay(500 * mebibyte, [0, 0], initial_lives: [0, 0], chosen: 2.0, start: 0, pins)
   limits: List<Memory> = [pin, 199 * mebibyte]
   expect suggest(replay) == :steady(limits)
   expect closing_limits(replay.balancing) == limits

@@ -54,11 +54,11 @@ spec fn has_room(balancer: Balancer, heap: Int, allocated: Int) -> Bool {
 pub fn Balancing.new(
   machine: Memory,
   reserves: [Memory],
-  first_samples: [Memory],
+  initial_lives: [Memory],
   start: Time,
   pins: Pins = Pins(),
 ) -> Balancing {
-  require first_samples.size == reserves.size
+  require initial_lives.size == reserves.size
   claim result.balancer.ledger.machine == machine and has_settings(result.services, reserves, pins)
   claim (result.shortfall is none) == (need.missing_at_first(reserves, pins, machine) == 0)
   claim if result.shortfall is some(found) {
@@ -66,7 +66,7 @@ pub fn Balancing.new(
   }
 
   services = List.filled_by(reserves.size, heap => {
-    Service { reserve: reserves[heap], pin: pins.of(heap), first_sample: first_samples[heap] }
+    Service { reserve: reserves[heap], pin: pins.of(heap), initial_live: initial_lives[heap] }
   })
 
   var balancer = Balancer(machine, reserves.size)

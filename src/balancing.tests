@@ -16,7 +16,7 @@ fn takes(balancing: Balancing, machine: Memory, reserve: Memory, live: Memory) -
 }
 
 test "a stretch is refused if it's from another replay, or one before it was skipped" {
-  balancing = Balancing(100, [10], first_samples: [0], start: 0)
+  balancing = Balancing(100, [10], initial_lives: [0], start: 0)
   expect takes(balancing, machine: 100, reserve: 10, live: 0)
   expect not takes(balancing, machine: 99, reserve: 10, live: 0)
   expect not takes(balancing, machine: 100, reserve: 11, live: 0)
@@ -27,6 +27,6 @@ test "a stretch is refused if it's from another replay, or one before it was ski
 test "a stretch is refused if it's from a replay with other pins" {
   var pins = Pins()
   pins.set(0, 50)
-  balancing = Balancing(100, [10], first_samples: [0], start: 0, pins)
+  balancing = Balancing(100, [10], initial_lives: [0], start: 0, pins)
   expect not takes(balancing, machine: 100, reserve: 10, live: 0)
 }

@@ -68,8 +68,8 @@ pub fn Feeds.reserves(self, fallback: Memory) -> List<Memory> {
 }
 
 // The live bytes of each trace's first sample, or 0 if it has no samples.
-pub fn Feeds.first_samples(self) -> List<Memory> {
-  @facts().map(trace => trace.sampling?.first_live else 0)
+pub fn Feeds.initial_lives(self) -> List<Memory> {
+  @facts().map(trace => trace.sampling?.initial_live else 0)
 }
 
 // What the report has to know of a trace, apart from its events.

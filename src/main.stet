@@ -89,7 +89,7 @@ fn run(options: Options) -> u8 {
   start = Replay(
     options.memory.bytes,
     reserves,
-    feeds.first_samples(),
+    feeds.initial_lives(),
     options.multiple,
     feeds.start(),
     pins,

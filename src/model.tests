@@ -7,7 +7,7 @@ pub data Object { bytes: Int, is_alive: Bool }
 pub data ModelHeap {
   reserve: Int,
   pin: Int? = none,
-  first_sample: Int = 0,  // how much of its first allocation counts in no rate
+  initial_live: Int = 0,  // how much of its first allocation counts in no rate
   objects: List<Object> = [],
   history: List<(Int, Int)> = [],  // the time and size of each allocation
   limit: Int = 0,
@@ -27,7 +27,7 @@ pub fn ModelHeap.live(self) -> Int {
 
 pub fn ModelHeap.allocate(edit self, time: Int, bytes: Int) {
   @objects.push(Object { bytes, is_alive: true })
-  @history.push((time, if @history.is_empty() { bytes - @first_sample } else { bytes }))
+  @history.push((time, if @history.is_empty() { bytes - @initial_live } else { bytes }))
   @has_changed = true
 }
 

@@ -86,13 +86,13 @@ pub fn play(
   reserves: [Memory],
   chosen: Multiple,
   traces: [List<Event>],
-  first_samples: [Memory] = [],
+  initial_lives: [Memory] = [],
   pins: Pins = Pins(),
 ) -> Outcome {
   events = merged(traces)
   start = events[0].1.time
   var services = reserves.map(reserve => Service { reserve })
-  for heap, bytes in first_samples { services[heap].first_sample = bytes }
+  for heap, bytes in initial_lives { services[heap].initial_live = bytes }
   for heap, edit service in services { service.pin = pins.of(heap) }
   var balancer = Balancer(machine, services.size), period_end = start + 30_000
   var outcome = Outcome {

@@ -63,7 +63,7 @@ pub fn random_text(edit rng: random.Rng) -> Text {
 }
 
 // A trace's text, and the events that it should be played as.
-pub data Trace { text: Text, events: List<Event>, first_sample: Memory = 0 }
+pub data Trace { text: Text, events: List<Event>, initial_live: Memory = 0 }
 
 pub fn sampled_trace(samples: [counters.Sample]) -> Trace {
   var events = List<Event>(), allocated = 0
@@ -73,7 +73,7 @@ pub fn sampled_trace(samples: [counters.Sample]) -> Trace {
     events.push(Event { time: step.time, usage })
   }
 
-  Trace { text: counters.text_of(samples), events, first_sample: samples[0].live }
+  Trace { text: counters.text_of(samples), events, initial_live: samples[0].live }
 }
 
 // Two in three are sampled. Each has up to about this many events.

@@ -12,11 +12,11 @@ import ./units { Memory, Time }
 // So the three can be at different stretches at once.
 pub data Replay { course: Course, rivals: Rivals, balancing: Balancing }
 
-// `first_samples` has the live bytes of each trace's first sample, or 0 if it has no samples.
+// `initial_lives` has the live bytes of each trace's first sample, or 0 if it has no samples.
 pub fn Replay.new(
   machine: Memory,
   reserves: [Memory],
-  first_samples: [Memory],
+  initial_lives: [Memory],
   chosen: Multiple,
   start: Time,
   pins: Pins = Pins(),
@@ -24,6 +24,6 @@ pub fn Replay.new(
   Replay {
     course: Course(machine, reserves, start, pins),
     rivals: Rivals(machine, reserves, chosen),
-    balancing: Balancing(machine, reserves, first_samples, start, pins),
+    balancing: Balancing(machine, reserves, initial_lives, start, pins),
   }
 }

@@ -25,21 +25,21 @@ type Trial {
 }
 
 fn Trial.new(machine: Memory, reserves: [Memory]) -> Trial {
-  Trial.with_first_samples(machine, reserves, reserves.map(_ => Memory(0)))
+  Trial.with_initial_lives(machine, reserves, reserves.map(_ => Memory(0)))
 }
 
 // A heap's first allocation stands for its first sample, and has to be of that size unless it's 0.
-fn Trial.with_first_samples(
+fn Trial.with_initial_lives(
   machine: Memory,
   reserves: [Memory],
-  first_samples: [Memory],
+  initial_lives: [Memory],
   pins: Pins = Pins(),
 ) -> Trial {
   var balanced = List.filled_by(reserves.size, heap => {
     ModelHeap {
       reserve: reserves[heap],
       pin: pins.of(heap).map(pin => Int(pin)),
-      first_sample: first_samples[heap],
+      initial_live: initial_lives[heap],
     }
   })
 
@@ -47,7 +47,7 @@ fn Trial.with_first_samples(
   if missing <= 0 { model.rebalance(edit balanced, machine, 0) }
   Trial {
     machine,
-    replay: Replay(machine, reserves, first_samples, chosen: 1.5, start: 0, pins),
+    replay: Replay(machine, reserves, initial_lives, chosen: 1.5, start: 0, pins),
     parsers: List.filled(reserves.size, Parser()),
     balanced,
     multiplied: reserves.map(reserve => ModelHeap { reserve, limit: reserve }),
@@ -133,7 +133,7 @@ fn random_trial(
     if has_pins and rng.below(2) == 0 { pins.set(heap, rng.below(50 * scale)) }
   }
 
-  var trial = Trial.with_first_samples(rng.below(40 * heap_count * scale), reserves, firsts, pins)
+  var trial = Trial.with_initial_lives(rng.below(40 * heap_count * scale), reserves, firsts, pins)
   for _ in 0..600 {
     time += if rng.below(50) == 0 { 15_000 * rng.below(6) } else { 500 * rng.below(3) }
     heap = rng.below(rng.below(rng.below(heap_count) + 1) + 1)
@@ -291,7 +291,7 @@ test "a shortfall is found even if no heap has filled up" {
 }
 
 test "reserves that don't fit are a shortfall at the start" {
-  expect Replay(99, [50, 50], first_samples: [0, 0], chosen: 2.0, start: 7).balancing.shortfall
+  expect Replay(99, [50, 50], initial_lives: [0, 0], chosen: 2.0, start: 7).balancing.shortfall
     == Shortfall { time: 7, missing: 1, allocation: none, live_sizes: [0, 0] }
 }
 
@@ -303,7 +303,7 @@ fn first_pinned(size: Memory) -> Pins {
 
 test "a pin that's under its reserve, or over the machine, is a shortfall at the start" {
   (pin, missing) = each((49, 1), (51, 1), (1000, 950))
-  replay = Replay(100, [50, 50], first_samples: [0, 0], chosen: 2.0, start: 7, first_pinned(pin))
+  replay = Replay(100, [50, 50], initial_lives: [0, 0], chosen: 2.0, start: 7, first_pinned(pin))
   expect replay.balancing.shortfall
     == Shortfall { time: 7, missing, allocation: none, live_sizes: [0, 0] }
 }
@@ -312,7 +312,7 @@ test "a pin that's under its reserve, or over the machine, is a shortfall at the
 test "the shortfall is whichever kind comes first" {
   (time, heap, missing) = each((4, 0, 1), (5, 0, 1), (6, 1, 2))
   var columns = Columns {}
-  var replay = Replay(100, [0, 0], first_samples: [0, 0], chosen: 2.0, start: 0, first_pinned(30))
+  var replay = Replay(100, [0, 0], initial_lives: [0, 0], chosen: 2.0, start: 0, first_pinned(30))
   runs = [
     add_run(edit columns, [Event { time, usage: Usage { live: 31, allocated: 31 } }]),
     add_run(edit columns, [Event { time: 5, usage: Usage { live: 72, allocated: 72 } }]),

@@ -6,7 +6,7 @@ import ./trace { Event }
 fn verdict_with_pin(pin: Memory) -> Text {
   var pins = Pins()
   pins.set(0, pin)
-  var replay = Replay(1000, [10, 10], first_samples: [0, 0], chosen: 2.0, start: 0, pins)
+  var replay = Replay(1000, [10, 10], initial_lives: [0, 0], chosen: 2.0, start: 0, pins)
   stepping.play(edit replay, 0, Event { time: 1, usage: Usage { live: 290, allocated: 290 } })
   stepping.play(edit replay, 1, Event { time: 2, usage: Usage { live: 600, allocated: 600 } })
   shortfall = replay.balancing.shortfall else return "none"

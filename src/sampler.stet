@@ -15,7 +15,7 @@ pub data Falls { count: Int, first_time: Time }
 
 // What the report has to know of a trace's samples.
 pub data Sampling {
-  first_live: Memory,
+  initial_live: Memory,
   steps_between: Int = 0,  // those that aren't at a sample
   longest_gap: Int = 0,    // in milliseconds, or 0 if there's only one sample
   falls: Falls? = none,
@@ -44,7 +44,7 @@ pub fn Sampler.open(
   checked_to: Size,
 ) -> Sampler {
   sampler = Sampler {
-    sampling: Sampling { first_live: opening.first.usage.live },
+    sampling: Sampling { initial_live: opening.first.usage.live },
     parser: opening.parser,
     offset: opening.offset,
     reached: opening.first,

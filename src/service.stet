@@ -9,7 +9,7 @@ pub const period_milliseconds = 30_000
 pub data Service {
   reserve: Memory,
   pin: Memory? = none,
-  first_sample: Memory = 0,  // its live bytes, or 0 if the trace has no samples
+  initial_live: Memory = 0,  // the live bytes at its first sample, or 0 if the trace has no samples
   usage: Usage = Usage {},
   allocated_before_last_period: Traffic = 0,
   allocated_before_this_period: Traffic = 0,
@@ -21,7 +21,7 @@ pub fn Service.recently_allocated(self) -> Traffic {
 
 // How much of this running total counts in a rate. A first sample's bytes are in the total once
 // it's played, since they take room, but they were allocated before the trace began.
-pub fn Service.counted(self, allocated: Traffic) -> Traffic { max(allocated - @first_sample, 0) }
+pub fn Service.counted(self, allocated: Traffic) -> Traffic { max(allocated - @initial_live, 0) }
 
 // `allocated` is all that the service had allocated when the period began.
 pub fn Service.begin_period(edit self, allocated: Traffic) {
@@ -64,7 +64,7 @@ test "an allocation counts in its own period and the next" {
 }
 
 test "a first sample counts in no period, whichever it comes in" {
-  var service = Service { reserve: 0, first_sample: 100 }
+  var service = Service { reserve: 0, initial_live: 100 }
   for _ in 0..each(0..3) { service.begin_period(0) }
   expect service.recently_allocated() == 0
 

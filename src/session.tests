@@ -24,7 +24,7 @@ const small = Sizes { job: 300, least_piece: 20, checked_first: 0 }
 fn outcome_on_cores(inputs: [Input], machine: Memory, core_count: Size) -> plain.Outcome {
   feeds = Feeds.open(inputs, small)
   start =
-    Replay(machine, feeds.reserves(fallback: 10), feeds.first_samples(), chosen: 2.0, feeds.start())
+    Replay(machine, feeds.reserves(fallback: 10), feeds.initial_lives(), chosen: 2.0, feeds.start())
   with Moves = MoveLog { moves: plain.moves_of(start.balancing) } {
     crew = Crew { core_count, looks_before_sleep: 2 }
     (replay, _) = simulate(only: [], () => {
@@ -52,9 +52,9 @@ test "any number of cores get the plain program's answer for sampled traces too"
     List.filled_by(1 + rng.below(4), _ => random_traces.random_trace(edit rng, 100, most: 80))
   inputs = inputs_of(traces.map(each => each.text), piped: each<List<Int>>([], [0]))
   (machine, reserves) = (200 << rng.below(5), List.filled(traces.size, Memory(10)))
-  (events, first_samples) = (traces.map(each => each.events), traces.map(each => each.first_sample))
+  (events, initial_lives) = (traces.map(each => each.events), traces.map(each => each.initial_live))
   expect outcome_on_cores(inputs, machine, core_count: 1 + rng.below(4))
-    == plain.play(machine, reserves, 2.0, events, first_samples)
+    == plain.play(machine, reserves, 2.0, events, initial_lives)
 }
 
 test "a bad line stops every core" {
@@ -71,7 +71,7 @@ test "a handover that can't be listed stops every core" {
   inputs = inputs_of([List.filled_by(200, time => "{time} alloc 400\n{time} free 400\n").join("")])
   feeds = Feeds.open(inputs, small)
   start =
-    Replay(1000, feeds.reserves(fallback: 10), feeds.first_samples(), chosen: 2.0, feeds.start())
+    Replay(1000, feeds.reserves(fallback: 10), feeds.initial_lives(), chosen: 2.0, feeds.start())
   expect simulate(only: [], () => {
     play(inputs, feeds, start, Crew { core_count: 3, looks_before_sleep: 2 }, moved => {
       if moved.now > 100 { fail Lost {} }
