@@ -2,33 +2,34 @@
 import ./balancing { Balancing }
 import ./collector { Collector }
 import ./course { Course }
-import ./pins { overflow, overflow_of }
 import ./replay { Replay }
 import ./service { Service }
+import ./settings { Settings, overflow_of }
 import ./share { Demand }
 import ./units { Cost, Memory, kibibyte, mebibyte }
 
 // What the replay found out about one heap.
 pub data Profile {
+  settings: Settings,
   peak_live: Memory,
-  reserve: Memory,
-  pin: Memory? = none,
   allocated: units.Traffic,  // apart from a first sample
   collection_cost: Cost,     // of one at its peak
   bytes_per_second: i128,    // the speed of its collections
 }
 
 // How much larger the heap's pin would have to be, to cover its peak and its reserve.
-pub fn Profile.overflow(self) -> Int { overflow(@pin, @peak_live + @reserve) }
+pub fn Profile.overflow(self) -> Int { @settings.overflow(@peak_live) }
 
 pub fn profiles(replay: Replay) -> List<Profile> {
   claim result.size == replay.course.reserves.size
   claim every i, heap in result {
     heap.peak_live == replay.course.peaks[i].live
-      and heap.reserve == replay.course.reserves[i]
-      and heap.pin == replay.course.pins.of(i)
-      and heap.allocated
-        == max(replay.course.usages[i].allocated - replay.balancing.services[i].initial_live, 0)
+      and heap.settings.reserve == replay.course.reserves[i]
+      and heap.settings.pin == replay.course.pins.of(i)
+      and heap.allocated == max(
+        replay.course.usages[i].allocated - replay.balancing.services[i].settings.initial_live,
+        0,
+      )
   }
 
   // The cost comes from the trace alone, and not from the collections that the replay made.
@@ -43,9 +44,8 @@ pub fn profiles(replay: Replay) -> List<Profile> {
     if collector.collections == 0 { collector.collect(replay.course.peaks[i]) }
 
     Profile {
+      settings: Settings { reserve: replay.course.reserves[i], pin: replay.course.pins.of(i) },
       peak_live: replay.course.peaks[i].live,
-      reserve: replay.course.reserves[i],
-      pin: replay.course.pins.of(i),
       allocated: replay.balancing.services[i].counted(replay.course.usages[i].allocated),
       collection_cost: replay.course.peaks[i].collection_cost(),
       bytes_per_second: collector.bytes_traced.mul_div(1_000_000_000, collector.work, :floor)
@@ -87,7 +87,7 @@ pub fn suggest(replay: Replay) -> Suggestion {
   if steady_limits(replay.course.machine, heaps) is some(limits) { return :steady(limits) }
 
   var peaks: i128 = 0
-  for heap in heaps { peaks += heap.pin else (heap.peak_live + heap.reserve) }
+  for heap in heaps { peaks += heap.settings.need(heap.peak_live) }
 
   :closing(closing_limits(replay.balancing), peaks - replay.course.machine)
 }
@@ -100,11 +100,11 @@ spec fn peak_minimum(course: Course, heap: Int) -> Int {
 fn leaves_reserves(limits: [Memory], services: [Service]) -> Bool {
   claim result
     == (limits.size == services.size
-      and every i, each in services { limits[i] >= each.usage.live + each.reserve })
+      and every i, each in services { limits[i] >= each.usage.live + each.settings.reserve })
 
   if limits.size != services.size { return false }
   for i, each in services {
-    if limits[i] < each.usage.live + each.reserve { return false }
+    if limits[i] < each.usage.live + each.settings.reserve { return false }
   }
 
   true
@@ -112,7 +112,7 @@ fn leaves_reserves(limits: [Memory], services: [Service]) -> Bool {
 
 spec fn keeps_pins(limits: [Memory], services: [Service]) -> Bool {
   limits.size == services.size
-    and every i, each in services { each.pin is none or each.pin == limits[i] }
+    and every i, each in services { each.settings.pin is none or each.settings.pin == limits[i] }
 }
 
 // If the balancer's last limits leave every reserve, these are the same but for safe rounding.
@@ -133,16 +133,19 @@ spec fn starts_afresh_if_it_must(limits: [Memory], balancing: Balancing) -> Bool
 // in this period and the last apart from a first sample, and what a collection would cost now.
 spec fn are_fresh_shares(limits: [Memory], machine: Memory, services: [Service]) -> Bool {
   demands = services.map(each => Demand {
-    minimum: each.pin else (each.usage.live + each.reserve),
-    weight: if each.pin is not none {
+    minimum: each.settings.pin else (each.usage.live + each.settings.reserve),
+    weight: if each.settings.pin is not none {
       0
     } else {
       share.weight_of(
-        max(each.usage.allocated - max(each.allocated_before_last_period, each.initial_live), 0),
+        max(
+          each.usage.allocated - max(each.allocated_before_last_period, each.settings.initial_live),
+          0,
+        ),
         each.usage.collection_cost(),
       )
     },
-    is_pinned: each.pin is not none,
+    is_pinned: each.settings.pin is not none,
   })
 
   share.divide(machine, demands) is some(exact)
@@ -153,7 +156,7 @@ spec fn are_fresh_shares(limits: [Memory], machine: Memory, services: [Service])
 // Each heap has at least its measured live size plus its reserve, and all that it occupies.
 spec fn covers_minimums(limits: [Memory], balancing: Balancing) -> Bool {
   limits.size == balancing.services.size and every i, limit in limits {
-    limit >= balancing.balancer.collectors[i].measured.live + balancing.services[i].reserve
+    limit >= balancing.balancer.collectors[i].measured.live + balancing.services[i].settings.reserve
       and limit >= balancing.balancer.collectors[i].occupied(balancing.services[i].usage)
   }
 }
@@ -163,43 +166,48 @@ spec fn covers_minimums(limits: [Memory], balancing: Balancing) -> Bool {
 // shortfall, and that's checked.
 fn steady_limits(machine: Memory, heaps: [Profile]) -> List<Memory>? {
   require heaps.all(heap => heap.overflow() == 0)
-  spec spare = machine - heaps.sum(heap => heap.pin else (heap.peak_live + heap.reserve))
+  spec spare =
+    machine - heaps.sum(heap => heap.settings.pin else (heap.peak_live + heap.settings.reserve))
   claim (result is none) == (spare < 0)
   claim if result is some(limits) {
     limits.size == heaps.size
       and limits.sum() <= machine
-      and (every i in 0..heaps.size { limits[i] >= heaps[i].peak_live + heaps[i].reserve })
-      and every i, heap in heaps { heap.pin is none or heap.pin == limits[i] }
+      and (every i in 0..heaps.size { limits[i] >= heaps[i].peak_live + heaps[i].settings.reserve })
+      and every i, heap in heaps { heap.settings.pin is none or heap.settings.pin == limits[i] }
   }
 
   // Each other limit is its minimum plus its square-root share, less up to 1% for rounding.
   spec all_weights = heaps.sum(heap => {
-    if heap.pin is none { share.weight_of(heap.allocated, heap.collection_cost) } else { 0 }
+    if heap.settings.pin is none {
+      share.weight_of(heap.allocated, heap.collection_cost)
+    } else {
+      0
+    }
   })
 
   claim if result is some(limits) and all_weights > 0 {
     every i, heap in heaps {
-      heap.pin is not none
+      heap.settings.pin is not none
         or is_rounded_from(
           limits[i],
           heap.peak_live
-            + heap.reserve
+            + heap.settings.reserve
             + spare * share.weight_of(heap.allocated, heap.collection_cost) / all_weights,
         )
     }
   }
 
-  spec sharers = heaps.count(heap => heap.pin is none)
+  spec sharers = heaps.count(heap => heap.settings.pin is none)
   claim if result is some(limits) and all_weights == 0 {
     every i, heap in heaps {
-      heap.pin is not none
-        or is_rounded_from(limits[i], heap.peak_live + heap.reserve + spare / sharers)
+      heap.settings.pin is not none
+        or is_rounded_from(limits[i], heap.peak_live + heap.settings.reserve + spare / sharers)
     }
   }
 
   demands = heaps.map(heap => {
     weight = share.weight_of(heap.allocated, heap.collection_cost)
-    Demand(heap.peak_live + heap.reserve, weight, heap.pin)
+    Demand(heap.settings, heap.peak_live, weight)
   })
 
   prove machine - demands.sum(demand => demand.minimum) == spare
@@ -229,17 +237,14 @@ fn closing_limits(balancing: Balancing) -> List<Memory> {
   List.filled_by(services.size, i => {
     live = max(services[i].usage.live, balancer.collectors[i].measured.live)
     occupied = balancer.collectors[i].occupied(services[i].usage)
-    rounded(
-      balancer.ledger.limits[i],
-      services[i].pin else max(live + services[i].reserve, occupied),
-    )
+    rounded(balancer.ledger.limits[i], max(services[i].settings.need(live), occupied))
   })
 }
 
 // What the square-root rule would give if every heap were collected now.
 fn limits_after_collecting(machine: Memory, services: [Service]) -> List<Memory> {
   proved require every each in services {
-    overflow_of(each.pin, each.usage.live + each.reserve) == 0
+    overflow_of(each.settings.pin, each.usage.live + each.settings.reserve) == 0
   }
 
   claim result.sum() <= machine
@@ -249,7 +254,7 @@ fn limits_after_collecting(machine: Memory, services: [Service]) -> List<Memory>
 
   demands = services.map(each => {
     weight = share.weight_of(each.recently_allocated(), each.usage.collection_cost())
-    Demand(each.usage.live + each.reserve, weight, each.pin)
+    Demand(each.settings, each.usage.live, weight)
   })
 
   rounded_shares(machine, demands) else panic("there was no shortfall, so the real live sizes fit")

@@ -4,7 +4,13 @@ import ./stepping
 import ./trace { Event }
 
 fn profile(peak_live: Memory, allocated: Memory) -> Profile {
-  Profile { peak_live, reserve: 10, allocated, collection_cost: 1_000_000, bytes_per_second: 0 }
+  Profile {
+    settings: Settings { reserve: 10 },
+    peak_live,
+    allocated,
+    collection_cost: 1_000_000,
+    bytes_per_second: 0,
+  }
 }
 
 test "steady limits cover the peaks, and share the rest by the square root" {
@@ -37,15 +43,15 @@ test "a profile has the real peak and its cost, and the speed of the real collec
 
   expect profiles(replay) == [
     Profile {
+      settings: Settings { reserve: 0 },
       peak_live: 9000,
-      reserve: 0,
       allocated: 11_000,
       collection_cost: 1_000_000 + 2 * 25 + 9000 / 4,
       bytes_per_second: 8000 * 1_000_000_000 / (1_001_525 + 1_000_525),
     },
     Profile {
+      settings: Settings { reserve: 0 },
       peak_live: 0,
-      reserve: 0,
       allocated: 0,
       collection_cost: 1_000_000,
       bytes_per_second: 0,
@@ -100,7 +106,10 @@ test "a first sample takes room, but earns no spare memory" {
 test "steady limits count a pinned heap as its pin, and divide the rest among the others" {
   heaps = [
     profile(peak_live: 90, allocated: 900),
-    Profile { ..profile(peak_live: 20, allocated: 9000), pin: 300 },
+    Profile {
+      ..profile(peak_live: 20, allocated: 9000),
+      settings: Settings { reserve: 10, pin: 300 },
+    },
     profile(peak_live: 490, allocated: 100),
   ]
 

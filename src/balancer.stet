@@ -2,9 +2,9 @@
 import ./collector { Collector }
 import ./handover
 import ./ledger { Ledger }
-import ./pins { overflow_of }
 import ./recheck { Rechecks }
 import ./service { Service, are_same_or_collected }
+import ./settings { overflow_of }
 import ./share { Demand }
 import ./units { Memory }
 
@@ -37,13 +37,15 @@ pub fn Balancer.rebalance(edit self, services: [Service]) -> i128? {
   // No heap is squeezed below its minimum, or loses memory that it occupies.
   claim if result is none {
     every i in 0..services.size {
-      @ledger.limits[i] >= @collectors[i].measured.live + services[i].reserve
+      @ledger.limits[i] >= @collectors[i].measured.live + services[i].settings.reserve
         and @ledger.limits[i] >= @collectors[i].occupied(services[i].usage)
     }
   }
 
   claim if result is none {
-    every i, each in services { each.pin is none or each.pin == @ledger.limits[i] }
+    every i, each in services {
+      each.settings.pin is none or each.settings.pin == @ledger.limits[i]
+    }
   }
 
   // A heap only ever comes to occupy less by being collected as it really is, and at most once.
@@ -62,14 +64,15 @@ pub fn Balancer.rebalance(edit self, services: [Service]) -> i128? {
 
   var needed: i128 = 0, over_pins: i128 = 0
   for service in services {
-    minimum = service.usage.live + service.reserve
-    needed += service.pin else minimum
-    over_pins += pins.overflow(service.pin, minimum)
+    needed += service.settings.need(service.usage.live)
+    over_pins += service.settings.overflow(service.usage.live)
   }
 
   lacking = max(needed - @ledger.machine, 0) + over_pins
   if lacking > 0 { return lacking }
-  prove every each in services { overflow_of(each.pin, each.usage.live + each.reserve) == 0 }
+  prove every each in services {
+    overflow_of(each.settings.pin, each.usage.live + each.settings.reserve) == 0
+  }
 
   @rechecks.collect_overdue(edit @collectors, services)
   _ = collect_overfull(edit @collectors, services, @ledger.limits)
@@ -96,18 +99,18 @@ pub fn Balancer.rebalance(edit self, services: [Service]) -> i128? {
 
 // The pins, and the other heaps' real live sizes and reserves.
 pub spec fn total_need(services: [Service]) -> Int {
-  services.sum(each => each.pin else (each.usage.live + each.reserve))
+  services.sum(each => each.settings.pin else (each.usage.live + each.settings.reserve))
 }
 
 pub spec fn total_overflow(services: [Service]) -> Int {
-  services.sum(each => overflow_of(each.pin, each.usage.live + each.reserve))
+  services.sum(each => overflow_of(each.settings.pin, each.usage.live + each.settings.reserve))
 }
 
 // No old measurement is over a pin. There would have been a shortfall when it was made.
 pub spec fn are_measured_within_pins(collectors: [Collector], services: [Service]) -> Bool {
   collectors.size == services.size and every i, each in services {
     collectors[i].measured == each.usage
-      or overflow_of(each.pin, collectors[i].measured.live + each.reserve) == 0
+      or overflow_of(each.settings.pin, collectors[i].measured.live + each.settings.reserve) == 0
   }
 }
 
@@ -116,16 +119,16 @@ fn demands(collectors: [Collector], services: [Service]) -> List<Demand> {
   claim result.size == services.size
   claim every i in 0..services.size {
     result[i] == Demand(
-      collectors[i].measured.live + services[i].reserve,
+      services[i].settings,
+      collectors[i].measured.live,
       share.weight_of(services[i].recently_allocated(), collectors[i].measured.collection_cost()),
-      services[i].pin,
     )
   }
 
   List.filled_by(services.size, i => {
     measured = collectors[i].measured
     weight = share.weight_of(services[i].recently_allocated(), measured.collection_cost())
-    Demand(measured.live + services[i].reserve, weight, services[i].pin)
+    Demand(services[i].settings, measured.live, weight)
   })
 }
 
@@ -187,7 +190,9 @@ spec fn outdated_count(collectors: [Collector], services: [Service]) -> Int {
 proof fn some_heap_is_outdated(collectors: [Collector], services: [Service], wanted: [Demand]) {
   require collectors.size == services.size, wanted.size == services.size
   require every i in 0..services.size {
-    wanted[i].minimum == (services[i].pin else (collectors[i].measured.live + services[i].reserve))
+    wanted[i].minimum
+      == (services[i].settings.pin
+        else (collectors[i].measured.live + services[i].settings.reserve))
   }
 
   require wanted.sum(each => each.minimum) > total_need(services)

@@ -1,11 +1,16 @@
 import ./collector { Usage }
+import ./settings { Settings }
 
 // Two services with a reserve of 10 bytes each, on a machine of 1,000.
 type Pair { balancer: Balancer, services: List<Service> }
 
 fn Pair.new(first_pin: Memory? = none) -> Pair {
-  var pair = Pair { balancer: Balancer(1000, 2), services: List.filled(2, Service { reserve: 10 }) }
-  pair.services[0].pin = first_pin
+  var pair = Pair {
+    balancer: Balancer(1000, 2),
+    services: List.filled(2, Service { settings: Settings { reserve: 10 } }),
+  }
+
+  pair.services[0].settings.pin = first_pin
   expect pair.rebalance() is none
   pair
 }

@@ -3,8 +3,9 @@ import ./balancer { Balancer, are_measured_within_pins }
 import ./merge { Stop }
 import ./moment { is_just_after }
 import ./need { Stretch, missing_after, overflow_at }
-import ./pins { Pins, overflow_of }
+import ./pins { Pins }
 import ./service { Service, period_milliseconds }
+import ./settings { Settings, overflow_of }
 import ./units { Memory, Time }
 import ./window { Place, Window, series_of }
 
@@ -32,7 +33,8 @@ pub type Balancing {
   // and all that the heap occupies.
   claim if @shortfall is none {
     every heap, each in @services {
-      @balancer.ledger.limits[heap] >= @balancer.collectors[heap].measured.live + each.reserve
+      @balancer.ledger.limits[heap]
+          >= @balancer.collectors[heap].measured.live + each.settings.reserve
         and has_room(@balancer, heap, each.usage.allocated)
     }
   }
@@ -40,8 +42,8 @@ pub type Balancing {
   // And a pinned heap's limit is its pin, which covers its real live size plus its reserve.
   claim if @shortfall is none {
     every heap, each in @services {
-      (each.pin is none or each.pin == @balancer.ledger.limits[heap])
-        and overflow_of(each.pin, each.usage.live + each.reserve) == 0
+      (each.settings.pin is none or each.settings.pin == @balancer.ledger.limits[heap])
+        and overflow_of(each.settings.pin, each.usage.live + each.settings.reserve) == 0
     }
   }
 
@@ -66,7 +68,13 @@ pub fn Balancing.new(
   }
 
   services = List.filled_by(reserves.size, heap => {
-    Service { reserve: reserves[heap], pin: pins.of(heap), initial_live: initial_lives[heap] }
+    Service {
+      settings: Settings {
+        reserve: reserves[heap],
+        pin: pins.of(heap),
+        initial_live: initial_lives[heap],
+      },
+    }
   })
 
   var balancer = Balancer(machine, reserves.size)
@@ -76,7 +84,7 @@ pub fn Balancing.new(
 
 spec fn has_settings(services: [Service], reserves: [Memory], pins: Pins) -> Bool {
   services.size == reserves.size and every heap, each in services {
-    each.reserve == reserves[heap] and each.pin == pins.of(heap)
+    each.settings.reserve == reserves[heap] and each.settings.pin == pins.of(heap)
   }
 }
 
@@ -142,7 +150,11 @@ fn Balancing.is_continued_by(self, stretch: Stretch) -> Bool {
   if @shortfall is not none { return stretch.fit is :fell_short_before }
   if stretch.fit is :fell_short_before or windows.size != @services.size { return false }
   for heap, each in @services {
-    if each.reserve != stretch.reserves[heap] or each.pin != stretch.pins.of(heap) { return false }
+    if each.settings.reserve != stretch.reserves[heap]
+        or each.settings.pin != stretch.pins.of(heap) {
+      return false
+    }
+
     if each.usage != windows[heap].usage(0) { return false }
   }
 
@@ -196,8 +208,10 @@ spec fn are_within_pins(
   except: Size?,
 ) -> Bool {
   windows.size == services.size and rows.size == services.size and every heap, each in services {
-    overflow_of(each.pin, windows[heap].live_at(rows[heap] - Int(heap == except)) + each.reserve)
-      == 0
+    overflow_of(
+      each.settings.pin,
+      windows[heap].live_at(rows[heap] - Int(heap == except)) + each.settings.reserve,
+    ) == 0
   }
 }
 
@@ -270,8 +284,7 @@ inline fn Balancing.pass_events(edit self, windows: [Window], rows: [Size], stop
   proved require are_within_pins(@services, windows, rows, except: stop_before)
   claim self == Balancing { ..old self, services: @services }
   claim every heap, each in @services {
-    each.reserve == (old @services)[heap].reserve
-      and each.pin == (old @services)[heap].pin
+    each.settings == (old @services)[heap].settings
       and is_at_row(each, windows[heap], rows[heap] - Int(heap == stop_before))
   }
 
@@ -335,9 +348,7 @@ proof fn need_is_theirs(
 fn Balancing.pass_periods(edit self, windows: [Window], time: Int) {
   claim @balancer == old @balancer and @shortfall == old @shortfall and @now == old @now
   claim every heap, each in @services {
-    each.reserve == (old @services)[heap].reserve
-      and each.pin == (old @services)[heap].pin
-      and each.usage == (old @services)[heap].usage
+    each.settings == (old @services)[heap].settings and each.usage == (old @services)[heap].usage
   }
 
   periods_behind = (time - @period_end) / period_milliseconds

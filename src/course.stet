@@ -4,7 +4,8 @@ import ./merge { Stop, Walk }
 import ./moment
 import ./need { Fit, Stretch, minimum_after, need_after, never_needs_more }
 import ./peak
-import ./pins { Pins, overflow }
+import ./pins { Pins }
+import ./settings { Settings }
 import ./units { Memory, Time }
 import ./window { Window }
 
@@ -42,7 +43,7 @@ pub fn Course.new(machine: Memory, reserves: [Memory], start: Time, pins: Pins =
   for heap, reserve in reserves {
     needed += reserve
     with_pins += pins.of(heap) else reserve
-    over_pins += overflow(pins.of(heap), reserve)
+    over_pins += Settings { reserve, pin: pins.of(heap) }.overflow(0)
   }
 
   Course {
@@ -233,7 +234,8 @@ fn first_over_pin(windows: [Window], reserves: [Memory], pins: Pins) -> Stop? {
 
   var has_peak_over = false
   for heap, each in windows {
-    if overflow(pins.of(heap), each.peak.live + reserves[heap]) > 0 { has_peak_over = true }
+    settings = Settings { reserve: reserves[heap], pin: pins.of(heap) }
+    if settings.overflow(each.peak.live) > 0 { has_peak_over = true }
   }
 
   if not has_peak_over { return none }
@@ -248,8 +250,9 @@ fn first_over_pin(windows: [Window], reserves: [Memory], pins: Pins) -> Stop? {
     }
 
     heap = (try walk.next()).heap
-    minimum = windows[heap].usage(walk.rows[heap]).live + reserves[heap]
-    if overflow(pins.of(heap), minimum) > 0 { return Stop { heap, rows: walk.rows } }
+    live = windows[heap].usage(walk.rows[heap]).live
+    settings = Settings { reserve: reserves[heap], pin: pins.of(heap) }
+    if settings.overflow(live) > 0 { return Stop { heap, rows: walk.rows } }
   }
 }
 

@@ -1,10 +1,11 @@
 import ./collector { Usage }
 import ./service { Service }
+import ./settings { Settings }
 import ./stepping
 import ./trace { Event }
 
 fn service_at(live: Memory, allocated: Memory) -> Service {
-  Service { reserve: 10, usage: Usage { live, objects: 1, allocated } }
+  Service { settings: Settings { reserve: 10 }, usage: Usage { live, objects: 1, allocated } }
 }
 
 // Plays one event, which brings the heap to the service's usage.
@@ -12,7 +13,7 @@ fn FixedPolicy.make_room(edit self, heap: Size, service: Service) {
   var policies: List<FixedPolicy> = [self]
   before = @collectors.map(each => each.measured)
   stepping.with_event(before, heap, Event { usage: service.usage }, windows => {
-    play(edit policies, windows, List.filled(windows.size, service.reserve))
+    play(edit policies, windows, List.filled(windows.size, service.settings.reserve))
   })
 
   self = copy policies[0]

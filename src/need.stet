@@ -1,7 +1,8 @@
 // What it means for the minimums to fit the machine, in terms of the traces and the pins alone.
 import ./merge { Stop }
 import ./moment { Series, comes_before, is_event, rise_after, row_after }
-import ./pins { Pins, overflow_of }
+import ./pins { Pins }
+import ./settings { overflow_of }
 import ./units { Memory }
 import ./window { Window, are_unpinned_sizes }
 

@@ -10,6 +10,7 @@ import ./ledger { Move }
 import ./pins { Pins }
 import ./replay { Replay }
 import ./service { Service }
+import ./settings { Settings }
 import ./trace { BadLine, Event, Parser }
 import ./units { Memory, Time }
 
@@ -91,9 +92,9 @@ pub fn play(
 ) -> Outcome {
   events = merged(traces)
   start = events[0].1.time
-  var services = reserves.map(reserve => Service { reserve })
-  for heap, bytes in initial_lives { services[heap].initial_live = bytes }
-  for heap, edit service in services { service.pin = pins.of(heap) }
+  var services = reserves.map(reserve => Service { settings: Settings { reserve } })
+  for heap, bytes in initial_lives { services[heap].settings.initial_live = bytes }
+  for heap, edit service in services { service.settings.pin = pins.of(heap) }
   var balancer = Balancer(machine, services.size), period_end = start + 30_000
   var outcome = Outcome {
     now: start,
@@ -123,7 +124,7 @@ pub fn play(
 
     allocation = Allocation { heap, bytes: event.usage.allocated - services[heap].usage.allocated }
     services[heap].usage = event.usage
-    need = services.sum(service => service.usage.live + service.reserve)
+    need = services.sum(service => service.usage.live + service.settings.reserve)
     if event.usage.live > outcome.peaks[heap].live { outcome.peaks[heap] = event.usage }
     if need > outcome.peak_need.bytes {
       outcome.peak_need = PeakNeed { time: event.time, bytes: need }
@@ -137,7 +138,9 @@ pub fn play(
     if outcome.shortfall is not none { continue }
 
     fits = with_pins <= machine
-      and services.all(each => each.usage.live + each.reserve <= (each.pin else machine))
+      and services.all(
+        each => each.usage.live + each.settings.reserve <= (each.settings.pin else machine)
+      )
     if fits {
       for edit policy in outcome.policies { policy.make_room(heap, services) }
     }
@@ -151,7 +154,7 @@ pub fn play(
 }
 
 fn need_with_pins(services: [Service]) -> Int {
-  services.sum(each => each.pin else (each.usage.live + each.reserve))
+  services.sum(each => each.settings.pin else (each.usage.live + each.settings.reserve))
 }
 
 fn Outcome.rebalance(
@@ -169,7 +172,7 @@ fn Outcome.rebalance(
 }
 
 fn Policy.limit(self, heap: Size, services: [Service]) -> Int {
-  fixed.limit_for(@multiple, @collectors[heap].measured.live, services[heap].reserve)
+  fixed.limit_for(@multiple, @collectors[heap].measured.live, services[heap].settings.reserve)
 }
 
 fn Policy.make_room(edit self, heap: Size, services: [Service]) {

@@ -70,7 +70,13 @@ fn measurements_section(replay: Replay, profiles: [Profile], names: [Text]) -> T
     }
 
     speed = "{rough_size(profile.bytes_per_second)}/s"
-    rows.push([names[i], rough_size(profile.peak_live), rough_size(profile.reserve), rate, speed])
+    rows.push([
+      names[i],
+      rough_size(profile.peak_live),
+      rough_size(profile.settings.reserve),
+      rate,
+      speed,
+    ])
   }
 
   "Measurements\n" + columns(rows)
@@ -125,7 +131,7 @@ fn remedy(replay: Replay, profiles: [Profile], names: [Text]) -> Text {
   var changes = List<Text>(), extra = replay.course.peak_with_pins.bytes - replay.course.machine
   for i, heap in profiles {
     if heap.overflow() == 0 { continue }
-    changes.push("{names[i]} pinned at {size_in_full(heap.peak_live + heap.reserve)}")
+    changes.push("{names[i]} pinned at {size_in_full(heap.peak_live + heap.settings.reserve)}")
     extra += heap.overflow()
   }
 

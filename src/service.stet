@@ -1,15 +1,14 @@
 // One service, at the point that the replay has reached.
 import ./collector { Collector, Usage }
-import ./units { Memory, Traffic }
+import ./settings { Settings }
+import ./units { Traffic }
 
 // Allocation rates are measured over the current period and the one before it. All services share
 // the same periods, so their counts compare as their rates do.
 pub const period_milliseconds = 30_000
 
 pub data Service {
-  reserve: Memory,
-  pin: Memory? = none,
-  initial_live: Memory = 0,  // the live bytes at its first sample, or 0 if the trace has no samples
+  settings: Settings,
   usage: Usage = Usage {},
   allocated_before_last_period: Traffic = 0,
   allocated_before_this_period: Traffic = 0,
@@ -21,7 +20,9 @@ pub fn Service.recently_allocated(self) -> Traffic {
 
 // How much of this running total counts in a rate. A first sample's bytes are in the total once
 // it's played, since they take room, but they were allocated before the trace began.
-pub fn Service.counted(self, allocated: Traffic) -> Traffic { max(allocated - @initial_live, 0) }
+pub fn Service.counted(self, allocated: Traffic) -> Traffic {
+  max(allocated - @settings.initial_live, 0)
+}
 
 // `allocated` is all that the service had allocated when the period began.
 pub fn Service.begin_period(edit self, allocated: Traffic) {
@@ -49,7 +50,7 @@ spec fn is_collected_once(before: Collector, after: Collector, usage: Usage) -> 
 }
 
 test "an allocation counts in its own period and the next" {
-  var service = Service { reserve: 0 }
+  var service = Service { settings: Settings { reserve: 0 } }
   service.begin_period(100)
   service.usage.allocated = 130
   expect service.recently_allocated() == 130
@@ -64,7 +65,7 @@ test "an allocation counts in its own period and the next" {
 }
 
 test "a first sample counts in no period, whichever it comes in" {
-  var service = Service { reserve: 0, initial_live: 100 }
+  var service = Service { settings: Settings { reserve: 0, initial_live: 100 } }
   for _ in 0..each(0..3) { service.begin_period(0) }
   expect service.recently_allocated() == 0
 

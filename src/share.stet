@@ -4,6 +4,7 @@
 // g / h times a second. If a collection costs c, its work is g * c / h. For a given amount of room
 // among all heaps, the total work is least when each h is in proportion to the square root of g *
 // c.
+import ./settings { Settings }
 import ./units { Cost, Memory, Traffic }
 
 pub type Weight = Int where 0 <= it <= 1 << 58
@@ -13,12 +14,13 @@ pub data Demand { minimum: Int, weight: Weight, is_pinned: Bool = false }
   where 0 <= minimum <= 2 * units.max_bytes, not is_pinned or weight == 0
 
 // A pinned heap asks for its pin in place of its minimum, and for nothing more.
-pub fn Demand.new(minimum: Int, weight: Weight, pin: Memory?) -> Demand {
-  claim result.minimum == (pin else minimum) and result.is_pinned == (pin is not none)
-  claim result.weight == if pin is none { weight } else { 0 }
+pub fn Demand.new(settings: Settings, live: Memory, weight: Weight) -> Demand {
+  claim result.minimum == (settings.pin else (live + settings.reserve))
+    and result.is_pinned == (settings.pin is not none)
+  claim result.weight == if settings.pin is none { weight } else { 0 }
 
-  size = pin else return Demand { minimum, weight }
-  Demand { minimum: size, weight: 0, is_pinned: true }
+  is_pinned = settings.pin is not none
+  Demand { minimum: settings.need(live), weight: if is_pinned { 0 } else { weight }, is_pinned }
 }
 
 // Only proportions matter, so the bytes allocated stand for the rate, as long as they're counted

@@ -20,14 +20,17 @@ test "an idle heap gets its minimum, unless all are idle" {
 }
 
 test "a pinned heap gets its pin, and the others divide the rest as they would without it" {
-  pinned = Demand(minimum: 10, weight: 1000, pin: 300)
+  pinned = Demand(Settings { reserve: 0, pin: 300 }, live: 10, weight: 1000)
   expect divide(730, demands_of([(10, 1), (20, 3)]) + [pinned]) == [110, 320, 300]
   expect divide(730, demands_of([(10, 0), (20, 0)]) + [pinned]) == [210, 220, 300]
   expect divide(329, demands_of([(10, 1), (20, 3)]) + [pinned]) is none
 }
 
 test "if every heap is pinned, the rest goes unused" {
-  demands = [Demand(minimum: 10, weight: 5, pin: 300), Demand(minimum: 0, weight: 0, pin: 0)]
+  demands = [
+    Demand(Settings { reserve: 0, pin: 300 }, live: 10, weight: 5),
+    Demand(Settings { reserve: 0, pin: 0 }, live: 0, weight: 0),
+  ]
   expect divide(1000, demands) == [300, 0]
 }
 
