@@ -21,11 +21,10 @@ pub data Profile {
 pub fn Profile.overflow(self) -> Int { @settings.overflow(@peak_live) }
 
 pub fn profiles(replay: Replay) -> List<Profile> {
-  claim result.size == replay.course.reserves.size
+  claim result.size == replay.course.settings.size
   claim every i, heap in result {
     heap.peak_live == replay.course.peaks[i].live
-      and heap.settings.reserve == replay.course.reserves[i]
-      and heap.settings.pin == replay.course.pins.of(i)
+      and heap.settings == replay.course.settings[i]
       and heap.allocated == max(
         replay.course.usages[i].allocated - replay.balancing.services[i].settings.initial_live,
         0,
@@ -37,14 +36,14 @@ pub fn profiles(replay: Replay) -> List<Profile> {
     heap.collection_cost == replay.course.peaks[i].collection_cost()
   }
 
-  List.filled_by(replay.course.reserves.size, i => {
+  List.filled_by(replay.course.settings.size, i => {
     // A heap that was never collected gets its speed from a trial at its peak, which isn't counted
     // as work.
     var collector: Collector = copy replay.balancing.balancer.collectors[i]
     if collector.collections == 0 { collector.collect(replay.course.peaks[i]) }
 
     Profile {
-      settings: Settings { reserve: replay.course.reserves[i], pin: replay.course.pins.of(i) },
+      settings: replay.course.settings[i],
       peak_live: replay.course.peaks[i].live,
       allocated: replay.balancing.services[i].counted(replay.course.usages[i].allocated),
       collection_cost: replay.course.peaks[i].collection_cost(),
@@ -62,13 +61,15 @@ pub fn suggest(replay: Replay) -> Suggestion {
   require replay.balancing.shortfall is none
   require replay.balancing.balancer.ledger.machine == replay.course.machine
   spec course = replay.course
-  spec all_peaks =
-    range_list(0, course.reserves.size).sum(i => course.pins.of(i) else peak_minimum(course, i))
+  spec all_peaks = range_list(0, course.settings.size)
+    .sum(i => course.settings[i].pin else peak_minimum(course, i))
   claim if result is :steady(limits) {
-    limits.size == course.reserves.size
+    limits.size == course.settings.size
       and limits.sum() <= course.machine
       and (every i, limit in limits { limit >= peak_minimum(course, i) })
-      and every i, limit in limits { course.pins.of(i) is none or course.pins.of(i) == limit }
+      and every i, limit in limits {
+        course.settings[i].pin is none or course.settings[i].pin == limit
+      }
   }
 
   claim if result is :steady(limits) { steady_limits(course.machine, profiles(replay)) == limits }
@@ -93,7 +94,11 @@ pub fn suggest(replay: Replay) -> Suggestion {
 }
 
 spec fn peak_minimum(course: Course, heap: Int) -> Int {
-  if 0 <= heap < course.reserves.size { course.peaks[heap].live + course.reserves[heap] } else { 0 }
+  if 0 <= heap < course.settings.size {
+    course.peaks[heap].live + course.settings[heap].reserve
+  } else {
+    0
+  }
 }
 
 // Each heap has its whole reserve above what's really alive.

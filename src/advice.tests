@@ -1,5 +1,5 @@
 import ./collector { Usage }
-import ./pins { Pins }
+import ./settings { first_pinned, with_reserves }
 import ./stepping
 import ./trace { Event }
 
@@ -33,7 +33,7 @@ test "rounding never goes below the minimum" {
 }
 
 test "a profile has the real peak and its cost, and the speed of the real collections" {
-  var replay = Replay(10_000, [0, 0], initial_lives: [0, 0], chosen: 2.0, start: 0)
+  var replay = Replay(10_000, with_reserves([0, 0]), chosen: 2.0, start: 0)
   stepping.play(edit replay, 0, Event { usage: Usage { live: 6000, objects: 1, allocated: 6000 } })
   stepping.play(edit replay, 0, Event { usage: Usage { live: 9000, objects: 2, allocated: 9000 } })
   stepping.play(edit replay, 0, Event { usage: Usage { live: 0, objects: 0, allocated: 9000 } })
@@ -60,7 +60,7 @@ test "a profile has the real peak and its cost, and the speed of the real collec
 }
 
 test "a heap that's never collected is measured at its peak, and not once it has emptied" {
-  var replay = Replay(10_000, [0], initial_lives: [0], chosen: 2.0, start: 0)
+  var replay = Replay(10_000, with_reserves([0]), chosen: 2.0, start: 0)
   stepping.play(edit replay, 0, Event { usage: Usage { live: 4000, objects: 2, allocated: 4000 } })
   stepping.play(edit replay, 0, Event { usage: Usage { live: 0, objects: 0, allocated: 4000 } })
   expect profiles(replay)[0].collection_cost == 1_001_050
@@ -70,13 +70,8 @@ test "a heap that's never collected is measured at its peak, and not once it has
 
 test "closing limits are rounded, but not into a heap's reserve" {
   live = 300 * mebibyte + 1
-  var replay = Replay(
-    501 * mebibyte + 7,
-    [0, 200 * mebibyte + 1],
-    initial_lives: [0, 0],
-    chosen: 2.0,
-    start: 0,
-  )
+  var replay =
+    Replay(501 * mebibyte + 7, with_reserves([0, 200 * mebibyte + 1]), chosen: 2.0, start: 0)
   stepping.play(edit replay, 0, Event { usage: Usage { live, objects: 1, allocated: live } })
   expect replay.balancing.balancer.ledger.limits == [301 * mebibyte + 6, 200 * mebibyte + 1]
   expect closing_limits(replay.balancing) == [301 * mebibyte, 200 * mebibyte + 1]
@@ -84,14 +79,15 @@ test "closing limits are rounded, but not into a heap's reserve" {
 
 test "closing limits aren't rounded into the garbage that a heap holds" {
   allocated = 300 * mebibyte + 1
-  var replay = Replay(allocated + 5, [0], initial_lives: [0], chosen: 2.0, start: 0)
+  var replay = Replay(allocated + 5, with_reserves([0]), chosen: 2.0, start: 0)
   stepping.play(edit replay, 0, Event { usage: Usage { allocated } })
   expect closing_limits(replay.balancing) == [allocated + 5]
 }
 
 // The first heap has the larger total, but the second has allocated four times as much since.
 test "a first sample takes room, but earns no spare memory" {
-  var replay = Replay(1000, [0, 0], initial_lives: [690, 0], chosen: 2.0, start: 0)
+  settings = [Settings { reserve: 0, initial_live: 690 }, Settings { reserve: 0 }]
+  var replay = Replay(1000, settings, chosen: 2.0, start: 0)
   stepping.play(edit replay, 0, Event { usage: Usage { live: 690, allocated: 690 } })
   expect replay.balancing.balancer.ledger.limits == [845, 155]
 
@@ -120,9 +116,7 @@ test "steady limits count a pinned heap as its pin, and divide the rest among th
 
 test "no kind of suggested limit rounds a pin" {
   pin = 300 * mebibyte + 1
-  var pins = Pins()
-  pins.set(0, pin)
-  replay = Replay(500 * mebibyte, [0, 0], initial_lives: [0, 0], chosen: 2.0, start: 0, pins)
+  replay = Replay(500 * mebibyte, first_pinned([0, 0], pin), chosen: 2.0, start: 0)
   limits: List<Memory> = [pin, 199 * mebibyte]
   expect suggest(replay) == :steady(limits)
   expect closing_limits(replay.balancing) == limits

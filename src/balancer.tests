@@ -1,16 +1,12 @@
 import ./collector { Usage }
-import ./settings { Settings }
+import ./settings { first_pinned }
 
 // Two services with a reserve of 10 bytes each, on a machine of 1,000.
 type Pair { balancer: Balancer, services: List<Service> }
 
 fn Pair.new(first_pin: Memory? = none) -> Pair {
-  var pair = Pair {
-    balancer: Balancer(1000, 2),
-    services: List.filled(2, Service { settings: Settings { reserve: 10 } }),
-  }
-
-  pair.services[0].settings.pin = first_pin
+  services = first_pinned([10, 10], first_pin).map(settings => Service { settings })
+  var pair = Pair { balancer: Balancer(1000, 2), services }
   expect pair.rebalance() is none
   pair
 }

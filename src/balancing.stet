@@ -3,7 +3,6 @@ import ./balancer { Balancer, are_measured_within_pins }
 import ./merge { Stop }
 import ./moment { is_just_after }
 import ./need { Stretch, missing_after, overflow_at }
-import ./pins { Pins }
 import ./service { Service, period_milliseconds }
 import ./settings { Settings, overflow_of }
 import ./units { Memory, Time }
@@ -53,39 +52,22 @@ spec fn has_room(balancer: Balancer, heap: Int, allocated: Int) -> Bool {
     and balancer.collectors[heap].occupied_at(allocated) <= balancer.ledger.limits[heap]
 }
 
-pub fn Balancing.new(
-  machine: Memory,
-  reserves: [Memory],
-  initial_lives: [Memory],
-  start: Time,
-  pins: Pins = Pins(),
-) -> Balancing {
-  require initial_lives.size == reserves.size
-  claim result.balancer.ledger.machine == machine and has_settings(result.services, reserves, pins)
-  claim (result.shortfall is none) == (need.missing_at_first(reserves, pins, machine) == 0)
+pub fn Balancing.new(machine: Memory, settings: [Settings], start: Time) -> Balancing {
+  claim result.balancer.ledger.machine == machine and has_settings(result.services, settings)
+  claim (result.shortfall is none) == (need.missing_at_first(settings, machine) == 0)
   claim if result.shortfall is some(found) {
-    found.time == start and found.missing == need.missing_at_first(reserves, pins, machine)
+    found.time == start and found.missing == need.missing_at_first(settings, machine)
   }
 
-  services = List.filled_by(reserves.size, heap => {
-    Service {
-      settings: Settings {
-        reserve: reserves[heap],
-        pin: pins.of(heap),
-        initial_live: initial_lives[heap],
-      },
-    }
-  })
-
-  var balancer = Balancer(machine, reserves.size)
+  services = settings.map(each => Service { settings: each })
+  var balancer = Balancer(machine, settings.size)
   shortfall = rebalance(edit balancer, services, start, allocation: none)
   Balancing { balancer, shortfall, now: start, services, period_end: start + period_milliseconds }
 }
 
-spec fn has_settings(services: [Service], reserves: [Memory], pins: Pins) -> Bool {
-  services.size == reserves.size and every heap, each in services {
-    each.settings.reserve == reserves[heap] and each.settings.pin == pins.of(heap)
-  }
+spec fn has_settings(services: [Service], settings: [Settings]) -> Bool {
+  services.size == settings.size
+    and every heap, each in services { each.settings == settings[heap] }
 }
 
 // Whether each service's totals are those of its row.
@@ -127,7 +109,7 @@ pub fn Balancing.play<E>(edit self, stretch: Stretch, on_handover: fn(Balancing)
   loop {
     invariant @shortfall is none and is_at(@services, windows, rows)
     invariant @balancer.ledger.machine == stretch.machine
-    invariant has_settings(@services, stretch.reserves, stretch.pins)
+    invariant has_settings(@services, stretch.settings)
 
     full = @find_full_heap(windows, edit rows)
     if stretch.fit is :falls_short(stop)
@@ -150,11 +132,7 @@ fn Balancing.is_continued_by(self, stretch: Stretch) -> Bool {
   if @shortfall is not none { return stretch.fit is :fell_short_before }
   if stretch.fit is :fell_short_before or windows.size != @services.size { return false }
   for heap, each in @services {
-    if each.settings.reserve != stretch.reserves[heap]
-        or each.settings.pin != stretch.pins.of(heap) {
-      return false
-    }
-
+    if each.settings != stretch.settings[heap] { return false }
     if each.usage != windows[heap].usage(0) { return false }
   }
 
@@ -172,14 +150,8 @@ spec fn Shortfall.is_at(self, stretch: Stretch, stop: Stop) -> Bool {
       bytes: windows[stop.heap].allocated_at(stop.rows[stop.heap])
         - windows[stop.heap].allocated_at(stop.rows[stop.heap] - 1),
     }
-    and @missing == missing_after(
-      windows,
-      stretch.reserves,
-      stretch.pins,
-      stretch.machine,
-      stop.heap,
-      stop.rows[stop.heap],
-    )
+    and @missing
+      == missing_after(windows, stretch.settings, stretch.machine, stop.heap, stop.rows[stop.heap])
     and @live_sizes.size == windows.size
     and every heap, live in @live_sizes { live == windows[heap].live_at(stop.rows[heap]) }
 }
@@ -296,17 +268,17 @@ inline fn Balancing.pass_events(edit self, windows: [Window], rows: [Size], stop
 // Passes the events up to this heap's, and then plays that one with a rebalance.
 fn Balancing.play_event(edit self, stretch: Stretch, heap: Size, rows: [Size]) {
   spec machine = stretch.machine
-  spec reserves = stretch.reserves
+  spec settings = stretch.settings
   proved require @shortfall is none and @balancer.ledger.machine == machine
-  proved require has_settings(@services, reserves, stretch.pins)
+  proved require has_settings(@services, settings)
   proved require heap < rows.size
     and is_just_after(series_of(stretch.windows), heap, rows[heap], rows)
   proved require are_within_limits(@balancer, stretch.windows, rows, except: heap)
   proved require are_within_pins(@services, stretch.windows, rows, except: heap)
-  claim @balancer.ledger.machine == machine and has_settings(@services, reserves, stretch.pins)
+  claim @balancer.ledger.machine == machine and has_settings(@services, settings)
   claim is_at(@services, stretch.windows, rows)
   claim (@shortfall is none)
-    == (missing_after(stretch.windows, reserves, stretch.pins, machine, heap, rows[heap]) == 0)
+    == (missing_after(stretch.windows, settings, machine, heap, rows[heap]) == 0)
   claim if @shortfall is some(found) { found.is_at(stretch, Stop { heap, rows }) }
 
   windows = stretch.windows
@@ -317,29 +289,26 @@ fn Balancing.play_event(edit self, stretch: Stretch, heap: Size, rows: [Size]) {
   usage = windows[heap].usage(rows[heap])
   allocation = Allocation { heap, bytes: usage.allocated - @services[heap].usage.allocated }
   @services[heap].usage = usage
-  proof need_is_theirs(@services, windows, reserves, stretch.pins, heap, rows)
+  proof need_is_theirs(@services, windows, settings, heap, rows)
   @shortfall = rebalance(edit @balancer, @services, @now, allocation)
 }
 
 proof fn need_is_theirs(
   services: [Service],
   windows: [Window],
-  reserves: [Memory],
-  pins: Pins,
+  settings: [Settings],
   heap: Int,
   rows: [Size],
 ) {
-  require has_settings(services, reserves, pins),
-    is_at(services, windows, rows),
-    0 <= heap < rows.size
+  require has_settings(services, settings), is_at(services, windows, rows), 0 <= heap < rows.size
   require is_just_after(series_of(windows), heap, rows[heap], rows)
   require are_within_pins(services, windows, rows, except: Size(heap))
-  claim balancer.total_need(services) == need.need_after(windows, reserves, pins, heap, rows[heap])
-  claim balancer.total_overflow(services) == overflow_at(windows, reserves, pins, heap, rows[heap])
+  claim balancer.total_need(services) == need.need_after(windows, settings, heap, rows[heap])
+  claim balancer.total_overflow(services) == overflow_at(windows, settings, heap, rows[heap])
 
   prove every count in 0..services.size + 1 {
     balancer.total_need(services[..count]) == range_list(0, count).sum(other => {
-      need.minimum_after(windows, reserves, pins, heap, rows[heap], other)
+      need.minimum_after(windows, settings, heap, rows[heap], other)
     })
   }
 }

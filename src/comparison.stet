@@ -26,7 +26,7 @@ pub fn work_section(replay: Replay, names: [Text]) -> Text {
 
 // A heap that's the only one unpinned has all that the pins leave, from start to end.
 fn can_move_limits(replay: Replay) -> Bool {
-  replay.balancing.services.count(each => each.settings.pin is none) >= 2
+  replay.course.settings.count(each => each.pin is none) >= 2
 }
 
 // The table, and a line on each fixed multiple in it.

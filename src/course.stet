@@ -4,8 +4,7 @@ import ./merge { Stop, Walk }
 import ./moment
 import ./need { Fit, Stretch, minimum_after, need_after, never_needs_more }
 import ./peak
-import ./pins { Pins }
-import ./settings { Settings }
+import ./settings { Settings, has_pins, without_pins }
 import ./units { Memory, Time }
 import ./window { Window }
 
@@ -17,8 +16,7 @@ pub data Span { first: Time, last: Time }
 
 pub type Course {
   pub readonly machine: Memory,
-  pub readonly reserves: List<Memory>,
-  pub readonly pins: Pins,
+  pub readonly settings: List<Settings>,
   pub readonly start: Time,
   pub readonly now: Time,
   pub readonly event_count: Int = 0,
@@ -29,32 +27,32 @@ pub type Course {
   pub readonly peak_with_pins: PeakNeed,  // the same, but a pinned heap counts as its pin
   has_room: Bool,                         // whether every moment so far has fitted
 }
-  claim @usages.size == @reserves.size and @peaks.size == @reserves.size
-  claim if @pins.is_empty() { @peak_with_pins == @peak_need }
+  claim @usages.size == @settings.size and @peaks.size == @settings.size
+  claim if not has_pins(@settings) { @peak_with_pins == @peak_need }
   claim if @has_room { @peak_with_pins.bytes <= @machine }
 
-pub fn Course.new(machine: Memory, reserves: [Memory], start: Time, pins: Pins = Pins()) -> Course {
-  claim result.machine == machine and result.reserves == reserves and result.pins == pins
-  claim result.peak_need.bytes == reserves.sum() and result.peak_need.time == start
-  claim result.peak_with_pins.bytes == need.pins_and_reserves(reserves, pins)
-  claim result.has_room == (need.missing_at_first(reserves, pins, machine) == 0)
+pub fn Course.new(machine: Memory, settings: [Settings], start: Time) -> Course {
+  claim result.machine == machine and result.settings == settings
+  claim result.peak_need.bytes == settings.sum(each => each.reserve)
+    and result.peak_need.time == start
+  claim result.peak_with_pins.bytes == need.pins_and_reserves(settings)
+  claim result.has_room == (need.missing_at_first(settings, machine) == 0)
 
   var needed: i128 = 0, with_pins: i128 = 0, over_pins: i128 = 0
-  for heap, reserve in reserves {
-    needed += reserve
-    with_pins += pins.of(heap) else reserve
-    over_pins += Settings { reserve, pin: pins.of(heap) }.overflow(0)
+  for each in settings {
+    needed += each.reserve
+    with_pins += each.need(live: 0)
+    over_pins += each.overflow(live: 0)
   }
 
   Course {
     machine,
-    reserves,
-    pins,
+    settings,
     start,
     now: start,
-    spans: List.filled_by(reserves.size, _ => none),
-    usages: List.filled(reserves.size, Usage {}),
-    peaks: List.filled(reserves.size, Usage {}),
+    spans: List.filled_by(settings.size, _ => none),
+    usages: List.filled(settings.size, Usage {}),
+    peaks: List.filled(settings.size, Usage {}),
     peak_need: PeakNeed { time: start, bytes: needed },
     peak_with_pins: PeakNeed { time: start, bytes: with_pins },
     has_room: with_pins <= machine and over_pins == 0,
@@ -64,17 +62,16 @@ pub fn Course.new(machine: Memory, reserves: [Memory], start: Time, pins: Pins =
 // The windows have to begin where the last ones ended, and that's checked.
 pub fn Course.play(edit self, windows: [Window]) -> Stretch {
   from windows
-  require windows.size == @reserves.size, @is_continued_by(windows)
-  claim @machine == old @machine and @reserves == old @reserves and @pins == old @pins
+  require windows.size == @settings.size, @is_continued_by(windows)
+  claim @machine == old @machine and @settings == old @settings
 
   // By the claim on Stretch, either every moment fits, or the stop is at the first that doesn't.
-  claim result.windows == windows and result.reserves == @reserves and result.machine == @machine
-  claim result.pins == @pins
+  claim result.windows == windows and result.settings == @settings and result.machine == @machine
   claim (result.fit is :fell_short_before) == not old @has_room
   claim (result.fit is :fits) == @has_room
-  claim if @pins.is_empty() and old @has_room { @has_room == (@peak_need.bytes <= @machine) }
-  claim is_next_peak(windows, @reserves, Pins(), old @peak_need, @peak_need)
-  claim is_next_peak(windows, @reserves, @pins, old @peak_with_pins, @peak_with_pins)
+  claim if not has_pins(@settings) and old @has_room { @has_room == (@peak_need.bytes <= @machine) }
+  claim is_next_peak(windows, without_pins(@settings), old @peak_need, @peak_need)
+  claim is_next_peak(windows, @settings, old @peak_with_pins, @peak_with_pins)
 
   // A heap's peak covers all of its events, in this stretch and the earlier ones.
   claim every heap, each in windows {
@@ -96,24 +93,23 @@ pub fn Course.play(edit self, windows: [Window]) -> Stretch {
     }
   }
 
-  @peak_need = next_peak(windows, @reserves, Pins(), @peak_need)
-  @peak_with_pins = if @pins.is_empty() {
-    @peak_need
+  @peak_need = next_peak(windows, without_pins(@settings), @peak_need)
+  @peak_with_pins = if has_pins(@settings) {
+    next_peak(windows, @settings, @peak_with_pins)
   } else {
-    next_peak(windows, @reserves, @pins, @peak_with_pins)
+    @peak_need
   }
 
   fit: Fit = if not @has_room {
     :fell_short_before
-  } else if first_shortfall(windows, @reserves, @pins, @machine, @peak_with_pins.bytes)
-      is some(stop) {
+  } else if first_shortfall(windows, @settings, @machine, @peak_with_pins.bytes) is some(stop) {
     :falls_short(stop)
   } else {
     :fits
   }
 
   @has_room = fit is :fits
-  Stretch(windows, @reserves, @pins, @machine, fit)
+  Stretch(windows, @settings, @machine, fit)
 }
 
 fn Course.is_continued_by(self, windows: [Window]) -> Bool {
@@ -129,57 +125,49 @@ fn Course.is_continued_by(self, windows: [Window]) -> Bool {
 // needs, at the first time that any does.
 spec fn is_next_peak(
   windows: [Window],
-  reserves: [Memory],
-  pins: Pins,
+  settings: [Settings],
   last: PeakNeed,
   next: PeakNeed,
 ) -> Bool {
-  never_needs_more(windows, reserves, pins, next.bytes)
-    and (next == last
-      or (next.bytes > last.bytes and is_first_reached(windows, reserves, pins, next)))
+  never_needs_more(windows, settings, next.bytes)
+    and (next == last or (next.bytes > last.bytes and is_first_reached(windows, settings, next)))
 }
 
-spec fn is_first_reached(
-  windows: [Window],
-  reserves: [Memory],
-  pins: Pins,
-  found: PeakNeed,
-) -> Bool {
+spec fn is_first_reached(windows: [Window], settings: [Settings], found: PeakNeed) -> Bool {
   (any heap in 0..windows.size {
     any row in 1..windows[heap].lives.size {
-      need_after(windows, reserves, pins, heap, row) == found.bytes
+      need_after(windows, settings, heap, row) == found.bytes
         and windows[heap].times.items[row] == found.time
     }
   })
     and every heap in 0..windows.size {
       every row in 1..windows[heap].lives.size {
-        need_after(windows, reserves, pins, heap, row) < found.bytes
+        need_after(windows, settings, heap, row) < found.bytes
           or windows[heap].times.items[row] >= found.time
       }
     }
 }
 
-fn next_peak(windows: [Window], reserves: [Memory], pins: Pins, last: PeakNeed) -> PeakNeed {
-  require windows.size == reserves.size
-  claim is_next_peak(windows, reserves, pins, last, result)
+fn next_peak(windows: [Window], settings: [Settings], last: PeakNeed) -> PeakNeed {
+  require windows.size == settings.size
+  claim is_next_peak(windows, settings, last, result)
 
   var ceiling: i128 = 0
   for heap, each in windows {
-    invariant ceiling == range_list(0, heap).sum(at => highest_minimum(windows, reserves, pins, at))
+    invariant ceiling == range_list(0, heap).sum(at => highest_minimum(windows, settings, at))
 
-    ceiling += pins.of(heap) else (max(each.peak.live, each.usage(0).live) + reserves[heap])
+    ceiling += settings[heap].pin
+      else (max(each.peak.live, each.usage(0).live) + settings[heap].reserve)
   }
 
-  prove never_needs_more(windows, reserves, pins, ceiling) by {
-    is_below_ceiling(windows, reserves, pins)
-  }
+  prove never_needs_more(windows, settings, ceiling) by { is_below_ceiling(windows, settings) }
 
   if ceiling <= last.bytes { return last }
 
-  at_start = need.total_at_start(windows, reserves, pins)
-  zeros = window.zeros_for_pinned(windows, pins)
-  sizes = window.unpinned_sizes(windows, pins, zeros)
-  proof need.all_follow_live_sizes(windows, reserves, pins, sizes)
+  at_start = need.total_at_start(windows, settings)
+  zeros = window.zeros_for_pinned(windows, settings)
+  sizes = window.unpinned_sizes(windows, settings, zeros)
+  proof need.all_follow_live_sizes(windows, settings, sizes)
   found = peak.highest_rise(sizes, above: last.bytes - at_start) else return last
   PeakNeed { time: found.time, bytes: at_start + found.rise }
 }
@@ -187,33 +175,32 @@ fn next_peak(windows: [Window], reserves: [Memory], pins: Pins, last: PeakNeed) 
 // `highest_need` is the peak with the pins, up to the end of these windows.
 fn first_shortfall(
   windows: [Window],
-  reserves: [Memory],
-  pins: Pins,
+  settings: [Settings],
   machine: Memory,
   highest_need: i128,
 ) -> Stop? {
-  require windows.size == reserves.size
-  proved require never_needs_more(windows, reserves, pins, highest_need)
+  require windows.size == settings.size
+  proved require never_needs_more(windows, settings, highest_need)
   claim if result is some(stop) {
-    need.is_first_shortfall(windows, reserves, pins, machine, stop)
+    need.is_first_shortfall(windows, settings, machine, stop)
   } else {
-    need.always_fits(windows, reserves, pins, machine)
+    need.always_fits(windows, settings, machine)
   }
 
-  outgrown = first_over_pin(windows, reserves, pins)
+  outgrown = first_over_pin(windows, settings)
   if highest_need <= machine { return outgrown }
 
-  zeros = window.zeros_for_pinned(windows, pins)
-  sizes = window.unpinned_sizes(windows, pins, zeros)
-  proof need.all_follow_live_sizes(windows, reserves, pins, sizes)
-  crowded = merge.first_above(sizes, machine - need.total_at_start(windows, reserves, pins))
+  zeros = window.zeros_for_pinned(windows, settings)
+  sizes = window.unpinned_sizes(windows, settings, zeros)
+  proof need.all_follow_live_sizes(windows, settings, sizes)
+  crowded = merge.first_above(sizes, machine - need.total_at_start(windows, settings))
     else panic("the peak is above it")
   if outgrown is some(stop) and crowded.comes_after(stop.heap, stop.rows) { stop } else { crowded }
 }
 
 // Stops at the first event that takes a heap's live size plus its reserve over its pin.
-fn first_over_pin(windows: [Window], reserves: [Memory], pins: Pins) -> Stop? {
-  require windows.size == reserves.size
+fn first_over_pin(windows: [Window], settings: [Settings]) -> Stop? {
+  require windows.size == settings.size
   claim if result is some(stop) {
     stop.heap < stop.rows.size
       and moment.is_just_after(
@@ -222,20 +209,19 @@ fn first_over_pin(windows: [Window], reserves: [Memory], pins: Pins) -> Stop? {
         stop.rows[stop.heap],
         stop.rows,
       )
-      and need.overflow_at(windows, reserves, pins, stop.heap, stop.rows[stop.heap]) > 0
+      and need.overflow_at(windows, settings, stop.heap, stop.rows[stop.heap]) > 0
   }
 
   claim every heap in 0..windows.size {
     every row in 1..windows[heap].lives.size {
-      need.overflow_at(windows, reserves, pins, heap, row) == 0
+      need.overflow_at(windows, settings, heap, row) == 0
         or (result is some(stop) and row > stop.rows[heap] - Int(heap == stop.heap))
     }
   }
 
   var has_peak_over = false
   for heap, each in windows {
-    settings = Settings { reserve: reserves[heap], pin: pins.of(heap) }
-    if settings.overflow(each.peak.live) > 0 { has_peak_over = true }
+    if settings[heap].overflow(each.peak.live) > 0 { has_peak_over = true }
   }
 
   if not has_peak_over { return none }
@@ -244,41 +230,37 @@ fn first_over_pin(windows: [Window], reserves: [Memory], pins: Pins) -> Stop? {
   var walk = Walk(sizes)
   loop {
     invariant every heap in 0..windows.size {
-      every row in 1..walk.rows[heap] + 1 {
-        need.overflow_at(windows, reserves, pins, heap, row) == 0
-      }
+      every row in 1..walk.rows[heap] + 1 { need.overflow_at(windows, settings, heap, row) == 0 }
     }
 
     heap = (try walk.next()).heap
     live = windows[heap].usage(walk.rows[heap]).live
-    settings = Settings { reserve: reserves[heap], pin: pins.of(heap) }
-    if settings.overflow(live) > 0 { return Stop { heap, rows: walk.rows } }
+    if settings[heap].overflow(live) > 0 { return Stop { heap, rows: walk.rows } }
   }
 }
 
-spec fn highest_minimum(windows: [Window], reserves: [Memory], pins: Pins, heap: Int) -> Int {
-  if 0 <= heap < min(windows.size, reserves.size) {
-    pins.of(heap) else (max(windows[heap].peak.live, windows[heap].live_at(0)) + reserves[heap])
+spec fn highest_minimum(windows: [Window], settings: [Settings], heap: Int) -> Int {
+  if 0 <= heap < min(windows.size, settings.size) {
+    settings[heap].pin
+      else (max(windows[heap].peak.live, windows[heap].live_at(0)) + settings[heap].reserve)
   } else {
     0
   }
 }
 
-proof fn is_below_ceiling(windows: [Window], reserves: [Memory], pins: Pins) {
-  require windows.size == reserves.size
+proof fn is_below_ceiling(windows: [Window], settings: [Settings]) {
+  require windows.size == settings.size
 
-  spec ceiling = range_list(0, windows.size).sum(at => highest_minimum(windows, reserves, pins, at))
-  claim never_needs_more(windows, reserves, pins, ceiling)
+  spec ceiling = range_list(0, windows.size).sum(at => highest_minimum(windows, settings, at))
+  claim never_needs_more(windows, settings, ceiling)
 
   prove every heap in 0..windows.size {
-    every row in 1..windows[heap].lives.size {
-      need_after(windows, reserves, pins, heap, row) <= ceiling
-    }
+    every row in 1..windows[heap].lives.size { need_after(windows, settings, heap, row) <= ceiling }
   } by {
     sum_le(
       range_list(0, windows.size),
-      other => minimum_after(windows, reserves, pins, heap, row, other),
-      at => highest_minimum(windows, reserves, pins, at),
+      other => minimum_after(windows, settings, heap, row, other),
+      at => highest_minimum(windows, settings, at),
     )
   }
 }

@@ -1,3 +1,4 @@
+import ./settings { with_reserves }
 import ./stepping
 import ./trace { Event }
 
@@ -6,7 +7,7 @@ fn event_at(time: Time, live: Memory) -> Event {
 }
 
 test "a stretch has to begin where the last one ended" {
-  var course = Course(100, [0], start: 0)
+  var course = Course(100, with_reserves([0]), start: 0)
   stepping.with_event([Usage {}], 0, event_at(5, 10), windows => { _ = course.play(windows) })
 
   reached = copy course.usages

@@ -48,10 +48,12 @@ pub fn Progress.new(first: Event) -> Progress {
 
 pub type Feed {
   pub readonly reserve: Memory?,  // if the trace sets one
+  pub readonly initial_live: Memory,
   pub source: Source,
   pub progress: Progress,
 }
 
 pub fn Feed.new(opening: Opening, take source: Source) -> Feed {
-  Feed { reserve: opening.parser.reserve, source, progress: Progress(opening.first) }
+  initial_live = if opening.parser.is_sampled() { opening.first.usage.live } else { 0 }
+  Feed { reserve: opening.parser.reserve, initial_live, source, progress: Progress(opening.first) }
 }

@@ -6,6 +6,7 @@ import ./input { Input, Source }
 import ./job { Job }
 import ./sampler { Sampler, Sampling }
 import ./schedule { Outlook }
+import ./settings { Settings }
 import ./splitter { Splitter }
 import ./units { Memory, Time }
 import ./window { Place }
@@ -63,13 +64,12 @@ pub fn Feeds.open(inputs: [Input], sizes: Sizes) -> Feeds {
   Feeds { feeds, splitters, samplers, names: names.list(), sizes }
 }
 
-pub fn Feeds.reserves(self, fallback: Memory) -> List<Memory> {
-  @feeds.map(feed => feed.reserve else fallback)
-}
-
-// The live bytes of each trace's first sample, or 0 if it has no samples.
-pub fn Feeds.initial_lives(self) -> List<Memory> {
-  @facts().map(trace => trace.sampling?.initial_live else 0)
+// What the traces say of their heaps. None is pinned.
+pub fn Feeds.settings(self, default_reserve: Memory) -> List<Settings> {
+  @feeds.map(feed => Settings {
+    reserve: feed.reserve else default_reserve,
+    initial_live: feed.initial_live,
+  })
 }
 
 // What the report has to know of a trace, apart from its events.

@@ -25,7 +25,7 @@ data Reading {
 fn read_all(texts: [Text], sizes: Sizes, job_count: Size, piped: [Int] = []) -> Reading {
   inputs = inputs_of(texts, piped)
   var feeds = Feeds.open(inputs, sizes), jobs = List.filled(job_count, Job(inputs.size, sizes.job))
-  var reading = Reading {}, course = Course(0, feeds.reserves(fallback: 0), feeds.start())
+  var reading = Reading {}, course = Course(0, feeds.settings(default_reserve: 0), feeds.start())
   loop {
     for edit job in jobs {
       sequel = feeds.line_up(inputs, edit job)

@@ -6,10 +6,10 @@ import ./feed { BadTrace }
 import ./feeds { Feeds, Sizes }
 import ./fixed { Multiple }
 import ./input { Input }
-import ./pins { Pins }
 import ./replay { Replay }
 import ./report
 import ./session { Crew }
+import ./settings { Settings }
 import ./units { Memory }
 
 const exit_shortfall = 1
@@ -67,15 +67,18 @@ PinOption is FromText {
 type BadPin { message: Text }
 type OutputLost { message: Text }
 
-fn pins_by_heap(given: [PinOption], names: [Text]) -> Pins {
-  var pins = Pins()
-  for pin in given {
-    heap = names.find(pin.name) else fail BadPin { message: "--pin: no heap is named {pin.name}" }
-    if pins.of(heap) is not none { fail BadPin { message: "--pin: {pin.name} is pinned twice" } }
-    pins.set(heap, pin.size)
+fn add_pin(edit settings: [Settings], pin: PinOption, names: [Text]) {
+  // The heap with that name gets the pin, and nothing else changes.
+  claim if succeeds {
+    every heap, before in old settings {
+      settings[heap]
+        == if names.find(pin.name) == heap { Settings { ..before, pin: pin.size } } else { before }
+    }
   }
 
-  pins
+  heap = names.find(pin.name) else fail BadPin { message: "--pin: no heap is named {pin.name}" }
+  if settings[heap].pin is not none { fail BadPin { message: "--pin: {pin.name} is pinned twice" } }
+  settings[heap].pin = pin.size
 }
 
 fn run(options: Options) -> u8 {
@@ -83,17 +86,10 @@ fn run(options: Options) -> u8 {
   sizes = Sizes {}
   feeds = Feeds.open(inputs, sizes)
   names = copy feeds.names
-  reserves = feeds.reserves(fallback: options.reserve.bytes)
-  pins = pins_by_heap(options.pins, names)
+  var settings = feeds.settings(default_reserve: options.reserve.bytes)
+  for pin in options.pins { add_pin(edit settings, pin, names) }
 
-  start = Replay(
-    options.memory.bytes,
-    reserves,
-    feeds.initial_lives(),
-    options.multiple,
-    feeds.start(),
-    pins,
-  )
+  start = Replay(options.memory.bytes, settings, options.multiple, feeds.start())
   if options.moves {
     print(report.moves_heading + report.move_lines(start.balancing, names))
   }

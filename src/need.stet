@@ -1,8 +1,7 @@
 // What it means for the minimums to fit the machine, in terms of the traces and the pins alone.
 import ./merge { Stop }
 import ./moment { Series, comes_before, is_event, rise_after, row_after }
-import ./pins { Pins }
-import ./settings { overflow_of }
+import ./settings { Settings, overflow_of }
 import ./units { Memory }
 import ./window { Window, are_unpinned_sizes }
 
@@ -14,52 +13,38 @@ pub type Fit = fits | falls_short(Stop) | fell_short_before
 // A stretch of the replay, with the verdict on it. The claim goes with it from stage to stage.
 pub type Stretch {
   pub readonly windows: [Window],
-  pub readonly reserves: List<Memory>,
-  pub readonly pins: Pins,
+  pub readonly settings: List<Settings>,
   pub readonly machine: Memory,
   pub readonly fit: Fit,
 }
-  claim @reserves.size == @windows.size and @fit.is_right(@windows, @reserves, @pins, @machine)
+  claim @settings.size == @windows.size and @fit.is_right(@windows, @settings, @machine)
 
 pub fn Stretch.new(
   windows: [Window],
-  reserves: [Memory],
-  pins: Pins,
+  settings: [Settings],
   machine: Memory,
   take fit: Fit,
 ) -> Stretch {
   from windows
-  proved require reserves.size == windows.size and fit.is_right(windows, reserves, pins, machine)
+  proved require settings.size == windows.size and fit.is_right(windows, settings, machine)
 
-  Stretch { windows, reserves, pins, machine, fit }
+  Stretch { windows, settings, machine, fit }
 }
 
 // The least of the machine that one heap takes at this row: its pin, or else its real live size
 // plus its reserve.
-pub spec fn minimum_at(
-  windows: [Window],
-  reserves: [Memory],
-  pins: Pins,
-  heap: Int,
-  row: Int,
-) -> Int {
-  if 0 <= heap < min(windows.size, reserves.size) {
-    pins.of(heap) else (windows[heap].live_at(row) + reserves[heap])
+pub spec fn minimum_at(windows: [Window], settings: [Settings], heap: Int, row: Int) -> Int {
+  if 0 <= heap < min(windows.size, settings.size) {
+    settings[heap].pin else (windows[heap].live_at(row) + settings[heap].reserve)
   } else {
     0
   }
 }
 
 // How far one heap's real live size at this row, plus its reserve, is over its pin.
-pub spec fn overflow_at(
-  windows: [Window],
-  reserves: [Memory],
-  pins: Pins,
-  heap: Int,
-  row: Int,
-) -> Int {
-  if 0 <= heap < min(windows.size, reserves.size) {
-    overflow_of(pins.of(heap), windows[heap].live_at(row) + reserves[heap])
+pub spec fn overflow_at(windows: [Window], settings: [Settings], heap: Int, row: Int) -> Int {
+  if 0 <= heap < min(windows.size, settings.size) {
+    overflow_of(settings[heap].pin, windows[heap].live_at(row) + settings[heap].reserve)
   } else {
     0
   }
@@ -67,58 +52,48 @@ pub spec fn overflow_at(
 
 pub spec fn minimum_after(
   windows: [Window],
-  reserves: [Memory],
-  pins: Pins,
+  settings: [Settings],
   heap: Int,
   row: Int,
   other: Int,
 ) -> Int {
   series = window.series_of(windows)
   if is_event(series, heap, row) and 0 <= other < series.size {
-    minimum_at(windows, reserves, pins, other, row_after(series, heap, row, other))
+    minimum_at(windows, settings, other, row_after(series, heap, row, other))
   } else {
     0
   }
 }
 
 // What all the heaps need, just after this event.
-pub spec fn need_after(
-  windows: [Window],
-  reserves: [Memory],
-  pins: Pins,
-  heap: Int,
-  row: Int,
-) -> Int {
+pub spec fn need_after(windows: [Window], settings: [Settings], heap: Int, row: Int) -> Int {
   opaque
 
-  range_list(0, windows.size).sum(other => minimum_after(windows, reserves, pins, heap, row, other))
+  range_list(0, windows.size).sum(other => minimum_after(windows, settings, heap, row, other))
 }
 
-pub spec fn never_needs_more(windows: [Window], reserves: [Memory], pins: Pins, most: Int) -> Bool {
+pub spec fn never_needs_more(windows: [Window], settings: [Settings], most: Int) -> Bool {
   every heap in 0..windows.size {
-    every row in 1..windows[heap].lives.size {
-      need_after(windows, reserves, pins, heap, row) <= most
-    }
+    every row in 1..windows[heap].lives.size { need_after(windows, settings, heap, row) <= most }
   }
 }
 
 // How many bytes have no room just after this event, in the machine or in its heap's pin.
 pub spec fn missing_after(
   windows: [Window],
-  reserves: [Memory],
-  pins: Pins,
+  settings: [Settings],
   machine: Int,
   heap: Int,
   row: Int,
 ) -> Int {
-  max(need_after(windows, reserves, pins, heap, row) - machine, 0)
-    + overflow_at(windows, reserves, pins, heap, row)
+  max(need_after(windows, settings, heap, row) - machine, 0)
+    + overflow_at(windows, settings, heap, row)
 }
 
-pub spec fn always_fits(windows: [Window], reserves: [Memory], pins: Pins, machine: Int) -> Bool {
+pub spec fn always_fits(windows: [Window], settings: [Settings], machine: Int) -> Bool {
   every heap in 0..windows.size {
     every row in 1..windows[heap].lives.size {
-      missing_after(windows, reserves, pins, machine, heap, row) == 0
+      missing_after(windows, settings, machine, heap, row) == 0
     }
   }
 }
@@ -126,100 +101,85 @@ pub spec fn always_fits(windows: [Window], reserves: [Memory], pins: Pins, machi
 // The minimums don't fit just after the stop's event, and did after every earlier one.
 pub spec fn is_first_shortfall(
   windows: [Window],
-  reserves: [Memory],
-  pins: Pins,
+  settings: [Settings],
   machine: Int,
   stop: Stop,
 ) -> Bool {
   series = window.series_of(windows)
   stop.heap < stop.rows.size
     and moment.is_just_after(series, stop.heap, stop.rows[stop.heap], stop.rows)
-    and missing_after(windows, reserves, pins, machine, stop.heap, stop.rows[stop.heap]) > 0
+    and missing_after(windows, settings, machine, stop.heap, stop.rows[stop.heap]) > 0
     and every heap in 0..series.size {
       every row in 1..series[heap].values.size {
         if comes_before(series, heap, row, stop.heap, stop.rows[stop.heap]) {
-          missing_after(windows, reserves, pins, machine, heap, row) == 0
+          missing_after(windows, settings, machine, heap, row) == 0
         }
       }
     }
 }
 
-pub spec fn Fit.is_right(
-  self,
-  windows: [Window],
-  reserves: [Memory],
-  pins: Pins,
-  machine: Int,
-) -> Bool {
+pub spec fn Fit.is_right(self, windows: [Window], settings: [Settings], machine: Int) -> Bool {
   match self {
-    :fits => always_fits(windows, reserves, pins, machine)
-    :falls_short(stop) => is_first_shortfall(windows, reserves, pins, machine, stop)
+    :fits => always_fits(windows, settings, machine)
+    :falls_short(stop) => is_first_shortfall(windows, settings, machine, stop)
     :fell_short_before => true
   }
 }
 
 // What the heaps need before any event.
-pub spec fn pins_and_reserves(reserves: [Memory], pins: Pins) -> Int {
-  range_list(0, reserves.size).sum(heap => pins.of(heap) else (reserves.get(heap) else 0))
+pub spec fn pins_and_reserves(settings: [Settings]) -> Int {
+  settings.sum(each => each.pin else each.reserve)
 }
 
-pub spec fn missing_at_first(reserves: [Memory], pins: Pins, machine: Int) -> Int {
-  max(pins_and_reserves(reserves, pins) - machine, 0) + range_list(0, reserves.size)
-    .sum(heap => overflow_of(pins.of(heap), reserves.get(heap) else 0))
+pub spec fn missing_at_first(settings: [Settings], machine: Int) -> Int {
+  max(pins_and_reserves(settings) - machine, 0)
+    + settings.sum(each => overflow_of(each.pin, each.reserve))
 }
 
-pub spec fn need_at_start(windows: [Window], reserves: [Memory], pins: Pins) -> Int {
-  range_list(0, windows.size).sum(heap => minimum_at(windows, reserves, pins, heap, 0))
+pub spec fn need_at_start(windows: [Window], settings: [Settings]) -> Int {
+  range_list(0, windows.size).sum(heap => minimum_at(windows, settings, heap, 0))
 }
 
-pub fn total_at_start(windows: [Window], reserves: [Memory], pins: Pins) -> i128 {
-  require windows.size == reserves.size
-  claim result == need_at_start(windows, reserves, pins)
+pub fn total_at_start(windows: [Window], settings: [Settings]) -> i128 {
+  require windows.size == settings.size
+  claim result == need_at_start(windows, settings)
 
   var total: i128 = 0
-  for heap, each in windows {
-    total += pins.of(heap) else (each.usage(0).live + reserves[heap])
-  }
+  for heap, each in windows { total += settings[heap].need(each.usage(0).live) }
 
   total
 }
 
 // The need rises and falls with the sum of the live sizes that aren't pinned.
-pub proof fn all_follow_live_sizes(
-  windows: [Window],
-  reserves: [Memory],
-  pins: Pins,
-  series: [Series],
-) {
-  require reserves.size == windows.size, are_unpinned_sizes(series, windows, pins)
+pub proof fn all_follow_live_sizes(windows: [Window], settings: [Settings], series: [Series]) {
+  require settings.size == windows.size, are_unpinned_sizes(series, windows, settings)
   claim every heap in 0..windows.size {
     every row in 1..windows[heap].lives.size {
-      need_after(windows, reserves, pins, heap, row)
-        == need_at_start(windows, reserves, pins) + rise_after(series, heap, row)
+      need_after(windows, settings, heap, row)
+        == need_at_start(windows, settings) + rise_after(series, heap, row)
     }
   } by {
-    follows_live_sizes(windows, reserves, pins, series, heap, row, windows.size)
+    follows_live_sizes(windows, settings, series, heap, row, windows.size)
   }
 }
 
 proof fn follows_live_sizes(
   windows: [Window],
-  reserves: [Memory],
-  pins: Pins,
+  settings: [Settings],
   series: [Series],
   heap: Int,
   row: Int,
   count: Int,
 ) {
-  require reserves.size == windows.size, are_unpinned_sizes(series, windows, pins)
+  require settings.size == windows.size, are_unpinned_sizes(series, windows, settings)
   require is_event(series, heap, row), 0 <= count <= windows.size
   decreases count
 
-  claim range_list(0, count).sum(other => minimum_after(windows, reserves, pins, heap, row, other))
-    == range_list(0, count).sum(other => minimum_at(windows, reserves, pins, other, 0))
+  claim range_list(0, count).sum(other => minimum_after(windows, settings, heap, row, other))
+    == range_list(0, count).sum(other => minimum_at(windows, settings, other, 0))
       + range_list(0, count).sum(other => moment.other_rise(series, heap, row, other))
 
   if count > 0 {
-    follows_live_sizes(windows, reserves, pins, series, heap, row, count - 1)
+    follows_live_sizes(windows, settings, series, heap, row, count - 1)
   }
 }

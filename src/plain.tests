@@ -7,7 +7,6 @@ import ./course { PeakNeed, Span }
 import ./fixed { Multiple }
 import ./gap { Gap }
 import ./ledger { Move }
-import ./pins { Pins }
 import ./replay { Replay }
 import ./service { Service }
 import ./settings { Settings }
@@ -84,17 +83,14 @@ pub fn merged(traces: [List<Event>]) -> List<(Size, Event)> {
 
 pub fn play(
   machine: Memory,
-  reserves: [Memory],
+  settings: [Settings],
   chosen: Multiple,
   traces: [List<Event>],
-  initial_lives: [Memory] = [],
-  pins: Pins = Pins(),
 ) -> Outcome {
   events = merged(traces)
   start = events[0].1.time
-  var services = reserves.map(reserve => Service { settings: Settings { reserve } })
-  for heap, bytes in initial_lives { services[heap].settings.initial_live = bytes }
-  for heap, edit service in services { service.settings.pin = pins.of(heap) }
+  reserves = settings.map(each => each.reserve)
+  var services = settings.map(each => Service { settings: each })
   var balancer = Balancer(machine, services.size), period_end = start + 30_000
   var outcome = Outcome {
     now: start,

@@ -5,25 +5,17 @@
 import ./balancing { Balancing }
 import ./course { Course }
 import ./fixed { Multiple, Rivals }
-import ./pins { Pins }
+import ./settings { Settings }
 import ./units { Memory, Time }
 
 // Each part plays every stretch, and the last two need only the `Stretch` that the first returns.
 // So the three can be at different stretches at once.
 pub data Replay { course: Course, rivals: Rivals, balancing: Balancing }
 
-// `initial_lives` has the live bytes of each trace's first sample, or 0 if it has no samples.
-pub fn Replay.new(
-  machine: Memory,
-  reserves: [Memory],
-  initial_lives: [Memory],
-  chosen: Multiple,
-  start: Time,
-  pins: Pins = Pins(),
-) -> Replay {
+pub fn Replay.new(machine: Memory, settings: [Settings], chosen: Multiple, start: Time) -> Replay {
   Replay {
-    course: Course(machine, reserves, start, pins),
-    rivals: Rivals(machine, reserves, chosen),
-    balancing: Balancing(machine, reserves, initial_lives, start, pins),
+    course: Course(machine, settings, start),
+    rivals: Rivals(machine, settings.map(each => each.reserve), chosen),  // They ignore pins.
+    balancing: Balancing(machine, settings, start),
   }
 }

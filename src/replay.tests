@@ -6,6 +6,7 @@ import ./columns { Columns, Row }
 import ./plain
 import ./run { Run }
 import ./random_traces
+import ./settings { first_pinned, with_reserves }
 import ./stepping
 import ./trace { Event, Parser }
 import ./window { cut_at }
@@ -24,30 +25,21 @@ type Trial {
   peak_need: Int,
 }
 
-fn Trial.new(machine: Memory, reserves: [Memory]) -> Trial {
-  Trial.with_initial_lives(machine, reserves, reserves.map(_ => Memory(0)))
-}
-
-// A heap's first allocation stands for its first sample, and has to be of that size unless it's 0.
-fn Trial.with_initial_lives(
-  machine: Memory,
-  reserves: [Memory],
-  initial_lives: [Memory],
-  pins: Pins = Pins(),
-) -> Trial {
-  var balanced = List.filled_by(reserves.size, heap => {
-    ModelHeap {
-      reserve: reserves[heap],
-      pin: pins.of(heap).map(pin => Int(pin)),
-      initial_live: initial_lives[heap],
-    }
+// If a heap has an initial live size, its first allocation stands for its first sample, and has to
+// be of that size.
+fn Trial.new(machine: Memory, settings: [Settings]) -> Trial {
+  reserves = settings.map(each => each.reserve)
+  var balanced = settings.map(each => ModelHeap {
+    reserve: each.reserve,
+    pin: each.pin.map(pin => Int(pin)),
+    initial_live: each.initial_live,
   })
 
   missing = i128(model.missing(balanced, machine))
   if missing <= 0 { model.rebalance(edit balanced, machine, 0) }
   Trial {
     machine,
-    replay: Replay(machine, reserves, initial_lives, chosen: 1.5, start: 0, pins),
+    replay: Replay(machine, settings, chosen: 1.5, start: 0),
     parsers: List.filled(reserves.size, Parser()),
     balanced,
     multiplied: reserves.map(reserve => ModelHeap { reserve, limit: reserve }),
@@ -126,19 +118,21 @@ fn random_trial(
 ) -> Trial {
   var rng = random.new(seed), time = 0
   scale = 1 << rng.below(20)
-  reserves = List.filled_by(heap_count, _ => Memory(rng.below(4) * scale))
-  firsts = reserves.map(_ => Memory(if has_first_samples { rng.below(9 * scale) } else { 0 }))
-  var pins = Pins()
-  for heap in 0..heap_count {
-    if has_pins and rng.below(2) == 0 { pins.set(heap, rng.below(50 * scale)) }
+  var settings = List.filled_by(heap_count, _ => Settings { reserve: rng.below(4) * scale })
+  for edit heap in settings {
+    if has_first_samples { heap.initial_live = rng.below(9 * scale) }
   }
 
-  var trial = Trial.with_initial_lives(rng.below(40 * heap_count * scale), reserves, firsts, pins)
+  for edit heap in settings {
+    if has_pins and rng.below(2) == 0 { heap.pin = rng.below(50 * scale) }
+  }
+
+  var trial = Trial(rng.below(40 * heap_count * scale), settings)
   for _ in 0..600 {
     time += if rng.below(50) == 0 { 15_000 * rng.below(6) } else { 500 * rng.below(3) }
     heap = rng.below(rng.below(rng.below(heap_count) + 1) + 1)
-    if firsts[heap] > 0 and trial.balanced[heap].history.is_empty() {
-      trial.step(time, heap, firsts[heap])
+    if settings[heap].initial_live > 0 and trial.balanced[heap].history.is_empty() {
+      trial.step(time, heap, settings[heap].initial_live)
     }
 
     is_free = rng.below(100) < 55
@@ -174,21 +168,21 @@ test "the model agrees about pinned heaps" (seed: u64, heap_count: HeapCount) {
 test "the trials with pins reach both kinds of shortfall, and long runs of a pinned heap" {
   replays = List
     .filled_by(150, seed => random_trial(u64(seed), 3, has_pins: true).replay)
-    .filter(replay => not replay.course.pins.is_empty())
+    .filter(replay => replay.course.settings.any(each => each.pin is not none))
   are_pinned = replays.filter_map(replay => {
-    replay.course.pins.of((try replay.balancing.shortfall?.allocation).heap) is not none
+    replay.course.settings[(try replay.balancing.shortfall?.allocation).heap].pin is not none
   })
 
   expect are_pinned.count(each => each) >= 5 and are_pinned.count(each => not each) >= 5
   expect replays.count(replay => {
     replay.balancing.shortfall is none
-      and replay.course.pins.of(0) is not none
+      and replay.course.settings[0].pin is not none
       and replay.balancing.balancer.collectors[0].collections >= 10
   }) >= 5
 }
 
 test "the model agrees about a heap that empties and goes quiet" {
-  var trial = Trial(1000, [10, 10])
+  var trial = Trial(1000, with_reserves([10, 10]))
   trial.step(0, 0, 900)
   trial.step(0, 0, none)
   for time in 0..200 {
@@ -200,7 +194,7 @@ test "the model agrees about a heap that empties and goes quiet" {
 }
 
 test "a multiple that goes over the machine is dropped, unless it was chosen" {
-  var trial = Trial(100, [0])
+  var trial = Trial(100, with_reserves([0]))
   trial.step(0, 0, 80)
   expect trial.replay.rivals.policies.map(policy => policy.multiple) == [1.0, 1.1, 1.2, 1.5]
 }
@@ -226,26 +220,18 @@ fn expect_same_in_stretches(seed: u64, heap_count: Size, has_pins: Bool = false)
   scale = 1 << rng.below(30)
   traces =
     List.filled_by(heap_count, _ => random_traces.random_events(edit rng, 1000, scale, most: 500))
-  reserves = List.filled_by(heap_count, _ => Memory(rng.below(3) * scale))
-  var pins = Pins()
+  var settings = List.filled_by(heap_count, _ => Settings { reserve: rng.below(3) * scale })
   for heap, trace in traces {
     if not has_pins or rng.below(2) == 0 { continue }
-    most = (trace.map(event => Int(event.usage.live)).max() else 0) + reserves[heap]
-    pins.set(heap, [most * 3 / 4, max(most - 1, 0), most, most, most * 2][rng.below(5)])
+    most = (trace.map(event => Int(event.usage.live)).max() else 0) + settings[heap].reserve
+    settings[heap].pin = [most * 3 / 4, max(most - 1, 0), most, most, most * 2][rng.below(5)]
   }
 
-  needed = Int(plain.play(0, reserves, 1.5, traces, pins: pins).peak_with_pins.bytes)
+  needed = Int(plain.play(0, settings, 1.5, traces).peak_with_pins.bytes)
   machine = [needed * 3 / 4, max(needed - 1, 0), needed, needed * 5 / 4, needed * 4][rng.below(5)]
 
   events = plain.merged(traces)
-  var replay = Replay(
-    machine,
-    reserves,
-    reserves.map(_ => Memory(0)),
-    chosen: 1.5,
-    start: events[0].1.time,
-    pins: pins,
-  )
+  var replay = Replay(machine, settings, chosen: 1.5, start: events[0].1.time)
   var columns = Columns {}, moves = plain.moves_of(replay.balancing), played = 0
   var runs = traces.map(each => add_run(edit columns, each))
   while played < events.size {
@@ -257,7 +243,7 @@ fn expect_same_in_stretches(seed: u64, heap_count: Size, has_pins: Bool = false)
     played += stretch.size
   }
 
-  expected = plain.play(machine, reserves, 1.5, traces, pins: pins)
+  expected = plain.play(machine, settings, 1.5, traces)
   expect plain.outcome_of(replay, moves) == expected
   expected
 }
@@ -280,7 +266,7 @@ test "stretches give what single events do when heaps are pinned" (
 }
 
 test "a shortfall is found even if no heap has filled up" {
-  var trial = Trial(100, [10])
+  var trial = Trial(100, with_reserves([10]))
   trial.step(5, 0, 91)
   expect trial.replay.balancing.shortfall == Shortfall {
     time: 5,
@@ -291,19 +277,13 @@ test "a shortfall is found even if no heap has filled up" {
 }
 
 test "reserves that don't fit are a shortfall at the start" {
-  expect Replay(99, [50, 50], initial_lives: [0, 0], chosen: 2.0, start: 7).balancing.shortfall
+  expect Replay(99, with_reserves([50, 50]), chosen: 2.0, start: 7).balancing.shortfall
     == Shortfall { time: 7, missing: 1, allocation: none, live_sizes: [0, 0] }
-}
-
-fn first_pinned(size: Memory) -> Pins {
-  var pins = Pins()
-  pins.set(0, size)
-  pins
 }
 
 test "a pin that's under its reserve, or over the machine, is a shortfall at the start" {
   (pin, missing) = each((49, 1), (51, 1), (1000, 950))
-  replay = Replay(100, [50, 50], initial_lives: [0, 0], chosen: 2.0, start: 7, first_pinned(pin))
+  replay = Replay(100, first_pinned([50, 50], pin), chosen: 2.0, start: 7)
   expect replay.balancing.shortfall
     == Shortfall { time: 7, missing, allocation: none, live_sizes: [0, 0] }
 }
@@ -312,7 +292,7 @@ test "a pin that's under its reserve, or over the machine, is a shortfall at the
 test "the shortfall is whichever kind comes first" {
   (time, heap, missing) = each((4, 0, 1), (5, 0, 1), (6, 1, 2))
   var columns = Columns {}
-  var replay = Replay(100, [0, 0], initial_lives: [0, 0], chosen: 2.0, start: 0, first_pinned(30))
+  var replay = Replay(100, first_pinned([0, 0], pin: 30), chosen: 2.0, start: 0)
   runs = [
     add_run(edit columns, [Event { time, usage: Usage { live: 31, allocated: 31 } }]),
     add_run(edit columns, [Event { time: 5, usage: Usage { live: 72, allocated: 72 } }]),

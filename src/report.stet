@@ -4,8 +4,8 @@ import ./balancing { Balancing, Shortfall }
 import ./comparison
 import ./feeds { TraceFacts }
 import ./layout { columns, moment, size_in_full }
-import ./pins { Pins }
 import ./replay { Replay }
+import ./settings { Settings, has_pins }
 import ./summary
 import ./units { Memory, rough_size }
 
@@ -14,7 +14,7 @@ pub fn report(replay: Replay, traces: [TraceFacts]) -> Text {
   profiles = advice.profiles(replay)
   verdict = if replay.balancing.shortfall is some(shortfall) {
     shortfall_section(replay, shortfall, profiles, names)
-      + large_alloc_hint(shortfall, replay.course.reserves, traces)
+      + large_alloc_hint(shortfall, replay.course.settings, traces)
   } else {
     limits_section(advice.suggest(replay), names)
   }
@@ -88,36 +88,36 @@ fn shortfall_section(
   profiles: [Profile],
   names: [Text],
 ) -> Text {
-  pins = replay.course.pins
+  settings = replay.course.settings
   var rows: List<List<Text>> = [["heap", "live", "reserve", "minimum"]]
-  if not pins.is_empty() { rows[0].push("pin") }
+  if has_pins(settings) { rows[0].push("pin") }
   for i, live in shortfall.live_sizes {
-    reserve = replay.course.reserves[i]
+    reserve = settings[i].reserve
     rows.push([names[i], rough_size(live), rough_size(reserve), rough_size(live + reserve)])
-    if not pins.is_empty() {
-      rows[i + 1].push(pins.of(i).map(pin => rough_size(pin)) else "-")
+    if has_pins(settings) {
+      rows[i + 1].push(settings[i].pin.map(pin => rough_size(pin)) else "-")
     }
   }
 
   time = moment(shortfall.time, replay.course.start)
   "SHORTFALL of {size_in_full(shortfall.missing)} at {time}\n"
-    + "{cause(shortfall, pins, names)}, so balancing stopped there.\n"
+    + "{cause(shortfall, settings, names)}, so balancing stopped there.\n"
     + columns(rows)
     + "With {remedy(replay, profiles, names)}, the whole trace would fit.\n"
 }
 
-fn cause(shortfall: Shortfall, pins: Pins, names: [Text]) -> Text {
+fn cause(shortfall: Shortfall, settings: [Settings], names: [Text]) -> Text {
   allocation = shortfall.allocation else {
-    return if pins.is_empty() {
+    return if not has_pins(settings) {
       "The reserves alone don't fit"
     } else {
       "The reserves and pins alone don't fit"
     }
   }
 
-  problem = if pins.is_empty() {
+  problem = if not has_pins(settings) {
     "the minimums didn't fit"
-  } else if pins.of(allocation.heap) is none {
+  } else if settings[allocation.heap].pin is none {
     "the minimums didn't fit beside the pins"
   } else {
     "its minimum didn't fit its pin"
@@ -141,10 +141,10 @@ fn remedy(replay: Replay, profiles: [Profile], names: [Text]) -> Text {
 
 // All that an `alloc` line allocates counts as alive at once. If it was worked out from a counter,
 // its objects may never have been. A `sample` line gives the live size itself.
-fn large_alloc_hint(shortfall: Shortfall, reserves: [Memory], traces: [TraceFacts]) -> Text {
+fn large_alloc_hint(shortfall: Shortfall, settings: [Settings], traces: [TraceFacts]) -> Text {
   allocation = shortfall.allocation else return ""
   if traces[allocation.heap].sampling is not none { return "" }
-  if allocation.bytes <= reserves[allocation.heap] { return "" }
+  if allocation.bytes <= settings[allocation.heap].reserve { return "" }
   "The line that didn't fit allocates {rough_size(allocation.bytes)} at once. "
     + "If it's a sample, the real need may be lower.\n"
 }

@@ -1,12 +1,11 @@
 import ./collector { Usage }
+import ./settings { first_pinned }
 import ./stepping
 import ./trace { Event }
 
 // On a machine of 1,000 bytes, with reserves of 10, vendor grows to 290 bytes and then web to 600.
 fn verdict_with_pin(pin: Memory) -> Text {
-  var pins = Pins()
-  pins.set(0, pin)
-  var replay = Replay(1000, [10, 10], initial_lives: [0, 0], chosen: 2.0, start: 0, pins)
+  var replay = Replay(1000, first_pinned([10, 10], pin), chosen: 2.0, start: 0)
   stepping.play(edit replay, 0, Event { time: 1, usage: Usage { live: 290, allocated: 290 } })
   stepping.play(edit replay, 1, Event { time: 2, usage: Usage { live: 600, allocated: 600 } })
   shortfall = replay.balancing.shortfall else return "none"

@@ -8,14 +8,13 @@ import ./gap { Gap }
 import ./input { Input, Source }
 import ./lines { Lines }
 import ./trace { BadLine, Event, Parser }
-import ./units { Memory, Time }
+import ./units { Time }
 
 // The samples whose counter was lower than the one before.
 pub data Falls { count: Int, first_time: Time }
 
 // What the report has to know of a trace's samples.
 pub data Sampling {
-  initial_live: Memory,
   steps_between: Int = 0,  // those that aren't at a sample
   longest_gap: Int = 0,    // in milliseconds, or 0 if there's only one sample
   falls: Falls? = none,
@@ -27,7 +26,7 @@ fn Sampling.add_fall(edit self, time: Time) {
 }
 
 pub type Sampler {
-  pub readonly sampling: Sampling,
+  pub readonly sampling: Sampling = Sampling {},
   parser: Parser,
   offset: Size,               // the lines that begin before this have been parsed
   bad_line: BadLine? = none,  // which comes right after the last of `coming`
@@ -43,12 +42,7 @@ pub fn Sampler.open(
   edit source: Source,
   checked_to: Size,
 ) -> Sampler {
-  sampler = Sampler {
-    sampling: Sampling { initial_live: opening.first.usage.live },
-    parser: opening.parser,
-    offset: opening.offset,
-    reached: opening.first,
-  }
+  sampler = Sampler { parser: opening.parser, offset: opening.offset, reached: opening.first }
 
   var trial = copy sampler
   while trial.offset < checked_to and not source.ends_by(trial.offset) {

@@ -22,8 +22,11 @@ pub spec fn overflow_of(pin: Memory?, minimum: Int) -> Int {
   if pin is some(size) and minimum > size { minimum - size } else { 0 }
 }
 
-test "only a pinned heap can overflow" {
-  pinned = Settings { reserve: 10, pin: 100 }
-  expect pinned.overflow(90) == 0 and pinned.overflow(91) == 1
-  expect Settings { reserve: 10 }.overflow(91) == 0
+pub fn has_pins(settings: [Settings]) -> Bool { settings.any(each => each.pin is not none) }
+
+pub fn without_pins(settings: [Settings]) -> List<Settings> {
+  claim result.size == settings.size
+  claim every heap, each in result { each == Settings { ..settings[heap], pin: none } }
+
+  settings.map(each => Settings { ..each, pin: none })
 }
