@@ -3,6 +3,7 @@ import ./collector { Usage }
 import ./merge { Stop, Walk }
 import ./moment
 import ./need { Fit, Stretch, minimum_after, need_after, never_needs_more }
+import ./need_curve { NeedCurve }
 import ./peak
 import ./settings { Settings, has_pins, without_pins }
 import ./units { Memory, Time }
@@ -156,20 +157,16 @@ fn next_peak(windows: [Window], settings: [Settings], last: PeakNeed) -> PeakNee
   for heap, each in windows {
     invariant ceiling == range_list(0, heap).sum(at => highest_minimum(windows, settings, at))
 
-    ceiling += settings[heap].pin
-      else (max(each.peak.live, each.usage(0).live) + settings[heap].reserve)
+    ceiling += settings[heap].need(max(each.peak.live, each.usage(0).live))
   }
 
   prove never_needs_more(windows, settings, ceiling) by { is_below_ceiling(windows, settings) }
 
   if ceiling <= last.bytes { return last }
 
-  at_start = need.total_at_start(windows, settings)
-  zeros = window.zeros_for_pinned(windows, settings)
-  sizes = window.unpinned_sizes(windows, settings, zeros)
-  proof need.all_follow_live_sizes(windows, settings, sizes)
-  found = peak.highest_rise(sizes, above: last.bytes - at_start) else return last
-  PeakNeed { time: found.time, bytes: at_start + found.rise }
+  curve = NeedCurve(windows, settings)
+  found = peak.highest_rise(curve.series(), above: last.bytes - curve.at_start) else return last
+  PeakNeed { time: found.time, bytes: curve.at_start + found.rise }
 }
 
 // `highest_need` is the peak with the pins, up to the end of these windows.
@@ -190,11 +187,9 @@ fn first_shortfall(
   outgrown = first_over_pin(windows, settings)
   if highest_need <= machine { return outgrown }
 
-  zeros = window.zeros_for_pinned(windows, settings)
-  sizes = window.unpinned_sizes(windows, settings, zeros)
-  proof need.all_follow_live_sizes(windows, settings, sizes)
-  crowded = merge.first_above(sizes, machine - need.total_at_start(windows, settings))
-    else panic("the peak is above it")
+  curve = NeedCurve(windows, settings)
+  crowded =
+    merge.first_above(curve.series(), machine - curve.at_start) else panic("the peak is above it")
   if outgrown is some(stop) and crowded.comes_after(stop.heap, stop.rows) { stop } else { crowded }
 }
 

@@ -1,9 +1,9 @@
 // What it means for the minimums to fit the machine, in terms of the traces and the pins alone.
 import ./merge { Stop }
-import ./moment { Series, comes_before, is_event, rise_after, row_after }
+import ./moment { comes_before, is_event, row_after }
 import ./settings { Settings, overflow_of }
 import ./units { Memory }
-import ./window { Window, are_unpinned_sizes }
+import ./window { Window }
 
 // Whether the live sizes and reserves fit the machine and the pins throughout a stretch. After a
 // shortfall the collectors stand still, but the peaks are still followed, to tell the user what
@@ -134,52 +134,4 @@ pub spec fn pins_and_reserves(settings: [Settings]) -> Int {
 pub spec fn missing_at_first(settings: [Settings], machine: Int) -> Int {
   max(pins_and_reserves(settings) - machine, 0)
     + settings.sum(each => overflow_of(each.pin, each.reserve))
-}
-
-pub spec fn need_at_start(windows: [Window], settings: [Settings]) -> Int {
-  range_list(0, windows.size).sum(heap => minimum_at(windows, settings, heap, 0))
-}
-
-pub fn total_at_start(windows: [Window], settings: [Settings]) -> i128 {
-  require windows.size == settings.size
-  claim result == need_at_start(windows, settings)
-
-  var total: i128 = 0
-  for heap, each in windows { total += settings[heap].need(each.usage(0).live) }
-
-  total
-}
-
-// The need rises and falls with the sum of the live sizes that aren't pinned.
-pub proof fn all_follow_live_sizes(windows: [Window], settings: [Settings], series: [Series]) {
-  require settings.size == windows.size, are_unpinned_sizes(series, windows, settings)
-  claim every heap in 0..windows.size {
-    every row in 1..windows[heap].lives.size {
-      need_after(windows, settings, heap, row)
-        == need_at_start(windows, settings) + rise_after(series, heap, row)
-    }
-  } by {
-    follows_live_sizes(windows, settings, series, heap, row, windows.size)
-  }
-}
-
-proof fn follows_live_sizes(
-  windows: [Window],
-  settings: [Settings],
-  series: [Series],
-  heap: Int,
-  row: Int,
-  count: Int,
-) {
-  require settings.size == windows.size, are_unpinned_sizes(series, windows, settings)
-  require is_event(series, heap, row), 0 <= count <= windows.size
-  decreases count
-
-  claim range_list(0, count).sum(other => minimum_after(windows, settings, heap, row, other))
-    == range_list(0, count).sum(other => minimum_at(windows, settings, other, 0))
-      + range_list(0, count).sum(other => moment.other_rise(series, heap, row, other))
-
-  if count > 0 {
-    follows_live_sizes(windows, settings, series, heap, row, count - 1)
-  }
 }

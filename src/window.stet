@@ -3,7 +3,6 @@ import cpu/simd512
 import ./ascending { Ascending }
 import ./collector { Usage }
 import ./moment { Series }
-import ./settings { Settings }
 
 // Row 0 is the last event that was played before, or has the time -1 if there was none. The totals
 // in the columns are counted from `origin`.
@@ -101,39 +100,6 @@ pub fn live_sizes(windows: [Window]) -> List<Series> {
   claim result == series_of(windows)
 
   windows.map(window => Series { times: window.times, values: window.lives })
-}
-
-// The same events, but a pinned heap's size stays at 0, since its room doesn't follow it. `zeros`
-// has to be as long as any pinned heap's window.
-pub fn unpinned_sizes(windows: [Window], settings: [Settings], zeros: [Int]) -> List<Series> {
-  from windows, zeros
-  proved require every zero in zeros { zero == 0 }
-  claim are_unpinned_sizes(result, windows, settings)
-
-  List.filled_by(windows.size, heap => {
-    window = windows[heap]
-    values = if settings[heap].pin is none { window.lives } else { zeros[..window.lives.size] }
-    Series { times: window.times, values }
-  })
-}
-
-pub fn zeros_for_pinned(windows: [Window], settings: [Settings]) -> List<Int> {
-  claim every zero in result { zero == 0 }
-
-  var longest: Size = 0
-  for heap, window in windows {
-    if settings[heap].pin is not none { longest = max(longest, window.lives.size) }
-  }
-
-  List.filled(longest, 0)
-}
-
-pub spec fn are_unpinned_sizes(series: [Series], windows: [Window], settings: [Settings]) -> Bool {
-  series.size == windows.size and every heap, window in windows {
-    series[heap].times == window.times and every row in 0..window.lives.size {
-      series[heap].values[row] == if settings[heap].pin is none { window.lives[row] } else { 0 }
-    }
-  }
 }
 
 pub fn Window.up_to(self, last_row: Size) -> Window {
