@@ -89,12 +89,13 @@ fn shortfall_section(
   names: [Text],
 ) -> Text {
   settings = replay.course.settings
+  shows_pins = has_pins(settings)
   var rows: List<List<Text>> = [["heap", "live", "reserve", "minimum"]]
-  if has_pins(settings) { rows[0].push("pin") }
+  if shows_pins { rows[0].push("pin") }
   for i, live in shortfall.live_sizes {
     reserve = settings[i].reserve
     rows.push([names[i], rough_size(live), rough_size(reserve), rough_size(live + reserve)])
-    if has_pins(settings) {
+    if shows_pins {
       rows[i + 1].push(settings[i].pin.map(pin => rough_size(pin)) else "-")
     }
   }
