@@ -94,11 +94,11 @@ pub fn Course.play(edit self, windows: [Window]) -> Stretch {
     }
   }
 
-  @peak_need = next_peak(windows, without_pins(@settings), @peak_need)
-  @peak_with_pins = if has_pins(@settings) {
-    next_peak(windows, @settings, @peak_with_pins)
+  @peak_with_pins = next_peak(windows, @settings, @peak_with_pins)
+  @peak_need = if has_pins(@settings) {
+    next_peak(windows, without_pins(@settings), @peak_need)
   } else {
-    @peak_need
+    @peak_with_pins
   }
 
   fit: Fit = if not @has_room {
